@@ -1,0 +1,36 @@
+# Notes
+
+## Open questions
+The brief is silent on these. Each has the answer that the app gives today.
+
+1. **Where does "unknown" rank?** Below both: broken outranks kept, and kept outranks unknown, so an owner who finds the evidence later can settle the matter. An unknown day has a statement, so it isn't a gap. It isn't counted as vouched for either, and administrators get a list of such days.
+2. **Can a mistaken statement be taken back?** It can be withdrawn, with a reason. It then stops counting, but stays on the record. Without that, a slip of the hand on "broken" could never be put right.
+3. **Can two people own a promise on the same day?** Yes, as during a handover. Either may speak for that day, and a gap on it names both.
+4. **Whose "today" is it?** The company's, in a time zone that an administrator sets. It's UTC until they do.
+5. **Can an owner be assigned to days that have passed?** Yes, since that's the only way to close a stretch that nobody owned. The promise's history shows who did it and when.
+
+## Rules that always hold
+
+### Who may see and do what
+- A visitor sees only the sign-in form. People join by an administrator's invitation.
+- An **owner** sees the promises that they're assigned to, for any dates, with everyone's statements about those. They can't tell that any other promise exists.
+- An **administrator** sees every promise and every gap. Only administrators change promises, owners, people and the company's settings.
+- An administrator can be an owner too, and has no more right to make a statement than any other owner.
+
+### Statements
+- Nobody speaks in someone else's name.
+- Nobody speaks for today, or for a day that's still to come.
+- Nobody speaks for a day on which they didn't hold the promise, which takes an assignment on a day when the promise was in force.
+- A statement is never edited or deleted. It can be withdrawn once, and that can't be undone.
+- Nobody withdraws their own report that a promise was broken. An author may withdraw their other statements, and an administrator may withdraw anyone else's.
+- No change to a promise's dates or owners takes away a day that someone has spoken for, unless that statement has been withdrawn.
+- A promise that anyone has made a statement about is never deleted.
+
+### The timeline
+- Each past day on which a promise was in force is on its timeline exactly once, as kept, broken, unknown or a gap.
+- A day that anyone says was broken shows as broken, whoever says it was kept. Both statements stay visible.
+- A day with no statement is a gap, even if it's a single day.
+- A gap names everyone who owned the promise on those days, or says that nobody did. It's split wherever the owners change.
+
+## Other rules
+- A period includes both its first and its last day.
