@@ -1,0 +1,17 @@
+// The rows that the server saves. A form shows the message that follows each `where`.
+import ../share/days { Span }
+
+pub type Name = Text
+  where not it.is_blank() and it.char_count() <= 100, "Enter a name of up to 100 characters."
+
+pub type Title = Text
+  where not it.is_blank() and it.char_count() <= 200, "Fill this in, with up to 200 characters."
+
+pub type Clause = Text where it.char_count() <= 40, "Keep this to 40 characters."
+pub type Prose = Text where it.char_count() <= 4_000, "Keep this to 4,000 characters."
+
+// What was promised, and where. `wording` is what the contract says.
+pub data Description { title: Title, contract: Title, clause: Clause, wording: Prose }
+
+// `term` is the days on which the promise is in force.
+pub data Promise { description: Description, term: Span }
