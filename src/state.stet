@@ -1,17 +1,26 @@
 // What the server saves, and the rules that every change has to follow. Rows are held in memory,
 // and each change is synced to a log on disk before the reply is sent.
+import tzdata
 import server/members
 import server/saved_state
 import server/store
+import ../share/days { Day }
 import ./records { Name, Promise }
 import ./roles { Role }
 
 pub type State {
+  pub time_zone: Text = "UTC",                               // the company's, by its IANA name
   pub names: store.Table<Text, Name> = store.Table(),        // by account id
   pub promises: store.Table<Text, Promise> = store.Table(),  // by id
 }
 
 pub State is store.Tables
+
+// The company's date. Only the days before it have passed.
+pub fn State.today(self, now: Moment) -> Day {
+  zone = tzdata.load(@time_zone) else panic("only a known time zone is saved")
+  zone.to_local(now).date.day_number()
+}
 
 pub const database = saved_state.Database<State>.new()
 
@@ -32,8 +41,12 @@ pub State is saved_state.Stored {
   // This runs after every change, whichever mutation, job or sign-up made it. If a rule is broken,
   // nothing is saved. `stet prove` shows that no change breaks one that has a `proved require`.
   fn rules(before: State, after: State, edit tx: saved_state.Tx) {
-    State { names, promises } = after
+    State { time_zone, names, promises } = after
     is_administrator = roles.is_administrator(tx.role)
+
+    may_change_zone = is_administrator or time_zone == before.time_zone
+    kept_zone = tx.keeps_rule("only an administrator changes the time zone", may_change_zone)
+    proved require kept_zone
 
     only_own_name = names.all_changes(before.names, (id, _, _) => id == tx.user_id)
     tx.guard_rule("only an administrator names someone else", is_administrator or only_own_name)

@@ -26,6 +26,11 @@ fn is_allowed(user_id: Str, make_edit: fn(edit State)) -> Bool {
   tx.broken_rule is none
 }
 
+test "only an administrator changes the time zone" {
+  expect is_allowed("admin", current => { current.time_zone = "Asia/Tokyo" })
+  expect not is_allowed("ann", current => { current.time_zone = "Asia/Tokyo" })
+}
+
 test "only an administrator names someone else" {
   expect is_allowed(each("ann", "admin"), current => current.names.put("ann", "Ann"))
   expect not is_allowed("bo", current => current.names.put("ann", "Ann"))
