@@ -23,6 +23,19 @@ pub fn Span.overlap(self, other: Span) -> Span? {
   span_of(max(@first, other.first), min(@last, other.last))
 }
 
+// Cuts the span in two, with `day` as the first of the second part. Neither part may be empty.
+pub fn Span.split_at(self, day: Int) -> (Span, Span)? {
+  claim (result is not none) == (@first < day <= @last)
+  claim if result is some((earlier, later)) {
+    earlier.first == @first
+      and earlier.last + 1 == day
+      and later.first == day
+      and later.last == @last
+  }
+
+  (try span_of(@first, day - 1), try span_of(day, @last))
+}
+
 pub fn span_of(first: Int, last: Int) -> Span? {
   if first > last { return none }
   Span { first: try Day.of(first), last: try Day.of(last) }

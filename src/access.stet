@@ -1,13 +1,26 @@
 // Who may see and do what. Queries and mutations get their rows from these functions, and don't
 // test the user themselves. An export that takes `Staff` is only for administrators.
-import server/backend { User }
+import calls
+import server/backend { Staff, User }
 import ./records { Promise }
 import ./roles
 import ./state { State }
 
-fn may_see(user: User) -> Bool { roles.is_administrator(user.role) }
+fn may_see(user: User, saved: Promise) -> Bool {
+  roles.is_administrator(user.role) or saved.is_assigned_to(user.id)
+}
 
 // Every promise that the user may see, with its id, in the order that they were added.
 pub fn promises(db: State, user: User) -> List<(Text, Promise)> {
-  db.promises.all().to_list().filter(_ => may_see(user))
+  db.promises.all().to_list().filter(((_, saved)) => may_see(user, saved))
+}
+
+// A promise that's hidden from the user gets the same answer as one that doesn't exist.
+pub fn promise(db: State, user: User, id: Str) -> Promise {
+  if db.promises.get(id) is some(saved) and may_see(user, saved) { return saved }
+  fail calls.not_found("There's no such promise, or it isn't assigned to you.")
+}
+
+pub fn promise_to_change(db: State, _staff: Staff, id: Str) -> Promise {
+  db.promises.get(id) else fail calls.not_found("That promise has been deleted.")
 }

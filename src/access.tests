@@ -1,9 +1,12 @@
 import server/access_test { Customer }
 import server/scenarios { anonymous }
 import server/two_worlds
+import ../share/days { span }
 import ./account { joined, signed_in }
 import ./main { play }
 import ./people { invited }
+import ./promises { add_promise }
+import ./owners
 
 // This fails if an owner can see or change what's another's, or use what's only for administrators.
 // It finds each export by itself.
@@ -34,13 +37,15 @@ test "only an administrator can tell what someone's email address is" with scena
 // This is called for each of two users, on one server. If the test can't make an export work, it
 // prints a line to add here, and a release waits for that.
 fn set_up_users(name: Str) -> Customer {
-  (user, signed_out, admin) = (joined(name), joined("old-{name}"), signed_in("admin"))
+  ((user, user_id), signed_out, admin) = (invited(name), joined("old-{name}"), signed_in("admin"))
   expect signed_out.post("/_calls/sign_out", "").status() == 204
   (leaver, leaver_id) = invited("left-{name}", :administrator)
+  promise_id = add_promise(admin, "Insure {name}", span("2027-01-01"))
+  admin.send(Server.owners.assign(promise_id, user_id, span("2027-01-01").dates()))
   Customer {
     people: [user],
     staff: [copy admin],  // They may see every user's data.
-    staff_only: ["/_calls/company/*", "/_calls/people/*", "/_calls/promises/*"],
+    staff_only: ["/_calls/owners/*", "/_calls/company/*", "/_calls/people/*", "/_calls/promises/*"],
     refused: [(signed_out, "/_calls/account/me")],
     leavers: [(leaver, admin.new_call(Server.people.set_disabled(leaver_id, true)))],
   }

@@ -3,16 +3,14 @@ import calls
 import server/backend { Password, Session, User }
 import ../share/joining { anyone_may_join }
 import ./account_mail
-import ./records { Name }
+import ./records { Name, Person }
 import ./roles
 import ./state { database, State }
-
-pub fn name_of(db: State, user_id: Str) -> Text { db.names.get(user_id) else "" }
 
 pub data Me { name: Text, is_administrator: Bool }
 
 export query me(user: User, db: State) -> Me {
-  Me { name: name_of(db, user.id), is_administrator: roles.is_administrator(user.role) }
+  Me { name: db.name_of(user.id), is_administrator: roles.is_administrator(user.role) }
 }
 
 // The page calls this twice: the first call mails a code, and the second brings it. Without that, a
@@ -31,7 +29,7 @@ export mutation join(
   if not anyone_may_join { fail calls.forbidden("You need an invitation to join.") }
   account_mail.check_can_send()
   backend.sign_up_with_code(edit session, email, password, code, database, (draft, user) => {
-    draft.state.names.insert(user.id, name)
+    draft.state.people.insert(user.id, Person { name })
   })
 }
 

@@ -6,9 +6,8 @@
 import server/backend { After, Staff, Tx }
 import server/members
 import server/password_reset
-import ./account
 import ./account_mail
-import ./records { Name }
+import ./records { Name, Person }
 import ./roles { Role }
 import ./state { database, State }
 
@@ -20,11 +19,21 @@ pub fn add_first_admin() {
     "ADMIN_PASSWORD",
     database,
     Role.administrator.rank(),
-    (draft, admin) => { draft.state.names.insert(admin.id, "Administrator") },
+    (draft, admin) => {
+      draft.state.people.insert(admin.id, Person { name: "Administrator" })
+    },
   )
 }
 
-pub data Person {
+// How someone is shown beside an assignment or a statement. It leaves out their email address.
+pub data Named { key id: Text, name: Text, has_left: Bool }
+
+pub fn named(db: State, id: Str) -> Named {
+  person = db.people.get(id) else panic("a person's row is never removed")
+  Named { id, name: person.name, has_left: person.has_left }
+}
+
+pub data Account {
   key id: Text,
   name: Text,
   email: Text,
@@ -34,10 +43,10 @@ pub data Person {
   may_change: Bool,
 }
 
-export query list(staff: Staff) -> List<Person> {
-  database.members().list().items.map(member => Person {
+export query list(staff: Staff) -> List<Account> {
+  database.members().list().items.map(member => Account {
     id: member.id,
-    name: account.name_of(database.state(), member.id),
+    name: database.state().name_of(member.id),
     email: member.name,
     role: roles.with_rank(member.role),
     is_invited: member.invited,
@@ -60,14 +69,14 @@ Invitation is backend.Change {
   fn save(self, staff: Staff, edit db: State, edit tx: Tx) {
     member = password_reset.invite(edit tx, @email, members.as_staff(staff), database)
     members.set_role(edit tx, member.id, @role.rank(), members.as_staff(staff), database)
-    db.names.put(member.id, @name)
+    db.people.put(member.id, Person { name: @name })
   }
 }
 
 // Removes someone who hasn't accepted, which ends their link and frees their address.
 export mutation withdraw(staff: Staff, edit db: State, edit tx: Tx, id: Text) {
   members.withdraw_invitation(edit tx, id, members.as_staff(staff), database)
-  db.names.remove(id)
+  mark_as_left(edit db, id, true)
 }
 
 export mutation set_role(staff: Staff, edit _db: State, edit tx: Tx, id: Text, role: Role) {
@@ -77,7 +86,7 @@ export mutation set_role(staff: Staff, edit _db: State, edit tx: Tx, id: Text, r
 // For someone who has left. They're signed out and can't sign in, and their rows stay.
 export mutation set_disabled(
   staff: Staff,
-  edit _db: State,
+  edit db: State,
   edit tx: Tx,
   id: Text,
   is_disabled: Bool,
@@ -87,4 +96,10 @@ export mutation set_disabled(
   } else {
     members.enable(edit tx, id, members.as_staff(staff), database)
   }
+
+  mark_as_left(edit db, id, is_disabled)
+}
+
+fn mark_as_left(edit db: State, id: Str, has_left: Bool) {
+  _ = db.people.update(id, person => { person.has_left = has_left })
 }

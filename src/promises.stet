@@ -9,6 +9,9 @@ pub data Details { description: Description, term: Dates }
 // Returns the new promise's id.
 export mutation add(_: Staff, edit db: State, edit tx: Tx, details: Details) -> Text {
   id = tx.new_id()
-  db.promises.insert(id, Promise { description: details.description, term: details.term.span() })
+  save(edit db, id, Promise { description: details.description, term: details.term.span() })
   id
 }
+
+// Every change to a promise or to its owners is saved by this.
+pub fn save(edit db: State, id: Str, promise: Promise) { db.promises.put(id, promise) }

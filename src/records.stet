@@ -10,8 +10,17 @@ pub type Title = Text
 pub type Clause = Text where it.char_count() <= 40, "Keep this to 40 characters."
 pub type Prose = Text where it.char_count() <= 4_000, "Keep this to 4,000 characters."
 
+// Someone who has left keeps their row, since old assignments and statements still name them.
+pub data Person { name: Name, has_left: Bool = false }
+
 // What was promised, and where. `wording` is what the contract says.
 pub data Description { title: Title, contract: Title, clause: Clause, wording: Prose }
 
-// `term` is the days on which the promise is in force.
-pub data Promise { description: Description, term: Span }
+pub data Assignment { key id: Text, owner_id: Text, span: Span }
+
+// `term` is the days on which the promise is in force. An assignment only counts on those.
+pub data Promise { description: Description, term: Span, assignments: List<Assignment> = [] }
+
+pub fn Promise.is_assigned_to(self, person_id: Str) -> Bool {
+  @assignments.any(assignment => assignment.owner_id == person_id)
+}

@@ -5,7 +5,9 @@ import ./account
 import ./account_mail
 import ./board
 import ./company
+import ./owners
 import ./people
+import ./promise_view
 import ./promises
 import ./reset
 import ./state { database }
@@ -22,7 +24,9 @@ pub fn add(edit router: backend.Router) {
   account.add_routes(edit router)
   board.add_routes(edit router)
   company.add_routes(edit router)
+  owners.add_routes(edit router)
   people.add_routes(edit router)
+  promise_view.add_routes(edit router)
   promises.add_routes(edit router)
   reset.add_routes(edit router)
   backend.add_sign_out(edit router, database)

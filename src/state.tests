@@ -10,6 +10,7 @@ fn insurance() -> Promise {
 
 fn sample_state() -> State {
   var sample = State {}
+  sample.people.insert("ann", Person { name: "Ann" })
   sample.promises.insert("p", insurance())
   sample
 }
@@ -31,9 +32,11 @@ test "only an administrator changes the time zone" {
   expect not is_allowed("ann", current => { current.time_zone = "Asia/Tokyo" })
 }
 
-test "only an administrator names someone else" {
-  expect is_allowed(each("ann", "admin"), current => current.names.put("ann", "Ann"))
-  expect not is_allowed("bo", current => current.names.put("ann", "Ann"))
+test "only an administrator changes people" {
+  expect is_allowed(each("bo", "admin"), current => current.people.put("bo", Person { name: "Bo" }))
+  expect not is_allowed("ann", current => current.people.put(each("ann", "bo"), Person {
+    name: "Bo",
+  }))
 }
 
 test "only an administrator changes a promise" {

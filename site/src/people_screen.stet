@@ -1,5 +1,5 @@
 // The staff's list of accounts. For anyone else the query is refused, and they get the error page.
-import ../../src/people { Person }
+import ../../src/people { Account }
 import ../../src/roles { Role }
 import ./layout { Field, Shell }
 
@@ -33,7 +33,7 @@ view PeopleScreen() at "/people" in Shell {
   </form>
 }
 
-view PersonRow(person: Person) {
+view PersonRow(person: Account) {
   <li tabindex="-1">
     <div>
       "{person.name} ({person.email})"

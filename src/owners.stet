@@ -1,0 +1,100 @@
+// Who owns a promise, and when. Administrators decide that.
+import calls { Edit, Seen }
+import time { Date }
+import server/backend { Staff, Tx }
+import ../share/days { Dates, Span }
+import ./access
+import ./promises
+import ./records { Assignment, Promise }
+import ./state { State }
+
+export mutation assign(
+  staff: Staff,
+  edit db: State,
+  edit tx: Tx,
+  promise_id: Text,
+  owner_id: Text,
+  dates: Dates,
+) {
+  var promise = access.promise_to_change(db, staff, promise_id)
+  check_can_own(db, owner_id)
+  add_assignment(edit promise, db, Assignment { id: tx.new_id(), owner_id, span: dates.span() })
+  promises.save(edit db, promise_id, promise)
+}
+
+export mutation change_dates(
+  staff: Staff,
+  edit db: State,
+  promise_id: Text,
+  assignment_id: Text,
+  change: Edit<Dates>,
+) -> Dates {
+  var promise = access.promise_to_change(db, staff, promise_id)
+  saved = take_assignment(edit promise, assignment_id)
+  span = change.over(saved.span.dates()).span()
+  add_assignment(edit promise, db, Assignment { ..saved, span })
+  promises.save(edit db, promise_id, promise)
+  span.dates()
+}
+
+// Gives the rest of an assignment to someone else, from `first_day` on. Doing both halves in one
+// change is what keeps a day from falling between the two owners.
+export mutation hand_over(
+  staff: Staff,
+  edit db: State,
+  edit tx: Tx,
+  promise_id: Text,
+  seen: Seen<Assignment>,
+  owner_id: Text,
+  first_day: Date,
+) {
+  var promise = access.promise_to_change(db, staff, promise_id)
+  saved = take_assignment(edit promise, seen.value.id)
+  seen.check_unchanged(saved)
+  check_can_own(db, owner_id)
+  if owner_id == saved.owner_id { fail calls.invalid("Choose someone else to take over.") }
+
+  (earlier, later) = saved.span.split_at(first_day.day_number()) else fail calls.invalid(
+    "Choose a day within {saved.span.text()}, after the first.",
+    field: "first_day",
+  )
+
+  promise.assignments.push(Assignment { ..saved, span: earlier })
+  add_assignment(edit promise, db, Assignment { id: tx.new_id(), owner_id, span: later })
+  promises.save(edit db, promise_id, promise)
+}
+
+export mutation remove(staff: Staff, edit db: State, promise_id: Text, seen: Seen<Assignment>) {
+  var promise = access.promise_to_change(db, staff, promise_id)
+  seen.check_unchanged(take_assignment(edit promise, seen.value.id))
+  promises.save(edit db, promise_id, promise)
+}
+
+fn check_can_own(db: State, person_id: Str) {
+  person = db.people.get(person_id) else fail calls.invalid("Choose an owner from the list.")
+  if person.has_left {
+    fail calls.invalid("{person.name} has left, so choose someone else.")
+  }
+}
+
+fn take_assignment(edit promise: Promise, id: Str) -> Assignment {
+  position = promise.assignments.find_where(assignment => assignment.id == id)
+    else fail calls.not_found("That assignment has been removed.")
+
+  promise.assignments.remove(position)
+}
+
+fn add_assignment(edit promise: Promise, db: State, added: Assignment) {
+  if added.span.overlap(promise.term) is none {
+    fail calls.invalid("The promise isn't in force on those days. It runs {promise.term.text()}.")
+  }
+
+  for other in promise.assignments {
+    if other.owner_id == added.owner_id and other.span.overlap(added.span) is some(shared) {
+      fail calls.invalid("{db.name_of(added.owner_id)} already owns this for {shared.text()}.")
+    }
+  }
+
+  promise.assignments.push(added)
+  promise.assignments.sort_by(assignment => assignment.span.first)
+}

@@ -1,0 +1,135 @@
+import server/scenarios { TestClient }
+import ../share/days { date, span }
+import ./account { signed_in }
+import ./board
+import ./main { play }
+import ./people { invited }
+import ./promise_view
+import ./promises { add_promise }
+
+with scenarios
+
+// An administrator, two owners, and a promise that has been in force since 1 Jan 2027. A scene
+// starts on 1 Mar 2027.
+pub data Office {
+  admin: TestClient,
+  ann: TestClient,
+  ann_id: Text,
+  bo: TestClient,
+  bo_id: Text,
+  promise_id: Text,
+}
+
+pub fn open_office() -> Office {
+  (admin, (ann, ann_id), (bo, bo_id)) = (signed_in("admin"), invited("Ann"), invited("Bo"))
+  promise_id = add_promise(admin, "Keep the site insured", span("2027-01-01"))
+  Office { admin, ann, ann_id, bo, bo_id, promise_id }
+}
+
+pub fn Office.assign(self, owner_id: Str, held: Span) {
+  @admin.send(Server.owners.assign(@promise_id, owner_id, held.dates()))
+}
+
+pub fn Office.view(self) -> promise_view.PromiseView {
+  @admin.send(Server.promise_view.get(@promise_id))
+}
+
+pub fn Office.assignment(self, position: Int) -> Assignment {
+  copy @view().assignments[position].assignment
+}
+
+pub fn Office.change_dates(self, position: Int, held: Span) {
+  saved = @assignment(position)
+  change = Edit.of(saved.span.dates(), held.dates())
+  _ = @admin.send(Server.owners.change_dates(@promise_id, saved.id, change))
+}
+
+pub fn Office.hand_over(self, seen: Assignment, owner_id: Str, first_day: Str) {
+  @admin.send(Server.owners.hand_over(@promise_id, Seen.of(seen), owner_id, date(first_day)))
+}
+
+pub fn Office.owners(self) -> List<Text> {
+  @view().assignments.map(it => "{it.owner.name}: {it.assignment.span.text()}")
+}
+
+test "an owner sees a promise only while they have an assignment to it" {
+  play(() => {
+    office = open_office()
+    reading = Server.promise_view.get(office.promise_id)
+    office.assign(office.ann_id, span("2027-01-01", "2027-01-31"))
+    expect office.ann.send(reading).description.title == "Keep the site insured"
+    expect office.ann.send(Server.board.rows()).size == 1
+    expect office.bo.send(reading) fails e and e.kind is :not_found
+    expect office.bo.send(Server.board.rows()).is_empty()
+
+    office.admin.send(Server.owners.remove(office.promise_id, Seen.of(office.assignment(0))))
+    expect office.ann.send(reading) fails e and e.kind is :not_found
+  })
+}
+
+test "two people may share a day, but nobody is assigned to one twice" {
+  play(() => {
+    office = open_office()
+    office.assign(office.bo_id, span("2027-01-25"))
+    office.assign(office.ann_id, span("2027-01-01", "2027-01-31"))
+    expect office.owners() == ["Ann: 1–31 Jan 2027", "Bo: 25 Jan 2027 onward"]
+    expect office.assign(office.ann_id, span("2027-01-31")) fails e
+      and e.message == "Ann already owns this for 31 Jan 2027."
+  })
+}
+
+test "an assignment needs someone who is here, and a day when the promise is in force" {
+  play(() => {
+    office = open_office()
+    expect office.assign("nobody", span("2027-01-01")) fails e
+      and e.message == "Choose an owner from the list."
+    expect office.assign(office.ann_id, span("2026-01-01", "2026-12-31")) fails e
+      and e.message == "The promise isn't in force on those days. It runs 1 Jan 2027 onward."
+    office.admin.send(Server.people.set_disabled(office.bo_id, true))
+    expect office.assign(office.bo_id, span("2027-01-01")) fails e
+      and e.message == "Bo has left, so choose someone else."
+  })
+}
+
+test "a handover leaves no day between the two owners" {
+  play(() => {
+    office = open_office()
+    office.assign(office.ann_id, span("2027-01-01", "2027-06-30"))
+    for outside in ["2027-01-01", "2027-07-01"] {
+      expect office.hand_over(office.assignment(0), office.bo_id, outside) fails e
+        and e.message == "Choose a day within 1 Jan – 30 Jun 2027, after the first."
+    }
+
+    office.hand_over(office.assignment(0), office.bo_id, "2027-03-01")
+    expect office.owners() == ["Ann: 1 Jan – 28 Feb 2027", "Bo: 1 Mar – 30 Jun 2027"]
+  })
+}
+
+test "an assignment isn't handed over or removed from a screen that's out of date" {
+  play(() => {
+    office = open_office()
+    office.assign(office.ann_id, span("2027-01-01"))
+    stale = office.assignment(0)
+    office.change_dates(0, span("2027-01-10"))
+    expect office.hand_over(stale, office.bo_id, "2027-03-01") fails e
+      and e.code == "changed_elsewhere"
+    expect office.admin.send(Server.owners.remove(office.promise_id, Seen.of(stale))) fails e
+      and e.code == "changed_elsewhere"
+    expect office.owners() == ["Ann: 10 Jan 2027 onward"]
+  })
+}
+
+test "an owner can't change who owns what, even their own assignment" {
+  play(() => {
+    office = open_office()
+    office.assign(office.ann_id, span("2027-02-01"))
+    as_ann = Office { ..office, admin: office.ann }
+    expect as_ann.assign(office.ann_id, span("2027-01-01", "2027-01-31")) fails e
+      and e.kind is :forbidden
+    expect as_ann.change_dates(0, span("2027-01-01")) fails e and e.kind is :forbidden
+    expect as_ann.hand_over(office.assignment(0), office.bo_id, "2027-03-01") fails e
+      and e.kind is :forbidden
+    removing = Server.owners.remove(office.promise_id, Seen.of(office.assignment(0)))
+    expect office.ann.send(removing) fails e and e.kind is :forbidden
+  })
+}
