@@ -1,12 +1,15 @@
+import calls { Seen }
 import server/access_test { Customer }
 import server/scenarios { anonymous }
 import server/two_worlds
-import ../share/days { span }
+import ../share/days { date, span }
 import ./account { joined, signed_in }
 import ./main { play }
 import ./people { invited }
+import ./promise_view
 import ./promises { add_promise }
-import ./owners
+import ./statements { CheckIn, statement_call }
+import ./owners { open_office }
 
 // This fails if an owner can see or change what's another's, or use what's only for administrators.
 // It finds each export by itself.
@@ -34,6 +37,23 @@ test "only an administrator can tell what someone's email address is" with scena
   })
 }
 
+test "an owner can't tell that a promise which isn't theirs was broken" with scenarios {
+  set_time_limit(5m)
+  two_worlds.run(play, worlds => {
+    office = open_office()
+    office.assign(office.ann_id, span("2027-01-01"))
+    bos_promise = add_promise(office.admin, "Test the alarms", span("2027-01-01"))
+    office.admin.send(Server.owners.assign(bos_promise, office.bo_id, span("2027-01-01").dates()))
+    admitting = statement_call(office, :broken, span("2027-01-05", "2027-01-09"), "It lapsed")
+    _ = worlds.secretly(
+      owner: office.ann,
+      outsiders: [office.bo, anonymous()],
+      () => office.ann.post_call(admitting),
+    )
+    expect office.bo.send(admitting) fails e and e.kind is :not_found
+  })
+}
+
 // This is called for each of two users, on one server. If the test can't make an export work, it
 // prints a line to add here, and a release waits for that.
 fn set_up_users(name: Str) -> Customer {
@@ -42,6 +62,15 @@ fn set_up_users(name: Str) -> Customer {
   (leaver, leaver_id) = invited("left-{name}", :administrator)
   promise_id = add_promise(admin, "Insure {name}", span("2027-01-01"))
   admin.send(Server.owners.assign(promise_id, user_id, span("2027-01-01").dates()))
+  seen = Seen.of(user.send(Server.promise_view.get(promise_id)).description)
+  check_in = CheckIn {
+    first: date("2027-01-05"),
+    last: date("2027-01-09"),
+    verdict: :kept,
+    note: "{name} checked",
+  }
+
+  user.send(Server.statements.make(promise_id, seen, check_in))
   Customer {
     people: [user],
     staff: [copy admin],  // They may see every user's data.

@@ -3,16 +3,26 @@ import server/backend { User }
 import ../share/days { Span }
 import ./access
 import ./people { Named }
-import ./records { Assignment, Description }
+import ./records { Assignment, Description, Statement, Verdict }
 import ./state { State }
 
 pub data ShownAssignment { assignment: Assignment, owner: Named }
+
+pub data ShownStatement {
+  key id: Text,
+  author: Named,
+  span: Span,
+  verdict: Verdict,
+  note: Text,
+  made_at: Moment,
+}
 
 pub data PromiseView {
   id: Text,
   description: Description,
   term: Span,
   assignments: List<ShownAssignment>,
+  statements: List<ShownStatement>,
 }
 
 export query get(user: User, db: State, id: Text) -> PromiseView {
@@ -25,5 +35,12 @@ export query get(user: User, db: State, id: Text) -> PromiseView {
       assignment,
       owner: people.named(db, assignment.owner_id),
     }),
+    statements: access.statements(db, user, id)
+      .map(((statement_id, statement)) => shown(db, statement_id, statement)),
   }
+}
+
+fn shown(db: State, id: Str, statement: Statement) -> ShownStatement {
+  Statement { author_id, span, verdict, note, made_at, .. } = statement
+  ShownStatement { id, author: people.named(db, author_id), span, verdict, note, made_at }
 }

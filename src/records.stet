@@ -24,3 +24,19 @@ pub data Promise { description: Description, term: Span, assignments: List<Assig
 pub fn Promise.is_assigned_to(self, person_id: Str) -> Bool {
   @assignments.any(assignment => assignment.owner_id == person_id)
 }
+
+pub type Verdict = kept | broken | unknown
+
+pub data Withdrawal { by_id: Text, at: Moment, reason: Title }
+
+pub data Statement {
+  author_id: Text,
+  span: Span,
+  verdict: Verdict,
+  note: Prose,
+  made_at: Moment,
+  withdrawal: Withdrawal? = none,
+}
+
+// A statement counts until it's withdrawn.
+pub fn Statement.stands(self) -> Bool { @withdrawal is none }

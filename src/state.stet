@@ -2,16 +2,22 @@
 // and each change is synced to a log on disk before the reply is sent.
 import tzdata
 import server/members
+import server/private_rows { Private }
 import server/saved_state
 import server/store
 import ../share/days { Day }
-import ./records { Person, Promise }
+import ./holding
+import ./records { Person, Promise, Statement }
 import ./roles { Role }
 
 pub type State {
   pub time_zone: Text = "UTC",                               // the company's, by its IANA name
   pub people: store.Table<Text, Person> = store.Table(),     // by account id
   pub promises: store.Table<Text, Promise> = store.Table(),  // by id
+
+  // By the promise's id and then the statement's. These admit to breaches of contract, so they're
+  // private, and a row's owner is its promise.
+  pub statements: store.Table<(Text, Text), Private<Statement>> = store.Table(),
 }
 
 pub State is store.Tables
@@ -43,7 +49,7 @@ pub State is saved_state.Stored {
   // This runs after every change, whichever mutation, job or sign-up made it. If a rule is broken,
   // nothing is saved. `stet prove` shows that no change breaks one that has a `proved require`.
   fn rules(before: State, after: State, edit tx: saved_state.Tx) {
-    State { time_zone, people, promises } = after
+    State { time_zone, people, promises, statements } = after
     is_administrator = roles.is_administrator(tx.role)
 
     may_change_zone = is_administrator or time_zone == before.time_zone
@@ -57,5 +63,53 @@ pub State is saved_state.Stored {
     may_change_promises = promises.all_changes(before.promises, (_, _, _) => is_administrator)
     kept_promises = tx.keeps_rule("only an administrator changes a promise", may_change_promises)
     proved require kept_promises
+
+    are_fairly_made = statements.all_changes(before.statements, ((promise_id, _), was, row) => {
+      was is not none
+        or (row is some(added) and after.is_fairly_made(promise_id, added, tx.user_id, tx.now))
+    })
+
+    kept_fair = tx.keeps_rule(
+      "people speak only in their own name, for past days that they held",
+      are_fairly_made,
+    )
+    proved require kept_fair
+
+    are_unchanged = statements.all_old_rows(before.statements, _ => false)
+    kept_unchanged = tx.keeps_rule("a statement is never edited or deleted", are_unchanged)
+    proved require kept_unchanged
+
+    are_still_held = promises.all_changes(before.promises, (id, _, _) => after.backs_statements(id))
+    kept_held = tx.keeps_rule("nobody loses a day that they have spoken for", are_still_held)
+    proved require kept_held
   }
+}
+
+// ## What the rules ask
+
+fn State.is_fairly_made(
+  self,
+  promise_id: Str,
+  row: Private<Statement>,
+  user_id: Str,
+  now: Moment,
+) -> Bool {
+  statement = row.read(private_rows.read_as(promise_id)) else return false
+  promise = @promises.get(promise_id) else return false
+  statement.author_id == user_id
+    and statement.made_at == now
+    and statement.stands()
+    and statement.span.last < @today(now)
+    and holding.was_held(promise, statement)
+}
+
+// Whether each statement that stands about this promise is for days that its author held. A promise
+// that's gone can't have any statements at all.
+fn State.backs_statements(self, promise_id: Str) -> Bool {
+  promise = @promises.get(promise_id) else return @statements.count_under(promise_id) == 0
+  reader = private_rows.read_as(promise_id)
+  @statements.all().under(promise_id).to_list().all(((_, row)) => {
+    statement = row.read(reader) else return false
+    not statement.stands() or holding.was_held(promise, statement)
+  })
 }

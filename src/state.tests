@@ -1,17 +1,32 @@
 // These tests break each rule in `State.rules` on purpose. The mutations never do, so nothing else
 // would notice if a rule were weakened or removed.
-import ../share/days { span }
-import ./records { Description }
+import ../share/days { Span, span }
+import ./records { Assignment, Description, Verdict }
 
-fn insurance() -> Promise {
+const now = days.date("2027-03-01").start_of_day()
+
+// Ann holds this from 10 January on.
+fn insurance(held: Span = span("2027-01-10")) -> Promise {
   description = Description { title: "Insure it", contract: "Lease", clause: "", wording: "" }
-  Promise { description, term: span("2027-01-01") }
+  assignment = Assignment { id: "a", owner_id: "ann", span: held }
+  Promise { description, term: span("2027-01-01"), assignments: [assignment] }
 }
+
+fn said(author_id: Str, period: Span, verdict: Verdict = :kept) -> Statement {
+  Statement { author_id, span: period, verdict, note: "", made_at: now }
+}
+
+fn State.put_statement(edit self, id: Str, statement: Statement) {
+  @statements.put(("p", id), Private("p", statement))
+}
+
+const late_january = span("2027-01-20", "2027-01-31")
 
 fn sample_state() -> State {
   var sample = State {}
   sample.people.insert("ann", Person { name: "Ann" })
   sample.promises.insert("p", insurance())
+  sample.put_statement("kept", said("ann", late_january))
   sample
 }
 
@@ -21,7 +36,7 @@ fn is_allowed(user_id: Str, make_edit: fn(edit State)) -> Bool {
   before = sample_state()
   role = if user_id == "admin" { Role.administrator } else { Role.owner }
   var after = copy before
-  var tx = saved_state.fake_tx(user_id, days.date("2027-03-01").start_of_day(), role.rank())
+  var tx = saved_state.fake_tx(user_id, now, role.rank())
   make_edit(edit after)
   saved_state.run_rules(before, after, edit tx)
   tx.broken_rule is none
@@ -43,5 +58,42 @@ test "only an administrator changes a promise" {
   user_id = each("ann", "admin")
   expect is_allowed(user_id, current => current.promises.put("q", insurance()))
     == (user_id == "admin")
-  expect is_allowed(user_id, current => current.promises.remove("p")) == (user_id == "admin")
+  expect is_allowed(user_id, current => current.promises.put("p", insurance(span("2027-01-01"))))
+    == (user_id == "admin")
+}
+
+fn may_say(user_id: Str, statement: Statement) -> Bool {
+  is_allowed(user_id, current => current.put_statement("new", statement))
+}
+
+test "people speak only in their own name, for past days that they held" {
+  expect may_say("ann", said("ann", span("2027-01-10", "2027-02-28")))
+  expect not may_say(each("bo", "admin"), said("ann", late_january))
+  expect not may_say("admin", said("admin", late_january))
+  expect not may_say("ann", said("ann", span("2027-01-09", "2027-02-28")))
+  expect not may_say("ann", said("ann", span("2027-01-10", "2027-03-01")))
+  expect not may_say("ann", Statement { ..said("ann", late_january), made_at: now - 1h })
+}
+
+test "a statement is never edited or deleted" {
+  user_id = each("ann", "admin")
+  expect not is_allowed(user_id, current => current.statements.remove(("p", "kept")))
+  expect not is_allowed(
+    user_id,
+    current => current.put_statement("kept", said("ann", late_january, :unknown)),
+  )
+}
+
+test "nobody loses a day that they have spoken for" {
+  expect is_allowed("admin", current => current.promises.put("p", insurance(late_january)))
+  expect not is_allowed(
+    "admin",
+    current => current.promises.put("p", insurance(span("2027-01-21"))),
+  )
+  expect not is_allowed("admin", current => current.promises.put("p", Promise {
+    ..insurance(),
+    term: span("2027-01-21"),
+  }))
+
+  expect not is_allowed("admin", current => current.promises.remove("p"))
 }

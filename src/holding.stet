@@ -1,0 +1,40 @@
+// Who held a promise on which days, which decides what each person may speak for.
+import ../share/days { Day, Span }
+import ./records { Promise, Statement }
+
+// Someone holds a promise on a day when it's in force and is assigned to them.
+pub spec fn held_on(promise: Promise, person_id: Str, day: Int) -> Bool {
+  promise.term.first <= day <= promise.term.last and any assignment in promise.assignments {
+    assignment.owner_id == person_id and assignment.span.first <= day <= assignment.span.last
+  }
+}
+
+// A span may run across several of a person's assignments, as long as no day lies between them.
+pub fn first_day_not_held(promise: Promise, person_id: Str, span: Span) -> Day? {
+  claim (result is none)
+    == (every day in span.first..=span.last { held_on(promise, person_id, day) })
+  claim if result is some(day) { span.has(day) and not held_on(promise, person_id, day) }
+
+  var next = span.first
+  loop {
+    invariant span.has(next)
+    invariant every day in span.first..next { held_on(promise, person_id, day) }
+
+    if not promise.term.has(next) { return next }
+    covering = promise.assignments.first_where(it => it.owner_id == person_id and it.span.has(next))
+      else return next
+
+    held_until = min(covering.span.last, promise.term.last)
+    if held_until >= span.last { return none }
+    next = held_until + 1
+  }
+}
+
+// Whether a statement's author held the promise on every day that they spoke for.
+pub fn was_held(promise: Promise, statement: Statement) -> Bool {
+  claim result == (every day in statement.span.first..=statement.span.last {
+    held_on(promise, statement.author_id, day)
+  })
+
+  first_day_not_held(promise, statement.author_id, statement.span) is none
+}

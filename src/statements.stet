@@ -1,0 +1,59 @@
+// Checking in: an owner's statement that a promise was kept, broken or unknown over some days.
+import calls { Seen }
+import time { Date }
+import server/backend { Tx, User }
+import server/private_rows { Private }
+import ../share/days { Dates, Day, Span }
+import ./access
+import ./holding
+import ./records { Description, Promise, Prose, Statement, Verdict }
+import ./state { State }
+
+pub data CheckIn { first: Date, last: Date, verdict: Verdict, note: Prose }
+
+// `seen` is the promise as the owner read it, so that they can't vouch for words that have changed.
+export mutation make(
+  user: User,
+  edit db: State,
+  edit tx: Tx,
+  promise_id: Text,
+  seen: Seen<Description>,
+  check_in: CheckIn,
+) {
+  promise = access.promise(db, user, promise_id)
+  seen.check_unchanged(
+    promise.description,
+    "The promise has just been reworded. Read it again before you check in.",
+  )
+
+  span = Dates { first: check_in.first, last: check_in.last }.span()
+  check_may_speak(promise, tx.user_id, span, db.today(tx.now))
+  statement = Statement {
+    author_id: tx.user_id,
+    span,
+    verdict: check_in.verdict,
+    note: check_in.note,
+    made_at: tx.now,
+  }
+
+  db.statements.insert((promise_id, tx.new_id()), Private(promise_id, statement))
+}
+
+// The rules would all hold if every statement were refused, so this claims exactly when one isn't.
+fn check_may_speak(promise: Promise, person_id: Str, span: Span, today: Day) {
+  claim succeeds == (every day in span.first..=span.last {
+    day < today and holding.held_on(promise, person_id, day)
+  })
+
+  if span.last >= today {
+    fail calls.invalid(
+      "You can only speak for days that have passed, and today is {days.day_text(today)}."
+    )
+  }
+
+  if holding.first_day_not_held(promise, person_id, span) is some(day) {
+    fail calls.forbidden(
+      "You didn't hold this promise on {days.day_text(day)}, so you can't speak for that day."
+    )
+  }
+}
