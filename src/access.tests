@@ -1,4 +1,4 @@
-import calls { Seen }
+import calls { Edit, Seen }
 import server/access_test { Customer }
 import server/scenarios { anonymous }
 import server/two_worlds
@@ -62,7 +62,9 @@ fn set_up_users(name: Str) -> Customer {
   (leaver, leaver_id) = invited("left-{name}", :administrator)
   promise_id = add_promise(admin, "Insure {name}", span("2027-01-01"))
   admin.send(Server.owners.assign(promise_id, user_id, span("2027-01-01").dates()))
-  seen = Seen.of(user.send(Server.promise_view.get(promise_id)).description)
+  shown = user.send(Server.promise_view.get(promise_id))
+  change = Edit.of(span("2027-01-01").dates(), span("2027-01-02").dates())
+  _ = admin.send(Server.owners.change_dates(promise_id, shown.assignments[0].assignment.id, change))
   check_in = CheckIn {
     first: date("2027-01-05"),
     last: date("2027-01-09"),
@@ -70,7 +72,7 @@ fn set_up_users(name: Str) -> Customer {
     note: "{name} checked",
   }
 
-  user.send(Server.statements.make(promise_id, seen, check_in))
+  user.send(Server.statements.make(promise_id, Seen.of(shown.description), check_in))
   Customer {
     people: [user],
     staff: [copy admin],  // They may see every user's data.

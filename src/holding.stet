@@ -38,3 +38,11 @@ pub fn was_held(promise: Promise, statement: Statement) -> Bool {
 
   first_day_not_held(promise, statement.author_id, statement.span) is none
 }
+
+// The ids are sorted, so that two days with the same owners give the same list.
+pub fn owners_on(promise: Promise, day: Int) -> List<Text> {
+  claim every person_id: Text { result.has(person_id) == held_on(promise, person_id, day) }
+
+  if not promise.term.has(day) { return [] }
+  promise.assignments.filter(it => it.span.has(day)).map(it => it.owner_id).sorted()
+}
