@@ -58,9 +58,9 @@ test "an owner sees a promise only while they have an assignment to it" {
     reading = Server.promise_view.get(office.promise_id)
     office.assign(office.ann_id, span("2027-01-01", "2027-01-31"))
     expect office.ann.send(reading).description.title == "Keep the site insured"
-    expect office.ann.send(Server.board.rows()).size == 1
+    expect office.ann.send(Server.board.get()).contracts.size == 1
     expect office.bo.send(reading) fails e and e.kind is :not_found
-    expect office.bo.send(Server.board.rows()).is_empty()
+    expect office.bo.send(Server.board.get()).contracts.is_empty()
 
     office.admin.send(Server.owners.remove(office.promise_id, Seen.of(office.assignment(0))))
     expect office.ann.send(reading) fails e and e.kind is :not_found

@@ -6,6 +6,7 @@
 import server/backend { After, Staff, Tx }
 import server/members
 import server/password_reset
+import ../share/segments { Named }
 import ./account_mail
 import ./records { Name, Person }
 import ./roles { Role }
@@ -24,9 +25,6 @@ pub fn add_first_admin() {
     },
   )
 }
-
-// How someone is shown beside an assignment or a statement. It leaves out their email address.
-pub data Named { key id: Text, name: Text, has_left: Bool }
 
 pub fn named(db: State, id: Str) -> Named {
   person = db.people.get(id) else panic("a person's row is never removed")

@@ -1,11 +1,11 @@
 // All that's shown about one promise.
 import server/backend { Now, User }
 import ../share/days { Span }
-import ./access
-import ./people { Named }
+import ../share/segments { Named, Segment }
+import ./dossiers
+import ./people
 import ./records { Assignment, Description, Statement, Verdict }
 import ./state { State }
-import ./timeline { Stretch }
 
 pub data ShownAssignment { assignment: Assignment, owner: Named }
 
@@ -24,25 +24,21 @@ pub data PromiseView {
   term: Span,
   assignments: List<ShownAssignment>,
   statements: List<ShownStatement>,
-  past: List<Stretch>,
-  ahead: List<Stretch>,
+  segments: List<Segment>,
 }
 
 export query get(user: User, db: State, now: Now, id: Text) -> PromiseView {
-  promise = access.promise(db, user, id)
-  (statements, today) = (access.statements(db, user, id), db.today(now))
+  dossiers.Dossier { promise, statements, segments, .. } = dossiers.one(db, user, id, db.today(now))
   PromiseView {
     id,
-    past: timeline.past(promise, statements.map(it => it.1), today),
-    ahead: timeline.ahead(promise, today),
+    segments,
     description: promise.description,
     term: promise.term,
     assignments: promise.assignments.map(assignment => ShownAssignment {
       assignment,
       owner: people.named(db, assignment.owner_id),
     }),
-    statements: statements
-      .map(((statement_id, statement)) => shown(db, statement_id, statement)),
+    statements: statements.map(((statement_id, statement)) => shown(db, statement_id, statement)),
   }
 }
 

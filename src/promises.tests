@@ -33,7 +33,7 @@ test "an administrator adds a promise, after being told that its dates are backw
     tab.type("Last day", "")
     tab.click("Add")
     expect tab.has_text(css("main"), "Keep the site insured")
-    expect tab.has_text(css("main"), "1 Jan 2027 onward")
+    expect tab.is_visible("1 Jan – 28 Feb 2027 · Gap: no owner")
   })
 }
 
@@ -55,6 +55,6 @@ test "a promise is added once, even if it's sent again after the server is kille
     kill()
     start([])
     expect add_promise(same_call, "Insure it", span("2027-01-01")) == id
-    expect admin.send(Server.board.rows()).size == 1
+    expect admin.send(Server.board.get()).contracts[0].rows.size == 1
   })
 }

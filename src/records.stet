@@ -1,4 +1,5 @@
 // The rows that the server saves. A form shows the message that follows each `where`.
+import unicode
 import ../share/days { Span }
 
 pub type Name = Text
@@ -15,6 +16,9 @@ pub data Person { name: Name, has_left: Bool = false }
 
 // What was promised, and where. `wording` is what the contract says.
 pub data Description { title: Title, contract: Title, clause: Clause, wording: Prose }
+
+// Promises are in the same contract if its name differs only in case or spacing.
+pub fn contract_key(contract: Str) -> Text { unicode.name_key(contract) }
 
 pub data Assignment { key id: Text, owner_id: Text, span: Span }
 

@@ -1,0 +1,45 @@
+// A timeline as people are shown it.
+import ./days { Span }
+
+// How someone is shown beside an assignment or a statement. It leaves out their email address.
+pub data Named { key id: Text, name: Text, has_left: Bool }
+
+pub fn Named.text(self) -> Text {
+  if @has_left { "{@name} (left)" } else { @name }
+}
+
+pub fn names_text(people: [Named]) -> Text {
+  if people.is_empty() { "Nobody" } else { people.map(person => person.text()).join(" and ") }
+}
+
+// The last two are for today and the days to come.
+pub table Kind | label: Str {
+  kept         | "Kept"
+  broken       | "Broken"
+  unknown      | "Unknown"
+  unanswered   | "Gap: no statement"
+  unowned      | "Gap: no owner"
+  upcoming     | "Still to come"
+  vacant       | "No owner yet"
+}
+
+pub fn Kind.is_gap(self) -> Bool { self is :unanswered | :unowned }
+
+pub fn Kind.is_past(self) -> Bool { self is not :upcoming | :vacant }
+
+pub data Segment { span: Span, kind: Kind, owners: List<Named> }
+
+pub fn Segment.text(self) -> Text {
+  heading: Text = "{@span.text()} · {@kind.label}"
+  if @owners.is_empty() { heading } else { "{heading} · {names_text(@owners)}" }
+}
+
+pub fn days_of(timeline: [Segment], counts: fn(Kind) -> Bool) -> Int {
+  timeline.filter(segment => counts(segment.kind)).sum(segment => segment.span.day_count())
+}
+
+// This rounds down, so that 100% means every single day. It's none if no day has passed.
+pub fn percent_kept(timeline: [Segment]) -> Int? {
+  past_days = days_of(timeline, kind => kind.is_past())
+  if past_days == 0 { none } else { days_of(timeline, kind => kind is :kept) * 100 / past_days }
+}

@@ -1,0 +1,119 @@
+import test_tabs { BrowserTab, becomes_true, css }
+import server/scenarios { wait }
+import ../share/days { span }
+import ./account { signed_in }
+import ./main { play }
+import ./owners { Office, open_office }
+import ./people { invited }
+import ./promises { add_promise, details }
+import ./statements { say }
+
+with scenarios, test_tabs
+
+// The 59 days of January and February, with a single day between Ann and Bo. Of those, 43 are kept,
+// 3 broken, 2 unknown, 10 have no statement from their owner, and 1 had no owner.
+pub fn office_with_gaps() -> Office {
+  office = open_office()
+  office.assign(office.ann_id, span("2027-01-01", "2027-01-30"))
+  office.assign(office.bo_id, span("2027-02-01", "2027-03-05"))
+  say(office, office.ann, :kept, span("2027-01-01", "2027-01-29"), "Certificate on file")
+  say(office, office.ann, :broken, span("2027-01-10", "2027-01-12"), "The premium bounced")
+  say(office, office.bo, :unknown, span("2027-02-01", "2027-02-04"))
+  say(office, office.bo, :kept, span("2027-02-03", "2027-02-19"))
+  office
+}
+
+// The label of each mark in `track`, from left to right.
+pub fn marks(tab: BrowserTab, track: Str) -> List<Text> {
+  List.filled_by(tab.count(css("{track} .mark")), i => {
+    tab.attribute(css("{track} .mark:nth-child({i + 1})"), "aria-label") else ""
+  })
+}
+
+test "the board draws each stretch where it belongs, and adds up the days" {
+  play(() => {
+    tab = office_with_gaps().admin.open_tab("/")
+    tab.click("90 days")
+    expect marks(tab, ".track") == [
+      "1–9 Jan 2027 · Kept · Ann",
+      "10–12 Jan 2027 · Broken · Ann",
+      "13–29 Jan 2027 · Kept · Ann",
+      "30 Jan 2027 · Gap: no statement · Ann",
+      "31 Jan 2027 · Gap: no owner",
+      "1–2 Feb 2027 · Unknown · Bo",
+      "3–19 Feb 2027 · Kept · Bo",
+      "20–28 Feb 2027 · Gap: no statement · Bo",
+      "1–5 Mar 2027 · Still to come · Bo",
+      "6 Mar 2027 onward · No owner yet",
+    ]
+
+    // The 100 days from 1 December are drawn, so each is 1% wide.
+    expect tab.attribute(css(".mark.kind-broken"), "style") == "left: 40%; width: 3%;"
+    expect tab.attribute(css(".mark.kind-vacant"), "style") == "left: 95%; width: 5%;"
+    expect tab.texts(css(".stats dd")) == [
+      "72%", "43 of 59 days so far", "10 days", "in 2 stretches", "1 day", "in 1 stretch",
+      "3 days", "in 1 stretch", "2 days", "in 1 stretch",
+    ]
+    expect tab.texts(css(".lane .badge")) == ["11 days in gaps", "3 days broken", "2 days unknown"]
+    expect tab.texts(css(".lane-name small")) == ["Bo"]
+  })
+}
+
+test "a gap of one day can be seen among twenty years, even on a phone" {
+  play(() => {
+    start = open_office()
+    office = Office {
+      ..start,
+      promise_id: add_promise(start.admin, "Pay the rent", span("2007-03-01")),
+    }
+
+    office.assign(office.ann_id, span("2007-03-01"))
+    say(office, office.ann, :kept, span("2007-03-01", "2015-06-09"))
+    say(office, office.ann, :kept, span("2015-06-11", "2027-02-28"))
+    tab = office.ann.open_tab("/?zoom=all_time")
+    tab.resize(390, 800)
+    expect tab.bounding_box(css(".mark.kind-unanswered")).width >= 4.0
+    expect tab.texts(css(".stats dd"))[0] == "99%"
+    expect not tab.overflows_horizontally(css("html"))
+  })
+}
+
+test "an open board follows a check-in, and gains a gap when the next day ends" {
+  play(() => {
+    office = open_office()
+    office.assign(office.ann_id, span("2027-01-01"))
+    tab = office.admin.open_tab("/")
+    say(office, office.ann, :kept, span("2027-01-01", "2027-02-28"))
+    expect becomes_true(5s, () => tab.texts(css(".lane .badge")) == ["No gaps"])
+    tab.hide()
+    wait(15h)
+    tab.show()
+    expect becomes_true(5s, () => tab.texts(css(".lane .badge")) == ["1 day in gaps"])
+  })
+}
+
+test "promises are grouped by contract, however it's typed, and can be searched for" {
+  play(() => {
+    admin = office_with_gaps().admin
+    _ = admin.send(
+      Server.promises.add(details("Guard the gate", span("2027-04-01"), "Yard licence"))
+    )
+    _ = admin.send(
+      Server.promises.add(details("Heat it", span("2026-01-01", "2026-12-31"), "depot LEASE "))
+    )
+    tab = admin.open_tab("/")
+    expect tab.texts(css(".chart h2")) == ["Depot lease", "Yard licence"]
+    expect tab.texts(css(".lane-name small")) == ["Bo", "Ended 31 Dec 2026", "Starts 1 Apr 2027"]
+    tab.type("Search", "ann")
+    expect tab.texts(css(".lane-name a")) == ["Keep the site insured"]
+    tab.type("Search", "zebra")
+    expect tab.is_visible("No promise matches that search.")
+  })
+}
+
+test "an empty board says what happens next" {
+  play(() => {
+    expect signed_in("admin").open_tab("/").has_text(css(".empty"), "Start by adding a promise")
+    expect invited("Ann").0.open_tab("/").is_visible("No promise has been assigned to you yet.")
+  })
+}
