@@ -54,6 +54,12 @@ h2 + .lane, .lane + .lane { border-top: 1px solid var(--border) }
 .mark { position: absolute; inset-block: 0; min-width: 3px; box-shadow: -1px 0 var(--card) }
 .mark:hover { filter: brightness(1.1) }
 .today-line { position: absolute; inset-block: -0.4rem; border-left: 2px solid var(--primary); pointer-events: none }
+.picked-line { position: absolute; inset-block: -0.2rem; z-index: 3; border-left: 2px dotted var(--foreground); pointer-events: none }
+.one-promise { --lane-columns: minmax(8rem, 12rem) 1fr }
+.joined .track { height: 2.25rem }
+.owner-lane .track { height: 0.85rem; margin-block: 3px }
+.owner-lane .mark.pin { inset-block: 0 }
+.held { inset-block: 0.25rem; border-radius: 2px; background: var(--primary) }
 
 /* Gaps stick out above the track and breaches below it, so that neighbors can't hide each other. */
 .pin:not(.kind-kept, .kind-upcoming) { z-index: 1; min-width: 4px; border-radius: 2px }
@@ -61,6 +67,17 @@ h2 + .lane, .lane + .lane { border-top: 1px solid var(--border) }
 .pin.kind-unowned { top: -0.55rem; bottom: 0.5rem; z-index: 2; background: light-dark(#1d2433, #f1f3f8) }
 .pin.kind-broken { bottom: -0.4rem }
 
+.prose { white-space: pre-line; overflow-wrap: anywhere }
+blockquote.prose { max-width: 52rem; margin-bottom: 1.5rem; padding-left: 1rem; border-left: 3px solid var(--border); font: 1.05rem/1.5 Georgia, serif }
+.aside { --gap: 2rem; flex-basis: 20rem }
+.aside > section { padding-top: 0.8rem; border-top: 2px solid var(--foreground) }
+label.inline { display: flex; align-items: center; gap: 0.5rem; font-weight: 400; white-space: nowrap }
+.day-answer { display: flex; flex-wrap: wrap; align-items: center; gap: 0.4rem 1rem }
+.statement { display: grid; gap: 0.25rem }
+.statement p { margin: 0 }
+.statement .kind-label { min-width: 5.5rem; font-weight: 600 }
+.remark { font-size: 0.92em; color: light-dark(#8a4b00, #f5c26b) }
+.list:empty { display: none }
 .stats { margin-bottom: 1.25rem }
 .toolbar > input { flex: 1 1 14rem; max-width: 22rem }
 

@@ -11,7 +11,7 @@ pub data Contract { key name: Text, rows: List<BoardRow> }
 pub data Board { today: Day, contracts: List<Contract> }
 
 export query get(user: User, db: State, now: Now) -> Board {
-  today = db.today(now)
+  today = db.day_of(now)
   var contracts = Map<Text, Contract>()
   for dossier in dossiers.all(db, user, today) {
     records.Description { title, contract, .. } = dossier.promise.description

@@ -9,7 +9,7 @@ import ./state { State }
 pub data Settings { time_zone: Text, today: Day }
 
 export query settings(_: Staff, db: State, now: Now) -> Settings {
-  Settings { time_zone: db.time_zone, today: db.today(now) }
+  Settings { time_zone: db.time_zone, today: db.day_of(now) }
 }
 
 const max_suggestions = 30

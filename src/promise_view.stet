@@ -1,8 +1,8 @@
 // All that's shown about one promise.
 import server/backend { Now, User }
-import ../share/days { Span }
-import ../share/segments { Named, Segment }
-import ./dossiers
+import ../share/days { Day, Span }
+import ../share/segments { Kind, Named, Segment }
+import ./dossiers { Dossier }
 import ./people
 import ./records { Assignment, Description, Statement, Verdict }
 import ./state { State }
@@ -13,27 +13,30 @@ pub data ShownStatement {
   key id: Text,
   author: Named,
   span: Span,
-  verdict: Verdict,
+  kind: Kind,
   note: Text,
-  made_at: Moment,
+  made_on: Day,
 }
 
 pub data PromiseView {
   id: Text,
+  today: Day,
   description: Description,
   term: Span,
+  segments: List<Segment>,
   assignments: List<ShownAssignment>,
   statements: List<ShownStatement>,
-  segments: List<Segment>,
 }
 
 export query get(user: User, db: State, now: Now, id: Text) -> PromiseView {
-  dossiers.Dossier { promise, statements, segments, .. } = dossiers.one(db, user, id, db.today(now))
+  today = db.day_of(now)
+  Dossier { promise, statements, segments, .. } = dossiers.one(db, user, id, today)
   PromiseView {
     id,
-    segments,
+    today,
     description: promise.description,
     term: promise.term,
+    segments,
     assignments: promise.assignments.map(assignment => ShownAssignment {
       assignment,
       owner: people.named(db, assignment.owner_id),
@@ -43,6 +46,18 @@ export query get(user: User, db: State, now: Now, id: Text) -> PromiseView {
 }
 
 fn shown(db: State, id: Str, statement: Statement) -> ShownStatement {
-  Statement { author_id, span, verdict, note, made_at, .. } = statement
-  ShownStatement { id, author: people.named(db, author_id), span, verdict, note, made_at }
+  ShownStatement {
+    id,
+    author: people.named(db, statement.author_id),
+    span: statement.span,
+    kind: kind_of(statement.verdict),
+    note: statement.note,
+    made_on: db.day_of(statement.made_at),
+  }
+}
+
+table kind_of(verdict: Verdict) -> Kind {
+  :kept    => :kept
+  :broken  => :broken
+  :unknown => :unknown
 }

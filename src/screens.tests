@@ -59,7 +59,7 @@ pub fn busy_office() -> Office {
 
   data_home = office.with_promise(
     "Northwind services agreement",
-    "Sch. 3",
+    "14.3",
     "Hold customer data only in the EU",
     span("2026-06-01", "2029-05-31"),
   )
@@ -81,9 +81,16 @@ pub fn busy_office() -> Office {
 test "every screen fits a phone" {
   set_time_limit(2m)
   play(() => {
-    tab = busy_office().admin.open_tab("/")
+    office = busy_office()
+    tab = office.admin.open_tab("/")
     tab.resize(390, 800)
-    addresses: [Str] = ["/", "/people", "/settings", "/account"]
+    addresses: List<Text> = [
+      "/",
+      "/promises/{office.promise_id}",
+      "/people",
+      "/settings",
+      "/account",
+    ]
     for address in addresses {
       tab.visit(address)
       expect not tab.overflows_horizontally(css("html"))

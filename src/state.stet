@@ -22,10 +22,10 @@ pub type State {
 
 pub State is store.Tables
 
-// The company's date. Only the days before it have passed.
-pub fn State.today(self, now: Moment) -> Day {
+// The company's date at that moment.
+pub fn State.day_of(self, moment: Moment) -> Day {
   zone = tzdata.load(@time_zone) else panic("only a known time zone is saved")
-  zone.to_local(now).date.day_number()
+  zone.to_local(moment).date.day_number()
 }
 
 pub fn State.name_of(self, person_id: Str) -> Text { @people.get(person_id)?.name else "" }
@@ -99,7 +99,7 @@ fn State.is_fairly_made(
   statement.author_id == user_id
     and statement.made_at == now
     and statement.stands()
-    and statement.span.last < @today(now)
+    and statement.span.last < @day_of(now)
     and holding.was_held(promise, statement)
 }
 

@@ -27,7 +27,7 @@ export mutation make(
   )
 
   span = Dates { first: check_in.first, last: check_in.last }.span()
-  check_may_speak(promise, tx.user_id, span, db.today(tx.now))
+  check_may_speak(promise, tx.user_id, span, db.day_of(tx.now))
   statement = Statement {
     author_id: tx.user_id,
     span,

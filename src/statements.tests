@@ -25,7 +25,7 @@ pub fn say(office: Office, owner: TestClient, verdict: Verdict, period: Span, no
 }
 
 fn on_record(office: Office) -> List<Text> {
-  office.view().statements.map(it => "{it.author.name}: {it.verdict.name} {it.span.text()}")
+  office.view().statements.map(it => "{it.author.name}: {it.kind.name} {it.span.text()}")
 }
 
 test "an owner speaks for the days that they held, even after handing over" {

@@ -1,6 +1,6 @@
 // The parts that a timeline is drawn from.
 import time { Date }
-import ../../share/days { Span }
+import ../../share/days { Day, Span }
 import ../../share/segments { Kind, Segment }
 import ./scale { Scale, Zoom }
 
@@ -13,16 +13,23 @@ pub view Strip(promise_id: Str, timeline: [Segment], scale: Scale) {
         scale={scale}
         label={segment.text()}
         class="kind-{segment.kind.name}"
-        href="/promises/{promise_id}?day={Date.from_day_number(segment.span.first)}"
+        href={day_link(promise_id, segment.span.first)}
       />
     }
   </Track>
+}
+
+pub fn day_link(promise_id: Str, day: Day) -> Href {
+  "/promises/{promise_id}?day={Date.from_day_number(day)}"
 }
 
 pub view Track(scale: Scale, children: view()) {
   <div class="track">
     children()
     <span class="today-line" style.left="{scale.start(scale.today)}%"></span>
+    if scale.picked is some(day) and scale.window.has(day) {
+      <span class="picked-line" style.left="{scale.start(day)}%"></span>
+    }
   </div>
 }
 

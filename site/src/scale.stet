@@ -8,8 +8,8 @@ pub table Zoom | label: Str {
   all_time     | "All time"
 }
 
-// `window` is the days that are drawn.
-pub data Scale { window: Span, today: Day }
+// `window` is the days that are drawn, and `picked` is one to point out.
+pub data Scale { window: Span, today: Day, picked: Day? = none }
 
 // `earliest` is the first day that there's anything to draw for. A little of the future is shown
 // too, so that a handover can be seen coming.

@@ -1,0 +1,43 @@
+// One promise: its timeline, the statements that it's joined from, and its owners.
+import time { Date }
+import ../../src/promise_view
+import ../../src/records { Description }
+import ./figures { Figures }
+import ./layout { Shell }
+import ./owner_list { OwnerList }
+import ./promise_chart { PromiseChart }
+import ./scale { Zoom }
+import ./statement_list { StatementList }
+
+view PromiseScreen(
+  id: Text,
+  edit zoom: Zoom = :all_time,
+  edit day: Date? = none,
+) at "/promises/{id}" in Shell {
+  live promise = await Server.promise_view.get(id)
+  live description = @promise.description
+
+  <title>{@description.title}</title>
+  <header>
+    <hgroup>
+      <h1>{@description.title}</h1>
+      <p>"{source(@description)} · In force {@promise.term.text()}"</p>
+    </hgroup>
+  </header>
+  if not @description.wording.is_blank() {
+    <blockquote class="prose">{@description.wording}</blockquote>
+  }
+  <Figures timeline={@promise.segments}/>
+  <PromiseChart promise={@promise} zoom={edit @zoom} day={@day?.day_number()}/>
+  <div class="columns">
+    <StatementList promise={@promise} day={edit @day}/>
+    <div class="stack aside">
+      <OwnerList promise={@promise}/>
+    </div>
+  </div>
+}
+
+pub fn source(description: Description) -> Text {
+  Description { contract, clause, .. } = description
+  if clause.is_blank() { contract } else { "{contract}, clause {clause}" }
+}
