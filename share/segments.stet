@@ -43,3 +43,15 @@ pub fn percent_kept(timeline: [Segment]) -> Int? {
   past_days = days_of(timeline, kind => kind.is_past())
   if past_days == 0 { none } else { days_of(timeline, kind => kind is :kept) * 100 / past_days }
 }
+
+// Widens days that have no owner to all such days on either side, which may run on past today.
+pub fn vacancy_around(timeline: [Segment], ownerless: Span) -> Span {
+  owned = timeline.filter(segment => not segment.owners.is_empty()).map(segment => segment.span)
+  (term_first, term_last) = (timeline[0].span.first, timeline[timeline.size - 1].span.last)
+  Span {
+    first: owned.last_where(span => span.last < ownerless.first).map(span => span.last + 1)
+      else term_first,
+    last: owned.first_where(span => span.first > ownerless.last).map(span => span.first - 1)
+      else term_last,
+  }
+}

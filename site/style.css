@@ -12,6 +12,8 @@
 fieldset[name=code] { display: contents }
 
 .short-form { max-width: 28rem }
+.picker { display: grid; gap: 0.4rem }
+.picker input { width: 100% }
 .fields { display: grid; grid-template-columns: repeat(auto-fit, minmax(9rem, 1fr)); gap: 1rem }
 
 /* What each kind of day looks like. Each has a pattern or a shape as well as a color. */
@@ -69,7 +71,8 @@ h2 + .lane, .lane + .lane { border-top: 1px solid var(--border) }
 
 .prose { white-space: pre-line; overflow-wrap: anywhere }
 blockquote.prose { max-width: 52rem; margin-bottom: 1.5rem; padding-left: 1rem; border-left: 3px solid var(--border); font: 1.05rem/1.5 Georgia, serif }
-.aside { --gap: 2rem; flex-basis: 20rem }
+.aside { --gap: 2rem; flex: 1 1 20rem }
+.statements { flex: 2 1 28rem }
 .aside > section { padding-top: 0.8rem; border-top: 2px solid var(--foreground) }
 label.inline { display: flex; align-items: center; gap: 0.5rem; font-weight: 400; white-space: nowrap }
 .day-answer { display: flex; flex-wrap: wrap; align-items: center; gap: 0.4rem 1rem }

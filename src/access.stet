@@ -22,6 +22,8 @@ pub fn promise(db: State, user: User, id: Str) -> Promise {
   fail calls.not_found("There's no such promise, or it isn't assigned to you.")
 }
 
+pub fn may_change_promises(user: User) -> Bool { roles.is_administrator(user.role) }
+
 pub fn promise_to_change(db: State, _staff: Staff, id: Str) -> Promise {
   db.promises.get(id) else fail calls.not_found("That promise has been deleted.")
 }

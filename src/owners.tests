@@ -1,3 +1,4 @@
+import test_tabs { BrowserTab, css }
 import server/scenarios { TestClient }
 import ../share/days { date, span }
 import ./account { signed_in }
@@ -7,7 +8,7 @@ import ./people { invited }
 import ./promise_view
 import ./promises { add_promise }
 
-with scenarios
+with scenarios, test_tabs
 
 // An administrator, two owners, and a promise that has been in force since 1 Jan 2027. A scene
 // starts on 1 Mar 2027.
@@ -50,6 +51,15 @@ pub fn Office.hand_over(self, seen: Assignment, owner_id: Str, first_day: Str) {
 
 pub fn Office.owners(self) -> List<Text> {
   @view().assignments.map(it => "{it.owner.name}: {it.assignment.span.text()}")
+}
+
+pub fn Office.open_promise(self, client: TestClient) -> BrowserTab {
+  client.open_tab("/promises/{@promise_id}")
+}
+
+pub fn pick_owner(tab: BrowserTab, field: Str, name: Str) {
+  tab.type(field, name)
+  tab.click("{name} ({name.lower_ascii()}@example.com)")
 }
 
 test "an owner sees a promise only while they have an assignment to it" {
@@ -123,6 +133,8 @@ test "an owner can't change who owns what, even their own assignment" {
   play(() => {
     office = open_office()
     office.assign(office.ann_id, span("2027-02-01"))
+    tab = office.open_promise(office.ann)
+    expect tab.is_visible("Owners") and tab.count(css(".owners button")) == 0
     as_ann = Office { ..office, admin: office.ann }
     expect as_ann.assign(office.ann_id, span("2027-01-01", "2027-01-31")) fails e
       and e.kind is :forbidden
@@ -131,5 +143,36 @@ test "an owner can't change who owns what, even their own assignment" {
       and e.kind is :forbidden
     removing = Server.owners.remove(office.promise_id, Seen.of(office.assignment(0)))
     expect office.ann.send(removing) fails e and e.kind is :forbidden
+  })
+}
+
+test "an administrator assigns, hands over, changes dates and removes, through the page" {
+  play(() => {
+    office = open_office()
+    tab = office.open_promise(office.admin)
+    listed = css(".owners li strong, .owners li small")
+    tab.click("Assign an owner")
+    pick_owner(tab, "Owner", "Ann")
+    tab.click("Assign")
+    expect tab.texts(listed) == ["Ann", "1 Jan 2027 onward"]
+
+    tab.click("Change Ann, 1 Jan 2027 onward")
+    tab.click("Hand over…")
+    pick_owner(tab, "New owner", "Bo")
+    tab.click(css("button", text: "Hand over"))
+    expect tab.texts(listed) == ["Ann", "1 Jan – 28 Feb 2027", "Bo", "1 Mar 2027 onward"]
+
+    tab.click("Change Ann, 1 Jan – 28 Feb 2027")
+    tab.click("Change dates…")
+    tab.type("Last day", "2027-02-20")
+    tab.click("Save")
+    tab.click("Assign an owner")
+    expect (tab.value("First day"), tab.value("Last day")) == ("2027-02-21", "2027-02-28")
+    tab.click("Cancel")
+
+    tab.click("Change Bo, 1 Mar 2027 onward")
+    tab.click("Remove…")
+    tab.click("Remove")
+    expect tab.texts(listed) == ["Ann", "1 Jan – 20 Feb 2027"]
   })
 }

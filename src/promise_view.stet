@@ -2,6 +2,7 @@
 import server/backend { Now, User }
 import ../share/days { Day, Span }
 import ../share/segments { Kind, Named, Segment }
+import ./access
 import ./dossiers { Dossier }
 import ./people
 import ./records { Assignment, Description, Statement, Verdict }
@@ -21,6 +22,7 @@ pub data ShownStatement {
 pub data PromiseView {
   id: Text,
   today: Day,
+  may_change: Bool,
   description: Description,
   term: Span,
   segments: List<Segment>,
@@ -34,6 +36,7 @@ export query get(user: User, db: State, now: Now, id: Text) -> PromiseView {
   PromiseView {
     id,
     today,
+    may_change: access.may_change_promises(user),
     description: promise.description,
     term: promise.term,
     segments,

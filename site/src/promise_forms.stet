@@ -1,9 +1,10 @@
 // The forms in which an administrator describes a promise.
 import editing { Draft }
+import router
 import widgets/dialog
 import ../../share/days { Dates }
 import ../../src/promises { Details }
-import ./layout { Field }
+import ./layout { Field, FormButtons }
 
 pub view NewPromiseDialog(on.close) {
   var draft = Draft<Details>.blank()
@@ -14,15 +15,12 @@ pub view NewPromiseDialog(on.close) {
       edits={edit @draft}
       key="new"
       on.submit={
-        _ = await Server.promises.add(form)
-        await on.close()
+        id = await Server.promises.add(form)
+        router.push("/promises/{id}")
       }
     >
       <PromiseFields details={edit @draft}/>
-      <footer>
-        <button type="button" on.click={on.close()}>"Cancel"</button>
-        <button class="primary">"Add"</button>
-      </footer>
+      <FormButtons accept="Add" on.cancel={on.close()}/>
     </form>
   </dialog.AlertDialog>
 }

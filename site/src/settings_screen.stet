@@ -23,7 +23,7 @@ view SettingsScreen() at "/settings" in Shell {
       toasts.show("The time zone is saved.", kind: :success)
     }
   >
-    <div>
+    <div class="picker">
       <label for="time-zone">"Time zone"</label>
       <combobox.SelectField
         id="time-zone"
