@@ -82,3 +82,5 @@ pub fn Span.text(self) -> Text {
 }
 
 pub fn count_text(day_count: Int) -> Text { day_count.with_noun("day", "days") }
+
+pub fn list_text(spans: [Span]) -> Text { spans.map(span => span.text()).join(" and ") }

@@ -32,7 +32,9 @@ fieldset[name=code] { display: contents }
 .kind-vacant { outline: 1.5px dashed var(--muted-foreground); outline-offset: -1.5px }
 .swatch { display: inline-block; flex: none; width: 0.85rem; height: 0.85rem; border-radius: 3px }
 .swatch, .mark { print-color-adjust: exact }
-.kind-label, .stats dt { display: inline-flex; align-items: center; gap: 0.45rem }
+.swatch { margin-right: 0.45rem; vertical-align: -0.1rem }
+.kind-label { white-space: nowrap }
+.stats dt { gap: 0 }
 .legend { display: flex; flex-wrap: wrap; gap: 0.35rem 1.1rem; margin: 0; padding: 0; list-style: none }
 .legend { font-size: 0.85em; color: var(--muted-foreground) }
 
@@ -75,7 +77,17 @@ blockquote.prose { max-width: 52rem; margin-bottom: 1.5rem; padding-left: 1rem; 
 .statements { flex: 2 1 28rem }
 .aside > section { padding-top: 0.8rem; border-top: 2px solid var(--foreground) }
 label.inline { display: flex; align-items: center; gap: 0.5rem; font-weight: 400; white-space: nowrap }
-.day-answer { display: flex; flex-wrap: wrap; align-items: center; gap: 0.4rem 1rem }
+.banner { display: flex; flex-wrap: wrap; align-items: center; gap: 0.4rem 1rem }
+dialog.roomy { width: 38rem }
+dialog blockquote.prose { margin-bottom: 1.25rem; font-size: 0.95rem }
+.verdicts { display: grid; grid-template-columns: repeat(auto-fit, minmax(9.5rem, 1fr)); gap: 0.5rem }
+.verdicts > label { align-items: start; margin: 0; padding: 0.7rem; border: 1px solid var(--border); border-radius: var(--radius); cursor: pointer }
+.verdicts > label:has(:checked) { border-color: var(--primary); box-shadow: 0 0 0 1px var(--primary) }
+.verdicts > label > span { display: grid; gap: 0.15rem }
+.verdicts .field-error { grid-column: 1 / -1 }
+nav .badge { background: #f2a71b; color: #241700; font-weight: 600 }
+.duty > div { margin-block: 0 0.75rem }
+.duty .lane-name a { font-size: 1.1rem }
 .statement { display: grid; gap: 0.25rem }
 .statement p { margin: 0 }
 .statement .kind-label { min-width: 5.5rem; font-weight: 600 }

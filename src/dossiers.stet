@@ -22,7 +22,17 @@ pub fn one(db: State, user: User, id: Str, today: Day) -> Dossier {
 
 // Every promise that the user may see, by contract and then in the order that they were added.
 pub fn all(db: State, user: User, today: Day) -> List<Dossier> {
-  var found = access.promises(db, user).map(((id, promise)) => gather(db, user, id, promise, today))
+  gather_each(db, user, access.promises(db, user), today)
+}
+
+// Those of them that a person is assigned to, for any dates.
+pub fn assigned_to(db: State, user: User, person_id: Str, today: Day) -> List<Dossier> {
+  theirs = access.promises(db, user).filter(((_, promise)) => promise.is_assigned_to(person_id))
+  gather_each(db, user, theirs, today)
+}
+
+fn gather_each(db: State, user: User, promises: [(Text, Promise)], today: Day) -> List<Dossier> {
+  var found = promises.map(((id, promise)) => gather(db, user, id, promise, today))
   found.sort_by(dossier => records.contract_key(dossier.promise.description.contract))
   found
 }

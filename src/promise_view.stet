@@ -4,6 +4,7 @@ import ../share/days { Day, Span }
 import ../share/segments { Kind, Named, Segment }
 import ./access
 import ./dossiers { Dossier }
+import ./duties { Duty }
 import ./people
 import ./records { Assignment, Description, Statement, Verdict }
 import ./state { State }
@@ -23,6 +24,7 @@ pub data PromiseView {
   id: Text,
   today: Day,
   may_change: Bool,
+  duty: Duty,  // the user's
   description: Description,
   term: Span,
   segments: List<Segment>,
@@ -32,11 +34,13 @@ pub data PromiseView {
 
 export query get(user: User, db: State, now: Now, id: Text) -> PromiseView {
   today = db.day_of(now)
-  Dossier { promise, statements, segments, .. } = dossiers.one(db, user, id, today)
+  dossier = dossiers.one(db, user, id, today)
+  Dossier { promise, statements, segments, .. } = dossier
   PromiseView {
     id,
     today,
     may_change: access.may_change_promises(user),
+    duty: Duty(dossier, user.id),
     description: promise.description,
     term: promise.term,
     segments,

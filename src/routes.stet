@@ -5,6 +5,7 @@ import ./account
 import ./account_mail
 import ./board
 import ./company
+import ./duties
 import ./owners
 import ./people
 import ./promise_view
@@ -25,6 +26,7 @@ pub fn add(edit router: backend.Router) {
   account.add_routes(edit router)
   board.add_routes(edit router)
   company.add_routes(edit router)
+  duties.add_routes(edit router)
   owners.add_routes(edit router)
   people.add_routes(edit router)
   promise_view.add_routes(edit router)

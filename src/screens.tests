@@ -87,6 +87,7 @@ test "every screen fits a phone" {
     addresses: List<Text> = [
       "/",
       "/promises/{office.promise_id}",
+      "/check-in",
       "/people",
       "/settings",
       "/account",

@@ -5,6 +5,7 @@ import site
 import ./layout { Lobby }
 import ./account_screen
 import ./board_screen
+import ./check_in_screen
 import ./people_screen
 import ./promise_screen
 import ./reset_screens

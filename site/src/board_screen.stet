@@ -5,6 +5,7 @@ import ../../share/days { Day }
 import ../../share/segments { days_of }
 import ../../src/account
 import ../../src/board { Board, BoardRow, Contract }
+import ../../src/duties
 import ./drawing { Axis, Legend, Strip, ZoomPicker }
 import ./figures { Figures }
 import ./layout { Shell }
@@ -14,6 +15,7 @@ import ./scale { Scale, Zoom }
 view BoardScreen(edit zoom: Zoom = :year, edit search: Text = "") at "/" in Shell {
   live me = await Server.account.me()
   live board = await Server.board.get()
+  live waiting = await Server.duties.days_waiting()
   var is_adding = false
 
   <title>"Board"</title>
@@ -31,6 +33,12 @@ view BoardScreen(edit zoom: Zoom = :year, edit search: Text = "") at "/" in Shel
       </button>
     }
   </header>
+  if @waiting > 0 {
+    <div class="alert warning banner">
+      "You have {days.count_text(@waiting)} to answer for."
+      <a class="button primary end" href="/check-in">"Check in now"</a>
+    </div>
+  }
   if not @board.contracts.is_empty() {
     <Timelines board={@board} zoom={edit @zoom} search={edit @search}/>
   } else if @me.is_administrator {

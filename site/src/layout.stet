@@ -7,6 +7,7 @@ import widgets/menus
 import widgets/toasts
 import widgets/tooltips
 import ../../src/account
+import ../../src/duties
 import ./sign_in { SignInAgain }
 
 // Goes around every screen.
@@ -30,6 +31,7 @@ pub view Lobby(children: view()) in Layout { <main class="flow narrow">children(
 // Goes around the screens that need an account.
 pub view Shell(children: view()) in Layout {
   live me = await Server.account.me()
+  live waiting = await Server.duties.days_waiting()
 
   task live { await Server.follow_changes() }
 
@@ -38,6 +40,15 @@ pub view Shell(children: view()) in Layout {
       <a class="brand" href="/"><Icon name={icons.signature}/>"Vouched"</a>
       <nav>
         <a href="/" aria-current={current("")}><Icon name={icons.chart_no_axes_gantt}/>"Board"</a>
+        <a href="/check-in" aria-current={current("check-in")}>
+          <Icon name={icons.pen_line}/>
+          "Check in"
+          if @waiting > 0 {
+            <span class="badge warning" data-tip="Days to answer for">
+              "{@waiting.with_commas()}"
+            </span>
+          }
+        </a>
         if @me.is_administrator {
           <a href="/people" aria-current={current("people")}><Icon name={icons.users}/>"People"</a>
           <a href="/settings" aria-current={current("settings")}>

@@ -1,7 +1,9 @@
 // One promise: its timeline, the statements that it's joined from, and its owners.
 import time { Date }
+import ../../share/days { Span }
 import ../../src/promise_view
 import ../../src/records { Description }
+import ./check_in_form { CheckInDialog }
 import ./figures { Figures }
 import ./layout { Shell }
 import ./owner_list { OwnerList }
@@ -16,6 +18,7 @@ view PromiseScreen(
 ) at "/promises/{id}" in Shell {
   live promise = await Server.promise_view.get(id)
   live description = @promise.description
+  var speaking_for: Span? = none
 
   <title>{@description.title}</title>
   <header>
@@ -23,6 +26,9 @@ view PromiseScreen(
       <h1>{@description.title}</h1>
       <p>"{source(@description)} · In force {@promise.term.text()}"</p>
     </hgroup>
+    if check_in_form.suggested_days(@promise.duty) is some(suggested) {
+      <button class="primary" on.click={@speaking_for = suggested}>"Check in"</button>
+    }
   </header>
   if not @description.wording.is_blank() {
     <blockquote class="prose">{@description.wording}</blockquote>
@@ -35,6 +41,9 @@ view PromiseScreen(
       <OwnerList promise={@promise}/>
     </div>
   </div>
+  if @speaking_for is some(span) {
+    <CheckInDialog duty={@promise.duty} suggested={span} on.close={@speaking_for = none}/>
+  }
 }
 
 pub fn source(description: Description) -> Text {

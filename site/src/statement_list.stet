@@ -18,7 +18,7 @@ pub view StatementList(promise: PromiseView, edit day: Date?) {
       <label class="inline">"Look up a day" <input type="date" value={edit @day}/></label>
     </header>
     if @picked is some(picked) {
-      <div class="alert day-answer" role="status">
+      <div class="alert banner day-answer" role="status">
         <DayAnswer timeline={promise.segments} day={picked}/>
         <button class="link end" on.click={@day = none}>"Show every day"</button>
       </div>

@@ -1,0 +1,94 @@
+// The days that are waiting for the user's word.
+import icons { Icon }
+import ../../share/days { Day, Span }
+import ../../share/segments { Kind, Segment }
+import ../../src/duties { Duty }
+import ./check_in_form { CheckInDialog }
+import ./drawing { Axis, KindLabel, Strip }
+import ./layout { Shell }
+import ./promise_screen { source }
+import ./scale { Scale }
+
+view CheckInScreen() at "/check-in" in Shell {
+  live worklist = await Server.duties.worklist()
+  live waiting = @worklist.days_waiting
+
+  <title>"Check in"</title>
+  <header>
+    <hgroup>
+      <h1>"Check in"</h1>
+      <p>
+        if @waiting > 0 {
+          "You have {days.count_text(@waiting)} to answer for. Each is a gap until you do."
+        } else {
+          "Nothing is waiting for you."
+        }
+      </p>
+    </hgroup>
+  </header>
+  if @worklist.entries.is_empty() {
+    <p class="empty">"Once you've held a promise for a whole day, you can check in on it here."</p>
+  }
+  for entry in @worklist.entries key entry.duty.promise_id {
+    <DutyCard duty={entry.duty} timeline={entry.timeline} today={@worklist.today}/>
+  }
+}
+
+view DutyCard(duty: Duty, timeline: [Segment], today: Day) {
+  live scale = Scale(:all_time, duty.held.first()?.first else today, today)
+  var speaking_for: Span? = none
+
+  <article class="card duty">
+    <header class="row">
+      <div class="lane-name">
+        <a href="/promises/{duty.promise_id}">{duty.description.title}</a>
+        <small>{source(duty.description)}</small>
+      </div>
+      <button
+        class="link end"
+        aria-label="Speak for other days of {duty.description.title}"
+        on.click={@speaking_for = check_in_form.suggested_days(duty)}
+      >
+        "Speak for other days"
+      </button>
+    </header>
+    <div>
+      <Axis scale={@scale}/>
+      <Strip promise_id={duty.promise_id} timeline={timeline} scale={@scale}/>
+    </div>
+    <ul class="list">
+      for span in duty.unanswered key span.first {
+        <OpenDays kind={:unanswered} span={span} on.pick={@speaking_for = span}/>
+      }
+      for span in duty.unknown key span.first {
+        <OpenDays kind={:unknown} span={span} on.pick={@speaking_for = span}/>
+      }
+      if duty.unanswered.is_empty() {
+        <li class="success">
+          <Icon name={icons.circle_check}/>"Every day that you held has a statement."
+        </li>
+      }
+    </ul>
+    if @speaking_for is some(span) {
+      <CheckInDialog duty={duty} suggested={span} on.close={@speaking_for = none}/>
+    }
+  </article>
+}
+
+view OpenDays(kind: Kind, span: Span, on.pick) {
+  live verb = if kind is :unknown { "Settle" } else { "Check in" }
+
+  <li>
+    <div>
+      <strong>{span.text()}</strong>
+      <small><KindLabel kind={kind}/>" · {days.count_text(span.day_count())}"</small>
+    </div>
+    <button
+      class.primary={kind is :unanswered}
+      aria-label="{@verb} {span.text()}"
+      on.click={on.pick()}
+    >
+      {@verb}
+    </button>
+  </li>
+}

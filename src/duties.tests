@@ -1,0 +1,108 @@
+import test_tabs { BrowserTab, css }
+import server/scenarios { wait }
+import ../share/days { span }
+import ./board { marks, office_with_gaps }
+import ./main { play }
+import ./owners { open_office }
+import ./statements { say }
+
+with scenarios, test_tabs
+
+fn listed(tab: BrowserTab) -> List<Text> { tab.texts(css(".duty li strong")) }
+
+test "an owner is asked for just their own open days, and can answer for part of them" {
+  play(() => {
+    office = office_with_gaps()
+    tab = office.bo.open_tab("/")
+    expect tab.texts(css("nav .badge")) == ["9"]
+    tab.click("Check in now")
+    expect tab.is_visible("You have 9 days to answer for. Each is a gap until you do.")
+    expect listed(tab) == ["20–28 Feb 2027", "1–2 Feb 2027"]
+    expect marks(tab, ".track").map(label => label.ends_with("Bo")) == [true, true, true, true]
+
+    tab.click("Check in 20–28 Feb 2027")
+    expect tab.is_visible("You can speak for 1–28 Feb 2027.")
+    tab.type("Last day", "2027-02-27")
+    tab.click("Kept")
+    tab.click("Put on the record")
+    expect listed(tab) == ["28 Feb 2027", "1–2 Feb 2027"]
+
+    tab.click("Check in 28 Feb 2027")
+    tab.click("Broken")
+    tab.type("Note", "The policy ran out")
+    tab.click("Put on the record")
+    tab.click("Settle 1–2 Feb 2027")
+    tab.click("Kept")
+    tab.click("Put on the record")
+    expect tab.is_visible("Nothing is waiting for you.") and listed(tab).is_empty()
+    expect tab.count(css("nav .badge")) == 0
+    expect office.view().segments.any(it => it.text() == "28 Feb 2027 · Broken · Bo")
+  })
+}
+
+test "a mistake is explained, and what was typed stays" {
+  play(() => {
+    office = office_with_gaps()
+    tab = office.open_promise(office.ann)
+    tab.click(css("button", text: "Check in"))
+    tab.type("Note", "All in order")
+    tab.click("Put on the record")
+    expect tab.count(css(".verdicts .field-error")) == 1
+
+    tab.click("Kept")
+    tab.type("Last day", "2027-01-31")
+    tab.click("Put on the record")
+    expect tab.is_visible(
+      "You didn't hold this promise on 31 Jan 2027, so you can't speak for that day."
+    )
+    expect tab.value("Note") == "All in order" and office.view().statements.size == 4
+  })
+}
+
+test "a statement is made once, whatever the network does" {
+  play(() => {
+    office = office_with_gaps()
+    tab = office.ann.open_tab("/check-in")
+    tab.click("Check in 30 Jan 2027")
+    tab.click("Kept")
+    tab.set_network(each(:lost_request(1), :lost_reply(1), :repeat(5s)))
+    tab.click("Put on the record")
+    wait(45s)
+    expect office.view().statements.size == 5 and tab.is_visible("Nothing is waiting for you.")
+  })
+}
+
+test "a form that was opened before a handover can't speak for the days that were handed over" {
+  play(() => {
+    office = open_office()
+    office.assign(office.ann_id, span("2027-01-01"))
+    tab = office.ann.open_tab("/check-in")
+    tab.click("Check in 1 Jan – 28 Feb 2027")
+    tab.click("Kept")
+    office.hand_over(office.assignment(0), office.bo_id, "2027-02-01")
+    wait(5s)
+    tab.click("Put on the record")
+    expect tab.has_text(css("dialog"), "You didn't hold this promise on 1 Feb 2027")
+  })
+}
+
+test "days that two people share wait for both, until either speaks" {
+  play(() => {
+    office = open_office()
+    office.assign(office.ann_id, span("2027-01-01", "2027-01-31"))
+    office.assign(office.bo_id, span("2027-01-25"))
+    expect listed(office.ann.open_tab("/check-in")) == ["1–31 Jan 2027"]
+    say(office, office.bo, :kept, span("2027-01-25", "2027-01-29"))
+    expect listed(office.ann.open_tab("/check-in")) == ["1–24 Jan 2027", "30–31 Jan 2027"]
+  })
+}
+
+test "someone with no past days isn't offered a check-in" {
+  play(() => {
+    office = open_office()
+    office.assign(office.ann_id, span("2027-03-01"))
+    expect not office.open_promise(each(office.ann, office.admin))
+      .is_visible(css("button", text: "Check in"))
+    expect office.ann.open_tab("/check-in").has_text(css(".empty"), "for a whole day")
+  })
+}
