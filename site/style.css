@@ -91,6 +91,8 @@ nav .badge { background: #f2a71b; color: #241700; font-weight: 600 }
 .statement { display: grid; gap: 0.25rem }
 .statement p { margin: 0 }
 .statement .kind-label { min-width: 5.5rem; font-weight: 600 }
+.withdrawn > .row > * { color: var(--muted-foreground); text-decoration: line-through }
+.withdrawn .swatch { opacity: 0.35 }
 .remark { font-size: 0.92em; color: light-dark(#8a4b00, #f5c26b) }
 .list:empty { display: none }
 .stats { margin-bottom: 1.25rem }

@@ -3,7 +3,7 @@
 import calls
 import server/backend { Staff, User }
 import server/private_rows
-import ./records { Promise, Statement }
+import ./records { Promise, Statement, Verdict }
 import ./roles
 import ./state { State }
 
@@ -28,14 +28,20 @@ pub fn promise_to_change(db: State, _staff: Staff, id: Str) -> Promise {
   db.promises.get(id) else fail calls.not_found("That promise has been deleted.")
 }
 
-// The statements about a promise, with their ids, oldest first. No other function can read one.
-pub fn statements(db: State, user: User, promise_id: Str) -> List<(Text, Statement)> {
-  claim if succeeds {
-    user.role >= roles.Role.administrator.rank()
-      or (db.promises.row(promise_id) is some(saved)
-        and any assignment in saved.assignments { assignment.owner_id == user.id })
-  }
+// ## Statements
+// These are private rows, and only the next two functions can read one for a user.
 
+spec fn is_entitled(db: State, user: User, promise_id: Str) -> Bool {
+  user.role >= roles.Role.administrator.rank()
+    or (db.promises.row(promise_id) is some(saved)
+      and any assignment in saved.assignments { assignment.owner_id == user.id })
+}
+
+// The statements about a promise, with their ids, oldest first.
+pub fn statements(db: State, user: User, promise_id: Str) -> List<(Text, Statement)> {
+  claim if succeeds { is_entitled(db, user, promise_id) }
+
+  // None is left out.
   claim if succeeds {
     every key, row in db.statements.contents() {
       if key.0 == promise_id {
@@ -54,4 +60,31 @@ pub fn statements(db: State, user: User, promise_id: Str) -> List<(Text, Stateme
   }
 
   found
+}
+
+pub fn statement(db: State, user: User, promise_id: Str, id: Str) -> Statement {
+  claim if succeeds { is_entitled(db, user, promise_id) }
+
+  _ = promise(db, user, promise_id)
+  row = db.statements.get((promise_id, id)) else fail calls.not_found()
+  row.read(private_rows.read_as(promise_id)) else panic("a statement belongs to its promise")
+}
+
+// Returns why this person may not withdraw the statement, or none if they may. The promise's screen
+// asks this too, so that it offers only what the server would allow.
+pub fn withdrawal_refusal(person_id: Str, rank: Int, saved: Statement) -> Str? {
+  if not saved.stands() { return "That statement has already been withdrawn." }
+  withdrawal_rules(
+    saved.verdict,
+    is_author: saved.author_id == person_id,
+    is_administrator: roles.is_administrator(rank),
+  )
+}
+
+// The first row that matches wins.
+table withdrawal_rules(verdict: Verdict, is_author: Bool, is_administrator: Bool) -> Str? {
+  :broken | true  | true  => "You reported this breach, so it takes another administrator to withdraw it."
+  :broken | true  | false => "You reported this breach, so it takes an administrator to withdraw it."
+  _       | false | false => "That's someone else's statement."
+  _       | _     | _     => none
 }

@@ -17,8 +17,12 @@ import ./people
 import ./routes
 import ./state { database }
 
-// Only the rules, and the function that asks who may see a promise, can look inside a statement.
-claim never uses private_rows.read_as except [access.statements, state.State.rules]
+// Only the rules, and the functions that ask who may see a promise, can look inside a statement.
+claim never uses private_rows.read_as except [
+  access.statement,
+  access.statements,
+  state.State.rules,
+]
 
 fn main() {
   system.private_file_modes()  // so that this machine's other users can't read what it saves

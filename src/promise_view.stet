@@ -11,6 +11,8 @@ import ./state { State }
 
 pub data ShownAssignment { assignment: Assignment, owner: Named }
 
+pub data ShownWithdrawal { by: Named, day: Day, reason: Text }
+
 pub data ShownStatement {
   key id: Text,
   author: Named,
@@ -18,6 +20,8 @@ pub data ShownStatement {
   kind: Kind,
   note: Text,
   made_on: Day,
+  withdrawal: ShownWithdrawal?,
+  may_withdraw: Bool,
 }
 
 pub data PromiseView {
@@ -48,11 +52,13 @@ export query get(user: User, db: State, now: Now, id: Text) -> PromiseView {
       assignment,
       owner: people.named(db, assignment.owner_id),
     }),
-    statements: statements.map(((statement_id, statement)) => shown(db, statement_id, statement)),
+    statements: statements.map(
+      ((statement_id, statement)) => shown(db, user, statement_id, statement)
+    ),
   }
 }
 
-fn shown(db: State, id: Str, statement: Statement) -> ShownStatement {
+fn shown(db: State, user: User, id: Str, statement: Statement) -> ShownStatement {
   ShownStatement {
     id,
     author: people.named(db, statement.author_id),
@@ -60,6 +66,12 @@ fn shown(db: State, id: Str, statement: Statement) -> ShownStatement {
     kind: kind_of(statement.verdict),
     note: statement.note,
     made_on: db.day_of(statement.made_at),
+    withdrawal: statement.withdrawal.map(it => ShownWithdrawal {
+      by: people.named(db, it.by_id),
+      day: db.day_of(it.at),
+      reason: it.reason,
+    }),
+    may_withdraw: access.withdrawal_refusal(user.id, user.role, statement) is none,
   }
 }
 

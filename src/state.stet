@@ -75,9 +75,14 @@ pub State is saved_state.Stored {
     )
     proved require kept_fair
 
-    are_unchanged = statements.all_old_rows(before.statements, _ => false)
-    kept_unchanged = tx.keeps_rule("a statement is never edited or deleted", are_unchanged)
-    proved require kept_unchanged
+    are_only_withdrawn = statements.all_changes(before.statements, ((promise_id, _), was, row) => {
+      old_row = was else return true
+      row is some(new_row) and is_fair_withdrawal(promise_id, old_row, new_row, tx)
+    })
+
+    kept_on_record =
+      tx.keeps_rule("a statement only changes by a fair withdrawal", are_only_withdrawn)
+    proved require kept_on_record
 
     are_still_held = promises.all_changes(before.promises, (id, _, _) => after.backs_statements(id))
     kept_held = tx.keeps_rule("nobody loses a day that they have spoken for", are_still_held)
@@ -101,6 +106,30 @@ fn State.is_fairly_made(
     and statement.stands()
     and statement.span.last < @day_of(now)
     and holding.was_held(promise, statement)
+}
+
+// Nothing but the withdrawal changes, and it's in the user's name. Authors withdraw their own
+// statements unless those report a breach, and administrators withdraw other people's.
+fn is_fair_withdrawal(
+  promise_id: Str,
+  old_row: Private<Statement>,
+  new_row: Private<Statement>,
+  tx: saved_state.Tx,
+) -> Bool {
+  reader = private_rows.read_as(promise_id)
+  was = old_row.read(reader) else return false
+  withdrawn = new_row.read(reader) else return false
+  withdrawal = withdrawn.withdrawal else return false
+  may_withdraw = if was.author_id == tx.user_id {
+    was.verdict != :broken
+  } else {
+    roles.is_administrator(tx.role)
+  }
+
+  may_withdraw
+    and was == (Statement { ..withdrawn, withdrawal: none })
+    and withdrawal.by_id == tx.user_id
+    and withdrawal.at == tx.now
 }
 
 // Whether each statement that stands about this promise is for days that its author held. A promise

@@ -1,7 +1,7 @@
 // These tests break each rule in `State.rules` on purpose. The mutations never do, so nothing else
 // would notice if a rule were weakened or removed.
 import ../share/days { Span, span }
-import ./records { Assignment, Description, Verdict }
+import ./records { Assignment, Description, Verdict, Withdrawal }
 
 const now = days.date("2027-03-01").start_of_day()
 
@@ -16,6 +16,10 @@ fn said(author_id: Str, period: Span, verdict: Verdict = :kept) -> Statement {
   Statement { author_id, span: period, verdict, note: "", made_at: now }
 }
 
+fn withdrawn_by(by_id: Str, statement: Statement) -> Statement {
+  Statement { ..statement, withdrawal: Withdrawal { by_id, at: now, reason: "A slip" } }
+}
+
 fn State.put_statement(edit self, id: Str, statement: Statement) {
   @statements.put(("p", id), Private("p", statement))
 }
@@ -27,6 +31,8 @@ fn sample_state() -> State {
   sample.people.insert("ann", Person { name: "Ann" })
   sample.promises.insert("p", insurance())
   sample.put_statement("kept", said("ann", late_january))
+  sample.put_statement("broken", said("ann", late_january, :broken))
+  sample.put_statement("withdrawn", withdrawn_by("ann", said("ann", late_january)))
   sample
 }
 
@@ -82,6 +88,20 @@ test "a statement is never edited or deleted" {
     user_id,
     current => current.put_statement("kept", said("ann", late_january, :unknown)),
   )
+}
+
+fn may_change(user_id: Str, id: Str, statement: Statement) -> Bool {
+  is_allowed(user_id, current => current.put_statement(id, statement))
+}
+
+test "a statement only changes by a fair withdrawal" {
+  (kept, broken) = (said("ann", late_january), said("ann", late_january, :broken))
+  expect may_change("ann", "kept", withdrawn_by("ann", kept))
+  expect may_change("admin", "broken", withdrawn_by("admin", broken))
+  expect not may_change("ann", "broken", withdrawn_by("ann", each(kept, broken)))
+  expect not may_change("bo", "kept", withdrawn_by("bo", kept))
+  expect not may_change("admin", "kept", withdrawn_by("ann", kept))
+  expect not may_change("admin", "withdrawn", each(kept, withdrawn_by("admin", kept)))
 }
 
 test "nobody loses a day that they have spoken for" {

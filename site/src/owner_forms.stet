@@ -18,6 +18,7 @@ pub view AssignDialog(promise_id: Text, title: Str, suggested: Span, on.close) {
 
   <dialog.AlertDialog aria-label="Assign an owner" on.close={on.close()}>
     <hgroup><h2>"Assign an owner"</h2><p>{title}</p></hgroup>
+    // allow(unchecked-edit): the dates are only a suggestion for a new assignment.
     <form
       on.submit={
         await Server.owners.assign(promise_id, form)

@@ -33,7 +33,9 @@ view OwnerLane(promise: PromiseView, owner: Named, scale: Scale) {
     .filter(shown => shown.owner.id == owner.id)
     .filter_map(shown => shown.assignment.span.overlap(promise.term))
   live said = promise.statements.filter(
-    it => it.author.id == owner.id and it.span.overlap(scale.window) is not none
+    it => it.author.id == owner.id
+      and it.withdrawal is none
+      and it.span.overlap(scale.window) is not none
   )
 
   <div class="lane owner-lane">

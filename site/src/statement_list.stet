@@ -4,6 +4,7 @@ import ../../share/days { Day }
 import ../../share/segments { Segment }
 import ../../src/promise_view { PromiseView, ShownStatement }
 import ./drawing { KindLabel }
+import ./withdraw_form { WithdrawDialog }
 
 pub view StatementList(promise: PromiseView, edit day: Date?) {
   live picked = @day?.day_number()
@@ -34,7 +35,7 @@ pub view StatementList(promise: PromiseView, edit day: Date?) {
     }
     <ul class="list">
       for statement in @listed {
-        <StatementRow statement={statement} timeline={promise.segments}/>
+        <StatementRow statement={statement} promise={promise}/>
       }
     </ul>
   </section>
@@ -52,20 +53,44 @@ view DayAnswer(timeline: [Segment], day: Day) {
   }
 }
 
-view StatementRow(statement: ShownStatement, timeline: [Segment]) {
+view StatementRow(statement: ShownStatement, promise: PromiseView) {
+  var is_withdrawing = false
+
   <li>
-    <div class="statement">
+    <div class="statement" class.withdrawn={statement.withdrawal is not none}>
       <p class="row">
         <KindLabel kind={statement.kind}/>
         <strong>{statement.span.text()}</strong>
         <span class="muted">{days.count_text(statement.span.day_count())}</span>
       </p>
       if not statement.note.is_blank() { <p class="prose">{statement.note}</p> }
-      for segment in outranking(statement, timeline) key segment.span.first {
-        <p class="remark">"Outranked by “{segment.kind.name}” for {segment.span.text()}"</p>
+      if statement.withdrawal is some(withdrawal) {
+        <p class="remark prose">
+          "Withdrawn by {withdrawal.by.name} on {days.day_text(withdrawal.day)}: {withdrawal.reason}"
+        </p>
+      } else {
+        for segment in outranking(statement, promise.segments) key segment.span.first {
+          <p class="remark">"Outranked by “{segment.kind.name}” for {segment.span.text()}"</p>
+        }
       }
       <small>"{statement.author.text()}, on {days.day_text(statement.made_on)}"</small>
     </div>
+    if statement.may_withdraw {
+      <button
+        class="ghost small"
+        aria-label="Withdraw {statement.kind.name}, {statement.span.text()}"
+        on.click={@is_withdrawing = true}
+      >
+        "Withdraw"
+      </button>
+    }
+    if @is_withdrawing {
+      <WithdrawDialog
+        promise_id={promise.id}
+        statement={statement}
+        on.close={@is_withdrawing = false}
+      />
+    }
   </li>
 }
 
