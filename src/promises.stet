@@ -1,19 +1,50 @@
 // The list of promises, which administrators keep.
-import calls
+import calls { Edit, Seen }
 import server/backend { Staff, Tx, User }
 import ../share/days { Dates }
 import ./access
 import ./holding
+import ./records
 import ./records { Description, Promise }
 import ./state { State }
 
 pub data Details { description: Description, term: Dates }
+
+pub fn Details.new(promise: Promise) -> Details {
+  Details { description: promise.description, term: promise.term.dates() }
+}
 
 // Returns the new promise's id.
 export mutation add(staff: Staff, edit db: State, edit tx: Tx, details: Details) -> Text {
   id = tx.new_id()
   save(edit db, staff, id, Promise { description: details.description, term: details.term.span() })
   id
+}
+
+export mutation change(staff: Staff, edit db: State, id: Text, edited: Edit<Details>) -> Details {
+  saved = access.promise_to_change(db, staff, id)
+  details = edited.over(Details(saved))
+  promise = Promise { ..saved, description: details.description, term: details.term.span() }
+  if promise != saved { save(edit db, staff, id, promise) }
+  Details(promise)
+}
+
+// This is for a promise that was added by mistake. One that has run its course gets a last day.
+export mutation delete(staff: Staff, edit db: State, id: Text, seen: Seen<Details>) {
+  seen.check_unchanged(Details(access.promise_to_change(db, staff, id)))
+  if db.statements.count_under(id) > 0 {
+    fail calls.invalid(
+      "Someone has made a statement about this promise, so it stays on the record. You can give it a last day instead."
+    )
+  }
+
+  db.promises.remove(id)
+}
+
+// The contracts that promises are already in, to suggest for the next one.
+export query contracts(_: Staff, db: State) -> List<Text> {
+  names = db.promises.all().values().map(promise => promise.description.contract)
+  Map.of(names.reversed(), name => (records.contract_key(name), Text(name))).values().sorted()
 }
 
 // Every change to a promise or to its owners is saved by this.

@@ -4,8 +4,10 @@ import ../share/days { Span, span }
 import ./account { signed_in }
 import ./board
 import ./main { play }
+import ./owners { Office, open_office }
 import ./people { invited }
 import ./records { Title }
+import ./statements { say, statement_call }
 
 with scenarios, test_tabs
 
@@ -56,5 +58,84 @@ test "a promise is added once, even if it's sent again after the server is kille
     start([])
     expect add_promise(same_call, "Insure it", span("2027-01-01")) == id
     expect admin.send(Server.board.get()).contracts[0].rows.size == 1
+  })
+}
+
+fn Office.details(self) -> Details {
+  Details { description: @view().description, term: @view().term.dates() }
+}
+
+pub fn change_promise(office: Office, title: Title, term: Span) {
+  edited = Edit.of(office.details(), details(title, term))
+  _ = office.admin.send(Server.promises.change(office.promise_id, edited))
+}
+
+test "a contract that's already in use is suggested" {
+  play(() => {
+    tab = open_office().admin.open_tab("/")
+    tab.click("Add a promise")
+    tab.type("Contract", "dep")
+    tab.click(css("[role=option]", text: "Depot lease"))
+    expect tab.value("Contract") == "Depot lease"
+  })
+}
+
+test "two administrators' edits are both kept" {
+  play(() => {
+    office = open_office()
+    tab = office.open_promise(invited("Cy", :administrator).0)
+    tab.click("Edit")
+    tab.type("Last day", "2027-01-31")
+    change_promise(office, "Keep the depot insured", span("2027-01-01"))
+    tab.click("Save")
+    expect tab.has_text(css("dialog"), "changed")
+    tab.click("Save")
+    expect office.details() == details("Keep the depot insured", span("2027-01-01", "2027-01-31"))
+  })
+}
+
+test "a promise can't be cut short to hide a breach, or deleted once it's been spoken of" {
+  play(() => {
+    office = open_office()
+    office.assign(office.ann_id, span("2027-01-01"))
+    say(office, office.ann, :broken, span("2027-02-10", "2027-02-12"))
+    expect change_promise(office, "Insure it", span("2027-01-01", "2027-02-11")) fails cut
+      and cut.message.contains("Ann has spoken for 10–12 Feb 2027")
+    expect not office.open_promise(office.admin).is_visible("Delete")
+    expect office.admin.send(
+      Server.promises.delete(office.promise_id, Seen.of(office.details()))
+    ) fails e and e.message.contains("it stays on the record")
+  })
+}
+
+test "only an administrator edits or deletes a promise" {
+  play(() => {
+    office = open_office()
+    office.assign(office.ann_id, span("2027-01-01"))
+    owners_tab = office.open_promise(office.ann)
+    expect not owners_tab.is_visible("Edit") and not owners_tab.is_visible("Delete")
+    expect change_promise(
+      Office { ..office, admin: office.ann },
+      "Relax",
+      span("2027-01-01"),
+    ) fails editing and editing.kind is :forbidden
+    expect office.ann.send(
+      Server.promises.delete(office.promise_id, Seen.of(office.details()))
+    ) fails e and e.kind is :forbidden
+
+    tab = office.open_promise(office.admin)
+    tab.click("Delete")
+    tab.click("Delete it")
+    expect tab.address() == "/" and tab.has_text(css(".empty"), "Start by adding a promise")
+  })
+}
+
+test "an owner doesn't vouch for words that changed after they read them" {
+  play(() => {
+    office = open_office()
+    office.assign(office.ann_id, span("2027-01-01"))
+    stale = statement_call(office, :kept, span("2027-01-01", "2027-01-31"))
+    change_promise(office, "Keep the site insured and guarded", span("2027-01-01"))
+    expect office.ann.send(stale) fails e and e.message.contains("has just been reworded")
   })
 }

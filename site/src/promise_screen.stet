@@ -8,6 +8,7 @@ import ./figures { Figures }
 import ./layout { Shell }
 import ./owner_list { OwnerList }
 import ./promise_chart { PromiseChart }
+import ./promise_forms { PromiseButtons }
 import ./scale { Zoom }
 import ./statement_list { StatementList }
 
@@ -26,9 +27,12 @@ view PromiseScreen(
       <h1>{@description.title}</h1>
       <p>"{source(@description)} · In force {@promise.term.text()}"</p>
     </hgroup>
-    if check_in_form.suggested_days(@promise.duty) is some(suggested) {
-      <button class="primary" on.click={@speaking_for = suggested}>"Check in"</button>
-    }
+    <div class="row">
+      if @promise.may_change { <PromiseButtons promise={@promise}/> }
+      if check_in_form.suggested_days(@promise.duty) is some(suggested) {
+        <button class="primary" on.click={@speaking_for = suggested}>"Check in"</button>
+      }
+    </div>
   </header>
   if not @description.wording.is_blank() {
     <blockquote class="prose">{@description.wording}</blockquote>
