@@ -89,7 +89,7 @@ nav .badge { background: #f2a71b; color: #241700; font-weight: 600 }
 .duty > div { margin-block: 0 0.75rem }
 .duty .lane-name a { font-size: 1.1rem }
 .statement { display: grid; gap: 0.25rem }
-.statement p { margin: 0 }
+.statement p, .history p { margin: 0 }
 .statement .kind-label { min-width: 5.5rem; font-weight: 600 }
 .withdrawn > .row > * { color: var(--muted-foreground); text-decoration: line-through }
 .withdrawn .swatch { opacity: 0.35 }

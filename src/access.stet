@@ -3,7 +3,7 @@
 import calls
 import server/backend { Staff, User }
 import server/private_rows
-import ./records { Promise, Statement, Verdict }
+import ./records { Promise, Statement, Verdict, Version }
 import ./roles
 import ./state { State }
 
@@ -20,6 +20,12 @@ pub fn promises(db: State, user: User) -> List<(Text, Promise)> {
 pub fn promise(db: State, user: User, id: Str) -> Promise {
   if db.promises.get(id) is some(saved) and may_see(user, saved) { return saved }
   fail calls.not_found("There's no such promise, or it isn't assigned to you.")
+}
+
+// A promise's versions, with their ids, oldest first.
+pub fn versions(db: State, user: User, promise_id: Str) -> List<(Text, Version)> {
+  _ = promise(db, user, promise_id)
+  db.versions.all().under(promise_id).to_list().map(((key, version)) => (key.1, version))
 }
 
 pub fn may_change_promises(user: User) -> Bool { roles.is_administrator(user.role) }

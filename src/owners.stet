@@ -19,12 +19,13 @@ export mutation assign(
   var promise = access.promise_to_change(db, staff, promise_id)
   check_can_own(db, owner_id)
   add_assignment(edit promise, db, Assignment { id: tx.new_id(), owner_id, span: dates.span() })
-  promises.save(edit db, staff, promise_id, promise)
+  promises.save(edit db, edit tx, staff, promise_id, promise)
 }
 
 export mutation change_dates(
   staff: Staff,
   edit db: State,
+  edit tx: Tx,
   promise_id: Text,
   assignment_id: Text,
   change: Edit<Dates>,
@@ -33,7 +34,7 @@ export mutation change_dates(
   saved = take_assignment(edit promise, assignment_id)
   span = change.over(saved.span.dates()).span()
   add_assignment(edit promise, db, Assignment { ..saved, span })
-  promises.save(edit db, staff, promise_id, promise)
+  promises.save(edit db, edit tx, staff, promise_id, promise)
   span.dates()
 }
 
@@ -61,13 +62,19 @@ export mutation hand_over(
 
   promise.assignments.push(Assignment { ..saved, span: earlier })
   add_assignment(edit promise, db, Assignment { id: tx.new_id(), owner_id, span: later })
-  promises.save(edit db, staff, promise_id, promise)
+  promises.save(edit db, edit tx, staff, promise_id, promise)
 }
 
-export mutation remove(staff: Staff, edit db: State, promise_id: Text, seen: Seen<Assignment>) {
+export mutation remove(
+  staff: Staff,
+  edit db: State,
+  edit tx: Tx,
+  promise_id: Text,
+  seen: Seen<Assignment>,
+) {
   var promise = access.promise_to_change(db, staff, promise_id)
   seen.check_unchanged(take_assignment(edit promise, seen.value.id))
-  promises.save(edit db, staff, promise_id, promise)
+  promises.save(edit db, edit tx, staff, promise_id, promise)
 }
 
 fn check_can_own(db: State, person_id: Str) {

@@ -5,6 +5,7 @@ import ../share/segments { Kind, Named, Segment }
 import ./access
 import ./dossiers { Dossier }
 import ./duties { Duty }
+import ./history
 import ./people
 import ./records { Assignment, Description, Statement, Verdict }
 import ./state { State }
@@ -22,6 +23,7 @@ pub data ShownStatement {
   made_on: Day,
   withdrawal: ShownWithdrawal?,
   may_withdraw: Bool,
+  is_reworded_since: Bool,
 }
 
 pub data PromiseView {
@@ -40,6 +42,7 @@ export query get(user: User, db: State, now: Now, id: Text) -> PromiseView {
   today = db.day_of(now)
   dossier = dossiers.one(db, user, id, today)
   Dossier { promise, statements, segments, .. } = dossier
+  versions = access.versions(db, user, id)
   PromiseView {
     id,
     today,
@@ -52,13 +55,20 @@ export query get(user: User, db: State, now: Now, id: Text) -> PromiseView {
       assignment,
       owner: people.named(db, assignment.owner_id),
     }),
-    statements: statements.map(
-      ((statement_id, statement)) => shown(db, user, statement_id, statement)
-    ),
+    statements: statements.map(((statement_id, statement)) => {
+      is_reworded_since = history.is_reworded_since(versions, statement_id, promise.description)
+      shown(db, user, statement_id, statement, is_reworded_since)
+    }),
   }
 }
 
-fn shown(db: State, user: User, id: Str, statement: Statement) -> ShownStatement {
+fn shown(
+  db: State,
+  user: User,
+  id: Str,
+  statement: Statement,
+  is_reworded_since: Bool,
+) -> ShownStatement {
   ShownStatement {
     id,
     author: people.named(db, statement.author_id),
@@ -72,6 +82,7 @@ fn shown(db: State, user: User, id: Str, statement: Statement) -> ShownStatement
       reason: it.reason,
     }),
     may_withdraw: access.withdrawal_refusal(user.id, user.role, statement) is none,
+    is_reworded_since,
   }
 }
 

@@ -5,7 +5,7 @@ import ../share/days { Dates }
 import ./access
 import ./holding
 import ./records
-import ./records { Description, Promise }
+import ./records { Description, Promise, Version }
 import ./state { State }
 
 pub data Details { description: Description, term: Dates }
@@ -17,15 +17,25 @@ pub fn Details.new(promise: Promise) -> Details {
 // Returns the new promise's id.
 export mutation add(staff: Staff, edit db: State, edit tx: Tx, details: Details) -> Text {
   id = tx.new_id()
-  save(edit db, staff, id, Promise { description: details.description, term: details.term.span() })
+  save(edit db, edit tx, staff, id, Promise {
+    description: details.description,
+    term: details.term.span(),
+  })
+
   id
 }
 
-export mutation change(staff: Staff, edit db: State, id: Text, edited: Edit<Details>) -> Details {
+export mutation change(
+  staff: Staff,
+  edit db: State,
+  edit tx: Tx,
+  id: Text,
+  edited: Edit<Details>,
+) -> Details {
   saved = access.promise_to_change(db, staff, id)
   details = edited.over(Details(saved))
   promise = Promise { ..saved, description: details.description, term: details.term.span() }
-  if promise != saved { save(edit db, staff, id, promise) }
+  if promise != saved { save(edit db, edit tx, staff, id, promise) }
   Details(promise)
 }
 
@@ -48,7 +58,7 @@ export query contracts(_: Staff, db: State) -> List<Text> {
 }
 
 // Every change to a promise or to its owners is saved by this.
-pub fn save(edit db: State, staff: Staff, id: Str, promise: Promise) {
+pub fn save(edit db: State, edit tx: Tx, staff: Staff, id: Str, promise: Promise) {
   on_record = access.statements(db, User.of_staff(staff), id)
   stranded = on_record.first_where(((_, it)) => it.stands() and not holding.was_held(promise, it))
   if stranded is some((_, statement)) {
@@ -59,4 +69,5 @@ pub fn save(edit db: State, staff: Staff, id: Str, promise: Promise) {
   }
 
   db.promises.put(id, promise)
+  db.versions.insert((id, tx.new_id()), Version { by_id: tx.user_id, at: tx.now, promise })
 }

@@ -29,6 +29,9 @@ pub fn Promise.is_assigned_to(self, person_id: Str) -> Bool {
   @assignments.any(assignment => assignment.owner_id == person_id)
 }
 
+// A promise as one change left it.
+pub data Version { by_id: Text, at: Moment, promise: Promise }
+
 pub type Verdict = kept | broken | unknown
 
 pub data Withdrawal { by_id: Text, at: Moment, reason: Title }

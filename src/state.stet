@@ -7,13 +7,16 @@ import server/saved_state
 import server/store
 import ../share/days { Day }
 import ./holding
-import ./records { Person, Promise, Statement }
+import ./records { Person, Promise, Statement, Version }
 import ./roles { Role }
 
 pub type State {
   pub time_zone: Text = "UTC",                               // the company's, by its IANA name
   pub people: store.Table<Text, Person> = store.Table(),     // by account id
   pub promises: store.Table<Text, Promise> = store.Table(),  // by id
+
+  // By the promise's id and then the version's.
+  pub versions: store.Table<(Text, Text), Version> = store.Table(),
 
   // By the promise's id and then the statement's. These admit to breaches of contract, so they're
   // private, and a row's owner is its promise.
@@ -49,7 +52,7 @@ pub State is saved_state.Stored {
   // This runs after every change, whichever mutation, job or sign-up made it. If a rule is broken,
   // nothing is saved. `stet prove` shows that no change breaks one that has a `proved require`.
   fn rules(before: State, after: State, edit tx: saved_state.Tx) {
-    State { time_zone, people, promises, statements } = after
+    State { time_zone, people, promises, versions, statements } = after
     is_administrator = roles.is_administrator(tx.role)
 
     may_change_zone = is_administrator or time_zone == before.time_zone
@@ -63,6 +66,18 @@ pub State is saved_state.Stored {
     may_change_promises = promises.all_changes(before.promises, (_, _, _) => is_administrator)
     kept_promises = tx.keeps_rule("only an administrator changes a promise", may_change_promises)
     proved require kept_promises
+
+    are_recorded = promises.all_changes(before.promises, (id, _, promise) => {
+      promise is none or versions.count_under(id) > before.versions.count_under(id)
+    })
+
+    only_grows = versions.all_changes(before.versions, ((id, _), was, version) => {
+      was is none and version?.by_id == tx.user_id and version?.promise == promises.get(id)
+    })
+
+    kept_history =
+      tx.keeps_rule("each edit of a promise stays in its history", are_recorded and only_grows)
+    proved require kept_history
 
     are_fairly_made = statements.all_changes(before.statements, ((promise_id, _), was, row) => {
       was is not none

@@ -20,6 +20,11 @@ fn withdrawn_by(by_id: Str, statement: Statement) -> Statement {
   Statement { ..statement, withdrawal: Withdrawal { by_id, at: now, reason: "A slip" } }
 }
 
+fn State.put_promise(edit self, by_id: Str, id: Str, promise: Promise) {
+  @promises.put(id, promise)
+  @versions.put((id, "{@versions.size()}"), Version { by_id, at: now, promise })
+}
+
 fn State.put_statement(edit self, id: Str, statement: Statement) {
   @statements.put(("p", id), Private("p", statement))
 }
@@ -29,7 +34,7 @@ const late_january = span("2027-01-20", "2027-01-31")
 fn sample_state() -> State {
   var sample = State {}
   sample.people.insert("ann", Person { name: "Ann" })
-  sample.promises.insert("p", insurance())
+  sample.put_promise("admin", "p", insurance())
   sample.put_statement("kept", said("ann", late_january))
   sample.put_statement("broken", said("ann", late_january, :broken))
   sample.put_statement("withdrawn", withdrawn_by("ann", said("ann", late_january)))
@@ -62,10 +67,23 @@ test "only an administrator changes people" {
 
 test "only an administrator changes a promise" {
   user_id = each("ann", "admin")
-  expect is_allowed(user_id, current => current.promises.put("q", insurance()))
+  expect is_allowed(user_id, current => current.put_promise(user_id, "q", insurance()))
     == (user_id == "admin")
-  expect is_allowed(user_id, current => current.promises.put("p", insurance(span("2027-01-01"))))
-    == (user_id == "admin")
+  expect is_allowed(
+    user_id,
+    current => current.put_promise(user_id, "p", insurance(span("2027-01-01"))),
+  ) == (user_id == "admin")
+}
+
+test "each edit of a promise stays in its history" {
+  edited = insurance(span("2027-01-01"))
+  expect not is_allowed("admin", current => current.promises.put("p", edited))
+  expect not is_allowed("admin", current => current.put_promise("ann", "p", edited))
+  expect not is_allowed("admin", current => current.versions.remove(("p", "0")))
+  expect not is_allowed("admin", current => {
+    current.put_promise("admin", "p", insurance())
+    current.promises.put("p", edited)
+  })
 }
 
 fn may_say(user_id: Str, statement: Statement) -> Bool {
@@ -105,12 +123,12 @@ test "a statement only changes by a fair withdrawal" {
 }
 
 test "nobody loses a day that they have spoken for" {
-  expect is_allowed("admin", current => current.promises.put("p", insurance(late_january)))
+  expect is_allowed("admin", current => current.put_promise("admin", "p", insurance(late_january)))
   expect not is_allowed(
     "admin",
-    current => current.promises.put("p", insurance(span("2027-01-21"))),
+    current => current.put_promise("admin", "p", insurance(span("2027-01-21"))),
   )
-  expect not is_allowed("admin", current => current.promises.put("p", Promise {
+  expect not is_allowed("admin", current => current.put_promise("admin", "p", Promise {
     ..insurance(),
     term: span("2027-01-21"),
   }))

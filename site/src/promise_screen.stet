@@ -1,10 +1,12 @@
 // One promise: its timeline, the statements that it's joined from, and its owners.
 import time { Date }
 import ../../share/days { Span }
+import ../../src/history
 import ../../src/promise_view
 import ../../src/records { Description }
 import ./check_in_form { CheckInDialog }
 import ./figures { Figures }
+import ./history_list { HistoryList }
 import ./layout { Shell }
 import ./owner_list { OwnerList }
 import ./promise_chart { PromiseChart }
@@ -18,6 +20,7 @@ view PromiseScreen(
   edit day: Date? = none,
 ) at "/promises/{id}" in Shell {
   live promise = await Server.promise_view.get(id)
+  live events = await Server.history.of_promise(id)
   live description = @promise.description
   var speaking_for: Span? = none
 
@@ -43,6 +46,7 @@ view PromiseScreen(
     <StatementList promise={@promise} day={edit @day}/>
     <div class="stack aside">
       <OwnerList promise={@promise}/>
+      <HistoryList events={@events}/>
     </div>
   </div>
   if @speaking_for is some(span) {

@@ -73,6 +73,9 @@ view StatementRow(statement: ShownStatement, promise: PromiseView) {
           <p class="remark">"Outranked by “{segment.kind.name}” for {segment.span.text()}"</p>
         }
       }
+      if statement.is_reworded_since {
+        <p class="remark">"Made before the promise was reworded. Its history has the old words."</p>
+      }
       <small>"{statement.author.text()}, on {days.day_text(statement.made_on)}"</small>
     </div>
     if statement.may_withdraw {

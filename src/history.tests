@@ -1,0 +1,51 @@
+import calls { Seen }
+import test_tabs { css }
+import server/scenarios { wait }
+import ../share/days { span }
+import ./main { play }
+import ./owners { open_office }
+import ./promises { change_promise }
+import ./statements { say }
+
+with scenarios, test_tabs
+
+test "each change to a promise or its owners is in its history, newest first" {
+  play(() => {
+    office = open_office()
+    office.assign(office.ann_id, span("2027-01-01"))
+    office.hand_over(office.assignment(0), office.bo_id, "2027-02-01")
+    wait(24h)
+    office.admin.send(Server.owners.remove(office.promise_id, Seen.of(office.assignment(1))))
+    change_promise(office, "Insure the depot", span("2027-01-05"))
+
+    tab = office.open_promise(office.ann)
+    tab.click(css("summary"))
+    expect tab.texts(css(".history li p")) == [
+      "Changed the title, which was “Keep the site insured”.",
+      "Changed the term from 1 Jan 2027 onward to 5 Jan 2027 onward.",
+      "Removed Bo, who had 1 Feb 2027 onward.",
+      "Changed Ann's dates from 1 Jan 2027 onward to 1–31 Jan 2027.",
+      "Assigned Bo for 1 Feb 2027 onward.",
+      "Assigned Ann for 1 Jan 2027 onward.",
+      "Added “Keep the site insured”, for 1 Jan 2027 onward.",
+    ]
+    expect tab.texts(css(".history small"))[1..3]
+      == ["Administrator, on 2 Mar 2027", "Administrator, on 1 Mar 2027"]
+    expect office.bo.send(Server.history.of_promise(office.promise_id)) fails e
+      and e.kind is :not_found
+  })
+}
+
+test "a statement that was made about other words is marked" {
+  play(() => {
+    office = open_office()
+    office.assign(office.ann_id, span("2027-01-01"))
+    say(office, office.ann, :kept, span("2027-01-01", "2027-01-31"))
+    change_promise(office, "Keep the site insured and guarded", span("2027-01-01"))
+    say(office, office.ann, :kept, span("2027-02-01", "2027-02-28"))
+    tab = office.open_promise(office.admin)
+    expect tab.texts(css(".statement:has(.remark) strong")) == ["1–31 Jan 2027"]
+    expect tab.texts(css(".remark"))
+      == ["Made before the promise was reworded. Its history has the old words."]
+  })
+}
