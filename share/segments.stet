@@ -55,3 +55,20 @@ pub fn vacancy_around(timeline: [Segment], ownerless: Span) -> Span {
       else term_last,
   }
 }
+
+// Says who had the promise on either side of days that have no owner.
+pub fn neighbors_text(timeline: [Segment], ownerless: Span) -> Text {
+  vacancy = vacancy_around(timeline, ownerless)
+  match (owners_text(timeline, vacancy.first - 1), owners_text(timeline, vacancy.last + 1)) {
+    (some(earlier), some(later)) => "After {earlier}, before {later}"
+    (some(earlier), none) => "After {earlier}"
+    (none, some(later)) => "Before {later}"
+    (none, none) => "Never assigned"
+  }
+}
+
+fn owners_text(timeline: [Segment], day: Int) -> Text? {
+  (try timeline.first_where(segment => segment.span.has(day))).owners
+    .map(it => it.name)
+    .join(" and ")
+}

@@ -6,6 +6,7 @@ import ./account_mail
 import ./board
 import ./company
 import ./duties
+import ./findings
 import ./history
 import ./owners
 import ./people
@@ -29,6 +30,7 @@ pub fn add(edit router: backend.Router) {
   board.add_routes(edit router)
   company.add_routes(edit router)
   duties.add_routes(edit router)
+  findings.add_routes(edit router)
   history.add_routes(edit router)
   owners.add_routes(edit router)
   people.add_routes(edit router)

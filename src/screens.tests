@@ -88,6 +88,7 @@ test "every screen fits a phone" {
       "/",
       "/promises/{office.promise_id}",
       "/check-in",
+      "/gaps",
       "/people",
       "/settings",
       "/account",

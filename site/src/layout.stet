@@ -50,6 +50,7 @@ pub view Shell(children: view()) in Layout {
           }
         </a>
         if @me.is_administrator {
+          <a href="/gaps" aria-current={current("gaps")}><Icon name={icons.unlink}/>"Gaps"</a>
           <a href="/people" aria-current={current("people")}><Icon name={icons.users}/>"People"</a>
           <a href="/settings" aria-current={current("settings")}>
             <Icon name={icons.settings}/>"Settings"

@@ -6,6 +6,7 @@ import ../../src/promise_view
 import ../../src/records { Description }
 import ./check_in_form { CheckInDialog }
 import ./figures { Figures }
+import ./gap_list { GapList }
 import ./history_list { HistoryList }
 import ./layout { Shell }
 import ./owner_list { OwnerList }
@@ -45,6 +46,7 @@ view PromiseScreen(
   <div class="columns">
     <StatementList promise={@promise} day={edit @day}/>
     <div class="stack aside">
+      <GapList promise={@promise}/>
       <OwnerList promise={@promise}/>
       <HistoryList events={@events}/>
     </div>

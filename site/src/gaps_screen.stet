@@ -1,0 +1,105 @@
+// Every uncovered stretch and who owned it then, for administrators.
+import extra/data_table { DataTable }
+import widgets/tabs
+import ../../src/findings { Concern, Finding }
+import ./drawing { KindLabel }
+import ./layout { Shell }
+import ./owner_forms { AssignDialog }
+
+table tab_label(concern: Concern) -> Str {
+  :gaps    => "Gaps"
+  :broken  => "Broken"
+  :unknown => "Unknown"
+  :ahead   => "Needs an owner"
+}
+
+table all_clear(concern: Concern) -> Str {
+  :gaps    => "There are no gaps. Every past day has a statement."
+  :broken  => "Nobody has reported a broken promise."
+  :unknown => "No day is left as unknown."
+  :ahead   => "Every promise has an owner from today to its end."
+}
+
+view GapsScreen(edit show: Concern = :gaps) at "/gaps" in Shell {
+  live found = await Server.findings.list()
+
+  <title>"Gaps"</title>
+  <header>
+    <hgroup>
+      <h1>"Gaps"</h1>
+      <p>"Every stretch that isn't vouched for, and who owned it then."</p>
+    </hgroup>
+  </header>
+  <tabs.Tabs
+    id="concerns"
+    aria-label="Stretches to list"
+    items={Concern.all}
+    selected={@show}
+    on.select={@show = value}
+  >
+    view label(concern) {
+      "{tab_label(concern)} ({@found.count(it => it.concern == concern)})"
+    }
+  </tabs.Tabs>
+  <tabs.Panel id="concerns">
+    <FindingTable key={@show} concern={@show} rows={@found.filter(it => it.concern == @show)}/>
+  </tabs.Panel>
+}
+
+view FindingTable(concern: Concern, rows: List<Finding>) {
+  var assigning: Finding? = none
+  live columns = [
+    data_table.column("title", "Promise", cell_class: "wrap", also_shows: ["contract"]),
+    data_table.column("contract", "Contract", filter: true, hidden: true),
+    data_table.column("span.first", "Dates", searchable: false),
+    data_table.column("day_count", "Days"),
+    data_table.column("kind", "Status", searchable: false),
+    data_table.column(
+      "owner",
+      if concern is :ahead { "Owner" } else { "Owner then" },
+      filter: true,
+    ),
+    data_table.actions_column("Action", width: 96),
+  ]
+  live table = data_table.table(rows, row => row.id, @columns, default_sort: "span.first")
+
+  <DataTable table={@table} label={tab_label(concern)} empty={all_clear(concern)}>
+    view cell(row, field) {
+      <FindingCell row={row} field={field} on.assign={@assigning = row}/>
+    }
+  </DataTable>
+  if @assigning is some(row) and row.vacancy is some(vacancy) {
+    <AssignDialog
+      promise_id={row.promise_id}
+      title={row.title}
+      suggested={vacancy.span}
+      on.close={@assigning = none}
+    />
+  }
+}
+
+view FindingCell(row: Finding, field: Str, on.assign) {
+  match field {
+    "title" => <div class="lane-name">
+      <a href={drawing.day_link(row.promise_id, row.span.first)}>{row.title}</a>
+      <small>{row.contract}</small>
+    </div>
+    "contract" => "{row.contract}"
+    "span.first" => "{row.span.text()}"
+    "day_count" => "{row.day_count?.with_commas() else "No end"}"
+    "kind" => <KindLabel kind={row.kind}/>
+    "owner" => <div class="lane-name">
+      {row.owner}
+      if row.vacancy is some(vacancy) { <small>{vacancy.neighbors}</small> }
+    </div>
+    else => if row.vacancy is not none {
+      <button
+        class="small"
+        aria-label="Assign {row.title}, {row.span.text()}"
+        on.click={on.assign()}
+      >
+        "Assign"
+      </button>
+    }
+  }
+}

@@ -1,0 +1,94 @@
+import test_tabs { BrowserTab, css }
+import server/scenarios
+import ../share/days { span }
+import ./account { signed_in }
+import ./board { office_with_gaps }
+import ./main { play }
+import ./owners { open_office, pick_owner }
+import ./people
+
+with scenarios, test_tabs
+
+// Each row's dates, days, status and owner.
+fn rows(tab: BrowserTab) -> List<Text> {
+  tab.texts(css("tbody td:nth-child(n+2):nth-child(-n+5)"))
+    .chunks(4)
+    .map(cells => cells.join(" | "))
+}
+
+test "every gap is listed with who owned it then, including the day when nobody did" {
+  play(() => {
+    tab = office_with_gaps().admin.open_tab("/gaps")
+    expect tab.texts(css("[role=tab]"))
+      == ["Gaps (3)", "Broken (1)", "Unknown (1)", "Needs an owner (1)"]
+    expect rows(tab) == [
+      "30 Jan 2027 | 1 | Gap: no statement | Ann",
+      "31 Jan 2027 | 1 | Gap: no owner | Nobody After Ann, before Bo",
+      "20–28 Feb 2027 | 9 | Gap: no statement | Bo",
+    ]
+    tab.click("Broken (1)")
+    expect rows(tab) == ["10–12 Jan 2027 | 3 | Broken | Ann"]
+    tab.click("Unknown (1)")
+    expect rows(tab) == ["1–2 Feb 2027 | 2 | Unknown | Bo"]
+    tab.click("Needs an owner (1)")
+    expect rows(tab) == ["6 Mar 2027 onward | No end | No owner yet | Nobody After Bo"]
+  })
+}
+
+test "a promise's own screen lists its gaps too" {
+  play(() => {
+    office = office_with_gaps()
+    tab = office.open_promise(office.admin)
+    expect tab.texts(css(".gaps strong, .gaps small")) == [
+      "30 Jan 2027",
+      "1 day · No statement from Ann",
+      "31 Jan 2027",
+      "1 day · No owner · After Ann, before Bo",
+      "20–28 Feb 2027",
+      "9 days · No statement from Bo",
+    ]
+    expect tab.is_visible("Assign 31 Jan 2027")
+    expect not office.open_promise(office.ann).is_visible("Assign 31 Jan 2027")
+  })
+}
+
+test "assigning days that nobody owned leaves them a gap, now in that owner's name" {
+  play(() => {
+    tab = open_office().admin.open_tab("/gaps")
+    expect rows(tab) == ["1 Jan – 28 Feb 2027 | 59 | Gap: no owner | Nobody Never assigned"]
+    tab.click("Assign Keep the site insured, 1 Jan – 28 Feb 2027")
+    pick_owner(tab, "Owner", "Bo")
+    tab.click(css("dialog button", text: "Assign"))
+    expect rows(tab) == ["1 Jan – 28 Feb 2027 | 59 | Gap: no statement | Bo"]
+    expect tab.is_visible("Needs an owner (0)")
+  })
+}
+
+test "a gap is split where its owners change, and someone who has left needs replacing" {
+  play(() => {
+    office = open_office()
+    office.assign(office.ann_id, span("2027-01-02", "2027-01-31"))
+    office.assign(office.bo_id, span("2027-01-30"))
+    office.admin.send(Server.people.set_disabled(office.bo_id, true))
+    tab = office.admin.open_tab("/gaps")
+    expect rows(tab) == [
+      "1 Jan 2027 | 1 | Gap: no owner | Nobody Before Ann",
+      "2–29 Jan 2027 | 28 | Gap: no statement | Ann",
+      "30–31 Jan 2027 | 2 | Gap: no statement | Ann and Bo (left)",
+      "1–28 Feb 2027 | 28 | Gap: no statement | Bo (left)",
+    ]
+    tab.click("Needs an owner (1)")
+    expect rows(tab) == ["1 Mar 2027 onward | No end | Still to come | Bo (left)"]
+  })
+}
+
+test "the list is only for administrators, and says when it's empty" {
+  play(() => {
+    expect signed_in("admin")
+      .open_tab("/gaps")
+      .is_visible("There are no gaps. Every past day has a statement.")
+    ann = office_with_gaps().ann
+    expect not ann.open_tab("/").is_visible(css("nav a", text: "Gaps"))
+    expect ann.send(Server.findings.list()) fails e and e.kind is :forbidden
+  })
+}
