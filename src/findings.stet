@@ -31,7 +31,7 @@ export query list(staff: Staff, db: State, now: Now) -> List<Finding> {
   dossiers.all(db, User.of_staff(staff), db.day_of(now)).flat_map(dossier => found_in(dossier))
 }
 
-pub fn found_in(dossier: Dossier) -> List<Finding> {
+fn found_in(dossier: Dossier) -> List<Finding> {
   dossier.segments.filter_map(segment => finding(dossier, segment))
 }
 

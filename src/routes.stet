@@ -13,6 +13,7 @@ import ./people
 import ./promise_view
 import ./promises
 import ./reset
+import ./spreadsheet
 import ./state { database }
 import ./statements
 import ./withdrawals
@@ -39,6 +40,7 @@ pub fn add(edit router: backend.Router) {
   reset.add_routes(edit router)
   statements.add_routes(edit router)
   withdrawals.add_routes(edit router)
+  spreadsheet.add_download(edit router)
   backend.add_sign_out(edit router, database)
   router.background(() => account_mail.send_codes(database))
   router.background(() => account_mail.send_links(database))

@@ -1,4 +1,5 @@
 // Every uncovered stretch and who owned it then, for administrators.
+import icons { Icon }
 import extra/data_table { DataTable }
 import widgets/tabs
 import ../../src/findings { Concern, Finding }
@@ -29,6 +30,9 @@ view GapsScreen(edit show: Concern = :gaps) at "/gaps" in Shell {
       <h1>"Gaps"</h1>
       <p>"Every stretch that isn't vouched for, and who owned it then."</p>
     </hgroup>
+    <a class="button" href="/timelines.csv" download>
+      <Icon name={icons.download}/>"Download every timeline"
+    </a>
   </header>
   <tabs.Tabs
     id="concerns"
