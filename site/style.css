@@ -85,6 +85,9 @@ dialog blockquote.prose { margin-bottom: 1.25rem; font-size: 0.95rem }
 .verdicts > label:has(:checked) { border-color: var(--primary); box-shadow: 0 0 0 1px var(--primary) }
 .verdicts > label > span { display: grid; gap: 0.15rem }
 .verdicts .field-error { grid-column: 1 / -1 }
+.awaited { display: flex; flex-wrap: wrap; gap: 0.75rem; padding: 0; list-style: none }
+.awaited li { display: flex; flex: 0 1 21rem; align-items: center; gap: 0.7rem; margin: 0; padding: 0.6rem 0.8rem; border: 1px solid var(--border); border-radius: var(--radius) }
+.awaited .lane-name { flex: 1 }
 nav .badge { background: #f2a71b; color: #241700; font-weight: 600 }
 .duty > div { margin-block: 0 0.75rem }
 .duty .lane-name a { font-size: 1.1rem }

@@ -77,8 +77,8 @@ fn set_up_users(name: Str) -> Customer {
     people: [user],
     staff: [copy admin],  // They may see every user's data.
     staff_only: [
-      "/_calls/owners/*", "/timelines.csv", "/_calls/company/*", "/_calls/findings/*",
-      "/_calls/people/*", "/_calls/promises/*",
+      "/_calls/owners/*", "/timelines.csv", "/_calls/reminders/*", "/_calls/company/*",
+      "/_calls/findings/*", "/_calls/people/*", "/_calls/promises/*",
     ],
     refused: [(signed_out, "/_calls/account/me")],
     leavers: [(leaver, admin.new_call(Server.people.set_disabled(leaver_id, true)))],

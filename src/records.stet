@@ -1,6 +1,6 @@
 // The rows that the server saves. A form shows the message that follows each `where`.
 import unicode
-import ../share/days { Span }
+import ../share/days { Day, Span }
 
 pub type Name = Text
   where not it.is_blank() and it.char_count() <= 100, "Enter a name of up to 100 characters."
@@ -12,7 +12,7 @@ pub type Clause = Text where it.char_count() <= 40, "Keep this to 40 characters.
 pub type Prose = Text where it.char_count() <= 4_000, "Keep this to 4,000 characters."
 
 // Someone who has left keeps their row, since old assignments and statements still name them.
-pub data Person { name: Name, has_left: Bool = false }
+pub data Person { name: Name, has_left: Bool = false, reminded_on: Day? = none }
 
 // What was promised, and where. `wording` is what the contract says.
 pub data Description { title: Title, contract: Title, clause: Clause, wording: Prose }

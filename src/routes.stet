@@ -12,6 +12,7 @@ import ./owners
 import ./people
 import ./promise_view
 import ./promises
+import ./reminders
 import ./reset
 import ./spreadsheet
 import ./state { database }
@@ -37,6 +38,7 @@ pub fn add(edit router: backend.Router) {
   people.add_routes(edit router)
   promise_view.add_routes(edit router)
   promises.add_routes(edit router)
+  reminders.add_routes(edit router)
   reset.add_routes(edit router)
   statements.add_routes(edit router)
   withdrawals.add_routes(edit router)
@@ -44,6 +46,7 @@ pub fn add(edit router: backend.Router) {
   backend.add_sign_out(edit router, database)
   router.background(() => account_mail.send_codes(database))
   router.background(() => account_mail.send_links(database))
+  router.background(() => reminders.send_queued())
 }
 
 // Says who sent each request.

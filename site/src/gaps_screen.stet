@@ -3,6 +3,8 @@ import icons { Icon }
 import extra/data_table { DataTable }
 import widgets/tabs
 import ../../src/findings { Concern, Finding }
+import ../../src/reminders
+import ./awaited_list { AwaitedList }
 import ./drawing { KindLabel }
 import ./layout { Shell }
 import ./owner_forms { AssignDialog }
@@ -23,6 +25,7 @@ table all_clear(concern: Concern) -> Str {
 
 view GapsScreen(edit show: Concern = :gaps) at "/gaps" in Shell {
   live found = await Server.findings.list()
+  live awaited = await Server.reminders.list()
 
   <title>"Gaps"</title>
   <header>
@@ -34,6 +37,7 @@ view GapsScreen(edit show: Concern = :gaps) at "/gaps" in Shell {
       <Icon name={icons.download}/>"Download every timeline"
     </a>
   </header>
+  if not @awaited.is_empty() { <AwaitedList owners={@awaited}/> }
   <tabs.Tabs
     id="concerns"
     aria-label="Stretches to list"

@@ -1,0 +1,44 @@
+import test_tabs { css }
+import server/scenarios { checkpoint, last_as_reply, wait }
+import ../share/days { span }
+import ./board { office_with_gaps }
+import ./main { play }
+import ./people
+import ./statements { say }
+
+with scenarios, test_tabs
+
+test "an owner is reminded by mail, at most once a day" {
+  play(() => {
+    office = office_with_gaps()
+    (tab, since) = (office.admin.open_tab("/gaps"), checkpoint())
+    expect tab.texts(css(".awaited .lane-name > *"))
+      == ["Bo", "9 days to answer for", "Ann", "1 day to answer for"]
+    tab.click("Remind Bo")
+    expect tab.is_visible("Reminded today") and not tab.is_visible("Remind Bo")
+    expect office.admin.send(Server.reminders.send(office.bo_id)) fails e
+      and e.message == "Bo has already been reminded today."
+
+    tab.close()
+    wait(1m)
+    expect since.outgoing_calls("MAIL").size == 1
+    body = last_as_reply(since.outgoing_calls("MAIL bo@example.com")).body
+    expect body.contains("https://app.example/check-in") and not body.contains("insured")
+    wait(24h)
+    office.admin.send(Server.reminders.send(office.bo_id))
+  })
+}
+
+test "nobody is reminded once they have answered or left, or by another owner" {
+  play(() => {
+    office = office_with_gaps()
+    expect office.ann.send(Server.reminders.send(office.bo_id)) fails e and e.kind is :forbidden
+    say(office, office.ann, :kept, span("2027-01-30", "2027-01-30"))
+    office.admin.send(Server.people.set_disabled(office.bo_id, true))
+    expect office.admin.send(Server.reminders.list()).is_empty()
+    expect office.admin.send(Server.reminders.send(office.ann_id)) fails answered
+      and answered.message == "Nothing is waiting for Ann any more."
+    expect office.admin.send(Server.reminders.send(office.bo_id)) fails left
+      and left.message == "Bo has left."
+  })
+}
