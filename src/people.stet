@@ -3,6 +3,8 @@
 //
 // Nothing here sets a password or an address, since whoever can do that can sign in as anyone, and
 // read what's private to them. People choose their own passwords, by a link that's mailed to them.
+import calls { Edit }
+import fields
 import server/backend { After, Staff, Tx }
 import server/members
 import server/password_reset
@@ -33,7 +35,7 @@ pub fn named(db: State, id: Str) -> Named {
 
 pub data Account {
   key id: Text,
-  name: Text,
+  name: Name,
   email: Text,
   role: Role,
   is_invited: Bool,
@@ -41,10 +43,12 @@ pub data Account {
   may_change: Bool,
 }
 
+pub Account is fields.Fields
+
 export query list(staff: Staff) -> List<Account> {
   database.members().list().items.map(member => Account {
     id: member.id,
-    name: database.state().name_of(member.id),
+    name: database.state().people.get(member.id)?.name else "Unnamed",
     email: member.name,
     role: roles.with_rank(member.role),
     is_invited: member.invited,
@@ -69,6 +73,13 @@ Invitation is backend.Change {
     members.set_role(edit tx, member.id, @role.rank(), members.as_staff(staff), database)
     db.people.put(member.id, Person { name: @name })
   }
+}
+
+export mutation rename(_: Staff, edit db: State, id: Text, change: Edit<Name>) -> Name {
+  var person = db.people.get(id) else fail calls.not_found()
+  person.name = change.over(person.name)
+  db.people.put(id, person)
+  person.name
 }
 
 // Removes someone who hasn't accepted, which ends their link and frees their address.

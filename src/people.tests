@@ -1,7 +1,9 @@
-import test_tabs { open_tab }
+import test_tabs { css, open_tab }
 import server/scenarios { TestClient, anonymous, checkpoint }
+import ../share/days { span }
 import ./account { mailed_code, signed_in }
 import ./main { play }
+import ./owners { open_office }
 import ./people
 import ./reset
 import ./roles { Role }
@@ -24,6 +26,7 @@ test "an administrator invites another, demotes them, and disables them" with sc
   play(() => {
     (office, since) = (signed_in("admin").open_tab("/"), checkpoint())
     office.click("People")
+    office.click("Invite someone")
     office.type("Their name", "ann")
     office.type("Their email", "ann@example.com")
     office.type("Their role", "administrator")
@@ -32,10 +35,13 @@ test "an administrator invites another, demotes them, and disables them" with sc
 
     ann = signed_in("ann")
     expect ann.send(Server.people.list()).size == 2
-    office.click("Make ann@example.com owner")
+    office.click("Change ann@example.com")
+    office.click("Make an owner")
     expect ann.send(Server.people.list()) fails e and e.kind is :forbidden
-    office.click("Disable ann@example.com")
+    office.click("Change ann@example.com")
+    office.click("Mark as left, and sign out")
     expect ann.send(Server.people.list()) fails e and e.kind is :signed_out
+    expect office.texts(css("tbody .status")) == ["Active", "Has left"]
   })
 }
 
@@ -54,5 +60,36 @@ test "an admin can disable another, even the first, but not themselves" with sce
     ann.send(Server.people.set_disabled(id_of(ann, "admin"), true))
     expect first.send(Server.people.list()) fails e and e.kind is :signed_out
     expect ann.send(Server.people.set_disabled(ann_id, true)) fails e and e.kind is :forbidden
+  })
+}
+
+test "an administrator corrects a name, which its owner can't do" with scenarios, test_tabs {
+  play(() => {
+    (ann, ann_id) = invited("Ann")
+    expect ann.send(Server.people.rename(ann_id, Edit.of("Ann", "Bo"))) fails e
+      and e.kind is :forbidden
+    tab = signed_in("admin").open_tab("/people")
+    tab.click("Change ann@example.com")
+    tab.click("Rename…")
+    tab.type("Their name", "Ann Lee")
+    tab.click("Save")
+    expect ann.send(Server.account.me()).name == "Ann Lee"
+  })
+}
+
+test "an invitee can be given days, and is still named if the invitation is canceled"
+    with scenarios, test_tabs {
+  play(() => {
+    office = open_office()
+    office.admin.send(Server.people.invite("Cy", "cy@example.com", :owner))
+    office.assign(id_of(office.admin, "Cy"), span("2027-01-01"))
+    tab = office.admin.open_tab("/people")
+    tab.click("Change cy@example.com")
+    tab.click("Send the invitation again")
+    expect tab.is_visible("A new link is on its way to cy@example.com.")
+    tab.click("Change cy@example.com")
+    tab.click("Cancel the invitation")
+    expect tab.texts(css("tbody strong")) == ["Administrator", "Ann", "Bo"]
+    expect office.view().segments[0].text() == "1 Jan – 28 Feb 2027 · Gap: no statement · Cy (left)"
   })
 }

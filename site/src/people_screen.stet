@@ -1,71 +1,92 @@
-// The staff's list of accounts. For anyone else the query is refused, and they get the error page.
+// The administrators' list of accounts. For anyone else the query is refused, and they get the
+// error page.
+import icons { Icon }
+import extra/data_table { DataTable }
+import widgets/menus
+import widgets/toasts
 import ../../src/people { Account }
 import ../../src/roles { Role }
-import ./layout { Field, Shell }
+import ./layout { Shell }
+import ./people_forms { InviteDialog, RenameDialog, role_label }
 
 view PeopleScreen() at "/people" in Shell {
   live everyone = await Server.people.list()
+  var is_inviting = false
+  var renaming_id: Text? = none
+  live columns = [
+    data_table.column("name", "Name"),
+    data_table.column("email", "Email"),
+    data_table.column("role", "Role"),
+    data_table.column("status", "Status", has_data: false),
+    data_table.actions_column("Actions"),
+  ]
+  live table = data_table.table(@everyone, account => account.id, @columns, default_sort: "name")
 
   <title>"People"</title>
-  <h1>"People"</h1>
-  <ul class="list">
-    for person in @everyone { <PersonRow person={person}/> }
-  </ul>
-  <h2>"Invite someone"</h2>
-  <form
-    class="card"
-    on.submit={
-      await Server.people.invite(form)
-      form.reset()
+  <header>
+    <hgroup>
+      <h1>"People"</h1>
+      <p>"Owners see only the promises that are assigned to them. Administrators see them all."</p>
+    </hgroup>
+    <button class="primary" on.click={@is_inviting = true}>
+      <Icon name={icons.user_plus}/>"Invite someone"
+    </button>
+  </header>
+  <DataTable table={@table} label="People">
+    view cell(account, field) {
+      match field {
+        "name" => <strong>{account.name}</strong>
+        "email" => "{account.email}"
+        "role" => "{role_label(account.role)}"
+        "status" => <AccountStatus account={account}/>
+        else => <AccountMenu account={account} on.rename={@renaming_id = account.id}/>
+      }
     }
-  >
-    <Field label="Their name" name="name" required autocomplete="off"/>
-    <Field label="Their email" name="email" type="email" required autocomplete="off"/>
-    <label>
-      "Their role"
-      <select name="role">
-        for role in Role.all key role {
-          <option value={role}>{role.name}</option>
-        }
-      </select>
-    </label>
-    <button class="primary">"Invite"</button>
-  </form>
+  </DataTable>
+  if @is_inviting { <InviteDialog on.close={@is_inviting = false}/> }
+  if @everyone.first_where(account => account.id == @renaming_id) is some(account) {
+    <RenameDialog account={account} on.close={@renaming_id = none}/>
+  }
 }
 
-view PersonRow(person: Account) {
-  <li tabindex="-1">
-    <div>
-      "{person.name} ({person.email})"
-      <small>
-        {person.role.name}
-        if person.is_invited { ", invited" }
-      </small>
-    </div>
-    if person.may_change {
-      for role in Role.all.filter(it => it != person.role) key role {
-        <button
-          aria-label="Make {person.email} {role.name}"
-          on.click={await Server.people.set_role(person.id, role)}
-        >
-          "Make {role.name}"
-        </button>
+view AccountStatus(account: Account) {
+  if account.is_disabled {
+    <span class="status">"Has left"</span>
+  } else if account.is_invited {
+    <span class="status warning">"Invited"</span>
+  } else {
+    <span class="status success">"Active"</span>
+  }
+}
+
+view AccountMenu(account: Account, on.rename) {
+  action invite_again() {
+    skip if running
+
+    await Server.people.invite(account.name, account.email, account.role)
+    toasts.show("A new link is on its way to {account.email}.", kind: :success)
+  }
+
+  <menus.Menu class="ghost icon" aria-label="Change {account.email}">
+    view label() { <Icon name={icons.ellipsis}/> }
+    <menus.MenuItem on.click={on.rename()}>"Rename…"</menus.MenuItem>
+    if account.may_change {
+      for role in Role.all.filter(it => it != account.role) key role {
+        <menus.MenuItem on.click={await Server.people.set_role(account.id, role)}>
+          "Make an {role.name}"
+        </menus.MenuItem>
       }
-      verb = if person.is_disabled { "Enable" } else { "Disable" }
-      <button
-        aria-label="{verb} {person.email}"
-        on.click={await Server.people.set_disabled(person.id, not person.is_disabled)}
+      <menus.MenuItem
+        on.click={await Server.people.set_disabled(account.id, not account.is_disabled)}
       >
-        {verb}
-      </button>
-      if person.is_invited {
-        <button
-          aria-label="Delete {person.email}"
-          on.click={await Server.people.withdraw(person.id)}
-        >
-          "Delete"
-        </button>
+        if account.is_disabled { "Let back in" } else { "Mark as left, and sign out" }
+      </menus.MenuItem>
+      if account.is_invited {
+        <menus.MenuItem on.click={invite_again()}>"Send the invitation again"</menus.MenuItem>
+        <menus.MenuItem on.click={await Server.people.withdraw(account.id)}>
+          "Cancel the invitation"
+        </menus.MenuItem>
       }
     }
-  </li>
+  </menus.Menu>
 }
