@@ -4,6 +4,10 @@
 @palette { color: #27497c }
 
 .sign-in { width: 100%; max-width: 24rem; margin-inline: auto }
+.welcome { display: grid; justify-items: center; gap: 0.75rem; max-width: 24rem; margin: 5vh auto 1.5rem; text-align: center }
+.welcome > h1, .welcome > p, .short-form > p { margin: 0 }
+.welcome svg { width: 2.5rem; height: 2.5rem; color: var(--primary-text) }
+.motif { display: grid; grid-template-columns: 9fr 1fr 2fr 6fr; gap: 1px; width: 100%; height: 1.1rem; margin-top: 0.5rem }
 .signed-out { visibility: hidden }
 .sign-in-again { width: 26rem; border: 0; background: none; box-shadow: none }
 .sign-in-again[open] { display: grid; gap: 1rem }

@@ -13,6 +13,9 @@ export query me(user: User, db: State) -> Me {
   Me { name: db.name_of(user.id), is_administrator: roles.is_administrator(user.role) }
 }
 
+// Until an administrator has been added, there's nobody to invite anyone.
+export query is_set_up(db: State) -> Bool by anyone { db.people.size() > 0 }
+
 // The page calls this twice: the first call mails a code, and the second brings it. Without that, a
 // stranger could take someone's address, and be given their records by staff who go by it. The
 // function that's passed last runs in the transaction that adds the user. It can refuse them or

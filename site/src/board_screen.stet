@@ -42,13 +42,22 @@ view BoardScreen(edit zoom: Zoom = :year, edit search: Text = "") at "/" in Shel
   if not @board.contracts.is_empty() {
     <Timelines board={@board} zoom={edit @zoom} search={edit @search}/>
   } else if @me.is_administrator {
-    <p class="empty">
-      "Start by adding a promise that the company has to keep every day, such as keeping a site insured. Then invite its owners, and give each their dates."
-    </p>
+    <FirstSteps/>
   } else {
     <p class="empty">"No promise has been assigned to you yet."</p>
   }
   if @is_adding { <NewPromiseDialog on.close={@is_adding = false}/> }
+}
+
+view FirstSteps() {
+  <div class="empty">
+    <h2>"Start by adding a promise"</h2>
+    <p>"That's something a contract has you do every day, such as keeping a site insured."</p>
+    <p>
+      "Then " <a href="/people">"invite its owners"</a> " and give each their dates. "
+      <a href="/settings">"Set your time zone"</a> " too, since it decides when a day is over."
+    </p>
+  </div>
 }
 
 view Timelines(board: Board, edit zoom: Zoom, edit search: Text) {

@@ -9,7 +9,6 @@ pub view SignInForm() {
   var is_joining = false
 
   <div class="card stack sign-in">
-    <h1>"Welcome"</h1>
     if @is_joining {
       <JoinForm/>
     } else {
@@ -31,6 +30,8 @@ pub view SignInForm() {
       <button on.click={@is_joining = not @is_joining}>
         if @is_joining { "Back" } else { "Create an account" }
       </button>
+    } else {
+      <small class="muted">"New here? Ask your contract administrator for an invitation."</small>
     }
   </div>
 }
