@@ -7,17 +7,28 @@ import ./records { Promise, Statement, Verdict, Version }
 import ./roles
 import ./state { State }
 
+// Who may see a promise and what has been said about it, as the claims below put it.
+spec fn is_entitled(db: State, user: User, promise_id: Str) -> Bool {
+  user.role >= roles.Role.administrator.rank()
+    or (db.promises.row(promise_id) is some(saved)
+      and any assignment in saved.assignments { assignment.owner_id == user.id })
+}
+
 fn may_see(user: User, saved: Promise) -> Bool {
   roles.is_administrator(user.role) or saved.is_assigned_to(user.id)
 }
 
 // Every promise that the user may see, with its id, in the order that they were added.
 pub fn promises(db: State, user: User) -> List<(Text, Promise)> {
+  claim every found in result { is_entitled(db, user, found.0) }
+
   db.promises.all().to_list().filter(((_, saved)) => may_see(user, saved))
 }
 
 // A promise that's hidden from the user gets the same answer as one that doesn't exist.
 pub fn promise(db: State, user: User, id: Str) -> Promise {
+  claim succeeds == (db.promises.row(id) is not none and is_entitled(db, user, id))
+
   if db.promises.get(id) is some(saved) and may_see(user, saved) { return saved }
   fail calls.not_found("There's no such promise, or it isn't assigned to you.")
 }
@@ -36,12 +47,6 @@ pub fn promise_to_change(db: State, _staff: Staff, id: Str) -> Promise {
 
 // ## Statements
 // These are private rows, and only the next two functions can read one for a user.
-
-spec fn is_entitled(db: State, user: User, promise_id: Str) -> Bool {
-  user.role >= roles.Role.administrator.rank()
-    or (db.promises.row(promise_id) is some(saved)
-      and any assignment in saved.assignments { assignment.owner_id == user.id })
-}
 
 // The statements about a promise, with their ids, oldest first.
 pub fn statements(db: State, user: User, promise_id: Str) -> List<(Text, Statement)> {

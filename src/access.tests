@@ -1,15 +1,17 @@
-import calls { Edit, Seen }
+import calls { Seen }
 import server/access_test { Customer }
+import server/request_search
 import server/scenarios { anonymous }
 import server/two_worlds
-import ../share/days { date, span }
+import ../share/days { span }
 import ./account { joined, signed_in }
+import ./company { move_to }
 import ./main { play }
 import ./people { invited }
-import ./promise_view
-import ./promises { add_promise }
-import ./statements { CheckIn, statement_call }
-import ./owners { open_office }
+import ./withdrawals
+import ./promises { add_promise, change_promise }
+import ./statements { say, statement_call }
+import ./owners { Office, open_office }
 
 // This fails if an owner can see or change what's another's, or use what's only for administrators.
 // It finds each export by itself.
@@ -54,6 +56,11 @@ test "an owner can't tell that a promise which isn't theirs was broken" with sce
   })
 }
 
+test "no request breaks a rule or panics" (seed: request_search.Seed) with scenarios {
+  set_time_limit(5m)
+  request_search.run(play, seed, set_up_users)
+}
+
 // This is called for each of two users, on one server. If the test can't make an export work, it
 // prints a line to add here, and a release waits for that.
 fn set_up_users(name: Str) -> Customer {
@@ -61,18 +68,10 @@ fn set_up_users(name: Str) -> Customer {
   expect signed_out.post("/_calls/sign_out", "").status() == 204
   (leaver, leaver_id) = invited("left-{name}", :administrator)
   promise_id = add_promise(admin, "Insure {name}", span("2027-01-01"))
-  admin.send(Server.owners.assign(promise_id, user_id, span("2027-01-01").dates()))
-  shown = user.send(Server.promise_view.get(promise_id))
-  change = Edit.of(span("2027-01-01").dates(), span("2027-01-02").dates())
-  _ = admin.send(Server.owners.change_dates(promise_id, shown.assignments[0].assignment.id, change))
-  check_in = CheckIn {
-    first: date("2027-01-05"),
-    last: date("2027-01-09"),
-    verdict: :kept,
-    note: "{name} checked",
-  }
-
-  user.send(Server.statements.make(promise_id, Seen.of(shown.description), check_in))
+  use_every_feature(
+    Office { admin, ann: user, ann_id: user_id, bo: leaver, bo_id: leaver_id, promise_id },
+    name,
+  )
   Customer {
     people: [user],
     staff: [copy admin],  // They may see every user's data.
@@ -83,4 +82,20 @@ fn set_up_users(name: Str) -> Customer {
     refused: [(signed_out, "/_calls/account/me")],
     leavers: [(leaver, admin.new_call(Server.people.set_disabled(leaver_id, true)))],
   }
+}
+
+// The searches copy these requests, since they're unlikely to come upon ones that work.
+fn use_every_feature(office: Office, name: Str) {
+  Office { admin, ann, ann_id, bo_id, promise_id, .. } = office
+  move_to(admin, "Europe/Berlin")
+  change_promise(office, "Insure {name}", span("2027-01-01", "2029-12-31"))
+  office.assign(ann_id, span("2027-01-01"))
+  office.change_dates(0, span("2027-01-02"))
+  office.hand_over(office.assignment(0), bo_id, "2027-06-01")
+  admin.send(Server.owners.remove(promise_id, Seen.of(office.assignment(1))))
+  say(office, ann, :kept, span("2027-01-05", "2027-01-09"), "{name} checked")
+  say(office, ann, :unknown, span("2027-01-08", "2027-01-12"))
+  ann.send(
+    Server.withdrawals.withdraw(promise_id, office.view().statements[1].id, "{name} slipped")
+  )
 }

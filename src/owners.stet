@@ -56,7 +56,7 @@ export mutation hand_over(
   if owner_id == saved.owner_id { fail calls.invalid("Choose someone else to take over.") }
 
   (earlier, later) = saved.span.split_at(first_day.day_number()) else fail calls.invalid(
-    "Choose a day within {saved.span.text()}, after the first.",
+    "{db.name_of(saved.owner_id)} has {saved.span.text()}. Choose one of those days, other than the first.",
     field: "first_day",
   )
 

@@ -107,7 +107,8 @@ test "a handover leaves no day between the two owners" {
     office.assign(office.ann_id, span("2027-01-01", "2027-06-30"))
     for outside in ["2027-01-01", "2027-07-01"] {
       expect office.hand_over(office.assignment(0), office.bo_id, outside) fails e
-        and e.message == "Choose a day within 1 Jan – 30 Jun 2027, after the first."
+        and e.message
+          == "Ann has 1 Jan – 30 Jun 2027. Choose one of those days, other than the first."
     }
 
     office.hand_over(office.assignment(0), office.bo_id, "2027-03-01")

@@ -4,7 +4,7 @@ import server/scenarios { TestClient }
 import ../share/days { Span, span }
 import ./account { signed_in }
 import ./main { play }
-import ./owners { Office }
+import ./owners { Office, open_office }
 import ./people { invited }
 import ./promises { Details }
 import ./records { Clause, Description, Title }
@@ -97,5 +97,25 @@ test "every screen fits a phone" {
       tab.visit(address)
       expect not tab.overflows_horizontally(css("html"))
     }
+  })
+}
+
+test "no run of clicks and typing makes the page panic" {
+  set_time_limit(5m)
+  play(() => {
+    office = busy_office()
+    tab = each(office.admin, office.ann).open_tab(each("/", "/promises/{office.promise_id}"))
+    tab.run_random_steps(60)
+  })
+}
+
+test "a promise may run from the calendar's first day to its last" {
+  play(() => {
+    office =
+      open_office().with_promise("Deed", "", "Mend the wall", span("0001-01-01", "9999-12-30"))
+    office.assign(office.ann_id, span("0001-01-02"))
+    tab = office.open_promise(office.ann)
+    expect tab.texts(css(".gaps strong")) == ["1 Jan 1", "2 Jan 1 – 28 Feb 2027"]
+    expect 1 <= tab.count(css(".tick")) <= 8
   })
 }
