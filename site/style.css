@@ -1,13 +1,29 @@
 @import "stet/look";
+@import "./timeline.css";
 
-/* The build works out the page's colors from this one. `stet doc PAGE-PARTS.look` has the other settings, and the classes. */
+/* The build works out the page's colors from this one. */
 @palette { color: #27497c }
 
+/* Signing in */
 .sign-in { width: 100%; max-width: 24rem; margin-inline: auto }
-.welcome { display: grid; justify-items: center; gap: 0.75rem; max-width: 24rem; margin: 5vh auto 1.5rem; text-align: center }
-.welcome > h1, .welcome > p, .short-form > p { margin: 0 }
+.welcome {
+  display: grid;
+  justify-items: center;
+  gap: 0.75rem;
+  max-width: 24rem;
+  margin: 5vh auto 1.5rem;
+  text-align: center;
+}
+.welcome > h1, .welcome > p { margin: 0 }
 .welcome svg { width: 2.5rem; height: 2.5rem; color: var(--primary-text) }
-.motif { display: grid; grid-template-columns: 9fr 1fr 2fr 6fr; gap: 1px; width: 100%; height: 1.1rem; margin-top: 0.5rem }
+.motif {
+  display: grid;
+  grid-template-columns: 9fr 1fr 2fr 6fr;
+  gap: 1px;
+  width: 100%;
+  height: 1.1rem;
+  margin-top: 0.5rem;
+}
 .signed-out { visibility: hidden }
 .sign-in-again { width: 26rem; border: 0; background: none; box-shadow: none }
 .sign-in-again[open] { display: grid; gap: 1rem }
@@ -15,102 +31,91 @@
 .sign-in-again::backdrop { background: var(--background) }
 fieldset[name=code] { display: contents }
 
+/* Forms */
 .short-form { max-width: 28rem }
+.short-form > p { margin: 0 }
 .picker { display: grid; gap: 0.4rem }
 .picker input { width: 100% }
 .fields { display: grid; grid-template-columns: repeat(auto-fit, minmax(9rem, 1fr)); gap: 1rem }
-
-/* What each kind of day looks like. Each has a pattern or a shape as well as a color. */
-.kind-kept { background: light-dark(#5fae8b, #2f8060) }
-.kind-broken {
-  background: repeating-linear-gradient(90deg, #0003 0 1px, #0000 1px 4px) light-dark(#d0312d, #ef5350);
+label.inline {
+  display: flex;
+  align-items: center;
+  gap: 0.5rem;
+  font-weight: 400;
+  white-space: nowrap;
 }
-.kind-unknown {
-  background: radial-gradient(#fffa 1px, #0000 1.3px) 0 0 / 5px 5px light-dark(#8f8ad6, #7771c4);
-}
-.kind-unanswered { background: repeating-linear-gradient(135deg, #f2a71b 0 4px, #fbd98d 4px 7px) }
-.kind-unowned {
-  background: repeating-linear-gradient(45deg, #0000 0 4px, #8889 4px 6px) light-dark(#1d2433, #f1f3f8);
-}
-.kind-upcoming { background: light-dark(#d5dce8, #39445a) }
-.kind-vacant { outline: 1.5px dashed var(--muted-foreground); outline-offset: -1.5px }
-.swatch { display: inline-block; flex: none; width: 0.85rem; height: 0.85rem; border-radius: 3px }
-.swatch, .mark { print-color-adjust: exact }
-.swatch { margin-right: 0.45rem; vertical-align: -0.1rem }
-.kind-label { white-space: nowrap }
-.stats dt { gap: 0 }
-.legend { display: flex; flex-wrap: wrap; gap: 0.35rem 1.1rem; margin: 0; padding: 0; list-style: none }
-.legend { font-size: 0.85em; color: var(--muted-foreground) }
+dialog.roomy { width: 38rem }
 
-/* A chart is made of lanes, each with a name, a track and notes. */
-.chart { --lane-columns: minmax(10rem, 16rem) 1fr 8.5rem }
-.chart h2 { margin: 1.1rem 0 0.3rem; font-size: 0.8rem; letter-spacing: 0.05em; text-transform: uppercase; color: var(--muted-foreground) }
-.lane { display: grid; grid-template-columns: var(--lane-columns); align-items: center; gap: 0.4rem 1rem; padding-block: 0.6rem }
-h2 + .lane, .lane + .lane { border-top: 1px solid var(--border) }
-.lane-name { display: grid; min-width: 0; overflow-wrap: anywhere; line-height: 1.35 }
-.lane-name a { color: inherit; font-weight: 600; text-decoration: none }
-.lane-name a:hover { text-decoration: underline }
-.lane-name small { color: var(--muted-foreground) }
-.lane-notes { display: flex; flex-wrap: wrap; justify-content: end; gap: 0.25rem }
-.axis-lane { padding-bottom: 0 }
-.axis-lane + h2 { margin-top: 0 }
-.axis { grid-column: 2; position: relative; height: 2.4rem; font-size: 0.78rem; color: var(--muted-foreground) }
-.axis > span { position: absolute; padding-left: 0.3rem; white-space: nowrap }
-.tick { bottom: 0; border-left: 1px solid var(--border) }
-.today-label { top: 0; border-left: 2px solid var(--primary); color: var(--primary-text); font-weight: 600 }
-.track { position: relative; isolation: isolate; height: 1.6rem }
-.mark { position: absolute; inset-block: 0; min-width: 3px; box-shadow: -1px 0 var(--card) }
-.mark:hover { filter: brightness(1.1) }
-.today-line { position: absolute; inset-block: -0.4rem; border-left: 2px solid var(--primary); pointer-events: none }
-.picked-line { position: absolute; inset-block: -0.2rem; z-index: 3; border-left: 2px dotted var(--foreground); pointer-events: none }
-.one-promise { --lane-columns: minmax(8rem, 12rem) 1fr }
-.joined .track { height: 2.25rem }
-.owner-lane .track { height: 0.85rem; margin-block: 3px }
-.owner-lane .mark.pin { inset-block: 0 }
-.held { inset-block: 0.25rem; border-radius: 2px; background: var(--primary) }
-
-/* Gaps stick out above the track and breaches below it, so that neighbors can't hide each other. */
-.pin:not(.kind-kept, .kind-upcoming) { z-index: 1; min-width: 4px; border-radius: 2px }
-.pin.kind-unanswered { top: -0.35rem; background: #f2a71b }
-.pin.kind-unowned { top: -0.55rem; bottom: 0.5rem; z-index: 2; background: light-dark(#1d2433, #f1f3f8) }
-.pin.kind-broken { bottom: -0.4rem }
-
+/* Parts of several screens */
 .prose { white-space: pre-line; overflow-wrap: anywhere }
-blockquote.prose { max-width: 52rem; margin-bottom: 1.5rem; padding-left: 1rem; border-left: 3px solid var(--border); font: 1.05rem/1.5 Georgia, serif }
+blockquote.prose {
+  max-width: 52rem;
+  margin-bottom: 1.5rem;
+  padding-left: 1rem;
+  border-left: 3px solid var(--border);
+  font: 1.05rem/1.5 Georgia, serif;
+}
+.banner { display: flex; flex-wrap: wrap; align-items: center; gap: 0.4rem 1rem }
+dialog blockquote.prose { margin-bottom: 1.25rem; font-size: 0.95rem }
+nav .badge { background: #f2a71b; color: #241700; font-weight: 600 }
+.list:empty { display: none }
+.stats { margin-bottom: 1.25rem }
+.toolbar > input { flex: 1 1 14rem; max-width: 22rem }
+.stats dt { gap: 0 }
+
+@media (width < 48rem) {
+  .stats { row-gap: 0.75rem }
+  .stats > div:first-child { grid-column: 1 / -1 }
+  .stats > div:not(:first-child) > dd:first-of-type { font-size: 1.15rem }
+}
+
+/* One promise */
 .aside { --gap: 2rem; flex: 1 1 20rem }
 .statements { flex: 2 1 28rem }
 .aside > section { padding-top: 0.8rem; border-top: 2px solid var(--foreground) }
-label.inline { display: flex; align-items: center; gap: 0.5rem; font-weight: 400; white-space: nowrap }
-.banner { display: flex; flex-wrap: wrap; align-items: center; gap: 0.4rem 1rem }
-dialog.roomy { width: 38rem }
-dialog blockquote.prose { margin-bottom: 1.25rem; font-size: 0.95rem }
-.verdicts { display: grid; grid-template-columns: repeat(auto-fit, minmax(9.5rem, 1fr)); gap: 0.5rem }
-.verdicts > label { align-items: start; margin: 0; padding: 0.7rem; border: 1px solid var(--border); border-radius: var(--radius); cursor: pointer }
-.verdicts > label:has(:checked) { border-color: var(--primary); box-shadow: 0 0 0 1px var(--primary) }
-.verdicts > label > span { display: grid; gap: 0.15rem }
-.verdicts .field-error { grid-column: 1 / -1 }
-.awaited { display: flex; flex-wrap: wrap; gap: 0.75rem; padding: 0; list-style: none }
-.awaited li { display: flex; flex: 0 1 21rem; align-items: center; gap: 0.7rem; margin: 0; padding: 0.6rem 0.8rem; border: 1px solid var(--border); border-radius: var(--radius) }
-.awaited .lane-name { flex: 1 }
-nav .badge { background: #f2a71b; color: #241700; font-weight: 600 }
-.duty > div { margin-block: 0 0.75rem }
-.duty .lane-name a { font-size: 1.1rem }
 .statement { display: grid; gap: 0.25rem }
 .statement p, .history p { margin: 0 }
 .statement .kind-label { min-width: 5.5rem; font-weight: 600 }
 .withdrawn > .row > * { color: var(--muted-foreground); text-decoration: line-through }
 .withdrawn .swatch { opacity: 0.35 }
 .remark { font-size: 0.92em; color: light-dark(#8a4b00, #f5c26b) }
-.list:empty { display: none }
-.stats { margin-bottom: 1.25rem }
-.toolbar > input { flex: 1 1 14rem; max-width: 22rem }
 
-@media (width < 48rem) {
-  .chart { --lane-columns: 1fr }
-  .axis { grid-column: 1 }
-  .today-label { translate: -100%; padding-right: 0.3rem; border-left: 0; border-right: 2px solid var(--primary) }
-  .lane-notes { justify-content: start }
-  .stats { row-gap: 0.75rem }
-  .stats > div:first-child { grid-column: 1 / -1 }
-  .stats > div:not(:first-child) > dd:first-of-type { font-size: 1.15rem }
+/* Checking in */
+.verdicts {
+  display: grid;
+  grid-template-columns: repeat(auto-fit, minmax(9.5rem, 1fr));
+  gap: 0.5rem;
 }
+.verdicts > label {
+  align-items: start;
+  margin: 0;
+  padding: 0.7rem;
+  border: 1px solid var(--border);
+  border-radius: var(--radius);
+  cursor: pointer;
+}
+.verdicts > label:has(:checked) {
+  border-color: var(--primary);
+  box-shadow: 0 0 0 1px var(--primary);
+}
+.verdicts > label > span { display: grid; gap: 0.15rem }
+.verdicts .field-error { grid-column: 1 / -1 }
+.duty > header { flex-wrap: wrap }
+.duty > header > button { flex: none }
+.duty > header > .lane-name { flex: 1 1 15rem }
+.duty > div { margin-block: 0 0.75rem }
+.duty .lane-name a { font-size: 1.1rem }
+
+/* Gaps */
+.awaited { display: flex; flex-wrap: wrap; gap: 0.75rem; padding: 0; list-style: none }
+.awaited li {
+  display: flex;
+  flex: 0 1 21rem;
+  align-items: center;
+  gap: 0.7rem;
+  margin: 0;
+  padding: 0.6rem 0.8rem;
+  border: 1px solid var(--border);
+  border-radius: var(--radius);
+}
+.awaited .lane-name { flex: 1 }

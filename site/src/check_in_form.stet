@@ -49,7 +49,7 @@ pub view CheckInDialog(duty: Duty, suggested: Span, on.close) {
       <fieldset name="verdict" class="verdicts">
         <legend>"On every one of those days, the promise was"</legend>
         <Verdict kind={:kept} meaning="I can answer for it."/>
-        <Verdict kind={:broken} meaning="This outranks kept, and you can't withdraw it."/>
+        <Verdict kind={:broken} meaning="You can't take this back."/>
         <Verdict kind={:unknown} meaning="I can't say either way."/>
       </fieldset>
       <label>

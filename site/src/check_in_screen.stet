@@ -45,7 +45,7 @@ view DutyCard(duty: Duty, timeline: [Segment], today: Day) {
         <small>{source(duty.description)}</small>
       </div>
       <button
-        class="link end"
+        class="link"
         aria-label="Speak for other days of {duty.description.title}"
         on.click={@speaking_for = check_in_form.suggested_days(duty)}
       >
