@@ -50,6 +50,8 @@ test "the board draws each stretch where it belongs, and adds up the days" {
     // The 100 days from 1 December are drawn, so each is 1% wide.
     expect tab.attribute(css(".mark.kind-broken"), "style") == "left: 40%; width: 3%;"
     expect tab.attribute(css(".mark.kind-vacant"), "style") == "left: 95%; width: 5%;"
+    expect tab.attribute(css(".today-line"), "style") == "left: 90%;"
+    expect tab.attribute(css(".tick", text: "Feb"), "style") == "left: 62%;"
     expect tab.texts(css(".stats dd")) == [
       "72%", "43 of 59 days so far", "10 days", "in 2 stretches", "1 day", "in 1 stretch",
       "3 days", "in 1 stretch", "2 days", "in 1 stretch",
@@ -104,6 +106,8 @@ test "promises are grouped by contract, however it's typed, and can be searched 
     tab = admin.open_tab("/")
     expect tab.texts(css(".chart h2")) == ["Depot lease", "Yard licence"]
     expect tab.texts(css(".lane-name small")) == ["Bo", "Ended 31 Dec 2026", "Starts 1 Apr 2027"]
+    tab.click("All time")
+    expect tab.texts(css(".tick"))[0] == "2026"
     tab.type("Search", "ann")
     expect tab.texts(css(".lane-name a")) == ["Keep the site insured"]
     tab.type("Search", "zebra")

@@ -1,8 +1,11 @@
 import test_tabs { css }
 import server/scenarios
+import ../share/days { span }
 import ./board { marks, office_with_gaps }
 import ./main { play }
+import ./owners { open_office }
 import ./people { invited }
+import ./statements { say }
 
 with scenarios, test_tabs
 
@@ -23,6 +26,19 @@ test "where statements overlap, both are drawn and listed, and the outranked one
     expect marks(tab, "{anns_lane} .track:nth-child(2)") == ["1–29 Jan 2027 · Ann says kept"]
     expect marks(tab, "{anns_lane} .track:nth-child(3)") == ["10–12 Jan 2027 · Ann says broken"]
     expect tab.texts(css(".owners small")) == ["1–30 Jan 2027", "1 Feb – 5 Mar 2027"]
+  })
+}
+
+test "statements that share just one day are drawn apart, and each says when it was made" {
+  play(() => {
+    office = open_office()
+    office.assign(office.ann_id, span("2027-01-01"))
+    say(office, office.ann, :broken, span("2027-01-01", "2027-01-10"))
+    scenarios.wait(48h)
+    say(office, office.ann, :kept, span("2027-01-10", "2027-01-20"))
+    tab = office.open_promise(office.admin)
+    expect marks(tab, ".owner-lane .track:nth-child(3)") == ["10–20 Jan 2027 · Ann says kept"]
+    expect tab.texts(css(".statement small")) == ["Ann, on 3 Mar 2027", "Ann, on 1 Mar 2027"]
   })
 }
 
