@@ -7,7 +7,8 @@ The brief is silent on these. Each has the answer that the app gives today.
 2. **Can a mistaken statement be taken back?** It can be withdrawn, with a reason. It then stops counting, but stays on the record. Without that, a slip of the hand on "broken" could never be put right.
 3. **Can two people own a promise on the same day?** Yes, as during a handover. Either may speak for that day, and a gap on it names both.
 4. **Whose "today" is it?** The company's, in a time zone that an administrator sets. It's UTC until they do.
-5. **Can an owner be assigned to days that have passed?** Yes, since that's the only way to close a stretch that nobody owned. The promise's history shows who did it and when.
+5. **May an owner see what the others have said?** Yes, about the promises that they're assigned to, since they need it at a handover. They see nothing of any other promise.
+6. **Can an owner be assigned to days that have passed?** Yes, since that's the only way to close a stretch that nobody owned. The promise's history shows who did it and when.
 
 ## Rules that always hold
 
@@ -24,6 +25,7 @@ The brief is silent on these. Each has the answer that the app gives today.
 - A statement is never edited or deleted. It can be withdrawn once, and that can't be undone.
 - Nobody withdraws their own report that a promise was broken. An author may withdraw their other statements, and an administrator may withdraw anyone else's.
 - No change to a promise's dates or owners takes away a day that someone has spoken for, unless that statement has been withdrawn.
+- Each edit of a promise or its owners stays in its history.
 - A promise that anyone has made a statement about is never deleted.
 
 ### The timeline
@@ -34,3 +36,14 @@ The brief is silent on these. Each has the answer that the app gives today.
 
 ## Other rules
 - A period includes both its first and its last day.
+- "Vouched for" is the share of past days that show as kept, rounded down, so 100% means every day. The totals count the whole term, whichever days are drawn or searched for.
+- An owner can still speak for their old days after a handover, and can speak for a day again, as when they find a breach later.
+- Nobody has two assignments to the same day of a promise. An assignment needs at least one day on which the promise is in force.
+- A handover ends one assignment on the day before the next begins.
+- Someone who has left can't sign in, be assigned or be reminded. Their assignments and statements stay, marked "(left)", and their days from today on are listed as needing an owner. Canceling an invitation counts as leaving.
+- A check-in is refused if the promise's description changed after the owner read it. An earlier statement goes on counting when the title or the wording changes, and is marked as made before that.
+- Everyone who can see a promise can see its history.
+- Only an administrator changes a name, and earlier statements then show the new one.
+- An administrator can remind an owner once a day, while days are waiting for them. The mail names no promise.
+- Contracts whose names differ only in case or spacing are shown as one.
+- A change of time zone applies at once. If it moves today back, a day that was just spoken for stays off the timeline until it has ended again.
