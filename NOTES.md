@@ -9,6 +9,7 @@ The brief is silent on these. Each has the answer that the app gives today.
 4. **Whose "today" is it?** The company's, in a time zone that an administrator sets. It's UTC until they do.
 5. **May an owner see what the others have said?** Yes, about the promises that they're assigned to, since they need it at a handover. They see nothing of any other promise.
 6. **Can an owner be assigned to days that have passed?** Yes, since that's the only way to close a stretch that nobody owned. The promise's history shows who did it and when.
+7. **Does a longer term give days to someone who has left?** No. If their assignment runs on past the old term, the change is refused until an administrator shortens that assignment. Otherwise each new day would become a gap in the name of someone who can't answer for it.
 
 ## Rules that always hold
 
@@ -27,6 +28,9 @@ The brief is silent on these. Each has the answer that the app gives today.
 - No change to a promise's dates or owners takes away a day that someone has spoken for, unless that statement has been withdrawn.
 - Each edit of a promise or its owners stays in its history.
 - A promise that anyone has made a statement about is never deleted.
+
+### Owners
+- Someone who has left is given no day that they didn't already hold, whether by an assignment, a handover, a change of dates or a longer term. Their days can still be shortened, handed over or removed.
 
 ### The timeline
 - Each past day on which a promise was in force is on its timeline exactly once, as kept, broken, unknown or a gap.

@@ -12,6 +12,8 @@ pub data Span { first: Day, last: Day } where first <= last
 
 pub fn Span.has(self, day: Int) -> Bool { @first <= day <= @last }
 
+pub fn Span.contains(self, other: Span) -> Bool { @first <= other.first and other.last <= @last }
+
 pub fn Span.day_count(self) -> Int { @last - @first + 1 }
 
 // Returns the days that are in both spans, or none if there aren't any.

@@ -1,6 +1,6 @@
 // Who held a promise on which days, which decides what each person may speak for.
 import ../share/days { Day, Span }
-import ./records { Promise, Statement }
+import ./records { Assignment, Promise, Statement }
 
 // Someone holds a promise on a day when it's in force and is assigned to them.
 pub spec fn held_on(promise: Promise, person_id: Str, day: Int) -> Bool {
@@ -37,6 +37,15 @@ pub fn was_held(promise: Promise, statement: Statement) -> Bool {
   })
 
   first_day_not_held(promise, statement.author_id, statement.span) is none
+}
+
+// The first day that an assignment of `edited` gives its owner, and that they didn't hold before.
+pub fn first_day_gained(was: Promise, edited: Promise, assignment: Assignment) -> Day? {
+  claim (result is none) == (every day in assignment.span.first..=assignment.span.last {
+    not edited.term.has(day) or held_on(was, assignment.owner_id, day)
+  })
+
+  first_day_not_held(was, assignment.owner_id, try assignment.span.overlap(edited.term))
 }
 
 // The ids are sorted, so that two days with the same owners give the same list.

@@ -33,6 +33,10 @@ export mutation change_dates(
   var promise = access.promise_to_change(db, staff, promise_id)
   saved = take_assignment(edit promise, assignment_id)
   span = change.over(saved.span.dates()).span()
+  if not db.is_here(saved.owner_id) and not saved.span.contains(span) {
+    fail calls.invalid("{db.name_of(saved.owner_id)} has left, so can't be given more days.")
+  }
+
   add_assignment(edit promise, db, Assignment { ..saved, span })
   promises.save(edit db, edit tx, staff, promise_id, promise)
   span.dates()

@@ -6,7 +6,7 @@ import ./board
 import ./main { play }
 import ./people { invited }
 import ./promise_view
-import ./promises { add_promise }
+import ./promises { add_promise, change_promise }
 
 with scenarios, test_tabs
 
@@ -98,6 +98,44 @@ test "an assignment needs someone who is here, and a day when the promise is in 
     office.admin.send(Server.people.set_disabled(office.bo_id, true))
     expect office.assign(office.bo_id, span("2027-01-01")) fails e
       and e.message == "Bo has left, so choose someone else."
+  })
+}
+
+test "someone who has left is given no more days, but can give some up" {
+  play(() => {
+    office = open_office()
+    office.assign(office.ann_id, span("2027-01-10", "2027-02-01"))
+    office.admin.send(Server.people.set_disabled(office.ann_id, true))
+    for longer in [
+      span("2027-01-10"), span("2027-01-09", "2027-02-01"), span("2027-01-20", "2027-02-02"),
+    ] {
+      expect office.change_dates(0, longer) fails e
+        and e.message == "Ann has left, so can't be given more days."
+    }
+
+    office.change_dates(0, span("2027-01-10", "2027-01-31"))
+    office.hand_over(office.assignment(0), office.bo_id, "2027-01-20")
+    expect office.hand_over(office.assignment(1), office.ann_id, "2027-01-25") fails e
+      and e.message == "Ann has left, so choose someone else."
+    expect office.owners() == ["Ann: 10–19 Jan 2027", "Bo: 20–31 Jan 2027"]
+
+    office.admin.send(Server.people.set_disabled(office.ann_id, false))
+    office.change_dates(0, span("2027-01-10"))
+  })
+}
+
+test "renewing a promise puts no gap in the name of someone who has left" {
+  play(() => {
+    office = open_office()
+    change_promise(office, "Insure it", span("2027-01-01", "2027-01-31"))
+    office.assign(office.ann_id, span("2027-01-01"))
+    office.admin.send(Server.people.set_disabled(office.ann_id, true))
+    expect change_promise(office, "Insure it", span("2027-01-01")) fails e
+      and e.message == "Ann has left, so can't be given 1 Feb 2027. Shorten their assignment first."
+
+    office.change_dates(0, span("2027-01-01", "2027-01-31"))
+    change_promise(office, "Insure it", span("2027-01-01"))
+    expect office.view().segments[1].text() == "1–28 Feb 2027 · Gap: no owner"
   })
 }
 

@@ -68,6 +68,24 @@ pub fn save(edit db: State, edit tx: Tx, staff: Staff, id: Str, promise: Promise
     )
   }
 
+  check_leavers_gain_nothing(db, db.promises.get(id) else promise.unassigned(), promise)
   db.promises.put(id, promise)
   db.versions.insert((id, tx.new_id()), Version { by_id: tx.user_id, at: tx.now, promise })
+}
+
+// A longer term can give days to someone whose assignment ran on past the old one.
+fn check_leavers_gain_nothing(db: State, was: Promise, edited: Promise) {
+  claim succeeds == (every assignment in edited.assignments {
+    db.is_here(assignment.owner_id) or holding.first_day_gained(was, edited, assignment) is none
+  })
+
+  for assignment in edited.assignments {
+    if not db.is_here(assignment.owner_id)
+        and holding.first_day_gained(was, edited, assignment) is some(day) {
+      name = db.name_of(assignment.owner_id)
+      fail calls.invalid(
+        "{name} has left, so can't be given {days.day_text(day)}. Shorten their assignment first."
+      )
+    }
+  }
 }

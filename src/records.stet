@@ -29,6 +29,9 @@ pub fn Promise.is_assigned_to(self, person_id: Str) -> Bool {
   @assignments.any(assignment => assignment.owner_id == person_id)
 }
 
+// What a new promise is compared with, in place of an earlier version.
+pub fn Promise.unassigned(self) -> Promise { Promise { ..self, assignments: [] } }
+
 // A promise as one change left it.
 pub data Version { by_id: Text, at: Moment, promise: Promise }
 

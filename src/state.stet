@@ -33,6 +33,9 @@ pub fn State.day_of(self, moment: Moment) -> Day {
 
 pub fn State.name_of(self, person_id: Str) -> Text { @people.get(person_id)?.name else "" }
 
+// Whether this is someone who hasn't left.
+pub fn State.is_here(self, person_id: Str) -> Bool { @people.get(person_id)?.has_left == false }
+
 pub const database = saved_state.Database<State>.new()
 
 // Users sign in with an email address that they've shown is theirs. Their session is in a cookie.
@@ -102,6 +105,14 @@ pub State is saved_state.Stored {
     are_still_held = promises.all_changes(before.promises, (id, _, _) => after.backs_statements(id))
     kept_held = tx.keeps_rule("nobody loses a day that they have spoken for", are_still_held)
     proved require kept_held
+
+    spares_leavers = promises.all_changes(before.promises, (_, was, row) => {
+      edited = row else return true
+      after.gives_leavers_nothing(was else edited.unassigned(), edited)
+    })
+
+    kept_spared = tx.keeps_rule("someone who has left is given no more days", spares_leavers)
+    proved require kept_spared
   }
 }
 
@@ -155,5 +166,22 @@ fn State.backs_statements(self, promise_id: Str) -> Bool {
   @statements.all().under(promise_id).to_list().all(((_, row)) => {
     statement = row.read(reader) else return false
     not statement.stands() or holding.was_held(promise, statement)
+  })
+}
+
+fn State.gives_leavers_nothing(self, was: Promise, edited: Promise) -> Bool {
+  // No day is put in the name of someone who can't sign in to answer for it.
+  claim if result {
+    every person_id: Text {
+      every day: Int {
+        if holding.held_on(edited, person_id, day) and not holding.held_on(was, person_id, day) {
+          @people.row(person_id) is some(person) and not person.has_left
+        }
+      }
+    }
+  }
+
+  edited.assignments.all(assignment => {
+    @is_here(assignment.owner_id) or holding.first_day_gained(was, edited, assignment) is none
   })
 }

@@ -135,3 +135,16 @@ test "nobody loses a day that they have spoken for" {
 
   expect not is_allowed("admin", current => current.promises.remove("p"))
 }
+
+test "someone who has left is given no more days" {
+  (held, is_fewer) = each((span("2027-01-09"), false), (late_january, true))
+  expect is_fewer == is_allowed("admin", current => {
+    current.people.put("ann", Person { name: "Ann", has_left: true })
+    current.put_promise("admin", "p", insurance(held))
+  })
+
+  expect not is_allowed("admin", current => {
+    current.people.put("ann", Person { name: "Ann", has_left: true })
+    current.put_promise("admin", "q", insurance(held))
+  })
+}
