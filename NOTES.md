@@ -31,6 +31,8 @@ The brief is silent on these. Each has the answer that the app gives today.
 
 ### Owners
 - Someone who has left is given no day that they didn't already hold, whether by an assignment, a handover, a change of dates or a longer term. Their days can still be shortened, handed over or removed.
+- Nobody has two assignments to the same day of a promise.
+- An assignment needs at least one day on which the promise is in force. A shorter term or a handover that would leave one with none is refused.
 
 ### The timeline
 - Each past day on which a promise was in force is on its timeline exactly once, as kept, broken, unknown or a gap.
@@ -42,7 +44,6 @@ The brief is silent on these. Each has the answer that the app gives today.
 - A period includes both its first and its last day.
 - "Vouched for" is the share of past days that show as kept, rounded down, so 100% means every day. The totals count the whole term, whichever days are drawn or searched for.
 - An owner can still speak for their old days after a handover, and can speak for a day again, as when they find a breach later.
-- Nobody has two assignments to the same day of a promise. An assignment needs at least one day on which the promise is in force.
 - A handover ends one assignment on the day before the next begins.
 - Someone who has left can't sign in, be assigned or be reminded. Their assignments and statements stay, marked "(left)", and their days from today on are listed as needing an owner. Canceling an invitation counts as leaving.
 - A check-in is refused if the promise's description changed after the owner read it. An earlier statement goes on counting when the title or the wording changes, and is marked as made before that.

@@ -18,7 +18,7 @@ export mutation assign(
 ) {
   var promise = access.promise_to_change(db, staff, promise_id)
   check_can_own(db, owner_id)
-  add_assignment(edit promise, db, Assignment { id: tx.new_id(), owner_id, span: dates.span() })
+  add_assignment(edit promise, Assignment { id: tx.new_id(), owner_id, span: dates.span() })
   promises.save(edit db, edit tx, staff, promise_id, promise)
 }
 
@@ -37,7 +37,7 @@ export mutation change_dates(
     fail calls.invalid("{db.name_of(saved.owner_id)} has left, so can't be given more days.")
   }
 
-  add_assignment(edit promise, db, Assignment { ..saved, span })
+  add_assignment(edit promise, Assignment { ..saved, span })
   promises.save(edit db, edit tx, staff, promise_id, promise)
   span.dates()
 }
@@ -65,7 +65,7 @@ export mutation hand_over(
   )
 
   promise.assignments.push(Assignment { ..saved, span: earlier })
-  add_assignment(edit promise, db, Assignment { id: tx.new_id(), owner_id, span: later })
+  add_assignment(edit promise, Assignment { id: tx.new_id(), owner_id, span: later })
   promises.save(edit db, edit tx, staff, promise_id, promise)
 }
 
@@ -95,15 +95,9 @@ fn take_assignment(edit promise: Promise, id: Str) -> Assignment {
   promise.assignments.remove(position)
 }
 
-fn add_assignment(edit promise: Promise, db: State, added: Assignment) {
+fn add_assignment(edit promise: Promise, added: Assignment) {
   if added.span.overlap(promise.term) is none {
     fail calls.invalid("The promise isn't in force on those days. It runs {promise.term.text()}.")
-  }
-
-  for other in promise.assignments {
-    if other.owner_id == added.owner_id and other.span.overlap(added.span) is some(shared) {
-      fail calls.invalid("{db.name_of(added.owner_id)} already owns this for {shared.text()}.")
-    }
   }
 
   promise.assignments.push(added)

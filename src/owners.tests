@@ -101,6 +101,21 @@ test "an assignment needs someone who is here, and a day when the promise is in 
   })
 }
 
+test "neither a shorter term nor a handover leaves an assignment with no day in force" {
+  play(() => {
+    office = open_office()
+    office.assign(office.ann_id, span("2026-12-01", "2027-01-31"))
+    expect office.hand_over(office.assignment(0), office.bo_id, "2027-01-01") fails handing
+      and handing.message
+        == "Ann's assignment for 1–31 Dec 2026 would have no day on which the promise is in force. Change or remove it first."
+    expect change_promise(office, "Insure it", span("2027-02-01")) fails cutting
+      and cutting.message.starts_with("Ann's assignment for 1 Dec 2026 – 31 Jan 2027 would")
+
+    office.hand_over(office.assignment(0), office.bo_id, "2027-01-02")
+    change_promise(office, "Insure it", span("2027-01-01", "2027-01-02"))
+  })
+}
+
 test "someone who has left is given no more days, but can give some up" {
   play(() => {
     office = open_office()

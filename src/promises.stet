@@ -59,18 +59,35 @@ export query contracts(_: Staff, db: State) -> List<Text> {
 
 // Every change to a promise or to its owners is saved by this.
 pub fn save(edit db: State, edit tx: Tx, staff: Staff, id: Str, promise: Promise) {
+  was = db.promises.get(id) else promise.unassigned()
+  check_statements_are_backed(db, staff, id, promise)
+  check_assignments_fit(db, was, promise)
+  check_leavers_gain_nothing(db, was, promise)
+  db.promises.put(id, promise)
+  db.versions.insert((id, tx.new_id()), Version { by_id: tx.user_id, at: tx.now, promise })
+}
+
+fn check_statements_are_backed(db: State, staff: Staff, id: Str, edited: Promise) {
   on_record = access.statements(db, User.of_staff(staff), id)
-  stranded = on_record.first_where(((_, it)) => it.stands() and not holding.was_held(promise, it))
+  stranded = on_record.first_where(((_, it)) => it.stands() and not holding.was_held(edited, it))
   if stranded is some((_, statement)) {
     author = db.name_of(statement.author_id)
     fail calls.invalid(
       "{author} has spoken for {statement.span.text()}, so has to keep those days unless that statement is withdrawn."
     )
   }
+}
 
-  check_leavers_gain_nothing(db, db.promises.get(id) else promise.unassigned(), promise)
-  db.promises.put(id, promise)
-  db.versions.insert((id, tx.new_id()), Version { by_id: tx.user_id, at: tx.now, promise })
+fn check_assignments_fit(db: State, was: Promise, edited: Promise) {
+  if edited.first_double() is some((owner_id, shared)) {
+    fail calls.invalid("{db.name_of(owner_id)} already owns this for {shared.text()}.")
+  }
+
+  if edited.newly_idle(was) is some(idle) {
+    fail calls.invalid(
+      "{db.name_of(idle.owner_id)}'s assignment for {idle.span.text()} would have no day on which the promise is in force. Change or remove it first."
+    )
+  }
 }
 
 // A longer term can give days to someone whose assignment ran on past the old one.

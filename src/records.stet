@@ -29,6 +29,44 @@ pub fn Promise.is_assigned_to(self, person_id: Str) -> Bool {
   @assignments.any(assignment => assignment.owner_id == person_id)
 }
 
+// An assignment to days on which the promise is never in force would let its owner read the
+// promise, without ever holding it.
+pub fn Promise.is_idle(self, assignment: Assignment) -> Bool {
+  assignment.span.overlap(@term) is none
+}
+
+// The first assignment that this edit of `was` leaves idle. One that already was may stay, since
+// an earlier release allowed that, and two of them could otherwise never be removed.
+pub fn Promise.newly_idle(self, was: Promise) -> Assignment? {
+  claim (result is none) == (every assignment in @assignments {
+    (any day: Int { assignment.span.has(day) and @term.has(day) })
+      or (was.assignments.has(assignment) and was.is_idle(assignment))
+  })
+
+  @assignments.first_where(it => @is_idle(it) and not (was.assignments.has(it) and was.is_idle(it)))
+}
+
+// Finds someone who has two assignments to the same days, and those days.
+pub fn Promise.first_double(self) -> (Text, Span)? {
+  claim (result is none) == (every i, one in @assignments {
+    every other in @assignments[..i] {
+      one.owner_id != other.owner_id
+        or one.span.last < other.span.first
+        or other.span.last < one.span.first
+    }
+  })
+
+  for i, one in @assignments {
+    for other in @assignments[..i] {
+      if one.owner_id == other.owner_id and one.span.overlap(other.span) is some(shared) {
+        return (one.owner_id, shared)
+      }
+    }
+  }
+
+  none
+}
+
 // What a new promise is compared with, in place of an earlier version.
 pub fn Promise.unassigned(self) -> Promise { Promise { ..self, assignments: [] } }
 

@@ -113,6 +113,18 @@ pub State is saved_state.Stored {
 
     kept_spared = tx.keeps_rule("someone who has left is given no more days", spares_leavers)
     proved require kept_spared
+
+    are_in_force = promises.all_changes(before.promises, (_, was, row) => {
+      edited = row else return true
+      edited.newly_idle(was else edited.unassigned()) is none
+    })
+
+    kept_in_force = tx.keeps_rule("an assignment has a day that's in force", are_in_force)
+    proved require kept_in_force
+
+    are_single = promises.all_changes(before.promises, (_, _, row) => row?.first_double() is none)
+    kept_single = tx.keeps_rule("nobody is assigned to the same day twice", are_single)
+    proved require kept_single
   }
 }
 

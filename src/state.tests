@@ -148,3 +148,29 @@ test "someone who has left is given no more days" {
     current.put_promise("admin", "q", insurance(held))
   })
 }
+
+fn also_held(promise: Promise, id: Str, held: Span) -> Promise {
+  added = Assignment { id, owner_id: "ann", span: held }
+  Promise { ..promise, assignments: promise.assignments + [added] }
+}
+
+fn may_save(promise: Promise) -> Bool {
+  is_allowed("admin", current => current.put_promise("admin", each("p", "q"), promise))
+}
+
+test "an assignment has a day that's in force" {
+  expect may_save(also_held(insurance(), "b", span("2026-12-01", "2027-01-01")))
+  expect not may_save(also_held(insurance(), "b", span("2026-12-01", "2026-12-31")))
+}
+
+test "idle assignments that an earlier release saved can be removed one at a time" {
+  one_idle = also_held(insurance(), "b", span("2026-12-01", "2026-12-31"))
+  two_idle = also_held(one_idle, "c", span("2026-11-01", "2026-11-30"))
+  expect one_idle.newly_idle(two_idle) is none
+  expect two_idle.newly_idle(one_idle)?.id == "c"
+}
+
+test "nobody is assigned to the same day twice" {
+  expect may_save(also_held(insurance(), "b", span("2027-01-01", "2027-01-09")))
+  expect not may_save(also_held(insurance(), "b", span("2027-01-01", "2027-01-10")))
+}
