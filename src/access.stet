@@ -8,7 +8,7 @@ import ./roles
 import ./state { State }
 
 // Who may see a promise and what has been said about it, as the claims below put it.
-spec fn is_entitled(db: State, user: User, promise_id: Str) -> Bool {
+pub spec fn is_entitled(db: State, user: User, promise_id: Str) -> Bool {
   user.role >= roles.Role.administrator.rank()
     or (db.promises.row(promise_id) is some(saved)
       and any assignment in saved.assignments { assignment.owner_id == user.id })
@@ -20,7 +20,7 @@ fn may_see(user: User, saved: Promise) -> Bool {
 
 // Every promise that the user may see, with its id, in the order that they were added.
 pub fn promises(db: State, user: User) -> List<(Text, Promise)> {
-  claim every found in result { is_entitled(db, user, found.0) }
+  claim result == db.promises.entries().filter(entry => is_entitled(db, user, entry.0))
 
   db.promises.all().to_list().filter(((_, saved)) => may_see(user, saved))
 }
@@ -28,6 +28,7 @@ pub fn promises(db: State, user: User) -> List<(Text, Promise)> {
 // A promise that's hidden from the user gets the same answer as one that doesn't exist.
 pub fn promise(db: State, user: User, id: Str) -> Promise {
   claim succeeds == (db.promises.row(id) is not none and is_entitled(db, user, id))
+  claim if succeeds { db.promises.row(id) == result }
 
   if db.promises.get(id) is some(saved) and may_see(user, saved) { return saved }
   fail calls.not_found("There's no such promise, or it isn't assigned to you.")
@@ -35,6 +36,11 @@ pub fn promise(db: State, user: User, id: Str) -> Promise {
 
 // A promise's versions, with their ids, oldest first.
 pub fn versions(db: State, user: User, promise_id: Str) -> List<(Text, Version)> {
+  claim succeeds == (db.promises.row(promise_id) is not none and is_entitled(db, user, promise_id))
+  claim if succeeds {
+    every (id, version) in result { db.versions.row((promise_id, id)) == version }
+  }
+
   _ = promise(db, user, promise_id)
   db.versions.all().under(promise_id).to_list().map(((key, version)) => (key.1, version))
 }
@@ -48,33 +54,40 @@ pub fn promise_to_change(db: State, _staff: Staff, id: Str) -> Promise {
 // ## Statements
 // These are private rows, and only the next two functions can read one for a user.
 
+// The statement that's saved under these ids, as the claims put it.
+pub spec fn on_record(db: State, promise_id: Str, id: Str) -> Statement? {
+  (try db.statements.row((promise_id, id))).read(private_rows.read_as(promise_id))
+}
+
+// Whether `listed` has each statement about the promise, once, and nothing else.
+pub spec fn is_whole_record(db: State, promise_id: Str, listed: [(Text, Statement)]) -> Bool {
+  (every (id, statement) in listed { on_record(db, promise_id, id) == statement })
+    and (every key, _ in db.statements.contents() {
+      if key.0 == promise_id {
+        on_record(db, promise_id, key.1) is some(statement) and listed.has((key.1, statement))
+      }
+    })
+    and every i, entry in listed {
+      every earlier in listed[..i] { earlier.0 != entry.0 }
+    }
+}
+
 // The statements about a promise, with their ids, oldest first.
 pub fn statements(db: State, user: User, promise_id: Str) -> List<(Text, Statement)> {
-  claim if succeeds { is_entitled(db, user, promise_id) }
-
-  // None is left out.
-  claim if succeeds {
-    every key, row in db.statements.contents() {
-      if key.0 == promise_id {
-        row.read(private_rows.read_as(promise_id)) is some(statement)
-          and result.has((key.1, statement))
-      }
-    }
-  }
+  claim succeeds == is_entitled(db, user, promise_id)
+  claim if succeeds { is_whole_record(db, promise_id, result) }
 
   if not roles.is_administrator(user.role) { _ = promise(db, user, promise_id) }
   reader = private_rows.read_as(promise_id)
-  var found = List<(Text, Statement)>()
-  for (key, row) in db.statements.all().under(promise_id).to_list() {
-    statement = row.read(reader) else panic("a statement belongs to its promise")
-    found.push((key.1, statement))
-  }
-
-  found
+  db.statements.all().under(promise_id).to_list().map(((key, row)) => {
+    (key.1, row.read(reader) else panic("a statement belongs to its promise"))
+  })
 }
 
 pub fn statement(db: State, user: User, promise_id: Str, id: Str) -> Statement {
-  claim if succeeds { is_entitled(db, user, promise_id) }
+  claim if succeeds {
+    is_entitled(db, user, promise_id) and on_record(db, promise_id, id) == result
+  }
 
   _ = promise(db, user, promise_id)
   row = db.statements.get((promise_id, id)) else fail calls.not_found()

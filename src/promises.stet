@@ -1,6 +1,7 @@
 // The list of promises, which administrators keep.
 import calls { Edit, Seen }
 import server/backend { Staff, Tx, User }
+import server/private_rows
 import ../share/days { Dates }
 import ./access
 import ./holding
@@ -68,6 +69,15 @@ pub fn save(edit db: State, edit tx: Tx, staff: Staff, id: Str, promise: Promise
 }
 
 fn check_statements_are_backed(db: State, staff: Staff, id: Str, edited: Promise) {
+  claim if succeeds {
+    every key, row in db.statements.contents() {
+      if key.0 == id {
+        row.read(private_rows.read_as(id)) is some(statement)
+          and (not statement.stands() or holding.was_held(edited, statement))
+      }
+    }
+  }
+
   on_record = access.statements(db, User.of_staff(staff), id)
   stranded = on_record.first_where(((_, it)) => it.stands() and not holding.was_held(edited, it))
   if stranded is some((_, statement)) {
