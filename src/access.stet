@@ -14,6 +14,10 @@ pub spec fn is_entitled(db: State, user: User, promise_id: Str) -> Bool {
       and any assignment in saved.assignments { assignment.owner_id == user.id })
 }
 
+pub spec fn entitled_ids(db: State, user: User) -> [Text] {
+  db.promises.entries().filter(entry => is_entitled(db, user, entry.0)).map(entry => entry.0)
+}
+
 fn may_see(user: User, saved: Promise) -> Bool {
   roles.is_administrator(user.role) or saved.is_assigned_to(user.id)
 }

@@ -4,9 +4,10 @@ import ../share/days { Day }
 import ../share/segments { Kind, Segment }
 import ./access
 import ./people
-import ./records { Promise, Statement }
+import ./records { Promise, Statement, Verdict }
 import ./state { State }
 import ./timeline { Status, Stretch }
+import ./truth
 
 // `segments` covers the promise's whole term, with the days to come.
 pub data Dossier {
@@ -16,12 +17,32 @@ pub data Dossier {
   segments: List<Segment>,
 }
 
+pub spec fn Dossier.is_true(self, db: State, today: Day) -> Bool {
+  db.promises.row(@id) == @promise
+    and access.is_whole_record(db, @id, @statements)
+    and truth.is_timeline(db, @id, today, @segments)
+}
+
 pub fn one(db: State, user: User, id: Str, today: Day) -> Dossier {
+  claim succeeds == (db.promises.row(id) is not none and access.is_entitled(db, user, id))
+  claim if succeeds { result.id == id and result.is_true(db, today) }
+
   gather(db, user, id, access.promise(db, user, id), today)
 }
 
 // Every promise that the user may see, by contract and then in the order that they were added.
 pub fn all(db: State, user: User, today: Day) -> List<Dossier> {
+  claim succeeds and every dossier in result {
+    access.is_entitled(db, user, dossier.id) and dossier.is_true(db, today)
+  }
+
+  claim succeeds and is_permutation(result.map(it => it.id), access.entitled_ids(db, user))
+  claim succeeds and every id, _ in db.promises.contents() {
+    if access.is_entitled(db, user, id) {
+      any dossier in result { dossier.id == id }
+    }
+  }
+
   gather_each(db, user, access.promises(db, user), today)
 }
 
@@ -32,21 +53,78 @@ pub fn assigned_to(db: State, user: User, person_id: Str, today: Day) -> List<Do
 }
 
 fn gather_each(db: State, user: User, promises: [(Text, Promise)], today: Day) -> List<Dossier> {
+  proved require every (id, promise) in promises {
+    db.promises.row(id) == promise and access.is_entitled(db, user, id)
+  }
+
+  claim succeeds and every dossier in result { dossier.is_true(db, today) }
+  claim succeeds and is_permutation(result.map(it => it.id), promises.map(it => it.0))
+
   var found = promises.map(((id, promise)) => gather(db, user, id, promise, today))
   found.sort_by(dossier => records.contract_key(dossier.promise.description.contract))
   found
 }
 
 fn gather(db: State, user: User, id: Str, promise: Promise, today: Day) -> Dossier {
-  statements = access.statements(db, user, id)
-  past = timeline.past(promise, statements.map(it => it.1), today)
-  segments = past.map(stretch => segment(db, stretch, is_past: true))
-    + timeline.ahead(promise, today).map(stretch => segment(db, stretch, is_past: false))
+  proved require db.promises.row(id) == promise
+  claim succeeds == access.is_entitled(db, user, id)
+  claim if succeeds { result.id == id and result.is_true(db, today) }
 
-  Dossier { id, promise, statements, segments }
+  statements = access.statements(db, user, id)
+  said = statements.map(it => it.1)
+  prove every verdict: Verdict {
+    every day: Int {
+      timeline.is_said(said, verdict, day) == truth.is_said(db, id, verdict, day)
+    }
+  }
+
+  Dossier { id, promise, statements, segments: segments_of(db, id, promise, said, today) }
+}
+
+fn segments_of(
+  db: State,
+  id: Str,
+  promise: Promise,
+  said: [Statement],
+  today: Day,
+) -> List<Segment> {
+  proved require db.promises.row(id) == promise
+  proved require every verdict: Verdict {
+    every day: Int {
+      timeline.is_said(said, verdict, day) == truth.is_said(db, id, verdict, day)
+    }
+  }
+
+  claim truth.is_timeline(db, id, today, result)
+
+  past = timeline.past(promise, said, today)
+  ahead = timeline.ahead(promise, today)
+  prove every stretch in past { stretch.span.last < today }
+  prove every stretch in ahead { stretch.span.first >= today }
+  prove every stretch in past { lists_an_owner_if_owned(stretch, promise) } by {
+    owned_days_list_an_owner(stretch, promise, said)
+  }
+
+  prove every stretch in ahead { lists_an_owner_if_owned(stretch, promise) } by {
+    owned_days_list_an_owner(stretch, promise, [])
+  }
+
+  earlier = past.map(stretch => segment(db, stretch, is_past: true))
+  later = ahead.map(stretch => segment(db, stretch, is_past: false))
+  prove every it in earlier { truth.is_true(db, id, promise, today, it) }
+  prove every it in later { truth.is_true(db, id, promise, today, it) }
+  earlier + later
 }
 
 fn segment(db: State, stretch: Stretch, is_past: Bool) -> Segment {
+  claim result.span == stretch.span
+  claim result.kind == kind_of(stretch.status, is_past, not stretch.owner_ids.is_empty())
+  claim every id: Text {
+    stretch.owner_ids.has(id) == any owner in result.owners { owner.id == id }
+  }
+
+  claim every owner in result.owners { truth.is_named(db, owner) }
+
   Segment {
     span: stretch.span,
     kind: kind_of(stretch.status, is_past, is_owned: not stretch.owner_ids.is_empty()),
@@ -62,4 +140,19 @@ table kind_of(status: Status, is_past: Bool, is_owned: Bool) -> Kind {
   :unknown | true  | _     => :unknown
   :gap     | true  | true  => :unanswered
   :gap     | true  | false => :unowned
+}
+
+// ## For the proofs
+
+spec fn lists_an_owner_if_owned(stretch: Stretch, promise: Promise) -> Bool {
+  every day in stretch.span.first..=stretch.span.last {
+    truth.is_owned(promise, day) == (stretch.owner_ids.size > 0)
+  }
+}
+
+proof fn owned_days_list_an_owner(stretch: Stretch, promise: Promise, said: [Statement]) {
+  require timeline.is_accurate(stretch, promise, said)
+  claim lists_an_owner_if_owned(stretch, promise)
+
+  if stretch.owner_ids.size > 0 { prove stretch.owner_ids.has(stretch.owner_ids[0]) }
 }

@@ -11,7 +11,7 @@ pub data Stretch { span: Span, status: Status, owner_ids: List<Text> }
 
 // ## What a timeline has to say
 
-spec fn is_said(statements: [Statement], verdict: Verdict, day: Int) -> Bool {
+pub spec fn is_said(statements: [Statement], verdict: Verdict, day: Int) -> Bool {
   any statement in statements {
     statement.withdrawal is none
       and statement.verdict == verdict
@@ -25,7 +25,7 @@ spec fn status_on(statements: [Statement], day: Int) -> Status {
   if is_said(statements, :unknown, day) { :unknown } else { :gap }
 }
 
-spec fn is_accurate(stretch: Stretch, promise: Promise, statements: [Statement]) -> Bool {
+pub spec fn is_accurate(stretch: Stretch, promise: Promise, statements: [Statement]) -> Bool {
   every day in stretch.span.first..=stretch.span.last {
     stretch.status == status_on(statements, day) and every person_id: Text {
       stretch.owner_ids.has(person_id) == held_on(promise, person_id, day)

@@ -1,0 +1,62 @@
+// What a screen has to say about a promise, in terms of the saved rows and nothing else. The claims
+// on the board, the list of gaps and the spreadsheet all end here. None of this is built.
+import ../share/segments { Kind, Named, Segment }
+import ./access
+import ./holding { held_on }
+import ./records { Promise, Verdict }
+import ./state { State }
+
+// Whether a statement that hasn't been withdrawn gives this verdict for the day.
+pub spec fn is_said(db: State, promise_id: Str, verdict: Verdict, day: Int) -> Bool {
+  any id: Text {
+    access.on_record(db, promise_id, id) is some(statement)
+      and statement.withdrawal is none
+      and statement.verdict == verdict
+      and statement.span.first <= day <= statement.span.last
+  }
+}
+
+pub spec fn is_owned(promise: Promise, day: Int) -> Bool {
+  any person_id: Text { held_on(promise, person_id, day) }
+}
+
+pub spec fn kind_on(db: State, id: Str, promise: Promise, today: Int, day: Int) -> Kind {
+  if day >= today {
+    return if is_owned(promise, day) { :upcoming } else { :vacant }
+  }
+
+  if is_said(db, id, :broken, day) { return :broken }
+  if is_said(db, id, :kept, day) { return :kept }
+  if is_said(db, id, :unknown, day) { return :unknown }
+  if is_owned(promise, day) { :unanswered } else { :unowned }
+}
+
+pub spec fn is_named(db: State, shown: Named) -> Bool {
+  db.people.row(shown.id) is some(person)
+    and shown.name == person.name
+    and shown.has_left == person.has_left
+}
+
+// Whether these are just the people who held the promise on that day, under their own names.
+pub spec fn are_owners_on(db: State, promise: Promise, day: Int, owners: [Named]) -> Bool {
+  (every owner in owners { is_named(db, owner) }) and every person_id: Text {
+    held_on(promise, person_id, day) == any owner in owners { owner.id == person_id }
+  }
+}
+
+pub spec fn is_true(db: State, id: Str, promise: Promise, today: Int, segment: Segment) -> Bool {
+  every day in segment.span.first..=segment.span.last {
+    segment.kind == kind_on(db, id, promise, today, day)
+      and are_owners_on(db, promise, day, segment.owners)
+  }
+}
+
+// Whether the segments have each day of the promise's term, once and in order, and all are true.
+pub spec fn is_timeline(db: State, id: Str, today: Int, timeline: [Segment]) -> Bool {
+  db.promises.row(id) is some(promise)
+    and timeline.size > 0
+    and timeline[0].span.first == promise.term.first
+    and timeline[timeline.size - 1].span.last == promise.term.last
+    and (every i in 1..timeline.size { timeline[i].span.first == timeline[i - 1].span.last + 1 })
+    and every segment in timeline { is_true(db, id, promise, today, segment) }
+}
