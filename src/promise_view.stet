@@ -9,6 +9,7 @@ import ./history
 import ./people
 import ./records { Assignment, Description, Statement, Verdict }
 import ./state { State }
+import ./truth
 
 pub data ShownAssignment { assignment: Assignment, owner: Named }
 
@@ -26,6 +27,16 @@ pub data ShownStatement {
   is_reworded_since: Bool,
 }
 
+spec fn ShownStatement.is_true(self, db: State, promise_id: Str) -> Bool {
+  access.on_record(db, promise_id, @id) is some(saved)
+    and @author.id == saved.author_id
+    and truth.is_named(db, @author)
+    and @span == saved.span
+    and @kind.name == saved.verdict.name
+    and @note == saved.note
+    and (@withdrawal is none) == (saved.withdrawal is none)
+}
+
 pub data PromiseView {
   id: Text,
   today: Day,
@@ -39,6 +50,22 @@ pub data PromiseView {
 }
 
 export query get(user: User, db: State, now: Now, id: Text) -> PromiseView {
+  claim succeeds == (db.promises.row(id) is not none and access.is_entitled(db, user, id))
+  claim if succeeds { truth.is_timeline(db, id, db.day_of(now), result.segments) }
+
+  // Every statement stays visible, even one that's outranked or withdrawn.
+  claim if succeeds {
+    every key, _ in db.statements.contents() {
+      if key.0 == id {
+        any listed in result.statements { listed.id == key.1 }
+      }
+    }
+  }
+
+  claim if succeeds {
+    every listed in result.statements { listed.is_true(db, id) }
+  }
+
   today = db.day_of(now)
   dossier = dossiers.one(db, user, id, today)
   Dossier { promise, statements, segments, .. } = dossier
