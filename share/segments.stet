@@ -8,7 +8,23 @@ pub fn Named.text(self) -> Text {
   if @has_left { "{@name} (left)" } else { @name }
 }
 
+// How a stretch's owners have to be written, as the claims put it.
+pub spec fn roll_call(people: [Named]) -> Text {
+  claim every person in people { result.contains(person.name) } by {
+    prove marked(person).starts_with(person.name)
+    prove people.map(marked).join(" and ").contains(marked(person))
+  }
+
+  if people.size == 0 { "Nobody" } else { people.map(marked).join(" and ") }
+}
+
+spec fn marked(person: Named) -> Text {
+  if person.has_left { person.name + " (left)" } else { person.name }
+}
+
 pub fn names_text(people: [Named]) -> Text {
+  claim result == roll_call(people)
+
   if people.is_empty() { "Nobody" } else { people.map(person => person.text()).join(" and ") }
 }
 
@@ -40,6 +56,11 @@ pub fn days_of(timeline: [Segment], counts: fn(Kind) -> Bool) -> Int {
 
 // This rounds down, so that 100% means every single day. It's none if no day has passed.
 pub fn percent_kept(timeline: [Segment]) -> Int? {
+  claim (result is none) == every segment in timeline { not segment.kind.is_past() }
+  claim if result is some(percent) {
+    (percent == 100) == every segment in timeline { segment.kind is :kept | :upcoming | :vacant }
+  }
+
   past_days = days_of(timeline, kind => kind.is_past())
   if past_days == 0 { none } else { days_of(timeline, kind => kind is :kept) * 100 / past_days }
 }

@@ -31,6 +31,18 @@ pub spec fn kind_on(db: State, id: Str, promise: Promise, today: Int, day: Int) 
   if is_owned(promise, day) { :unanswered } else { :unowned }
 }
 
+// A past day needs attention unless it was kept. One that's still to come does unless it has an
+// owner who hasn't left.
+pub spec fn needs_attention(db: State, id: Str, promise: Promise, today: Int, day: Int) -> Bool {
+  if day < today {
+    return is_said(db, id, :broken, day) or not is_said(db, id, :kept, day)
+  }
+
+  every person_id: Text {
+    if held_on(promise, person_id, day) { db.people.row(person_id)?.has_left == true }
+  }
+}
+
 pub spec fn is_named(db: State, shown: Named) -> Bool {
   db.people.row(shown.id) is some(person)
     and shown.name == person.name
@@ -39,6 +51,8 @@ pub spec fn is_named(db: State, shown: Named) -> Bool {
 
 // Whether these are just the people who held the promise on that day, under their own names.
 pub spec fn are_owners_on(db: State, promise: Promise, day: Int, owners: [Named]) -> Bool {
+  claim if result and owners.size > 0 { held_on(promise, owners[0].id, day) }
+
   (every owner in owners { is_named(db, owner) }) and every person_id: Text {
     held_on(promise, person_id, day) == any owner in owners { owner.id == person_id }
   }
@@ -51,12 +65,31 @@ pub spec fn is_true(db: State, id: Str, promise: Promise, today: Int, segment: S
   }
 }
 
+// Whether each segment begins on the day after the one before it ends.
+pub spec fn runs_over(timeline: [Segment], first: Int, last: Int) -> Bool {
+  timeline.size > 0
+    and timeline[0].span.first == first
+    and timeline[timeline.size - 1].span.last == last
+    and every i in 1..timeline.size { timeline[i].span.first == timeline[i - 1].span.last + 1 }
+}
+
 // Whether the segments have each day of the promise's term, once and in order, and all are true.
 pub spec fn is_timeline(db: State, id: Str, today: Int, timeline: [Segment]) -> Bool {
   db.promises.row(id) is some(promise)
-    and timeline.size > 0
-    and timeline[0].span.first == promise.term.first
-    and timeline[timeline.size - 1].span.last == promise.term.last
-    and (every i in 1..timeline.size { timeline[i].span.first == timeline[i - 1].span.last + 1 })
+    and runs_over(timeline, promise.term.first, promise.term.last)
     and every segment in timeline { is_true(db, id, promise, today, segment) }
+}
+
+// No day falls between two segments, and none lies outside the term.
+pub proof fn no_day_is_missed(timeline: [Segment], first: Int, last: Int) {
+  require runs_over(timeline, first, last)
+  claim every day in first..=last {
+    any segment in timeline { segment.span.has(day) }
+  }
+
+  claim every segment in timeline { first <= segment.span.first and segment.span.last <= last }
+
+  if timeline.size > 1 {
+    no_day_is_missed(timeline[1..], timeline[1].span.first, last)
+  }
 }
