@@ -53,7 +53,16 @@ pub fn Span.dates(self) -> Dates {
   Dates { first: Date.from_day_number(@first), last }
 }
 
+pub spec fn Dates.includes(self, day: Int) -> Bool {
+  @first.day_number() <= day <= (@last?.day_number() else forever)
+}
+
 pub fn Dates.span(self) -> Span {
+  claim succeeds == @includes(@first.day_number())
+  claim if succeeds {
+    every day: Int { result.has(day) == @includes(day) }
+  }
+
   span_of(@first.day_number(), @last?.day_number() else forever)
     else fail calls.invalid("The last day can't be before the first.")
 }

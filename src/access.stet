@@ -101,6 +101,14 @@ pub fn statement(db: State, user: User, promise_id: Str, id: Str) -> Statement {
 // Returns why this person may not withdraw the statement, or none if they may. The promise's screen
 // asks this too, so that it offers only what the server would allow.
 pub fn withdrawal_refusal(person_id: Str, rank: Int, saved: Statement) -> Str? {
+  claim (result is none)
+    == (saved.withdrawal is none
+      and if saved.author_id == person_id {
+        saved.verdict != :broken
+      } else {
+        rank >= roles.Role.administrator.rank()
+      })
+
   if not saved.stands() { return "That statement has already been withdrawn." }
   withdrawal_rules(
     saved.verdict,

@@ -4,9 +4,11 @@ import time { Date }
 import server/backend { Staff, Tx }
 import ../share/days { Dates, Span }
 import ./access
+import ./holding { held_on }
 import ./promises
 import ./records { Assignment, Promise }
 import ./state { State }
+import ./truth
 
 export mutation assign(
   staff: Staff,
@@ -16,6 +18,18 @@ export mutation assign(
   owner_id: Text,
   dates: Dates,
 ) {
+  claim if succeeds {
+    (old db).promises.row(promise_id) is some(was)
+      and db.promises.row(promise_id) is some(edited)
+      and every person_id: Text {
+        every day: Int {
+          held_on(edited, person_id, day)
+            == (held_on(was, person_id, day)
+              or (person_id == owner_id and was.term.has(day) and dates.includes(day)))
+        }
+      }
+  }
+
   var promise = access.promise_to_change(db, staff, promise_id)
   check_can_own(db, owner_id)
   add_assignment(edit promise, Assignment { id: tx.new_id(), owner_id, span: dates.span() })
@@ -53,6 +67,24 @@ export mutation hand_over(
   owner_id: Text,
   first_day: Date,
 ) {
+  spec day_one = first_day.day_number()
+  claim if succeeds {
+    (old db).promises.row(promise_id) is some(was)
+      and db.promises.row(promise_id) is some(edited)
+      and every day in seen.value.span.first..=seen.value.span.last {
+        if was.term.has(day) {
+          held_on(edited, if day < day_one { seen.value.owner_id } else { owner_id }, day)
+        }
+      }
+  }
+
+  // No day that had an owner is left without one.
+  claim if succeeds {
+    (old db).promises.row(promise_id) is some(was)
+      and db.promises.row(promise_id) is some(edited)
+      and every day: Int { truth.is_owned(edited, day) or not truth.is_owned(was, day) }
+  }
+
   var promise = access.promise_to_change(db, staff, promise_id)
   saved = take_assignment(edit promise, seen.value.id)
   seen.check_unchanged(saved)

@@ -20,6 +20,29 @@ export mutation make(
   seen: Seen<Description>,
   check_in: CheckIn,
 ) {
+  spec first = check_in.first.day_number()
+  spec last = check_in.last.day_number()
+  spec may_speak = (old db).promises.row(promise_id) is some(saved)
+    and access.is_entitled(old db, user, promise_id)
+    and seen.value == saved.description
+    and first <= last
+    and last < (old db).day_of(old tx.now)
+    and every day in first..=last { holding.held_on(saved, old tx.user_id, day) }
+
+  claim succeeds == may_speak
+
+  // What's saved is what was typed.
+  claim if succeeds {
+    any id: Text {
+      (old db).statements.row((promise_id, id)) is none
+        and access.on_record(db, promise_id, id) is some(added)
+        and added.span.first == first
+        and added.span.last == last
+        and added.verdict == check_in.verdict
+        and added.note == check_in.note
+    }
+  }
+
   promise = access.promise(db, user, promise_id)
   seen.check_unchanged(
     promise.description,

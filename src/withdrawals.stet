@@ -14,6 +14,10 @@ export mutation withdraw(
   statement_id: Text,
   reason: Title,
 ) {
+  claim if succeeds {
+    access.on_record(db, promise_id, statement_id)?.withdrawal?.reason == reason
+  }
+
   saved = access.statement(db, user, promise_id, statement_id)
   if access.withdrawal_refusal(tx.user_id, tx.role, saved) is some(why) {
     fail calls.forbidden(why)
