@@ -71,7 +71,8 @@ Invitation is backend.Change {
   fn save(self, staff: Staff, edit db: State, edit tx: Tx) {
     member = password_reset.invite(edit tx, @email, members.as_staff(staff), database)
     members.set_role(edit tx, member.id, @role.rank(), members.as_staff(staff), database)
-    db.people.put(member.id, Person { name: @name })
+    reminded_on = db.people.get(member.id)?.reminded_on
+    db.people.put(member.id, Person { name: @name, reminded_on })
   }
 }
 

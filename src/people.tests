@@ -16,7 +16,7 @@ pub fn invited(name: Str, role: Role = :owner) -> (TestClient, Text) {
   (signed_in(name), id_of(admin, name))
 }
 
-fn id_of(staff: TestClient, name: Str) -> Text {
+pub fn id_of(staff: TestClient, name: Str) -> Text {
   everyone = staff.send(Server.people.list())
   copy (everyone.first_where(it => it.email == "{name.lower_ascii()}@example.com")
     else panic("not listed")).id
@@ -91,5 +91,25 @@ test "an invitee can be given days, and is still named if the invitation is canc
     tab.click("Cancel the invitation")
     expect tab.texts(css("tbody strong")) == ["Administrator", "Ann", "Bo"]
     expect office.view().segments[0].text() == "1 Jan – 28 Feb 2027 · Gap: no statement · Cy (left)"
+  })
+}
+
+test "an invitation doesn't bring back someone who has left" with scenarios {
+  play(() => {
+    office = open_office()
+    inviting = Server.people.invite("Cy", "cy@example.com", :owner)
+    office.admin.send(inviting)
+    cy_id = id_of(office.admin, "Cy")
+    if each(true, false) {
+      office.admin.send(Server.people.set_disabled(cy_id, true))
+      expect office.admin.send(inviting) fails _
+    } else {
+      office.admin.send(Server.people.withdraw(cy_id))
+      expect office.admin.send(Server.people.set_disabled(cy_id, false)) fails _
+      office.admin.send(inviting)
+    }
+
+    expect office.assign(cy_id, span("2027-01-01")) fails e
+      and e.message == "Cy has left, so choose someone else."
   })
 }

@@ -3,6 +3,7 @@ import server/scenarios { checkpoint, last_as_reply, wait }
 import ../share/days { span }
 import ./board { office_with_gaps }
 import ./main { play }
+import ./owners { open_office }
 import ./people
 import ./statements { say }
 
@@ -40,5 +41,19 @@ test "nobody is reminded once they have answered or left, or by another owner" {
       and answered.message == "Nothing is waiting for Ann any more."
     expect office.admin.send(Server.reminders.send(office.bo_id)) fails left
       and left.message == "Bo has left."
+  })
+}
+
+test "inviting someone again doesn't allow a second reminder on the same day" {
+  play(() => {
+    office = open_office()
+    inviting = Server.people.invite("Cy", "cy@example.com", :owner)
+    office.admin.send(inviting)
+    cy_id = people.id_of(office.admin, "Cy")
+    office.assign(cy_id, span("2027-01-01"))
+    office.admin.send(Server.reminders.send(cy_id))
+    office.admin.send(inviting)
+    expect office.admin.send(Server.reminders.send(cy_id)) fails e
+      and e.message == "Cy has already been reminded today."
   })
 }
