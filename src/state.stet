@@ -64,7 +64,18 @@ pub State is saved_state.Stored {
 
     is_just_joining =
       people.all_changes(before.people, (id, was, _) => id == tx.user_id and was is none)
-    tx.guard_rule("only an administrator changes people", is_administrator or is_just_joining)
+    kept_people =
+      tx.keeps_rule("only an administrator changes people", is_administrator or is_just_joining)
+    proved require kept_people
+
+    // Without either of these, no timeline could be worked out.
+    is_zone_known = time_zone == before.time_zone or tzdata.load(time_zone) is not none
+    kept_known = tx.keeps_rule("only a known time zone is saved", is_zone_known)
+    proved require kept_known
+
+    all_stay = people.all_changes(before.people, (_, _, row) => row is not none)
+    kept_named = tx.keeps_rule("a person's row is never removed", all_stay)
+    proved require kept_named
 
     may_change_promises = promises.all_changes(before.promises, (_, _, _) => is_administrator)
     kept_promises = tx.keeps_rule("only an administrator changes a promise", may_change_promises)

@@ -65,6 +65,14 @@ test "only an administrator changes people" {
   }))
 }
 
+test "only a known time zone is saved" {
+  expect not is_allowed("admin", current => { current.time_zone = "Mars/Olympus" })
+}
+
+test "a person's row is never removed" {
+  expect not is_allowed("admin", current => current.people.remove("ann"))
+}
+
 test "only an administrator changes a promise" {
   user_id = each("ann", "admin")
   expect is_allowed(user_id, current => current.put_promise(user_id, "q", insurance()))
@@ -97,6 +105,10 @@ test "people speak only in their own name, for past days that they held" {
   expect not may_say("ann", said("ann", span("2027-01-09", "2027-02-28")))
   expect not may_say("ann", said("ann", span("2027-01-10", "2027-03-01")))
   expect not may_say("ann", Statement { ..said("ann", late_january), made_at: now - 1h })
+  expect not may_say("ann", withdrawn_by("admin", said("ann", late_january)))
+  expect not is_allowed("ann", current => {
+    current.statements.put(("p", "new"), Private("q", said("ann", late_january)))
+  })
 }
 
 test "a statement is never edited or deleted" {
@@ -120,6 +132,8 @@ test "a statement only changes by a fair withdrawal" {
   expect not may_change("bo", "kept", withdrawn_by("bo", kept))
   expect not may_change("admin", "kept", withdrawn_by("ann", kept))
   expect not may_change("admin", "withdrawn", each(kept, withdrawn_by("admin", kept)))
+  backdated = Withdrawal { by_id: "ann", at: now - 1h, reason: "A slip" }
+  expect not may_change("ann", "kept", Statement { ..kept, withdrawal: backdated })
 }
 
 test "nobody loses a day that they have spoken for" {
