@@ -1,7 +1,7 @@
-import calls { Seen }
+import calls { Edit, Seen }
 import server/access_test { Customer }
 import server/request_search
-import server/scenarios { anonymous }
+import server/scenarios { TestClient, anonymous }
 import server/two_worlds
 import ../share/days { span }
 import ./account { joined, signed_in }
@@ -9,9 +9,11 @@ import ./company { move_to }
 import ./main { play }
 import ./people { invited }
 import ./withdrawals
-import ./promises { add_promise, change_promise }
-import ./statements { say, statement_call }
-import ./owners { Office, open_office }
+import ./promises { Details, add_promise, change_promise, details }
+import ./records { Assignment }
+import ./statements { CheckIn, say, statement_call }
+import ./owners { Office, empty_office, open_office }
+import ./reminders
 
 // This fails if an owner can see or change what's another's, or use what's only for administrators.
 // It finds each export by itself.
@@ -54,6 +56,55 @@ test "an owner can't tell that a promise which isn't theirs was broken" with sce
     )
     expect office.bo.send(admitting) fails e and e.kind is :not_found
   })
+}
+
+// The hidden promise comes first in Bo's contract, and spells its name differently. Bo was once
+// assigned to it by mistake.
+test "an owner can't tell that a promise which isn't theirs exists" with scenarios {
+  set_time_limit(5m)
+  two_worlds.run(play, worlds => {
+    office = empty_office()
+    secret = details("Pay the penalty", span("2026-01-01"), "DEPOT LEASE")
+    outsiders = [copy office.bo, anonymous()]
+    added = worlds.secretly(owner: office.admin, outsiders: outsiders, () => {
+      reply = office.admin.post_call(Server.promises.add(secret))
+      hidden = Office { ..office, promise_id: reply.text_at("") }
+      hidden.assign(office.bo_id, span("2026-01-01"))
+      office.admin.send(Server.owners.remove(hidden.promise_id, Seen.of(hidden.assignment(0))))
+      hidden.assign(office.ann_id, span("2026-01-01"))
+      say(hidden, office.ann, :broken, span("2027-01-05", "2027-01-09"), "It lapsed")
+      reply
+    })
+
+    bos = Office {
+      ..office,
+      promise_id: add_promise(office.admin, "Test the alarms", span("2027-01-01")),
+    }
+
+    bos.assign(office.bo_id, span("2027-01-01"))
+    bos.assign(office.ann_id, span("2027-02-01"))
+    say(bos, office.bo, :kept, span("2027-01-01", "2027-01-31"))
+    for outsider in outsiders { pry(outsider, added.text_at(""), secret, office.ann_id) }
+  })
+}
+
+// Sends the writes whose arguments have to agree, which `two_worlds` can't make up. Their replies
+// are compared.
+fn pry(outsider: TestClient, promise_id: Str, guess: Details, person_id: Str) {
+  assignment = Assignment { id: "a", owner_id: person_id, span: span("2027-01-01") }
+  dates = assignment.span.dates()
+  check_in = CheckIn { first: dates.first, last: dates.first, verdict: :kept, note: "" }
+  _ = outsider.post_call(Server.statements.make(promise_id, Seen.of(guess.description), check_in))
+  _ = outsider.post_call(Server.withdrawals.withdraw(promise_id, "s", "A slip"))
+  _ = outsider.post_call(Server.promises.change(promise_id, Edit.of(guess, guess)))
+  _ = outsider.post_call(Server.promises.delete(promise_id, Seen.of(guess)))
+  _ = outsider.post_call(Server.owners.change_dates(promise_id, "a", Edit.of(dates, dates)))
+  _ = outsider.post_call(
+    Server.owners.hand_over(promise_id, Seen.of(assignment), person_id, dates.first)
+  )
+  _ = outsider.post_call(Server.owners.remove(promise_id, Seen.of(assignment)))
+  _ = outsider.post_call(Server.reminders.send(person_id))
+  _ = outsider.post_call(Server.company.set_time_zone(Edit.of(some("UTC"), some("Asia/Tokyo"))))
 }
 
 test "no request breaks a rule or panics" (seed: request_search.Seed) with scenarios {

@@ -48,6 +48,10 @@ pub fn all(db: State, user: User, today: Day) -> List<Dossier> {
 
 // Those of them that a person is assigned to, for any dates.
 pub fn assigned_to(db: State, user: User, person_id: Str, today: Day) -> List<Dossier> {
+  claim succeeds and every dossier in result {
+    access.is_entitled(db, user, dossier.id) and dossier.is_true(db, today)
+  }
+
   theirs = access.promises(db, user).filter(((_, promise)) => promise.is_assigned_to(person_id))
   gather_each(db, user, theirs, today)
 }

@@ -2,6 +2,7 @@
 import server/backend { Now, User }
 import ../share/days { Day, Span }
 import ../share/segments { Kind, Segment }
+import ./access
 import ./coverage
 import ./dossiers { Dossier }
 import ./records { Description }
@@ -45,6 +46,9 @@ pub data Worklist { today: Day, entries: List<Entry>, days_waiting: Int }
 
 // The promises that the user has held for at least a day. Those that are waiting come first.
 export query worklist(user: User, db: State, now: Now) -> Worklist {
+  claim succeeds
+    and every entry in result.entries { access.is_entitled(db, user, entry.duty.promise_id) }
+
   today = db.day_of(now)
   entries = dossiers.assigned_to(db, user, user.id, today)
     .map(dossier => Entry {

@@ -22,9 +22,17 @@ pub data Office {
 }
 
 pub fn open_office() -> Office {
+  office = empty_office()
+  Office {
+    ..office,
+    promise_id: add_promise(office.admin, "Keep the site insured", span("2027-01-01")),
+  }
+}
+
+// The same people, before there's any promise.
+pub fn empty_office() -> Office {
   (admin, (ann, ann_id), (bo, bo_id)) = (signed_in("admin"), invited("Ann"), invited("Bo"))
-  promise_id = add_promise(admin, "Keep the site insured", span("2027-01-01"))
-  Office { admin, ann, ann_id, bo, bo_id, promise_id }
+  Office { admin, ann, ann_id, bo, bo_id, promise_id: "" }
 }
 
 pub fn Office.assign(self, owner_id: Str, held: Span) {
