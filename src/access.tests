@@ -14,6 +14,7 @@ import ./records { Assignment }
 import ./statements { CheckIn, say, statement_call }
 import ./owners { Office, empty_office, open_office }
 import ./reminders
+import ./promise_view
 
 // This fails if an owner can see or change what's another's, or use what's only for administrators.
 // It finds each export by itself.
@@ -31,13 +32,17 @@ test "each route keeps users apart" with scenarios {
 test "only an administrator can tell what someone's email address is" with scenarios {
   set_time_limit(5m)
   two_worlds.run(play, worlds => {
-    (admin, (bo, _)) = (signed_in("admin"), invited("bo"))
+    Office { admin, bo, bo_id, promise_id, .. } = open_office()
+    outsiders = [copy bo, anonymous()]
     _ = worlds.secretly_either(
       owner: admin,
-      outsiders: [bo, anonymous()],
-      () => admin.post_call(Server.people.invite("Ann", "ann@example.com", :owner)),
-      () => admin.post_call(Server.people.invite("Ann", "amy@example.com", :owner)),
+      outsiders: outsiders,
+      () => admin.post_call(Server.people.invite("Cy", "cy@example.com", :owner)),
+      () => admin.post_call(Server.people.invite("Cy", "cyrus@example.com", :owner)),
     )
+
+    guess = details("Keep the site insured", span("2027-01-01"))
+    for outsider in outsiders { pry(outsider, promise_id, guess, bo_id) }
   })
 }
 
@@ -109,7 +114,13 @@ fn pry(outsider: TestClient, promise_id: Str, guess: Details, person_id: Str) {
 
 test "no request breaks a rule or panics" (seed: request_search.Seed) with scenarios {
   set_time_limit(5m)
-  request_search.run(play, seed, set_up_users)
+
+  // Nobody can join without an invitation, and a replay can't follow the code in a mailed link.
+  // src/account.tests and src/reset.tests have scenes for these two.
+  request_search.run(play, seed, set_up_for_search, except: [
+    "POST /_calls/account/join",
+    "POST /_calls/reset/set_password",
+  ])
 }
 
 // This is called for each of two users, on one server. If the test can't make an export work, it
@@ -117,12 +128,13 @@ test "no request breaks a rule or panics" (seed: request_search.Seed) with scena
 fn set_up_users(name: Str) -> Customer {
   ((user, user_id), signed_out, admin) = (invited(name), joined("old-{name}"), signed_in("admin"))
   expect signed_out.post("/_calls/sign_out", "").status() == 204
-  (leaver, leaver_id) = invited("left-{name}", :administrator)
+  ((leaver, leaver_id), (heir, heir_id)) =
+    (invited("left-{name}", :administrator), invited("next-{name}"))
   promise_id = add_promise(admin, "Insure {name}", span("2027-01-01"))
-  use_every_feature(
-    Office { admin, ann: user, ann_id: user_id, bo: leaver, bo_id: leaver_id, promise_id },
-    name,
-  )
+  office = Office { admin, ann: user, ann_id: user_id, bo: heir, bo_id: heir_id, promise_id }
+  office.assign(user_id, span("2027-01-01"))
+  office.assign(leaver_id, span("2027-01-01"))
+  use_every_feature(office, name)
   Customer {
     people: [user],
     staff: [copy admin],  // They may see every user's data.
@@ -137,16 +149,37 @@ fn set_up_users(name: Str) -> Customer {
 
 // The searches copy these requests, since they're unlikely to come upon ones that work.
 fn use_every_feature(office: Office, name: Str) {
-  Office { admin, ann, ann_id, bo_id, promise_id, .. } = office
+  Office { admin, ann, bo_id, promise_id, .. } = office
+  mistaken = ann.send(statement_call(office, :unknown, span("2027-01-08", "2027-01-12")))
+  ann.send(Server.withdrawals.withdraw(promise_id, mistaken, "{name} slipped"))
+  say(office, ann, :kept, span("2027-01-05", "2027-01-09"), "{name} checked")
+
   move_to(admin, "Europe/Berlin")
   change_promise(office, "Insure {name}", span("2027-01-01", "2029-12-31"))
-  office.assign(ann_id, span("2027-01-01"))
+  mistake = details("Guard {name}", span("2027-01-01"))
+  admin.send(Server.promises.delete(admin.send(Server.promises.add(mistake)), Seen.of(mistake)))
+  admin.send(Server.people.set_role(bo_id, :administrator))
+  admin.send(Server.people.invite("new-{name}", "new-{name}@example.com", :owner))
   office.change_dates(0, span("2027-01-02"))
-  office.hand_over(office.assignment(0), bo_id, "2027-06-01")
-  admin.send(Server.owners.remove(promise_id, Seen.of(office.assignment(1))))
-  say(office, ann, :kept, span("2027-01-05", "2027-01-09"), "{name} checked")
-  say(office, ann, :unknown, span("2027-01-08", "2027-01-12"))
-  ann.send(
-    Server.withdrawals.withdraw(promise_id, office.view().statements[1].id, "{name} slipped")
-  )
+
+  // The access test can only try a request that works just once if it's the set-up's last. It finds
+  // its own for the other such routes.
+  office.hand_over(office.assignment(1), bo_id, "2027-06-01")
+}
+
+// Adds the requests that the request search doesn't find by itself. Each is about the first row of
+// a list, whose id a replay can follow.
+fn set_up_for_search(name: Str) -> Customer {
+  customer = set_up_users(name)
+  admin = copy customer.staff[0]
+  admin_id = people.id_of(admin, "admin")
+  _ = admin.send(Server.people.rename(admin_id, Edit.of("Administrator", "Pat")))
+  _ = admin.send(Server.people.rename(admin_id, Edit.of("Pat", "Administrator")))
+  move_to(admin, "Asia/Tokyo")
+
+  promise_id = add_promise(admin, "Heat {name}", span("2027-01-01"))
+  admin.send(Server.owners.assign(promise_id, admin_id, span("2027-01-01").dates()))
+  added = copy admin.send(Server.promise_view.get(promise_id)).assignments[0].assignment
+  admin.send(Server.owners.remove(promise_id, Seen.of(added)))
+  customer
 }

@@ -12,6 +12,7 @@ import ./state { State }
 pub data CheckIn { first: Date, last: Date, verdict: Verdict, note: Prose }
 
 // `seen` is the promise as the owner read it, so that they can't vouch for words that have changed.
+// Returns the new statement's id.
 export mutation make(
   user: User,
   edit db: State,
@@ -19,7 +20,7 @@ export mutation make(
   promise_id: Text,
   seen: Seen<Description>,
   check_in: CheckIn,
-) {
+) -> Text {
   spec first = check_in.first.day_number()
   spec last = check_in.last.day_number()
   spec may_speak = (old db).promises.row(promise_id) is some(saved)
@@ -33,14 +34,12 @@ export mutation make(
 
   // What's saved is what was typed.
   claim if succeeds {
-    any id: Text {
-      (old db).statements.row((promise_id, id)) is none
-        and access.on_record(db, promise_id, id) is some(added)
-        and added.span.first == first
-        and added.span.last == last
-        and added.verdict == check_in.verdict
-        and added.note == check_in.note
-    }
+    (old db).statements.row((promise_id, result)) is none
+      and access.on_record(db, promise_id, result) is some(added)
+      and added.span.first == first
+      and added.span.last == last
+      and added.verdict == check_in.verdict
+      and added.note == check_in.note
   }
 
   promise = access.promise(db, user, promise_id)
@@ -59,7 +58,9 @@ export mutation make(
     made_at: tx.now,
   }
 
-  db.statements.insert((promise_id, tx.new_id()), Private(promise_id, statement))
+  id = tx.new_id()
+  db.statements.insert((promise_id, id), Private(promise_id, statement))
+  id
 }
 
 // The rules would all hold if every statement were refused, so this claims exactly when one isn't.

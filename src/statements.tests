@@ -14,14 +14,14 @@ pub fn statement_call(
   verdict: Verdict,
   period: Span,
   note: Prose = "",
-) -> ExportCall<()> {
+) -> ExportCall<Text> {
   (first, last) = (Date.from_day_number(period.first), Date.from_day_number(period.last))
   check_in = CheckIn { first, last, verdict, note }
   Server.statements.make(office.promise_id, Seen.of(office.view().description), check_in)
 }
 
 pub fn say(office: Office, owner: TestClient, verdict: Verdict, period: Span, note: Prose = "") {
-  owner.send(statement_call(office, verdict, period, note))
+  _ = owner.send(statement_call(office, verdict, period, note))
 }
 
 fn on_record(office: Office) -> List<Text> {
@@ -108,19 +108,19 @@ test "when a check-in races a handover of the same days, exactly one of them hap
   play(() => {
     office = open_office()
     office.assign(office.ann_id, span("2027-01-01"))
-    clients = [copy office.ann, copy office.admin]
-    racing = [
-      statement_call(office, :kept, span("2027-01-01", "2027-02-10")),
-      Server.owners.hand_over(
-        office.promise_id,
-        Seen.of(office.assignment(0)),
-        office.bo_id,
-        days.date("2027-02-01"),
-      ),
-    ]
+    saying = statement_call(office, :kept, span("2027-01-01", "2027-02-10"))
+    handing_over = Server.owners.hand_over(
+      office.promise_id,
+      Seen.of(office.assignment(0)),
+      office.bo_id,
+      days.date("2027-02-01"),
+    )
 
     simulate(only: [], () => {
-      replies = tasks.map_index(2, i => clients[i].post_call(racing[i]))
+      replies = tasks.map_index(2, i => {
+        if i == 0 { office.ann.post_call(saying) } else { office.admin.post_call(handing_over) }
+      })
+
       expect replies.count(reply => reply.status() == 200) == 1
       expect on_record(office).size + office.owners().size == 2
     })
@@ -134,7 +134,7 @@ test "a statement is saved once, even if the server crashes or its disk fails" {
     saying = statement_call(office, :broken, span("2027-01-05", "2027-01-06"))
     same_call = office.ann.with_header("idempotency-key", "first-check-in")
     _ = simulate(() => same_call.post_call(saying))
-    same_call.send(saying)
+    _ = same_call.send(saying)
     kill()
     start([])
     expect on_record(office) == ["Ann: broken 5–6 Jan 2027"]

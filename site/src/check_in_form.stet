@@ -25,7 +25,7 @@ pub view CheckInDialog(duty: Duty, suggested: Span, on.close) {
     <form
       key="{duty.promise_id} {suggested.first}"
       on.submit={
-        await Server.statements.make(duty.promise_id, @decision.seen, form)
+        _ = await Server.statements.make(duty.promise_id, @decision.seen, form)
         toasts.show("Your statement is on the record.", kind: :success)
         await on.close()
       }
