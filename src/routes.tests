@@ -1,0 +1,334 @@
+// Plays generated changes on the real server and on a model that goes a day at a time, and compares
+// what's accepted and what every screen is sent. The model is written from NOTES.md, and calls none
+// of the server's code.
+import calls { Edit, Seen }
+import csv
+import server/scenarios { TestClient, wait }
+import ../share/days { Span }
+import ../share/segments { Segment }
+import ./account { signed_in }
+import ./main { play }
+import ./owners { Office, empty_office }
+import ./promises { add_promise, change_promise }
+import ./records { Assignment, Verdict }
+import ./statements { statement_call }
+
+with scenarios
+
+// ## The model
+
+// Day 0 is 23 February 2027, so a scene starts on day 6.
+type NearDay = Int where 0 <= it <= 8
+data Days { first: NearDay, last: NearDay } where first <= last
+
+fn Days.has(self, day: Int) -> Bool { @first <= day <= @last }
+
+table Who | called: Str {
+  ann     | "Ann"
+  bo      | "Bo"
+}
+
+data Post { owner: Who, days: Days }
+data Said { author: Who, verdict: Verdict, days: Days, stands: Bool = true }
+data Pledge { title: Text, term: Days, posts: List<Post> = [], said: List<Said> = [] }
+
+fn Pledge.holds(self, who: Who, day: Int) -> Bool {
+  @term.has(day) and @posts.any(post => post.owner == who and post.days.has(day))
+}
+
+fn Pledge.holds_all(self, who: Who, period: Days) -> Bool {
+  every_day().all(day => not period.has(day) or @holds(who, day))
+}
+
+fn every_day() -> List<Int> { List.filled_by(9, day => day) }
+
+data Model { pledges: List<Pledge>, today: Int = 6, gone: List<Who> = [] }
+
+fn Model.allows(self, was: Pledge, next: Pledge) -> Bool {
+  next.posts.all(post => every_day().any(day => post.days.has(day) and next.term.has(day)))
+    and next.said.all(it => not it.stands or next.holds_all(it.author, it.days))
+    and every_day().all(day => {
+      Who.all.all(who => next.posts.count(it => it.owner == who and it.days.has(day)) <= 1)
+        and @gone.all(who => was.holds(who, day) or not next.holds(who, day))
+    })
+}
+
+fn Model.status(self, pledge: Pledge, day: Int) -> Str {
+  is_owned = Who.all.any(who => pledge.holds(who, day))
+  if day >= @today {
+    return if is_owned { "Still to come" } else { "No owner yet" }
+  }
+
+  verdicts = pledge.said.filter(it => it.stands and it.days.has(day)).map(it => it.verdict)
+  if verdicts.has(:broken) { return "Broken" }
+  if verdicts.has(:kept) { return "Kept" }
+  if verdicts.has(:unknown) { return "Unknown" }
+  if is_owned { "Gap: no statement" } else { "Gap: no owner" }
+}
+
+// A line for each day of each promise that `counts` accepts.
+fn Model.lines(self, counts: fn(Pledge, Int) -> Bool) -> List<Text> {
+  var lines = List<Text>()
+  for pledge in @pledges {
+    for day in every_day().filter(it => pledge.term.has(it) and counts(pledge, it)) {
+      names = Who.all
+        .filter(who => pledge.holds(who, day))
+        .map(who => "{who.called}{if @gone.has(who) { " (left)" } else { "" }}")
+      owner: Text = if names.is_empty() { "Nobody" } else { names.join(" and ") }
+      lines.push("{pledge.title}, day {day}: {@status(pledge, day)}, {owner}")
+    }
+  }
+
+  lines
+}
+
+fn Model.concern(self, pledge: Pledge, day: Int) -> Text {
+  status = @status(pledge, day)
+  if day < @today {
+    return if status.starts_with("Gap") { "gaps" } else { status.lower_ascii() }
+  }
+
+  if Who.all.any(who => pledge.holds(who, day) and not @gone.has(who)) { "" } else { "ahead" }
+}
+
+// ## The server
+
+const day_zero = days.day("2027-02-23")
+
+fn Days.span(self) -> Span { Span { first: day_zero + @first, last: day_zero + @last } }
+
+fn lines_of(title: Str, span: Span, status: Str, owner: Str) -> List<Text> {
+  List.filled_by(
+    span.day_count(),
+    i => "{title}, day {span.first + i - day_zero}: {status}, {owner}",
+  )
+}
+
+fn drawn(title: Str, timeline: [Segment]) -> List<Text> {
+  timeline.flat_map(it => lines_of(title, it.span, it.kind.label, segments.names_text(it.owners)))
+}
+
+fn board_of(client: TestClient) -> List<Text> {
+  rows = client.send(Server.board.get()).contracts.flat_map(contract => contract.rows)
+  rows.flat_map(row => drawn(row.title, row.segments))
+}
+
+fn Office.client(self, who: Who) -> TestClient {
+  if who is :ann { copy @ann } else { copy @bo }
+}
+
+fn Office.id(self, who: Who) -> Text {
+  if who is :ann { @ann_id } else { @bo_id }
+}
+
+fn Office.saved(self, post: Post) -> Assignment {
+  assignments = @view().assignments.map(it => it.assignment)
+  copy assignments.first_where(it => it.owner_id == @id(post.owner) and it.span == post.days.span())
+    else panic("that assignment is missing")
+}
+
+fn compare_for_administrator(admin: TestClient, model: Model) {
+  expect board_of(admin) == model.lines((_, _) => true)
+
+  found = admin.send(Server.findings.list())
+  for concern in findings.Concern.all {
+    listed = found.filter(it => it.concern == concern)
+    expect listed.flat_map(it => lines_of(it.title, it.span, it.kind.label, it.owner))
+      == model.lines((pledge, day) => model.concern(pledge, day) == concern.name)
+  }
+
+  rows = csv.rows(admin.get("/timelines.csv").body.replace("\u{feff}", ""), ',') catch _ {
+    panic("that isn't CSV")
+  }
+
+  expect rows[1..].flat_map(row => lines_of(row[2], days.span(row[3], row[4]), row[6], row[7]))
+    == model.lines((_, day) => day < model.today)
+}
+
+fn compare_for_owner(office: Office, who: Who, model: Model) {
+  waiting =
+    model.lines((it, day) => it.holds(who, day) and model.status(it, day) == "Gap: no statement")
+  awaited = office.admin.send(Server.reminders.list())
+    .first_where(it => it.name == who.called)?.days_waiting
+  if model.gone.has(who) {
+    expect awaited is none
+    return
+  }
+
+  owner = office.client(who)
+  expect board_of(owner) == model.lines((it, _) => it.posts.any(post => post.owner == who))
+  worklist = owner.send(Server.duties.worklist())
+  expect worklist.days_waiting == waiting.size and (awaited else 0) == waiting.size
+  asked = worklist.entries.flat_map(entry => {
+    entry.duty.unanswered.flat_map(span => lines_of(entry.duty.description.title, span, "", ""))
+  })
+
+  expect asked.map(line => Text(line.cut(':').0)).sorted()
+    == waiting.map(line => Text(line.cut(':').0)).sorted()
+}
+
+// ## Changes
+
+// A u8 picks one of the promise's assignments or statements.
+type Change =
+  | assign(Who, Days)
+  | change_dates(u8, Days)
+  | hand_over(u8, Who, NearDay)
+  | remove(u8)
+  | change_term(Days)
+  | say(Who, Verdict, Days)
+  | say_own_days(u8, Verdict)
+  | withdraw(u8, Who?)
+  | leave_or_return(Who)
+  | next_day
+
+// Sends the change, and expects it to be accepted just if the model says so. Returns the promise as
+// it then has to be.
+fn settle(
+  model: Model,
+  was: Pledge,
+  next: Pledge,
+  is_valid: Bool,
+  send: fn() fails calls.CallError,
+) -> Pledge {
+  is_allowed = is_valid and model.allows(was, next)
+  send() catch refusal {
+    expect not is_allowed and refusal.kind is :invalid | :forbidden | :not_found | :signed_out
+    return was
+  }
+
+  expect is_allowed
+  next
+}
+
+fn changed(office: Office, model: Model, was: Pledge, change: Change) -> Pledge {
+  var next = copy was
+  match change {
+    :assign(owner, period) => {
+      next.posts.push(Post { owner, days: period })
+      settle(
+        model,
+        was,
+        next,
+        not model.gone.has(owner),
+        () => office.assign(office.id(owner), period.span()),
+      )
+    }
+    :change_dates(pick, period) if was.posts.size > 0 => {
+      post = next.posts.remove(Int(pick) % was.posts.size)
+      next.posts.push(Post { ..post, days: period })
+      is_shorter = post.days.has(period.first) and post.days.has(period.last)
+      dates = Edit.of(post.days.span().dates(), period.span().dates())
+      settle(model, was, next, is_shorter or not model.gone.has(post.owner), () => {
+        _ = office.admin.send(
+          Server.owners.change_dates(office.promise_id, office.saved(post).id, dates)
+        )
+      })
+    }
+    :hand_over(pick, heir, day) if was.posts.size > 0 => {
+      post = next.posts.remove(Int(pick) % was.posts.size)
+      is_valid =
+        post.days.first < day <= post.days.last and heir != post.owner and not model.gone.has(heir)
+      if is_valid {
+        next.posts.push(Post { ..post, days: Days { ..post.days, last: day - 1 } })
+        next.posts.push(Post { owner: heir, days: Days { ..post.days, first: day } })
+      }
+
+      first_day = Days { first: day, last: day }.span().dates().first
+      settle(
+        model,
+        was,
+        next,
+        is_valid,
+        () => office.hand_over(office.saved(post), office.id(heir), "{first_day}"),
+      )
+    }
+    :remove(pick) if was.posts.size > 0 => {
+      seen = Seen.of(office.saved(next.posts.remove(Int(pick) % was.posts.size)))
+      settle(
+        model,
+        was,
+        next,
+        true,
+        () => office.admin.send(Server.owners.remove(office.promise_id, seen)),
+      )
+    }
+    :change_term(term) => {
+      next.term = term
+      settle(model, was, next, true, () => change_promise(office, was.title, term.span()))
+    }
+    :say(author, verdict, period) => {
+      next.said.push(Said { author, verdict, days: period })
+      settle(model, was, next, period.last < model.today and not model.gone.has(author), () => {
+        _ = office.client(author).send(statement_call(office, verdict, period.span()))
+      })
+    }
+    :say_own_days(pick, verdict) if was.posts.size > 0 => {
+      post = was.posts[Int(pick) % was.posts.size]
+      changed(office, model, was, :say(post.owner, verdict, post.days))
+    }
+    :withdraw(pick, by) if was.said.size > 0 => {
+      position = Int(pick) % was.said.size
+      said = was.said[position]
+      next.said[position].stands = false
+      may_withdraw = by is none
+        or (by == said.author and said.verdict != :broken and not model.gone.has(said.author))
+      client = by.map(who => office.client(who)) else copy office.admin
+      settle(model, was, next, said.stands and may_withdraw, () => {
+        id = copy office.view().statements[position].id
+        client.send(Server.withdrawals.withdraw(office.promise_id, id, "A slip"))
+      })
+    }
+    else => next
+  }
+}
+
+// Each is a change to the first promise or the second.
+type Steps = List<(Bool, Change)> where it.size <= 24
+
+test "the server agrees with a model that goes a day at a time" (steps: Steps) {
+  set_time_limit(2m)
+  play(() => {
+    var office = empty_office()
+    term = Days { first: 1, last: 7 }
+    var model = Model {
+      pledges: [Pledge { title: "Insure it", term }, Pledge { title: "Guard it", term }],
+    }
+
+    ids = model.pledges.map(pledge => add_promise(office.admin, pledge.title, term.span()))
+    opening: List<(Bool, Change)> = [
+      (true, :assign(:ann, Days { first: 0, last: 3 })),
+      (true, :assign(:bo, Days { first: 3, last: 5 })),
+      (true, :say(:ann, :kept, Days { first: 2, last: 2 })),
+      (false, :assign(:ann, Days { first: 2, last: 8 })),
+    ]
+
+    for (is_first, change) in opening + steps {
+      which = if is_first { 0 } else { 1 }
+      office.promise_id = ids[which]
+      match change {
+        :next_day => {
+          wait(24h)
+          model.today += 1
+        }
+        :leave_or_return(who) => leave_or_return(edit office, edit model, who)
+        else => model.pledges[which] = changed(office, model, model.pledges[which], change)
+      }
+
+      compare_for_administrator(office.admin, model)
+      for who in Who.all { compare_for_owner(office, who, model) }
+    }
+  })
+}
+
+fn leave_or_return(edit office: Office, edit model: Model, who: Who) {
+  is_leaving = not model.gone.has(who)
+  office.admin.send(Server.people.set_disabled(office.id(who), is_leaving))
+  if is_leaving {
+    model.gone.push(who)
+    return
+  }
+
+  model.gone.retain(other => other != who)
+  if who is :ann { office.ann = signed_in("Ann") } else { office.bo = signed_in("Bo") }
+}
