@@ -115,6 +115,21 @@ test "promises are grouped by contract, however it's typed, and can be searched 
   })
 }
 
+test "the totals count every promise's whole term, whatever is drawn or searched for" {
+  play(() => {
+    admin = office_with_gaps().admin
+    _ = admin.send(
+      Server.promises.add(details("Heat it", span("2025-01-01", "2025-01-31"), "Depot  lease"))
+    )
+    tab = admin.open_tab("/")
+    expect tab.texts(css(".chart h2")) == ["Depot lease"]
+    tab.click("90 days")
+    tab.type("Search", each("", "heat", "insured"))
+    expect tab.texts(css(".stats dd"))[..6]
+      == ["47%", "43 of 90 days so far", "10 days", "in 2 stretches", "32 days", "in 2 stretches"]
+  })
+}
+
 test "an empty board says what happens next" {
   play(() => {
     expect signed_in("admin").open_tab("/").has_text(css(".empty"), "Start by adding a promise")

@@ -18,7 +18,7 @@ pub data Person { name: Name, has_left: Bool = false, reminded_on: Day? = none }
 pub data Description { title: Title, contract: Title, clause: Clause, wording: Prose }
 
 // Promises are in the same contract if its name differs only in case or spacing.
-pub fn contract_key(contract: Str) -> Text { unicode.name_key(contract) }
+pub fn contract_key(contract: Str) -> Text { unicode.words(unicode.name_key(contract)).join(" ") }
 
 pub data Assignment { key id: Text, owner_id: Text, span: Span }
 
