@@ -1,8 +1,16 @@
 import test_tabs { css }
-import server/scenarios { TestClient }
+import time { Date }
+import server/scenarios { TestClient, wait }
+import ../share/days { span }
 import ./account { signed_in }
 import ./main { play }
+import ./owners { Office, open_office }
 import ./people { invited }
+import ./statements { say }
+import ./board
+import ./findings
+import ./duties
+import ./reminders
 
 with scenarios, test_tabs
 
@@ -29,5 +37,47 @@ test "only an administrator sets the time zone, and only to a real one" {
       and e.message == "Choose a time zone from the list."
     moving = Server.company.set_time_zone(Edit.of(some("UTC"), some("Asia/Tokyo")))
     expect invited("ann").0.send(moving) fails e and e.kind is :forbidden
+  })
+}
+
+// The last past day on the board, the promise's screen, the gaps, the spreadsheet and Ann's
+// worklist.
+fn last_days(office: Office) -> List<Text> {
+  row = copy office.admin.send(Server.board.get()).contracts[0].rows[0]
+  spans = [
+    row.segments.last_where(it => it.kind.is_past())?.span,
+    office.view().segments.last_where(it => it.kind.is_past())?.span,
+    office.admin.send(Server.findings.list()).last()?.span,
+    office.ann.send(Server.duties.worklist()).entries[0].duty.held.last(),
+  ]
+
+  sheet = office.admin.get("/timelines.csv").body.replace("\"", "")
+  last_row = sheet.lines().last() else ""
+  spans.map(it => "{Date.from_day_number(it?.last else 0)}") + [Text(last_row.split(',').list()[4])]
+}
+
+test "if the time zone moves today back, a day that was spoken for waits until it ends again" {
+  play(() => {
+    office = open_office()
+    office.assign(office.ann_id, span("2027-01-01"))
+    say(office, office.ann, :broken, span("2027-02-28", "2027-02-28"))
+    move_to(office.admin, "Pacific/Honolulu")
+    expect last_days(office) == List.filled(5, Text("2027-02-27"))
+    expect office.view().statements.size == 1
+    wait(1h)
+    expect last_days(office) == List.filled(5, Text("2027-02-28"))
+  })
+}
+
+test "days waiting for a reminder are counted in the company's time zone" {
+  play(() => {
+    office = open_office()
+    office.assign(office.ann_id, span("2027-02-28"))
+    move_to(office.admin, "Pacific/Honolulu")
+    expect office.admin.send(Server.reminders.list()).is_empty()
+    expect office.admin.send(Server.reminders.send(office.ann_id)) fails e
+      and e.message == "Nothing is waiting for Ann any more."
+    wait(1h)
+    expect office.admin.send(Server.reminders.list()).map(it => it.days_waiting) == [1]
   })
 }

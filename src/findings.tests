@@ -6,6 +6,7 @@ import ./board { office_with_gaps }
 import ./main { play }
 import ./owners { open_office, pick_owner }
 import ./people
+import ./promises { add_promise }
 
 with scenarios, test_tabs
 
@@ -32,6 +33,20 @@ test "every gap is listed with who owned it then, including the day when nobody 
     expect rows(tab) == ["1–2 Feb 2027 | 2 | Unknown | Bo"]
     tab.click("Needs an owner (1)")
     expect rows(tab) == ["6 Mar 2027 onward | No end | No owner yet | Nobody After Bo"]
+  })
+}
+
+test "gaps of different promises that begin on the same day are each listed" {
+  play(() => {
+    office = open_office()
+    office.assign(office.ann_id, span("2027-01-01"))
+    _ = add_promise(office.admin, "Test the alarms", span("2027-01-01", "2027-01-01"))
+    tab = office.admin.open_tab("/gaps")
+    expect tab.texts(css("tbody a")) == ["Keep the site insured", "Test the alarms"]
+    expect rows(tab) == [
+      "1 Jan – 28 Feb 2027 | 59 | Gap: no statement | Ann",
+      "1 Jan 2027 | 1 | Gap: no owner | Nobody Never assigned",
+    ]
   })
 }
 

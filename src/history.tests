@@ -1,10 +1,10 @@
-import calls { Seen }
+import calls { Edit, Seen }
 import test_tabs { css }
 import server/scenarios { wait }
 import ../share/days { span }
 import ./main { play }
-import ./owners { open_office }
-import ./promises { change_promise }
+import ./owners { Office, open_office }
+import ./promises { Details, change_promise }
 import ./statements { say }
 
 with scenarios, test_tabs
@@ -48,4 +48,38 @@ test "a statement that was made about other words is marked" {
     expect tab.texts(css(".remark"))
       == ["Made before the promise was reworded. Its history has the old words."]
   })
+}
+
+test "each part of a description keeps its old words, and only a new meaning marks a statement" {
+  play(() => {
+    office = open_office()
+    office.assign(office.ann_id, span("2027-01-01"))
+    first = Description { ..office.view().description, wording: "For £1m" }
+    redescribe(office, first)
+    say(office, office.ann, :kept, span("2027-01-01", "2027-01-31"))
+    (second, change, is_marked) = each(
+      (
+        Description { ..first, wording: "For £5m" },
+        "Changed the wording, which was “For £1m”.",
+        true,
+      ),
+      (
+        Description { ..first, contract: "Yard lease" },
+        "Changed the contract, which was “Depot lease”.",
+        false,
+      ),
+      (Description { ..first, clause: "7.3" }, "Changed the clause, which was “7.2”.", false),
+    )
+
+    redescribe(office, second)
+    events = office.ann.send(Server.history.of_promise(office.promise_id))
+    expect events[0].changes == [change] and events[1].changes == ["Added the wording."]
+    expect office.view().statements[0].is_reworded_since == is_marked
+  })
+}
+
+fn redescribe(office: Office, description: Description) {
+  was = Details { description: office.view().description, term: office.view().term.dates() }
+  edited = Edit.of(was, Details { ..was, description })
+  _ = office.admin.send(Server.promises.change(office.promise_id, edited))
 }

@@ -1,3 +1,4 @@
+import tasks
 import test_tabs { css }
 import server/scenarios { TestClient, anonymous, kill, start }
 import ../share/days { Span, span }
@@ -8,6 +9,7 @@ import ./owners { Office, open_office }
 import ./people { invited }
 import ./records { Title }
 import ./statements { say, statement_call }
+import ./findings
 
 with scenarios, test_tabs
 
@@ -105,6 +107,33 @@ test "a promise can't be cut short to hide a breach, or deleted once it's been s
     expect office.admin.send(
       Server.promises.delete(office.promise_id, Seen.of(office.details()))
     ) fails e and e.message.contains("it stays on the record")
+  })
+}
+
+test "a promise isn't deleted from a screen that's out of date" {
+  play(() => {
+    office = open_office()
+    deleting = Server.promises.delete(office.promise_id, Seen.of(office.details()))
+    change_promise(office, "Keep the depot insured", span("2027-01-01"))
+    expect office.admin.send(deleting) fails e and e.code == "changed_elsewhere"
+  })
+}
+
+test "when a check-in races the promise's deletion, exactly one of them happens" {
+  play(() => {
+    office = open_office()
+    office.assign(office.ann_id, span("2027-01-01"))
+    saying = statement_call(office, :broken, span("2027-01-05", "2027-01-06"))
+    deleting = Server.promises.delete(office.promise_id, Seen.of(office.details()))
+    simulate(only: [], () => {
+      replies = tasks.map_index(2, i => {
+        if i == 0 { office.ann.post_call(saying) } else { office.admin.post_call(deleting) }
+      })
+
+      is_said = replies[0].status() == 200
+      expect replies.map(reply => reply.status()) == if is_said { [200, 400] } else { [404, 200] }
+      expect office.admin.send(Server.findings.list()).any(it => it.concern is :broken) == is_said
+    })
   })
 }
 

@@ -1,5 +1,5 @@
 import test_tabs { css }
-import server/scenarios { checkpoint, last_as_reply, wait }
+import server/scenarios { checkpoint, last_as_reply, set_peer, wait }
 import ../share/days { span }
 import ./board { office_with_gaps }
 import ./main { play }
@@ -55,5 +55,21 @@ test "inviting someone again doesn't allow a second reminder on the same day" {
     office.admin.send(inviting)
     expect office.admin.send(Server.reminders.send(cy_id)) fails e
       and e.message == "Cy has already been reminded today."
+  })
+}
+
+test "a reminder that's held up isn't sent once its owner has left" {
+  play(() => {
+    office = office_with_gaps()
+    set_peer("smtp", :down)
+    office.admin.send(Server.reminders.send(office.ann_id))
+    office.admin.send(Server.reminders.send(office.bo_id))
+    wait(10s)
+    office.admin.send(Server.people.set_disabled(office.bo_id, true))
+    since = checkpoint()
+    set_peer("smtp", :ok)
+    wait(1h)
+    expect since.outgoing_calls("MAIL ann@example.com").size == 1
+    expect since.outgoing_calls("MAIL bo@example.com").is_empty()
   })
 }
