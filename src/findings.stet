@@ -115,13 +115,6 @@ pub proof fn no_gap_goes_unseen(
   }
 }
 
-proof fn uncovered_day_is_a_gap(found: Finding, db: State, today: Day, promise: Promise, day: Int) {
-  require found.is_true(db, today) and db.promises.row(found.promise_id) == promise
-  require found.span.has(day) and day < today
-  require every verdict: Verdict { not truth.is_said(db, found.promise_id, verdict, day) }
-  claim found.concern is :gaps and found.names_owners_on(db, promise, day)
-}
-
 // ## Working it out
 
 export query list(staff: Staff, db: State, now: Now) -> List<Finding> {
@@ -144,25 +137,6 @@ export query list(staff: Staff, db: State, now: Now) -> List<Finding> {
   }
 
   found
-}
-
-spec fn are_from(found: [Finding], dossier: Dossier) -> Bool {
-  (every it in found {
-    it.promise_id == dossier.id
-      and any segment in dossier.segments { it.shows(dossier.promise, segment) }
-  })
-    and every segment in dossier.segments {
-      concern_for(segment.kind, segment.owners) is none
-        or any it in found { it.span == segment.span }
-    }
-}
-
-proof fn are_faithful(found: [Finding], dossier: Dossier, db: State, today: Day) {
-  require dossier.is_true(db, today) and are_from(found, dossier)
-  claim every finding in found { finding.is_true(db, today) }
-  claim are_complete(found, db, dossier.id, today)
-
-  truth.no_day_is_missed(dossier.segments, dossier.promise.term.first, dossier.promise.term.last)
 }
 
 fn found_in(dossier: Dossier) -> List<Finding> {
@@ -207,4 +181,32 @@ table concern_of(kind: Kind, have_all_left: Bool) -> Concern? {
   :upcoming               | true  => :ahead
   :upcoming               | false => none
   :kept                   | _     => none
+}
+
+// ## For the proofs
+
+spec fn are_from(found: [Finding], dossier: Dossier) -> Bool {
+  (every it in found {
+    it.promise_id == dossier.id
+      and any segment in dossier.segments { it.shows(dossier.promise, segment) }
+  })
+    and every segment in dossier.segments {
+      concern_for(segment.kind, segment.owners) is none
+        or any it in found { it.span == segment.span }
+    }
+}
+
+proof fn are_faithful(found: [Finding], dossier: Dossier, db: State, today: Day) {
+  require dossier.is_true(db, today) and are_from(found, dossier)
+  claim every finding in found { finding.is_true(db, today) }
+  claim are_complete(found, db, dossier.id, today)
+
+  truth.no_day_is_missed(dossier.segments, dossier.promise.term.first, dossier.promise.term.last)
+}
+
+proof fn uncovered_day_is_a_gap(found: Finding, db: State, today: Day, promise: Promise, day: Int) {
+  require found.is_true(db, today) and db.promises.row(found.promise_id) == promise
+  require found.span.has(day) and day < today
+  require every verdict: Verdict { not truth.is_said(db, found.promise_id, verdict, day) }
+  claim found.concern is :gaps and found.names_owners_on(db, promise, day)
 }

@@ -63,28 +63,6 @@ fn lines(staff: Staff, db: State, today: Day) -> List<Line> {
   found
 }
 
-spec fn are_from(all: [Line], dossier: Dossier) -> Bool {
-  (every line in all {
-    line.promise_id == dossier.id
-      and line.description == dossier.promise.description
-      and line.segment.kind.is_past()
-      and dossier.segments.has(line.segment)
-  })
-    and every segment in dossier.segments {
-      if segment.kind.is_past() {
-        any line in all { line.segment == segment }
-      }
-    }
-}
-
-proof fn are_faithful(all: [Line], dossier: Dossier, db: State, today: Day) {
-  require dossier.is_true(db, today) and are_from(all, dossier)
-  claim every line in all { line.is_true(db, today) }
-  claim has_each_past_day(all, dossier.id, dossier.promise, today)
-
-  truth.no_day_is_missed(dossier.segments, dossier.promise.term.first, dossier.promise.term.last)
-}
-
 fn lines_of(dossier: Dossier) -> List<Line> {
   claim are_from(result, dossier)
 
@@ -123,4 +101,28 @@ fn Line.cells(self) -> List<Text> {
     @segment.kind.label,
     segments.names_text(@segment.owners),
   ]
+}
+
+// ## For the proofs
+
+spec fn are_from(all: [Line], dossier: Dossier) -> Bool {
+  (every line in all {
+    line.promise_id == dossier.id
+      and line.description == dossier.promise.description
+      and line.segment.kind.is_past()
+      and dossier.segments.has(line.segment)
+  })
+    and every segment in dossier.segments {
+      if segment.kind.is_past() {
+        any line in all { line.segment == segment }
+      }
+    }
+}
+
+proof fn are_faithful(all: [Line], dossier: Dossier, db: State, today: Day) {
+  require dossier.is_true(db, today) and are_from(all, dossier)
+  claim every line in all { line.is_true(db, today) }
+  claim has_each_past_day(all, dossier.id, dossier.promise, today)
+
+  truth.no_day_is_missed(dossier.segments, dossier.promise.term.first, dossier.promise.term.last)
 }
