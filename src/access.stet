@@ -45,6 +45,12 @@ pub fn versions(db: State, user: User, promise_id: Str) -> List<(Text, Version)>
     every (id, version) in result { db.versions.row((promise_id, id)) == version }
   }
 
+  claim if succeeds {
+    every key, version in db.versions.contents() {
+      if key.0 == promise_id { result.has((key.1, version)) }
+    }
+  }
+
   _ = promise(db, user, promise_id)
   db.versions.all().under(promise_id).to_list().map(((key, version)) => (key.1, version))
 }

@@ -14,6 +14,11 @@ export mutation withdraw(
   statement_id: Text,
   reason: Title,
 ) {
+  claim succeeds
+    == (access.is_entitled(old db, user, promise_id)
+      and (old db).promises.row(promise_id) is not none
+      and access.on_record(old db, promise_id, statement_id) is some(was)
+      and access.withdrawal_refusal(old tx.user_id, old tx.role, was) is none)
   claim if succeeds {
     access.on_record(db, promise_id, statement_id)?.withdrawal?.reason == reason
   }
