@@ -1,6 +1,8 @@
 // These tests break each rule in `State.rules` on purpose. The mutations never do, so nothing else
 // would notice if a rule were weakened or removed.
+import tasks
 import ../share/days { Span, span }
+import ./dossiers { tight, with_long_notes }
 import ./records { Assignment, Description, Verdict, Withdrawal }
 
 const now = days.date("2027-03-01").start_of_day()
@@ -148,6 +150,11 @@ test "nobody loses a day that they have spoken for" {
   }))
 
   expect not is_allowed("admin", current => current.promises.remove("p"))
+}
+
+test "checking that takes no room for notes" {
+  db = with_long_notes(1, :kept, is_withdrawn: each(false, true))
+  expect tasks.isolated(limits: tight, () => db.backs_statements("0"))
 }
 
 test "someone who has left is given no more days" {

@@ -1,0 +1,52 @@
+// Saved rows only ever grow, and a request has a fixed amount of memory. These tests give a request
+// far less than the rows take, so they fail for any code that holds all of them at once.
+import tasks
+import server/backend { fake_user }
+import server/private_rows { Private }
+import ../share/days { span }
+import ./board
+import ./duties
+import ./records { Assignment, Description, Person, Withdrawal }
+
+const now = days.date("2027-03-01").start_of_day()
+pub const tight = tasks.Limits { memory: 1 << 20 }
+
+fn insurance() -> Promise {
+  description = Description { title: "Insure it", contract: "Lease", clause: "", wording: "" }
+  assignment = Assignment { id: "a", owner_id: "ann", span: span("2026-01-01") }
+  Promise { description, term: span("2026-01-01"), assignments: [assignment] }
+}
+
+// Ann has made 400 statements, whose notes take over 6 MB, spread over this many promises.
+pub fn with_long_notes(promise_count: Int, verdict: Verdict, is_withdrawn: Bool) -> State {
+  var db = State {}
+  db.people.insert("ann", Person { name: "Ann" })
+  withdrawal = Withdrawal { by_id: "admin", at: now, reason: "A slip" }
+  statement = Statement {
+    author_id: "ann",
+    span: span("2026-01-01", "2027-02-27"),
+    verdict,
+    note: "😀".repeat(4_000),
+    made_at: now - 48h,
+    withdrawal: if is_withdrawn { withdrawal } else { none },
+  }
+
+  for number in 0..400 {
+    promise_id: Text = "{number % promise_count}"
+    db.promises.put(promise_id, insurance())
+    db.statements.insert((promise_id, "{number}"), Private(promise_id, statement))
+  }
+
+  db
+}
+
+test "working out timelines takes no room for notes" {
+  (promise_count, is_withdrawn) = (each(1, 40), each(false, true))
+  db = with_long_notes(promise_count, each(:kept, :broken, :unknown), is_withdrawn)
+  (rows, waiting) = tasks.isolated(limits: tight, () => {
+    ann = fake_user("ann")
+    (board.get(ann, db, now).contracts[0].rows.size, duties.days_waiting(ann, db, now))
+  })
+
+  expect rows == promise_count and waiting == promise_count * if is_withdrawn { 424 } else { 1 }
+}
