@@ -24,7 +24,7 @@ It shows these about what the server sends, starting from the saved rows:
 - Every past day that has no standing statement is in an administrator's list of gaps, with the name of everyone who owned it then, or "Nobody". Broken days, unknown days and days to come that need an owner are each on their own list, and every stretch that's listed is true.
 - The spreadsheet's rows have every past day of every promise, with the right dates, status and owners.
 - An owner's board and worklist have no promise that isn't theirs. If they ask for one by its id, to view it, read its history, check in or withdraw, they get just the answer that they would if it didn't exist.
-- Apart from the rules above, only two functions can look inside a saved statement. They answer only an administrator, or someone who is assigned to its promise.
+- Apart from the rules above, only three functions can look inside a saved statement. They answer only an administrator, or someone who is assigned to its promise.
 
 And these about what it accepts and works out:
 - A check-in is accepted whenever its days are all past and all held by its author, and the description is the one that they read. It's saved with the dates, verdict and note that were sent. A withdrawal that the rule above allows is accepted too, from anyone who can see the promise.

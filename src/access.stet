@@ -3,7 +3,7 @@
 import calls
 import server/backend { Staff, User }
 import server/private_rows
-import ./records { Promise, Statement, Verdict, Version }
+import ./records { Gist, Promise, Statement, Verdict, Version }
 import ./roles
 import ./state { State }
 
@@ -62,7 +62,7 @@ pub fn promise_to_change(db: State, _staff: Staff, id: Str) -> Promise {
 }
 
 // ## Statements
-// These are private rows, and only the next two functions can read one for a user.
+// These are private rows, and only the next three functions can read one for a user.
 
 // The statement that's saved under these ids, as the claims put it.
 pub spec fn on_record(db: State, promise_id: Str, id: Str) -> Statement? {
@@ -91,6 +91,31 @@ pub fn statements(db: State, user: User, promise_id: Str) -> List<(Text, Stateme
   reader = private_rows.read_as(promise_id)
   db.statements.all().under(promise_id).to_list().map(((key, row)) => {
     (key.1, row.read(reader) else panic("a statement belongs to its promise"))
+  })
+}
+
+// The same without their words. This holds only one note at a time.
+pub fn gists(db: State, user: User, promise_id: Str) -> List<Gist> {
+  claim succeeds == is_entitled(db, user, promise_id)
+  claim if succeeds {
+    every gist in result {
+      any id: Text { on_record(db, promise_id, id)?.gist() == gist }
+    }
+  }
+
+  claim if succeeds {
+    every key, _ in db.statements.contents() {
+      if key.0 == promise_id {
+        on_record(db, promise_id, key.1) is some(saved) and result.has(saved.gist())
+      }
+    }
+  }
+
+  if not roles.is_administrator(user.role) { _ = promise(db, user, promise_id) }
+  reader = private_rows.read_as(promise_id)
+  db.statements.all().under(promise_id).keys().map(key => {
+    row = db.statements.get(key) else panic("a walk's keys have rows")
+    row.read(reader)?.gist() else panic("a statement belongs to its promise")
   })
 }
 

@@ -4,23 +4,16 @@ import ../share/days { Day }
 import ../share/segments { Kind, Segment }
 import ./access
 import ./people
-import ./records { Promise, Statement, Verdict }
+import ./records { Gist, Promise, Verdict }
 import ./state { State }
 import ./timeline { Status, Stretch }
 import ./truth
 
 // `segments` covers the promise's whole term, with the days to come.
-pub data Dossier {
-  id: Text,
-  promise: Promise,
-  statements: List<(Text, Statement)>,
-  segments: List<Segment>,
-}
+pub data Dossier { id: Text, promise: Promise, segments: List<Segment> }
 
 pub spec fn Dossier.is_true(self, db: State, today: Day) -> Bool {
-  db.promises.row(@id) == @promise
-    and access.is_whole_record(db, @id, @statements)
-    and truth.is_timeline(db, @id, today, @segments)
+  db.promises.row(@id) == @promise and truth.is_timeline(db, @id, today, @segments)
 }
 
 pub fn one(db: State, user: User, id: Str, today: Day) -> Dossier {
@@ -74,24 +67,17 @@ fn gather(db: State, user: User, id: Str, promise: Promise, today: Day) -> Dossi
   claim succeeds == access.is_entitled(db, user, id)
   claim if succeeds { result.id == id and result.is_true(db, today) }
 
-  statements = access.statements(db, user, id)
-  said = statements.map(it => it.1)
+  said = access.gists(db, user, id)
   prove every verdict: Verdict {
     every day: Int {
       timeline.is_said(said, verdict, day) == truth.is_said(db, id, verdict, day)
     }
   }
 
-  Dossier { id, promise, statements, segments: segments_of(db, id, promise, said, today) }
+  Dossier { id, promise, segments: segments_of(db, id, promise, said, today) }
 }
 
-fn segments_of(
-  db: State,
-  id: Str,
-  promise: Promise,
-  said: [Statement],
-  today: Day,
-) -> List<Segment> {
+fn segments_of(db: State, id: Str, promise: Promise, said: [Gist], today: Day) -> List<Segment> {
   proved require db.promises.row(id) == promise
   proved require every verdict: Verdict {
     every day: Int {
@@ -154,7 +140,7 @@ spec fn lists_an_owner_if_owned(stretch: Stretch, promise: Promise) -> Bool {
   }
 }
 
-proof fn owned_days_list_an_owner(stretch: Stretch, promise: Promise, said: [Statement]) {
+proof fn owned_days_list_an_owner(stretch: Stretch, promise: Promise, said: [Gist]) {
   require timeline.is_accurate(stretch, promise, said)
   claim lists_an_owner_if_owned(stretch, promise)
 

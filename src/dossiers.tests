@@ -6,7 +6,7 @@ import server/private_rows { Private }
 import ../share/days { span }
 import ./board
 import ./duties
-import ./records { Assignment, Description, Person, Withdrawal }
+import ./records { Assignment, Description, Person, Statement, Withdrawal }
 
 const now = days.date("2027-03-01").start_of_day()
 pub const tight = tasks.Limits { memory: 1 << 20 }

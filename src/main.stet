@@ -20,6 +20,7 @@ import ./state { database }
 
 // Only the rules, and the functions that ask who may see a promise, can look inside a statement.
 claim never uses private_rows.read_as except [
+  access.gists,
   access.statement,
   access.statements,
   state.State.rules,

@@ -68,7 +68,8 @@ export query get(user: User, db: State, now: Now, id: Text) -> PromiseView {
 
   today = db.day_of(now)
   dossier = dossiers.one(db, user, id, today)
-  Dossier { promise, statements, segments, .. } = dossier
+  Dossier { promise, segments, .. } = dossier
+  statements = access.statements(db, user, id)
   versions = access.versions(db, user, id)
   PromiseView {
     id,

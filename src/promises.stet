@@ -73,14 +73,14 @@ fn check_statements_are_backed(db: State, staff: Staff, id: Str, edited: Promise
     every key, row in db.statements.contents() {
       if key.0 == id {
         row.read(private_rows.read_as(id)) is some(statement)
-          and (not statement.stands() or holding.was_held(edited, statement))
+          and (not statement.stands() or holding.was_held(edited, statement.gist()))
       }
     }
   }
 
-  on_record = access.statements(db, User.of_staff(staff), id)
-  stranded = on_record.first_where(((_, it)) => it.stands() and not holding.was_held(edited, it))
-  if stranded is some((_, statement)) {
+  on_record = access.gists(db, User.of_staff(staff), id)
+  stranded = on_record.first_where(it => it.stands and not holding.was_held(edited, it))
+  if stranded is some(statement) {
     author = db.name_of(statement.author_id)
     fail calls.invalid(
       "{author} has spoken for {statement.span.text()}, so has to keep those days unless that statement is withdrawn."

@@ -88,3 +88,11 @@ pub data Statement {
 
 // A statement counts until it's withdrawn.
 pub fn Statement.stands(self) -> Bool { @withdrawal is none }
+
+// A statement without its words. A company's notes can add up to more than a request has room for,
+// so code that doesn't show them works from these.
+pub data Gist { author_id: Text, span: Span, verdict: Verdict, stands: Bool }
+
+pub fn Statement.gist(self) -> Gist {
+  Gist { author_id: @author_id, span: @span, verdict: @verdict, stands: @stands() }
+}

@@ -154,7 +154,7 @@ fn State.is_fairly_made(
     and statement.made_at == now
     and statement.stands()
     and statement.span.last < @day_of(now)
-    and holding.was_held(promise, statement)
+    and holding.was_held(promise, statement.gist())
 }
 
 // Nothing but the withdrawal changes, and it's in the user's name. Authors withdraw their own
@@ -184,11 +184,21 @@ fn is_fair_withdrawal(
 // Whether each statement that stands about this promise is for days that its author held. A promise
 // that's gone can't have any statements at all.
 fn State.backs_statements(self, promise_id: Str) -> Bool {
+  claim if @promises.row(promise_id) is some(saved) {
+    result == every key, row in @statements.contents() {
+      if key.0 == promise_id {
+        row.read(private_rows.read_as(promise_id)) is some(statement)
+          and (not statement.stands() or holding.was_held(saved, statement.gist()))
+      }
+    }
+  }
+
   promise = @promises.get(promise_id) else return @statements.count_under(promise_id) == 0
   reader = private_rows.read_as(promise_id)
-  @statements.all().under(promise_id).to_list().all(((_, row)) => {
+  @statements.all().under(promise_id).keys().all(key => {
+    row = @statements.get(key) else return false
     statement = row.read(reader) else return false
-    not statement.stands() or holding.was_held(promise, statement)
+    not statement.stands() or holding.was_held(promise, statement.gist())
   })
 }
 

@@ -2,7 +2,7 @@
 import ../share/days { Day, Span }
 import ./coverage { covers }
 import ./holding { held_on }
-import ./records { Promise, Statement, Verdict }
+import ./records { Gist, Promise, Verdict }
 
 pub type Status = kept | broken | unknown | gap
 
@@ -11,21 +11,21 @@ pub data Stretch { span: Span, status: Status, owner_ids: List<Text> }
 
 // ## What a timeline has to say
 
-pub spec fn is_said(statements: [Statement], verdict: Verdict, day: Int) -> Bool {
+pub spec fn is_said(statements: [Gist], verdict: Verdict, day: Int) -> Bool {
   any statement in statements {
-    statement.withdrawal is none
+    statement.stands
       and statement.verdict == verdict
       and statement.span.first <= day <= statement.span.last
   }
 }
 
-spec fn status_on(statements: [Statement], day: Int) -> Status {
+spec fn status_on(statements: [Gist], day: Int) -> Status {
   if is_said(statements, :broken, day) { return :broken }
   if is_said(statements, :kept, day) { return :kept }
   if is_said(statements, :unknown, day) { :unknown } else { :gap }
 }
 
-pub spec fn is_accurate(stretch: Stretch, promise: Promise, statements: [Statement]) -> Bool {
+pub spec fn is_accurate(stretch: Stretch, promise: Promise, statements: [Gist]) -> Bool {
   every day in stretch.span.first..=stretch.span.last {
     stretch.status == status_on(statements, day) and every person_id: Text {
       stretch.owner_ids.has(person_id) == held_on(promise, person_id, day)
@@ -44,7 +44,7 @@ spec fn run_from(stretches: [Stretch], first: Int, last: Int) -> Bool {
 // ## Working it out
 
 // The timeline of the days before today on which the promise was in force.
-pub fn past(promise: Promise, statements: [Statement], today: Day) -> List<Stretch> {
+pub fn past(promise: Promise, statements: [Gist], today: Day) -> List<Stretch> {
   claim run_from(result, promise.term.first, min(promise.term.last, today - 1))
   claim every stretch in result { is_accurate(stretch, promise, statements) }
 
@@ -69,7 +69,7 @@ pub fn ahead(promise: Promise, today: Day) -> List<Stretch> {
   stretches_in(window, promise, [])
 }
 
-fn stretches_in(window: Span, promise: Promise, statements: [Statement]) -> List<Stretch> {
+fn stretches_in(window: Span, promise: Promise, statements: [Gist]) -> List<Stretch> {
   proved require promise.term.first <= window.first and window.last <= promise.term.last
   claim run_from(result, window.first, window.last)
   claim every stretch in result { is_accurate(stretch, promise, statements) }
@@ -92,7 +92,7 @@ fn stretches_in(window: Span, promise: Promise, statements: [Statement]) -> List
 // The days for which each verdict has been given.
 data Evidence { broken: List<Span>, kept: List<Span>, unknown: List<Span> }
 
-fn Evidence.new(statements: [Statement]) -> Evidence {
+fn Evidence.new(statements: [Gist]) -> Evidence {
   claim every day: Int { result.status(day) == status_on(statements, day) }
 
   Evidence {
@@ -102,10 +102,10 @@ fn Evidence.new(statements: [Statement]) -> Evidence {
   }
 }
 
-fn days_said(statements: [Statement], verdict: Verdict) -> List<Span> {
+fn days_said(statements: [Gist], verdict: Verdict) -> List<Span> {
   claim every day: Int { covers(result, day) == is_said(statements, verdict, day) }
 
-  coverage.joined(statements.filter(it => it.stands() and it.verdict == verdict).map(it => it.span))
+  coverage.joined(statements.filter(it => it.stands and it.verdict == verdict).map(it => it.span))
 }
 
 fn Evidence.status(self, day: Int) -> Status {

@@ -1,4 +1,4 @@
-import ./records { Assignment, Description, Withdrawal }
+import ./records { Assignment, Description }
 
 fn span(first: Int, last: Int) -> Span { days.span_of(first, last) else panic("that's backward") }
 
@@ -8,16 +8,8 @@ fn promise_of(term: Span, owners: [(Str, Span)]) -> Promise {
   Promise { description, term, assignments }
 }
 
-fn said(verdict: Verdict, period: Span, is_withdrawn: Bool = false) -> Statement {
-  withdrawal = Withdrawal { by_id: "ann", at: Moment.epoch(), reason: "A slip" }
-  Statement {
-    author_id: "ann",
-    span: period,
-    verdict,
-    note: "",
-    made_at: Moment.epoch(),
-    withdrawal: if is_withdrawn { withdrawal } else { none },
-  }
+fn said(verdict: Verdict, period: Span, is_withdrawn: Bool = false) -> Gist {
+  Gist { author_id: "ann", span: period, verdict, stands: not is_withdrawn }
 }
 
 fn summary(stretches: [Stretch]) -> List<Text> {
@@ -33,7 +25,7 @@ test "a single day between two owners is a gap that nobody owned" {
 
 test "broken outranks kept, and kept outranks unknown, whichever was said first" {
   promise = promise_of(span(1, 9), [("ann", span(1, 9))])
-  statements: List<Statement> = [
+  statements: List<Gist> = [
     said(:broken, span(4, 5)), said(:kept, span(3, 7)), said(:unknown, span(1, 9)),
   ]
   expect summary(past(promise, each(statements, statements.reversed()), 20)) == [
@@ -56,9 +48,8 @@ type Owner = ann | bo | cy
 
 fn between(ends: (NearDay, NearDay)) -> Span { span(min(ends.0, ends.1), max(ends.0, ends.1)) }
 
-fn model_day(promise: Promise, statements: [Statement], day: Int) -> Stretch {
-  verdicts =
-    statements.filter(it => it.withdrawal is none and it.span.has(day)).map(it => it.verdict.name)
+fn model_day(promise: Promise, statements: [Gist], day: Int) -> Stretch {
+  verdicts = statements.filter(it => it.stands and it.span.has(day)).map(it => it.verdict.name)
   ranking: [Status] = [:broken, :kept, :unknown]
   Stretch {
     span: span(day, day),
