@@ -2,12 +2,14 @@
 """Gives the built server more notes than one request has room for, and opens each screen.
 
 There are 50 promises with a year of daily statements each, and every note is the largest allowed.
+Then one owner floods a promise with such statements, as fast as they can.
 """
+import urllib.error
 from concurrent.futures import ThreadPoolExecutor
 
 from built_server import URL, browser, call, day, running, timed
 
-PROMISES, DAYS = 50, 365
+PROMISES, DAYS, FLOOD = 50, 365, 10_000
 DESCRIPTION = {"title": "Insure it", "contract": "Lease", "clause": "", "wording": ""}
 NOTE = "\U0001f600" * 4000
 
@@ -27,6 +29,15 @@ def add_promise(owner_id):
     return promise_id
 
 
+def try_to_say_kept(promise_id):
+    try:
+        say_kept(promise_id, 0)
+    except urllib.error.HTTPError as refusal:
+        assert refusal.code == 400, refusal
+        return False
+    return True
+
+
 with running() as owner_id:
     with ThreadPoolExecutor(16) as pool:
         ids = list(pool.map(add_promise, [owner_id] * PROMISES))
@@ -37,3 +48,8 @@ with running() as owner_id:
     assert timed("reminders/list")[0]["days_waiting"] == PROMISES
     assert browser.open(f"{URL}/timelines.csv", timeout=60).read().count(b"Gap") == PROMISES
     assert [it["note"] for it in timed("promise_view/get", id=ids[0])["statements"]] == [NOTE] * DAYS
+
+    with ThreadPoolExecutor(16) as pool:
+        accepted = sum(pool.map(try_to_say_kept, [ids[0]] * FLOOD))
+
+    assert len(timed("promise_view/get", id=ids[0])["statements"]) == DAYS + accepted
