@@ -91,8 +91,14 @@ pub fn Statement.stands(self) -> Bool { @withdrawal is none }
 
 // A statement without its words. A company's notes can add up to more than a request has room for,
 // so code that doesn't show them works from these.
-pub data Gist { author_id: Text, span: Span, verdict: Verdict, stands: Bool }
+pub data Gist { author_id: Text, span: Span, verdict: Verdict, made_at: Moment, stands: Bool }
 
 pub fn Statement.gist(self) -> Gist {
-  Gist { author_id: @author_id, span: @span, verdict: @verdict, stands: @stands() }
+  Gist {
+    author_id: @author_id,
+    span: @span,
+    verdict: @verdict,
+    made_at: @made_at,
+    stands: @stands(),
+  }
 }

@@ -11,6 +11,18 @@ import ./state { State }
 
 pub data CheckIn { first: Date, last: Date, verdict: Verdict, note: Prose }
 
+// How many statements one person may make about one promise in 24 hours. Each stays on its screen
+// for good, so a flood of them would put that out of use. This has room for a year of daily ones.
+pub const daily_limit = 400
+
+spec fn made_lately(db: State, user: User, promise_id: Str, person_id: Str, now: Moment) -> Int {
+  if access.gists(db, user, promise_id) returns said {
+    said.count(it => it.author_id == person_id and it.made_at > now - 24h)
+  } else {
+    0
+  }
+}
+
 // `seen` is the promise as the owner read it, so that they can't vouch for words that have changed.
 // Returns the new statement's id.
 export mutation make(
@@ -29,8 +41,9 @@ export mutation make(
     and first <= last
     and last < (old db).day_of(old tx.now)
     and every day in first..=last { holding.held_on(saved, old tx.user_id, day) }
+  spec has_room = made_lately(old db, user, promise_id, old tx.user_id, old tx.now) < daily_limit
 
-  claim succeeds == may_speak
+  claim succeeds == (may_speak and has_room)
 
   // What's saved is what was typed.
   claim if succeeds {

@@ -9,7 +9,13 @@ fn promise_of(term: Span, owners: [(Str, Span)]) -> Promise {
 }
 
 fn said(verdict: Verdict, period: Span, is_withdrawn: Bool = false) -> Gist {
-  Gist { author_id: "ann", span: period, verdict, stands: not is_withdrawn }
+  Gist {
+    author_id: "ann",
+    span: period,
+    verdict,
+    made_at: Moment.epoch(),
+    stands: not is_withdrawn,
+  }
 }
 
 fn summary(stretches: [Stretch]) -> List<Text> {
