@@ -10,6 +10,7 @@ The brief is silent on these. Each has the answer that the app gives today.
 5. **May an owner see what the others have said?** Yes, about the promises that they're assigned to, since they need it at a handover. They see nothing of any other promise.
 6. **Can an owner be assigned to days that have passed?** Yes, since that's the only way to close a stretch that nobody owned. The promise's history shows who did it and when.
 7. **Does a longer term give days to someone who has left?** No. If their assignment runs on past the old term, the change is refused until an administrator shortens that assignment. Otherwise each new day would become a gap in the name of someone who can't answer for it.
+8. **How much may one person say?** Up to 400 statements about one promise in 24 hours, withdrawn ones included. Nothing is ever deleted, so without a limit an owner could put a promise's screen out of use in seconds. A script that sent the most allowed could still do that in a few weeks, or slowly fill the server's memory, unless its account is marked as left. A limit on the total would stop that, but could one day refuse a real report of a breach.
 
 ## Rules that always hold
 

@@ -27,7 +27,7 @@ It shows these about what the server sends, starting from the saved rows:
 - Apart from the rules above, only three functions can look inside a saved statement. They answer only an administrator, or someone who is assigned to its promise.
 
 And these about what it accepts and works out:
-- A check-in is accepted whenever its days are all past and all held by its author, and the description is the one that they read. It's saved with the dates, verdict and note that were sent. A withdrawal that the rule above allows is accepted too, from anyone who can see the promise.
+- A check-in is accepted whenever its days are all past and all held by its author, the description is the one that they read, and they're under the limit of 400 in 24 hours. It's saved with the dates, verdict and note that were sent. A withdrawal that the rule above allows is accepted too, from anyone who can see the promise.
 - An assignment that's accepted gives its owner just those of its days that are in force, and changes nobody else's. A handover gives each side its days, and leaves no day without an owner that had one.
 - "Vouched for" is 100% just when every past day of the timelines that it's given is kept.
 

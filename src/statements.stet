@@ -6,14 +6,14 @@ import server/private_rows { Private }
 import ../share/days { Dates, Day, Span }
 import ./access
 import ./holding
-import ./records { Description, Promise, Prose, Statement, Verdict }
+import ./records { Description, Gist, Promise, Prose, Statement, Verdict }
 import ./state { State }
 
 pub data CheckIn { first: Date, last: Date, verdict: Verdict, note: Prose }
 
 // How many statements one person may make about one promise in 24 hours. Each stays on its screen
 // for good, so a flood of them would put that out of use. This has room for a year of daily ones.
-pub const daily_limit = 400
+const daily_limit = 400
 
 spec fn made_lately(db: State, user: User, promise_id: Str, person_id: Str, now: Moment) -> Int {
   if access.gists(db, user, promise_id) returns said {
@@ -63,6 +63,7 @@ export mutation make(
 
   span = Dates { first: check_in.first, last: check_in.last }.span()
   check_may_speak(promise, tx.user_id, span, db.day_of(tx.now))
+  check_has_room(access.gists(db, user, promise_id), tx.user_id, tx.now)
   statement = Statement {
     author_id: tx.user_id,
     span,
@@ -91,6 +92,14 @@ fn check_may_speak(promise: Promise, person_id: Str, span: Span, today: Day) {
   if holding.first_day_not_held(promise, person_id, span) is some(day) {
     fail calls.forbidden(
       "You didn't hold this promise on {days.day_text(day)}, so you can't speak for that day."
+    )
+  }
+}
+
+fn check_has_room(said: [Gist], person_id: Str, now: Moment) {
+  if said.count(it => it.author_id == person_id and it.made_at > now - 24h) >= daily_limit {
+    fail calls.invalid(
+      "You've made {daily_limit} statements about this promise in 24 hours, which is the most allowed. Try again tomorrow."
     )
   }
 }

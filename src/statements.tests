@@ -5,6 +5,8 @@ import ../share/days { span }
 import ./company { move_to }
 import ./main { play }
 import ./owners { Office, open_office }
+import ./promises { add_promise }
+import ./withdrawals
 
 with scenarios
 
@@ -101,6 +103,34 @@ test "days that an owner has spoken for can't be taken from them" {
     removing = Server.owners.remove(office.promise_id, Seen.of(office.assignment(0)))
     expect office.admin.send(removing) fails e and e.message == refusal
     office.hand_over(office.assignment(0), office.bo_id, "2027-01-21")
+  })
+}
+
+test "an owner has room for a year of daily statements, and using it up stops nobody else" {
+  set_time_limit(2m)
+  play(() => {
+    office = open_office()
+    other = Office {
+      ..office,
+      promise_id: add_promise(office.admin, "Heat it", span("2027-01-01")),
+    }
+
+    office.assign(office.ann_id, span("2027-01-01"))
+    office.assign(office.bo_id, span("2027-01-01"))
+    other.assign(office.ann_id, span("2027-01-01"))
+    january = span("2027-01-01", "2027-01-31")
+    saying = statement_call(office, :kept, january)
+    first_id = office.ann.send(saying)
+    for _ in 1..400 { _ = office.ann.send(saying) }
+
+    office.ann.send(Server.withdrawals.withdraw(office.promise_id, first_id, "To make room"))
+    say(office, office.bo, :broken, january)
+    say(other, office.ann, :kept, january)
+    wait(23h)
+    expect office.ann.send(saying) fails e
+      and e.message.starts_with("You've made 400 statements about this promise in 24 hours")
+    wait(1h)
+    _ = office.ann.send(saying)
   })
 }
 

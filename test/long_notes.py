@@ -52,4 +52,4 @@ with running() as owner_id:
     with ThreadPoolExecutor(16) as pool:
         accepted = sum(pool.map(try_to_say_kept, [ids[0]] * FLOOD))
 
-    assert len(timed("promise_view/get", id=ids[0])["statements"]) == DAYS + accepted
+    assert len(timed("promise_view/get", id=ids[0])["statements"]) == DAYS + accepted == 400
