@@ -1,0 +1,17 @@
+#!/usr/bin/env python3
+"""Gives the built server a promise that has been assigned a day at a time for four years, and opens its screen."""
+from built_server import call, day, running, timed
+
+DAYS = 4 * 365
+
+with running() as owner_id:
+    description = {"title": "Be on call", "contract": "Support", "clause": "", "wording": ""}
+    term = {"first": day(0), "last": day(DAYS - 1)}
+    promise_id = call("promises/add", details={"description": description, "term": term})
+    for offset in range(DAYS):
+        dates = {"first": day(offset), "last": day(offset)}
+        call("owners/assign", promise_id=promise_id, owner_id=owner_id, dates=dates)
+
+    assert len(timed("promise_view/get", id=promise_id)["assignments"]) == DAYS
+    events = timed("history/of_promise", promise_id=promise_id)
+    assert [len(event["changes"]) for event in events] == [1] * (DAYS + 1)
