@@ -6,7 +6,9 @@ import server/private_rows { Private }
 import ../share/days { span }
 import ./board
 import ./duties
-import ./records { Assignment, Description, Person, Statement, Withdrawal }
+import ./history
+import ./promise_view
+import ./records { Assignment, Description, Person, Statement, Version, Withdrawal }
 
 const now = days.date("2027-03-01").start_of_day()
 pub const tight = tasks.Limits { memory: 1 << 20 }
@@ -49,4 +51,33 @@ test "working out timelines takes no room for notes" {
   })
 
   expect rows == promise_count and waiting == promise_count * if is_withdrawn { 424 } else { 1 }
+}
+
+// Each of a promise's 200 versions is large, by its wording or by its assignments.
+fn with_long_history(wording: records.Prose, assignment_count: Int) -> State {
+  var db = State {}, promise = insurance()
+  db.people.insert("ann", Person { name: "Ann" })
+  promise.description.wording = wording
+  promise.assignments = List.filled_by(assignment_count, i => {
+    day = promise.term.first + i
+    Assignment { id: "{i}", owner_id: "ann", span: days.Span { first: day, last: day } }
+  })
+
+  for number in 0..200 {
+    promise.description.clause = "{number}"
+    db.versions.insert(("p", number.zero_pad(3)), Version { by_id: "ann", at: now, promise })
+  }
+
+  db.promises.insert("p", promise)
+  db
+}
+
+test "a promise's screen takes no room for all of its versions" {
+  db = each(with_long_history("😀".repeat(4_000), 1), with_long_history("", 200))
+  (clause, event_count) = tasks.isolated(limits: tight, () => {
+    ann = fake_user("ann")
+    (promise_view.get(ann, db, now, "p").description.clause, history.of_promise(ann, db, "p").size)
+  })
+
+  expect clause == "199" and event_count == 200
 }
