@@ -38,21 +38,33 @@ pub fn promise(db: State, user: User, id: Str) -> Promise {
   fail calls.not_found("There's no such promise, or it isn't assigned to you.")
 }
 
-// A promise's versions, with their ids, oldest first.
-pub fn versions(db: State, user: User, promise_id: Str) -> List<(Text, Version)> {
+// The ids of a promise's versions, oldest first. Each version has all of the assignments so far, so
+// together they may be more than a request has room for.
+pub fn version_ids(db: State, user: User, promise_id: Str) -> List<Text> {
   claim succeeds == (db.promises.row(promise_id) is not none and is_entitled(db, user, promise_id))
   claim if succeeds {
-    every (id, version) in result { db.versions.row((promise_id, id)) == version }
+    every id in result { db.versions.row((promise_id, id)) is not none }
   }
 
   claim if succeeds {
-    every key, version in db.versions.contents() {
-      if key.0 == promise_id { result.has((key.1, version)) }
+    every key, _ in db.versions.contents() {
+      if key.0 == promise_id { result.has(key.1) }
     }
   }
 
   _ = promise(db, user, promise_id)
-  db.versions.all().under(promise_id).to_list().map(((key, version)) => (key.1, version))
+  db.versions.all().under(promise_id).keys().map(key => key.1)
+}
+
+pub fn version(db: State, user: User, promise_id: Str, id: Str) -> Version {
+  claim succeeds
+    == (db.promises.row(promise_id) is not none
+      and is_entitled(db, user, promise_id)
+      and db.versions.row((promise_id, id)) is not none)
+  claim if succeeds { db.versions.row((promise_id, id)) == result }
+
+  if db.promises.read(promise_id, saved => may_see(user, saved)) != true { fail calls.not_found() }
+  db.versions.get((promise_id, id)) else fail calls.not_found()
 }
 
 pub fn may_change_promises(user: User) -> Bool { roles.is_administrator(user.role) }

@@ -70,7 +70,7 @@ export query get(user: User, db: State, now: Now, id: Text) -> PromiseView {
   dossier = dossiers.one(db, user, id, today)
   Dossier { promise, segments, .. } = dossier
   statements = access.statements(db, user, id)
-  versions = access.versions(db, user, id)
+  compared = history.compare_words(db, user, id, promise.description)
   PromiseView {
     id,
     today,
@@ -84,8 +84,7 @@ export query get(user: User, db: State, now: Now, id: Text) -> PromiseView {
       owner: people.named(db, assignment.owner_id),
     }),
     statements: statements.map(((statement_id, statement)) => {
-      is_reworded_since = history.is_reworded_since(versions, statement_id, promise.description)
-      shown(db, user, statement_id, statement, is_reworded_since)
+      shown(db, user, statement_id, statement, history.is_reworded_since(compared, statement_id))
     }),
   }
 }
