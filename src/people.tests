@@ -113,3 +113,15 @@ test "an invitation doesn't bring back someone who has left" with scenarios {
       and e.message == "Cy has left, so choose someone else."
   })
 }
+
+test "sending an invitation again doesn't undo a demotion" with scenarios, test_tabs {
+  play(() => {
+    (admin, (di, _)) = (signed_in("admin"), invited("Di", :administrator))
+    admin.send(Server.people.invite("Cy", "cy@example.com", :administrator))
+    tab = di.open_tab("/people")
+    tab.click("Change cy@example.com")
+    admin.send(Server.people.set_role(id_of(admin, "Cy"), :owner))
+    tab.click("Send the invitation again")
+    expect admin.send(Server.people.list()).last()?.role == Role.owner
+  })
+}
