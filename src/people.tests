@@ -1,5 +1,5 @@
 import test_tabs { css, open_tab }
-import server/scenarios { TestClient, anonymous, checkpoint }
+import server/scenarios { TestClient, anonymous, checkpoint, wait }
 import ../share/days { span }
 import ./account { mailed_code, signed_in }
 import ./main { play }
@@ -123,5 +123,34 @@ test "sending an invitation again doesn't undo a demotion" with scenarios, test_
     admin.send(Server.people.set_role(id_of(admin, "Cy"), :owner))
     tab.click("Send the invitation again")
     expect admin.send(Server.people.list()).last()?.role == Role.owner
+  })
+}
+
+type Meanwhile = nothing | rename | promote | leave | cancel | accept
+
+test "sending an invitation again changes no account, whatever has happened since it was shown"
+    with scenarios, test_tabs {
+  play(() => {
+    (admin, (di, _), since) = (signed_in("admin"), invited("Di", :administrator), checkpoint())
+    admin.send(Server.people.invite("Cy", "cy@example.com", :owner))
+    (cy_id, code) = (id_of(admin, "Cy"), mailed_code("Cy", since))
+    tab = di.open_tab("/people")
+    tab.click("Change cy@example.com")
+    meanwhile = each(Meanwhile.all)
+    match meanwhile {
+      :nothing => {}
+      :rename => _ = admin.send(Server.people.rename(cy_id, Edit.of("Cy", "Cyrus")))
+      :promote => admin.send(Server.people.set_role(cy_id, :administrator))
+      :leave => admin.send(Server.people.set_disabled(cy_id, true))
+      :cancel => admin.send(Server.people.withdraw(cy_id))
+      :accept => anonymous().send(Server.reset.set_password(code, "a-password"))
+    }
+
+    (accounts, pressed) = (admin.send(Server.people.list()), checkpoint())
+    tab.click("Send the invitation again")
+    wait(20s)
+    expect admin.send(Server.people.list()) == accounts
+    is_still_invited = meanwhile is :nothing | :rename | :promote
+    expect pressed.outgoing_calls("MAIL cy@example.com").size == Int(is_still_invited)
   })
 }
