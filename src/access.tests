@@ -160,6 +160,7 @@ fn use_every_feature(office: Office, name: Str) {
   admin.send(Server.promises.delete(admin.send(Server.promises.add(mistake)), Seen.of(mistake)))
   admin.send(Server.people.set_role(bo_id, :administrator))
   admin.send(Server.people.invite("new-{name}", "new-{name}@example.com", :owner))
+  admin.send(Server.people.invite_again(people.id_of(admin, "new-{name}")))
   office.change_dates(0, span("2027-01-02"))
 
   // The access test can only try a request that works just once if it's the set-up's last. It finds

@@ -76,6 +76,27 @@ Invitation is backend.Change {
   }
 }
 
+// Mails a new link, and ends the old one. This takes only an id, so that a screen that's out of
+// date can't put back an old role or name, or an invitation that has been canceled.
+export mutation invite_again(_: Staff, id: Text) -> After<NewLink, ()> {
+  account_mail.check_can_send()
+  After(NewLink { id })
+}
+
+data NewLink { id: Text }
+
+NewLink is backend.Change {
+  fn save(self, staff: Staff, edit db: State, edit tx: Tx) {
+    member = tx.members.get(@id) else fail calls.not_found("That invitation has been canceled.")
+    if member.disabled { fail calls.invalid("{db.name_of(@id)} has left.") }
+    if not member.invited {
+      fail calls.invalid("{db.name_of(@id)} has already accepted.")
+    }
+
+    _ = password_reset.invite(edit tx, member.name, members.as_staff(staff), database)
+  }
+}
+
 export mutation rename(_: Staff, edit db: State, id: Text, change: Edit<Name>) -> Name {
   var person = db.people.get(id) else fail calls.not_found()
   person.name = change.over(person.name)

@@ -63,7 +63,7 @@ view AccountMenu(account: Account, on.rename) {
   action invite_again() {
     skip if running
 
-    await Server.people.invite(account.name, account.email, account.role)
+    await Server.people.invite_again(account.id)
     toasts.show("A new link is on its way to {account.email}.", kind: :success)
   }
 
