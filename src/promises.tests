@@ -119,6 +119,17 @@ test "a promise isn't deleted from a screen that's out of date" {
   })
 }
 
+test "a promise isn't deleted along with an owner who was assigned after it was shown" {
+  play(() => {
+    office = open_office()
+    tab = office.open_promise(invited("Cy", :administrator).0)
+    tab.click("Delete")
+    office.assign(office.ann_id, span("2027-01-01"))
+    tab.click("Delete it")
+    expect office.owners() == ["Ann: 1 Jan 2027 onward"]
+  })
+}
+
 test "when a check-in races the promise's deletion, exactly one of them happens" {
   play(() => {
     office = open_office()
