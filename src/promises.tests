@@ -130,6 +130,35 @@ test "a promise isn't deleted along with an owner who was assigned after it was 
   })
 }
 
+type Meanwhile = reword | change_term | assign | change_dates | hand_over | remove
+
+test "any edit stops a deletion that was asked for before it, until that's asked for again" {
+  play(() => {
+    office = open_office()
+    office.assign(office.ann_id, span("2027-01-01"))
+    tab = office.open_promise(invited("Cy", :administrator).0)
+    tab.click("Delete")
+    match each(Meanwhile.all) {
+      :reword => change_promise(office, "Insure it", span("2027-01-01"))
+      :change_term => change_promise(office, "Keep the site insured", span("2027-01-02"))
+      :assign => office.assign(office.bo_id, span("2027-01-01"))
+      :change_dates => office.change_dates(0, span("2027-01-02"))
+      :hand_over => office.hand_over(office.assignment(0), office.bo_id, "2027-02-01")
+      :remove =>
+        office.admin.send(Server.owners.remove(office.promise_id, Seen.of(office.assignment(0))))
+    }
+
+    // In five seconds the edit reaches the screen, behind the question.
+    scenarios.wait(each(0s, 5s))
+    tab.click("Delete it")
+    expect office.admin.send(Server.board.get()).contracts.size == 1
+    scenarios.wait(1s)
+    tab.click("Delete")
+    tab.click("Delete it")
+    expect office.admin.send(Server.board.get()).contracts.is_empty()
+  })
+}
+
 test "when a check-in races the promise's deletion, exactly one of them happens" {
   play(() => {
     office = open_office()
