@@ -9,7 +9,7 @@ import ./company { move_to }
 import ./main { play }
 import ./people { invited }
 import ./withdrawals
-import ./promises { Details, add_promise, change_promise, details }
+import ./promises { Contents, Details, add_promise, change_promise, details }
 import ./records { Assignment }
 import ./statements { CheckIn, say, statement_call }
 import ./owners { Office, empty_office, open_office }
@@ -102,7 +102,8 @@ fn pry(outsider: TestClient, promise_id: Str, guess: Details, person_id: Str) {
   _ = outsider.post_call(Server.statements.make(promise_id, Seen.of(guess.description), check_in))
   _ = outsider.post_call(Server.withdrawals.withdraw(promise_id, "s", "A slip"))
   _ = outsider.post_call(Server.promises.change(promise_id, Edit.of(guess, guess)))
-  _ = outsider.post_call(Server.promises.delete(promise_id, Seen.of(guess)))
+  contents = Contents { details: guess, assignments: [] }
+  _ = outsider.post_call(Server.promises.delete(promise_id, Seen.of(contents)))
   _ = outsider.post_call(Server.owners.change_dates(promise_id, "a", Edit.of(dates, dates)))
   _ = outsider.post_call(
     Server.owners.hand_over(promise_id, Seen.of(assignment), person_id, dates.first)
@@ -157,7 +158,9 @@ fn use_every_feature(office: Office, name: Str) {
   move_to(admin, "Europe/Berlin")
   change_promise(office, "Insure {name}", span("2027-01-01", "2029-12-31"))
   mistake = details("Guard {name}", span("2027-01-01"))
-  admin.send(Server.promises.delete(admin.send(Server.promises.add(mistake)), Seen.of(mistake)))
+  mistake_id = admin.send(Server.promises.add(mistake))
+  contents = Contents { details: mistake, assignments: [] }
+  admin.send(Server.promises.delete(mistake_id, Seen.of(contents)))
   admin.send(Server.people.set_role(bo_id, :administrator))
   admin.send(Server.people.invite("new-{name}", "new-{name}@example.com", :owner))
   admin.send(Server.people.invite_again(people.id_of(admin, "new-{name}")))

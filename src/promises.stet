@@ -6,7 +6,7 @@ import ../share/days { Dates }
 import ./access
 import ./holding
 import ./records
-import ./records { Description, Promise, Version }
+import ./records { Assignment, Description, Promise, Version }
 import ./state { State }
 
 pub data Details { description: Description, term: Dates }
@@ -40,9 +40,13 @@ export mutation change(
   Details(promise)
 }
 
+// All that goes when a promise is deleted.
+pub data Contents { details: Details, assignments: List<Assignment> }
+
 // This is for a promise that was added by mistake. One that has run its course gets a last day.
-export mutation delete(staff: Staff, edit db: State, id: Text, seen: Seen<Details>) {
-  seen.check_unchanged(Details(access.promise_to_change(db, staff, id)))
+export mutation delete(staff: Staff, edit db: State, id: Text, seen: Seen<Contents>) {
+  saved = access.promise_to_change(db, staff, id)
+  seen.check_unchanged(Contents { details: Details(saved), assignments: saved.assignments })
   if db.statements.count_under(id) > 0 {
     fail calls.invalid(
       "Someone has made a statement about this promise, so it stays on the record. You can give it a last day instead."

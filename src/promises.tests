@@ -67,6 +67,10 @@ fn Office.details(self) -> Details {
   Details { description: @view().description, term: @view().term.dates() }
 }
 
+fn Office.contents(self) -> Contents {
+  Contents { details: @details(), assignments: @view().assignments.map(it => it.assignment) }
+}
+
 pub fn change_promise(office: Office, title: Title, term: Span) {
   edited = Edit.of(office.details(), details(title, term))
   _ = office.admin.send(Server.promises.change(office.promise_id, edited))
@@ -105,7 +109,7 @@ test "a promise can't be cut short to hide a breach, or deleted once it's been s
       and cut.message.contains("Ann has spoken for 10–12 Feb 2027")
     expect not office.open_promise(office.admin).is_visible("Delete")
     expect office.admin.send(
-      Server.promises.delete(office.promise_id, Seen.of(office.details()))
+      Server.promises.delete(office.promise_id, Seen.of(office.contents()))
     ) fails e and e.message.contains("it stays on the record")
   })
 }
@@ -113,7 +117,7 @@ test "a promise can't be cut short to hide a breach, or deleted once it's been s
 test "a promise isn't deleted from a screen that's out of date" {
   play(() => {
     office = open_office()
-    deleting = Server.promises.delete(office.promise_id, Seen.of(office.details()))
+    deleting = Server.promises.delete(office.promise_id, Seen.of(office.contents()))
     change_promise(office, "Keep the depot insured", span("2027-01-01"))
     expect office.admin.send(deleting) fails e and e.code == "changed_elsewhere"
   })
@@ -164,7 +168,7 @@ test "when a check-in races the promise's deletion, exactly one of them happens"
     office = open_office()
     office.assign(office.ann_id, span("2027-01-01"))
     saying = statement_call(office, :broken, span("2027-01-05", "2027-01-06"))
-    deleting = Server.promises.delete(office.promise_id, Seen.of(office.details()))
+    deleting = Server.promises.delete(office.promise_id, Seen.of(office.contents()))
     simulate(only: [], () => {
       replies = tasks.map_index(2, i => {
         if i == 0 { office.ann.post_call(saying) } else { office.admin.post_call(deleting) }
@@ -189,7 +193,7 @@ test "only an administrator edits or deletes a promise" {
       span("2027-01-01"),
     ) fails editing and editing.kind is :forbidden
     expect office.ann.send(
-      Server.promises.delete(office.promise_id, Seen.of(office.details()))
+      Server.promises.delete(office.promise_id, Seen.of(office.contents()))
     ) fails e and e.kind is :forbidden
 
     tab = office.open_promise(office.admin)

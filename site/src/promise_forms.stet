@@ -7,7 +7,7 @@ import widgets/combobox
 import widgets/dialog
 import ../../share/days { Dates }
 import ../../src/promise_view { PromiseView }
-import ../../src/promises { Details }
+import ../../src/promises { Contents, Details }
 import ../../src/records { Title }
 import ./layout { Field, FormButtons }
 
@@ -33,7 +33,10 @@ pub view NewPromiseDialog(on.close) {
 // The buttons with which an administrator edits or deletes a promise.
 pub view PromiseButtons(promise: PromiseView) {
   live details = Details { description: promise.description, term: promise.term.dates() }
-  live decision = calls.deciding_on(@details)
+  live decision = calls.deciding_on(Contents {
+    details: @details,
+    assignments: promise.assignments.map(shown => shown.assignment),
+  })
   var is_editing = false
 
   action delete() {
