@@ -6,7 +6,7 @@ import ./board { office_with_gaps }
 import ./main { play }
 import ./owners { open_office, pick_owner }
 import ./people
-import ./promises { add_promise }
+import ./promises { add_promise, details }
 
 with scenarios, test_tabs
 
@@ -105,5 +105,16 @@ test "the list is only for administrators, and says when it's empty" {
     ann = office_with_gaps().ann
     expect not ann.open_tab("/").is_visible(css("nav a", text: "Gaps"))
     expect ann.send(Server.findings.list()) fails e and e.kind is :forbidden
+  })
+}
+
+test "filtering by a contract keeps its gaps, however its name was typed" {
+  play(() => {
+    admin = open_office().admin
+    _ = admin.send(Server.promises.add(details("Heat it", span("2027-02-01"), "depot  LEASE")))
+    tab = admin.open_tab("/gaps")
+    tab.click("Filter by Contract")
+    tab.click("Depot lease")
+    expect tab.texts(css("tbody a")) == ["Keep the site insured", "Heat it"]
   })
 }
