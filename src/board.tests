@@ -1,7 +1,9 @@
+import csv
 import test_tabs { BrowserTab, becomes_true, css }
 import server/scenarios { wait }
 import ../share/days { span }
 import ./account { signed_in }
+import ./findings
 import ./main { play }
 import ./owners { Office, open_office }
 import ./people { invited }
@@ -112,6 +114,37 @@ test "promises are grouped by contract, however it's typed, and can be searched 
     expect tab.texts(css(".lane-name a")) == ["Keep the site insured"]
     tab.type("Search", "zebra")
     expect tab.is_visible("No promise matches that search.")
+  })
+}
+
+table Spelling | typed: records.Title | is_yard: Bool {
+  plain        | "Depot lease"        | false
+  shouted      | "DEPOT LEASE"        | false
+  spaced       | " Depot\u{a0} lease" | false
+  accented     | "Yard café"          | true
+  combined     | "yard cafe\u{301}"   | true
+}
+
+type Spellings = List<Spelling> where it.size <= 6
+
+test "every list of promises gives a contract the name that it was first given" (used: Spellings) {
+  play(() => {
+    admin = signed_in("admin")
+    for spelling in used {
+      _ = admin.send(
+        Server.promises.add(details("Heat it", span("2027-01-01", "2027-01-31"), spelling.typed))
+      )
+    }
+
+    expected = used
+      .sorted_by(it => it.is_yard)
+      .map(spelling => Text(used.first_where(it => it.is_yard == spelling.is_yard)?.typed else ""))
+    contracts = admin.send(Server.board.get()).contracts
+    expect contracts.flat_map(it => List.filled(it.rows.size, it.name)) == expected
+    expect admin.send(Server.promises.contracts()).sorted() == contracts.map(it => it.name).sorted()
+    expect admin.send(Server.findings.list()).map(it => it.contract) == expected
+    sheet = csv.rows(admin.get("/timelines.csv").body.replace("\u{feff}", ""), ',')
+    expect sheet[1..].map(row => row[0]) == expected
   })
 }
 
