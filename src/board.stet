@@ -66,7 +66,7 @@ fn by_contract(all: [Dossier]) -> List<Contract> {
 
     invariant contracts.values().sum(it => it.rows.size) == done
 
-    name = dossier.promise.description.contract
+    name = dossier.contract
     contracts.get_or_insert(key_of(dossier), Contract { name, rows: [] }).rows.push(row_of(dossier))
   }
 
@@ -76,6 +76,6 @@ fn by_contract(all: [Dossier]) -> List<Contract> {
 fn key_of(dossier: Dossier) -> Text { records.contract_key(dossier.promise.description.contract) }
 
 fn row_of(dossier: Dossier) -> BoardRow {
-  Dossier { id, promise, segments } = dossier
+  Dossier { id, promise, segments, .. } = dossier
   BoardRow { id, title: promise.description.title, term: promise.term, segments }
 }

@@ -9,18 +9,22 @@ import ./state { State }
 import ./timeline { Status, Stretch }
 import ./truth
 
-// `segments` covers the promise's whole term, with the days to come.
-pub data Dossier { id: Text, promise: Promise, segments: List<Segment> }
+// `segments` covers the promise's whole term, with the days to come. In a list of dossiers, those
+// of one contract have the same `contract`, however each promise spells it.
+pub data Dossier { id: Text, contract: Text, promise: Promise, segments: List<Segment> }
 
 pub spec fn Dossier.is_true(self, db: State, today: Day) -> Bool {
-  db.promises.row(@id) == @promise and truth.is_timeline(db, @id, today, @segments)
+  db.promises.row(@id) == @promise
+    and records.is_same_contract(@contract, @promise.description.contract)
+    and truth.is_timeline(db, @id, today, @segments)
 }
 
 pub fn one(db: State, user: User, id: Str, today: Day) -> Dossier {
   claim succeeds == (db.promises.row(id) is not none and access.is_entitled(db, user, id))
   claim if succeeds { result.id == id and result.is_true(db, today) }
 
-  gather(db, user, id, access.promise(db, user, id), today)
+  promise = access.promise(db, user, id)
+  gather(db, user, id, promise.description.contract, promise, today)
 }
 
 // Every promise that the user may see, by contract and then in the order that they were added.
@@ -57,13 +61,20 @@ fn gather_each(db: State, user: User, promises: [(Text, Promise)], today: Day) -
   claim succeeds and every dossier in result { dossier.is_true(db, today) }
   claim succeeds and is_permutation(result.map(it => it.id), promises.map(it => it.0))
 
-  var found = promises.map(((id, promise)) => gather(db, user, id, promise, today))
+  names = records.first_spellings(promises.map(it => Text(it.1.description.contract)))
+  var found = promises.map(((id, promise)) => {
+    contract = names.get(records.contract_key(promise.description.contract))
+      else panic("each contract has a first spelling")
+    gather(db, user, id, contract, promise, today)
+  })
+
   found.sort_by(dossier => records.contract_key(dossier.promise.description.contract))
   found
 }
 
-fn gather(db: State, user: User, id: Str, promise: Promise, today: Day) -> Dossier {
+fn gather(db: State, user: User, id: Str, contract: Str, promise: Promise, today: Day) -> Dossier {
   proved require db.promises.row(id) == promise
+  proved require records.is_same_contract(contract, promise.description.contract)
   claim succeeds == access.is_entitled(db, user, id)
   claim if succeeds { result.id == id and result.is_true(db, today) }
 
@@ -74,7 +85,7 @@ fn gather(db: State, user: User, id: Str, promise: Promise, today: Day) -> Dossi
     }
   }
 
-  Dossier { id, promise, segments: segments_of(db, id, promise, said, today) }
+  Dossier { id, contract, promise, segments: segments_of(db, id, promise, said, today) }
 }
 
 fn segments_of(db: State, id: Str, promise: Promise, said: [Gist], today: Day) -> List<Segment> {

@@ -47,7 +47,7 @@ spec fn concern_for(kind: Kind, owners: [Named]) -> Concern? {
 
 spec fn Finding.shows(self, promise: Promise, segment: Segment) -> Bool {
   @title == promise.description.title
-    and @contract == promise.description.contract
+    and records.is_same_contract(@contract, promise.description.contract)
     and @span == segment.span
     and @kind == segment.kind
     and concern_for(segment.kind, segment.owners) == @concern
@@ -140,12 +140,14 @@ export query list(staff: Staff, db: State, now: Now) -> List<Finding> {
 }
 
 fn found_in(dossier: Dossier) -> List<Finding> {
+  proved require records.is_same_contract(dossier.contract, dossier.promise.description.contract)
   claim are_from(result, dossier)
 
   dossier.segments.filter_map(segment => finding(dossier, segment))
 }
 
 fn finding(dossier: Dossier, segment: Segment) -> Finding? {
+  proved require records.is_same_contract(dossier.contract, dossier.promise.description.contract)
   claim (result is none) == (concern_for(segment.kind, segment.owners) is none)
   claim if result is some(found) {
     found.promise_id == dossier.id and found.shows(dossier.promise, segment)
@@ -157,7 +159,7 @@ fn finding(dossier: Dossier, segment: Segment) -> Finding? {
     concern: try concern_of(kind, have_all_left: owners.all(owner => owner.has_left)),
     promise_id: dossier.id,
     title: dossier.promise.description.title,
-    contract: dossier.promise.description.contract,
+    contract: dossier.contract,
     kind,
     span,
     day_count: if span.last == days.forever { none } else { span.day_count() },

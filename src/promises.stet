@@ -58,8 +58,8 @@ export mutation delete(staff: Staff, edit db: State, id: Text, seen: Seen<Conten
 
 // The contracts that promises are already in, to suggest for the next one.
 export query contracts(_: Staff, db: State) -> List<Text> {
-  names = db.promises.all().values().map(promise => promise.description.contract)
-  Map.of(names.reversed(), name => (records.contract_key(name), Text(name))).values().sorted()
+  names = db.promises.all().values().map(promise => Text(promise.description.contract))
+  records.first_spellings(names).values().sorted()
 }
 
 // Every change to a promise or to its owners is saved by this.

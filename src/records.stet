@@ -20,6 +20,20 @@ pub data Description { title: Title, contract: Title, clause: Clause, wording: P
 // Promises are in the same contract if its name differs only in case or spacing.
 pub fn contract_key(contract: Str) -> Text { unicode.words(unicode.name_key(contract)).join(" ") }
 
+pub spec fn is_same_contract(one: Str, other: Str) -> Bool {
+  one == other
+    or (contract_key(one) returns _
+      and contract_key(other) returns _
+      and contract_key(one) == contract_key(other))
+}
+
+// The name that each contract is shown under, by its key, which is the first of its spellings.
+pub fn first_spellings(contracts: [Text]) -> Map<Text, Text> {
+  claim every key, name in result { contract_key(name) returns _ and contract_key(name) == key }
+
+  Map.of(contracts.reversed(), name => (contract_key(name), Text(name)))
+}
+
 pub data Assignment { key id: Text, owner_id: Text, span: Span }
 
 // `term` is the days on which the promise is in force. An assignment only counts on those.

@@ -24,10 +24,11 @@ pub fn add_download(edit router: backend.Router) {
 }
 
 // One row of the sheet.
-data Line { promise_id: Text, description: Description, segment: Segment }
+data Line { promise_id: Text, contract: Text, description: Description, segment: Segment }
 
 spec fn Line.is_true(self, db: State, today: Day) -> Bool {
   db.promises.row(@promise_id) is some(promise)
+    and records.is_same_contract(@contract, promise.description.contract)
     and @description == promise.description
     and promise.term.contains(@segment.span)
     and @segment.span.last < today
@@ -67,9 +68,12 @@ fn lines_of(dossier: Dossier) -> List<Line> {
   claim are_from(result, dossier)
 
   description = dossier.promise.description
-  dossier.segments
-    .filter(segment => segment.kind.is_past())
-    .map(segment => Line { promise_id: dossier.id, description, segment })
+  dossier.segments.filter(segment => segment.kind.is_past()).map(segment => Line {
+    promise_id: dossier.id,
+    contract: dossier.contract,
+    description,
+    segment,
+  })
 }
 
 fn sheet_of(all: [Line]) -> csv.Writer {
@@ -83,7 +87,7 @@ fn sheet_of(all: [Line]) -> csv.Writer {
 }
 
 fn Line.cells(self) -> List<Text> {
-  claim result.size == 8 and result[0] == @description.contract and result[2] == @description.title
+  claim result.size == 8 and result[0] == @contract and result[2] == @description.title
   claim Date.parse(result[3])?.day_number() == @segment.span.first
   claim Date.parse(result[4])?.day_number() == @segment.span.last
   claim result[5].to_int() == @segment.span.last - @segment.span.first + 1
@@ -92,7 +96,7 @@ fn Line.cells(self) -> List<Text> {
   // The sign keeps a spreadsheet from reading clause 7.10 as the number 7.1.
   clause: Text = if @description.clause.is_blank() { "" } else { "§{@description.clause}" }
   [
-    @description.contract,
+    @contract,
     clause,
     @description.title,
     "{Date.from_day_number(@segment.span.first)}",
@@ -108,6 +112,7 @@ fn Line.cells(self) -> List<Text> {
 spec fn are_from(all: [Line], dossier: Dossier) -> Bool {
   (every line in all {
     line.promise_id == dossier.id
+      and line.contract == dossier.contract
       and line.description == dossier.promise.description
       and line.segment.kind.is_past()
       and dossier.segments.has(line.segment)

@@ -37,6 +37,7 @@ pub view PromiseButtons(promise: PromiseView) {
     details: @details,
     assignments: promise.assignments.map(shown => shown.assignment),
   })
+
   var is_editing = false
 
   action delete() {
