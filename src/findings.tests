@@ -118,3 +118,18 @@ test "filtering by a contract keeps its gaps, however its name was typed" {
     expect tab.texts(css("tbody a")) == ["Keep the site insured", "Heat it"]
   })
 }
+
+test "filtering by an owner keeps the gaps that they shared" {
+  play(() => {
+    office = open_office()
+    office.assign(office.ann_id, span("2027-01-01", "2027-01-31"))
+    office.assign(office.bo_id, span("2027-01-20"))
+    tab = office.admin.open_tab("/gaps")
+    tab.click("Filter by Owner then")
+    tab.click("Ann")
+    expect rows(tab) == [
+      "1–19 Jan 2027 | 19 | Gap: no statement | Ann",
+      "20–31 Jan 2027 | 12 | Gap: no statement | Ann and Bo",
+    ]
+  })
+}
