@@ -133,3 +133,39 @@ test "filtering by an owner keeps the gaps that they shared" {
     ]
   })
 }
+
+// Two days of January, in either order.
+type Ends = (DayOfJanuary, DayOfJanuary)
+type DayOfJanuary = Int where 1 <= it <= 31
+
+test "whoever is filtered or searched for, the rows are all of those that name them" (
+  anns: Ends,
+  bos: Ends,
+) {
+  play(() => {
+    office = open_office()
+    for (owner_id, (one, other)) in [(office.ann_id, anns), (office.bo_id, bos)] {
+      (first, last) = (min(one, other).zero_pad(2), max(one, other).zero_pad(2))
+      office.assign(owner_id, span("2027-01-{first}", "2027-01-{last}"))
+    }
+
+    tab = office.admin.open_tab("/gaps")
+    all = rows(tab)
+    for name in ["Ann", "Bo", "Nobody"] {
+      tab.reload()
+      tab.click("Filter by Owner then")
+      tab.click(name)
+      expect rows(tab) == all.filter(row => names_in(row).has(name))
+    }
+
+    tab.reload()
+    tab.type("Search", "Ann")
+    expect rows(tab) == all.filter(row => names_in(row).has("Ann"))
+  })
+}
+
+// "Nobody" is followed by who is on either side.
+fn names_in(row: Str) -> List<Str> {
+  cell = (row.cut_last('|').1 else "").trim()
+  if cell.starts_with("Nobody") { ["Nobody"] } else { cell.split_text(" and ").list() }
+}
