@@ -51,5 +51,6 @@ The brief is silent on these. Each has the answer that the app gives today.
 - Everyone who can see a promise can see its history.
 - Only an administrator changes a name, and earlier statements then show the new one.
 - An administrator can remind an owner once a day, while days are waiting for them. The mail names no promise.
+- Filtering the gaps by an owner includes the days that they shared with someone else.
 - Contracts whose names differ only in case or spacing are shown as one, under the first spelling. A promise's own screen and its check-in keep what was typed for it.
 - A change of time zone applies at once. If it moves today back, a day that was just spoken for stays off the timeline until it has ended again.

@@ -23,7 +23,8 @@ pub data Finding {
   span: Span,
   day_count: Int?,  // none if it has no end
   owner: Text,
-  vacancy: Vacancy?,  // if it has no owner
+  each_owner: List<Text>,  // the same names apart, to filter by
+  vacancy: Vacancy?,       // if it has no owner
 }
 
 pub Finding is fields.Fields
@@ -164,6 +165,7 @@ fn finding(dossier: Dossier, segment: Segment) -> Finding? {
     span,
     day_count: if span.last == days.forever { none } else { span.day_count() },
     owner: segments.names_text(owners),
+    each_owner: if owners.is_empty() { ["Nobody"] } else { owners.map(owner => owner.text()) },
     vacancy: if owners.is_empty() { Vacancy(dossier.segments, span) } else { none },
   }
 }

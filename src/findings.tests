@@ -169,3 +169,14 @@ fn names_in(row: Str) -> List<Str> {
   cell = (row.cut_last('|').1 else "").trim()
   if cell.starts_with("Nobody") { ["Nobody"] } else { cell.split_text(" and ").list() }
 }
+
+test "the gaps can be sorted by their first owner, and ties stay in order of date" {
+  play(() => {
+    office = open_office()
+    office.assign(office.bo_id, span("2027-01-02", "2027-01-31"))
+    office.assign(office.ann_id, span("2027-01-20"))
+    tab = office.admin.open_tab("/gaps")
+    tab.click("Owner then")
+    expect rows(tab).map(row => names_in(row).join("+")) == ["Ann+Bo", "Ann", "Bo", "Nobody"]
+  })
+}

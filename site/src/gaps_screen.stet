@@ -63,7 +63,7 @@ view FindingTable(concern: Concern, rows: List<Finding>) {
     data_table.column("day_count", "Days"),
     data_table.column("kind", "Status", searchable: false),
     data_table.column(
-      "owner",
+      "each_owner",
       if concern is :ahead { "Owner" } else { "Owner then" },
       filter: true,
     ),
@@ -96,7 +96,7 @@ view FindingCell(row: Finding, field: Str, on.assign) {
     "span.first" => "{row.span.text()}"
     "day_count" => "{row.day_count?.with_commas() else "No end"}"
     "kind" => <KindLabel kind={row.kind}/>
-    "owner" => <div class="lane-name">
+    "each_owner" => <div class="lane-name">
       {row.owner}
       if row.vacancy is some(vacancy) { <small>{vacancy.neighbors}</small> }
     </div>
