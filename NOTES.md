@@ -12,6 +12,13 @@ The brief is silent on these. Each has the answer that the app gives today.
 7. **Does a longer term give days to someone who has left?** No. If their assignment runs on past the old term, the change is refused until an administrator shortens that assignment. Otherwise each new day would become a gap in the name of someone who can't answer for it.
 8. **How much may one person say?** Up to 400 statements about one promise in 24 hours, withdrawn ones included. Nothing is ever deleted, so without a limit an owner could put a promise's screen out of use in seconds. A script that sent the most allowed could still do that in a few weeks, or slowly fill the server's memory, unless its account is marked as left. A limit on the total would stop that, but could one day refuse a real report of a breach.
 
+Questions 9 to 12 are ways in which one administrator can make the record mislead. Each has been tried, and no rule stops it. **Please settle them before anyone relies on the record in an audit.**
+
+9. **May an administrator withdraw a breach on days that they have vouched for themselves?** Yes. They can assign themselves, say "kept", and withdraw a colleague's "broken". The promise's screen still lists that, with their reason, but the board says 100%, and the spreadsheet says "Kept" beside both their names. The alternative is to require an administrator who didn't hold those days, which a company with just one may not have.
+10. **May two people have the same name?** Yes, and a change of name isn't recorded. So an administrator can rename themselves "Ann", and their statements then can't be told from hers. Two real Anns can't be told apart in the gaps or the spreadsheet either. The alternatives are unique names, or showing email addresses to everyone who shares a promise.
+11. **Does "kept" carry over when a promise is reworded?** Yes. Only the promise's own screen marks the earlier statements, and not if just the contract or the clause changed. The board and the spreadsheet show those days as kept under words that nobody vouched for. The alternatives are to mark them everywhere, or to make them gaps again, even after a typo is mended.
+12. **Should a deletion or a change of time zone leave a trace?** Neither does in the app. A promise that nobody has checked in on can be deleted with all its gaps, however old, and its history can no longer be read. An administrator who is an owner can move the zone east, speak for what was today, and move it back. The alternative is a company-wide history that lists both.
+
 ## Rules that always hold
 
 ### Who may see and do what
@@ -21,13 +28,13 @@ The brief is silent on these. Each has the answer that the app gives today.
 - An administrator can be an owner too, and has no more right to make a statement than any other owner.
 
 ### Statements
-- Nobody speaks in someone else's name.
+- Nobody speaks from someone else's account. Names can be shared (question 10).
 - Nobody speaks for today, or for a day that's still to come.
 - Nobody speaks for a day on which they didn't hold the promise, which takes an assignment on a day when the promise was in force.
 - A statement is never edited or deleted. It can be withdrawn once, and that can't be undone.
 - Nobody withdraws their own report that a promise was broken. An author may withdraw their other statements, and an administrator may withdraw anyone else's.
 - No change to a promise's dates or owners takes away a day that someone has spoken for, unless that statement has been withdrawn.
-- Each edit of a promise or its owners stays in its history.
+- Each edit of a promise or its owners stays in its history, unless the promise is deleted (question 12).
 - A promise that anyone has made a statement about is never deleted.
 
 ### Owners
@@ -47,6 +54,8 @@ The brief is silent on these. Each has the answer that the app gives today.
 - An owner can still speak for their old days after a handover, and can speak for a day again, as when they find a breach later.
 - A handover ends one assignment on the day before the next begins.
 - Someone who has left can't sign in, be assigned or be reminded. Their assignments and statements stay, marked "(left)", and their days from today on are listed as needing an owner. Canceling an invitation counts as leaving.
+- Sending an invitation again changes nobody's name or role.
+- A deletion is refused if the promise or its owners changed after the administrator saw them.
 - A check-in is refused if the promise's description changed after the owner read it. An earlier statement goes on counting when the title or the wording changes, and is marked as made before that.
 - Everyone who can see a promise can see its history.
 - Only an administrator changes a name, and earlier statements then show the new one.

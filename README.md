@@ -10,12 +10,12 @@ Any administrator can demote or sign out any other. NOTES.md has the rules, and 
 
 ## What's proved
 `stet prove` shows these for every change that the server can make. Each is also checked on every save.
-- A statement is made in its author's own name, only for days before today, and only for days on which they held the promise.
+- A statement is saved under the account that made it, only for days before today, and only for days on which they held the promise. The name that's shown for an account, and the time zone that decides today, are whatever an administrator last set.
 - A statement is never edited or deleted. It can be withdrawn once, by its author unless it reports a breach, or by an administrator who isn't its author.
 - No edit takes from an owner a day that their standing statement covers, and a promise that has any statement is never deleted.
 - Someone who is marked as having left is given no day that they didn't already hold. Nobody has two assignments to one day, and no change leaves an assignment with no day in force, unless it already had none.
 - Only an administrator changes a promise, its owners, the time zone or the list of people, apart from someone adding their own row as they join. Nobody's row is removed, and no unknown time zone is saved.
-- Each edit of a promise is added to its history, which is never rewritten.
+- Each edit of a promise is added to its history, which is never rewritten. Deleting a promise isn't recorded there, and its history can't be read afterward.
 
 It shows these about what the server sends, starting from the saved rows:
 - A timeline has each day of a promise's term exactly once. A past day is broken if any standing statement says so, or else kept, or else unknown, or else a gap. Each stretch names exactly the people who held the promise on its days.
@@ -28,24 +28,27 @@ It shows these about what the server sends, starting from the saved rows:
 
 And these about what it accepts and works out:
 - A check-in is accepted whenever its days are all past and all held by its author, the description is the one that they read, and they're under the limit of 400 in 24 hours. It's saved with the dates, verdict and note that were sent. A withdrawal that the rule above allows is accepted too, from anyone who can see the promise.
-- An assignment that's accepted gives its owner just those of its days that are in force, and changes nobody else's. A handover gives each side its days, and leaves no day without an owner that had one.
+- An assignment that's accepted gives its owner just those of its days that are in force, and changes nobody else's. A handover gives each side its days, and leaves no day without an owner that had one. That it takes the later days from the old owner is only tested.
 - "Vouched for" is 100% just when every past day of the timelines that it's given is kept.
 
 ### Where the proofs stop
 - They end at what a query returns, and at the spreadsheet's cells. Sending those, writing the file and drawing the page are only tested.
 - They take today's date in the company's time zone as given. Working it out is only tested, as is giving it to the spreadsheet.
 - They trust Stet's libraries to store rows, to say who is calling, and to let only administrators call what takes `Staff`.
-- They say nothing of a request that panics, as one would if a saved assignment named someone who has no row.
+- They say nothing of a request that runs out of memory or time, or that panics, as one would if a saved assignment named someone who has no row.
+- They don't stop an administrator from making the record mislead, as by rewording a promise that has been vouched for. NOTES.md's questions 9 to 12 list the ways that are known.
 - The first list is about changes. Rows that an earlier release saved aren't checked again, so days that it gave to someone who had left stay theirs until an administrator takes them back.
 
 ## What's only tested
-- That no other reply tells an owner about a promise that isn't theirs, by a count, an order or a refusal. src/access.tests plays a scene with and without such a promise, and compares all that they're sent. It doesn't compare how long a reply takes.
+- That no other reply tells an owner about a promise that isn't theirs, by a count, an order or a refusal. src/access.tests plays a scene with and without such a promise, and compares all that they're sent. It doesn't compare how long a reply takes, and an owner's board took 0.05 ms longer beside 1,000 hidden promises.
 - That valid changes to promises and owners are accepted, what changing dates or removing an owner saves, the days waiting for each owner, and that the gaps and the spreadsheet list no day twice. src/routes.tests compares these with a model that goes a day at a time.
-- The other totals, the grouping by contract, who is on either side of days with no owner, how the history is worded, and joining days that are alike into as few stretches as possible.
+- Counting statements toward the limit of 400, the other totals, the grouping and naming of contracts, the filters, who is on either side of days with no owner, how the history is worded, and joining days that are alike into as few stretches as possible.
 - Accounts and reminders, and that someone who is shut out is marked as having left.
 - That no request breaks a rule's check or panics. The search for one can't set a password by a mailed link or join without an invitation, so those two have only their scenes.
 - Screens that are out of date, two people acting at once, lost replies, crashes and failing disks.
-- Size. test/large_board.py gives the built server 100 promises with 10,400 statements, and the board's query took about 40 ms when that was measured. An open screen repeats its queries every two seconds.
+- Size. test/large_board.py gives the built server 100 promises with 10,400 statements, and the board's query took about 10 ms when that was measured. test/long_notes.py gives it 290 MB of notes and a flood of check-ins, and test/long_rota.py four years of daily assignments. An open screen repeats most of its queries every two seconds.
+
+Two things grow with no limit. A promise's screen is sent all of that promise's notes, and stops opening at somewhat over 100 MB of them. And each version of a promise repeats all its assignments, so one that's assigned a day at a time takes about 200 MB of the server's memory after four years, and 1 GB after ten.
 
 ## Reading the code
 Start with src/records.stet for what's saved, src/state.stet for the rules, src/access.stet for who may see what, and src/timeline.stet for how statements are joined. src/truth.stet says what each day has to show, and src/privacy.stet proves what a refusal keeps hidden. The other files in src/ export what the screens in site/src/ call, and share/ has what both sides use.
