@@ -48,7 +48,7 @@ And these about what it accepts and works out:
 - Screens that are out of date, two people acting at once, lost replies, crashes and failing disks.
 - Size. test/large_board.py gives the built server 100 promises with 10,400 statements, and the board's query took about 10 ms when that was measured. test/long_notes.py gives it 290 MB of notes and a flood of check-ins, and test/long_rota.py four years of daily assignments. An open screen repeats most of its queries every two seconds.
 
-Two things grow with no limit. A promise's screen is sent all of that promise's notes, and stops opening at somewhat over 100 MB of them. And each version of a promise repeats all its assignments, so one that's assigned a day at a time takes about 200 MB of the server's memory after four years, and 1 GB after ten.
+Two things grow with no limit. A promise's screen is sent all of that promise's notes, and stops opening at between 100 and 170 MB of them. And each version of a promise repeats all its assignments, so one that's assigned a day at a time takes about 200 MB of the server's memory after four years, and 1 GB after ten.
 
 ## Reading the code
 Start with src/records.stet for what's saved, src/state.stet for the rules, src/access.stet for who may see what, and src/timeline.stet for how statements are joined. src/truth.stet says what each day has to show, and src/privacy.stet proves what a refusal keeps hidden. The other files in src/ export what the screens in site/src/ call, and share/ has what both sides use.
