@@ -1,17 +1,6 @@
 # Notes
 
 ## Open questions
-The brief is silent on these. Each has the answer that the app gives today.
-
-1. **Where does "unknown" rank?** Below both: broken outranks kept, and kept outranks unknown, so an owner who finds the evidence later can settle the matter. An unknown day has a statement, so it isn't a gap. It isn't counted as vouched for either, and administrators get a list of such days.
-2. **Can a mistaken statement be taken back?** It can be withdrawn, with a reason. It then stops counting, but stays on the record. Without that, a slip of the hand on "broken" could never be put right.
-3. **Can two people own a promise on the same day?** Yes, as during a handover. Either may speak for that day, and a gap on it names both.
-4. **Whose "today" is it?** The company's, in a time zone that an administrator sets. It's UTC until they do.
-5. **May an owner see what the others have said?** Yes, about the promises that they're assigned to, since they need it at a handover. They see nothing of any other promise.
-6. **Can an owner be assigned to days that have passed?** Yes, since that's the only way to close a stretch that nobody owned. The promise's history shows who did it and when.
-7. **Does a longer term give days to someone who has left?** No. If their assignment runs on past the old term, the change is refused until an administrator shortens that assignment. Otherwise each new day would become a gap in the name of someone who can't answer for it.
-8. **How much may one person say?** Up to 400 statements about one promise in 24 hours, withdrawn ones included. Nothing is ever deleted, so without a limit an owner could put a promise's screen out of use in seconds. A script that sent the most allowed could still do that in a few weeks, or slowly fill the server's memory, unless its account is marked as left. A limit on the total would stop that, but could one day refuse a real report of a breach.
-
 Questions 9 to 12 are ways in which one administrator can make the record mislead. Each has been tried, and no rule stops it. **Please settle them before anyone relies on the record in an audit.**
 
 9. **May an administrator withdraw a breach on days that they have vouched for themselves?** Yes. They can assign themselves, say "kept", and withdraw a colleague's "broken". The promise's screen still lists that, with their reason, but the board says 100%, and the spreadsheet says "Kept" beside both their names. The alternative is to require an administrator who didn't hold those days, which a company with just one may not have.
@@ -31,10 +20,11 @@ Questions 9 to 12 are ways in which one administrator can make the record mislea
 - Nobody speaks from someone else's account. Names can be shared (question 10).
 - Nobody speaks for today, or for a day that's still to come.
 - Nobody speaks for a day on which they didn't hold the promise, which takes an assignment on a day when the promise was in force.
-- A statement is never edited or deleted. It can be withdrawn once, and that can't be undone.
+- A statement is never edited or deleted. It can be withdrawn once, with a reason, and that can't be undone. It then stops counting, but stays on the record.
 - Nobody withdraws their own report that a promise was broken. An author may withdraw their other statements, and an administrator may withdraw anyone else's.
 - No change to a promise's dates or owners takes away a day that someone has spoken for, unless that statement has been withdrawn.
 - Each edit of a promise or its owners stays in its history, unless the promise is deleted (question 12).
+- Nobody makes more than 400 statements about one promise in 24 hours, withdrawn ones included.
 - A promise that anyone has made a statement about is never deleted.
 
 ### Owners
@@ -45,15 +35,21 @@ Questions 9 to 12 are ways in which one administrator can make the record mislea
 ### The timeline
 - Each past day on which a promise was in force is on its timeline exactly once, as kept, broken, unknown or a gap.
 - A day that anyone says was broken shows as broken, whoever says it was kept. Both statements stay visible.
+- Kept outranks unknown, so an owner who finds the evidence later can settle the matter.
 - A day with no statement is a gap, even if it's a single day.
 - A gap names everyone who owned the promise on those days, or says that nobody did. It's split wherever the owners change.
 
 ## Other rules
 - A period includes both its first and its last day.
+- Today is the company's, in a time zone that an administrator sets. It's UTC until they do.
+- An unknown day isn't a gap, and isn't vouched for. Administrators get a list of such days.
 - "Vouched for" is the share of past days that show as kept, rounded down, so 100% means every day. The totals count the whole term, whichever days are drawn or searched for.
 - An owner can still speak for their old days after a handover, and can speak for a day again, as when they find a breach later.
+- Two people can own a promise on the same day. Either may speak for it, and a gap on it names both.
+- An owner can be assigned to days that have passed. The promise's history shows who did that, and when.
 - A handover ends one assignment on the day before the next begins.
 - Someone who has left can't sign in, be assigned or be reminded. Their assignments and statements stay, marked "(left)", and their days from today on are listed as needing an owner. Canceling an invitation counts as leaving.
+- A longer term is refused if it would give days to someone who has left, until an administrator shortens their assignment.
 - Sending an invitation again changes nobody's name or role.
 - A deletion is refused if the promise or its owners changed after the administrator saw them.
 - A check-in is refused if the promise's description changed after the owner read it. An earlier statement goes on counting when the title or the wording changes, and is marked as made before that.
