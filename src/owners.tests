@@ -35,6 +35,19 @@ pub fn empty_office() -> Office {
   Office { admin, ann, ann_id, bo, bo_id, promise_id: "" }
 }
 
+// A promise that was in force for March 2026, all of which Ann held. The administrator is Dee.
+pub fn march_office() -> Office {
+  var office = empty_office()
+  office.admin = invited("Dee", :administrator).0
+  office.promise_id = add_promise(office.admin, "Keep the site insured", march(1, 31))
+  office.assign(office.ann_id, march(1, 31))
+  office
+}
+
+pub fn march(first: Int, last: Int) -> Span {
+  span("2026-03-{first.zero_pad(2)}", "2026-03-{last.zero_pad(2)}")
+}
+
 pub fn Office.assign(self, owner_id: Str, held: Span) {
   @admin.send(Server.owners.assign(@promise_id, owner_id, held.dates()))
 }

@@ -1,11 +1,12 @@
 import test_tabs { css }
 import server/scenarios
 import ../share/days { span }
+import ../share/segments { percent_kept }
 import ./board { marks, office_with_gaps }
 import ./main { play }
-import ./owners { open_office }
-import ./people { invited }
-import ./statements { say }
+import ./owners { Office, march, march_office, open_office }
+import ./people { id_of, invited }
+import ./statements { say, statement_call }
 import ./promise_view
 
 with scenarios, test_tabs
@@ -59,5 +60,69 @@ test "not even an administrator withdraws their own report of a breach" {
     office.admin.send(withdrawing)
     office.change_dates(0, span("2027-02-01"))
     expect office.view().segments[0].text() == "1–31 Jan 2027 · Gap: no owner"
+  })
+}
+
+fn withdrawal_call(office: Office, position: Int) -> calls.ExportCall<()> {
+  Server.withdrawals.withdraw(office.promise_id, office.view().statements[position].id, "A slip")
+}
+
+// Ann has said that 10 to 12 March were broken, and Dee has assigned herself March.
+fn office_with_breach() -> Office {
+  office = march_office()
+  say(office, office.ann, :broken, march(10, 12))
+  office.assign(id_of(office.admin, "Dee"), march(1, 31))
+  office
+}
+
+test "an administrator who has vouched for a breach's days leaves its withdrawal to another" {
+  play(() => {
+    office = office_with_breach()
+    (dee, (eve, _)) = (office.admin, invited("Eve", :administrator))
+    say(office, dee, :kept, march(1, 31))
+    expect dee.send(withdrawal_call(office, 0)) fails e
+      and e.message
+        == "You've said that 10 Mar 2026 was kept, so it takes another administrator to withdraw this breach."
+    expect percent_kept(office.view().segments) == 90
+
+    button = "Withdraw broken, 10–12 Mar 2026"
+    expect not office.open_promise(dee).is_visible(button)
+    expect office.open_promise(eve).is_visible(button)
+    eve.send(withdrawal_call(office, 0))
+    expect percent_kept(office.view().segments) == 100
+  })
+}
+
+test "a “kept” that's for other days, or has been withdrawn, doesn't stop a breach's withdrawal" {
+  play(() => {
+    office = office_with_breach()
+    (dee, is_withdrawn) = (office.admin, each(false, true))
+    say(office, dee, :kept, march(1, if is_withdrawn { 31 } else { 9 }))
+    if is_withdrawn { dee.send(withdrawal_call(office, 1)) }
+    expect dee.send(withdrawal_call(office, 0)) succeeds
+  })
+}
+
+test "whoever withdrew a breach can't vouch for its days, though another owner can" {
+  play(() => {
+    office = office_with_breach()
+    dee = office.admin
+    dee.send(withdrawal_call(office, 0))
+    for (period, day) in [(march(1, 31), 10), (march(12, 13), 12)] {
+      expect say(office, dee, :kept, period) fails e
+        and e.message
+          == "You withdrew a report that this was broken on {day} Mar 2026, so you can't say that it was kept that day."
+    }
+
+    say(office, dee, :kept, march(1, 9))
+    say(office, dee, :kept, march(13, 31))
+    expect percent_kept(office.view().segments) == 90
+    expect office.view().segments.filter(it => it.kind.is_gap()).map(it => it.text())
+      == ["10–12 Mar 2026 · Gap: no statement · Ann and Dee"]
+
+    say(office, dee, :unknown, march(10, 12))
+    say(office, office.ann, :kept, march(10, 12))
+    expect percent_kept(office.view().segments) == 100
+    say(office, dee, :broken, march(10, 12))
   })
 }
