@@ -24,13 +24,16 @@ data Days { first: NearDay, last: NearDay } where first <= last
 fn Days.has(self, day: Int) -> Bool { @first <= day <= @last }
 
 table Who | called: Str {
+  admin   | "Administrator"
   ann     | "Ann"
   bo      | "Bo"
 }
 
 data Post { owner: Who, days: Days }
-data Said { author: Who, verdict: Verdict, days: Days, stands: Bool = true }
+data Said { author: Who, verdict: Verdict, days: Days, withdrawn_by: Who? = none }
 data Pledge { title: Text, term: Days, posts: List<Post> = [], said: List<Said> = [] }
+
+fn Said.stands(self) -> Bool { @withdrawn_by is none }
 
 fn Pledge.holds(self, who: Who, day: Int) -> Bool {
   @term.has(day) and @posts.any(post => post.owner == who and post.days.has(day))
@@ -40,15 +43,22 @@ fn Pledge.holds_all(self, who: Who, period: Days) -> Bool {
   every_day().all(day => not period.has(day) or @holds(who, day))
 }
 
+fn Pledge.is_covered_up(self, who: Who, day: Int) -> Bool {
+  about = @said.filter(it => it.days.has(day))
+  about.any(it => it.verdict is :broken and it.withdrawn_by == who)
+    and about.any(it => it.verdict is :kept and it.author == who and it.stands())
+}
+
 fn every_day() -> List<Int> { List.filled_by(9, day => day) }
 
 data Model { pledges: List<Pledge>, today: Int = 6, gone: List<Who> = [] }
 
 fn Model.allows(self, was: Pledge, next: Pledge) -> Bool {
   next.posts.all(post => every_day().any(day => post.days.has(day) and next.term.has(day)))
-    and next.said.all(it => not it.stands or next.holds_all(it.author, it.days))
+    and next.said.all(it => not it.stands() or next.holds_all(it.author, it.days))
     and every_day().all(day => {
       Who.all.all(who => next.posts.count(it => it.owner == who and it.days.has(day)) <= 1)
+        and not Who.all.any(who => next.is_covered_up(who, day))
         and @gone.all(who => was.holds(who, day) or not next.holds(who, day))
     })
 }
@@ -59,7 +69,7 @@ fn Model.status(self, pledge: Pledge, day: Int) -> Str {
     return if is_owned { "Still to come" } else { "No owner yet" }
   }
 
-  verdicts = pledge.said.filter(it => it.stands and it.days.has(day)).map(it => it.verdict)
+  verdicts = pledge.said.filter(it => it.stands() and it.days.has(day)).map(it => it.verdict)
   if verdicts.has(:broken) { return "Broken" }
   if verdicts.has(:kept) { return "Kept" }
   if verdicts.has(:unknown) { return "Unknown" }
@@ -114,11 +124,19 @@ fn board_of(client: TestClient) -> List<Text> {
 }
 
 fn Office.client(self, who: Who) -> TestClient {
-  if who is :ann { copy @ann } else { copy @bo }
+  match who {
+    :admin => copy @admin
+    :ann => copy @ann
+    :bo => copy @bo
+  }
 }
 
 fn Office.id(self, who: Who) -> Text {
-  if who is :ann { @ann_id } else { @bo_id }
+  match who {
+    :admin => people.id_of(@admin, "admin")
+    :ann => @ann_id
+    :bo => @bo_id
+  }
 }
 
 fn Office.saved(self, post: Post) -> Assignment {
@@ -156,7 +174,7 @@ fn compare_for_owner(office: Office, who: Who, model: Model) {
   }
 
   owner = office.client(who)
-  expect board_of(owner) == model.lines((it, _) => it.posts.any(post => post.owner == who))
+  expect board_of(owner) == model.lines((it, _) => who is :admin or it.posts.any(post => post.owner == who))
   worklist = owner.send(Server.duties.worklist())
   expect worklist.days_waiting == waiting.size and (awaited else 0) == waiting.size
   asked = worklist.entries.flat_map(entry => {
@@ -178,7 +196,7 @@ type Change =
   | change_term(Days)
   | say(Who, Verdict, Days)
   | say_own_days(u8, Verdict)
-  | withdraw(u8, Who?)
+  | withdraw(u8, Who)
   | leave_or_return(Who)
   | next_day
 
@@ -270,13 +288,12 @@ fn changed(office: Office, model: Model, was: Pledge, change: Change) -> Pledge 
     :withdraw(pick, by) if was.said.size > 0 => {
       position = Int(pick) % was.said.size
       said = was.said[position]
-      next.said[position].stands = false
-      may_withdraw = by is none
+      next.said[position].withdrawn_by = by
+      may_withdraw = (by is :admin and by != said.author)
         or (by == said.author and said.verdict != :broken and not model.gone.has(said.author))
-      client = by.map(who => office.client(who)) else copy office.admin
-      settle(model, was, next, said.stands and may_withdraw, () => {
+      settle(model, was, next, said.stands() and may_withdraw, () => {
         id = copy office.view().statements[position].id
-        client.send(Server.withdrawals.withdraw(office.promise_id, id, "A slip"))
+        office.client(by).send(Server.withdrawals.withdraw(office.promise_id, id, "A slip"))
       })
     }
     else => next
@@ -301,6 +318,8 @@ test "the server agrees with a model that goes a day at a time" (steps: Steps) {
       (true, :assign(:bo, Days { first: 3, last: 5 })),
       (true, :say(:ann, :kept, Days { first: 2, last: 2 })),
       (false, :assign(:ann, Days { first: 2, last: 8 })),
+      (false, :assign(:admin, Days { first: 2, last: 5 })),
+      (false, :say(:ann, :broken, Days { first: 3, last: 4 })),
     ]
 
     for (is_first, change) in opening + steps {
@@ -311,6 +330,7 @@ test "the server agrees with a model that goes a day at a time" (steps: Steps) {
           wait(24h)
           model.today += 1
         }
+        :leave_or_return(:admin) => {}  // Nobody can mark themselves as left.
         :leave_or_return(who) => leave_or_return(edit office, edit model, who)
         else => model.pledges[which] = changed(office, model, model.pledges[which], change)
       }

@@ -113,6 +113,15 @@ pub State is saved_state.Stored {
       tx.keeps_rule("a statement only changes by a fair withdrawal", are_only_withdrawn)
     proved require kept_on_record
 
+    none_covers_up = statements.all_changes(before.statements, ((promise_id, _), _, row) => {
+      changed = row else return true
+      after.is_in_no_cover_up(promise_id, changed)
+    })
+
+    kept_apart =
+      tx.keeps_rule("nobody vouches for a day of a breach that they withdrew", none_covers_up)
+    proved require kept_apart
+
     are_still_held = promises.all_changes(before.promises, (id, _, _) => after.backs_statements(id))
     kept_held = tx.keeps_rule("nobody loses a day that they have spoken for", are_still_held)
     proved require kept_held
@@ -179,6 +188,26 @@ fn is_fair_withdrawal(
     and was == (Statement { ..withdrawn, withdrawal: none })
     and withdrawal.by_id == tx.user_id
     and withdrawal.at == tx.now
+}
+
+// Whether one person has both withdrawn a report of a breach and vouched for a day of it.
+fn is_cover_up(vouching: Statement, report: Statement) -> Bool {
+  vouching.verdict == :kept
+    and vouching.stands()
+    and report.verdict == :broken
+    and report.withdrawal?.by_id == vouching.author_id
+    and vouching.span.overlap(report.span) is not none
+}
+
+// This is only asked of a statement that has changed, since an earlier release allowed such pairs.
+fn State.is_in_no_cover_up(self, promise_id: Str, row: Private<Statement>) -> Bool {
+  reader = private_rows.read_as(promise_id)
+  changed = row.read(reader) else return false
+  @statements.all().under(promise_id).keys().all(key => {
+    other_row = @statements.get(key) else return false
+    other = other_row.read(reader) else return true  // Another rule keeps out such rows.
+    not is_cover_up(changed, other) and not is_cover_up(other, changed)
+  })
 }
 
 // Whether each statement that stands about this promise is for days that its author held. A promise

@@ -46,7 +46,10 @@ fn sample_state() -> State {
 // Returns whether the rules let `user_id` make this edit to the sample, on 1 Mar 2027. Only "admin"
 // is an administrator.
 fn is_allowed(user_id: Str, make_edit: fn(edit State)) -> Bool {
-  before = sample_state()
+  is_allowed_from(sample_state(), user_id, make_edit)
+}
+
+fn is_allowed_from(before: State, user_id: Str, make_edit: fn(edit State)) -> Bool {
   role = if user_id == "admin" { Role.administrator } else { Role.owner }
   var after = copy before
   var tx = saved_state.fake_tx(user_id, now, role.rank())
@@ -138,6 +141,22 @@ test "a statement only changes by a fair withdrawal" {
   expect not may_change("ann", "kept", Statement { ..kept, withdrawal: backdated })
 }
 
+test "nobody vouches for a day of a breach that they withdrew" {
+  (first, is_apart) = each(("2027-01-31", false), ("2027-02-01", true))
+  steps: List<(Text, Statement)> = [
+    ("new", said("admin", span(first, "2027-02-05"))),
+    ("broken", withdrawn_by("admin", said("ann", late_january, :broken))),
+  ]
+  (earlier, later) = each((steps[0], steps[1]), (steps[1], steps[0]))
+
+  var before = sample_state(), shared = insurance()
+  shared.assignments.push(Assignment { id: "b", owner_id: "admin", span: shared.term })
+  before.put_promise("admin", "p", shared)
+  before.put_statement(earlier.0, earlier.1)
+  expect is_allowed_from(before, "admin", current => current.put_statement(later.0, later.1))
+    == is_apart
+}
+
 test "nobody loses a day that they have spoken for" {
   expect is_allowed("admin", current => current.put_promise("admin", "p", insurance(late_january)))
   expect not is_allowed(
@@ -155,6 +174,8 @@ test "nobody loses a day that they have spoken for" {
 test "checking that takes no room for notes" {
   db = with_long_notes(1, :kept, is_withdrawn: each(false, true))
   expect tasks.isolated(limits: tight, () => db.backs_statements("0"))
+  added = Private("0", said("ann", late_january))
+  expect tasks.isolated(limits: tight, () => db.is_in_no_cover_up("0", added))
 }
 
 test "someone who has left is given no more days" {
