@@ -1,9 +1,8 @@
 # Notes
 
 ## Open questions
-Questions 9 to 12 are ways in which one administrator can make the record mislead. Each has been tried, and no rule stops it. **Please settle them before anyone relies on the record in an audit.**
+Questions 10 to 12 are ways in which one administrator can make the record mislead. Each has been tried, and no rule stops it. **Please settle them before anyone relies on the record in an audit.**
 
-9. **May an administrator withdraw a breach on days that they have vouched for themselves?** Yes. They can assign themselves, say "kept", and withdraw a colleague's "broken". The promise's screen still lists that, with their reason, but the board says 100%, and the spreadsheet says "Kept" beside both their names. The alternative is to require an administrator who didn't hold those days, which a company with just one may not have.
 10. **May two people have the same name?** Yes, and a change of name isn't recorded. So an administrator can rename themselves "Ann", and their statements then can't be told from hers. Two real Anns can't be told apart in the gaps or the spreadsheet either. The alternatives are unique names, or showing email addresses to everyone who shares a promise.
 11. **Does "kept" carry over when a promise is reworded?** Yes. Only the promise's own screen marks the earlier statements, and not if just the contract or the clause changed. The board and the spreadsheet show those days as kept under words that nobody vouched for. The alternatives are to mark them everywhere, or to make them gaps again, even after a typo is mended.
 12. **Should a deletion or a change of time zone leave a trace?** Neither does in the app. A promise that nobody has checked in on can be deleted with all its gaps, however old, and its history can no longer be read. An administrator who is an owner can move the zone east, speak for what was today, and move it back. The alternative is a company-wide history that lists both.
@@ -21,7 +20,8 @@ Questions 9 to 12 are ways in which one administrator can make the record mislea
 - Nobody speaks for today, or for a day that's still to come.
 - Nobody speaks for a day on which they didn't hold the promise, which takes an assignment on a day when the promise was in force.
 - A statement is never edited or deleted. It can be withdrawn once, with a reason, and that can't be undone. It then stops counting, but stays on the record.
-- Nobody withdraws their own report that a promise was broken. An author may withdraw their other statements, and an administrator may withdraw anyone else's.
+- Nobody withdraws their own report that a promise was broken. An author may withdraw their other statements, and an administrator may withdraw anyone else's, but for the next rule.
+- Nobody comes to have a standing "kept" on a day of a breach report that they withdrew. Whichever would come second is refused, with the first day that they share, and such a withdrawal isn't offered. They may still say "broken" or "unknown", and other owners may say anything.
 - No change to a promise's dates or owners takes away a day that someone has spoken for, unless that statement has been withdrawn.
 - Each edit of a promise or its owners stays in its history, unless the promise is deleted (question 12).
 - Nobody makes more than 400 statements about one promise in 24 hours, withdrawn ones included.

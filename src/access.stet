@@ -3,6 +3,8 @@
 import calls
 import server/backend { Staff, User }
 import server/private_rows
+import ../share/days { Span }
+import ./coverage
 import ./records { Gist, Promise, Statement, Verdict, Version }
 import ./roles
 import ./state { State }
@@ -141,23 +143,85 @@ pub fn statement(db: State, user: User, promise_id: Str, id: Str) -> Statement {
   row.read(private_rows.read_as(promise_id)) else panic("a statement belongs to its promise")
 }
 
+// ## Withdrawals
+// Nobody both withdraws a report of a breach and vouches for a day of it, in either order.
+
+pub spec fn has_vouched(db: State, promise_id: Str, person_id: Str, day: Int) -> Bool {
+  any id: Text {
+    on_record(db, promise_id, id) is some(saved)
+      and saved.author_id == person_id
+      and saved.verdict == :kept
+      and saved.withdrawal is none
+      and saved.span.has(day)
+  }
+}
+
+pub spec fn has_cleared(db: State, promise_id: Str, person_id: Str, day: Int) -> Bool {
+  any id: Text {
+    on_record(db, promise_id, id) is some(saved)
+      and saved.verdict == :broken
+      and saved.withdrawal?.by_id == person_id
+      and saved.span.has(day)
+  }
+}
+
+pub spec fn may_withdraw(
+  db: State,
+  promise_id: Str,
+  person_id: Str,
+  rank: Int,
+  saved: Statement,
+) -> Bool {
+  if saved.withdrawal is not none { return false }
+  if saved.author_id == person_id { return saved.verdict != :broken }
+  rank >= roles.Role.administrator.rank()
+    and (saved.verdict != :broken or every day in saved.span.first..=saved.span.last {
+      not has_vouched(db, promise_id, person_id, day)
+    })
+}
+
+// The days on which this person's own "kept" stands.
+pub fn days_vouched(db: State, user: User, promise_id: Str, person_id: Str) -> List<Span> {
+  claim succeeds == is_entitled(db, user, promise_id)
+  claim if succeeds {
+    every day: Int {
+      coverage.covers(result, day) == has_vouched(db, promise_id, person_id, day)
+    }
+  }
+
+  own = gists(db, user, promise_id)
+    .filter(it => it.author_id == person_id and it.verdict == :kept and it.stands())
+  coverage.joined(own.map(it => it.span))
+}
+
+// The days of the breaches whose reports this person has withdrawn.
+pub fn days_cleared(db: State, user: User, promise_id: Str, person_id: Str) -> List<Span> {
+  claim succeeds == is_entitled(db, user, promise_id)
+  claim if succeeds {
+    every day: Int {
+      coverage.covers(result, day) == has_cleared(db, promise_id, person_id, day)
+    }
+  }
+
+  gists(db, user, promise_id)
+    .filter(it => it.verdict == :broken and it.withdrawn_by_id == person_id)
+    .map(it => it.span)
+}
+
 // Returns why this person may not withdraw the statement, or none if they may. The promise's screen
 // asks this too, so that it offers only what the server would allow.
-pub fn withdrawal_refusal(person_id: Str, rank: Int, saved: Statement) -> Str? {
-  claim (result is none)
-    == (saved.withdrawal is none
-      and if saved.author_id == person_id {
-        saved.verdict != :broken
-      } else {
-        rank >= roles.Role.administrator.rank()
-      })
-
+pub fn withdrawal_refusal(person_id: Str, rank: Int, saved: Statement, vouched: [Span]) -> Text? {
   if not saved.stands() { return "That statement has already been withdrawn." }
-  withdrawal_rules(
+  refusal = withdrawal_rules(
     saved.verdict,
     is_author: saved.author_id == person_id,
     is_administrator: roles.is_administrator(rank),
   )
+
+  if refusal is some(why) { return Text(why) }
+  if saved.verdict != :broken { return none }
+  day = try coverage.first_covered(vouched, saved.span)
+  "You've said that {days.day_text(day)} was kept, so it takes another administrator to withdraw this breach."
 }
 
 // The first row that matches wins.
@@ -166,4 +230,23 @@ table withdrawal_rules(verdict: Verdict, is_author: Bool, is_administrator: Bool
   :broken | true  | false => "You reported this breach, so it takes an administrator to withdraw it."
   _       | false | false => "That's someone else's statement."
   _       | _     | _     => none
+}
+
+// ## For the proofs
+
+// The mutations ask about each day, and `State.rules` about each pair of statements.
+pub proof fn no_shared_day_no_cover_up(db: State, promise_id: Str, one: Statement) {
+  require if one.verdict == :kept and one.stands() {
+    every day in one.span.first..=one.span.last {
+      not has_cleared(db, promise_id, one.author_id, day)
+    }
+  }
+
+  require if one.verdict == :broken and one.withdrawal is some(withdrawal) {
+    every day in one.span.first..=one.span.last {
+      not has_vouched(db, promise_id, withdrawal.by_id, day)
+    }
+  }
+
+  claim db.has_no_cover_up_with(promise_id, one)
 }

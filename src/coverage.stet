@@ -1,7 +1,18 @@
 // Sets of days, each kept as a list of spans.
-import ../share/days { Span }
+import ../share/days { Day, Span }
 
 pub fn covers(spans: [Span], day: Int) -> Bool { spans.any(span => span.has(day)) }
+
+// The earliest day of `within` that any of the spans has.
+pub fn first_covered(spans: [Span], within: Span) -> Day? {
+  claim if result is none {
+    every day in within.first..=within.last { not covers(spans, day) }
+  }
+
+  claim if result is some(day) { within.has(day) and covers(spans, day) }
+
+  spans.filter_map(span => span.overlap(within)).map(shared => shared.first).min()
+}
 
 // Joins the spans that overlap or touch. Years of daily check-ins then become a few spans, which is
 // what keeps a timeline quick to work out.

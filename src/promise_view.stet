@@ -66,10 +66,19 @@ export query get(user: User, db: State, now: Now, id: Text) -> PromiseView {
     every listed in result.statements { listed.is_true(db, id) }
   }
 
+  // It offers just the withdrawals that would be accepted.
+  claim if succeeds {
+    every listed in result.statements {
+      access.on_record(db, id, listed.id) is some(saved)
+        and listed.may_withdraw == access.may_withdraw(db, id, user.id, user.role, saved)
+    }
+  }
+
   today = db.day_of(now)
   dossier = dossiers.one(db, user, id, today)
   Dossier { promise, segments, .. } = dossier
   statements = access.statements(db, user, id)
+  vouched = access.days_vouched(db, user, id, user.id)
   compared = history.compare_words(db, user, id, promise.description)
   PromiseView {
     id,
@@ -84,7 +93,14 @@ export query get(user: User, db: State, now: Now, id: Text) -> PromiseView {
       owner: people.named(db, assignment.owner_id),
     }),
     statements: statements.map(((statement_id, statement)) => {
-      shown(db, user, statement_id, statement, history.is_reworded_since(compared, statement_id))
+      shown(
+        db,
+        user,
+        statement_id,
+        statement,
+        vouched,
+        history.is_reworded_since(compared, statement_id),
+      )
     }),
   }
 }
@@ -94,6 +110,7 @@ fn shown(
   user: User,
   id: Str,
   statement: Statement,
+  vouched: [Span],
   is_reworded_since: Bool,
 ) -> ShownStatement {
   ShownStatement {
@@ -108,7 +125,7 @@ fn shown(
       day: db.day_of(it.at),
       reason: it.reason,
     }),
-    may_withdraw: access.withdrawal_refusal(user.id, user.role, statement) is none,
+    may_withdraw: access.withdrawal_refusal(user.id, user.role, statement, vouched) is none,
     is_reworded_since,
   }
 }

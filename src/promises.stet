@@ -83,7 +83,7 @@ fn check_statements_are_backed(db: State, staff: Staff, id: Str, edited: Promise
   }
 
   on_record = access.gists(db, User.of_staff(staff), id)
-  stranded = on_record.first_where(it => it.stands and not holding.was_held(edited, it))
+  stranded = on_record.first_where(it => it.stands() and not holding.was_held(edited, it))
   if stranded is some(statement) {
     author = db.name_of(statement.author_id)
     fail calls.invalid(

@@ -105,7 +105,15 @@ pub fn Statement.stands(self) -> Bool { @withdrawal is none }
 
 // A statement without its words. A company's notes can add up to more than a request has room for,
 // so code that doesn't show them works from these.
-pub data Gist { author_id: Text, span: Span, verdict: Verdict, made_at: Moment, stands: Bool }
+pub data Gist {
+  author_id: Text,
+  span: Span,
+  verdict: Verdict,
+  made_at: Moment,
+  withdrawn_by_id: Text?,
+}
+
+pub fn Gist.stands(self) -> Bool { @withdrawn_by_id is none }
 
 pub fn Statement.gist(self) -> Gist {
   Gist {
@@ -113,6 +121,6 @@ pub fn Statement.gist(self) -> Gist {
     span: @span,
     verdict: @verdict,
     made_at: @made_at,
-    stands: @stands(),
+    withdrawn_by_id: @withdrawal?.by_id,
   }
 }

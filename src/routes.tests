@@ -174,7 +174,8 @@ fn compare_for_owner(office: Office, who: Who, model: Model) {
   }
 
   owner = office.client(who)
-  expect board_of(owner) == model.lines((it, _) => who is :admin or it.posts.any(post => post.owner == who))
+  expect board_of(owner)
+    == model.lines((it, _) => who is :admin or it.posts.any(post => post.owner == who))
   worklist = owner.send(Server.duties.worklist())
   expect worklist.days_waiting == waiting.size and (awaited else 0) == waiting.size
   asked = worklist.entries.flat_map(entry => {

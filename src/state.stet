@@ -192,6 +192,10 @@ fn is_fair_withdrawal(
 
 // Whether one person has both withdrawn a report of a breach and vouched for a day of it.
 fn is_cover_up(vouching: Statement, report: Statement) -> Bool {
+  claim if result {
+    any day: Int { vouching.span.has(day) and report.span.has(day) }
+  }
+
   vouching.verdict == :kept
     and vouching.stands()
     and report.verdict == :broken
@@ -199,8 +203,21 @@ fn is_cover_up(vouching: Statement, report: Statement) -> Bool {
     and vouching.span.overlap(report.span) is not none
 }
 
+pub spec fn State.has_no_cover_up_with(self, promise_id: Str, one: Statement) -> Bool {
+  every id: Text {
+    if @statements.row((promise_id, id)) is some(row)
+        and row.read(private_rows.read_as(promise_id)) is some(other) {
+      not is_cover_up(one, other) and not is_cover_up(other, one)
+    }
+  }
+}
+
 // This is only asked of a statement that has changed, since an earlier release allowed such pairs.
 fn State.is_in_no_cover_up(self, promise_id: Str, row: Private<Statement>) -> Bool {
+  claim result
+    == (row.read(private_rows.read_as(promise_id)) is some(one)
+      and @has_no_cover_up_with(promise_id, one))
+
   reader = private_rows.read_as(promise_id)
   changed = row.read(reader) else return false
   @statements.all().under(promise_id).keys().all(key => {

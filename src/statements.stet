@@ -5,6 +5,7 @@ import server/backend { Tx, User }
 import server/private_rows { Private }
 import ../share/days { Dates, Day, Span }
 import ./access
+import ./coverage
 import ./holding
 import ./records { Description, Gist, Promise, Prose, Statement, Verdict }
 import ./state { State }
@@ -42,8 +43,10 @@ export mutation make(
     and last < (old db).day_of(old tx.now)
     and every day in first..=last { holding.held_on(saved, old tx.user_id, day) }
   spec has_room = made_lately(old db, user, promise_id, old tx.user_id, old tx.now) < daily_limit
+  spec covers_up = check_in.verdict == :kept
+    and any day in first..=last { access.has_cleared(old db, promise_id, old tx.user_id, day) }
 
-  claim succeeds == (may_speak and has_room)
+  claim succeeds == (may_speak and has_room and not covers_up)
 
   // What's saved is what was typed.
   claim if succeeds {
@@ -53,6 +56,10 @@ export mutation make(
       and added.span.last == last
       and added.verdict == check_in.verdict
       and added.note == check_in.note
+      and added.author_id == tx.user_id
+      and added.made_at == tx.now
+      and added.stands()
+      and db.has_no_cover_up_with(promise_id, added)
   }
 
   promise = access.promise(db, user, promise_id)
@@ -63,6 +70,10 @@ export mutation make(
 
   span = Dates { first: check_in.first, last: check_in.last }.span()
   check_may_speak(promise, tx.user_id, span, db.day_of(tx.now))
+  if check_in.verdict == :kept {
+    check_may_vouch(access.days_cleared(db, user, promise_id, tx.user_id), span)
+  }
+
   check_has_room(access.gists(db, user, promise_id), tx.user_id, tx.now)
   statement = Statement {
     author_id: tx.user_id,
@@ -72,6 +83,7 @@ export mutation make(
     made_at: tx.now,
   }
 
+  proof access.no_shared_day_no_cover_up(db, promise_id, statement)
   id = tx.new_id()
   db.statements.insert((promise_id, id), Private(promise_id, statement))
   id
@@ -92,6 +104,16 @@ fn check_may_speak(promise: Promise, person_id: Str, span: Span, today: Day) {
   if holding.first_day_not_held(promise, person_id, span) is some(day) {
     fail calls.forbidden(
       "You didn't hold this promise on {days.day_text(day)}, so you can't speak for that day."
+    )
+  }
+}
+
+fn check_may_vouch(cleared: [Span], span: Span) {
+  claim succeeds == every day in span.first..=span.last { not coverage.covers(cleared, day) }
+
+  if coverage.first_covered(cleared, span) is some(day) {
+    fail calls.forbidden(
+      "You withdrew a report that this was broken on {days.day_text(day)}, so you can't say that it was kept that day."
     )
   }
 }

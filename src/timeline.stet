@@ -13,7 +13,7 @@ pub data Stretch { span: Span, status: Status, owner_ids: List<Text> }
 
 pub spec fn is_said(statements: [Gist], verdict: Verdict, day: Int) -> Bool {
   any statement in statements {
-    statement.stands
+    statement.stands()
       and statement.verdict == verdict
       and statement.span.first <= day <= statement.span.last
   }
@@ -105,7 +105,7 @@ fn Evidence.new(statements: [Gist]) -> Evidence {
 fn days_said(statements: [Gist], verdict: Verdict) -> List<Span> {
   claim every day: Int { covers(result, day) == is_said(statements, verdict, day) }
 
-  coverage.joined(statements.filter(it => it.stands and it.verdict == verdict).map(it => it.span))
+  coverage.joined(statements.filter(it => it.stands() and it.verdict == verdict).map(it => it.span))
 }
 
 fn Evidence.status(self, day: Int) -> Status {

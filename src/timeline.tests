@@ -14,7 +14,7 @@ fn said(verdict: Verdict, period: Span, is_withdrawn: Bool = false) -> Gist {
     span: period,
     verdict,
     made_at: Moment.epoch(),
-    stands: not is_withdrawn,
+    withdrawn_by_id: if is_withdrawn { "admin" } else { none },
   }
 }
 
@@ -55,7 +55,7 @@ type Owner = ann | bo | cy
 fn between(ends: (NearDay, NearDay)) -> Span { span(min(ends.0, ends.1), max(ends.0, ends.1)) }
 
 fn model_day(promise: Promise, statements: [Gist], day: Int) -> Stretch {
-  verdicts = statements.filter(it => it.stands and it.span.has(day)).map(it => it.verdict.name)
+  verdicts = statements.filter(it => it.stands() and it.span.has(day)).map(it => it.verdict.name)
   ranking: [Status] = [:broken, :kept, :unknown]
   Stretch {
     span: span(day, day),

@@ -1,3 +1,4 @@
+import tasks
 import test_tabs { css }
 import server/scenarios
 import ../share/days { span }
@@ -124,5 +125,22 @@ test "whoever withdrew a breach can't vouch for its days, though another owner c
     say(office, office.ann, :kept, march(10, 12))
     expect percent_kept(office.view().segments) == 100
     say(office, dee, :broken, march(10, 12))
+  })
+}
+
+test "when someone's “kept” races their withdrawal of a breach, exactly one of them happens" {
+  play(() => {
+    office = office_with_breach()
+    (saying, withdrawing) =
+      (statement_call(office, :kept, march(1, 31)), withdrawal_call(office, 0))
+    simulate(only: [], () => {
+      replies = tasks.map_index(2, i => {
+        if i == 0 { office.admin.post_call(saying) } else { office.admin.post_call(withdrawing) }
+      })
+
+      is_said = replies[0].status() == 200
+      expect replies.map(reply => reply.status()) == if is_said { [200, 403] } else { [403, 200] }
+      expect percent_kept(office.view().segments) == if is_said { 90 } else { 0 }
+    })
   })
 }
