@@ -1,9 +1,10 @@
 import calls { Edit, Seen }
+import csv
 import test_tabs { css }
 import server/scenarios { wait }
 import ../share/days { span }
 import ./main { play }
-import ./owners { Office, open_office }
+import ./owners { Office, march, march_office, open_office }
 import ./promises { Details, change_promise }
 import ./statements { say }
 
@@ -78,8 +79,57 @@ test "each part of a description keeps its old words, and only a new meaning mar
   })
 }
 
-fn redescribe(office: Office, description: Description) {
+pub fn redescribe(office: Office, description: Description) {
   was = Details { description: office.view().description, term: office.view().term.dates() }
   edited = Edit.of(was, Details { ..was, description })
   _ = office.admin.send(Server.promises.change(office.promise_id, edited))
+}
+
+// Each row's status and last cell, after the heading's.
+fn sheet_ends(office: Office) -> List<Text> {
+  rows = csv.rows(office.admin.get("/timelines.csv").body.replace("\u{feff}", ""), ',')
+  expect rows[0].last() == "Days kept under earlier words"
+  rows[1..].map(row => "{row[6]} {row[row.size - 1]}")
+}
+
+fn marked(office: Office) -> List<Bool> { office.view().statements.map(it => it.is_reworded_since) }
+
+test "days that were kept under earlier words stay kept, and are marked until they're vouched for again" {
+  play(() => {
+    office = march_office()
+    first = Description { ..office.view().description, wording: "Cover of 1m" }
+    redescribe(office, first)
+    say(office, office.ann, :kept, march(1, 31))
+    redescribe(office, Description { ..first, wording: "Cover of 5m" })
+    (board, screen) = (office.admin.open_tab("/"), office.open_promise(office.ann))
+    expect board.texts(css(".lane .badge")) == ["No gaps", "31 days kept under earlier words"]
+    vouched_for = css(".stats > :first-child dd")
+    for tab in [board, screen] {
+      expect tab.texts(vouched_for)
+        == ["100%", "31 of 31 days so far", "31 days kept under earlier words"]
+    }
+
+    expect sheet_ends(office) == ["Kept 31"]
+    say(office, office.ann, :kept, march(1, 10))
+    expect sheet_ends(office) == ["Kept 21"]
+    say(office, office.ann, :broken, march(30, 31))
+    expect sheet_ends(office) == ["Kept 19", "Broken 0"]
+
+    redescribe(office, first)
+    expect sheet_ends(office) == ["Kept 0", "Broken 0"] and marked(office) == [false, true, true]
+    wait(5s)
+    expect board.texts(css(".lane .badge")) == ["No gaps", "2 days broken"]
+    expect screen.texts(vouched_for) == ["93%", "29 of 31 days so far"]
+  })
+}
+
+test "a contract's case and spacing mark nothing, but a new clause does" {
+  play(() => {
+    office = march_office()
+    say(office, office.ann, :kept, march(1, 31))
+    redescribe(office, Description { ..office.view().description, contract: "depot  LEASE" })
+    expect marked(office) == [false] and sheet_ends(office) == ["Kept 0"]
+    redescribe(office, Description { ..office.view().description, clause: "7.3" })
+    expect marked(office) == [true] and sheet_ends(office) == ["Kept 31"]
+  })
 }
