@@ -43,7 +43,8 @@ pub fn Kind.is_gap(self) -> Bool { self is :unanswered | :unowned }
 
 pub fn Kind.is_past(self) -> Bool { self is not :upcoming | :vacant }
 
-pub data Segment { span: Span, kind: Kind, owners: List<Named> }
+// `reworded_days` is how many of its days are kept under earlier words.
+pub data Segment { span: Span, kind: Kind, owners: List<Named>, reworded_days: Int }
 
 pub fn Segment.text(self) -> Text {
   heading: Text = "{@span.text()} · {@kind.label}"

@@ -130,6 +130,7 @@ fn segment(db: State, stretch: Stretch, is_past: Bool) -> Segment {
     span: stretch.span,
     kind: kind_of(stretch.status, is_past, is_owned: not stretch.owner_ids.is_empty()),
     owners: stretch.owner_ids.map(id => people.named(db, id)).sorted_by(person => person.name),
+    reworded_days: 0,
   }
 }
 

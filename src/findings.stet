@@ -154,7 +154,7 @@ fn finding(dossier: Dossier, segment: Segment) -> Finding? {
     found.promise_id == dossier.id and found.shows(dossier.promise, segment)
   }
 
-  Segment { span, kind, owners } = segment
+  Segment { span, kind, owners, .. } = segment
   Finding {
     id: "{dossier.id} {span.first}",
     concern: try concern_of(kind, have_all_left: owners.all(owner => owner.has_left)),

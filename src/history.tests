@@ -79,7 +79,7 @@ test "each part of a description keeps its old words, and only a new meaning mar
   })
 }
 
-pub fn redescribe(office: Office, description: Description) {
+fn redescribe(office: Office, description: Description) {
   was = Details { description: office.view().description, term: office.view().term.dates() }
   edited = Edit.of(was, Details { ..was, description })
   _ = office.admin.send(Server.promises.change(office.promise_id, edited))

@@ -35,6 +35,8 @@ spec fn ShownStatement.is_true(self, db: State, promise_id: Str) -> Bool {
     and @kind.name == saved.verdict.name
     and @note == saved.note
     and (@withdrawal is none) == (saved.withdrawal is none)
+    and db.promises.row(promise_id) is some(promise)
+    and @is_reworded_since != truth.reads_as_when_made(db, promise_id, promise, @id)
 }
 
 pub data PromiseView {

@@ -9,8 +9,8 @@ import ../share/segments { Segment }
 import ./account { signed_in }
 import ./main { play }
 import ./owners { Office, empty_office }
-import ./promises { add_promise, change_promise }
-import ./records { Assignment, Verdict }
+import ./promises { Details, add_promise }
+import ./records { Assignment, Clause, Description, Prose, Title, Verdict }
 import ./statements { statement_call }
 
 with scenarios
@@ -29,9 +29,24 @@ table Who | called: Str {
   bo      | "Bo"
 }
 
+// Two rows have the same meaning if they differ only in the contract's case and spacing.
+table Words | meaning: Int | contract: Title | clause: Clause | wording: Prose {
+  first     | 1            | "Depot lease"   | "7.2"          | ""
+  respelled | 1            | "depot  LEASE"  | "7.2"          | ""
+  moved     | 2            | "Depot lease"   | "7.3"          | ""
+  raised    | 3            | "Depot lease"   | "7.2"          | "For 5m"
+}
+
 data Post { owner: Who, days: Days }
-data Said { author: Who, verdict: Verdict, days: Days, withdrawn_by: Who? = none }
-data Pledge { title: Text, term: Days, posts: List<Post> = [], said: List<Said> = [] }
+data Said { author: Who, verdict: Verdict, days: Days, meaning: Int, withdrawn_by: Who? = none }
+
+data Pledge {
+  title: Text,
+  term: Days,
+  words: Words = :first,
+  posts: List<Post> = [],
+  said: List<Said> = [],
+}
 
 fn Said.stands(self) -> Bool { @withdrawn_by is none }
 
@@ -74,6 +89,11 @@ fn Model.status(self, pledge: Pledge, day: Int) -> Str {
   if verdicts.has(:kept) { return "Kept" }
   if verdicts.has(:unknown) { return "Unknown" }
   if is_owned { "Gap: no statement" } else { "Gap: no owner" }
+}
+
+fn Model.is_reworded(self, pledge: Pledge, day: Int) -> Bool {
+  vouching = pledge.said.filter(it => it.stands() and it.verdict is :kept and it.days.has(day))
+  @status(pledge, day) == "Kept" and vouching.all(it => it.meaning != pledge.words.meaning)
 }
 
 // A line for each day of each promise that `counts` accepts.
@@ -145,6 +165,25 @@ fn Office.saved(self, post: Post) -> Assignment {
     else panic("that assignment is missing")
 }
 
+fn Office.save(self, pledge: Pledge) {
+  Pledge { title, words, term, .. } = pledge
+  description = Description {
+    title: Title(title),
+    contract: words.contract,
+    clause: words.clause,
+    wording: words.wording,
+  }
+
+  was = Details { description: @view().description, term: @view().term.dates() }
+  edited = Edit.of(was, Details { description, term: term.span().dates() })
+  _ = @admin.send(Server.promises.change(@promise_id, edited))
+}
+
+fn Model.reworded_days(self, title: Str, span: Span) -> Int {
+  pledge = @pledges.first_where(it => it.title == title) else panic("there's no such promise")
+  every_day().count(day => span.has(day_zero + day) and @is_reworded(pledge, day))
+}
+
 fn compare_for_administrator(admin: TestClient, model: Model) {
   expect board_of(admin) == model.lines((_, _) => true)
 
@@ -161,6 +200,14 @@ fn compare_for_administrator(admin: TestClient, model: Model) {
 
   expect rows[1..].flat_map(row => lines_of(row[2], days.span(row[3], row[4]), row[6], row[7]))
     == model.lines((_, day) => day < model.today)
+
+  for row in rows[1..] {
+    expect row.last()?.to_int() == model.reworded_days(row[2], days.span(row[3], row[4]))
+  }
+
+  for row in admin.send(Server.board.get()).contracts.flat_map(contract => contract.rows) {
+    expect row.segments.all(it => it.reworded_days == model.reworded_days(row.title, it.span))
+  }
 }
 
 fn compare_for_owner(office: Office, who: Who, model: Model) {
@@ -195,6 +242,7 @@ type Change =
   | hand_over(u8, Who, NearDay)
   | remove(u8)
   | change_term(Days)
+  | reword(Words)
   | say(Who, Verdict, Days)
   | say_own_days(u8, Verdict)
   | withdraw(u8, Who)
@@ -274,10 +322,14 @@ fn changed(office: Office, model: Model, was: Pledge, change: Change) -> Pledge 
     }
     :change_term(term) => {
       next.term = term
-      settle(model, was, next, true, () => change_promise(office, was.title, term.span()))
+      settle(model, was, next, true, () => office.save(next))
+    }
+    :reword(words) => {
+      next.words = words
+      settle(model, was, next, true, () => office.save(next))
     }
     :say(author, verdict, period) => {
-      next.said.push(Said { author, verdict, days: period })
+      next.said.push(Said { author, verdict, days: period, meaning: was.words.meaning })
       settle(model, was, next, period.last < model.today and not model.gone.has(author), () => {
         _ = office.client(author).send(statement_call(office, verdict, period.span()))
       })

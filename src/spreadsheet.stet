@@ -87,11 +87,12 @@ fn sheet_of(all: [Line]) -> csv.Writer {
 }
 
 fn Line.cells(self) -> List<Text> {
-  claim result.size == 8 and result[0] == @contract and result[2] == @description.title
+  claim result.size == 9 and result[0] == @contract and result[2] == @description.title
   claim Date.parse(result[3])?.day_number() == @segment.span.first
   claim Date.parse(result[4])?.day_number() == @segment.span.last
   claim result[5].to_int() == @segment.span.last - @segment.span.first + 1
   claim result[6] == @segment.kind.label and result[7] == segments.roll_call(@segment.owners)
+  claim result[8].to_int() == @segment.reworded_days
 
   // The sign keeps a spreadsheet from reading clause 7.10 as the number 7.1.
   clause: Text = if @description.clause.is_blank() { "" } else { "§{@description.clause}" }

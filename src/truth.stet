@@ -1,9 +1,10 @@
 // What a screen has to say about a promise, in terms of the saved rows and nothing else. The claims
 // on the board, the list of gaps and the spreadsheet all end here. None of this is built.
+import ../share/days { Span }
 import ../share/segments { Kind, Named, Segment }
 import ./access
 import ./holding { held_on }
-import ./records { Promise, Verdict }
+import ./records { Description, Promise, Verdict }
 import ./state { State }
 
 // Whether a statement that hasn't been withdrawn gives this verdict for the day.
@@ -29,6 +30,42 @@ pub spec fn kind_on(db: State, id: Str, promise: Promise, today: Int, day: Int) 
   if is_said(db, id, :kept, day) { return :kept }
   if is_said(db, id, :unknown, day) { return :unknown }
   if is_owned(promise, day) { :unanswered } else { :unowned }
+}
+
+pub spec fn are_same_words(one: Description, other: Description) -> Bool {
+  one.title == other.title
+    and one.wording == other.wording
+    and one.clause == other.clause
+    and records.is_same_contract(one.contract, other.contract)
+}
+
+// Whether the promise reads now as it did when that statement was made. Ids are given out in order,
+// so its version then is the last with a lower id.
+pub spec fn reads_as_when_made(db: State, id: Str, promise: Promise, statement_id: Str) -> Bool {
+  any version_id: Text {
+    db.versions.row((id, version_id)) is some(version)
+      and version_id < statement_id
+      and are_same_words(version.promise.description, promise.description)
+      and every later_id: Text {
+        if version_id < later_id < statement_id { db.versions.row((id, later_id)) is none }
+      }
+  }
+}
+
+// Whether a "kept" stands on the day whose author read the words that the promise has now.
+pub spec fn is_kept_as_worded(db: State, id: Str, promise: Promise, day: Int) -> Bool {
+  any statement_id: Text {
+    access.on_record(db, id, statement_id) is some(statement)
+      and statement.withdrawal is none
+      and statement.verdict == :kept
+      and statement.span.first <= day <= statement.span.last
+      and reads_as_when_made(db, id, promise, statement_id)
+  }
+}
+
+pub spec fn reworded_days(db: State, id: Str, promise: Promise, kind: Kind, span: Span) -> Int {
+  if kind != :kept { return 0 }
+  range_list(span.first, span.last + 1).count(day => not is_kept_as_worded(db, id, promise, day))
 }
 
 // A past day needs attention unless it was kept. One that's still to come does unless it has an
@@ -59,7 +96,7 @@ pub spec fn are_owners_on(db: State, promise: Promise, day: Int, owners: [Named]
 }
 
 pub spec fn is_true(db: State, id: Str, promise: Promise, today: Int, segment: Segment) -> Bool {
-  every day in segment.span.first..=segment.span.last {
+  segment.reworded_days == reworded_days(db, id, promise, segment.kind, segment.span) and every day in segment.span.first..=segment.span.last {
     segment.kind == kind_on(db, id, promise, today, day)
       and are_owners_on(db, promise, day, segment.owners)
   }
