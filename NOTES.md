@@ -1,10 +1,9 @@
 # Notes
 
 ## Open questions
-Questions 10 to 12 are ways in which one administrator can make the record mislead. Each has been tried, and no rule stops it. **Please settle them before anyone relies on the record in an audit.**
+Questions 10 and 12 are ways in which one administrator can make the record mislead. Each has been tried, and no rule stops it. **Please settle them before anyone relies on the record in an audit.**
 
 10. **May two people have the same name?** Yes, and a change of name isn't recorded. So an administrator can rename themselves "Ann", and their statements then can't be told from hers. Two real Anns can't be told apart in the gaps or the spreadsheet either. The alternatives are unique names, or showing email addresses to everyone who shares a promise.
-11. **Does "kept" carry over when a promise is reworded?** Yes. Only the promise's own screen marks the earlier statements, and not if just the contract or the clause changed. The board and the spreadsheet show those days as kept under words that nobody vouched for. The alternatives are to mark them everywhere, or to make them gaps again, even after a typo is mended.
 12. **Should a deletion or a change of time zone leave a trace?** Neither does in the app. A promise that nobody has checked in on can be deleted with all its gaps, however old, and its history can no longer be read. An administrator who is an owner can move the zone east, speak for what was today, and move it back. The alternative is a company-wide history that lists both.
 
 ## Rules that always hold
@@ -38,6 +37,7 @@ Questions 10 to 12 are ways in which one administrator can make the record misle
 - Kept outranks unknown, so an owner who finds the evidence later can settle the matter.
 - A day with no statement is a gap, even if it's a single day.
 - A gap names everyone who owned the promise on those days, or says that nobody did. It's split wherever the owners change.
+- The board and the spreadsheet never count a day as kept under words that nobody vouched for without saying so.
 
 ## Other rules
 - A period includes both its first and its last day.
@@ -52,7 +52,10 @@ Questions 10 to 12 are ways in which one administrator can make the record misle
 - A longer term is refused if it would give days to someone who has left, until an administrator shortens their assignment.
 - Sending an invitation again changes nobody's name or role.
 - A deletion is refused if the promise or its owners changed after the administrator saw them.
-- A check-in is refused if the promise's description changed after the owner read it. An earlier statement goes on counting when the title or the wording changes, and is marked as made before that.
+- A check-in is refused if the promise's description changed after the owner read it.
+- A statement is under earlier words if the title, wording, clause or contract differs now from when it was made, apart from the contract's case and spacing. It goes on counting, and the promise's screen marks it.
+- A day that shows as kept is under earlier words if every standing "kept" on it is, so vouching again clears the mark. That changes no percentage or stretch.
+- A promise's row on the board, its own screen and the board's total say how many such days there are, if any. The spreadsheet's last column has the count for each row, or 0.
 - Everyone who can see a promise can see its history.
 - Only an administrator changes a name, and earlier statements then show the new one.
 - An administrator can remind an owner once a day, while days are waiting for them. The mail names no promise.

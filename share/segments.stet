@@ -55,6 +55,12 @@ pub fn days_of(timeline: [Segment], counts: fn(Kind) -> Bool) -> Int {
   timeline.filter(segment => counts(segment.kind)).sum(segment => segment.span.day_count())
 }
 
+// Says how many days are kept under earlier words, if there are any.
+pub fn rewording_text(timeline: [Segment]) -> Text? {
+  day_count = timeline.sum(segment => segment.reworded_days)
+  if day_count == 0 { none } else { "{days.count_text(day_count)} kept under earlier words" }
+}
+
 // This rounds down, so that 100% means every single day. It's none if no day has passed.
 pub fn percent_kept(timeline: [Segment]) -> Int? {
   claim (result is none) == every segment in timeline { not segment.kind.is_past() }

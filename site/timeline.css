@@ -56,6 +56,7 @@ h2 + .lane, .lane + .lane { border-top: 1px solid var(--border) }
 .lane-name a:hover { text-decoration: underline }
 .lane-name small { color: var(--muted-foreground) }
 .lane-notes { display: flex; flex-wrap: wrap; justify-content: end; gap: 0.25rem }
+.badge.reworded { max-width: 100%; white-space: normal }
 .axis-lane {
   position: sticky;
   top: var(--look-bars);

@@ -54,6 +54,12 @@ pub fn version_ids(db: State, user: User, promise_id: Str) -> List<Text> {
     }
   }
 
+  claim if succeeds {
+    every i, id in result {
+      every earlier in result[..i] { earlier < id }
+    }
+  }
+
   _ = promise(db, user, promise_id)
   db.versions.all().under(promise_id).keys().map(key => key.1)
 }
@@ -112,15 +118,13 @@ pub fn statements(db: State, user: User, promise_id: Str) -> List<(Text, Stateme
 pub fn gists(db: State, user: User, promise_id: Str) -> List<Gist> {
   claim succeeds == is_entitled(db, user, promise_id)
   claim if succeeds {
-    every gist in result {
-      any id: Text { on_record(db, promise_id, id)?.gist() == gist }
-    }
+    every gist in result { on_record(db, promise_id, gist.id)?.gist(gist.id) == gist }
   }
 
   claim if succeeds {
     every key, _ in db.statements.contents() {
       if key.0 == promise_id {
-        on_record(db, promise_id, key.1) is some(saved) and result.has(saved.gist())
+        on_record(db, promise_id, key.1) is some(saved) and result.has(saved.gist(key.1))
       }
     }
   }
@@ -129,7 +133,7 @@ pub fn gists(db: State, user: User, promise_id: Str) -> List<Gist> {
   reader = private_rows.read_as(promise_id)
   db.statements.all().under(promise_id).keys().map(key => {
     row = db.statements.get(key) else panic("a walk's keys have rows")
-    row.read(reader)?.gist() else panic("a statement belongs to its promise")
+    row.read(reader)?.gist(key.1) else panic("a statement belongs to its promise")
   })
 }
 

@@ -53,3 +53,19 @@ pub fn last_day_alike(spans: [Span], within: Span) -> Int {
 
   last
 }
+
+// Counts the days of `within` that none of the spans has.
+pub fn count_uncovered(spans: [Span], within: Span) -> Int {
+  claim result == range_list(within.first, within.last + 1).count(day => not covers(spans, day))
+
+  var count = 0, next: Int = within.first
+  while days.span_of(next, within.last) is some(rest) {
+    invariant within.first <= next <= within.last + 1
+    invariant count == range_list(within.first, next).count(day => not covers(spans, day))
+
+    next = last_day_alike(spans, rest) + 1
+    if not covers(spans, rest.first) { count += next - rest.first }
+  }
+
+  count
+}

@@ -1,8 +1,10 @@
 // Gathers what's known about a promise, for the screens to draw on.
 import server/backend { User }
-import ../share/days { Day }
+import ../share/days { Day, Span }
 import ../share/segments { Kind, Segment }
 import ./access
+import ./coverage
+import ./history
 import ./people
 import ./records { Gist, Promise, Verdict }
 import ./state { State }
@@ -85,15 +87,45 @@ fn gather(db: State, user: User, id: Str, contract: Str, promise: Promise, today
     }
   }
 
-  Dossier { id, contract, promise, segments: segments_of(db, id, promise, said, today) }
+  compared = history.compare_words(db, user, id, promise)
+  as_worded = days_kept_as_worded(said, compared)
+  Dossier { id, contract, promise, segments: segments_of(db, id, promise, said, as_worded, today) }
 }
 
-fn segments_of(db: State, id: Str, promise: Promise, said: [Gist], today: Day) -> List<Segment> {
+// The days that have a standing "kept" under the words that the promise has now.
+fn days_kept_as_worded(said: [Gist], compared: [(Text, Bool)]) -> List<Span> {
+  claim every day: Int {
+    coverage.covers(result, day) == any it in said {
+      it.stands()
+        and it.verdict == :kept
+        and it.span.has(day)
+        and not history.is_reworded_since(compared, it.id)
+    }
+  }
+
+  vouching = said.filter(
+    it => it.stands() and it.verdict == :kept and not history.is_reworded_since(compared, it.id)
+  )
+  coverage.joined(vouching.map(it => it.span))
+}
+
+fn segments_of(
+  db: State,
+  id: Str,
+  promise: Promise,
+  said: [Gist],
+  as_worded: [Span],
+  today: Day,
+) -> List<Segment> {
   proved require db.promises.row(id) == promise
   proved require every verdict: Verdict {
     every day: Int {
       timeline.is_said(said, verdict, day) == truth.is_said(db, id, verdict, day)
     }
+  }
+
+  proved require every day: Int {
+    coverage.covers(as_worded, day) == truth.is_kept_as_worded(db, id, promise, day)
   }
 
   claim truth.is_timeline(db, id, today, result)
@@ -110,14 +142,20 @@ fn segments_of(db: State, id: Str, promise: Promise, said: [Gist], today: Day) -
     owned_days_list_an_owner(stretch, promise, [])
   }
 
-  earlier = past.map(stretch => segment(db, stretch, is_past: true))
-  later = ahead.map(stretch => segment(db, stretch, is_past: false))
+  earlier = past.map(stretch => segment(db, stretch, as_worded, is_past: true))
+  later = ahead.map(stretch => segment(db, stretch, as_worded, is_past: false))
+  prove every it in earlier {
+    it.reworded_days == truth.reworded_days(db, id, promise, it.kind, it.span)
+  } by {
+    uncovered_days_are_reworded(db, id, promise, as_worded, it.span)
+  }
+
   prove every it in earlier { truth.is_true(db, id, promise, today, it) }
   prove every it in later { truth.is_true(db, id, promise, today, it) }
   earlier + later
 }
 
-fn segment(db: State, stretch: Stretch, is_past: Bool) -> Segment {
+fn segment(db: State, stretch: Stretch, as_worded: [Span], is_past: Bool) -> Segment {
   claim result.span == stretch.span
   claim result.kind == kind_of(stretch.status, is_past, not stretch.owner_ids.is_empty())
   claim every id: Text {
@@ -125,12 +163,24 @@ fn segment(db: State, stretch: Stretch, is_past: Bool) -> Segment {
   }
 
   claim every owner in result.owners { truth.is_named(db, owner) }
+  claim result.reworded_days
+    == if result.kind == :kept {
+      range_list(stretch.span.first, stretch.span.last + 1)
+        .count(day => not coverage.covers(as_worded, day))
+    } else {
+      0
+    }
 
+  kind = kind_of(stretch.status, is_past, is_owned: not stretch.owner_ids.is_empty())
   Segment {
     span: stretch.span,
-    kind: kind_of(stretch.status, is_past, is_owned: not stretch.owner_ids.is_empty()),
+    kind,
     owners: stretch.owner_ids.map(id => people.named(db, id)).sorted_by(person => person.name),
-    reworded_days: 0,
+    reworded_days: if kind is :kept {
+      coverage.count_uncovered(as_worded, stretch.span)
+    } else {
+      0
+    },
   }
 }
 
@@ -157,4 +207,19 @@ proof fn owned_days_list_an_owner(stretch: Stretch, promise: Promise, said: [Gis
   claim lists_an_owner_if_owned(stretch, promise)
 
   if stretch.owner_ids.size > 0 { prove stretch.owner_ids.has(stretch.owner_ids[0]) }
+}
+
+proof fn uncovered_days_are_reworded(
+  db: State,
+  id: Str,
+  promise: Promise,
+  as_worded: [Span],
+  span: Span,
+) {
+  require every day: Int {
+    coverage.covers(as_worded, day) == truth.is_kept_as_worded(db, id, promise, day)
+  }
+
+  claim truth.reworded_days(db, id, promise, :kept, span)
+    == range_list(span.first, span.last + 1).count(day => not coverage.covers(as_worded, day))
 }

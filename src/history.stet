@@ -4,6 +4,7 @@ import ../share/days { Day, Span }
 import ./access
 import ./records { Assignment, Description, Promise }
 import ./state { State }
+import ./truth
 
 pub data Event { key id: Text, by: Text, day: Day, changes: List<Text> }
 
@@ -77,21 +78,27 @@ fn spans_by_id(assignments: [Assignment]) -> Map<Text, Span> {
   Map.of(assignments, it => (it.id, it.span))
 }
 
-// Each version's id, oldest first, and whether its title or wording differs from `now`'s.
-pub fn compare_words(
-  db: State,
-  user: User,
-  promise_id: Str,
-  now: Description,
-) -> List<(Text, Bool)> {
+// Each version's id, oldest first, and whether its words are those of `now`. Every timeline needs
+// this, so it reads the versions where they are, and copies none.
+pub fn compare_words(db: State, user: User, promise_id: Str, now: Promise) -> List<(Text, Bool)> {
+  claim succeeds
+    == (db.promises.row(promise_id) is not none and access.is_entitled(db, user, promise_id))
+  claim if succeeds {
+    every id: Text {
+      is_reworded_since(result, id) != truth.reads_as_when_made(db, promise_id, now, id)
+    }
+  }
+
   access.version_ids(db, user, promise_id).map(id => {
-    was = access.version(db, user, promise_id, id).promise.description
-    (id, was.title != now.title or was.wording != now.wording)
+    is_alike =
+      db.versions.read((promise_id, id), it => it.promise.description.reads_as(now.description))
+    (id, is_alike == true)
   })
 }
 
-// Whether the promise's title or wording was different when a statement was made. Ids are given out
-// in order, so the versions from before it are those with a lower id.
+// Whether the promise's words were different when a statement was made. Ids are given out in order,
+// so the versions from before it are those with a lower id.
 pub fn is_reworded_since(compared: [(Text, Bool)], statement_id: Str) -> Bool {
-  compared.last_where(it => it.0 < statement_id)?.1 == true
+  earlier_count = compared.partition_point(it => it.0 < statement_id)
+  earlier_count == 0 or not compared[earlier_count - 1].1
 }

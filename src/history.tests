@@ -67,9 +67,14 @@ test "each part of a description keeps its old words, and only a new meaning mar
       (
         Description { ..first, contract: "Yard lease" },
         "Changed the contract, which was “Depot lease”.",
+        true,
+      ),
+      (
+        Description { ..first, contract: "DEPOT lease" },
+        "Changed the contract, which was “Depot lease”.",
         false,
       ),
-      (Description { ..first, clause: "7.3" }, "Changed the clause, which was “7.2”.", false),
+      (Description { ..first, clause: "7.3" }, "Changed the clause, which was “7.2”.", true),
     )
 
     redescribe(office, second)

@@ -1,6 +1,6 @@
 // Who held a promise on which days, which decides what each person may speak for.
 import ../share/days { Day, Span }
-import ./records { Assignment, Gist, Promise }
+import ./records { Assignment, Promise }
 
 // Someone holds a promise on a day when it's in force and is assigned to them.
 pub spec fn held_on(promise: Promise, person_id: Str, day: Int) -> Bool {
@@ -31,12 +31,10 @@ pub fn first_day_not_held(promise: Promise, person_id: Str, span: Span) -> Day? 
 }
 
 // Whether a statement's author held the promise on every day that they spoke for.
-pub fn was_held(promise: Promise, statement: Gist) -> Bool {
-  claim result == (every day in statement.span.first..=statement.span.last {
-    held_on(promise, statement.author_id, day)
-  })
+pub fn was_held(promise: Promise, author_id: Str, span: Span) -> Bool {
+  claim result == (every day in span.first..=span.last { held_on(promise, author_id, day) })
 
-  first_day_not_held(promise, statement.author_id, statement.span) is none
+  first_day_not_held(promise, author_id, span) is none
 }
 
 // The first day that an assignment of `edited` gives its owner, and that they didn't hold before.

@@ -81,7 +81,7 @@ export query get(user: User, db: State, now: Now, id: Text) -> PromiseView {
   Dossier { promise, segments, .. } = dossier
   statements = access.statements(db, user, id)
   vouched = access.days_vouched(db, user, id, user.id)
-  compared = history.compare_words(db, user, id, promise.description)
+  compared = history.compare_words(db, user, id, promise)
   PromiseView {
     id,
     today,

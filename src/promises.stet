@@ -77,13 +77,15 @@ fn check_statements_are_backed(db: State, staff: Staff, id: Str, edited: Promise
     every key, row in db.statements.contents() {
       if key.0 == id {
         row.read(private_rows.read_as(id)) is some(statement)
-          and (not statement.stands() or holding.was_held(edited, statement.gist()))
+          and (not statement.stands()
+            or holding.was_held(edited, statement.author_id, statement.span))
       }
     }
   }
 
   on_record = access.gists(db, User.of_staff(staff), id)
-  stranded = on_record.first_where(it => it.stands() and not holding.was_held(edited, it))
+  stranded =
+    on_record.first_where(it => it.stands() and not holding.was_held(edited, it.author_id, it.span))
   if stranded is some(statement) {
     author = db.name_of(statement.author_id)
     fail calls.invalid(

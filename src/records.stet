@@ -27,6 +27,13 @@ pub spec fn is_same_contract(one: Str, other: Str) -> Bool {
       and contract_key(one) == contract_key(other))
 }
 
+pub fn Description.reads_as(self, other: Description) -> Bool {
+  @title == other.title
+    and @clause == other.clause
+    and @wording == other.wording
+    and (@contract == other.contract or contract_key(@contract) == contract_key(other.contract))
+}
+
 // The name that each contract is shown under, by its key, which is the first of its spellings.
 pub fn first_spellings(contracts: [Text]) -> Map<Text, Text> {
   claim every key, name in result { contract_key(name) returns _ and contract_key(name) == key }
@@ -106,6 +113,7 @@ pub fn Statement.stands(self) -> Bool { @withdrawal is none }
 // A statement without its words. A company's notes can add up to more than a request has room for,
 // so code that doesn't show them works from these.
 pub data Gist {
+  id: Text,
   author_id: Text,
   span: Span,
   verdict: Verdict,
@@ -115,8 +123,9 @@ pub data Gist {
 
 pub fn Gist.stands(self) -> Bool { @withdrawn_by_id is none }
 
-pub fn Statement.gist(self) -> Gist {
+pub fn Statement.gist(self, id: Str) -> Gist {
   Gist {
+    id,
     author_id: @author_id,
     span: @span,
     verdict: @verdict,

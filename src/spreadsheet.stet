@@ -79,7 +79,15 @@ fn lines_of(dossier: Dossier) -> List<Line> {
 fn sheet_of(all: [Line]) -> csv.Writer {
   var sheet = csv.Writer.for_people(',', [:words, :words, :words])
   sheet.write_row([
-    "Contract", "Clause", "Promise", "First day", "Last day", "Days", "Status", "Owner then",
+    "Contract",
+    "Clause",
+    "Promise",
+    "First day",
+    "Last day",
+    "Days",
+    "Status",
+    "Owner then",
+    "Days kept under earlier words",
   ])
   for line in all { sheet.write_row(line.cells()) }
 
@@ -105,6 +113,7 @@ fn Line.cells(self) -> List<Text> {
     "{@segment.span.day_count()}",
     @segment.kind.label,
     segments.names_text(@segment.owners),
+    "{@segment.reworded_days}",
   ]
 }
 

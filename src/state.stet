@@ -163,7 +163,7 @@ fn State.is_fairly_made(
     and statement.made_at == now
     and statement.stands()
     and statement.span.last < @day_of(now)
-    and holding.was_held(promise, statement.gist())
+    and holding.was_held(promise, statement.author_id, statement.span)
 }
 
 // Nothing but the withdrawal changes, and it's in the user's name. Authors withdraw their own
@@ -234,7 +234,8 @@ fn State.backs_statements(self, promise_id: Str) -> Bool {
     result == every key, row in @statements.contents() {
       if key.0 == promise_id {
         row.read(private_rows.read_as(promise_id)) is some(statement)
-          and (not statement.stands() or holding.was_held(saved, statement.gist()))
+          and (not statement.stands()
+            or holding.was_held(saved, statement.author_id, statement.span))
       }
     }
   }
@@ -244,7 +245,7 @@ fn State.backs_statements(self, promise_id: Str) -> Bool {
   @statements.all().under(promise_id).keys().all(key => {
     row = @statements.get(key) else return false
     statement = row.read(reader) else return false
-    not statement.stands() or holding.was_held(promise, statement.gist())
+    not statement.stands() or holding.was_held(promise, statement.author_id, statement.span)
   })
 }
 

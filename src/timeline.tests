@@ -10,6 +10,7 @@ fn promise_of(term: Span, owners: [(Str, Span)]) -> Promise {
 
 fn said(verdict: Verdict, period: Span, is_withdrawn: Bool = false) -> Gist {
   Gist {
+    id: "",
     author_id: "ann",
     span: period,
     verdict,

@@ -96,10 +96,11 @@ pub spec fn are_owners_on(db: State, promise: Promise, day: Int, owners: [Named]
 }
 
 pub spec fn is_true(db: State, id: Str, promise: Promise, today: Int, segment: Segment) -> Bool {
-  segment.reworded_days == reworded_days(db, id, promise, segment.kind, segment.span) and every day in segment.span.first..=segment.span.last {
-    segment.kind == kind_on(db, id, promise, today, day)
-      and are_owners_on(db, promise, day, segment.owners)
-  }
+  segment.reworded_days == reworded_days(db, id, promise, segment.kind, segment.span)
+    and every day in segment.span.first..=segment.span.last {
+      segment.kind == kind_on(db, id, promise, today, day)
+        and are_owners_on(db, promise, day, segment.owners)
+    }
 }
 
 // Whether each segment begins on the day after the one before it ends.
@@ -129,4 +130,21 @@ pub proof fn no_day_is_missed(timeline: [Segment], first: Int, last: Int) {
   if timeline.size > 1 {
     no_day_is_missed(timeline[1..], timeline[1].span.first, last)
   }
+}
+
+// The harm, worded apart from the rest: a day is never shown as kept with no warning, unless
+// someone has vouched for it under the words that the promise has now.
+pub proof fn no_rewording_goes_unseen(
+  db: State,
+  id: Str,
+  promise: Promise,
+  today: Int,
+  shown: Segment,
+  day: Int,
+) {
+  require is_true(db, id, promise, today, shown)
+  require shown.kind == :kept and shown.reworded_days == 0 and shown.span.has(day)
+  claim is_kept_as_worded(db, id, promise, day)
+
+  prove range_list(shown.span.first, shown.span.last + 1)[day - shown.span.first] == day
 }

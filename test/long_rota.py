@@ -1,5 +1,5 @@
 #!/usr/bin/env python3
-"""Gives the built server a promise that has been assigned a day at a time for four years, and opens its screen."""
+"""Gives the built server a promise that has been assigned a day at a time for four years, and opens its screens."""
 from built_server import call, day, running, timed
 
 DAYS = 4 * 365
@@ -15,3 +15,12 @@ with running() as owner_id:
     assert len(timed("promise_view/get", id=promise_id)["assignments"]) == DAYS
     events = timed("history/of_promise", promise_id=promise_id)
     assert [len(event["changes"]) for event in events] == [1] * (DAYS + 1)
+
+    for offset in range(0, DAYS, 4):
+        check_in = {"first": day(offset), "last": day(offset + 2), "verdict": "kept", "note": ""}
+        call("statements/make", promise_id=promise_id, seen=description, check_in=check_in)
+    was = {"description": description, "term": term}
+    now = {**was, "description": {**description, "clause": "2"}}
+    call("promises/change", id=promise_id, edited={"was": was, "now": now})
+    segments = timed("board/get")["contracts"][0]["rows"][0]["segments"]
+    assert [segment["reworded_days"] for segment in segments] == [3, 0] * (DAYS // 4)

@@ -119,6 +119,9 @@ view PromiseLane(row: BoardRow, scale: Scale) {
       if @unknown_days > 0 {
         <span class="badge">"{days.count_text(@unknown_days)} unknown"</span>
       }
+      if segments.rewording_text(row.segments) is some(warning) {
+        <span class="badge warning reworded">{warning}</span>
+      }
     </div>
   </div>
 }

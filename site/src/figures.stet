@@ -11,6 +11,7 @@ pub view Figures(timeline: [Segment]) {
       <dt><span class="swatch kind-kept"></span>"Vouched for"</dt>
       <dd>{segments.percent_kept(timeline).map(percent => "{percent}%") else "–"}</dd>
       <dd>"{@kept_days.with_commas()} of {days.count_text(@past_days)} so far"</dd>
+      if segments.rewording_text(timeline) is some(warning) { <dd class="warning">{warning}</dd> }
     </div>
     for kind in [Kind.unanswered, Kind.unowned, Kind.broken, Kind.unknown] {
       stretch_count = timeline.count(segment => segment.kind == kind)
