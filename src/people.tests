@@ -1,9 +1,9 @@
 import test_tabs { css, open_tab }
-import server/scenarios { TestClient, anonymous, checkpoint, wait }
+import server/scenarios { TestClient, anonymous, checkpoint, start, wait }
 import ../share/days { span }
 import ./account { mailed_code, signed_in }
 import ./main { play }
-import ./owners { open_office }
+import ./owners { march_office, open_office }
 import ./people
 import ./reset
 import ./roles { Role }
@@ -20,6 +20,14 @@ pub fn id_of(staff: TestClient, name: Str) -> Text {
   everyone = staff.send(Server.people.list())
   copy (everyone.first_where(it => it.email == "{name.lower_ascii()}@example.com")
     else panic("not listed")).id
+}
+
+// `name` is the one in their address.
+pub fn give_name(staff: TestClient, name: Str, new_name: Name) {
+  id = id_of(staff, name)
+  was = staff.send(Server.people.list()).first_where(it => it.id == id)?.name
+    else panic("not listed")
+  _ = staff.send(Server.people.rename(id, Edit.of(was, new_name)))
 }
 
 test "an administrator invites another, demotes them, and disables them" with scenarios, test_tabs {
@@ -152,5 +160,54 @@ test "sending an invitation again changes no account, whatever has happened sinc
     expect admin.send(Server.people.list()) == accounts
     is_still_invited = meanwhile is :nothing | :rename | :promote
     expect pressed.outgoing_calls("MAIL cy@example.com").size == Int(is_still_invited)
+  })
+}
+
+test "nobody is given the name of someone else, even one who has left" with scenarios {
+  play(() => {
+    office = march_office()
+    dee = office.admin
+    if each(false, true) { dee.send(Server.people.set_disabled(office.ann_id, true)) }
+    expect give_name(dee, "Dee", " ann ") fails e
+      and e.message == "Someone else already has that name."
+    expect give_name(dee, "Dee", "nobody") fails e
+      and e.message == "“Nobody” is for days that have no owner, so choose another name."
+    expect dee.send(Server.people.invite("ANN", "other@example.com", :owner)) fails e
+      and e.message == "Someone else already has that name."
+    give_name(dee, "Ann", "ANN")
+    expect dee.send(Server.people.list()).map(it => Text(it.name))
+      == ["Administrator", "ANN", "Bo", "Dee"]
+  })
+}
+
+test "an invitation holds its name until it's canceled" with scenarios, test_tabs {
+  play(() => {
+    admin = signed_in("admin")
+    admin.send(Server.people.invite("Cy", "cu@example.com", :owner))
+    (tab, since) = (admin.open_tab("/people"), checkpoint())
+    tab.click("Invite someone")
+    tab.type("Their name", "Cy")
+    tab.type("Their email", "cy@example.com")
+    tab.click("Invite")
+    expect tab.is_visible("Someone else already has that name.")
+    wait(20s)
+    expect since.outgoing_calls("MAIL cy@example.com").is_empty()
+
+    admin.send(Server.people.withdraw(id_of(admin, "cu")))
+    tab.click("Invite")
+    expect admin.send(Server.people.list()).map(it => it.email)
+      == ["admin@example.com", "cy@example.com"]
+  })
+}
+
+test "an administrator who is added at start-up gets the first free name" with scenarios {
+  play(() => {
+    give_name(signed_in("admin"), "admin", "ADMINISTRATOR")
+    start(["ADMIN_EMAIL=second@example.com"])
+    start(["ADMIN_EMAIL=third@example.com"])
+    give_name(signed_in("admin"), "admin", "Pat")
+    start(["ADMIN_EMAIL=fourth@example.com"])
+    expect signed_in("admin").send(Server.people.list()).map(it => Text(it.name))
+      == ["Pat", "Administrator 2", "Administrator 3", "Administrator"]
   })
 }
