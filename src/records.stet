@@ -11,6 +11,9 @@ pub type Title = Text
 pub type Clause = Text where it.char_count() <= 40, "Keep this to 40 characters."
 pub type Prose = Text where it.char_count() <= 4_000, "Keep this to 4,000 characters."
 
+// Two names have the same key if they differ only in case or spacing.
+pub fn name_key(name: Str) -> Text { unicode.words(unicode.name_key(name)).join(" ") }
+
 // Someone who has left keeps their row, since old assignments and statements still name them.
 pub data Person { name: Name, has_left: Bool = false, reminded_on: Day? = none }
 
@@ -18,7 +21,7 @@ pub data Person { name: Name, has_left: Bool = false, reminded_on: Day? = none }
 pub data Description { title: Title, contract: Title, clause: Clause, wording: Prose }
 
 // Promises are in the same contract if its name differs only in case or spacing.
-pub fn contract_key(contract: Str) -> Text { unicode.words(unicode.name_key(contract)).join(" ") }
+pub fn contract_key(contract: Str) -> Text { name_key(contract) }
 
 pub spec fn is_same_contract(one: Str, other: Str) -> Bool {
   one == other

@@ -77,6 +77,15 @@ pub State is saved_state.Stored {
     kept_named = tx.keeps_rule("a person's row is never removed", all_stay)
     proved require kept_named
 
+    // An earlier release let people share a name, so one that stays as it was isn't tested.
+    are_distinct = people.all_changes(before.people, (id, was, row) => {
+      person = row else return true
+      was?.name == person.name or after.is_unmistakable(tx.members, id, person.name)
+    })
+
+    kept_distinct = tx.keeps_rule("nobody is given someone else's name", are_distinct)
+    proved require kept_distinct
+
     may_change_promises = promises.all_changes(before.promises, (_, _, _) => is_administrator)
     kept_promises = tx.keeps_rule("only an administrator changes a promise", may_change_promises)
     proved require kept_promises
@@ -149,6 +158,16 @@ pub State is saved_state.Stored {
 }
 
 // ## What the rules ask
+
+// Someone who has left and has no account is an invitation that was canceled, which frees its name.
+fn State.is_unmistakable(self, accounts: members.Members, person_id: Str, name: Str) -> Bool {
+  key = records.name_key(name)
+  key != "nobody" and @people.all().to_list().all(((id, other)) => {
+    id == person_id
+      or records.name_key(other.name) != key
+      or (other.has_left and accounts.get(id) is none)
+  })
+}
 
 fn State.is_fairly_made(
   self,

@@ -78,6 +78,12 @@ test "a person's row is never removed" {
   expect not is_allowed("admin", current => current.people.remove("ann"))
 }
 
+test "nobody is given someone else's name" {
+  name: records.Name = each("Ann", " aNN\u{a0}", "NOBODY")
+  expect not is_allowed("admin", current => current.people.put("bo", Person { name }))
+  expect is_allowed("admin", current => current.people.put("ann", Person { name: "ANN" }))
+}
+
 test "only an administrator changes a promise" {
   user_id = each("ann", "admin")
   expect is_allowed(user_id, current => current.put_promise(user_id, "q", insurance()))
