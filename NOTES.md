@@ -1,9 +1,8 @@
 # Notes
 
 ## Open questions
-Questions 10 and 12 are ways in which one administrator can make the record mislead. Each has been tried, and no rule stops it. **Please settle them before anyone relies on the record in an audit.**
+Question 12 is a way in which one administrator can make the record mislead. It has been tried, and no rule stops it. **Please settle it before anyone relies on the record in an audit.**
 
-10. **May two people have the same name?** Yes, and a change of name isn't recorded. So an administrator can rename themselves "Ann", and their statements then can't be told from hers. Two real Anns can't be told apart in the gaps or the spreadsheet either. The alternatives are unique names, or showing email addresses to everyone who shares a promise.
 12. **Should a deletion or a change of time zone leave a trace?** Neither does in the app. A promise that nobody has checked in on can be deleted with all its gaps, however old, and its history can no longer be read. An administrator who is an owner can move the zone east, speak for what was today, and move it back. The alternative is a company-wide history that lists both.
 
 ## Rules that always hold
@@ -14,8 +13,11 @@ Questions 10 and 12 are ways in which one administrator can make the record misl
 - An **administrator** sees every promise and every gap. Only administrators change promises, owners, people and the company's settings.
 - An administrator can be an owner too, and has no more right to make a statement than any other owner.
 
+### Names
+- Nobody is given a name that someone else has, ignoring case and spacing, or the name "Nobody". People who have left or are only invited count, but a canceled invitation frees its name.
+
 ### Statements
-- Nobody speaks from someone else's account. Names can be shared (question 10).
+- Nobody speaks from someone else's account.
 - Nobody speaks for today, or for a day that's still to come.
 - Nobody speaks for a day on which they didn't hold the promise, which takes an assignment on a day when the promise was in force.
 - A statement is never edited or deleted. It can be withdrawn once, with a reason, and that can't be undone. It then stops counting, but stays on the record.
@@ -58,6 +60,8 @@ Questions 10 and 12 are ways in which one administrator can make the record misl
 - A promise's row on the board, its own screen and the board's total say how many such days there are, if any. The spreadsheet's last column has the count for each row, or 0.
 - Everyone who can see a promise can see its history.
 - Only an administrator changes a name, and earlier statements then show the new one.
+- An administrator who is added at start-up gets the first free name of "Administrator", "Administrator 2" and so on.
+- Names that an earlier release let people share, and statements that it accepted, stay as they are and block no other change. Changing only the case or spacing of a shared name is refused, as any rename to it is.
 - An administrator can remind an owner once a day, while days are waiting for them. The mail names no promise.
 - Filtering the gaps by an owner includes the days that they shared with someone else.
 - Contracts whose names differ only in case or spacing are shown as one, under the first spelling. A promise's own screen and its check-in keep what was typed for it.

@@ -1,5 +1,6 @@
 // Joining, signing in, and a user's own account.
 import calls
+import error
 import server/backend { Password, Session, User }
 import ../share/joining { anyone_may_join }
 import ./account_mail
@@ -32,6 +33,10 @@ export mutation join(
   if not anyone_may_join { fail calls.forbidden("You need an invitation to join.") }
   account_mail.check_can_send()
   backend.sign_up_with_code(edit session, email, password, code, database, (draft, user) => {
+    if not draft.state.is_name_free(draft.tx.members, user.id, name) {
+      fail error.conflict(code: "name_taken")
+    }
+
     draft.state.people.insert(user.id, Person { name })
   })
 }

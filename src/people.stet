@@ -23,9 +23,34 @@ pub fn add_first_admin() {
     database,
     Role.administrator.rank(),
     (draft, admin) => {
-      draft.state.people.insert(admin.id, Person { name: "Administrator" })
+      name = administrator_name(draft.state, draft.tx.members, admin.id)
+      draft.state.people.insert(admin.id, Person { name })
     },
   )
+}
+
+fn administrator_name(db: State, accounts: members.Members, id: Str) -> Name {
+  claim db.is_name_free(accounts, id, result)
+
+  var name: Name = "Administrator", number = 1
+  while not db.is_name_free(accounts, id, name) {
+    number += 1
+    name = "Administrator {number}"
+  }
+
+  name
+}
+
+// Anyone may keep the name that they have, even if an earlier release let them share it.
+fn check_name(db: State, accounts: members.Members, id: Str, name: Name) {
+  claim succeeds == (db.people.row(id)?.name == name or db.is_name_free(accounts, id, name))
+
+  if db.people.get(id)?.name == name or db.is_name_free(accounts, id, name) { return }
+  if records.name_key(name) == "nobody" {
+    fail calls.invalid("“Nobody” is for days that have no owner, so choose another name.")
+  }
+
+  fail calls.invalid("Someone else already has that name.")
 }
 
 pub fn named(db: State, id: Str) -> Named {
@@ -71,6 +96,7 @@ Invitation is backend.Change {
   fn save(self, staff: Staff, edit db: State, edit tx: Tx) {
     member = password_reset.invite(edit tx, @email, members.as_staff(staff), database)
     members.set_role(edit tx, member.id, @role.rank(), members.as_staff(staff), database)
+    check_name(db, tx.members, member.id, @name)
     reminded_on = db.people.get(member.id)?.reminded_on
     db.people.put(member.id, Person { name: @name, reminded_on })
   }
@@ -97,9 +123,16 @@ NewLink is backend.Change {
   }
 }
 
-export mutation rename(_: Staff, edit db: State, id: Text, change: Edit<Name>) -> Name {
+export mutation rename(
+  _: Staff,
+  edit db: State,
+  edit tx: Tx,
+  id: Text,
+  change: Edit<Name>,
+) -> Name {
   var person = db.people.get(id) else fail calls.not_found()
   person.name = change.over(person.name)
+  check_name(db, tx.members, id, person.name)
   db.people.put(id, person)
   person.name
 }

@@ -36,6 +36,23 @@ pub fn State.name_of(self, person_id: Str) -> Text { @people.get(person_id)?.nam
 // Whether this is someone who hasn't left.
 pub fn State.is_here(self, person_id: Str) -> Bool { @people.get(person_id)?.has_left == false }
 
+// Someone who has left and has no account is an invitation that was canceled, which frees its name.
+pub fn State.is_name_free(self, accounts: members.Members, person_id: Str, name: Str) -> Bool {
+  claim result
+    == (records.name_key(name) != "nobody" and every id, other in @people.contents() {
+      if id != person_id and records.name_key(other.name) == records.name_key(name) {
+        other.has_left and accounts.get(id) is none
+      }
+    })
+
+  key = records.name_key(name)
+  key != "nobody" and @people.all().to_list().all(((id, other)) => {
+    id == person_id
+      or records.name_key(other.name) != key
+      or (other.has_left and accounts.get(id) is none)
+  })
+}
+
 pub const database = saved_state.Database<State>.new()
 
 // Users sign in with an email address that they've shown is theirs. Their session is in a cookie.
@@ -80,7 +97,7 @@ pub State is saved_state.Stored {
     // An earlier release let people share a name, so one that stays as it was isn't tested.
     are_distinct = people.all_changes(before.people, (id, was, row) => {
       person = row else return true
-      was?.name == person.name or after.is_unmistakable(tx.members, id, person.name)
+      was?.name == person.name or after.is_name_free(tx.members, id, person.name)
     })
 
     kept_distinct = tx.keeps_rule("nobody is given someone else's name", are_distinct)
@@ -158,16 +175,6 @@ pub State is saved_state.Stored {
 }
 
 // ## What the rules ask
-
-// Someone who has left and has no account is an invitation that was canceled, which frees its name.
-fn State.is_unmistakable(self, accounts: members.Members, person_id: Str, name: Str) -> Bool {
-  key = records.name_key(name)
-  key != "nobody" and @people.all().to_list().all(((id, other)) => {
-    id == person_id
-      or records.name_key(other.name) != key
-      or (other.has_left and accounts.get(id) is none)
-  })
-}
 
 fn State.is_fairly_made(
   self,

@@ -87,7 +87,7 @@ pub view HandOverDialog(promise_id: Text, shown: ShownAssignment, today: Day, on
   </dialog.AlertDialog>
 }
 
-// The address is shown since two people may have the same name.
+// The address is shown since an earlier release let two people have the same name.
 view OwnerPicker(label: Str) {
   live everyone = Server.people.list()
   var typed = ""
