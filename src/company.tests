@@ -1,11 +1,11 @@
-import test_tabs { css }
+import test_tabs { BrowserTab, css }
 import time { Date }
-import server/scenarios { TestClient, wait }
+import server/scenarios { TestClient, kill, start, wait }
 import ../share/days { span }
 import ./account { signed_in }
 import ./main { play }
-import ./owners { Office, open_office }
-import ./people { invited }
+import ./owners { Office, march_office, open_office }
+import ./people { give_name, invited }
 import ./statements { say }
 import ./board
 import ./findings
@@ -79,5 +79,46 @@ test "days waiting for a reminder are counted in the company's time zone" {
       and e.message == "Nothing is waiting for Ann any more."
     wait(1h)
     expect office.admin.send(Server.reminders.list()).map(it => it.days_waiting) == [1]
+  })
+}
+
+// ## The company's history
+
+fn history_lines(tab: BrowserTab) -> List<Text> { tab.texts(css(".history p, .history small")) }
+
+test "a deletion, a change of time zone and a rename each leave a trace for administrators" {
+  play(() => {
+    office = march_office()
+    (dee, (eve, _)) = (office.admin, invited("Eve", :administrator))
+    deleting = office.open_promise(dee)
+    deleting.click("Delete")
+    deleting.click("Delete it")
+    deleting.close()
+    wait(5m)
+    move_to(dee, "Pacific/Kiritimati")
+    move_to(dee, "UTC")
+    wait(15h)
+    give_name(dee, "Ann", "Ann Lee")
+    expect give_name(dee, "Dee", "Eve") fails e and e.kind is :invalid
+    if each(false, true) {
+      kill()
+      start([])
+    }
+
+    tab = eve.open_tab("/")
+    tab.click("History")
+    expect history_lines(tab) == [
+      "Renamed “Ann” to “Ann Lee”.",
+      "Dee, on 2 Mar 2027 at 00:05 UTC",
+      "Changed the time zone from Pacific/Kiritimati to UTC.",
+      "Dee, on 1 Mar 2027 at 09:05 UTC",
+      "Changed the time zone from UTC to Pacific/Kiritimati.",
+      "Dee, on 1 Mar 2027 at 09:05 UTC",
+      "Deleted “Keep the site insured” from “Depot lease”. Its term was 1–31 Mar 2026.",
+      "Ann (now Ann Lee) had 1–31 Mar 2026.",
+      "Dee, on 1 Mar 2027 at 09:00 UTC",
+    ]
+    expect not office.ann.open_tab("/").is_visible("History")
+    expect office.ann.open_tab("/history").is_visible("Go to the board")
   })
 }
