@@ -9,6 +9,7 @@ import ./duties
 import ./history
 import ./promise_view
 import ./records { Assignment, Description, Person, Statement, Version, Withdrawal }
+import ./state { empty_state }
 
 const now = days.date("2027-03-01").start_of_day()
 pub const tight = tasks.Limits { memory: 1 << 20 }
@@ -21,7 +22,7 @@ fn insurance() -> Promise {
 
 // Ann has made 400 statements, whose notes take over 6 MB, spread over this many promises.
 pub fn with_long_notes(promise_count: Int, verdict: Verdict, is_withdrawn: Bool) -> State {
-  var db = State {}
+  var db = empty_state()
   db.people.insert("ann", Person { name: "Ann" })
   withdrawal = Withdrawal { by_id: "admin", at: now, reason: "A slip" }
   statement = Statement {
@@ -55,7 +56,7 @@ test "working out timelines takes no room for notes" {
 
 // Each of a promise's 200 versions is large, by its wording or by its assignments.
 fn with_long_history(wording: records.Prose, assignment_count: Int) -> State {
-  var db = State {}, promise = insurance()
+  var db = empty_state(), promise = insurance()
   db.people.insert("ann", Person { name: "Ann" })
   promise.description.wording = wording
   promise.assignments = List.filled_by(assignment_count, i => {

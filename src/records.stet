@@ -136,3 +136,25 @@ pub fn Statement.gist(self, id: Str) -> Gist {
     withdrawn_by_id: @withdrawal?.by_id,
   }
 }
+
+// ## The company's history
+
+// Someone, and the name that they had at the time.
+pub data Mention { id: Text, name: Text }
+
+pub data Tenure { owner: Mention, span: Span }
+
+pub data Deleted {
+  promise_id: Text,
+  title: Title,
+  contract: Title,
+  term: Span,
+  owners: List<Tenure>,
+}
+
+pub type CompanyChange =
+  | deletion(Deleted)
+  | time_zone(was: Text, now: Text)
+  | rename(person_id: Text, was: Name, now: Name)
+
+pub data CompanyEvent { by: Mention, at: Moment, change: CompanyChange }

@@ -7,7 +7,9 @@ import server/saved_state
 import server/store
 import ../share/days { Day }
 import ./holding
-import ./records { Person, Promise, Statement, Version }
+import ./records {
+  CompanyChange, CompanyEvent, Deleted, Mention, Person, Promise, Statement, Tenure, Version,
+}
 import ./roles { Role }
 
 pub type State {
@@ -21,6 +23,9 @@ pub type State {
   // By the promise's id and then the statement's. These admit to breaches of contract, so they're
   // private, and a row's owner is its promise.
   pub statements: store.Table<(Text, Text), Private<Statement>> = store.Table(),
+
+  // Numbered from 0. This isn't `pub`, so other files can only read it as an administrator.
+  company_history: store.Table<Int, CompanyEvent> = store.Table(),
 }
 
 pub State is store.Tables
@@ -72,7 +77,7 @@ pub State is saved_state.Stored {
   // This runs after every change, whichever mutation, job or sign-up made it. If a rule is broken,
   // nothing is saved. `stet prove` shows that no change breaks one that has a `proved require`.
   fn rules(before: State, after: State, edit tx: saved_state.Tx) {
-    State { time_zone, people, promises, versions, statements } = after
+    State { time_zone, people, promises, versions, statements, company_history } = after
     is_administrator = roles.is_administrator(tx.role)
 
     may_change_zone = is_administrator or time_zone == before.time_zone
@@ -118,6 +123,36 @@ pub State is saved_state.Stored {
     kept_history =
       tx.keeps_rule("each edit of a promise stays in its history", are_recorded and only_grows)
     proved require kept_history
+
+    is_zone_traced = time_zone == before.time_zone
+      or after.has_added(before, :time_zone(before.time_zone, time_zone))
+    are_renames_traced = people.all_changes(before.people, (id, was, row) => {
+      (some(earlier), some(person)) = (was, row) else return true
+      person.name == earlier.name or after.has_added(before, :rename(id, earlier.name, person.name))
+    })
+
+    are_deletions_traced = promises.all_changes(before.promises, (id, was, row) => {
+      (some(deleted), none) = (was, row) else return true
+      after.has_added(before, before.deletion_of(id, deleted))
+    })
+
+    kept_traced = tx.keeps_rule(
+      "each deletion, rename and change of time zone is in the company's history",
+      is_zone_traced and are_renames_traced and are_deletions_traced,
+    )
+    proved require kept_traced
+
+    are_true = company_history.all_changes(before.company_history, (_, was, row) => {
+      was is none
+        and row is some(event)
+        and event.by == before.mention(tx.user_id)
+        and event.at == tx.now
+        and has_happened(before, after, event.change)
+    })
+
+    kept_true =
+      tx.keeps_rule("the company's history only grows, by what has just happened", are_true)
+    proved require kept_true
 
     are_fairly_made = statements.all_changes(before.statements, ((promise_id, _), was, row) => {
       was is not none
@@ -174,7 +209,35 @@ pub State is saved_state.Stored {
   }
 }
 
+// ## The company's history
+
+fn State.mention(self, id: Str) -> Mention { Mention { id, name: @name_of(id) } }
+
+pub fn State.deletion_of(self, promise_id: Str, promise: Promise) -> CompanyChange {
+  Promise { description, term, assignments } = promise
+  owners = assignments.map(it => Tenure { owner: @mention(it.owner_id), span: it.span })
+  :deletion(Deleted {
+    promise_id,
+    title: description.title,
+    contract: description.contract,
+    term,
+    owners,
+  })
+}
+
 // ## What the rules ask
+
+fn State.has_added(self, before: State, change: CompanyChange) -> Bool {
+  not @company_history.all_changes(before.company_history, (_, _, row) => row?.change != change)
+}
+
+fn has_happened(before: State, after: State, change: CompanyChange) -> Bool {
+  match change {
+    :deletion(it) => before.promises.has(it.promise_id) and not after.promises.has(it.promise_id)
+    :time_zone(was, now) => was != now and before.time_zone == was and after.time_zone == now
+    :rename(id, was, now) => was != now and before.name_of(id) == was and after.name_of(id) == now
+  }
+}
 
 fn State.is_fairly_made(
   self,

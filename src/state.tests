@@ -31,6 +31,22 @@ fn State.put_statement(edit self, id: Str, statement: Statement) {
   @statements.put(("p", id), Private("p", statement))
 }
 
+fn State.put_event(edit self, by_id: Str, change: CompanyChange, at: Moment = now) {
+  @company_history.put(@company_history.size(), CompanyEvent { by: @mention(by_id), at, change })
+}
+
+fn State.move_to(edit self, by_id: Str, time_zone: Str) {
+  @put_event(by_id, :time_zone(@time_zone, time_zone))
+  @time_zone = time_zone
+}
+
+fn State.rename_ann(edit self, by_id: Str, name: records.Name) {
+  @put_event(by_id, :rename("ann", "Ann", name))
+  @people.put("ann", Person { name })
+}
+
+pub fn empty_state() -> State { State {} }
+
 const late_january = span("2027-01-20", "2027-01-31")
 
 fn sample_state() -> State {
@@ -59,8 +75,8 @@ fn is_allowed_from(before: State, user_id: Str, make_edit: fn(edit State)) -> Bo
 }
 
 test "only an administrator changes the time zone" {
-  expect is_allowed("admin", current => { current.time_zone = "Asia/Tokyo" })
-  expect not is_allowed("ann", current => { current.time_zone = "Asia/Tokyo" })
+  expect is_allowed("admin", current => current.move_to("admin", "Asia/Tokyo"))
+  expect not is_allowed("ann", current => current.move_to("ann", "Asia/Tokyo"))
 }
 
 test "only an administrator changes people" {
@@ -68,10 +84,12 @@ test "only an administrator changes people" {
   expect not is_allowed("ann", current => current.people.put(each("ann", "bo"), Person {
     name: "Bo",
   }))
+
+  expect not is_allowed("ann", current => current.rename_ann("ann", "Bo"))
 }
 
 test "only a known time zone is saved" {
-  expect not is_allowed("admin", current => { current.time_zone = "Mars/Olympus" })
+  expect not is_allowed("admin", current => current.move_to("admin", "Mars/Olympus"))
 }
 
 test "a person's row is never removed" {
@@ -81,7 +99,7 @@ test "a person's row is never removed" {
 test "nobody is given someone else's name" {
   name: records.Name = each("Ann", " aNN\u{a0}", "NOBODY")
   expect not is_allowed("admin", current => current.people.put("bo", Person { name }))
-  expect is_allowed("admin", current => current.people.put("ann", Person { name: "ANN" }))
+  expect is_allowed("admin", current => current.rename_ann("admin", "ANN"))
 }
 
 test "only an administrator changes a promise" {
@@ -102,6 +120,40 @@ test "each edit of a promise stays in its history" {
   expect not is_allowed("admin", current => {
     current.put_promise("admin", "p", insurance())
     current.promises.put("p", edited)
+  })
+}
+
+test "each deletion, rename and change of time zone is in the company's history" {
+  expect not is_allowed("admin", current => { current.time_zone = "Asia/Tokyo" })
+  expect not is_allowed("admin", current => current.people.put("ann", Person { name: "ANN" }))
+
+  var before = sample_state()
+  before.put_promise("admin", "q", insurance())
+  recorded: Promise? = each(none, insurance().unassigned(), insurance())
+  expect (recorded == insurance()) == is_allowed_from(before, "admin", current => {
+    if recorded is some(promise) { current.put_event("admin", before.deletion_of("q", promise)) }
+    current.promises.remove("q")
+  })
+}
+
+test "the company's history only grows, by what has just happened" {
+  expect not is_allowed("admin", current => current.move_to("ann", "Asia/Tokyo"))
+  expect not is_allowed("admin", current => current.move_to("admin", "UTC"))
+  expect not is_allowed("admin", current => current.rename_ann("admin", "Ann"))
+  expect not is_allowed("admin", current => {
+    current.put_event("admin", sample_state().deletion_of("p", insurance()))
+  })
+
+  expect not is_allowed("admin", current => {
+    current.put_event("admin", :time_zone("UTC", "Asia/Tokyo"), at: now - 1h)
+    current.time_zone = "Asia/Tokyo"
+  })
+
+  var before = sample_state()
+  before.move_to("admin", "Asia/Tokyo")
+  expect not is_allowed_from(before, "admin", current => {
+    current.company_history.remove(0)
+    if each(false, true) { current.move_to("admin", "UTC") }
   })
 }
 
