@@ -1,9 +1,7 @@
 # Notes
 
 ## Open questions
-Question 12 is a way in which one administrator can make the record mislead. It has been tried, and no rule stops it. **Please settle it before anyone relies on the record in an audit.**
-
-12. **Should a deletion or a change of time zone leave a trace?** Neither does in the app. A promise that nobody has checked in on can be deleted with all its gaps, however old, and its history can no longer be read. An administrator who is an owner can move the zone east, speak for what was today, and move it back. The alternative is a company-wide history that lists both.
+There are none.
 
 ## Rules that always hold
 
@@ -24,9 +22,13 @@ Question 12 is a way in which one administrator can make the record mislead. It 
 - Nobody withdraws their own report that a promise was broken. An author may withdraw their other statements, and an administrator may withdraw anyone else's, but for the next rule.
 - Nobody comes to have a standing "kept" on a day of a breach report that they withdrew. Whichever would come second is refused, with the first day that they share, and such a withdrawal isn't offered. They may still say "broken" or "unknown", and other owners may say anything.
 - No change to a promise's dates or owners takes away a day that someone has spoken for, unless that statement has been withdrawn.
-- Each edit of a promise or its owners stays in its history, unless the promise is deleted (question 12).
+- Each edit of a promise or its owners stays in its history, unless the promise is deleted.
 - Nobody makes more than 400 statements about one promise in 24 hours, withdrawn ones included.
 - A promise that anyone has made a statement about is never deleted.
+
+### The company history
+- Every deletion of a promise, rename and change of time zone stays in the company history for good, and only administrators see it.
+- A refused request, or one that changes nothing, adds no entry.
 
 ### Owners
 - Someone who has left is given no day that they didn't already hold, whether by an assignment, a handover, a change of dates or a longer term. Their days can still be shortened, handed over or removed.
@@ -59,6 +61,9 @@ Question 12 is a way in which one administrator can make the record mislead. It 
 - A day that shows as kept is under earlier words if every standing "kept" on it is, so vouching again clears the mark. That changes no percentage or stretch.
 - A promise's row on the board, its own screen and the board's total say how many such days there are, if any. The spreadsheet's last column has the count for each row, or 0.
 - Everyone who can see a promise can see its history.
+- The company history is newest first, 50 entries to a page, with who did each and when, to the minute in UTC. A deletion gives the promise's title, contract and term, and each owner's name and dates. The others give the old and the new.
+- It names people as they were called then, and adds their present name if that differs, as in "Ann (now Ann Lee)".
+- Inviting an invitee's address again under another name is a rename.
 - Only an administrator changes a name, and earlier statements then show the new one.
 - An administrator who is added at start-up gets the first free name of "Administrator", "Administrator 2" and so on.
 - Names that an earlier release let people share, and statements that it accepted, stay as they are and block no other change. Changing only the case or spacing of a shared name is refused, as any rename to it is.

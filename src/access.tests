@@ -93,6 +93,19 @@ test "an owner can't tell that a promise which isn't theirs exists" with scenari
   })
 }
 
+test "only an administrator can tell what's in the company's history" with scenarios {
+  set_time_limit(5m)
+  two_worlds.run(play, worlds => {
+    Office { admin, ann_id, bo, bo_id, promise_id, .. } = open_office()
+    outsiders = [copy bo, anonymous()]
+    renaming = Server.people.rename(ann_id, Edit.of("Ann", "Ann Lee"))
+    _ = worlds.secretly(owner: admin, outsiders: outsiders, () => admin.post_call(renaming))
+
+    guess = details("Keep the site insured", span("2027-01-01"))
+    for outsider in outsiders { pry(outsider, promise_id, guess, bo_id) }
+  })
+}
+
 // Sends the writes whose arguments have to agree, which `two_worlds` can't make up. Their replies
 // are compared.
 fn pry(outsider: TestClient, promise_id: Str, guess: Details, person_id: Str) {

@@ -1,3 +1,4 @@
+import tasks
 import test_tabs { BrowserTab, css }
 import time { Date }
 import server/scenarios { TestClient, kill, start, wait }
@@ -120,5 +121,80 @@ test "a deletion, a change of time zone and a rename each leave a trace for admi
     ]
     expect not office.ann.open_tab("/").is_visible("History")
     expect office.ann.open_tab("/history").is_visible("Go to the board")
+    expect office.ann.send(Server.company.history(1)) fails e and e.kind is :forbidden
+  })
+}
+
+fn history_of(admin: TestClient) -> List<Text> {
+  admin.send(Server.company.history(1)).entries.map(it => "{it.by}: {it.lines.join(" ")}")
+}
+
+test "a request that's refused, or changes nothing, adds nothing to the history" {
+  play(() => {
+    admin = signed_in("admin")
+    move_to(admin, "UTC")
+    expect move_to(admin, "Mars/Olympus") fails e and e.kind is :invalid
+    give_name(admin, "admin", "Administrator")
+    for _ in 0..2 {
+      admin.send(Server.people.invite("Cy", "cy@example.com", :owner))
+    }
+
+    expect admin.open_tab("/history").is_visible("There have been none so far.")
+  })
+}
+
+test "inviting someone again under another name is a rename" {
+  play(() => {
+    admin = signed_in("admin")
+    admin.send(Server.people.invite("Cy", "cy@example.com", :owner))
+    expect admin.send(Server.people.invite("administrator", "cy@example.com", :owner)) fails e
+      and e.kind is :invalid
+    admin.send(Server.people.invite("Cyrus", "cy@example.com", :owner))
+    expect history_of(admin) == ["Administrator: Renamed “Cy” to “Cyrus”."]
+  })
+}
+
+test "borrowing a colleague's name puts nothing down to them" {
+  play(() => {
+    office = open_office()
+    (dee, _) = invited("Dee", :administrator)
+    give_name(dee, "admin", "Pat")
+    give_name(dee, "Dee", "Administrator")
+    tab = office.open_promise(dee)
+    tab.click("Delete")
+    tab.click("Delete it")
+    give_name(dee, "Dee", "Dee")
+    expect history_of(dee) == [
+      "Administrator (now Dee): Renamed “Administrator” to “Dee”.",
+      "Administrator (now Dee): Deleted “Keep the site insured” from “Depot lease”. Its term was 1 Jan 2027 onward. It had no owner.",
+      "Dee: Renamed “Dee” to “Administrator”.",
+      "Dee: Renamed “Administrator” to “Pat”.",
+    ]
+  })
+}
+
+test "when two people are given one name at once, just one of them gets it" {
+  play(() => {
+    office = owners.empty_office()
+    renames = [
+      Server.people.rename(office.ann_id, Edit.of("Ann", "Pat")),
+      Server.people.rename(office.bo_id, Edit.of("Bo", "PAT")),
+    ]
+    simulate(only: [], () => {
+      statuses = tasks.map_index(2, i => office.admin.post_call(renames[i]).status())
+      expect statuses.sorted() == [200, 400] and history_of(office.admin).size == 1
+    })
+  })
+}
+
+test "older entries are on later pages" {
+  play(() => {
+    admin = signed_in("admin")
+    for number in 1..=51 { give_name(admin, "admin", "Pat {number}") }
+    tab = admin.open_tab("/history")
+    expect tab.count(css(".history li")) == 50
+    expect history_lines(tab)[0] == "Renamed “Pat 50” to “Pat 51”."
+    tab.click(css("button", text: "2"))
+    expect tab.texts(css(".history p")) == ["Renamed “Administrator” to “Pat 1”."]
   })
 }

@@ -53,6 +53,12 @@ fn check_name(db: State, accounts: members.Members, id: Str, name: Name) {
   fail calls.invalid("Someone else already has that name.")
 }
 
+fn record_rename(edit db: State, tx: Tx, id: Str, name: Name) {
+  if db.people.get(id) is some(was) and was.name != name {
+    db.add_to_history(tx, :rename(id, was.name, name))
+  }
+}
+
 pub fn named(db: State, id: Str) -> Named {
   person = db.people.get(id) else panic("a person's row is never removed")
   Named { id, name: person.name, has_left: person.has_left }
@@ -97,6 +103,7 @@ Invitation is backend.Change {
     member = password_reset.invite(edit tx, @email, members.as_staff(staff), database)
     members.set_role(edit tx, member.id, @role.rank(), members.as_staff(staff), database)
     check_name(db, tx.members, member.id, @name)
+    record_rename(edit db, tx, member.id, @name)
     reminded_on = db.people.get(member.id)?.reminded_on
     db.people.put(member.id, Person { name: @name, reminded_on })
   }
@@ -133,6 +140,7 @@ export mutation rename(
   var person = db.people.get(id) else fail calls.not_found()
   person.name = change.over(person.name)
   check_name(db, tx.members, id, person.name)
+  record_rename(edit db, tx, id, person.name)
   db.people.put(id, person)
   person.name
 }

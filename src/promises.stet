@@ -44,7 +44,7 @@ export mutation change(
 pub data Contents { details: Details, assignments: List<Assignment> }
 
 // This is for a promise that was added by mistake. One that has run its course gets a last day.
-export mutation delete(staff: Staff, edit db: State, id: Text, seen: Seen<Contents>) {
+export mutation delete(staff: Staff, edit db: State, edit tx: Tx, id: Text, seen: Seen<Contents>) {
   saved = access.promise_to_change(db, staff, id)
   seen.check_unchanged(Contents { details: Details(saved), assignments: saved.assignments })
   if db.statements.count_under(id) > 0 {
@@ -53,6 +53,7 @@ export mutation delete(staff: Staff, edit db: State, id: Text, seen: Seen<Conten
     )
   }
 
+  db.add_to_history(tx, db.deletion_of(id, saved))
   db.promises.remove(id)
 }
 

@@ -90,6 +90,7 @@ test "every screen fits a phone" {
       "/check-in",
       "/gaps",
       "/people",
+      "/history",
       "/settings",
       "/account",
     ]

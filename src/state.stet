@@ -1,6 +1,7 @@
 // What the server saves, and the rules that every change has to follow. Rows are held in memory,
 // and each change is synced to a log on disk before the reply is sent.
 import tzdata
+import server/backend { Staff }
 import server/members
 import server/private_rows { Private }
 import server/saved_state
@@ -142,8 +143,9 @@ pub State is saved_state.Stored {
     )
     proved require kept_traced
 
-    are_true = company_history.all_changes(before.company_history, (_, was, row) => {
+    are_true = company_history.all_changes(before.company_history, (number, was, row) => {
       was is none
+        and 0 <= number < company_history.size()
         and row is some(event)
         and event.by == before.mention(tx.user_id)
         and event.at == tx.now
@@ -223,6 +225,19 @@ pub fn State.deletion_of(self, promise_id: Str, promise: Promise) -> CompanyChan
     term,
     owners,
   })
+}
+
+// Call this before making the change, so that someone who renames themselves is under their old
+// name.
+pub fn State.add_to_history(edit self, tx: saved_state.Tx, change: CompanyChange) {
+  event = CompanyEvent { by: @mention(tx.user_id), at: tx.now, change }
+  @company_history.insert(@company_history.size(), event)
+}
+
+pub fn State.history_size(self, _: Staff) -> Size { @company_history.size() }
+
+pub fn State.history_event(self, _: Staff, number: Int) -> CompanyEvent? {
+  @company_history.get(number)
 }
 
 // ## What the rules ask

@@ -6,6 +6,7 @@ import ./layout { Lobby }
 import ./account_screen
 import ./board_screen
 import ./check_in_screen
+import ./company_history_screen
 import ./gaps_screen
 import ./people_screen
 import ./promise_screen

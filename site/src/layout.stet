@@ -52,6 +52,9 @@ pub view Shell(children: view()) in Layout {
         if @me.is_administrator {
           <a href="/gaps" aria-current={current("gaps")}><Icon name={icons.unlink}/>"Gaps"</a>
           <a href="/people" aria-current={current("people")}><Icon name={icons.users}/>"People"</a>
+          <a href="/history" aria-current={current("history")}>
+            <Icon name={icons.history}/>"History"
+          </a>
           <a href="/settings" aria-current={current("settings")}>
             <Icon name={icons.settings}/>"Settings"
           </a>
