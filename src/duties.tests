@@ -106,3 +106,33 @@ test "someone with no past days isn't offered a check-in" {
     expect office.ann.open_tab("/check-in").has_text(css(".empty"), "for a whole day")
   })
 }
+
+fn typed(tab: BrowserTab) -> (Text, Text, Bool, Text) {
+  (tab.value("First day"), tab.value("Last day"), tab.is_checked("Broken"), tab.value("Note"))
+}
+
+test "Escape asks before it discards a note" {
+  play(() => {
+    office = owners.march_office()
+    tab = office.ann.open_tab("/check-in")
+    tab.click("Check in 1–31 Mar 2026")
+    tab.type("First day", "2026-03-10")
+    tab.type("Last day", "2026-03-12")
+    tab.click("Broken")
+    tab.type("Note", "The premium bounced")
+    tab.press("escape")
+    expect tab.is_visible("Discard your note?")
+    tab.click("Keep it")
+    expect typed(tab) == ("2026-03-10", "2026-03-12", true, "The premium bounced")
+
+    tab.press("escape")
+    tab.click("Discard it")
+    expect tab.count(css("dialog")) == 0 and office.view().statements.is_empty()
+    expect not tab.screen().contains("bounced")
+
+    tab.click("Check in 1–31 Mar 2026")
+    expect typed(tab) == ("2026-03-01", "2026-03-31", false, "")
+    tab.press("escape")
+    expect tab.count(css("dialog")) == 0
+  })
+}
