@@ -136,3 +136,59 @@ test "Escape asks before it discards a note" {
     expect tab.count(css("dialog")) == 0
   })
 }
+
+type Gesture = write | erase | escape | keep | discard | cancel
+type Gestures = List<Gesture> where it.size <= 12
+
+// Makes the gestures in a check-in, which is opened again whenever it has closed.
+fn expect_no_note_lost(is_on_promise: Bool, gestures: [Gesture]) -> BrowserTab {
+  office = owners.march_office()
+  tab = if is_on_promise {
+    office.open_promise(office.ann)
+  } else {
+    office.ann.open_tab("/check-in")
+  }
+
+  var is_open = false, is_asking = false, has_note = false
+  for gesture in gestures {
+    if gesture != :escape and is_asking != (gesture is :keep | :discard) { continue }
+    if not is_open {
+      tab.click(css("button", text: "Check in"))
+      (is_open, has_note) = (true, false)
+    }
+
+    match gesture {
+      :write | :erase => {
+        has_note = gesture is :write
+        tab.type("Note", if has_note { "It lapsed" } else { " \n" })
+      }
+      :escape => tab.press("escape")
+      :keep => tab.click("Keep it")
+      :discard => tab.click("Discard it")
+      :cancel => tab.click("Cancel")
+    }
+
+    is_open = if gesture is :escape { has_note } else { gesture is not :discard | :cancel }
+    is_asking = gesture is :escape and has_note and not is_asking
+    expect tab.count(css("dialog[open]")) == Int(is_open) + Int(is_asking)
+    if is_open and has_note and not is_asking { expect tab.value("Note") == "It lapsed" }
+  }
+
+  tab
+}
+
+test "a note only goes when its writer discards it or cancels" (
+  is_on_promise: Bool,
+  gestures: Gestures,
+) {
+  play(() => { _ = expect_no_note_lost(is_on_promise, gestures) })
+}
+
+// A real browser closes a dialog by itself if Escape is refused twice in a row. Asking for a size
+// is what makes this run in one.
+test "a note outlasts any number of Escapes in a real browser" {
+  play(() => {
+    tab = expect_no_note_lost(true, [Gesture.write] + List.filled(6, Gesture.escape))
+    expect tab.bounding_box("Note").height > 0.0
+  })
+}
