@@ -57,6 +57,7 @@ There are none.
 - Sending an invitation again changes nobody's name or role.
 - A deletion is refused if the promise or its owners changed after the administrator saw them.
 - A check-in is refused if the promise's description changed after the owner read it.
+- Escape in the check-in dialog asks before it discards a note that isn't blank. Cancel doesn't ask.
 - A statement is under earlier words if the title, wording, clause or contract differs now from when it was made, apart from the contract's case and spacing. It goes on counting, and the promise's screen marks it.
 - A day that shows as kept is under earlier words if every standing "kept" on it is, so vouching again clears the mark. That changes no percentage or stretch.
 - A promise's row on the board, its own screen and the board's total say how many such days there are, if any. The spreadsheet's last column has the count for each row, or 0.

@@ -169,7 +169,9 @@ fn expect_no_note_lost(is_on_promise: Bool, gestures: [Gesture]) -> BrowserTab {
     }
 
     is_open = if gesture is :escape { has_note } else { gesture is not :discard | :cancel }
-    is_asking = gesture is :escape and has_note and not is_asking
+
+    // After several Escapes in a row, a browser gives the next to both dialogs, which asks again.
+    is_asking = gesture is :escape and has_note and (not is_asking or tab.is_visible("Keep it"))
     expect tab.count(css("dialog[open]")) == Int(is_open) + Int(is_asking)
     if is_open and has_note and not is_asking { expect tab.value("Note") == "It lapsed" }
   }
@@ -188,7 +190,10 @@ test "a note only goes when its writer discards it or cancels" (
 // is what makes this run in one.
 test "a note outlasts any number of Escapes in a real browser" {
   play(() => {
-    tab = expect_no_note_lost(true, [Gesture.write] + List.filled(6, Gesture.escape))
+    tab = expect_no_note_lost(
+      true,
+      [Gesture.write] + List.filled(6, Gesture.escape) + [Gesture.keep],
+    )
     expect tab.bounding_box("Note").height > 0.0
   })
 }

@@ -13,8 +13,25 @@ import ./layout { Field, FormButtons }
 // `suggested` is the days that the form starts with. No verdict is chosen for the owner.
 pub view CheckInDialog(duty: Duty, suggested: Span, on.close) {
   live decision = calls.deciding_on(duty.description)
+  var has_note = false
 
-  <dialog.AlertDialog class="roomy" aria-label="Check in" on.close={on.close()}>
+  action escape() {
+    skip if running
+
+    if @has_note {
+      is_discarded = await dialog.confirm(
+        "Discard your note?",
+        accept: "Discard it",
+        decline: "Keep it",
+        is_destructive: true,
+      )
+      if not is_discarded { return }
+    }
+
+    await on.close()
+  }
+
+  <dialog.AlertDialog class="roomy" aria-label="Check in" on.close={escape()}>
     <hgroup>
       <h2>{duty.description.title}</h2>
       <p>"You can speak for {days.list_text(duty.held)}."</p>
@@ -54,7 +71,11 @@ pub view CheckInDialog(duty: Duty, suggested: Span, on.close) {
       </fieldset>
       <label>
         "Note"
-        <textarea name="note" placeholder="Optional: how you know, or what went wrong"></textarea>
+        <textarea
+          name="note"
+          placeholder="Optional: how you know, or what went wrong"
+          on.input={@has_note = not value.is_blank()}
+        ></textarea>
       </label>
       <small class="muted">"This goes on the record in your name, and can't be edited."</small>
       <FormButtons accept="Put on the record" on.cancel={on.close()}/>
