@@ -1,7 +1,12 @@
 # Notes
 
 ## Open questions
-There are none.
+Neither the brief nor a ticket settles these. Each has the answer that the app gives today.
+
+1. **Should an invitation or a change of role be in the company history?** Neither is. So one administrator can invite a second address of their own as another, withdraw a breach from that account, and vouch from the first. No rule can tell that the two are one person, but the history could show who invited whom.
+2. **Should a deleted promise's own history stay readable?** It doesn't. Its entry has the promise as it last stood, so an administrator who first removes its owners, shortens its term or retitles it leaves only that. The earlier versions are still saved, and could be shown.
+3. **Should names that only look alike be refused?** They aren't. "Ann" with a Cyrillic A or an invisible character is a free name, and so are "Ann (left)" and "Ann and Bo". A rename to one is in the company history, but an invitation isn't.
+4. **Should Escape ask in the other dialogs?** Only the check-in does. Elsewhere it drops what was typed, such as a promise's wording.
 
 ## Rules that always hold
 
