@@ -114,7 +114,7 @@ pub fn statements(db: State, user: User, promise_id: Str) -> List<(Text, Stateme
   })
 }
 
-// The same without their words. This holds only one note at a time.
+// The same without their words. This copies no note.
 pub fn gists(db: State, user: User, promise_id: Str) -> List<Gist> {
   claim succeeds == is_entitled(db, user, promise_id)
   claim if succeeds {
@@ -132,8 +132,9 @@ pub fn gists(db: State, user: User, promise_id: Str) -> List<Gist> {
   if not roles.is_administrator(user.role) { _ = promise(db, user, promise_id) }
   reader = private_rows.read_as(promise_id)
   db.statements.all().under(promise_id).keys().map(key => {
-    row = db.statements.get(key) else panic("a walk's keys have rows")
-    row.read(reader)?.gist(key.1) else panic("a statement belongs to its promise")
+    gist = db.statements.read(key, row => row.read(reader)?.gist(key.1))
+      else panic("a walk's keys have rows")
+    gist else panic("a statement belongs to its promise")
   })
 }
 

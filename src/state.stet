@@ -325,9 +325,10 @@ fn State.is_in_no_cover_up(self, promise_id: Str, row: Private<Statement>) -> Bo
   reader = private_rows.read_as(promise_id)
   changed = row.read(reader) else return false
   @statements.all().under(promise_id).keys().all(key => {
-    other_row = @statements.get(key) else return false
-    other = other_row.read(reader) else return true  // Another rule keeps out such rows.
-    not is_cover_up(changed, other) and not is_cover_up(other, changed)
+    @statements.read(key, other_row => {
+      other = other_row.read(reader) else return true  // Another rule keeps out such rows.
+      not is_cover_up(changed, other) and not is_cover_up(other, changed)
+    }) == true
   })
 }
 
