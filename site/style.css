@@ -69,6 +69,11 @@ nav .badge { background: #f2a71b; color: #241700; font-weight: 600 }
   .stats > div:not(:first-child) > dd:first-of-type { font-size: 1.15rem }
 }
 
+/* An administrator's links leave a tablet's header no room for a name. */
+@media (width < 60rem) {
+  .shell > header .wide-only { display: none }
+}
+
 /* One promise */
 .aside { --gap: 2rem; flex: 1 1 20rem }
 .statements { flex: 2 1 28rem }

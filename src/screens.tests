@@ -78,12 +78,12 @@ pub fn busy_office() -> Office {
   insured
 }
 
-test "every screen fits a phone" {
+test "every screen fits a phone and a tablet" {
   set_time_limit(2m)
   play(() => {
     office = busy_office()
     tab = office.admin.open_tab("/")
-    tab.resize(390, 800)
+    tab.resize(each(390, 800), 800)
     addresses: List<Text> = [
       "/",
       "/promises/{office.promise_id}",
