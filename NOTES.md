@@ -3,10 +3,11 @@
 ## Open questions
 Neither the brief nor a ticket settles these. Each has the answer that the app gives today.
 
-1. **Should an invitation or a change of role be in the company history?** Neither is. So one administrator can invite a second address of their own as another, withdraw a breach from that account, and vouch from the first. No rule can tell that the two are one person, but the history could show who invited whom.
-2. **Should a deleted promise's own history stay readable?** It doesn't. Its entry has the promise as it last stood, so an administrator who first removes its owners, shortens its term or retitles it leaves only that. The earlier versions are still saved, and could be shown.
-3. **Should names that only look alike be refused?** They aren't. "Ann" with a Cyrillic A or an invisible character is a free name, and so are "Ann (left)" and "Ann and Bo". A rename to one is in the company history, but an invitation isn't.
-4. **Should Escape ask in the other dialogs?** Only the check-in does. Elsewhere it drops what was typed, such as a promise's wording.
+1. **May an owner be reminded by hand when all their open days are not due yet?** They aren't offered, and the reminder is refused. Days of a promise with no rhythm still allow one.
+2. **Should the board's banner and the check-in screen's heading count days that aren't due yet?** They give the badge's number. The heading gives the days not due yet beside it.
+3. **Is a lost reminder better than a repeated one?** It's taken to be. If the server is killed while it sends a mail, or the relay never confirms it, it isn't sent again that day, and it counts as a reminder.
+4. **Should a server that missed 08:00, and starts before 08:00 on a later day, remind people at once?** It waits until 08:00.
+5. **Should an administrator who is added at start-up be in the company history?** They aren't, since nobody invited them.
 
 ## Rules that always hold
 
@@ -27,12 +28,13 @@ Neither the brief nor a ticket settles these. Each has the answer that the app g
 - Nobody withdraws their own report that a promise was broken. An author may withdraw their other statements, and an administrator may withdraw anyone else's, but for the next rule.
 - Nobody comes to have a standing "kept" on a day of a breach report that they withdrew. Whichever would come second is refused, with the first day that they share, and such a withdrawal isn't offered. They may still say "broken" or "unknown", and other owners may say anything.
 - No change to a promise's dates or owners takes away a day that someone has spoken for, unless that statement has been withdrawn.
-- Each edit of a promise or its owners stays in its history, unless the promise is deleted.
+- Each edit of a promise, its rhythm, its grace or its owners stays in its history, even once the promise is deleted.
 - Nobody makes more than 400 statements about one promise in 24 hours, withdrawn ones included.
 - A promise that anyone has made a statement about is never deleted.
 
 ### The company history
-- Every deletion of a promise, rename and change of time zone stays in the company history for good, and only administrators see it.
+- Every deletion of a promise, invitation, change of role, rename and change of time zone stays in the company history for good, and only administrators see it.
+- Only administrators see a deleted promise's own history. Anyone else is answered as for a promise that never existed.
 - A refused request, or one that changes nothing, adds no entry.
 
 ### Owners
@@ -48,6 +50,15 @@ Neither the brief nor a ticket settles these. Each has the answer that the app g
 - A gap names everyone who owned the promise on those days, or says that nobody did. It's split wherever the owners change.
 - The board and the spreadsheet never count a day as kept under words that nobody vouched for without saying so.
 
+### Deadlines
+- A day is overdue exactly when it's a gap whose deadline has passed or that nobody can answer for, on every screen and in the spreadsheet.
+- No rhythm or grace hides a gap, or changes a timeline or a percentage.
+
+### Reminders
+- Nobody is reminded twice in a day, by hand or automatically, even across a restart or a change of time zone.
+- Nobody is reminded automatically when none of their days is due or overdue.
+- A reminder names no promise.
+
 ## Other rules
 - A period includes both its first and its last day.
 - Today is the company's, in a time zone that an administrator sets. It's UTC until they do.
@@ -62,18 +73,37 @@ Neither the brief nor a ticket settles these. Each has the answer that the app g
 - Sending an invitation again changes nobody's name or role.
 - A deletion is refused if the promise or its owners changed after the administrator saw them.
 - A check-in is refused if the promise's description changed after the owner read it.
-- Escape in the check-in dialog asks before it discards a note that isn't blank. Cancel doesn't ask.
+- Escape in the check-in dialog asks before it discards a note that isn't blank. Cancel doesn't ask, and nor does Escape in any other dialog.
 - A statement is under earlier words if the title, wording, clause or contract differs now from when it was made, apart from the contract's case and spacing. It goes on counting, and the promise's screen marks it.
 - A day that shows as kept is under earlier words if every standing "kept" on it is, so vouching again clears the mark. That changes no percentage or stretch.
-- A promise's row on the board, its own screen and the board's total say how many such days there are, if any. The spreadsheet's last column has the count for each row, or 0.
+- A promise's row on the board, its own screen and the board's total say how many such days there are, if any. The spreadsheet has a column with the count for each row, or 0.
 - Everyone who can see a promise can see its history.
-- The company history is newest first, 50 entries to a page, with who did each and when, to the minute in UTC. A deletion gives the promise's title, contract and term, and each owner's name and dates. The others give the old and the new.
+- The company history is newest first, 50 entries to a page, with who did each and when, to the minute in UTC. A deletion gives the promise's title, contract and term, and each owner's name and dates, and leads to the promise's own history. An invitation gives the name, address and role. The others give the old and the new.
 - It names people as they were called then, and adds their present name if that differs, as in "Ann (now Ann Lee)".
-- Inviting an invitee's address again under another name is a rename.
+- Inviting an invitee's address again is no new invitation. Under another name it's a rename, and with another role it's a change of role.
 - Only an administrator changes a name, and earlier statements then show the new one.
 - An administrator who is added at start-up gets the first free name of "Administrator", "Administrator 2" and so on.
 - Names that an earlier release let people share, and statements that it accepted, stay as they are and block no other change. Changing only the case or spacing of a shared name is refused, as any rename to it is.
-- An administrator can remind an owner once a day, while days are waiting for them. The mail names no promise.
 - Filtering the gaps by an owner includes the days that they shared with someone else.
 - Contracts whose names differ only in case or spacing are shown as one, under the first spelling. A promise's own screen and its check-in keep what was typed for it.
 - A change of time zone applies at once. If it moves today back, a day that was just spoken for stays off the timeline until it has ended again.
+
+### Rhythms and deadlines
+- A promise has a rhythm (none, weekly, monthly or quarterly) and a grace of 1 to 30 days. The form for a new one suggests monthly and 5. One that was saved before there were rhythms has none.
+- A change of rhythm or grace applies at once to all days. It isn't a rewording.
+- Periods are calendar months, calendar quarters, or Monday to Sunday.
+- Only gaps have deadlines. A day closes at the end of its period, or sooner if its owner's unbroken hold on the promise ends first. A shared day takes the latest closing among its owners who haven't left.
+- A day's deadline is its closing day plus the grace. It's "not due yet" through the closing day, "due" through the deadline, and then "overdue".
+- A gap with no owner, or only owners who have left, is overdue at once and has no deadline, whatever the rhythm. Any other gap of a promise with no rhythm is none of the three.
+- Deadlines split no stretch. Each row in the list of gaps gives its overdue days and earliest deadline, and the list can be filtered to rows with overdue days.
+- The board's total, its rows, the promise's screen and the spreadsheet's last column count overdue days. The promise's screen gives the rhythm and grace.
+- The check-in screen says which days are overdue, due (and by when) or not due yet. Promises with overdue days come first, then those with due ones, then any others with gaps.
+- An owner's "days to answer for" are their gaps, apart from those that aren't due yet. The badge in the header counts them.
+
+### Sending reminders
+- Owners who have days to answer for are offered for reminding by hand, with their overdue and due days, most overdue first and then most due.
+- Once a day, at 08:00 company time or as soon after as the server is running, the app reminds each owner who hasn't left and has due or overdue days. It does so if they've had no reminder today or in the six days before, or if one of those days fell due on a later date than their last reminder. Reminders by hand count too.
+- A day falls due on the day after it closes, even if it only became a gap later, as by a withdrawal.
+- One mail covers all of an owner's promises, and gives the numbers of overdue and due days as they are when it's sent.
+- A mail that's held up counts as a reminder on the day that it goes out too. It's dropped if its owner has left by then, or no longer has days that call for it.
+- Nobody is reminded automatically while mail isn't set up.
