@@ -1,6 +1,7 @@
 // Who changed a promise and how, worked out by comparing its saved versions.
 import server/backend { User }
 import ../share/days { Day, Span }
+import ../share/schedules { Schedule }
 import ./access
 import ./records { Assignment, Description, Promise }
 import ./state { State }
@@ -16,7 +17,7 @@ export query of_promise(user: User, db: State, promise_id: Text) -> List<Event> 
     changes = if previous is some(was) {
       changes_between(db, was, version.promise)
     } else {
-      ["Added “{version.promise.description.title}”, for {version.promise.term.text()}."]
+      first_details(version.promise)
     }
 
     if not changes.is_empty() {
@@ -29,13 +30,35 @@ export query of_promise(user: User, db: State, promise_id: Text) -> List<Event> 
   events.reversed()
 }
 
+fn first_details(added: Promise) -> List<Text> {
+  var lines: List<Text> = ["Added “{added.description.title}”, for {added.term.text()}."]
+  if added.schedule.rhythm != :no_rhythm { lines.push("{added.schedule.text()}.") }
+  lines
+}
+
 fn changes_between(db: State, was: Promise, now: Promise) -> List<Text> {
   var changes = rewordings(was.description, now.description)
   if was.term != now.term {
     changes.push("Changed the term from {was.term.text()} to {now.term.text()}.")
   }
 
-  changes + reassignments(db, was.assignments, now.assignments)
+  changes
+    + reschedulings(was.schedule, now.schedule)
+    + reassignments(db, was.assignments, now.assignments)
+}
+
+fn reschedulings(was: Schedule, now: Schedule) -> List<Text> {
+  var changes = List<Text>()
+  if was.rhythm != now.rhythm {
+    (earlier, later) = (was.rhythm.label.lower_ascii(), now.rhythm.label.lower_ascii())
+    changes.push("Changed the rhythm from {earlier} to {later}.")
+  }
+
+  if was.grace != now.grace {
+    changes.push("Changed the grace from {was.grace} to {days.count_text(now.grace)}.")
+  }
+
+  changes
 }
 
 fn rewordings(was: Description, now: Description) -> List<Text> {

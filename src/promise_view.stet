@@ -1,6 +1,7 @@
 // All that's shown about one promise.
 import server/backend { Now, User }
 import ../share/days { Day, Span }
+import ../share/schedules { Schedule }
 import ../share/segments { Kind, Named, Segment }
 import ./access
 import ./dossiers { Dossier }
@@ -46,6 +47,7 @@ pub data PromiseView {
   duty: Duty,  // the user's
   description: Description,
   term: Span,
+  schedule: Schedule,
   segments: List<Segment>,
   assignments: List<ShownAssignment>,
   statements: List<ShownStatement>,
@@ -89,6 +91,7 @@ export query get(user: User, db: State, now: Now, id: Text) -> PromiseView {
     duty: Duty(dossier, user.id),
     description: promise.description,
     term: promise.term,
+    schedule: promise.schedule,
     segments,
     assignments: promise.assignments.map(assignment => ShownAssignment {
       assignment,

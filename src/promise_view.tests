@@ -13,7 +13,8 @@ test "where statements overlap, both are drawn and listed, and the outranked one
   play(() => {
     tab = office_with_gaps().bo.open_tab("/")
     tab.click("Keep the site insured")
-    expect tab.texts(css("hgroup p")) == ["Depot lease, clause 7.2 · In force 1 Jan 2027 onward"]
+    expect tab.texts(css("hgroup p"))
+      == ["Depot lease, clause 7.2 · In force 1 Jan 2027 onward", "No check-in rhythm"]
     expect tab.texts(css(".statement strong"))
       == ["3–19 Feb 2027", "1–4 Feb 2027", "10–12 Jan 2027", "1–29 Jan 2027"]
     expect tab.texts(css(".statement .kind-label")) == ["Kept", "Unknown", "Broken", "Kept"]

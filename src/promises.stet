@@ -3,16 +3,21 @@ import calls { Edit, Seen }
 import server/backend { Staff, Tx, User }
 import server/private_rows
 import ../share/days { Dates }
+import ../share/schedules { Schedule }
 import ./access
 import ./holding
 import ./records
 import ./records { Assignment, Description, Promise, Version }
 import ./state { State }
 
-pub data Details { description: Description, term: Dates }
+pub data Details { description: Description, term: Dates, schedule: Schedule = Schedule {} }
 
 pub fn Details.new(promise: Promise) -> Details {
-  Details { description: promise.description, term: promise.term.dates() }
+  Details {
+    description: promise.description,
+    term: promise.term.dates(),
+    schedule: promise.schedule,
+  }
 }
 
 // Returns the new promise's id.
@@ -21,6 +26,7 @@ export mutation add(staff: Staff, edit db: State, edit tx: Tx, details: Details)
   save(edit db, edit tx, staff, id, Promise {
     description: details.description,
     term: details.term.span(),
+    schedule: details.schedule,
   })
 
   id
@@ -34,8 +40,8 @@ export mutation change(
   edited: Edit<Details>,
 ) -> Details {
   saved = access.promise_to_change(db, staff, id)
-  details = edited.over(Details(saved))
-  promise = Promise { ..saved, description: details.description, term: details.term.span() }
+  Details { description, term, schedule } = edited.over(Details(saved))
+  promise = Promise { ..saved, description, term: term.span(), schedule }
   if promise != saved { save(edit db, edit tx, staff, id, promise) }
   Details(promise)
 }

@@ -2,14 +2,17 @@ import tasks
 import test_tabs { css }
 import server/scenarios { TestClient, anonymous, kill, start }
 import ../share/days { Span, span }
+import ../share/schedules { Grace, Rhythm }
 import ./account { signed_in }
 import ./board
+import ./history
 import ./main { play }
 import ./owners { Office, open_office }
 import ./people { invited }
 import ./records { Title }
 import ./statements { say, statement_call }
 import ./findings
+import ../share/segments
 
 with scenarios, test_tabs
 
@@ -64,7 +67,8 @@ test "a promise is added once, even if it's sent again after the server is kille
 }
 
 fn Office.details(self) -> Details {
-  Details { description: @view().description, term: @view().term.dates() }
+  shown = @view()
+  Details { description: shown.description, term: shown.term.dates(), schedule: shown.schedule }
 }
 
 fn Office.contents(self) -> Contents {
@@ -72,7 +76,8 @@ fn Office.contents(self) -> Contents {
 }
 
 pub fn change_promise(office: Office, title: Title, term: Span) {
-  edited = Edit.of(office.details(), details(title, term))
+  was = office.details()
+  edited = Edit.of(was, Details { ..details(title, term), schedule: was.schedule })
   _ = office.admin.send(Server.promises.change(office.promise_id, edited))
 }
 
@@ -134,7 +139,7 @@ test "a promise isn't deleted along with an owner who was assigned after it was 
   })
 }
 
-type Meanwhile = reword | change_term | assign | change_dates | hand_over | remove
+type Meanwhile = reword | change_term | reschedule | assign | change_dates | hand_over | remove
 
 test "any edit stops a deletion that was asked for before it, until that's asked for again" {
   play(() => {
@@ -145,6 +150,7 @@ test "any edit stops a deletion that was asked for before it, until that's asked
     match each(Meanwhile.all) {
       :reword => change_promise(office, "Insure it", span("2027-01-01"))
       :change_term => change_promise(office, "Keep the site insured", span("2027-01-02"))
+      :reschedule => reschedule(office, :weekly)
       :assign => office.assign(office.bo_id, span("2027-01-01"))
       :change_dates => office.change_dates(0, span("2027-01-02"))
       :hand_over => office.hand_over(office.assignment(0), office.bo_id, "2027-02-01")
@@ -210,5 +216,95 @@ test "an owner doesn't vouch for words that changed after they read them" {
     stale = statement_call(office, :kept, span("2027-01-01", "2027-01-31"))
     change_promise(office, "Keep the site insured and guarded", span("2027-01-01"))
     expect office.ann.send(stale) fails e and e.message.contains("has just been reworded")
+  })
+}
+
+// ## Rhythm and grace
+
+pub fn reschedule(office: Office, rhythm: Rhythm, grace: Grace = 5) {
+  was = office.details()
+  edited = Edit.of(was, Details { ..was, schedule: Schedule { rhythm, grace } })
+  _ = office.admin.send(Server.promises.change(office.promise_id, edited))
+}
+
+fn changes(office: Office) -> List<Text> {
+  office.admin.send(Server.history.of_promise(office.promise_id)).flat_map(event => event.changes)
+}
+
+test "a new promise is monthly with 5 days of grace, unless the form is changed" {
+  play(() => {
+    tab = signed_in("admin").open_tab("/")
+    tab.click("Add a promise")
+    tab.type("What's promised", "Keep the site insured")
+    tab.type("Contract", "Depot lease")
+    tab.type("First day", "2027-01-01")
+    tab.click("Add")
+    expect tab.texts(css(".schedule")) == ["Monthly check-ins, with 5 days of grace"]
+
+    tab.click("Edit")
+    tab.type("Check-in rhythm", "weekly")
+    tab.type("Days of grace", each("0", "31"))
+    tab.click("Save")
+    expect tab.is_visible("Enter from 1 to 30 days.")
+    tab.type("Days of grace", "1")
+    tab.click("Save")
+    expect tab.texts(css(".schedule")) == ["Weekly check-ins, with 1 day of grace"]
+    tab.click(css("summary"))
+    expect tab.texts(css(".history li p")) == [
+      "Changed the rhythm from monthly to weekly.",
+      "Changed the grace from 5 to 1 day.",
+      "Added “Keep the site insured”, for 1 Jan 2027 onward.",
+      "Monthly check-ins, with 5 days of grace.",
+    ]
+  })
+}
+
+test "editing a promise that has no rhythm doesn't give it one" {
+  play(() => {
+    office = open_office()
+    tab = office.open_promise(office.admin)
+    tab.click("Edit")
+    tab.type("Clause", "7.3")
+    tab.click("Save")
+    expect office.view().description.clause == "7.3" and office.view().schedule.rhythm is :no_rhythm
+  })
+}
+
+test "each change of rhythm is in the history, and none is a rewording" {
+  play(() => {
+    office = open_office()
+    office.assign(office.ann_id, span("2027-01-01"))
+    reschedule(office, :monthly)
+    say(office, office.ann, :kept, span("2027-01-01", "2027-01-31"))
+    tab = office.ann.open_tab("/check-in")
+    tab.click("Check in 1–28 Feb 2027")
+    tab.click("Kept")
+    for rhythm in [Rhythm.weekly, Rhythm.quarterly, Rhythm.no_rhythm] { reschedule(office, rhythm) }
+    expect changes(office)[..3] == [
+      "Changed the rhythm from quarterly to none.",
+      "Changed the rhythm from weekly to quarterly.",
+      "Changed the rhythm from monthly to weekly.",
+    ]
+
+    scenarios.wait(each(0s, 5s))
+    tab.click("Put on the record")
+    expect office.view().statements.map(it => it.is_reworded_since) == [false, false]
+    expect segments.rewording_text(office.view().segments) is none
+  })
+}
+
+test "the server takes a grace of 1 to 30 days, and only from an administrator" {
+  play(() => {
+    office = open_office()
+    office.assign(office.ann_id, span("2027-01-01"))
+    (grace, status) = each((0, 400), (1, 200), (30, 200), (31, 400))
+    was = office.details()
+    edited = Edit.of(was, Details { ..was, schedule: Schedule { rhythm: :weekly, grace: 17 } })
+    changing = Server.promises.change(office.promise_id, edited)
+    expect office.ann.send(changing) fails e and e.kind is :forbidden
+
+    body = office.admin.new_call(changing).body.replace(`"grace":17`, "\"grace\":{grace}")
+    expect office.admin.post("/_calls/promises/change", body).status() == status
+    expect office.view().schedule.grace == if status == 200 { grace } else { 5 }
   })
 }

@@ -1,6 +1,7 @@
 // The rows that the server saves. A form shows the message that follows each `where`.
 import unicode
 import ../share/days { Day, Span }
+import ../share/schedules { Schedule }
 
 pub type Name = Text
   where not it.is_blank() and it.char_count() <= 100, "Enter a name of up to 100 characters."
@@ -47,7 +48,12 @@ pub fn first_spellings(contracts: [Text]) -> Map<Text, Text> {
 pub data Assignment { key id: Text, owner_id: Text, span: Span }
 
 // `term` is the days on which the promise is in force. An assignment only counts on those.
-pub data Promise { description: Description, term: Span, assignments: List<Assignment> = [] }
+pub data Promise {
+  description: Description,
+  term: Span,
+  assignments: List<Assignment> = [],
+  schedule: Schedule = Schedule {},
+}
 
 pub fn Promise.is_assigned_to(self, person_id: Str) -> Bool {
   @assignments.any(assignment => assignment.owner_id == person_id)

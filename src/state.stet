@@ -216,7 +216,7 @@ pub State is saved_state.Stored {
 fn State.mention(self, id: Str) -> Mention { Mention { id, name: @name_of(id) } }
 
 pub fn State.deletion_of(self, promise_id: Str, promise: Promise) -> CompanyChange {
-  Promise { description, term, assignments } = promise
+  Promise { description, term, assignments, schedule: _ } = promise
   owners = assignments.map(it => Tenure { owner: @mention(it.owner_id), span: it.span })
   :deletion(Deleted {
     promise_id,

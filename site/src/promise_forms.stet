@@ -6,6 +6,7 @@ import text_search
 import widgets/combobox
 import widgets/dialog
 import ../../share/days { Dates }
+import ../../share/schedules { Rhythm, Schedule }
 import ../../src/promise_view { PromiseView }
 import ../../src/promises { Contents, Details }
 import ../../src/records { Title }
@@ -13,6 +14,7 @@ import ./layout { Field, FormButtons }
 
 pub view NewPromiseDialog(on.close) {
   var draft = Draft<Details>.blank()
+    .preset((edit new) => new.schedule.set(Schedule { rhythm: :monthly, grace: 5 }))
 
   <dialog.AlertDialog class="roomy" aria-label="Add a promise" on.close={on.close()}>
     <h2>"Add a promise"</h2>
@@ -32,7 +34,7 @@ pub view NewPromiseDialog(on.close) {
 
 // The buttons with which an administrator edits or deletes a promise.
 pub view PromiseButtons(promise: PromiseView) {
-  live details = Details { description: promise.description, term: promise.term.dates() }
+  live details = Details { description: promise.description, term: promise.term.dates(), schedule: promise.schedule }
   live decision = calls.deciding_on(Contents {
     details: @details,
     assignments: promise.assignments.map(shown => shown.assignment),
@@ -100,6 +102,22 @@ view PromiseFields(edit details: Draft<Details>) {
     <textarea value={edit @details.description.wording} placeholder="Optional"></textarea>
   </label>
   <DateFields dates={edit @details.term}/>
+  <ScheduleFields schedule={edit @details.schedule}/>
+}
+
+view ScheduleFields(edit schedule: Draft<Schedule>) {
+  <div class="fields">
+    <div>
+      <label>
+        "Check-in rhythm"
+        <select value={edit @schedule.rhythm}>
+          for rhythm in Rhythm.all { <option value={rhythm.name}>{rhythm.label}</option> }
+        </select>
+      </label>
+    </div>
+    <Field label="Days of grace" inputmode="numeric" value={edit @schedule.grace} required/>
+  </div>
+  <small class="muted">"Check-ins fall due when each period ends, and are overdue after the grace."</small>
 }
 
 view ContractField(edit contract: Draft<Title>) {

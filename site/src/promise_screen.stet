@@ -30,6 +30,7 @@ view PromiseScreen(
     <hgroup>
       <h1>{@description.title}</h1>
       <p>"{source(@description)} · In force {@promise.term.text()}"</p>
+      <p class="schedule">{@promise.schedule.text()}</p>
     </hgroup>
     <div class="row">
       if @promise.may_change { <PromiseButtons promise={@promise}/> }
