@@ -4,6 +4,8 @@ import time { Date }
 
 pub type Day = time.DayNumber
 
+pub const earliest: Day = -719_528
+
 // The calendar's last day, where a span with no end date ends.
 pub const forever: Day = 2_932_896
 

@@ -1,5 +1,5 @@
 // A timeline as people are shown it.
-import ./days { Span }
+import ./days { Day, Span }
 
 // How someone is shown beside an assignment or a statement. It leaves out their email address.
 pub data Named { key id: Text, name: Text, has_left: Bool }
@@ -43,8 +43,12 @@ pub fn Kind.is_gap(self) -> Bool { self is :unanswered | :unowned }
 
 pub fn Kind.is_past(self) -> Bool { self is not :upcoming | :vacant }
 
-// `reworded_days` is how many of its days are kept under earlier words.
-pub data Segment { span: Span, kind: Kind, owners: List<Named>, reworded_days: Int }
+// A gap begins with its overdue days, and its due ones come next. If it has a deadline, which is
+// that of its first day, the rest aren't due yet.
+pub data Timing { overdue_days: Size = 0, due_days: Size = 0, deadline: Day? = none }
+
+// `reworded_days` is how many of its days are kept under earlier words. Only a gap has any `timing`.
+pub data Segment { span: Span, kind: Kind, owners: List<Named>, reworded_days: Int, timing: Timing }
 
 pub fn Segment.text(self) -> Text {
   heading: Text = "{@span.text()} · {@kind.label}"
@@ -53,6 +57,10 @@ pub fn Segment.text(self) -> Text {
 
 pub fn days_of(timeline: [Segment], counts: fn(Kind) -> Bool) -> Int {
   timeline.filter(segment => counts(segment.kind)).sum(segment => segment.span.day_count())
+}
+
+pub fn overdue_days(timeline: [Segment]) -> Int {
+  timeline.sum(segment => Int(segment.timing.overdue_days))
 }
 
 // Says how many days are kept under earlier words, if there are any.

@@ -56,9 +56,10 @@ test "the board draws each stretch where it belongs, and adds up the days" {
     expect tab.attribute(css(".tick", text: "Feb"), "style") == "left: 62%;"
     expect tab.texts(css(".stats dd")) == [
       "72%", "43 of 59 days so far", "10 days", "in 2 stretches", "1 day", "in 1 stretch",
-      "3 days", "in 1 stretch", "2 days", "in 1 stretch",
+      "3 days", "in 1 stretch", "2 days", "in 1 stretch", "1 day", "of 11 in gaps",
     ]
-    expect tab.texts(css(".lane .badge")) == ["11 days in gaps", "3 days broken", "2 days unknown"]
+    expect tab.texts(css(".lane .badge"))
+      == ["11 days in gaps", "1 day overdue", "3 days broken", "2 days unknown"]
     expect tab.texts(css(".lane-name small")) == ["Bo"]
   })
 }

@@ -1,10 +1,12 @@
 // Gathers what's known about a promise, for the screens to draw on.
 import server/backend { User }
 import ../share/days { Day, Span }
-import ../share/segments { Kind, Segment }
+import ../share/segments { Kind, Segment, Timing }
 import ./access
 import ./coverage
+import ./deadlines
 import ./history
+import ./holding
 import ./people
 import ./records { Gist, Promise, Verdict }
 import ./state { State }
@@ -142,8 +144,8 @@ fn segments_of(
     owned_days_list_an_owner(stretch, promise, [])
   }
 
-  earlier = past.map(stretch => segment(db, stretch, as_worded, is_past: true))
-  later = ahead.map(stretch => segment(db, stretch, as_worded, is_past: false))
+  earlier = past.map(stretch => segment(db, promise, stretch, as_worded, today, is_past: true))
+  later = ahead.map(stretch => segment(db, promise, stretch, as_worded, today, is_past: false))
   prove every it in earlier {
     it.reworded_days == truth.reworded_days(db, id, promise, it.kind, it.span)
   } by {
@@ -155,8 +157,12 @@ fn segments_of(
   earlier + later
 }
 
-fn segment(db: State, stretch: Stretch, as_worded: [Span], is_past: Bool) -> Segment {
-  claim result.span == stretch.span
+fn segment(db: State, promise: Promise, stretch: Stretch, as_worded: [Span], today: Day, is_past: Bool) -> Segment {
+  proved require every id: Text {
+    if stretch.owner_ids.has(id) { holding.was_held(promise, id, stretch.span) }
+  }
+
+  claim result.span == stretch.span and truth.is_timed(promise, today, result)
   claim result.kind == kind_of(stretch.status, is_past, not stretch.owner_ids.is_empty())
   claim every id: Text {
     stretch.owner_ids.has(id) == any owner in result.owners { owner.id == id }
@@ -172,10 +178,12 @@ fn segment(db: State, stretch: Stretch, as_worded: [Span], is_past: Bool) -> Seg
     }
 
   kind = kind_of(stretch.status, is_past, is_owned: not stretch.owner_ids.is_empty())
+  owners = stretch.owner_ids.map(id => people.named(db, id)).sorted_by(person => person.name)
   Segment {
     span: stretch.span,
     kind,
-    owners: stretch.owner_ids.map(id => people.named(db, id)).sorted_by(person => person.name),
+    timing: if kind.is_gap() { deadlines.timing(promise, owners, stretch.span, today) } else { Timing {} },
+    owners,
     reworded_days: if kind is :kept {
       coverage.count_uncovered(as_worded, stretch.span)
     } else {

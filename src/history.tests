@@ -90,11 +90,11 @@ fn redescribe(office: Office, description: Description) {
   _ = office.admin.send(Server.promises.change(office.promise_id, edited))
 }
 
-// Each row's status and last cell, after the heading's.
-fn sheet_ends(office: Office) -> List<Text> {
+// Each row's status, and its days under earlier words.
+fn sheet_marks(office: Office) -> List<Text> {
   rows = csv.rows(office.admin.get("/timelines.csv").body.replace("\u{feff}", ""), ',')
-  expect rows[0].last() == "Days kept under earlier words"
-  rows[1..].map(row => "{row[6]} {row[row.size - 1]}")
+  expect rows[0][8] == "Days kept under earlier words"
+  rows[1..].map(row => "{row[6]} {row[8]}")
 }
 
 fn marked(office: Office) -> List<Bool> { office.view().statements.map(it => it.is_reworded_since) }
@@ -114,14 +114,14 @@ test "days that were kept under earlier words stay kept, and are marked until th
         == ["100%", "31 of 31 days so far", "31 days kept under earlier words"]
     }
 
-    expect sheet_ends(office) == ["Kept 31"]
+    expect sheet_marks(office) == ["Kept 31"]
     say(office, office.ann, :kept, march(1, 10))
-    expect sheet_ends(office) == ["Kept 21"]
+    expect sheet_marks(office) == ["Kept 21"]
     say(office, office.ann, :broken, march(30, 31))
-    expect sheet_ends(office) == ["Kept 19", "Broken 0"]
+    expect sheet_marks(office) == ["Kept 19", "Broken 0"]
 
     redescribe(office, first)
-    expect sheet_ends(office) == ["Kept 0", "Broken 0"] and marked(office) == [false, true, true]
+    expect sheet_marks(office) == ["Kept 0", "Broken 0"] and marked(office) == [false, true, true]
     wait(5s)
     expect board.texts(css(".lane .badge")) == ["No gaps", "2 days broken"]
     expect screen.texts(vouched_for) == ["93%", "29 of 31 days so far"]
@@ -133,8 +133,8 @@ test "a contract's case and spacing mark nothing, but a new clause does" {
     office = march_office()
     say(office, office.ann, :kept, march(1, 31))
     redescribe(office, Description { ..office.view().description, contract: "depot  LEASE" })
-    expect marked(office) == [false] and sheet_ends(office) == ["Kept 0"]
+    expect marked(office) == [false] and sheet_marks(office) == ["Kept 0"]
     redescribe(office, Description { ..office.view().description, clause: "7.3" })
-    expect marked(office) == [true] and sheet_ends(office) == ["Kept 31"]
+    expect marked(office) == [true] and sheet_marks(office) == ["Kept 31"]
   })
 }

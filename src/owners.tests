@@ -6,7 +6,7 @@ import ./board
 import ./main { play }
 import ./people { invited }
 import ./promise_view
-import ./promises { add_promise, change_promise }
+import ./promises { Details, add_promise, change_promise }
 
 with scenarios, test_tabs
 
@@ -54,6 +54,11 @@ pub fn Office.assign(self, owner_id: Str, held: Span) {
 
 pub fn Office.view(self) -> promise_view.PromiseView {
   @admin.send(Server.promise_view.get(@promise_id))
+}
+
+pub fn Office.details(self) -> Details {
+  shown = @view()
+  Details { description: shown.description, term: shown.term.dates(), schedule: shown.schedule }
 }
 
 pub fn Office.assignment(self, position: Int) -> Assignment {

@@ -66,11 +66,6 @@ test "a promise is added once, even if it's sent again after the server is kille
   })
 }
 
-fn Office.details(self) -> Details {
-  shown = @view()
-  Details { description: shown.description, term: shown.term.dates(), schedule: shown.schedule }
-}
-
 fn Office.contents(self) -> Contents {
   Contents { details: @details(), assignments: @view().assignments.map(it => it.assignment) }
 }

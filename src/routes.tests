@@ -5,6 +5,7 @@ import calls { Edit, Seen }
 import csv
 import server/scenarios { TestClient, wait }
 import ../share/days { Span }
+import ../share/schedules { Grace, Rhythm, Schedule }
 import ../share/segments { Segment }
 import ./account { signed_in }
 import ./main { play }
@@ -17,7 +18,7 @@ with scenarios
 
 // ## The model
 
-// Day 0 is 23 February 2027, so a scene starts on day 6.
+// Day 0 is 23 February 2027, so a scene starts on day 6, which begins both a week and a month.
 type NearDay = Int where 0 <= it <= 8
 data Days { first: NearDay, last: NearDay } where first <= last
 
@@ -44,6 +45,8 @@ data Pledge {
   title: Text,
   term: Days,
   words: Words = :first,
+  rhythm: Rhythm = :no_rhythm,
+  grace: Grace = 5,
   posts: List<Post> = [],
   said: List<Said> = [],
 }
@@ -94,6 +97,39 @@ fn Model.status(self, pledge: Pledge, day: Int) -> Str {
 fn Model.is_reworded(self, pledge: Pledge, day: Int) -> Bool {
   vouching = pledge.said.filter(it => it.stands() and it.verdict is :kept and it.days.has(day))
   @status(pledge, day) == "Kept" and vouching.all(it => it.meaning != pledge.words.meaning)
+}
+
+fn Model.is_gap(self, pledge: Pledge, day: Int) -> Bool { @status(pledge, day).starts_with("Gap") }
+
+// The last day of the period that a day is in. Day 5 is Sunday 28 February, and day 36 is 31 March.
+table period_end(rhythm: Rhythm, is_in_february: Bool) -> Int? {
+  :no_rhythm             | _     => none
+  :weekly or :monthly    | true  => 5
+  :weekly                | false => 12
+  :monthly or :quarterly | _     => 36
+}
+
+fn Model.answerers(self, pledge: Pledge, day: Int) -> List<Who> {
+  Who.all.filter(who => pledge.holds(who, day) and not @gone.has(who))
+}
+
+fn Model.deadline(self, pledge: Pledge, day: Int) -> Int? {
+  if not @is_gap(pledge, day) { return none }
+  end = try period_end(pledge.rhythm, day <= 5)
+  closings = @answerers(pledge, day).map(who => {
+    var closing = day
+    while closing < end and pledge.holds(who, closing + 1) { closing += 1 }
+    closing
+  })
+
+  (try closings.max()) + pledge.grace
+}
+
+fn Model.urgency(self, pledge: Pledge, day: Int) -> Str {
+  if @is_gap(pledge, day) and @answerers(pledge, day).is_empty() { return "overdue" }
+  deadline = @deadline(pledge, day) else return ""
+  if @today <= deadline - pledge.grace { return "not due yet" }
+  if @today <= deadline { "due" } else { "overdue" }
 }
 
 // A line for each day of each promise that `counts` accepts.
@@ -166,7 +202,7 @@ fn Office.saved(self, post: Post) -> Assignment {
 }
 
 fn Office.save(self, pledge: Pledge) {
-  Pledge { title, words, term, .. } = pledge
+  Pledge { title, words, term, rhythm, grace, .. } = pledge
   description = Description {
     title: Title(title),
     contract: words.contract,
@@ -174,14 +210,31 @@ fn Office.save(self, pledge: Pledge) {
     wording: words.wording,
   }
 
-  was = Details { description: @view().description, term: @view().term.dates() }
-  edited = Edit.of(was, Details { description, term: term.span().dates() })
+  schedule = Schedule { rhythm, grace }
+  edited = Edit.of(@details(), Details { description, term: term.span().dates(), schedule })
   _ = @admin.send(Server.promises.change(@promise_id, edited))
 }
 
+fn Model.pledge(self, title: Str) -> Pledge {
+  copy @pledges.first_where(it => it.title == title) else panic("there's no such promise")
+}
+
+fn days_in(span: Span) -> List<Int> { every_day().filter(day => span.has(day_zero + day)) }
+
 fn Model.reworded_days(self, title: Str, span: Span) -> Int {
-  pledge = @pledges.first_where(it => it.title == title) else panic("there's no such promise")
-  every_day().count(day => span.has(day_zero + day) and @is_reworded(pledge, day))
+  days_in(span).count(day => @is_reworded(@pledge(title), day))
+}
+
+fn Model.timing(self, title: Str, span: Span) -> segments.Timing {
+  pledge = @pledge(title)
+  segments.Timing {
+    overdue_days: days_in(span).count(day => @urgency(pledge, day) == "overdue"),
+    due_days: days_in(span).count(day => @urgency(pledge, day) == "due"),
+    deadline: days_in(span)
+      .filter_map(day => @deadline(pledge, day))
+      .min()
+      .map(it => days.Day(day_zero + it)),
+  }
 }
 
 fn compare_for_administrator(admin: TestClient, model: Model) {
@@ -202,11 +255,14 @@ fn compare_for_administrator(admin: TestClient, model: Model) {
     == model.lines((_, day) => day < model.today)
 
   for row in rows[1..] {
-    expect row.last()?.to_int() == model.reworded_days(row[2], days.span(row[3], row[4]))
+    span = days.span(row[3], row[4])
+    expect row[8].to_int() == model.reworded_days(row[2], span)
+    expect row.last()?.to_int() == Int(model.timing(row[2], span).overdue_days)
   }
 
   for row in admin.send(Server.board.get()).contracts.flat_map(contract => contract.rows) {
     expect row.segments.all(it => it.reworded_days == model.reworded_days(row.title, it.span))
+    expect row.segments.all(it => it.timing == model.timing(row.title, it.span))
   }
 }
 
@@ -235,6 +291,9 @@ fn compare_for_owner(office: Office, who: Who, model: Model) {
 
 // ## Changes
 
+// A longer one would seldom run out in a scene.
+type ShortGrace = Int where 1 <= it <= 4
+
 // A u8 picks one of the promise's assignments or statements.
 type Change =
   | assign(Who, Days)
@@ -243,6 +302,7 @@ type Change =
   | remove(u8)
   | change_term(Days)
   | reword(Words)
+  | reschedule(Rhythm, ShortGrace)
   | say(Who, Verdict, Days)
   | say_own_days(u8, Verdict)
   | withdraw(u8, Who)
@@ -328,6 +388,10 @@ fn changed(office: Office, model: Model, was: Pledge, change: Change) -> Pledge 
       next.words = words
       settle(model, was, next, true, () => office.save(next))
     }
+    :reschedule(rhythm, grace) => {
+      (next.rhythm, next.grace) = (rhythm, grace)
+      settle(model, was, next, true, () => office.save(next))
+    }
     :say(author, verdict, period) => {
       next.said.push(Said { author, verdict, days: period, meaning: was.words.meaning })
       settle(model, was, next, period.last < model.today and not model.gone.has(author), () => {
@@ -373,6 +437,8 @@ test "the server agrees with a model that goes a day at a time" (steps: Steps) {
       (false, :assign(:ann, Days { first: 2, last: 8 })),
       (false, :assign(:admin, Days { first: 2, last: 5 })),
       (false, :say(:ann, :broken, Days { first: 3, last: 4 })),
+      (true, :reschedule(:monthly, 2)),
+      (false, :reschedule(:weekly, 1)),
     ]
 
     for (is_first, change) in opening + steps {

@@ -88,6 +88,7 @@ fn sheet_of(all: [Line]) -> csv.Writer {
     "Status",
     "Owner then",
     "Days kept under earlier words",
+    "Days overdue",
   ])
   for line in all { sheet.write_row(line.cells()) }
 
@@ -95,12 +96,13 @@ fn sheet_of(all: [Line]) -> csv.Writer {
 }
 
 fn Line.cells(self) -> List<Text> {
-  claim result.size == 9 and result[0] == @contract and result[2] == @description.title
+  claim result.size == 10 and result[0] == @contract and result[2] == @description.title
   claim Date.parse(result[3])?.day_number() == @segment.span.first
   claim Date.parse(result[4])?.day_number() == @segment.span.last
   claim result[5].to_int() == @segment.span.last - @segment.span.first + 1
   claim result[6] == @segment.kind.label and result[7] == segments.roll_call(@segment.owners)
   claim result[8].to_int() == @segment.reworded_days
+  claim result[9].to_int() == @segment.timing.overdue_days
 
   // The sign keeps a spreadsheet from reading clause 7.10 as the number 7.1.
   clause: Text = if @description.clause.is_blank() { "" } else { "§{@description.clause}" }
@@ -114,6 +116,7 @@ fn Line.cells(self) -> List<Text> {
     @segment.kind.label,
     segments.names_text(@segment.owners),
     "{@segment.reworded_days}",
+    "{@segment.timing.overdue_days}",
   ]
 }
 

@@ -9,15 +9,15 @@ test "the spreadsheet has every past stretch, and is only for administrators" {
     office = office_with_gaps()
     lines =
       office.admin.get("/timelines.csv").body.replace("\"", "").lines().map(line => Text(line))
-    expect lines[1] == "Depot lease,§7.2,Keep the site insured,2027-01-01,2027-01-09,9,Kept,Ann,0"
+    expect lines[1] == "Depot lease,§7.2,Keep the site insured,2027-01-01,2027-01-09,9,Kept,Ann,0,0"
     expect lines[2..].map(line => Text(line.cut_text("insured,").1 else "")) == [
-      "2027-01-10,2027-01-12,3,Broken,Ann,0",
-      "2027-01-13,2027-01-29,17,Kept,Ann,0",
-      "2027-01-30,2027-01-30,1,Gap: no statement,Ann,0",
-      "2027-01-31,2027-01-31,1,Gap: no owner,Nobody,0",
-      "2027-02-01,2027-02-02,2,Unknown,Bo,0",
-      "2027-02-03,2027-02-19,17,Kept,Bo,0",
-      "2027-02-20,2027-02-28,9,Gap: no statement,Bo,0",
+      "2027-01-10,2027-01-12,3,Broken,Ann,0,0",
+      "2027-01-13,2027-01-29,17,Kept,Ann,0,0",
+      "2027-01-30,2027-01-30,1,Gap: no statement,Ann,0,0",
+      "2027-01-31,2027-01-31,1,Gap: no owner,Nobody,0,1",
+      "2027-02-01,2027-02-02,2,Unknown,Bo,0,0",
+      "2027-02-03,2027-02-19,17,Kept,Bo,0,0",
+      "2027-02-20,2027-02-28,9,Gap: no statement,Bo,0,0",
     ]
     expect office.ann.get("/timelines.csv").status() == 403
     expect anonymous().get("/timelines.csv").status() == 401

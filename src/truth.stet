@@ -1,8 +1,9 @@
 // What a screen has to say about a promise, in terms of the saved rows and nothing else. The claims
 // on the board, the list of gaps and the spreadsheet all end here. None of this is built.
 import ../share/days { Span }
-import ../share/segments { Kind, Named, Segment }
+import ../share/segments { Kind, Named, Segment, Timing }
 import ./access
+import ./deadlines
 import ./holding { held_on }
 import ./records { Description, Promise, Verdict }
 import ./state { State }
@@ -95,8 +96,14 @@ pub spec fn are_owners_on(db: State, promise: Promise, day: Int, owners: [Named]
   }
 }
 
+pub spec fn is_timed(promise: Promise, today: Int, segment: Segment) -> Bool {
+  if segment.kind is not :unanswered | :unowned { return segment.timing == Timing {} }
+  deadlines.is_timing(promise, segment.owners, segment.span, today, segment.timing)
+}
+
 pub spec fn is_true(db: State, id: Str, promise: Promise, today: Int, segment: Segment) -> Bool {
   segment.reworded_days == reworded_days(db, id, promise, segment.kind, segment.span)
+    and is_timed(promise, today, segment)
     and every day in segment.span.first..=segment.span.last {
       segment.kind == kind_on(db, id, promise, today, day)
         and are_owners_on(db, promise, day, segment.owners)

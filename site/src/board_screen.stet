@@ -98,6 +98,7 @@ fn matching(contract: Contract, search: Str) -> Contract? {
 
 view PromiseLane(row: BoardRow, scale: Scale) {
   live gap_days = days_of(row.segments, kind => kind.is_gap())
+  live overdue_days = segments.overdue_days(row.segments)
   live broken_days = days_of(row.segments, kind => kind is :broken)
   live unknown_days = days_of(row.segments, kind => kind is :unknown)
 
@@ -112,6 +113,9 @@ view PromiseLane(row: BoardRow, scale: Scale) {
         <span class="badge warning">"{days.count_text(@gap_days)} in gaps"</span>
       } else if row.term.first < scale.today {
         <span class="badge success">"No gaps"</span>
+      }
+      if @overdue_days > 0 {
+        <span class="badge danger">"{days.count_text(@overdue_days)} overdue"</span>
       }
       if @broken_days > 0 {
         <span class="badge danger">"{days.count_text(@broken_days)} broken"</span>

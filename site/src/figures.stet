@@ -5,6 +5,7 @@ import ../../share/segments { Kind, Segment, days_of }
 pub view Figures(timeline: [Segment]) {
   live kept_days = days_of(timeline, kind => kind is :kept)
   live past_days = days_of(timeline, kind => kind.is_past())
+  live overdue_days = segments.overdue_days(timeline)
 
   <dl class="stats">
     <div>
@@ -27,5 +28,10 @@ pub view Figures(timeline: [Segment]) {
         </dd>
       </div>
     }
+    <div class="overdue">
+      <dt>"Overdue"</dt>
+      <dd class.danger={@overdue_days > 0}>{days.count_text(@overdue_days)}</dd>
+      <dd>"of {days_of(timeline, kind => kind.is_gap()).with_commas()} in gaps"</dd>
+    </div>
   </dl>
 }

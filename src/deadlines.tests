@@ -1,0 +1,139 @@
+import calls { Seen }
+import test_tabs { css }
+import server/scenarios { move_clock }
+import ../share/days { day, span }
+import ../share/schedules { Grace, Schedule }
+import ./board
+import ./main { play }
+import ./owners { Office, open_office }
+import ./people
+import ./promises { change_promise, reschedule }
+import ./records { Assignment, Description }
+import ./statements { say, statement_call }
+import ./withdrawals
+
+with scenarios, test_tabs
+
+// Ann holds all of a monthly promise with 5 days of grace, and has said nothing.
+pub fn monthly_office() -> Office {
+  office = open_office()
+  office.assign(office.ann_id, span("2027-01-01"))
+  reschedule(office, :monthly)
+  office
+}
+
+// Each gap, with its overdue days, its due days and its earliest deadline.
+fn gaps(office: Office) -> List<Text> {
+  office.view().segments.filter(it => it.kind.is_gap()).map(gap => {
+    Timing { overdue_days, due_days, deadline } = gap.timing
+    "{gap.span.text()}: {overdue_days}, {due_days}, {deadline.map(days.day_text) else "none"}"
+  })
+}
+
+test "a month falls due when it ends, and is overdue once its grace has run out" {
+  play(() => {
+    office = monthly_office()
+    (days_later, gap, overdue, gap_days) = each(
+      (0, "1 Jan – 28 Feb 2027: 31, 28, 5 Feb 2027", 31, 59),
+      (4, "1 Jan – 4 Mar 2027: 31, 28, 5 Feb 2027", 31, 63),
+      (5, "1 Jan – 5 Mar 2027: 59, 0, 5 Feb 2027", 59, 64),
+    )
+
+    move_clock(24h * days_later)
+    expect gaps(office) == [gap]
+    board = office.admin.open_tab("/")
+    expect board.texts(css(".lane .badge")) == ["{gap_days} days in gaps", "{overdue} days overdue"]
+    for tab in [board, office.open_promise(office.ann)] {
+      expect tab.texts(css(".stats .overdue dd")) == ["{overdue} days", "of {gap_days} in gaps"]
+      expect tab.texts(css(".stats dd"))[0] == "0%"
+    }
+
+    sheet = office.admin.get("/timelines.csv").body.replace("\"", "")
+    expect sheet.lines().map(line => Text(line.cut_last(',').1 else ""))
+      == ["Days overdue", "{overdue}"]
+  })
+}
+
+test "a new rhythm applies at once to every day of the same gap" {
+  play(() => {
+    office = monthly_office()
+    reschedule(office, :weekly)
+    expect gaps(office) == ["1 Jan – 28 Feb 2027: 52, 7, 8 Jan 2027"]
+    reschedule(office, :quarterly)
+    expect gaps(office) == ["1 Jan – 28 Feb 2027: 0, 0, 5 Apr 2027"]
+    reschedule(office, :no_rhythm)
+    expect gaps(office) == ["1 Jan – 28 Feb 2027: 0, 0, none"]
+  })
+}
+
+type Ending = handover | end_of_term | second_assignment | shared | shared_with_leaver
+
+test "days close early when their owners' unbroken holds all end" {
+  play(() => {
+    office = monthly_office()
+    say(office, office.ann, :kept, span("2027-01-01", "2027-01-31"))
+    ending = each(Ending.all)
+    match ending {
+      :end_of_term => change_promise(office, "Insure it", span("2027-01-01", "2027-02-10"))
+      :shared | :shared_with_leaver => {
+        office.change_dates(0, span("2027-01-01", "2027-02-10"))
+        office.assign(office.bo_id, span("2027-01-01"))
+      }
+      else => office.hand_over(office.assignment(0), office.bo_id, "2027-02-11")
+    }
+
+    if ending is :second_assignment { office.assign(office.ann_id, span("2027-02-11")) }
+    if ending is :shared_with_leaver {
+      office.admin.send(Server.people.set_disabled(office.bo_id, true))
+    }
+
+    (early, bos) = ("1–10 Feb 2027: 10, 0, 15 Feb 2027", "11–28 Feb 2027: 0, 18, 5 Mar 2027")
+    expected: List<Text> = match ending {
+      :handover => [early, bos]
+      :end_of_term => [early]
+      :second_assignment | :shared => ["1–10 Feb 2027: 0, 10, 5 Mar 2027", bos]
+      :shared_with_leaver => [early, "11–28 Feb 2027: 18, 0, none"]
+    }
+
+    expect gaps(office) == expected
+  })
+}
+
+test "a gap that nobody can answer for is overdue at once, whatever the rhythm" {
+  play(() => {
+    office = open_office()
+    office.assign(office.ann_id, span("2027-01-03"))
+    unowned: Text = "1–2 Jan 2027: 2, 0, none"
+    expect gaps(office) == [unowned, "3 Jan – 28 Feb 2027: 0, 0, none"]
+    office.admin.send(Server.people.set_disabled(office.ann_id, true))
+    reschedule(office, each(Rhythm.all))
+    expect gaps(office) == [unowned, "3 Jan – 28 Feb 2027: 57, 0, none"]
+    reschedule(office, :no_rhythm)
+    office.admin.send(Server.people.set_disabled(office.ann_id, false))
+    expect segments.overdue_days(office.view().segments) == 2
+  })
+}
+
+test "only gaps are overdue, and a withdrawal brings back the old deadline" {
+  play(() => {
+    office = monthly_office()
+    first = office.ann.send(statement_call(office, :unknown, span("2027-01-01", "2027-01-31")))
+    say(office, office.ann, :kept, span("2027-02-01", "2027-02-28"))
+    expect office.view().segments.all(it => it.timing == Timing {})
+    office.ann.send(Server.withdrawals.withdraw(office.promise_id, first, "A slip"))
+    expect gaps(office) == ["1–31 Jan 2027: 31, 0, 5 Feb 2027"]
+    say(office, office.ann, :kept, span("2027-01-01", "2027-01-30"))
+    expect gaps(office) == ["31 Jan 2027: 1, 0, 5 Feb 2027"]
+  })
+}
+
+test "periods follow the calendar, to both of its ends" {
+  expect period_of(:weekly, day(each("2026-12-28", "2027-01-03")))
+    == span("2026-12-28", "2027-01-03")
+  expect period_of(:weekly, day("1969-12-31")) == span("1969-12-29", "1970-01-04")
+  expect period_of(:monthly, day("2028-02-01")) == span("2028-02-01", "2028-02-29")
+  expect period_of(:quarterly, day("2027-06-30")) == span("2027-04-01", "2027-06-30")
+  expect period_of(:quarterly, day("2027-10-01")) == span("2027-10-01", "2027-12-31")
+  expect period_of(:weekly, days.earliest) == span("0000-01-01", "0000-01-02")
+  expect period_of(:weekly, days.forever) == span("9999-12-27")
+}
