@@ -22,6 +22,8 @@ pub data Finding {
   kind: Kind,
   span: Span,
   day_count: Int?,  // none if it has no end
+  overdue_days: Int,
+  deadline: Day?,  // the earliest of its days'
   owner: Text,
   each_owner: List<Text>,  // the same names apart, to filter by
   vacancy: Vacancy?,       // if it has no owner
@@ -51,6 +53,8 @@ spec fn Finding.shows(self, promise: Promise, segment: Segment) -> Bool {
     and records.is_same_contract(@contract, promise.description.contract)
     and @span == segment.span
     and @kind == segment.kind
+    and @overdue_days == segment.timing.overdue_days
+    and @deadline == segment.timing.deadline
     and concern_for(segment.kind, segment.owners) == @concern
     and @owner == segments.roll_call(segment.owners)
     and (@span.last == days.forever or @day_count == @span.last - @span.first + 1)
@@ -154,7 +158,7 @@ fn finding(dossier: Dossier, segment: Segment) -> Finding? {
     found.promise_id == dossier.id and found.shows(dossier.promise, segment)
   }
 
-  Segment { span, kind, owners, .. } = segment
+  Segment { span, kind, owners, timing, .. } = segment
   Finding {
     id: "{dossier.id} {span.first}",
     concern: try concern_of(kind, have_all_left: owners.all(owner => owner.has_left)),
@@ -164,6 +168,8 @@ fn finding(dossier: Dossier, segment: Segment) -> Finding? {
     kind,
     span,
     day_count: if span.last == days.forever { none } else { span.day_count() },
+    overdue_days: timing.overdue_days,
+    deadline: timing.deadline,
     owner: segments.names_text(owners),
     each_owner: if owners.is_empty() { ["Nobody"] } else { owners.map(owner => owner.text()) },
     vacancy: if owners.is_empty() { Vacancy(dossier.segments, span) } else { none },

@@ -3,10 +3,12 @@ import server/scenarios
 import ../share/days { span }
 import ./account { signed_in }
 import ./board { office_with_gaps }
+import ./deadlines { monthly_office }
 import ./main { play }
 import ./owners { open_office, pick_owner }
 import ./people
-import ./promises { add_promise, details }
+import ./promises { add_promise, details, reschedule }
+import ./statements { say }
 
 with scenarios, test_tabs
 
@@ -178,5 +180,53 @@ test "the gaps can be sorted by their first owner, and ties stay in order of dat
     tab = office.admin.open_tab("/gaps")
     tab.click("Owner then")
     expect rows(tab).map(row => names_in(row).join("+")) == ["Ann+Bo", "Ann", "Bo", "Nobody"]
+  })
+}
+
+// Each row's dates, days overdue and earliest deadline.
+fn deadline_rows(tab: BrowserTab) -> List<Text> {
+  tab.texts(css("tbody td:nth-child(2), tbody td:nth-child(6), tbody td:nth-child(7)"))
+    .chunks(3)
+    .map(cells => cells.join(" | "))
+}
+
+test "each gap gives its overdue days and earliest deadline, and the rest can be filtered out" {
+  play(() => {
+    office = monthly_office()
+    office.change_dates(0, span("2027-01-03"))
+    office.hand_over(office.assignment(0), office.bo_id, "2027-02-27")
+    tab = office.admin.open_tab("/gaps")
+    all: List<Text> = [
+      "1–2 Jan 2027 | 2 | None",
+      "3 Jan – 26 Feb 2027 | 29 | 5 Feb 2027",
+      "27–28 Feb 2027 | 0 | 5 Mar 2027",
+    ]
+    expect deadline_rows(tab) == all
+    tab.click("Only with overdue days")
+    expect deadline_rows(tab) == all[..2] and tab.is_visible("Gaps (3)")
+    tab.click("Only with overdue days")
+    expect deadline_rows(tab) == all
+  })
+}
+
+test "a filter that leaves no gaps doesn't say that there are none" {
+  play(() => {
+    office = monthly_office()
+    reschedule(office, :quarterly)
+    tab = office.admin.open_tab("/gaps")
+    expect deadline_rows(tab) == ["1 Jan – 28 Feb 2027 | 0 | 5 Apr 2027"]
+    tab.click("Only with overdue days")
+    expect deadline_rows(tab).is_empty() and not tab.screen().contains("There are no gaps")
+  })
+}
+
+test "the filter for overdue days hides nothing on the other lists" {
+  play(() => {
+    office = monthly_office()
+    say(office, office.ann, :broken, span("2027-01-05", "2027-01-06"))
+    tab = office.admin.open_tab("/gaps")
+    tab.click("Only with overdue days")
+    tab.click("Broken (1)")
+    expect rows(tab) == ["5–6 Jan 2027 | 2 | Broken | Ann"] and not tab.is_visible("Days overdue")
   })
 }

@@ -247,6 +247,11 @@ fn compare_for_administrator(admin: TestClient, model: Model) {
       == model.lines((pledge, day) => model.concern(pledge, day) == concern.name)
   }
 
+  for finding in found {
+    timing = model.timing(finding.title, finding.span)
+    expect finding.overdue_days == timing.overdue_days and finding.deadline == timing.deadline
+  }
+
   rows = csv.rows(admin.get("/timelines.csv").body.replace("\u{feff}", ""), ',') catch _ {
     panic("that isn't CSV")
   }

@@ -1,7 +1,8 @@
 // Every uncovered stretch and who owned it then, for administrators.
 import icons { Icon }
-import extra/data_table { DataTable }
+import extra/data_table { DataTable, Query }
 import widgets/tabs
+import ../../share/days
 import ../../src/findings { Concern, Finding }
 import ../../src/reminders
 import ./awaited_list { AwaitedList }
@@ -56,6 +57,13 @@ view GapsScreen(edit show: Concern = :gaps) at "/gaps" in Shell {
 
 view FindingTable(concern: Concern, rows: List<Finding>) {
   var assigning: Finding? = none
+  var query = Query {}
+  live is_only_overdue = @query.filter_value("overdue") != ""
+  live listed = rows.filter(row => row.overdue_days > 0 or not @is_only_overdue)
+  live deadline_columns = [
+    data_table.column("overdue_days", "Days overdue", searchable: false),
+    data_table.column("deadline", "Earliest deadline", searchable: false),
+  ].filter(_ => concern is :gaps)
   live columns = [
     data_table.column("title", "Promise", cell_class: "wrap", also_shows: ["contract"]),
     data_table.column("contract", "Contract", filter: true, hidden: true),
@@ -67,11 +75,30 @@ view FindingTable(concern: Concern, rows: List<Finding>) {
       if concern is :ahead { "Owner" } else { "Owner then" },
       filter: true,
     ),
-    data_table.actions_column("Action", width: 96),
-  ]
-  live table = data_table.table(rows, row => row.id, @columns, default_sort: "span.first")
+  ] + @deadline_columns + [data_table.actions_column("Action", width: 96)]
+  live table = data_table.table(
+    @listed,
+    row => row.id,
+    @columns,
+    @query,
+    default_sort: "span.first",
+    own_filters: ["overdue"],
+    on.query: @query = value,
+  )
 
   <DataTable table={@table} label={tab_label(concern)} empty={all_clear(concern)}>
+    view filters() {
+      if concern is :gaps {
+        <label>
+          <input
+            type="checkbox"
+            checked={@is_only_overdue}
+            on.change={@table.show(@query.with_filter_value("overdue", if checked { "only" } else { "" }))}
+          />
+          "Only with overdue days"
+        </label>
+      }
+    }
     view cell(row, field) {
       <FindingCell row={row} field={field} on.assign={@assigning = row}/>
     }
@@ -95,6 +122,8 @@ view FindingCell(row: Finding, field: Str, on.assign) {
     "contract" => "{row.contract}"
     "span.first" => "{row.span.text()}"
     "day_count" => "{row.day_count?.with_commas() else "No end"}"
+    "overdue_days" => <span class.danger={row.overdue_days > 0}>{row.overdue_days.with_commas()}</span>
+    "deadline" => "{row.deadline.map(days.day_text) else "None"}"
     "kind" => <KindLabel kind={row.kind}/>
     "each_owner" => <div class="lane-name">
       {row.owner}
