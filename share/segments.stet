@@ -55,12 +55,30 @@ pub fn Segment.text(self) -> Text {
   if @owners.is_empty() { heading } else { "{heading} · {names_text(@owners)}" }
 }
 
+pub fn Segment.overdue(self) -> Span? {
+  days.span_of(@span.first, @span.first + @timing.overdue_days - 1)
+}
+
+pub fn Segment.due(self) -> Span? {
+  first = @span.first + @timing.overdue_days
+  days.span_of(first, first + @timing.due_days - 1)
+}
+
+pub fn Segment.not_due_yet(self) -> Span? {
+  if @timing.deadline is none { return none }
+  days.span_of(@span.first + @timing.overdue_days + @timing.due_days, @span.last)
+}
+
 pub fn days_of(timeline: [Segment], counts: fn(Kind) -> Bool) -> Int {
   timeline.filter(segment => counts(segment.kind)).sum(segment => segment.span.day_count())
 }
 
 pub fn overdue_days(timeline: [Segment]) -> Int {
   timeline.sum(segment => Int(segment.timing.overdue_days))
+}
+
+pub fn lateness_text(overdue: Int, due: Int) -> Text {
+  "{days.count_text(overdue)} overdue and {due.with_commas()} due"
 }
 
 // Says how many days are kept under earlier words, if there are any.

@@ -110,6 +110,7 @@ nav .badge { background: #f2a71b; color: #241700; font-weight: 600 }
 .duty > header > .lane-name { flex: 1 1 15rem }
 .duty > div { margin-block: 0 0.75rem }
 .duty .lane-name a { font-size: 1.1rem }
+.urgency { margin: 0.35rem 0 0; font-size: 0.92em }
 
 /* Gaps */
 .awaited { display: flex; flex-wrap: wrap; gap: 0.75rem; padding: 0; list-style: none }

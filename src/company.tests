@@ -79,7 +79,7 @@ test "days waiting for a reminder are counted in the company's time zone" {
     expect office.admin.send(Server.reminders.send(office.ann_id)) fails e
       and e.message == "Nothing is waiting for Ann any more."
     wait(1h)
-    expect office.admin.send(Server.reminders.list()).map(it => it.days_waiting) == [1]
+    expect office.admin.send(Server.reminders.list()).map(it => it.backlog.waiting) == [1]
   })
 }
 

@@ -1,14 +1,17 @@
-import calls { Seen }
 import test_tabs { css }
+import server/backend { fake_user }
+import server/private_rows { Private }
 import server/scenarios { move_clock }
 import ../share/days { day, span }
 import ../share/schedules { Grace, Schedule }
 import ./board
+import ./duties
 import ./main { play }
 import ./owners { Office, open_office }
 import ./people
 import ./promises { change_promise, reschedule }
-import ./records { Assignment, Description }
+import ./records { Assignment, Description, Person, Statement }
+import ./state { State, empty_state }
 import ./statements { say, statement_call }
 import ./withdrawals
 
@@ -136,4 +139,119 @@ test "periods follow the calendar, to both of its ends" {
   expect period_of(:quarterly, day("2027-10-01")) == span("2027-10-01", "2027-12-31")
   expect period_of(:weekly, days.earliest) == span("0000-01-01", "0000-01-02")
   expect period_of(:weekly, days.forever) == span("9999-12-27")
+}
+
+// ## Against a model that goes a day at a time
+// The scenes in src/routes.tests span nine days. This touches four quarters, and a leap day.
+
+const day_zero = day("2027-09-20")
+
+type Offset = Int where 0 <= it <= 200
+type Ends = (Offset, Offset)
+type Who = ann | bo | cy
+
+fn between(ends: Ends) -> Span {
+  Span { first: day_zero + min(ends.0, ends.1), last: day_zero + max(ends.0, ends.1) }
+}
+
+// Ann never leaves.
+data World {
+  term: Ends,
+  posts: List<(Who, Ends)>,
+  spoken: List<Ends>,
+  has_bo_left: Bool,
+  schedule: Schedule,
+  today: Offset,
+}
+
+fn World.state(self) -> State {
+  var db = empty_state()
+  for who in Who.all {
+    db.people.insert(who.name, Person { name: who.name, has_left: who is :bo and @has_bo_left })
+  }
+
+  db.promises.insert("p", Promise {
+    description: Description { title: "Insure it", contract: "Lease", clause: "", wording: "" },
+    term: between(@term),
+    assignments: @posts.map(((who, ends)) => Assignment {
+      id: "",
+      owner_id: who.name,
+      span: between(ends),
+    }),
+    schedule: @schedule,
+  })
+
+  for number, ends in @spoken {
+    statement = Statement {
+      author_id: "cy",
+      span: between(ends),
+      verdict: :unknown,
+      note: "",
+      made_at: Moment.epoch(),
+    }
+
+    db.statements.insert(("p", "{number}"), Private("p", statement))
+  }
+
+  db
+}
+
+fn World.holds(self, who: Who, on: Int) -> Bool {
+  between(@term).has(on) and @posts.any(post => post.0 == who and between(post.1).has(on))
+}
+
+fn World.anns_gaps(self) -> List<Day> {
+  List
+    .filled_by(@today, i => Day(day_zero + i))
+    .filter(on => @holds(:ann, on) and not @spoken.any(ends => between(ends).has(on)))
+}
+
+fn World.begins_a_period(self, on: Day) -> Bool {
+  date = Date.from_day_number(on)
+  match @schedule.rhythm {
+    :no_rhythm => panic("there are no periods")
+    :weekly => date.weekday() == 1
+    :monthly => date.day == 1
+    :quarterly => date.day == 1 and date.month is 1 | 4 | 7 | 10
+  }
+}
+
+fn World.closing(self, on: Day) -> Day {
+  var latest = on
+  for who in Who.all.filter(it => @holds(it, on) and not (it is :bo and @has_bo_left)) {
+    var last = on
+    while @holds(who, last + 1) and not @begins_a_period(last + 1) { last += 1 }
+    latest = max(latest, last)
+  }
+
+  latest
+}
+
+fn World.urgency(self, on: Day) -> Text? {
+  if @schedule.rhythm is :no_rhythm { return none }
+  (today, closing) = (day_zero + @today, @closing(on))
+  deadline = closing + @schedule.grace
+  if today <= closing { return "{on} not due yet" }
+  if today <= deadline { "{on} due by {deadline}" } else { "{on} overdue" }
+}
+
+fn labeled(days_in: Span, label: Str) -> List<Text> {
+  List.filled_by(days_in.day_count(), i => "{days_in.first + i} {label}")
+}
+
+test "each of an owner's days is as urgent as the model says" (drawn: World, is_long: Bool) {
+  world = if is_long {
+    World { ..drawn, term: (0, 200), posts: drawn.posts + [(:ann, drawn.term)] }
+  } else {
+    drawn
+  }
+
+  now = Date.from_day_number(day_zero + world.today).start_of_day()
+  shown = duties.worklist(fake_user("ann"), world.state(), now).entries.flat_map(entry => {
+    entry.duty.overdue.flat_map(it => labeled(it, "overdue"))
+      + entry.duty.due.flat_map(it => labeled(it.span, "due by {it.deadline}"))
+      + entry.duty.not_due_yet.flat_map(it => labeled(it, "not due yet"))
+  })
+
+  expect shown.sorted() == world.anns_gaps().filter_map(on => world.urgency(on))
 }

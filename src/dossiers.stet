@@ -157,7 +157,14 @@ fn segments_of(
   earlier + later
 }
 
-fn segment(db: State, promise: Promise, stretch: Stretch, as_worded: [Span], today: Day, is_past: Bool) -> Segment {
+fn segment(
+  db: State,
+  promise: Promise,
+  stretch: Stretch,
+  as_worded: [Span],
+  today: Day,
+  is_past: Bool,
+) -> Segment {
   proved require every id: Text {
     if stretch.owner_ids.has(id) { holding.was_held(promise, id, stretch.span) }
   }
@@ -182,7 +189,11 @@ fn segment(db: State, promise: Promise, stretch: Stretch, as_worded: [Span], tod
   Segment {
     span: stretch.span,
     kind,
-    timing: if kind.is_gap() { deadlines.timing(promise, owners, stretch.span, today) } else { Timing {} },
+    timing: if kind.is_gap() {
+      deadlines.timing(promise, owners, stretch.span, today)
+    } else {
+      Timing {}
+    },
     owners,
     reworded_days: if kind is :kept {
       coverage.count_uncovered(as_worded, stretch.span)

@@ -4,18 +4,24 @@ import ../share/days { Day, Span }
 import ../share/segments { Kind, Segment }
 import ./access
 import ./coverage
+import ./deadlines
 import ./dossiers { Dossier }
-import ./records { Description }
+import ./records { Description, Promise }
 import ./state { State }
 
-// One person's part in a promise. `held` is all the past days that they held it, and the other two
-// lists are among those.
+pub data Due { span: Span, deadline: Day }
+
+// One person's part in a promise. `held` is all the past days that they held it, and the other
+// lists are among those. The last three are among the unanswered ones.
 pub data Duty {
   key promise_id: Text,
   description: Description,
   held: List<Span>,
   unanswered: List<Span>,
   unknown: List<Span>,
+  overdue: List<Span>,
+  due: List<Due>,
+  not_due_yet: List<Span>,
 }
 
 pub fn Duty.new(dossier: Dossier, person_id: Str) -> Duty {
@@ -26,7 +32,33 @@ pub fn Duty.new(dossier: Dossier, person_id: Str) -> Duty {
     held: spans_of(theirs, kind => kind.is_past()),
     unanswered: spans_of(theirs, kind => kind is :unanswered),
     unknown: spans_of(theirs, kind => kind is :unknown),
+    overdue: coverage.joined(theirs.filter_map(segment => segment.overdue())),
+    due: by_deadline(dossier.promise, theirs),
+    not_due_yet: coverage.joined(theirs.filter_map(segment => segment.not_due_yet())),
   }
+}
+
+// A grace can outlast the next period, so one gap's due days may have several deadlines.
+fn by_deadline(promise: Promise, timeline: [Segment]) -> List<Due> {
+  var found = List<Due>()
+  for segment in timeline {
+    var rest = segment.due()
+    while rest is some(span) {
+      closing = deadlines.closing_day(promise, segment.owners, span.first)
+      (last, deadline) = (min(closing, span.last), closing + promise.schedule.grace)
+      if found.last() is some(previous)
+          and previous.deadline == deadline
+          and previous.span.last + 1 == span.first {
+        found[found.size - 1].span.last = last
+      } else {
+        found.push(Due { span: Span { first: span.first, last }, deadline })
+      }
+
+      rest = days.span_of(last + 1, span.last)
+    }
+  }
+
+  found
 }
 
 fn segments_held(dossier: Dossier, person_id: Str) -> List<Segment> {
@@ -37,14 +69,20 @@ fn spans_of(timeline: [Segment], counts: fn(Kind) -> Bool) -> List<Span> {
   coverage.joined(timeline.filter(segment => counts(segment.kind)).map(segment => segment.span))
 }
 
-pub fn Duty.days_waiting(self) -> Int { @unanswered.sum(span => span.day_count()) }
+pub fn Duty.days_waiting(self) -> Int { days.total(@unanswered) - days.total(@not_due_yet) }
+
+fn Duty.rank(self) -> Int {
+  if not @overdue.is_empty() { return 0 }
+  if not @due.is_empty() { return 1 }
+  if not @unanswered.is_empty() { 2 } else { 3 }
+}
 
 // `timeline` has only the days that are the user's.
 pub data Entry { duty: Duty, timeline: List<Segment> }
 
 pub data Worklist { today: Day, entries: List<Entry>, days_waiting: Int }
 
-// The promises that the user has held for at least a day. Those that are waiting come first.
+// The promises that the user has held for at least a day. The most pressing come first.
 export query worklist(user: User, db: State, now: Now) -> Worklist {
   claim succeeds
     and every entry in result.entries { access.is_entitled(db, user, entry.duty.promise_id) }
@@ -56,7 +94,7 @@ export query worklist(user: User, db: State, now: Now) -> Worklist {
       timeline: segments_held(dossier, user.id),
     })
     .filter(entry => not entry.duty.held.is_empty())
-    .sorted_by(entry => entry.duty.unanswered.is_empty())
+    .sorted_by(entry => entry.duty.rank())
 
   Worklist { today, days_waiting: entries.sum(entry => entry.duty.days_waiting()), entries }
 }

@@ -1,9 +1,12 @@
 import test_tabs { BrowserTab, css }
-import server/scenarios { wait }
+import server/scenarios { move_clock, wait }
 import ../share/days { span }
+import ../share/schedules { Rhythm }
 import ./board { marks, office_with_gaps }
+import ./deadlines { monthly_office }
 import ./main { play }
-import ./owners { open_office }
+import ./owners { Office, empty_office, open_office }
+import ./promises { add_promise, reschedule }
 import ./statements { say }
 
 with scenarios, test_tabs
@@ -104,6 +107,75 @@ test "someone with no past days isn't offered a check-in" {
     expect not office.open_promise(each(office.ann, office.admin))
       .is_visible(css("button", text: "Check in"))
     expect office.ann.open_tab("/check-in").has_text(css(".empty"), "for a whole day")
+  })
+}
+
+fn urgencies(tab: BrowserTab) -> List<Text> { tab.texts(css(".urgency")) }
+
+test "an owner is told which days are overdue, due or not due yet, and the badge leaves out the last" {
+  play(() => {
+    office = monthly_office()
+    (january, february) = ("Overdue 1–31 Jan 2027", "Due by 5 Mar 2027 1–28 Feb 2027")
+    expect urgencies(office.ann.open_tab("/check-in")) == [january, february]
+
+    move_clock(24h * 4)
+    tab = office.ann.open_tab("/check-in")
+    expect listed(tab) == ["1 Jan – 4 Mar 2027"] and tab.texts(css("nav .badge")) == ["59"]
+    expect urgencies(tab) == [january, february, "Not due yet 1–4 Mar 2027"]
+    expect tab.texts(css("hgroup p")) == [
+      "You have 59 days to answer for. Each is a gap until you do.",
+      "You can also check in early for 4 days.",
+    ]
+  })
+}
+
+test "days that aren't due yet give no badge, and days with no rhythm count as before" {
+  play(() => {
+    office = monthly_office()
+    reschedule(office, :quarterly)
+    tab = office.ann.open_tab("/check-in")
+    expect urgencies(tab) == ["Not due yet 1 Jan – 28 Feb 2027"]
+      and tab.count(css("nav .badge")) == 0
+    expect tab.is_visible("Nothing is due yet.") and tab.is_visible("Check in 1 Jan – 28 Feb 2027")
+    reschedule(office, :no_rhythm)
+    tab.reload()
+    expect urgencies(tab).is_empty() and tab.texts(css("nav .badge")) == ["59"]
+  })
+}
+
+test "due days are listed under each of their deadlines, and not by who shared them" {
+  play(() => {
+    office = monthly_office()
+    office.assign(office.bo_id, span("2027-02-24", "2027-02-25"))
+    reschedule(office, :weekly, grace: 15)
+    expect urgencies(office.ann.open_tab("/check-in")) == [
+      "Overdue 1 Jan – 7 Feb 2027",
+      "Due by 1 Mar 2027 8–14 Feb 2027",
+      "Due by 8 Mar 2027 15–21 Feb 2027",
+      "Due by 15 Mar 2027 22–28 Feb 2027",
+    ]
+  })
+}
+
+test "promises with overdue days come first, and then those with due ones" {
+  play(() => {
+    start = empty_office()
+    added: List<(records.Title, Rhythm, Text)> = [
+      ("Answered", :monthly, "2027-01-01"),
+      ("Not due yet", :quarterly, "2027-01-01"),
+      ("No rhythm", :no_rhythm, "2027-01-01"),
+      ("Due", :monthly, "2027-02-01"),
+      ("Overdue", :monthly, "2027-01-01"),
+    ]
+    for (title, rhythm, first) in added {
+      office = Office { ..start, promise_id: add_promise(start.admin, title, span(first)) }
+      office.assign(office.ann_id, span(first))
+      reschedule(office, rhythm)
+      if title == "Answered" { say(office, office.ann, :kept, span(first, "2027-02-28")) }
+    }
+
+    expect start.ann.open_tab("/check-in").texts(css(".duty .lane-name a"))
+      == ["Overdue", "Due", "Not due yet", "No rhythm", "Answered"]
   })
 }
 

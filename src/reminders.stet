@@ -6,34 +6,46 @@ import smtp
 import server/backend { After, Now, Staff, Tx, User }
 import server/jobs
 import server/mail
+import ../share/segments { Segment }
 import ./account_mail
 import ./dossiers
 import ./duties { Duty }
 import ./mail_settings
 import ./state { database, State }
 
-pub data Awaited { key id: Text, name: Text, days_waiting: Int, is_reminded_today: Bool }
+// One owner's gaps, in days, across all their promises. `waiting` leaves out those that aren't due
+// yet.
+pub data Backlog { waiting: Int = 0, overdue: Int = 0, due: Int = 0 }
 
-// The owners who still have days to answer for and can sign in, with the most days first.
+fn Backlog.add(edit self, gap: Segment) {
+  @waiting += gap.span.day_count() - (gap.not_due_yet()?.day_count() else 0)
+  @overdue += gap.timing.overdue_days
+  @due += gap.timing.due_days
+}
+
+pub data Awaited { key id: Text, name: Text, backlog: Backlog, is_reminded_today: Bool }
+
+// The owners who still have days to answer for and can sign in, with the most overdue first.
 export query list(staff: Staff, db: State, now: Now) -> List<Awaited> {
   today = db.day_of(now)
-  var waiting = Map<Text, Int>()
+  var backlogs = Map<Text, Backlog>()
   for segment in dossiers.all(db, User.of_staff(staff), today)
       .flat_map(dossier => dossier.segments) {
     if segment.kind is not :unanswered { continue }
     for owner in segment.owners.filter(it => not it.has_left) {
-      waiting.get_or_insert(owner.id, 0) += segment.span.day_count()
+      backlogs.get_or_insert(owner.id, Backlog {}).add(segment)
     }
   }
 
-  waiting
-    .map((id, days_waiting) => Awaited {
+  backlogs
+    .map((id, backlog) => Awaited {
       id,
       name: db.name_of(id),
-      days_waiting,
+      backlog,
       is_reminded_today: db.people.get(id)?.reminded_on == today,
     })
-    .sorted_by(owner => -owner.days_waiting)
+    .filter(owner => owner.backlog.waiting > 0)
+    .sorted_by(owner => (-owner.backlog.overdue, -owner.backlog.due, -owner.backlog.waiting))
 }
 
 // Checking the mail settings needs a port, which a transaction can't use. So this returns `After`.
@@ -54,7 +66,7 @@ Reminder is backend.Change {
     }
 
     theirs = dossiers.assigned_to(db, User.of_staff(staff), @owner_id, today)
-    if theirs.all(dossier => Duty(dossier, @owner_id).unanswered.is_empty()) {
+    if theirs.all(dossier => Duty(dossier, @owner_id).days_waiting() == 0) {
       fail calls.invalid("Nothing is waiting for {owner.name} any more.")
     }
 

@@ -2,9 +2,11 @@ import test_tabs { css }
 import server/scenarios { checkpoint, last_as_reply, set_peer, wait }
 import ../share/days { span }
 import ./board { office_with_gaps }
+import ./deadlines { monthly_office }
 import ./main { play }
-import ./owners { open_office }
+import ./owners { Office, open_office }
 import ./people
+import ./promises { add_promise, reschedule }
 import ./statements { say }
 
 with scenarios, test_tabs
@@ -71,5 +73,28 @@ test "a reminder that's held up isn't sent once its owner has left" {
     wait(1h)
     expect since.outgoing_calls("MAIL ann@example.com").size == 1
     expect since.outgoing_calls("MAIL bo@example.com").is_empty()
+  })
+}
+
+test "owners are offered with their overdue and due days, most overdue first" {
+  play(() => {
+    office = monthly_office()
+    say(office, office.ann, :kept, span("2027-01-01", "2027-01-29"))
+    bos = Office { ..office, promise_id: add_promise(office.admin, "Heat it", span("2027-01-01")) }
+    bos.assign(office.bo_id, span("2027-01-01", "2027-01-03"))
+    reschedule(bos, :monthly)
+    expect office.admin.open_tab("/gaps").texts(css(".awaited .lane-name > *")) == [
+      "Bo", "3 days to answer for", "3 days overdue and 0 due",
+      "Ann", "30 days to answer for", "2 days overdue and 28 due",
+    ]
+  })
+}
+
+test "someone whose days aren't due yet isn't offered for reminding" {
+  play(() => {
+    office = monthly_office()
+    reschedule(office, :quarterly)
+    expect office.admin.send(Server.reminders.list()).is_empty()
+    expect office.admin.send(Server.reminders.send(office.ann_id)) fails e and e.kind is :invalid
   })
 }

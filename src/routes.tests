@@ -12,6 +12,7 @@ import ./main { play }
 import ./owners { Office, empty_office }
 import ./promises { Details, add_promise }
 import ./records { Assignment, Clause, Description, Prose, Title, Verdict }
+import ./reminders { Backlog }
 import ./statements { statement_call }
 
 with scenarios
@@ -272,10 +273,16 @@ fn compare_for_administrator(admin: TestClient, model: Model) {
 }
 
 fn compare_for_owner(office: Office, who: Who, model: Model) {
-  waiting =
+  open =
     model.lines((it, day) => it.holds(who, day) and model.status(it, day) == "Gap: no statement")
-  awaited = office.admin.send(Server.reminders.list())
-    .first_where(it => it.name == who.called)?.days_waiting
+  [overdue, due, not_due_yet] = ["overdue", "due", "not due yet"].map(
+    urgency => model.lines(
+      (it, day) => it.holds(who, day) and model.urgency(it, day) == urgency
+    ).size
+  ) else panic("there are three")
+  backlog = Backlog { waiting: open.size - not_due_yet, overdue, due }
+  awaited =
+    office.admin.send(Server.reminders.list()).first_where(it => it.name == who.called)?.backlog
   if model.gone.has(who) {
     expect awaited is none
     return
@@ -285,13 +292,14 @@ fn compare_for_owner(office: Office, who: Who, model: Model) {
   expect board_of(owner)
     == model.lines((it, _) => who is :admin or it.posts.any(post => post.owner == who))
   worklist = owner.send(Server.duties.worklist())
-  expect worklist.days_waiting == waiting.size and (awaited else 0) == waiting.size
+  expect worklist.days_waiting == backlog.waiting
+  expect awaited == if backlog.waiting > 0 { some(backlog) } else { none }
   asked = worklist.entries.flat_map(entry => {
     entry.duty.unanswered.flat_map(span => lines_of(entry.duty.description.title, span, "", ""))
   })
 
   expect asked.map(line => Text(line.cut(':').0)).sorted()
-    == waiting.map(line => Text(line.cut(':').0)).sorted()
+    == open.map(line => Text(line.cut(':').0)).sorted()
 }
 
 // ## Changes

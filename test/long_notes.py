@@ -45,7 +45,7 @@ with running() as owner_id:
     assert len(timed("board/get")["contracts"][0]["rows"]) == PROMISES
     assert [finding["day_count"] for finding in timed("findings/list")] == [1] * PROMISES
     assert timed("duties/days_waiting") == PROMISES
-    assert timed("reminders/list")[0]["days_waiting"] == PROMISES
+    assert timed("reminders/list")[0]["backlog"]["waiting"] == PROMISES
     assert browser.open(f"{URL}/timelines.csv", timeout=60).read().count(b"Gap") == PROMISES
     assert [it["note"] for it in timed("promise_view/get", id=ids[0])["statements"]] == [NOTE] * DAYS
 

@@ -1,16 +1,21 @@
 // The owners whose statements are still awaited, each with a button that reminds them.
 import avatar { Avatar }
 import ../../share/days
-import ../../src/reminders { Awaited }
+import ../../share/segments
+import ../../src/reminders { Awaited, Backlog }
 
 pub view AwaitedList(owners: [Awaited]) {
   <ul class="awaited" aria-label="Owners with days to answer for">
     for owner in owners {
+      Backlog { waiting, overdue, due } = owner.backlog
       <li>
         <Avatar name={owner.name}/>
         <div class="lane-name">
           <strong>{owner.name}</strong>
-          <small>"{days.count_text(owner.days_waiting)} to answer for"</small>
+          <small>"{days.count_text(waiting)} to answer for"</small>
+          if overdue + due > 0 {
+            <small class.danger={overdue > 0}>{segments.lateness_text(overdue, due)}</small>
+          }
         </div>
         if owner.is_reminded_today {
           <span class="badge success">"Reminded today"</span>

@@ -12,6 +12,7 @@ import ./scale { Scale }
 view CheckInScreen() at "/check-in" in Shell {
   live worklist = await Server.duties.worklist()
   live waiting = @worklist.days_waiting
+  live not_due_yet = @worklist.entries.sum(entry => days.total(entry.duty.not_due_yet))
 
   <title>"Check in"</title>
   <header>
@@ -20,10 +21,15 @@ view CheckInScreen() at "/check-in" in Shell {
       <p>
         if @waiting > 0 {
           "You have {days.count_text(@waiting)} to answer for. Each is a gap until you do."
+        } else if @not_due_yet > 0 {
+          "Nothing is due yet."
         } else {
           "Nothing is waiting for you."
         }
       </p>
+      if @not_due_yet > 0 {
+        <p>"You can also check in early for {days.count_text(@not_due_yet)}."</p>
+      }
     </hgroup>
   </header>
   if @worklist.entries.is_empty() {
@@ -58,10 +64,10 @@ view DutyCard(duty: Duty, timeline: [Segment], today: Day) {
     </div>
     <ul class="list">
       for span in duty.unanswered key span.first {
-        <OpenDays kind={:unanswered} span={span} on.pick={@speaking_for = span}/>
+        <OpenDays duty={duty} kind={:unanswered} span={span} on.pick={@speaking_for = span}/>
       }
       for span in duty.unknown key span.first {
-        <OpenDays kind={:unknown} span={span} on.pick={@speaking_for = span}/>
+        <OpenDays duty={duty} kind={:unknown} span={span} on.pick={@speaking_for = span}/>
       }
       if duty.unanswered.is_empty() {
         <li class="success">
@@ -75,13 +81,22 @@ view DutyCard(duty: Duty, timeline: [Segment], today: Day) {
   </article>
 }
 
-view OpenDays(kind: Kind, span: Span, on.pick) {
+view OpenDays(duty: Duty, kind: Kind, span: Span, on.pick) {
   live verb = if kind is :unknown { "Settle" } else { "Check in" }
 
   <li>
     <div>
       <strong>{span.text()}</strong>
       <small><KindLabel kind={kind}/>" · {days.count_text(span.day_count())}"</small>
+      for part in duty.overdue.filter(it => span.contains(it)) key part.first {
+        <Urgency span={part} tone="danger" label="Overdue"/>
+      }
+      for due in duty.due.filter(it => span.contains(it.span)) key due.span.first {
+        <Urgency span={due.span} tone="warning" label="Due by {days.day_text(due.deadline)}"/>
+      }
+      for part in duty.not_due_yet.filter(it => span.contains(it)) key part.first {
+        <Urgency span={part} tone="" label="Not due yet"/>
+      }
     </div>
     <button
       class.primary={kind is :unanswered}
@@ -91,4 +106,8 @@ view OpenDays(kind: Kind, span: Span, on.pick) {
       {@verb}
     </button>
   </li>
+}
+
+view Urgency(span: Span, tone: Literal, label: Str) {
+  <p class="urgency"><span class="badge {tone}">{label}</span>" {span.text()}"</p>
 }
