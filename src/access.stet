@@ -82,7 +82,7 @@ pub fn promise_to_change(db: State, _staff: Staff, id: Str) -> Promise {
 }
 
 // ## Statements
-// These are private rows, and only the next three functions can read one for a user.
+// These are private rows, and only `statements`, `gists` and `statement` can read one for a user.
 
 // The statement that's saved under these ids, as the claims put it.
 pub spec fn on_record(db: State, promise_id: Str, id: Str) -> Statement? {
@@ -114,22 +114,28 @@ pub fn statements(db: State, user: User, promise_id: Str) -> List<(Text, Stateme
   })
 }
 
+pub spec fn are_all_gists(db: State, promise_id: Str, listed: [Gist]) -> Bool {
+  (every gist in listed { on_record(db, promise_id, gist.id)?.gist(gist.id) == gist })
+    and every key, _ in db.statements.contents() {
+      if key.0 == promise_id {
+        on_record(db, promise_id, key.1) is some(saved) and listed.has(saved.gist(key.1))
+      }
+    }
+}
+
 // The same without their words. This copies no note.
 pub fn gists(db: State, user: User, promise_id: Str) -> List<Gist> {
   claim succeeds == is_entitled(db, user, promise_id)
-  claim if succeeds {
-    every gist in result { on_record(db, promise_id, gist.id)?.gist(gist.id) == gist }
-  }
-
-  claim if succeeds {
-    every key, _ in db.statements.contents() {
-      if key.0 == promise_id {
-        on_record(db, promise_id, key.1) is some(saved) and result.has(saved.gist(key.1))
-      }
-    }
-  }
+  claim if succeeds { are_all_gists(db, promise_id, result) }
 
   if not roles.is_administrator(user.role) { _ = promise(db, user, promise_id) }
+  gists_for_no_user(db, promise_id)
+}
+
+// Reminders are worked out when nobody is signed in. src/main.stet keeps this from other uses.
+pub fn gists_for_no_user(db: State, promise_id: Str) -> List<Gist> {
+  claim are_all_gists(db, promise_id, result)
+
   reader = private_rows.read_as(promise_id)
   db.statements.all().under(promise_id).keys().map(key => {
     gist = db.statements.read(key, row => row.read(reader)?.gist(key.1))

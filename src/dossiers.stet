@@ -57,6 +57,13 @@ pub fn assigned_to(db: State, user: User, person_id: Str, today: Day) -> List<Do
   gather_each(db, user, theirs, today)
 }
 
+// The gaps that a person held, for their reminder.
+pub fn gaps_held(db: State, id: Str, promise: Promise, person_id: Str, today: Day) -> List<Segment> {
+  timeline.past(promise, access.gists_for_no_user(db, id), today)
+    .filter(stretch => stretch.status is :gap and stretch.owner_ids.has(person_id))
+    .map(stretch => segment(db, promise, stretch, [], today, is_past: true))
+}
+
 fn gather_each(db: State, user: User, promises: [(Text, Promise)], today: Day) -> List<Dossier> {
   proved require every (id, promise) in promises {
     db.promises.row(id) == promise and access.is_entitled(db, user, id)

@@ -13,18 +13,25 @@ import server/http
 import server/private_rows
 import server/saved_state
 import ./access
+import ./backlogs
 import ./people
 import ./privacy
+import ./reminder_mail
+import ./reminders
 import ./routes
 import ./state { database }
 
 // Only the rules, and the functions that ask who may see a promise, can look inside a statement.
+// So can the one that counts an owner's gaps, which is only for reminders.
 claim never uses private_rows.read_as except [
   access.gists,
   access.statement,
   access.statements,
+  backlogs.of_owner,
   state.State.rules,
 ]
+
+claim never uses backlogs.of_owner except [reminder_mail.take_turn, reminders.Reminder.save]
 
 fn main() {
   system.private_file_modes()  // so that this machine's other users can't read what it saves

@@ -104,8 +104,8 @@ Invitation is backend.Change {
     members.set_role(edit tx, member.id, @role.rank(), members.as_staff(staff), database)
     check_name(db, tx.members, member.id, @name)
     record_rename(edit db, tx, member.id, @name)
-    reminded_on = db.people.get(member.id)?.reminded_on
-    db.people.put(member.id, Person { name: @name, reminded_on })
+    was = db.people.get(member.id) else Person { name: @name }
+    db.people.put(member.id, Person { ..was, name: @name, has_left: false })
   }
 }
 

@@ -16,7 +16,12 @@ pub type Prose = Text where it.char_count() <= 4_000, "Keep this to 4,000 charac
 pub fn name_key(name: Str) -> Text { unicode.words(unicode.name_key(name)).join(" ") }
 
 // Someone who has left keeps their row, since old assignments and statements still name them.
-pub data Person { name: Name, has_left: Bool = false, reminded_on: Day? = none }
+pub data Person {
+  name: Name,
+  has_left: Bool = false,
+  reminded_on: Day? = none,   // when their last reminder was queued
+  mailed_at: Moment? = none,  // when one last went out, which an outage can make later
+}
 
 // What was promised, and where. `wording` is what the contract says.
 pub data Description { title: Title, contract: Title, clause: Clause, wording: Prose }

@@ -1,7 +1,10 @@
+import tasks
 import test_tabs { css }
-import server/scenarios { checkpoint, last_as_reply, set_peer, wait }
+import zone
+import server/scenarios { Checkpoint, checkpoint, last_as_reply, move_clock, set_peer, wait }
 import ../share/days { span }
 import ./board { office_with_gaps }
+import ./company { move_to }
 import ./deadlines { monthly_office }
 import ./main { play }
 import ./owners { Office, open_office }
@@ -96,5 +99,94 @@ test "someone whose days aren't due yet isn't offered for reminding" {
     reschedule(office, :quarterly)
     expect office.admin.send(Server.reminders.list()).is_empty()
     expect office.admin.send(Server.reminders.send(office.ann_id)) fails e and e.kind is :invalid
+  })
+}
+
+// When each reminder reached them, in UTC, and the numbers that it gave.
+pub fn mails_to(name: Str, since: Checkpoint) -> List<Text> {
+  since.outgoing_calls("MAIL {name}@example.com").map(call => {
+    numbers = call.body.lines().first_where(line => line.starts_with("You have")) else ""
+    sent_at = zone.parse_email_date(call.header("date"))?.moment() else panic("that isn't a time")
+    "{"{sent_at}"[5..16]} {numbers}"
+  })
+}
+
+test "a mail gives the numbers as they are when it's sent, and is dropped if nothing is left" {
+  play(() => {
+    office = monthly_office()
+    (since, last_kept) = (checkpoint(), each("2027-01-30", "2027-02-28"))
+    set_peer("smtp", :down)
+    office.admin.send(Server.reminders.send(office.ann_id))
+    wait(5s)
+    say(office, office.ann, :kept, span("2027-01-01", last_kept))
+    set_peer("smtp", :ok)
+    wait(20m)
+    expected: List<Text> = if last_kept == "2027-01-30" {
+      ["03-01T09:00 You have 1 day overdue and 28 due."]
+    } else {
+      []
+    }
+
+    expect mails_to("ann", since) == expected
+  })
+}
+
+test "a mail that's held up overnight is the only one of the day that it goes out" {
+  play(() => {
+    office = office_with_gaps()
+    (since, reminding) = (checkpoint(), Server.reminders.send(office.bo_id))
+    set_peer("smtp", :down)
+    office.admin.send(reminding)
+    wait(5s)
+    move_clock(24h)
+    if each(false, true) { office.admin.send(reminding) }
+    set_peer("smtp", :ok)
+    wait(20m)
+    expect office.admin.send(reminding) fails e
+      and e.message == "Bo has already been reminded today."
+    expect mails_to("bo", since).size == 1
+  })
+}
+
+test "a change of time zone allows no second reminder" {
+  play(() => {
+    office = office_with_gaps()
+    (time_zone, hours_later) = each(("Pacific/Honolulu", 0), ("Pacific/Kiritimati", 2))
+    move_clock(1h * hours_later)
+    office.admin.send(Server.reminders.send(office.bo_id))
+    wait(5s)
+    move_to(office.admin, time_zone)
+    expect office.admin.send(Server.reminders.send(office.bo_id)) fails e
+      and e.message == "Bo has already been reminded today."
+  })
+}
+
+test "whatever fails, two administrators' reminders make at most one mail" {
+  set_time_limit(5m)
+  play(() => {
+    office = monthly_office()
+    (since, reminding) = (checkpoint(), Server.reminders.send(office.ann_id))
+    simulate(() => {
+      _ = tasks.map_index(2, _ => office.admin.post_call(reminding))
+      wait(2s)
+    })
+
+    _ = office.admin.post_call(reminding)
+    wait(30m)
+    expect mails_to("ann", since).size <= 1
+    expect office.admin.send(reminding) fails e and e.kind is :invalid
+  })
+}
+
+test "a mail that the relay surely didn't take is tried again, and one that it may have isn't" {
+  play(() => {
+    office = monthly_office()
+    since = checkpoint()
+    set_peer("smtp", each(:down, :status(451), :status(421), :drop, :stall))
+    office.admin.send(Server.reminders.send(office.ann_id))
+    wait(3m)
+    set_peer("smtp", :ok)
+    wait(30m)
+    expect mails_to("ann", since).size == 1
   })
 }

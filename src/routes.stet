@@ -12,6 +12,7 @@ import ./owners
 import ./people
 import ./promise_view
 import ./promises
+import ./reminder_mail
 import ./reminders
 import ./reset
 import ./spreadsheet
@@ -46,7 +47,7 @@ pub fn add(edit router: backend.Router) {
   backend.add_sign_out(edit router, database)
   router.background(() => account_mail.send_codes(database))
   router.background(() => account_mail.send_links(database))
-  router.background(() => reminders.send_queued())
+  router.background(() => reminder_mail.send_queued())
 }
 
 // Says who sent each request.

@@ -8,11 +8,12 @@ import ../share/days { Span }
 import ../share/schedules { Grace, Rhythm, Schedule }
 import ../share/segments { Segment }
 import ./account { signed_in }
+import ./backlogs { Backlog }
 import ./main { play }
 import ./owners { Office, empty_office }
 import ./promises { Details, add_promise }
 import ./records { Assignment, Clause, Description, Prose, Title, Verdict }
-import ./reminders { Backlog }
+import ./reminders
 import ./statements { statement_call }
 
 with scenarios

@@ -42,6 +42,13 @@ pub fn State.name_of(self, person_id: Str) -> Text { @people.get(person_id)?.nam
 // Whether this is someone who hasn't left.
 pub fn State.is_here(self, person_id: Str) -> Bool { @people.get(person_id)?.has_left == false }
 
+// Whether they've had a reminder on that day or later. A change of time zone can move today back.
+pub fn State.is_reminded_since(self, person_id: Str, day: Int) -> Bool {
+  person = @people.get(person_id) else return false
+  (person.reminded_on is some(queued_on) and queued_on >= day)
+    or (person.mailed_at is some(mailed_at) and @day_of(mailed_at) >= day)
+}
+
 // Someone who has left and has no account is an invitation that was canceled, which frees its name.
 pub fn State.is_name_free(self, accounts: members.Members, person_id: Str, name: Str) -> Bool {
   claim result
@@ -87,9 +94,25 @@ pub State is saved_state.Stored {
 
     is_just_joining =
       people.all_changes(before.people, (id, was, _) => id == tx.user_id and was is none)
-    kept_people =
-      tx.keeps_rule("only an administrator changes people", is_administrator or is_just_joining)
+    is_just_reminding = tx.user_id == "" and people.all_changes(before.people, (_, was, row) => {
+      (some(earlier), some(person)) = (was, row) else return false
+      earlier == Person { ..person, reminded_on: earlier.reminded_on, mailed_at: earlier.mailed_at }
+    })
+
+    kept_people = tx.keeps_rule(
+      "only an administrator changes people",
+      is_administrator or is_just_joining or is_just_reminding,
+    )
     proved require kept_people
+
+    are_reminded_once = people.all_changes(before.people, (id, was, row) => {
+      if row?.reminded_on == was?.reminded_on { return true }
+      today = before.day_of(tx.now)
+      row?.reminded_on == today and not before.is_reminded_since(id, today)
+    })
+
+    kept_once = tx.keeps_rule("nobody is reminded twice in a day", are_reminded_once)
+    proved require kept_once
 
     // Without either of these, no timeline could be worked out.
     is_zone_known = time_zone == before.time_zone or tzdata.load(time_zone) is not none

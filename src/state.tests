@@ -88,6 +88,32 @@ test "only an administrator changes people" {
   expect not is_allowed("ann", current => current.rename_ann("ann", "Bo"))
 }
 
+fn may_remind(user_id: Str, was: Person, reminded_on: Day?, has_left: Bool = false) -> Bool {
+  var before = sample_state()
+  before.people.put("ann", was)
+  is_allowed_from(before, user_id, current => {
+    current.people.put("ann", Person { ..was, reminded_on, has_left })
+  })
+}
+
+test "a change with no user records a reminder, and changes nothing else about a person" {
+  (ann, today) = (Person { name: "Ann" }, days.day("2027-03-01"))
+  expect may_remind("", ann, today)
+  expect not may_remind("ann", ann, today) and not may_remind("", ann, today, has_left: true)
+}
+
+test "nobody is reminded twice in a day" {
+  (ann, today) = (Person { name: "Ann" }, days.day("2027-03-01"))
+  expect may_remind("admin", Person { ..ann, reminded_on: today - 1, mailed_at: now - 1s }, today)
+  expect not may_remind("admin", Person { ..ann, reminded_on: today - 1, mailed_at: now }, today)
+  expect not may_remind("admin", Person { ..ann, reminded_on: today + 1 }, today)
+  expect not may_remind(
+    "admin",
+    Person { ..ann, reminded_on: today },
+    each(none, today - 1, today + 1),
+  )
+}
+
 test "only a known time zone is saved" {
   expect not is_allowed("admin", current => current.move_to("admin", "Mars/Olympus"))
 }

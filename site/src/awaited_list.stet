@@ -2,7 +2,8 @@
 import avatar { Avatar }
 import ../../share/days
 import ../../share/segments
-import ../../src/reminders { Awaited, Backlog }
+import ../../src/backlogs { Backlog }
+import ../../src/reminders { Awaited }
 
 pub view AwaitedList(owners: [Awaited]) {
   <ul class="awaited" aria-label="Owners with days to answer for">

@@ -1,0 +1,26 @@
+// How far behind an owner is, across all their promises.
+import ../share/days { Day }
+import ../share/segments { Segment }
+import ./dossiers
+import ./state { State }
+
+// These count the days of their gaps. `waiting` leaves out those that aren't due yet.
+pub data Backlog { waiting: Int = 0, overdue: Int = 0, due: Int = 0 }
+
+pub fn Backlog.add(edit self, gap: Segment) {
+  @waiting += gap.span.day_count() - (gap.not_due_yet()?.day_count() else 0)
+  @overdue += gap.timing.overdue_days
+  @due += gap.timing.due_days
+}
+
+// This asks for no user, so it gives only counts, and only reminders may use it.
+pub fn of_owner(db: State, owner_id: Str, today: Day) -> Backlog {
+  var backlog = Backlog {}
+  for id in db.promises.all().keys() {
+    if db.promises.read(id, it => it.is_assigned_to(owner_id)) != true { continue }
+    promise = db.promises.get(id) else panic("a walk's keys have rows")
+    for gap in dossiers.gaps_held(db, id, promise, owner_id, today) { backlog.add(gap) }
+  }
+
+  backlog
+}
