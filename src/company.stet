@@ -7,6 +7,7 @@ import tzdata
 import server/backend { Now, Staff, Tx }
 import ../share/days { Day }
 import ./records { CompanyChange, Mention }
+import ./rounds
 import ./state { State }
 
 pub data Settings { time_zone: Text, today: Day }
@@ -27,7 +28,11 @@ export query find_time_zones(_: Staff, typed: Text) -> List<Text> {
 export mutation set_time_zone(_: Staff, edit db: State, edit tx: Tx, change: Edit<Text?>) -> Text? {
   name = change.over(db.time_zone) else ""
   if tzdata.load(name) is none { fail calls.invalid("Choose a time zone from the list.") }
-  if name != db.time_zone { db.add_to_history(tx, :time_zone(db.time_zone, name)) }
+  if name != db.time_zone {
+    db.add_to_history(tx, :time_zone(db.time_zone, name))
+    rounds.check_at_once(edit db, tx.now)
+  }
+
   db.time_zone = name
   db.time_zone
 }

@@ -4,6 +4,7 @@ import server/private_rows { Private }
 import server/scenarios { move_clock }
 import ../share/days { day, span }
 import ../share/schedules { Grace, Schedule }
+import ./backlogs
 import ./board
 import ./duties
 import ./main { play }
@@ -254,4 +255,11 @@ test "each of an owner's days is as urgent as the model says" (drawn: World, is_
   })
 
   expect shown.sorted() == world.anns_gaps().filter_map(on => world.urgency(on))
+
+  backlog = backlogs.of_owner(world.state(), "ann", day_zero + world.today)
+  expect backlog.overdue == shown.count(line => line.contains("overdue"))
+  expect backlog.due == shown.count(line => line.contains("due by"))
+  expect backlog.waiting == world.anns_gaps().size - shown.count(line => line.contains("not due"))
+  closed = world.anns_gaps().filter(on => world.urgency(on)?.contains("not due") == false)
+  expect backlog.last_fell_due_on == closed.map(on => Day(world.closing(on) + 1)).max()
 }

@@ -18,6 +18,7 @@ import ./people
 import ./privacy
 import ./reminder_mail
 import ./reminders
+import ./rounds
 import ./routes
 import ./state { database }
 
@@ -31,7 +32,7 @@ claim never uses private_rows.read_as except [
   state.State.rules,
 ]
 
-claim never uses backlogs.of_owner except [reminder_mail.take_turn, reminders.Reminder.save]
+claim never uses backlogs.of_owner except [reminder_mail.take_turn, reminders.Reminder.save, rounds.remind_if_behind]
 
 fn main() {
   system.private_file_modes()  // so that this machine's other users can't read what it saves

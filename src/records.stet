@@ -23,6 +23,9 @@ pub data Person {
   mailed_at: Moment? = none,  // when one last went out, which an outage can make later
 }
 
+// The daily round of reminders. `check_at` is when to see whether it's time for the next.
+pub data Round { made_at: Moment?, check_at: Moment }
+
 // What was promised, and where. `wording` is what the contract says.
 pub data Description { title: Title, contract: Title, clause: Clause, wording: Prose }
 

@@ -13,34 +13,44 @@ import ./backlogs { Backlog }
 import ./mail_settings { Mailer }
 import ./state { database, State }
 
-// Each job holds an owner's id.
+pub type Cause = by_hand | automatic
+
+// Each cause has a queue, whose jobs hold an owner's id.
 data Reminders {}
+data AutomaticReminders {}
 
 Reminders is jobs.Queue { name = "reminders" }
+AutomaticReminders is jobs.Queue { name = "automatic_reminders" }
 
-pub fn queue(edit db: State, edit tx: Tx, owner_id: Str) {
+pub fn queue(edit db: State, edit tx: Tx, owner_id: Str, cause: Cause) {
   proved require db.is_here(owner_id) and not db.is_reminded_since(owner_id, db.day_of(tx.now))
 
   today = db.day_of(tx.now)
   _ = db.people.update(owner_id, owner => { owner.reminded_on = today })
-  Reminders {}.add(edit tx, owner_id, owner_id)
+  match cause {
+    :by_hand => Reminders {}.add(edit tx, owner_id, owner_id)
+    :automatic => AutomaticReminders {}.add(edit tx, owner_id, owner_id)
+  }
 }
 
 // Sends the reminders until the server stops. account_mail logs what's wrong with the settings.
-pub fn send_queued() {
+pub fn send_queued(cause: Cause) {
   (mailer, site_url) = account_mail.read_settings() catch _ { return }
-  Reminders {}.run_calls(database, :one_peer, job => mail_to(mailer, site_url, job.value))
+  match cause {
+    :by_hand => Reminders {}.run_calls(database, :one_peer, job => mail_to(mailer, site_url, job.value, cause))
+    :automatic => AutomaticReminders {}.run_calls(database, :one_peer, job => mail_to(mailer, site_url, job.value, cause))
+  }
 }
 
 // A job can be run twice, or on a later day beside a newer one. So the mail is recorded before it's
 // sent, and that's only undone if the relay surely didn't take it.
-fn mail_to(mailer: Mailer, site_url: Href, owner_id: Str) {
+fn mail_to(mailer: Mailer, site_url: Href, owner_id: Str, cause: Cause) {
   owner = database.members().get(owner_id) else return
   if owner.disabled { return }
   address =
     smtp.Address.parse_international(owner.name) else fail jobs.give_up(error.other("bad address"))
 
-  turn = database.change(rules.no_caller(), (db, tx) => take_turn(edit db, owner_id, tx.now))
+  turn = database.change(rules.no_caller(), (db, tx) => take_turn(edit db, owner_id, cause, tx.now))
     else return
   message = smtp.Mail {
     sender: smtp.Mailbox { name: "Vouched", address: mailer.sender },
@@ -69,12 +79,13 @@ fn text_of(backlog: Backlog, site_url: Href) -> Text {
 pub data Turn { at: Moment, earlier: Moment?, backlog: Backlog }
 
 // Returns none if they've had today's mail, or no longer need one.
-pub fn take_turn(edit db: State, owner_id: Str, now: Moment) -> Turn? {
+pub fn take_turn(edit db: State, owner_id: Str, cause: Cause, now: Moment) -> Turn? {
   var owner = try db.people.get(owner_id)
   (today, earlier) = (db.day_of(now), owner.mailed_at)
   if earlier is some(mailed_at) and db.day_of(mailed_at) >= today { return none }
   backlog = backlogs.of_owner(db, owner_id, today)
-  if backlog.waiting == 0 { return none }
+  day_count = if cause is :automatic { backlog.overdue + backlog.due } else { backlog.waiting }
+  if day_count == 0 { return none }
 
   owner.mailed_at = now
   db.people.put(owner_id, owner)

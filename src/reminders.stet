@@ -13,11 +13,11 @@ pub data Awaited { key id: Text, name: Text, backlog: Backlog, is_reminded_today
 export query list(staff: Staff, db: State, now: Now) -> List<Awaited> {
   today = db.day_of(now)
   var behind = Map<Text, Backlog>()
-  for segment in dossiers.all(db, User.of_staff(staff), today)
-      .flat_map(dossier => dossier.segments) {
-    if segment.kind is not :unanswered { continue }
-    for owner in segment.owners.filter(it => not it.has_left) {
-      behind.get_or_insert(owner.id, Backlog {}).add(segment)
+  for dossier in dossiers.all(db, User.of_staff(staff), today) {
+    for gap in dossier.segments.filter(segment => segment.kind is :unanswered) {
+      for owner in gap.owners.filter(it => not it.has_left) {
+        behind.get_or_insert(owner.id, Backlog {}).add(dossier.promise, gap)
+      }
     }
   }
 
@@ -53,6 +53,6 @@ Reminder is backend.Change {
       fail calls.invalid("Nothing is waiting for {owner.name} any more.")
     }
 
-    reminder_mail.queue(edit db, edit tx, @owner_id)
+    reminder_mail.queue(edit db, edit tx, @owner_id, :by_hand)
   }
 }

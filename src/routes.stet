@@ -15,6 +15,7 @@ import ./promises
 import ./reminder_mail
 import ./reminders
 import ./reset
+import ./rounds
 import ./spreadsheet
 import ./state { database }
 import ./statements
@@ -47,7 +48,9 @@ pub fn add(edit router: backend.Router) {
   backend.add_sign_out(edit router, database)
   router.background(() => account_mail.send_codes(database))
   router.background(() => account_mail.send_links(database))
-  router.background(() => reminder_mail.send_queued())
+  router.background(() => reminder_mail.send_queued(:by_hand))
+  router.background(() => reminder_mail.send_queued(:automatic))
+  router.background(() => rounds.make_daily())
 }
 
 // Says who sent each request.

@@ -281,7 +281,20 @@ fn compare_for_owner(office: Office, who: Who, model: Model) {
       (it, day) => it.holds(who, day) and model.urgency(it, day) == urgency
     ).size
   ) else panic("there are three")
-  backlog = Backlog { waiting: open.size - not_due_yet, overdue, due }
+  fell_due = model.pledges.flat_map(pledge => {
+    every_day()
+      .filter(day => pledge.holds(who, day) and model.urgency(pledge, day) is "overdue" | "due")
+      .filter_map(day => model.deadline(pledge, day))
+      .map(deadline => days.Day(day_zero + deadline - pledge.grace + 1))
+  })
+
+  backlog = Backlog {
+    waiting: open.size - not_due_yet,
+    overdue,
+    due,
+    last_fell_due_on: fell_due.max(),
+  }
+
   awaited =
     office.admin.send(Server.reminders.list()).first_where(it => it.name == who.called)?.backlog
   if model.gone.has(who) {

@@ -1,6 +1,7 @@
 // What the server saves, and the rules that every change has to follow. Rows are held in memory,
 // and each change is synced to a log on disk before the reply is sent.
 import tzdata
+import zone
 import server/backend { Staff }
 import server/members
 import server/private_rows { Private }
@@ -9,7 +10,7 @@ import server/store
 import ../share/days { Day }
 import ./holding
 import ./records {
-  CompanyChange, CompanyEvent, Deleted, Mention, Person, Promise, Statement, Tenure, Version,
+  CompanyChange, CompanyEvent, Deleted, Mention, Person, Promise, Round, Statement, Tenure, Version,
 }
 import ./roles { Role }
 
@@ -27,14 +28,24 @@ pub type State {
 
   // Numbered from 0. This isn't `pub`, so other files can only read it as an administrator.
   company_history: store.Table<Int, CompanyEvent> = store.Table(),
+
+  // It has one row, since a change at a set time needs an index.
+  pub rounds: store.Table<Text, Round, store.InMemory, RoundIndexes> = store.Table(),
 }
 
 pub State is store.Tables
 
+pub data RoundIndexes { checks: store.Due }
+
+pub RoundIndexes is store.Indexes<Text, Round> {
+  fn add_keys(edit self, _key: Text, round: Round) { @checks.add(round.check_at) }
+}
+
 // The company's date at that moment.
-pub fn State.day_of(self, moment: Moment) -> Day {
-  zone = tzdata.load(@time_zone) else panic("only a known time zone is saved")
-  zone.to_local(moment).date.day_number()
+pub fn State.day_of(self, moment: Moment) -> Day { @zone().to_local(moment).date.day_number() }
+
+pub fn State.zone(self) -> zone.Zone {
+  tzdata.load(@time_zone) else panic("only a known time zone is saved")
 }
 
 pub fn State.name_of(self, person_id: Str) -> Text { @people.get(person_id)?.name else "" }
@@ -85,7 +96,7 @@ pub State is saved_state.Stored {
   // This runs after every change, whichever mutation, job or sign-up made it. If a rule is broken,
   // nothing is saved. `stet prove` shows that no change breaks one that has a `proved require`.
   fn rules(before: State, after: State, edit tx: saved_state.Tx) {
-    State { time_zone, people, promises, versions, statements, company_history } = after
+    State { time_zone, people, promises, versions, statements, company_history, rounds: _ } = after
     is_administrator = roles.is_administrator(tx.role)
 
     may_change_zone = is_administrator or time_zone == before.time_zone

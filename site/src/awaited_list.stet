@@ -8,7 +8,7 @@ import ../../src/reminders { Awaited }
 pub view AwaitedList(owners: [Awaited]) {
   <ul class="awaited" aria-label="Owners with days to answer for">
     for owner in owners {
-      Backlog { waiting, overdue, due } = owner.backlog
+      Backlog { waiting, overdue, due, .. } = owner.backlog
       <li>
         <Avatar name={owner.name}/>
         <div class="lane-name">
