@@ -78,6 +78,12 @@ fn lines(db: State, change: CompanyChange) -> List<Text> {
   match change {
     :time_zone(was, now) => ["Changed the time zone from {was} to {now}."]
     :rename(_, was, now) => ["Renamed “{was}” to “{now}”."]
+    :invitation(person, email, role) => [
+      "Invited {name_text(db, person)}, at {email}, as an {role.name}.",
+    ]
+    :role_change(person, was, now) => [
+      "Changed the role of {name_text(db, person)} from {was.name} to {now.name}.",
+    ]
     :deletion(it) => {
       var all: List<Text> = [
         "Deleted “{it.title}” from “{it.contract}”. Its term was {it.term.text()}.",

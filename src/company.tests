@@ -6,7 +6,7 @@ import ../share/days { span }
 import ./account { signed_in }
 import ./main { play }
 import ./owners { Office, march_office, open_office }
-import ./people { give_name, invited }
+import ./people { give_name, id_of, invited }
 import ./statements { say }
 import ./board
 import ./findings
@@ -118,6 +118,14 @@ test "a deletion, a change of time zone and a rename each leave a trace for admi
       "Deleted “Keep the site insured” from “Depot lease”. Its term was 1–31 Mar 2026.",
       "Ann (now Ann Lee) had 1–31 Mar 2026.",
       "Dee, on 1 Mar 2027 at 09:00 UTC",
+      "Invited Eve, at eve@example.com, as an administrator.",
+      "Administrator, on 1 Mar 2027 at 09:00 UTC",
+      "Invited Dee, at dee@example.com, as an administrator.",
+      "Administrator, on 1 Mar 2027 at 09:00 UTC",
+      "Invited Bo, at bo@example.com, as an owner.",
+      "Administrator, on 1 Mar 2027 at 09:00 UTC",
+      "Invited Ann (now Ann Lee), at ann@example.com, as an owner.",
+      "Administrator, on 1 Mar 2027 at 09:00 UTC",
     ]
     expect not office.ann.open_tab("/").is_visible("History")
     expect office.ann.open_tab("/history").is_visible("Go to the board")
@@ -135,11 +143,19 @@ test "a request that's refused, or changes nothing, adds nothing to the history"
     move_to(admin, "UTC")
     expect move_to(admin, "Mars/Olympus") fails e and e.kind is :invalid
     give_name(admin, "admin", "Administrator")
+    expect admin.send(Server.people.set_role(id_of(admin, "admin"), :owner)) fails own
+      and own.kind is :forbidden
+    expect admin.send(Server.people.invite("Nobody", "cy@example.com", :owner)) fails named
+      and named.kind is :invalid
+    expect admin.open_tab("/history").is_visible("There have been none so far.")
+
     for _ in 0..2 {
       admin.send(Server.people.invite("Cy", "cy@example.com", :owner))
     }
 
-    expect admin.open_tab("/history").is_visible("There have been none so far.")
+    admin.send(Server.people.invite_again(id_of(admin, "Cy")))
+    admin.send(Server.people.set_role(id_of(admin, "Cy"), :owner))
+    expect history_of(admin) == ["Administrator: Invited Cy, at cy@example.com, as an owner."]
   })
 }
 
@@ -150,7 +166,27 @@ test "inviting someone again under another name is a rename" {
     expect admin.send(Server.people.invite("administrator", "cy@example.com", :owner)) fails e
       and e.kind is :invalid
     admin.send(Server.people.invite("Cyrus", "cy@example.com", :owner))
-    expect history_of(admin) == ["Administrator: Renamed “Cy” to “Cyrus”."]
+    expect history_of(admin) == [
+      "Administrator: Renamed “Cy” to “Cyrus”.",
+      "Administrator: Invited Cy (now Cyrus), at cy@example.com, as an owner.",
+    ]
+  })
+}
+
+test "every way to change a role is recorded, and so is an invitation after a canceled one" {
+  play(() => {
+    admin = signed_in("admin")
+    admin.send(Server.people.invite("Cy", "cy@example.com", :owner))
+    admin.send(Server.people.invite("Cy", "cy@example.com", :administrator))
+    admin.send(Server.people.set_role(id_of(admin, "Cy"), :owner))
+    admin.send(Server.people.withdraw(id_of(admin, "Cy")))
+    admin.send(Server.people.invite("Cy", "cy@example.com", :administrator))
+    expect history_of(admin) == [
+      "Administrator: Invited Cy, at cy@example.com, as an administrator.",
+      "Administrator: Changed the role of Cy from administrator to owner.",
+      "Administrator: Changed the role of Cy from owner to administrator.",
+      "Administrator: Invited Cy, at cy@example.com, as an owner.",
+    ]
   })
 }
 
@@ -169,6 +205,9 @@ test "borrowing a colleague's name puts nothing down to them" {
       "Administrator (now Dee): Deleted “Keep the site insured” from “Depot lease”. Its term was 1 Jan 2027 onward. It had no owner.",
       "Dee: Renamed “Dee” to “Administrator”.",
       "Dee: Renamed “Administrator” to “Pat”.",
+      "Administrator (now Pat): Invited Dee, at dee@example.com, as an administrator.",
+      "Administrator (now Pat): Invited Bo, at bo@example.com, as an owner.",
+      "Administrator (now Pat): Invited Ann, at ann@example.com, as an owner.",
     ]
   })
 }
@@ -180,9 +219,10 @@ test "when two people are given one name at once, just one of them gets it" {
       Server.people.rename(office.ann_id, Edit.of("Ann", "Pat")),
       Server.people.rename(office.bo_id, Edit.of("Bo", "PAT")),
     ]
+    earlier_count = history_of(office.admin).size
     simulate(only: [], () => {
       statuses = tasks.map_index(2, i => office.admin.post_call(renames[i]).status())
-      expect statuses.sorted() == [200, 400] and history_of(office.admin).size == 1
+      expect statuses.sorted() == [200, 400] and history_of(office.admin).size == earlier_count + 1
     })
   })
 }

@@ -10,7 +10,7 @@ import server/members
 import server/password_reset
 import ../share/segments { Named }
 import ./account_mail
-import ./records { Name, Person }
+import ./records { Mention, Name, Person }
 import ./roles { Role }
 import ./state { database, State }
 
@@ -101,7 +101,13 @@ data Invitation { name: Name, email: Text, role: Role }
 Invitation is backend.Change {
   fn save(self, staff: Staff, edit db: State, edit tx: Tx) {
     member = password_reset.invite(edit tx, @email, members.as_staff(staff), database)
-    members.set_role(edit tx, member.id, @role.rank(), members.as_staff(staff), database)
+    if db.people.has(member.id) {
+      change_role(staff, edit db, edit tx, member.id, @role)
+    } else {
+      members.set_role(edit tx, member.id, @role.rank(), members.as_staff(staff), database)
+      db.add_to_history(tx, :invitation(Mention { id: member.id, name: @name }, member.name, @role))
+    }
+
     check_name(db, tx.members, member.id, @name)
     record_rename(edit db, tx, member.id, @name)
     was = db.people.get(member.id) else Person { name: @name }
@@ -151,8 +157,16 @@ export mutation withdraw(staff: Staff, edit db: State, edit tx: Tx, id: Text) {
   mark_as_left(edit db, id, true)
 }
 
-export mutation set_role(staff: Staff, edit _db: State, edit tx: Tx, id: Text, role: Role) {
+export mutation set_role(staff: Staff, edit db: State, edit tx: Tx, id: Text, role: Role) {
+  change_role(staff, edit db, edit tx, id, role)
+}
+
+fn change_role(staff: Staff, edit db: State, edit tx: Tx, id: Str, role: Role) {
+  earlier_role = tx.members.get(id).map(member => roles.with_rank(member.role))
   members.set_role(edit tx, id, role.rank(), members.as_staff(staff), database)
+  if earlier_role is some(was) and was != role {
+    db.add_to_history(tx, :role_change(db.mention(id), was, role))
+  }
 }
 
 // For someone who has left. They're signed out and can't sign in, and their rows stay.

@@ -2,6 +2,7 @@
 import unicode
 import ../share/days { Day, Span }
 import ../share/schedules { Schedule }
+import ./roles { Role }
 
 pub type Name = Text
   where not it.is_blank() and it.char_count() <= 100, "Enter a name of up to 100 characters."
@@ -170,5 +171,7 @@ pub type CompanyChange =
   | deletion(Deleted)
   | time_zone(was: Text, now: Text)
   | rename(person_id: Text, was: Name, now: Name)
+  | invitation(person: Mention, email: Text, role: Role)
+  | role_change(person: Mention, was: Role, now: Role)
 
 pub data CompanyEvent { by: Mention, at: Moment, change: CompanyChange }

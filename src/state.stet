@@ -171,9 +171,14 @@ pub State is saved_state.Stored {
       after.has_added(before, before.deletion_of(id, deleted))
     })
 
+    // Whoever doesn't add their own row has been invited.
+    are_invitations_traced = people.all_changes(before.people, (id, was, _) => {
+      was is not none or id == tx.user_id or after.has_added_invitation(before, id)
+    })
+
     kept_traced = tx.keeps_rule(
-      "each deletion, rename and change of time zone is in the company's history",
-      is_zone_traced and are_renames_traced and are_deletions_traced,
+      "each deletion, invitation, rename and change of time zone is in the company's history",
+      is_zone_traced and are_renames_traced and are_deletions_traced and are_invitations_traced,
     )
     proved require kept_traced
 
@@ -183,7 +188,7 @@ pub State is saved_state.Stored {
         and row is some(event)
         and event.by == before.mention(tx.user_id)
         and event.at == tx.now
-        and has_happened(before, after, event.change)
+        and has_happened(before, after, tx.members, event.change)
     })
 
     kept_true =
@@ -247,7 +252,7 @@ pub State is saved_state.Stored {
 
 // ## The company's history
 
-fn State.mention(self, id: Str) -> Mention { Mention { id, name: @name_of(id) } }
+pub fn State.mention(self, id: Str) -> Mention { Mention { id, name: @name_of(id) } }
 
 pub fn State.deletion_of(self, promise_id: Str, promise: Promise) -> CompanyChange {
   Promise { description, term, assignments, schedule: _ } = promise
@@ -280,11 +285,26 @@ fn State.has_added(self, before: State, change: CompanyChange) -> Bool {
   not @company_history.all_changes(before.company_history, (_, _, row) => row?.change != change)
 }
 
-fn has_happened(before: State, after: State, change: CompanyChange) -> Bool {
+fn State.has_added_invitation(self, before: State, person_id: Str) -> Bool {
+  not @company_history.all_changes(before.company_history, (_, _, row) => {
+    not (row?.change is some(:invitation(person, _, _)) and person.id == person_id)
+  })
+}
+
+// The rules can't see what an account's role was before.
+fn has_happened(
+  before: State,
+  after: State,
+  accounts: members.Members,
+  change: CompanyChange,
+) -> Bool {
   match change {
     :deletion(it) => before.promises.has(it.promise_id) and not after.promises.has(it.promise_id)
     :time_zone(was, now) => was != now and before.time_zone == was and after.time_zone == now
     :rename(id, was, now) => was != now and before.name_of(id) == was and after.name_of(id) == now
+    :invitation(person, _, _) =>
+      not before.people.has(person.id) and after.people.get(person.id)?.name == person.name
+    :role_change(person, was, now) => was != now and accounts.get(person.id)?.role == now.rank()
   }
 }
 

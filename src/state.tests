@@ -45,6 +45,11 @@ fn State.rename_ann(edit self, by_id: Str, name: records.Name) {
   @people.put("ann", Person { name })
 }
 
+fn State.invite_bo(edit self, by_id: Str, name: records.Name) {
+  @put_event(by_id, :invitation(Mention { id: "bo", name }, "bo@example.com", :owner))
+  @people.put("bo", Person { name })
+}
+
 pub fn empty_state() -> State { State {} }
 
 const late_january = span("2027-01-20", "2027-01-31")
@@ -80,7 +85,9 @@ test "only an administrator changes the time zone" {
 }
 
 test "only an administrator changes people" {
-  expect is_allowed(each("bo", "admin"), current => current.people.put("bo", Person { name: "Bo" }))
+  expect is_allowed("bo", current => current.people.put("bo", Person { name: "Bo" }))
+  expect is_allowed("admin", current => current.invite_bo("admin", "Bo"))
+  expect not is_allowed("ann", current => current.invite_bo("ann", "Bo"))
   expect not is_allowed("ann", current => current.people.put(each("ann", "bo"), Person {
     name: "Bo",
   }))
@@ -124,7 +131,7 @@ test "a person's row is never removed" {
 
 test "nobody is given someone else's name" {
   name: records.Name = each("Ann", " aNN\u{a0}", "NOBODY")
-  expect not is_allowed("admin", current => current.people.put("bo", Person { name }))
+  expect not is_allowed("admin", current => current.invite_bo("admin", name))
   expect is_allowed("admin", current => current.rename_ann("admin", "ANN"))
 }
 
@@ -149,7 +156,8 @@ test "each edit of a promise stays in its history" {
   })
 }
 
-test "each deletion, rename and change of time zone is in the company's history" {
+test "each deletion, invitation, rename and change of time zone is in the company's history" {
+  expect not is_allowed("admin", current => current.people.put("bo", Person { name: "Bo" }))
   expect not is_allowed("admin", current => { current.time_zone = "Asia/Tokyo" })
   expect not is_allowed("admin", current => current.people.put("ann", Person { name: "ANN" }))
 
@@ -166,6 +174,14 @@ test "the company's history only grows, by what has just happened" {
   expect not is_allowed("admin", current => current.move_to("ann", "Asia/Tokyo"))
   expect not is_allowed("admin", current => current.move_to("admin", "UTC"))
   expect not is_allowed("admin", current => current.rename_ann("admin", "Ann"))
+  expect not is_allowed("admin", current => {
+    person = current.mention(each("ann", "bo"))
+    current.put_event(
+      "admin",
+      each(:invitation(person, "", :owner), :role_change(person, :owner, :administrator)),
+    )
+  })
+
   expect not is_allowed("admin", current => {
     current.put_event("admin", sample_state().deletion_of("p", insurance()))
   })

@@ -58,6 +58,7 @@ with running():
     assert (rename(ids["ann"], "Ann Lee"), rename(ids["other.ann"], "Ann Ng")) == (200, 200)
     assert len(call("company/history", page=1)["entries"]) == 2
     call("people/invite", name="Cy", email="cy@example.com", role="owner")
+    assert len(call("company/history", page=1)["entries"]) == 3
 
     check_in = {"first": "2026-03-01", "last": "2026-03-09", "verdict": "kept", "note": ""}
     call("statements/make", promise_id=row["id"], seen=promise["description"], check_in=check_in)

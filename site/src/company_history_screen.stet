@@ -1,4 +1,4 @@
-// Every deletion, rename and change of time zone, for administrators.
+// Every deletion, invitation and change of role, name or time zone, for administrators.
 import extra/data_table/pagination { Pagination }
 import ../../src/company { PageNumber }
 import ./layout { Shell }
@@ -10,7 +10,7 @@ view CompanyHistoryScreen(edit page: PageNumber = 1) at "/history" in Shell {
   <header>
     <hgroup>
       <h1>"Company history"</h1>
-      <p>"Every deleted promise, and every change of name or time zone, newest first."</p>
+      <p>"Every deleted promise, invitation, and change of role, name or time zone, newest first."</p>
     </hgroup>
   </header>
   if @history.page_count == 0 { <p class="empty">"There have been none so far."</p> }
