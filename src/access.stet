@@ -37,13 +37,26 @@ pub fn promise(db: State, user: User, id: Str) -> Promise {
   claim if succeeds { db.promises.row(id) == result }
 
   if db.promises.get(id) is some(saved) and may_see(user, saved) { return saved }
-  fail calls.not_found("There's no such promise, or it isn't assigned to you.")
+  fail calls.not_found(no_such_promise)
+}
+
+const no_such_promise = "There's no such promise, or it isn't assigned to you."
+
+// A promise as it stood when it was deleted, which only an administrator may see.
+pub fn deleted_promise(db: State, user: User, id: Str) -> Promise {
+  claim if succeeds {
+    user.role >= roles.Role.administrator.rank() and db.promises.row(id) is none
+  }
+
+  if db.promises.has(id) { fail calls.not_found(no_such_promise) }
+  last_id = version_ids(db, user, id).last() else fail calls.not_found(no_such_promise)
+  version(db, user, id, last_id).promise
 }
 
 // The ids of a promise's versions, oldest first. Each version has all of the assignments so far, so
 // together they may be more than a request has room for.
 pub fn version_ids(db: State, user: User, promise_id: Str) -> List<Text> {
-  claim succeeds == (db.promises.row(promise_id) is not none and is_entitled(db, user, promise_id))
+  claim succeeds == is_entitled(db, user, promise_id)
   claim if succeeds {
     every id in result { db.versions.row((promise_id, id)) is not none }
   }
@@ -60,18 +73,17 @@ pub fn version_ids(db: State, user: User, promise_id: Str) -> List<Text> {
     }
   }
 
-  _ = promise(db, user, promise_id)
+  if not roles.is_administrator(user.role) { _ = promise(db, user, promise_id) }
   db.versions.all().under(promise_id).keys().map(key => key.1)
 }
 
 pub fn version(db: State, user: User, promise_id: Str, id: Str) -> Version {
   claim succeeds
-    == (db.promises.row(promise_id) is not none
-      and is_entitled(db, user, promise_id)
-      and db.versions.row((promise_id, id)) is not none)
+    == (is_entitled(db, user, promise_id) and db.versions.row((promise_id, id)) is not none)
   claim if succeeds { db.versions.row((promise_id, id)) == result }
 
-  if db.promises.read(promise_id, saved => may_see(user, saved)) != true { fail calls.not_found() }
+  is_assigned = db.promises.read(promise_id, saved => saved.is_assigned_to(user.id)) == true
+  if not is_assigned and not roles.is_administrator(user.role) { fail calls.not_found() }
   db.versions.get((promise_id, id)) else fail calls.not_found()
 }
 

@@ -6,6 +6,7 @@ import server/two_worlds
 import ../share/days { span }
 import ./account { joined, signed_in }
 import ./company { move_to }
+import ./history
 import ./main { play }
 import ./people { invited }
 import ./withdrawals
@@ -93,6 +94,26 @@ test "an owner can't tell that a promise which isn't theirs exists" with scenari
   })
 }
 
+test "an owner can't tell that a promise was deleted, even one that was theirs" with scenarios {
+  set_time_limit(5m)
+  two_worlds.run(play, worlds => {
+    office = empty_office()
+    secret = details("Pay the penalty", span("2026-01-01"))
+    outsiders = [copy office.bo, anonymous()]
+    added = worlds.secretly(owner: office.admin, outsiders: outsiders, () => {
+      reply = office.admin.post_call(Server.promises.add(secret))
+      hidden = Office { ..office, promise_id: reply.text_at("") }
+      hidden.assign(office.bo_id, span("2026-01-01"))
+      contents = Contents { details: secret, assignments: [hidden.assignment(0)] }
+      office.admin.send(Server.promises.delete(hidden.promise_id, Seen.of(contents)))
+      _ = office.admin.send(Server.history.of_deleted(hidden.promise_id))
+      reply
+    })
+
+    for outsider in outsiders { pry(outsider, added.text_at(""), secret, office.ann_id) }
+  })
+}
+
 test "only an administrator can tell what's in the company's history" with scenarios {
   set_time_limit(5m)
   two_worlds.run(play, worlds => {
@@ -174,6 +195,7 @@ fn use_every_feature(office: Office, name: Str) {
   mistake_id = admin.send(Server.promises.add(mistake))
   contents = Contents { details: mistake, assignments: [] }
   admin.send(Server.promises.delete(mistake_id, Seen.of(contents)))
+  _ = admin.send(Server.history.of_deleted(mistake_id))
   admin.send(Server.people.set_role(bo_id, :administrator))
   admin.send(Server.people.invite("new-{name}", "new-{name}@example.com", :owner))
   admin.send(Server.people.invite_again(people.id_of(admin, "new-{name}")))

@@ -43,7 +43,15 @@ export mutation set_time_zone(_: Staff, edit db: State, edit tx: Tx, change: Edi
 const page_size = 50
 
 pub type PageNumber = Size where it >= 1
-pub data HistoryEntry { key number: Int, by: Text, when: Text, lines: List<Text> }
+
+pub data HistoryEntry {
+  key number: Int,
+  by: Text,
+  when: Text,
+  lines: List<Text>,
+  deleted_id: Text?,
+}
+
 pub data HistoryPage { entries: List<HistoryEntry>, page_count: Size }
 
 // Gives the newest first.
@@ -71,6 +79,7 @@ fn entry(staff: Staff, db: State, number: Int) -> HistoryEntry {
     by: name_text(db, event.by),
     when: minute_text(event.at),
     lines: lines(db, event.change),
+    deleted_id: if event.change is :deletion(it) { it.promise_id } else { none },
   }
 }
 

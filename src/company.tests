@@ -1,3 +1,4 @@
+import calls { Seen }
 import tasks
 import test_tabs { BrowserTab, css }
 import time { Date }
@@ -10,6 +11,7 @@ import ./people { give_name, id_of, invited }
 import ./statements { say }
 import ./board
 import ./findings
+import ./history
 import ./duties
 import ./reminders
 
@@ -187,6 +189,55 @@ test "every way to change a role is recorded, and so is an invitation after a ca
       "Administrator: Changed the role of Cy from owner to administrator.",
       "Administrator: Invited Cy, at cy@example.com, as an owner.",
     ]
+  })
+}
+
+test "an invitation, a promotion and a deletion are recorded, and the last leads to the promise's history" {
+  play(() => {
+    office = Office { ..open_office(), admin: invited("Dee", :administrator).0 }
+    dee = office.admin
+    office.assign(office.ann_id, span("2027-01-01"))
+    earlier = history_of(dee)
+    dee.send(Server.people.invite("Fay", "fay@example.com", :owner))
+    dee.send(Server.people.invite_again(id_of(dee, "Fay")))
+    dee.send(Server.people.set_role(id_of(dee, "Fay"), :administrator))
+    dee.send(Server.owners.remove(office.promise_id, Seen.of(office.assignment(0))))
+    tab = office.open_promise(dee)
+    tab.click("Delete")
+    tab.click("Delete it")
+    added: List<Text> = [
+      "Dee: Deleted “Keep the site insured” from “Depot lease”. Its term was 1 Jan 2027 onward. It had no owner.",
+      "Dee: Changed the role of Fay from owner to administrator.",
+      "Dee: Invited Fay, at fay@example.com, as an owner.",
+    ]
+    expect history_of(dee) == added + earlier
+
+    tab.click("History")
+    tab.click("Its history")
+    expect tab.texts(css("h1")) == ["Keep the site insured"]
+    expect history_lines(tab) == [
+      "Removed Ann, who had 1 Jan 2027 onward.",
+      "Dee, on 1 Mar 2027",
+      "Assigned Ann for 1 Jan 2027 onward.",
+      "Dee, on 1 Mar 2027",
+      "Added “Keep the site insured”, for 1 Jan 2027 onward.",
+      "Administrator, on 1 Mar 2027",
+    ]
+
+    refusal = "There's no such promise, or it isn't assigned to you."
+    for address in [tab.address(), "/history/promises/never"] {
+      expect office.ann.open_tab(address).texts(css("h1")) == [refusal]
+    }
+
+    expect dee.send(Server.history.of_deleted("never")) fails e and e.message == refusal
+  })
+}
+
+test "a promise that's still there isn't shown as deleted" {
+  play(() => {
+    office = open_office()
+    expect office.admin.send(Server.history.of_deleted(office.promise_id)) fails e
+      and e.kind is :not_found
   })
 }
 

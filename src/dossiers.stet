@@ -58,7 +58,13 @@ pub fn assigned_to(db: State, user: User, person_id: Str, today: Day) -> List<Do
 }
 
 // The gaps that a person held, for their reminder.
-pub fn gaps_held(db: State, id: Str, promise: Promise, person_id: Str, today: Day) -> List<Segment> {
+pub fn gaps_held(
+  db: State,
+  id: Str,
+  promise: Promise,
+  person_id: Str,
+  today: Day,
+) -> List<Segment> {
   timeline.past(promise, access.gists_for_no_user(db, id), today)
     .filter(stretch => stretch.status is :gap and stretch.owner_ids.has(person_id))
     .map(stretch => segment(db, promise, stretch, [], today, is_past: true))

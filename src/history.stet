@@ -4,13 +4,29 @@ import ../share/days { Day, Span }
 import ../share/schedules { Schedule }
 import ./access
 import ./records { Assignment, Description, Promise }
+import ./roles
 import ./state { State }
 import ./truth
 
 pub data Event { key id: Text, by: Text, day: Day, changes: List<Text> }
 
-// Gives the newest first.
 export query of_promise(user: User, db: State, promise_id: Text) -> List<Event> {
+  _ = access.promise(db, user, promise_id)
+  events_of(db, user, promise_id)
+}
+
+// `description` is as it last stood.
+pub data Remains { description: Description, events: List<Event> }
+
+export query of_deleted(user: User, db: State, promise_id: Text) -> Remains {
+  claim if succeeds { roles.is_administrator(user.role) }
+
+  description = access.deleted_promise(db, user, promise_id).description
+  Remains { description, events: events_of(db, user, promise_id) }
+}
+
+// Gives the newest first.
+fn events_of(db: State, user: User, promise_id: Str) -> List<Event> {
   var events = List<Event>(), previous: Promise? = none
   for id in access.version_ids(db, user, promise_id) {
     version = access.version(db, user, promise_id, id)
@@ -104,8 +120,7 @@ fn spans_by_id(assignments: [Assignment]) -> Map<Text, Span> {
 // Each version's id, oldest first, and whether its words are those of `now`. Every timeline needs
 // this, so it reads the versions where they are, and copies none.
 pub fn compare_words(db: State, user: User, promise_id: Str, now: Promise) -> List<(Text, Bool)> {
-  claim succeeds
-    == (db.promises.row(promise_id) is not none and access.is_entitled(db, user, promise_id))
+  claim succeeds == access.is_entitled(db, user, promise_id)
   claim if succeeds {
     every id: Text {
       is_reworded_since(result, id) != truth.reads_as_when_made(db, promise_id, now, id)

@@ -51,6 +51,17 @@ pub fn history_tells_nothing(db: State, other: State, user: User, id: Text) -> P
   proof_only(identical(if_hidden, if_missing))
 }
 
+// This holds whether the promise is deleted, someone else's or their own.
+pub fn deleted_history_tells_nothing(db: State, other: State, user: User, id: Text) -> ProofOnly<Bool>
+    fails nothing {
+  claim result
+
+  if user.role >= Role.administrator.rank() or other.promises.has(id) { return proof_only(true) }
+  if_hidden = outcome(() => history.of_deleted(user, db, id))
+  if_missing = outcome(() => history.of_deleted(user, other, id))
+  proof_only(identical(if_hidden, if_missing))
+}
+
 pub fn checking_in_tells_nothing(
   edit db: State,
   edit other: State,
