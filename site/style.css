@@ -65,7 +65,6 @@ nav .badge { background: #f2a71b; color: #241700; font-weight: 600 }
 
 @media (width < 48rem) {
   .stats { row-gap: 0.75rem }
-  .stats > div:first-child { grid-column: 1 / -1 }
   .stats > div:not(:first-child) > dd:first-of-type { font-size: 1.15rem }
 }
 
@@ -111,12 +110,13 @@ nav .badge { background: #f2a71b; color: #241700; font-weight: 600 }
 .duty > div { margin-block: 0 0.75rem }
 .duty .lane-name a { font-size: 1.1rem }
 .urgency { margin: 0.35rem 0 0; font-size: 0.92em }
+.urgency .badge { margin-left: 0.25rem; vertical-align: baseline }
 
 /* Gaps */
 .awaited { display: flex; flex-wrap: wrap; gap: 0.75rem; padding: 0; list-style: none }
 .awaited li {
   display: flex;
-  flex: 0 1 21rem;
+  flex: 0 1 23rem;
   align-items: center;
   gap: 0.7rem;
   margin: 0;

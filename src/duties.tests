@@ -115,13 +115,13 @@ fn urgencies(tab: BrowserTab) -> List<Text> { tab.texts(css(".urgency")) }
 test "an owner is told which days are overdue, due or not due yet, and the badge leaves out the last" {
   play(() => {
     office = monthly_office()
-    (january, february) = ("Overdue 1–31 Jan 2027", "Due by 5 Mar 2027 1–28 Feb 2027")
+    (january, february) = ("1–31 Jan 2027 Overdue", "1–28 Feb 2027 Due by 5 Mar 2027")
     expect urgencies(office.ann.open_tab("/check-in")) == [january, february]
 
     move_clock(24h * 4)
     tab = office.ann.open_tab("/check-in")
     expect listed(tab) == ["1 Jan – 4 Mar 2027"] and tab.texts(css("nav .badge")) == ["59"]
-    expect urgencies(tab) == [january, february, "Not due yet 1–4 Mar 2027"]
+    expect urgencies(tab) == [january, february, "1–4 Mar 2027 Not due yet"]
     expect tab.texts(css("hgroup p")) == [
       "You have 59 days to answer for. Each is a gap until you do.",
       "You can also check in early for 4 days.",
@@ -134,7 +134,7 @@ test "days that aren't due yet give no badge, and days with no rhythm count as b
     office = monthly_office()
     reschedule(office, :quarterly)
     tab = office.ann.open_tab("/check-in")
-    expect urgencies(tab) == ["Not due yet 1 Jan – 28 Feb 2027"]
+    expect urgencies(tab) == ["1 Jan – 28 Feb 2027 Not due yet"]
       and tab.count(css("nav .badge")) == 0
     expect tab.is_visible("Nothing is due yet.") and tab.is_visible("Check in 1 Jan – 28 Feb 2027")
     reschedule(office, :no_rhythm)
@@ -149,10 +149,10 @@ test "due days are listed under each of their deadlines, and not by who shared t
     office.assign(office.bo_id, span("2027-02-24", "2027-02-25"))
     reschedule(office, :weekly, grace: 15)
     expect urgencies(office.ann.open_tab("/check-in")) == [
-      "Overdue 1 Jan – 7 Feb 2027",
-      "Due by 1 Mar 2027 8–14 Feb 2027",
-      "Due by 8 Mar 2027 15–21 Feb 2027",
-      "Due by 15 Mar 2027 22–28 Feb 2027",
+      "1 Jan – 7 Feb 2027 Overdue",
+      "8–14 Feb 2027 Due by 1 Mar 2027",
+      "15–21 Feb 2027 Due by 8 Mar 2027",
+      "22–28 Feb 2027 Due by 15 Mar 2027",
     ]
   })
 }

@@ -2,6 +2,7 @@
 import test_tabs { css }
 import server/scenarios { TestClient }
 import ../share/days { Span, span }
+import ../share/schedules { Schedule }
 import ./account { signed_in }
 import ./main { play }
 import ./owners { Office, open_office }
@@ -17,6 +18,7 @@ fn Office.with_promise(self, contract: Title, clause: Clause, title: Title, term
   details = Details {
     description: Description { title, contract, clause, wording },
     term: term.dates(),
+    schedule: Schedule { rhythm: :monthly, grace: 5 },
   }
 
   Office { ..self, promise_id: @admin.send(Server.promises.add(details)) }
@@ -81,9 +83,13 @@ pub fn busy_office() -> Office {
 test "every screen fits a phone and a tablet" {
   set_time_limit(2m)
   play(() => {
-    office = busy_office()
+    (office, width) = (busy_office(), each(390, 800))
+    owners_tab = office.ann.open_tab("/check-in")
+    owners_tab.resize(width, 800)
+    expect not owners_tab.overflows_horizontally(css("html"))
+
     tab = office.admin.open_tab("/")
-    tab.resize(each(390, 800), 800)
+    tab.resize(width, 800)
     addresses: List<Text> = [
       "/",
       "/promises/{office.promise_id}",

@@ -109,5 +109,5 @@ view OpenDays(duty: Duty, kind: Kind, span: Span, on.pick) {
 }
 
 view Urgency(span: Span, tone: Literal, label: Str) {
-  <p class="urgency"><span class="badge {tone}">{label}</span>" {span.text()}"</p>
+  <p class="urgency">"{span.text()} "<span class="badge {tone}">{label}</span></p>
 }
