@@ -2,12 +2,14 @@
 import contextlib
 import json
 import os
+import re
 import subprocess
 import time
 import urllib.error
 import urllib.request
 import uuid
 from datetime import date, timedelta
+from pathlib import Path
 
 START = date(2020, 1, 6)
 URL = os.environ["URL"]
@@ -31,6 +33,22 @@ def timed(export, **arguments):
 
 def day(offset):
     return str(START + timedelta(days=offset))
+
+
+def make_it(hour):
+    """Moves the company to a time zone where it's that hour now."""
+    offset = (hour - time.gmtime().tm_hour + 12) % 24 - 12
+    call("company/set_time_zone", change={"was": call("company/settings")["time_zone"], "now": f"Etc/GMT{-offset:+}"})
+
+
+def reminded(count):
+    """Waits until the log has that many reminders, as it does with SMTP=log, and gives their addresses."""
+    for _ in range(600):
+        addresses = re.findall(r'to "(.*)": "Please check in', Path("server.log").read_text())
+        if len(addresses) >= count:
+            return sorted(addresses)
+        time.sleep(0.1)
+    raise SystemExit(f"Only {len(addresses)} of {count} reminders were sent.")
 
 
 def wait_for_server():

@@ -24,3 +24,9 @@ with running() as owner_id:
     call("promises/change", id=promise_id, edited={"was": was, "now": now})
     segments = timed("board/get")["contracts"][0]["rows"][0]["segments"]
     assert [segment["reworded_days"] for segment in segments] == [3, 0] * (DAYS // 4)
+
+    quarterly = {**now, "schedule": {"rhythm": "quarterly", "grace": 30}}
+    call("promises/change", id=promise_id, edited={"was": now, "now": quarterly})
+    segments = timed("board/get")["contracts"][0]["rows"][0]["segments"]
+    assert [segment["timing"]["overdue_days"] for segment in segments] == [0, 1] * (DAYS // 4)
+    assert timed("reminders/list")[0]["backlog"]["overdue"] == DAYS // 4
