@@ -103,8 +103,12 @@ pub fn count_closed(promise: Promise, owners: [Named], gap: Span, later: Day) ->
     is_closed_by(promise, owners, day, later) == (day - gap.first < result)
   }
 
-  if closing_day(promise, owners, gap.last) < later { return gap.day_count() }
-  max(period_of(promise.schedule.rhythm, later).first - gap.first, 0)
+  period = period_of(promise.schedule.rhythm, later)
+  if gap.last < period.first or closing_day(promise, owners, gap.last) < later {
+    return gap.day_count()
+  }
+
+  max(period.first - gap.first, 0)
 }
 
 pub fn closing_day(promise: Promise, owners: [Named], day: Day) -> Day {

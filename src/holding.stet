@@ -21,7 +21,7 @@ pub fn first_day_not_held(promise: Promise, person_id: Str, span: Span) -> Day? 
     invariant every day in span.first..next { held_on(promise, person_id, day) }
 
     if not promise.term.has(next) { return next }
-    covering = promise.assignments.first_where(it => it.owner_id == person_id and it.span.has(next))
+    covering = promise.assignments.first_where(it => it.span.has(next) and it.owner_id == person_id)
       else return next
 
     held_until = min(covering.span.last, promise.term.last)
