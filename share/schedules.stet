@@ -2,10 +2,10 @@
 import ./days
 
 pub table Rhythm | label: Str {
-  no_rhythm | "None"
-  weekly    | "Weekly"
-  monthly   | "Monthly"
-  quarterly | "Quarterly"
+  no_rhythm      | "None"
+  weekly         | "Weekly"
+  monthly        | "Monthly"
+  quarterly      | "Quarterly"
 }
 
 pub type Grace = Int where 1 <= it <= 30, "Enter from 1 to 30 days."

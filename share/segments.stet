@@ -47,7 +47,8 @@ pub fn Kind.is_past(self) -> Bool { self is not :upcoming | :vacant }
 // that of its first day, the rest aren't due yet.
 pub data Timing { overdue_days: Size = 0, due_days: Size = 0, deadline: Day? = none }
 
-// `reworded_days` is how many of its days are kept under earlier words. Only a gap has any `timing`.
+// `reworded_days` is how many of its days are kept under earlier words. Only a gap has any
+// `timing`.
 pub data Segment { span: Span, kind: Kind, owners: List<Named>, reworded_days: Int, timing: Timing }
 
 pub fn Segment.text(self) -> Text {

@@ -52,8 +52,12 @@ pub fn history_tells_nothing(db: State, other: State, user: User, id: Text) -> P
 }
 
 // This holds whether the promise is deleted, someone else's or their own.
-pub fn deleted_history_tells_nothing(db: State, other: State, user: User, id: Text) -> ProofOnly<Bool>
-    fails nothing {
+pub fn deleted_history_tells_nothing(
+  db: State,
+  other: State,
+  user: User,
+  id: Text,
+) -> ProofOnly<Bool> fails nothing {
   claim result
 
   if user.role >= Role.administrator.rank() or other.promises.has(id) { return proof_only(true) }

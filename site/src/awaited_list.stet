@@ -15,7 +15,9 @@ pub view AwaitedList(owners: [Awaited]) {
           <strong>{owner.name}</strong>
           <small>"{days.count_text(waiting)} to answer for"</small>
           if overdue + due > 0 {
-            <small><span class.danger={overdue > 0}>{segments.lateness_text(overdue, due)}</span></small>
+            <small>
+              <span class.danger={overdue > 0}>{segments.lateness_text(overdue, due)}</span>
+            </small>
           }
         </div>
         if owner.is_reminded_today {

@@ -13,7 +13,9 @@ view CompanyHistoryScreen(edit page: PageNumber = 1) at "/history" in Shell {
   <header>
     <hgroup>
       <h1>"Company history"</h1>
-      <p>"Every deleted promise, invitation, and change of role, name or time zone, newest first."</p>
+      <p>
+        "Every deleted promise, invitation, and change of role, name or time zone, newest first."
+      </p>
     </hgroup>
   </header>
   if @shown.page_count == 0 { <p class="empty">"There have been none so far."</p> }

@@ -75,7 +75,9 @@ view FindingTable(concern: Concern, rows: List<Finding>) {
       if concern is :ahead { "Owner" } else { "Owner then" },
       filter: true,
     ),
-  ] + @deadline_columns + [data_table.actions_column("Action", width: 96)]
+  ]
+    + @deadline_columns
+    + [data_table.actions_column("Action", width: 96)]
   live table = data_table.table(
     @listed,
     row => row.id,
@@ -93,7 +95,9 @@ view FindingTable(concern: Concern, rows: List<Finding>) {
           <input
             type="checkbox"
             checked={@is_only_overdue}
-            on.change={@table.show(@query.with_filter_value("overdue", if checked { "only" } else { "" }))}
+            on.change={@table.show(
+              @query.with_filter_value("overdue", if checked { "only" } else { "" })
+            )}
           />
           "Only with overdue days"
         </label>
@@ -122,7 +126,9 @@ view FindingCell(row: Finding, field: Str, on.assign) {
     "contract" => "{row.contract}"
     "span.first" => "{row.span.text()}"
     "day_count" => "{row.day_count?.with_commas() else "No end"}"
-    "overdue_days" => <span class.danger={row.overdue_days > 0}>{row.overdue_days.with_commas()}</span>
+    "overdue_days" => <span class.danger={row.overdue_days > 0}>
+      {row.overdue_days.with_commas()}
+    </span>
     "deadline" => "{row.deadline.map(days.day_text) else "None"}"
     "kind" => <KindLabel kind={row.kind}/>
     "each_owner" => <div class="lane-name">

@@ -34,7 +34,12 @@ pub view NewPromiseDialog(on.close) {
 
 // The buttons with which an administrator edits or deletes a promise.
 pub view PromiseButtons(promise: PromiseView) {
-  live details = Details { description: promise.description, term: promise.term.dates(), schedule: promise.schedule }
+  live details = Details {
+    description: promise.description,
+    term: promise.term.dates(),
+    schedule: promise.schedule,
+  }
+
   live decision = calls.deciding_on(Contents {
     details: @details,
     assignments: promise.assignments.map(shown => shown.assignment),
@@ -117,7 +122,9 @@ view ScheduleFields(edit schedule: Draft<Schedule>) {
     </div>
     <Field label="Days of grace" inputmode="numeric" value={edit @schedule.grace} required/>
   </div>
-  <small class="muted">"Check-ins fall due when each period ends, and are overdue after the grace."</small>
+  <small class="muted">
+    "Check-ins fall due when each period ends, and are overdue after the grace."
+  </small>
 }
 
 view ContractField(edit contract: Draft<Title>) {
