@@ -263,3 +263,13 @@ test "each of an owner's days is as urgent as the model says" (drawn: World, is_
   closed = world.anns_gaps().filter(on => world.urgency(on)?.contains("not due") == false)
   expect backlog.last_fell_due_on == closed.map(on => Day(world.closing(on) + 1)).max()
 }
+
+fn World.untimed_board(self) -> List<segments.Segment> {
+  now = Date.from_day_number(day_zero + @today).start_of_day()
+  rows = board.get(fake_user("ann"), @state(), now).contracts.flat_map(it => it.rows)
+  rows.flat_map(row => row.segments).map(it => segments.Segment { ..it, timing: Timing {} })
+}
+
+test "no rhythm or grace changes a timeline, or splits a stretch" (world: World) {
+  expect world.untimed_board() == World { ..world, schedule: Schedule {} }.untimed_board()
+}

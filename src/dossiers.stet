@@ -65,7 +65,20 @@ pub fn gaps_held(
   person_id: Str,
   today: Day,
 ) -> List<Segment> {
-  timeline.past(promise, access.gists_for_no_user(db, id), today)
+  claim every gap in result {
+    truth.is_true(db, id, promise, today, gap) and any owner in gap.owners { owner.id == person_id }
+  }
+
+  said = access.gists_for_no_user(db, id)
+  prove every verdict: Verdict {
+    every day: Int {
+      timeline.is_said(said, verdict, day) == truth.is_said(db, id, verdict, day)
+    }
+  }
+
+  past = timeline.past(promise, said, today)
+  prove every stretch in past { stretch.span.last < today }
+  past
     .filter(stretch => stretch.status is :gap and stretch.owner_ids.has(person_id))
     .map(stretch => segment(db, promise, stretch, [], today, is_past: true))
 }

@@ -6,8 +6,10 @@ import ./access
 import ./coverage
 import ./deadlines
 import ./dossiers { Dossier }
+import ./holding
 import ./records { Description, Promise }
 import ./state { State }
+import ./truth
 
 pub data Due { span: Span, deadline: Day }
 
@@ -24,7 +26,17 @@ pub data Duty {
   not_due_yet: List<Span>,
 }
 
+spec fn Duty.shows_overdue(self, db: State, person_id: Str, today: Day) -> Bool {
+  db.promises.row(@promise_id) is some(promise) and every day: Int {
+    coverage.covers(@overdue, day)
+      == (holding.held_on(promise, person_id, day)
+        and truth.is_overdue(db, @promise_id, promise, today, day))
+  }
+}
+
 pub fn Duty.new(dossier: Dossier, person_id: Str) -> Duty {
+  claim result.is_from(dossier, person_id)
+
   theirs = segments_held(dossier, person_id)
   Duty {
     promise_id: dossier.id,
@@ -86,12 +98,15 @@ pub data Worklist { today: Day, entries: List<Entry>, days_waiting: Int }
 export query worklist(user: User, db: State, now: Now) -> Worklist {
   claim succeeds
     and every entry in result.entries { access.is_entitled(db, user, entry.duty.promise_id) }
+  claim succeeds
+    and every entry in result.entries { entry.duty.shows_overdue(db, user.id, db.day_of(now)) }
 
   today = db.day_of(now)
   entries = dossiers.assigned_to(db, user, user.id, today)
-    .map(dossier => Entry {
-      duty: Duty(dossier, user.id),
-      timeline: segments_held(dossier, user.id),
+    .map(dossier => {
+      duty = Duty(dossier, user.id)
+      proof overdue_days_are_exact(db, dossier, user.id, today, duty)
+      Entry { duty, timeline: segments_held(dossier, user.id) }
     })
     .filter(entry => not entry.duty.held.is_empty())
     .sorted_by(entry => entry.duty.rank())
@@ -101,4 +116,36 @@ export query worklist(user: User, db: State, now: Now) -> Worklist {
 
 export query days_waiting(user: User, db: State, now: Now) -> Int {
   worklist(user, db, now).days_waiting
+}
+
+// ## For the proofs
+
+spec fn Duty.is_from(self, dossier: Dossier, person_id: Str) -> Bool {
+  @promise_id == dossier.id and every day: Int {
+    coverage.covers(@overdue, day) == any segment in dossier.segments {
+      (any owner in segment.owners { owner.id == person_id })
+        and segment.overdue()?.has(day) == true
+    }
+  }
+}
+
+proof fn overdue_days_are_exact(
+  db: State,
+  dossier: Dossier,
+  person_id: Str,
+  today: Day,
+  duty: Duty,
+) {
+  require dossier.is_true(db, today) and duty.is_from(dossier, person_id)
+  claim duty.shows_overdue(db, person_id, today)
+
+  truth.no_day_is_missed(dossier.segments, dossier.promise.term.first, dossier.promise.term.last)
+  prove every segment in dossier.segments {
+    every day in segment.span.first..=segment.span.last {
+      (day - segment.span.first < segment.timing.overdue_days)
+        == truth.is_overdue(db, dossier.id, dossier.promise, today, day)
+    }
+  } by {
+    truth.lateness_is_exact(db, dossier.id, dossier.promise, today, segment, day)
+  }
 }

@@ -32,7 +32,11 @@ claim never uses private_rows.read_as except [
   state.State.rules,
 ]
 
-claim never uses backlogs.of_owner except [reminder_mail.take_turn, reminders.Reminder.save, rounds.remind_if_behind]
+claim never uses backlogs.of_owner except [
+  reminder_mail.take_turn,
+  reminders.Reminder.save,
+  rounds.remind_those_behind,
+]
 
 fn main() {
   system.private_file_modes()  // so that this machine's other users can't read what it saves

@@ -10,7 +10,7 @@ import server/members
 import server/password_reset
 import ../share/segments { Named }
 import ./account_mail
-import ./records { Mention, Name, Person }
+import ./records { CompanyChange, Mention, Name, Person }
 import ./roles { Role }
 import ./state { database, State }
 
@@ -162,6 +162,13 @@ export mutation set_role(staff: Staff, edit db: State, edit tx: Tx, id: Text, ro
 }
 
 fn change_role(staff: Staff, edit db: State, edit tx: Tx, id: Str, role: Role) {
+  claim if succeeds
+      and (old tx).members.get(id) is some(member)
+      and roles.with_rank(member.role) != role {
+    db.history_event(staff, (old db).history_size(staff))?.change
+      == CompanyChange.role_change((old db).mention(id), roles.with_rank(member.role), role)
+  }
+
   earlier_role = tx.members.get(id).map(member => roles.with_rank(member.role))
   members.set_role(edit tx, id, role.rank(), members.as_staff(staff), database)
   if earlier_role is some(was) and was != role {

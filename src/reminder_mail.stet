@@ -12,6 +12,7 @@ import ./account_mail
 import ./backlogs { Backlog }
 import ./mail_settings { Mailer }
 import ./state { database, State }
+import ./truth
 
 pub type Cause = by_hand | automatic
 
@@ -24,6 +25,7 @@ AutomaticReminders is jobs.Queue { name = "automatic_reminders" }
 
 pub fn queue(edit db: State, edit tx: Tx, owner_id: Str, cause: Cause) {
   proved require db.is_here(owner_id) and not db.is_reminded_since(owner_id, db.day_of(tx.now))
+  proved require cause is :by_hand or truth.is_behind(db, owner_id, db.day_of(tx.now))
 
   today = db.day_of(tx.now)
   _ = db.people.update(owner_id, owner => { owner.reminded_on = today })
@@ -37,14 +39,29 @@ pub fn queue(edit db: State, edit tx: Tx, owner_id: Str, cause: Cause) {
 pub fn send_queued(cause: Cause) {
   (mailer, site_url) = account_mail.read_settings() catch _ { return }
   match cause {
-    :by_hand => Reminders {}.run_calls(database, :one_peer, job => mail_to(mailer, site_url, job.value, cause))
-    :automatic => AutomaticReminders {}.run_calls(database, :one_peer, job => mail_to(mailer, site_url, job.value, cause))
+    :by_hand => Reminders {}.run_calls(
+      database,
+      :one_peer,
+      job => mail_to(mailer, site_url, job.value, cause),
+    )
+    :automatic => AutomaticReminders {}.run_calls(
+      database,
+      :one_peer,
+      job => mail_to(mailer, site_url, job.value, cause),
+    )
   }
 }
 
 // A job can be run twice, or on a later day beside a newer one. So the mail is recorded before it's
 // sent, and that's only undone if the relay surely didn't take it.
 fn mail_to(mailer: Mailer, site_url: Href, owner_id: Str, cause: Cause) {
+  claim mail.try_send.calls.size <= 1
+  claim before mail.try_send(_, _) {
+    any take_turn(_, id, why, _) returned taken {
+      id == owner_id and why == cause and taken is not none
+    }
+  }
+
   owner = database.members().get(owner_id) else return
   if owner.disabled { return }
   address =
@@ -80,6 +97,13 @@ pub data Turn { at: Moment, earlier: Moment?, backlog: Backlog }
 
 // Returns none if they've had today's mail, or no longer need one.
 pub fn take_turn(edit db: State, owner_id: Str, cause: Cause, now: Moment) -> Turn? {
+  claim if result is not none {
+    (old db).people.row(owner_id) is some(was)
+      and (if was.mailed_at is some(earlier) { (old db).day_of(earlier) < (old db).day_of(now) })
+      and db.people.row(owner_id)?.mailed_at == now
+      and (cause is :by_hand or truth.is_behind(old db, owner_id, (old db).day_of(now)))
+  }
+
   var owner = try db.people.get(owner_id)
   (today, earlier) = (db.day_of(now), owner.mailed_at)
   if earlier is some(mailed_at) and db.day_of(mailed_at) >= today { return none }

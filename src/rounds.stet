@@ -7,7 +7,7 @@ import server/rules
 import ../share/days { Day }
 import ./account_mail
 import ./backlogs
-import ./records { Round }
+import ./records { Person, Round }
 import ./reminder_mail
 import ./state { database, State }
 
@@ -33,7 +33,7 @@ fn make_if_due(edit db: State, edit tx: Tx, _key: Str) {
   } else if tx.now < time_on(db, today) {
     db.rounds.put(round_key, Round { made_at, check_at: time_on(db, today) })
   } else {
-    for owner_id in db.people.all().keys() { remind_if_behind(edit db, edit tx, owner_id) }
+    remind_those_behind(edit db, edit tx)
     db.rounds.put(round_key, Round { made_at: tx.now, check_at: time_on(db, today + 1) })
   }
 }
@@ -44,12 +44,22 @@ fn time_on(db: State, day: Day) -> Moment {
   }
 }
 
-pub fn remind_if_behind(edit db: State, edit tx: Tx, owner_id: Str) {
-  if not db.is_here(owner_id) { return }
+pub fn remind_those_behind(edit db: State, edit tx: Tx) {
   today = db.day_of(tx.now)
-  fell_due_on = backlogs.of_owner(db, owner_id, today).last_fell_due_on else return
-  if not db.is_reminded_since(owner_id, today - 6)
-      or not db.is_reminded_since(owner_id, fell_due_on) {
-    reminder_mail.queue(edit db, edit tx, owner_id, :automatic)
+  spec before = db
+  for owner_id in db.people.all().keys() {
+    invariant every id: Text {
+      db.people.row(id) == before.people.row(id)
+        or (before.people.row(id) is some(was)
+          and not before.is_reminded_since(id, today)
+          and db.people.row(id) == Person { ..was, reminded_on: today })
+    }
+
+    if not db.is_here(owner_id) or db.is_reminded_since(owner_id, today) { continue }
+    fell_due_on = backlogs.of_owner(db, owner_id, today).last_fell_due_on else continue
+    if not db.is_reminded_since(owner_id, today - 6)
+        or not db.is_reminded_since(owner_id, fell_due_on) {
+      reminder_mail.queue(edit db, edit tx, owner_id, :automatic)
+    }
   }
 }

@@ -304,7 +304,8 @@ fn has_happened(
     :rename(id, was, now) => was != now and before.name_of(id) == was and after.name_of(id) == now
     :invitation(person, _, _) =>
       not before.people.has(person.id) and after.people.get(person.id)?.name == person.name
-    :role_change(person, was, now) => was != now and accounts.get(person.id)?.role == now.rank()
+    :role_change(person, was, now) =>
+      was != now and accounts.new_roles().has(members.NewRole { id: person.id, role: now.rank() })
   }
 }
 

@@ -1,6 +1,6 @@
 // What a screen has to say about a promise, in terms of the saved rows and nothing else. The claims
 // on the board, the list of gaps and the spreadsheet all end here. None of this is built.
-import ../share/days { Span }
+import ../share/days { Day, Span }
 import ../share/segments { Kind, Named, Segment, Timing }
 import ./access
 import ./deadlines
@@ -81,6 +81,44 @@ pub spec fn needs_attention(db: State, id: Str, promise: Promise, today: Int, da
   }
 }
 
+// Whether someone who hasn't left held the promise on every day from `first` to `last`.
+spec fn is_answerable(db: State, promise: Promise, first: Int, last: Int) -> Bool {
+  any person_id: Text {
+    db.people.row(person_id)?.has_left == false
+      and every day in first..=last { held_on(promise, person_id, day) }
+  }
+}
+
+// Whether the day is a gap that had closed when `later` began, or that nobody can answer for.
+pub spec fn is_late(
+  db: State,
+  id: Str,
+  promise: Promise,
+  today: Int,
+  day: Int,
+  later: Int,
+) -> Bool {
+  if kind_on(db, id, promise, today, day) is not :unanswered | :unowned { return false }
+  if not is_answerable(db, promise, day, day) { return true }
+  promise.schedule.rhythm != :no_rhythm
+    and day < later
+    and not (deadlines.in_one_period(promise.schedule.rhythm, day, later)
+      and is_answerable(db, promise, day, later))
+}
+
+pub spec fn is_overdue(db: State, id: Str, promise: Promise, today: Int, day: Int) -> Bool {
+  is_late(db, id, promise, today, day, today - promise.schedule.grace)
+}
+
+// Whether a day that this person held is due or overdue.
+pub spec fn is_behind(db: State, person_id: Str, today: Int) -> Bool {
+  any id: Text {
+    db.promises.row(id) is some(promise) and any day: Int {
+      held_on(promise, person_id, day) and is_late(db, id, promise, today, day, today)
+    }
+  }
+}
+
 pub spec fn is_named(db: State, shown: Named) -> Bool {
   db.people.row(shown.id) is some(person)
     and shown.name == person.name
@@ -154,4 +192,33 @@ pub proof fn no_rewording_goes_unseen(
   claim is_kept_as_worded(db, id, promise, day)
 
   prove range_list(shown.span.first, shown.span.last + 1)[day - shown.span.first] == day
+}
+
+// A true segment counts a day as overdue, or as due, exactly when the saved rows make it so.
+pub proof fn lateness_is_exact(
+  db: State,
+  id: Str,
+  promise: Promise,
+  today: Int,
+  shown: Segment,
+  day: Int,
+) {
+  require is_true(db, id, promise, today, shown) and shown.span.has(day)
+  claim (day - shown.span.first < shown.timing.overdue_days)
+    == is_overdue(db, id, promise, today, day)
+  claim (day - shown.span.first < shown.timing.overdue_days + shown.timing.due_days)
+    == is_late(db, id, promise, today, day, today)
+}
+
+// The harm: whatever the rhythm and the grace, a gap isn't overdue while its owner has had no day
+// to answer in, and can't be put off for more than a quarter and 30 days.
+pub proof fn deadlines_are_fair(db: State, id: Str, promise: Promise, today: Day, day: Day) {
+  require kind_on(db, id, promise, today, day) is :unanswered | :unowned
+  claim if day + 1 == today and is_answerable(db, promise, day, day) {
+    not is_overdue(db, id, promise, today, day)
+  }
+
+  claim if promise.schedule.rhythm != :no_rhythm and today - day > 91 + 30 {
+    is_overdue(db, id, promise, today, day)
+  }
 }
