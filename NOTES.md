@@ -106,4 +106,5 @@ Neither the brief nor a ticket settles these. Each has the answer that the app g
 - A day falls due on the day after it closes, even if it only became a gap later, as by a withdrawal.
 - One mail covers all of an owner's promises, and gives the numbers of overdue and due days as they are when it's sent.
 - A mail that's held up counts as a reminder on the day that it goes out too. It's dropped if its owner has left by then, or no longer has days that call for it.
+- If a change of time zone moves today back, someone who was reminded on a later date counts as reminded until that date has passed.
 - Nobody is reminded automatically while mail isn't set up.

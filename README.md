@@ -1,12 +1,12 @@
 # Vouched For Without Gaps
 
-A board of a company's continuing contract promises, such as keeping a site insured. An administrator gives each promise its owners, for spans of dates. Owners check in by saying that it was kept, broken or unknown over days that they held. The app joins those statements into one timeline for each promise, and lists every gap with who owned it then, including the days when nobody did. Days that were vouched for before a promise was reworded are marked, and a company history shows administrators every deletion, rename and change of time zone.
+A board of a company's continuing contract promises, such as keeping a site insured. An administrator gives each promise its owners, for spans of dates. Owners check in by saying that it was kept, broken or unknown over days that they held. The app joins those statements into one timeline for each promise, and lists every gap with who owned it then, including the days when nobody did. A promise can have a weekly, monthly or quarterly rhythm, which gives its gaps deadlines, and the app mails the owners who are behind. Days that were vouched for before a promise was reworded are marked, and a company history shows administrators every deletion, invitation and change of role, name or time zone.
 
     ADMIN_EMAIL=you@example.com ADMIN_PASSWORD=a-long-password stet run --watch
 
 Open http://127.0.0.1:8081 and sign in. Set the time zone in Settings, add a promise, and invite its owners from People. Until mail is set up, the server prints each invitation and reminder instead of sending it. That command and `stet test` need Node 22.15 or later, and `stet test --scripts` needs Python 3 too.
 
-Any administrator can demote or sign out any other. NOTES.md has the rules, and the questions that the brief leaves open.
+Any administrator can demote or sign out any other. Names that only look alike count as different, so "Ann" with a Cyrillic A or an invisible character is free beside "Ann", and so is "Ann (left)". NOTES.md has the rules, and the questions that the brief leaves open.
 
 ## What's proved
 `stet prove` shows these for every change that the server can make. Each is also checked on every save.
@@ -15,25 +15,33 @@ Any administrator can demote or sign out any other. NOTES.md has the rules, and 
 - Nobody comes to have a standing "kept" on a day of a breach report that they withdrew from the same account.
 - No edit takes from an owner a day that their standing statement covers, and a promise that has any statement is never deleted.
 - Someone who is marked as having left is given no day that they didn't already hold. Nobody has two assignments to one day, and no change leaves an assignment with no day in force, unless it already had none.
-- Only an administrator changes a promise, its owners, the time zone or the list of people, apart from someone adding their own row as they join. Nobody's row is removed, and no unknown time zone is saved.
-- Each edit of a promise is added to its history, which is never rewritten. It can't be read once the promise is deleted.
+- Only an administrator changes a promise, its rhythm, its owners, the time zone or the list of people, apart from someone adding their own row as they join, and the server noting a reminder.
+- Nobody has a reminder queued on a day when they've already had one queued or mailed.
+- Nobody's row is removed, and no unknown time zone is saved.
+- Each edit of a promise is added to its history, which is never rewritten.
 - Nobody is given the name "Nobody", or one that anyone else has, apart from someone who has left and has no account, which is what a canceled invitation leaves. Which spellings count as one name, or as one contract, is only tested.
-- Every deletion, rename and change of time zone adds an entry to the company history, with who did it and when. No entry is edited or removed, or added for something that didn't just happen. The details in a deletion's entry are only tested.
+- Every deletion, invitation, rename and change of time zone adds an entry to the company history, with who did it and when. No entry is edited or removed, or added for something that didn't just happen. The function that changes a role adds an entry with the old and the new, but that every way to change one calls it is only tested. So are the details in a deletion's entry, and the address and role in an invitation's.
 
 It shows these about what the server sends, starting from the saved rows:
 - A timeline has each day of a promise's term exactly once. A past day is broken if any standing statement says so, or else kept, or else unknown, or else a gap. Each stretch names exactly the people who held the promise on its days.
+- Those statuses and owners don't depend on the rhythm or the grace. Each stretch counts a day as overdue exactly when it's a gap whose deadline has passed or that nobody can answer for, and has the right due days and earliest deadline.
+- Whatever the grace, yesterday isn't overdue while someone can answer for it. With any rhythm, a gap that's over 121 days old is.
 - The board has that timeline for every promise that the user may see, once each, and for no other.
 - A promise's screen has it too, with every statement about that promise and no others, even those that are outranked or withdrawn. It marks just those that are under earlier words, and offers just the withdrawals that would be accepted.
-- Each stretch has the exact count of its days that are kept under earlier words. Where a kept stretch's count is 0, someone has vouched for each of its days under the present words. Adding up those counts on the page is only tested.
-- Every past day that has no standing statement is in an administrator's list of gaps, with the name of everyone who owned it then, or "Nobody". Broken days, unknown days and days to come that need an owner are each on their own list, and every stretch that's listed is true.
-- The spreadsheet's rows have every past day of every promise, with the right dates, status, owners and count of days under earlier words.
+- Each stretch has the exact count of its days that are kept under earlier words. Where a kept stretch's count is 0, someone has vouched for each of its days under the present words. Adding up those counts, or the overdue ones, on the page is only tested.
+- Every past day that has no standing statement is in an administrator's list of gaps, with the name of everyone who owned it then, or "Nobody". Broken days, unknown days and days to come that need an owner are each on their own list, and every stretch that's listed is true, with its overdue days and earliest deadline.
+- The spreadsheet's rows have every past day of every promise, with the right dates, status, owners, count of days under earlier words and count of overdue days.
+- Each promise on an owner's check-in screen lists as overdue just the overdue days that they held.
 - Every entry of the company history has its place on one of the pages that are offered, newest first. How it's worded is only tested.
 - An owner's board and worklist have no promise that isn't theirs. If they ask for one by its id, to view it, read its history, check in or withdraw, they get just the answer that they would if it didn't exist.
-- Apart from the rules above, only three functions can look inside a saved statement. They answer only an administrator, or someone who is assigned to its promise.
+- Only an administrator is sent a deleted promise's history. Anyone else gets just the answer that they would if it had never existed.
+- Apart from the rules above, only four functions can look inside a saved statement. Three answer only an administrator, or someone who is assigned to its promise. The fourth counts one owner's gaps, and only the code that queues or mails a reminder can call it.
 
 And these about what it accepts and works out:
 - A check-in is accepted whenever its days are all past and all held by its author, the description is the one that they read, they're under the limit of 400 in 24 hours, and it doesn't vouch for a day of a breach that they withdrew. It's saved with the dates, verdict and note that were sent. A withdrawal that the rules above allow is accepted too, from anyone who can see the promise.
 - An assignment that's accepted gives its owner just those of its days that are in force, and changes nobody else's. A handover gives each side its days, and leaves no day without an owner that had one. That it takes the later days from the old owner is only tested.
+- An automatic reminder is only queued, and only mailed, for someone who holds a day that's due or overdue. That everyone who should get one does, and when, is only tested.
+- A reminder is only handed to the mail relay after a check that none has gone to that person today, which also records this one. Undoing that record when the relay didn't take the mail is only tested.
 - "Vouched for" is 100% just when every past day of the timelines that it's given is kept.
 
 ### Where the proofs stop
@@ -41,7 +49,7 @@ And these about what it accepts and works out:
 - They take today's date in the company's time zone as given. Working it out is only tested, as is giving it to the spreadsheet.
 - They trust Stet's libraries to store rows, to give out ids in order (which is how a statement is matched with the words of its time), to say who is calling, and to let only administrators call what takes `Staff`.
 - They say nothing of a request that runs out of memory or time, or that panics, as one would if a saved assignment named someone who has no row.
-- They know accounts, and not people, so they don't stop an administrator who has two. NOTES.md's open questions list the known ways in which the record could still mislead.
+- They know accounts, and not people, so they don't stop an administrator who has two, though the company history shows who invited the second.
 - The first list is about changes. Rows that an earlier release saved aren't checked again, so days that it gave to someone who had left stay theirs until an administrator takes them back. The same goes for names that it let people share, and a "kept" over a breach that its author withdrew.
 
 ## What's only tested
@@ -50,16 +58,18 @@ And these about what it accepts and works out:
 - Counting statements toward the limit of 400, the other totals, the grouping and naming of contracts, the filters, who is on either side of days with no owner, how the history is worded, and joining days that are alike into as few stretches as possible.
 - That only administrators see the company history. Outside src/state.stet the compiler lets only code that has a `Staff` read it, and src/access.tests compares what others are sent with and without an entry.
 - That valid invitations and renames are accepted, which free name an administrator gets at start-up, what each refusal says, and that Escape asks before discarding a note.
-- That the last release's data opens. test/earlier_data.py starts on a folder that it saved.
-- Accounts and reminders, and that someone who is shut out is marked as having left.
+- That earlier releases' data opens. test/before_rhythms.py and test/earlier_data.py each start on a folder that one saved.
+- Which days the check-in screen gives as due, by when, or as not due yet, its order, the badge, and the numbers beside an owner and in their mail. src/deadlines.tests compares the days and numbers with a model that goes a day at a time over four quarters, and checks that no rhythm splits a stretch.
+- The daily round of reminders, through restarts, outages and changes of time zone.
+- Accounts, and that someone who is shut out is marked as having left.
 - That no request breaks a rule's check or panics. The search for one can't set a password by a mailed link or join without an invitation, so those two have only their scenes.
 - Screens that are out of date, two people acting at once, lost replies, crashes and failing disks.
-- Size. test/large_board.py gives the built server 100 promises with 10,400 statements, and the board's query took about 10 ms when that was measured. test/long_notes.py gives it 290 MB of notes and a flood of check-ins, test/long_rota.py four years of daily assignments, and test/long_history.py 5,000 renames. An open screen repeats most of its queries every two seconds.
+- Size. test/large_board.py gives the built server 100 promises with 10,400 statements, and the board's query took about 20 ms when that was measured. test/long_notes.py gives it 290 MB of notes and a flood of check-ins, test/long_rota.py four years of daily assignments, test/long_history.py 5,000 renames, and test/large_round.py 300 owners of 1,500 promises, who were all reminded in under a second. An open screen repeats most of its queries every two seconds.
 
 Two things grow with no limit. A promise's screen is sent all of that promise's notes, and stops opening at between 100 and 170 MB of them. And each version of a promise repeats all its assignments, so one that's assigned a day at a time takes about 200 MB of the server's memory after four years, and 1 GB after ten.
 
 ## Reading the code
-Start with src/records.stet for what's saved, src/state.stet for the rules, src/access.stet for who may see what, and src/timeline.stet for how statements are joined. src/truth.stet says what each day has to show, and src/privacy.stet proves what a refusal keeps hidden. The other files in src/ export what the screens in site/src/ call, and share/ has what both sides use.
+Start with src/records.stet for what's saved, src/state.stet for the rules, src/access.stet for who may see what, src/timeline.stet for how statements are joined, src/deadlines.stet for when a gap is late, and src/rounds.stet for who is reminded. src/truth.stet says what each day has to show, and src/privacy.stet proves what a refusal keeps hidden. The other files in src/ export what the screens in site/src/ call, and share/ has what both sides use.
 
 The page uses Stet's look, data table, pagination, dialogs, menus, tabs, toasts, tooltips, comboboxes, avatars and icons. It leaves three parts that might seem to fit:
 - extra/zoomable enlarges a whole picture, where a timeline has to stretch only its dates and keep its rows and labels.
@@ -72,6 +82,6 @@ Stet's pages are experimental.
 For a hosting service, run `stet release --verify --target x86_64-linux-gnu` and then `stet deploy docker`, which adds a Dockerfile and out/backup. Ship everything in out/, and give it these settings. `stet doc DEPLOY BACKUPS` has the rest.
 - HOST=0.0.0.0 serves other machines, and PORT is 8080 by default. HOSTS lists the names that people call it by, separated by commas, such as vouched.example.com or a router's nas.lan or nas.fritz.box. The server refuses any other, apart from an address or a local name such as localhost.
 - STET_BEHIND_PROXY=https says that a proxy in front of it handles TLS. With no proxy, as on a local network, set it to `none`. Passwords and cookies then travel unencrypted.
-- DATA is the folder that it saves in, which has to be on a disk that lasts. After the first start, set DATA_THERE=1, so that it won't start empty if that disk is missing. Back it up with `out/backup --from FOLDER --to NEW_FOLDER`, and never with cp. Once the company history has an entry, a release from before it won't start on that folder.
+- DATA is the folder that it saves in, which has to be on a disk that lasts. After the first start, set DATA_THERE=1, so that it won't start empty if that disk is missing. Back it up with `out/backup --from FOLDER --to NEW_FOLDER`, and never with cp. Once this release has run with mail set up, or saved a rhythm or an invitation, an earlier one won't start on that folder.
 - ADMIN_EMAIL and ADMIN_PASSWORD add an administrator. Use an address that's yours, since its mail can reset the password. If no administrator can sign in, a new address adds another.
-- SMTP is the mail relay's HOST:PORT, and SMTP_LOGIN is user:password@HOST if it needs a login. MAIL_FROM is the sender's address, and SITE_URL is where a mail's links lead. Mail to a non-ASCII address may never arrive.
+- SMTP is the mail relay's HOST:PORT, and SMTP_LOGIN is user:password@HOST if it needs a login. MAIL_FROM is the sender's address, and SITE_URL is where a mail's links lead. Mail to a non-ASCII address may never arrive. Reminders go out by themselves at 08:00 company time. One is lost, rather than repeated, if the server is killed while it's being sent.
