@@ -40,6 +40,7 @@ spec fn ShownStatement.is_true(self, db: State, promise_id: Str) -> Bool {
     and @is_reworded_since != truth.reads_as_when_made(db, promise_id, promise, @id)
 }
 
+// The assignments come before the timeline, or src/access.tests doesn't find their ids.
 pub data PromiseView {
   id: Text,
   today: Day,
@@ -48,8 +49,8 @@ pub data PromiseView {
   description: Description,
   term: Span,
   schedule: Schedule,
-  segments: List<Segment>,
   assignments: List<ShownAssignment>,
+  segments: List<Segment>,
   statements: List<ShownStatement>,
 }
 
