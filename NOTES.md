@@ -3,11 +3,9 @@
 ## Open questions
 Neither the brief nor a ticket settles these. Each has the answer that the app gives today.
 
-1. **May an owner be reminded by hand when all their open days are not due yet?** They aren't offered, and the reminder is refused. Days of a promise with no rhythm still allow one.
-2. **Should the board's banner and the check-in screen's heading count days that aren't due yet?** They give the badge's number. The heading gives the days not due yet beside it.
-3. **Is a lost reminder better than a repeated one?** It's taken to be. If the server is killed while it sends a mail, or the relay never confirms it, it isn't sent again that day, and it counts as a reminder.
-4. **Should a server that missed 08:00, and starts before 08:00 on a later day, remind people at once?** It waits until 08:00.
-5. **Should an administrator who is added at start-up be in the company history?** They aren't, since nobody invited them.
+1. **When all of someone's promises are handed over, what if the new owner already holds one of those days?** The whole handover is refused, as a single one is, since nobody has two assignments to one day. The two aren't merged.
+2. **And if the old owner would keep only days from before a promise is in force?** That's refused too, as a single one is. Say a promise starts on 1 April, and its assignment on 1 January: a handover from 15 March waits until those dates are changed.
+3. **Should someone whose invitation was canceled be on the People screen?** They aren't, so they have no menu, and their promises are still handed over one at a time.
 
 ## Rules that always hold
 
@@ -41,6 +39,12 @@ Neither the brief nor a ticket settles these. Each has the answer that the app g
 - Someone who has left is given no day that they didn't already hold, whether by an assignment, a handover, a change of dates or a longer term. Their days can still be shortened, handed over or removed.
 - Nobody has two assignments to the same day of a promise.
 - An assignment needs at least one day on which the promise is in force. A shorter term or a handover that would leave one with none is refused.
+
+### Handing over all of a person's promises
+- Only an administrator does it, or sees its list.
+- It's all or nothing, even if the server is killed.
+- No day that had an owner is left without one, and no third person's days change.
+- The rules above outrank it. If one promise can't move, because the old owner's standing statement covers one of the days, the new owner already has one, or an assignment would be left with no day in force, nothing moves. The refusal names the first such promise, and its contract.
 
 ### The timeline
 - Each past day on which a promise was in force is on its timeline exactly once, as kept, broken, unknown or a gap.
@@ -82,11 +86,19 @@ Neither the brief nor a ticket settles these. Each has the answer that the app g
 - It names people as they were called then, and adds their present name if that differs, as in "Ann (now Ann Lee)".
 - Inviting an invitee's address again is no new invitation. Under another name it's a rename, and with another role it's a change of role.
 - Only an administrator changes a name, and earlier statements then show the new one.
-- An administrator who is added at start-up gets the first free name of "Administrator", "Administrator 2" and so on.
+- An administrator who is added at start-up gets the first free name of "Administrator", "Administrator 2" and so on. They aren't in the company history, since nobody invited them.
 - Names that an earlier release let people share, and statements that it accepted, stay as they are and block no other change. Changing only the case or spacing of a shared name is refused, as any rename to it is.
 - Filtering the gaps by an owner includes the days that they shared with someone else.
 - Contracts whose names differ only in case or spacing are shown as one, under the first spelling. A promise's own screen and its check-in keep what was typed for it.
 - A change of time zone applies at once. If it moves today back, a day that was just spoken for stays off the timeline until it has ended again.
+
+### Hand over promises
+- It's in everyone's menu on the People screen, including those who have left and the administrator's own. The first day can be any day, and the form suggests the company's today.
+- Every day that the old owner holds from then on goes to the new owner, and earlier days stay. An assignment across that day is split, one that starts on or after it moves whole, and last days stay as they were.
+- An assignment that has no day in force from then on is left alone, and so is a promise that has only those.
+- Before it's confirmed, the dialog lists each promise with its contract and the days that will move, which are those in force. If any of that has changed by then, it's refused, and the new list is shown.
+- It's refused if the new owner is the same person or has left, or if there's nothing to move.
+- Each promise that changes gets one entry in its own history. Nobody is mailed for it, and the company history gets no entry. The new owner is reminded of due days like any other owner.
 
 ### Rhythms and deadlines
 - A promise has a rhythm (none, weekly, monthly or quarterly) and a grace of 1 to 30 days. The form for a new one suggests monthly and 5. One that was saved before there were rhythms has none.
@@ -98,11 +110,13 @@ Neither the brief nor a ticket settles these. Each has the answer that the app g
 - Deadlines split no stretch. Each row in the list of gaps gives its overdue days and earliest deadline, and the list can be filtered to rows with overdue days.
 - The board's total, its rows, the promise's screen and the spreadsheet's last column count overdue days. The promise's screen gives the rhythm and grace.
 - The check-in screen says which days are overdue, due (and by when) or not due yet. Promises with overdue days come first, then those with due ones, then any others with gaps.
-- An owner's "days to answer for" are their gaps, apart from those that aren't due yet. The badge in the header counts them.
+- An owner's "days to answer for" are their gaps, apart from those that aren't due yet. The badge in the header, the board's banner and the check-in screen's heading count them. The heading gives the days not due yet beside that.
 
 ### Sending reminders
-- Owners who have days to answer for are offered for reminding by hand, with their overdue and due days, most overdue first and then most due.
+- Owners who have days to answer for are offered for reminding by hand, with their overdue and due days, most overdue first and then most due. Someone whose open days are all not due yet isn't offered, and a reminder for them is refused. Days of a promise with no rhythm allow one.
 - Once a day, at 08:00 company time or as soon after as the server is running, the app reminds each owner who hasn't left and has due or overdue days. It does so if they've had no reminder today or in the six days before, or if one of those days fell due on a later date than their last reminder. Reminders by hand count too.
+- A server that missed 08:00, and starts before 08:00 on a later day, waits until 08:00.
+- A reminder is lost rather than repeated. If the server is killed while it sends a mail, or the relay never confirms it, it isn't sent again that day, and it counts as a reminder.
 - A day falls due on the day after it closes, even if it only became a gap later, as by a withdrawal.
 - One mail covers all of an owner's promises, and gives the numbers of overdue and due days as they are when it's sent.
 - A mail that's held up counts as a reminder on the day that it goes out too. It's dropped if its owner has left by then, or no longer has days that call for it.
