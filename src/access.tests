@@ -176,6 +176,7 @@ fn set_up_users(name: Str) -> Customer {
     staff_only: [
       "/_calls/owners/*", "/timelines.csv", "/_calls/reminders/*", "/_calls/company/*",
       "/_calls/findings/*", "/_calls/people/*", "/_calls/promises/*", "/_calls/history/of_deleted",
+      "/_calls/handovers/*",
     ],
     refused: [(signed_out, "/_calls/account/me")],
     leavers: [(leaver, admin.new_call(Server.people.set_disabled(leaver_id, true)))],

@@ -7,6 +7,7 @@ import ./board
 import ./company
 import ./duties
 import ./findings
+import ./handovers
 import ./history
 import ./owners
 import ./people
@@ -35,6 +36,7 @@ pub fn add(edit router: backend.Router) {
   company.add_routes(edit router)
   duties.add_routes(edit router)
   findings.add_routes(edit router)
+  handovers.add_routes(edit router)
   history.add_routes(edit router)
   owners.add_routes(edit router)
   people.add_routes(edit router)
