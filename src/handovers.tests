@@ -1,10 +1,18 @@
-import server/scenarios { TestClient, anonymous }
+import calls { ExportCall }
+import server/scenarios { TestClient, anonymous, checkpoint, wait }
 import ../share/days { date, span }
+import ./board
+import ./company
+import ./duties
+import ./findings
+import ./history
+import ./reminders
 import ./main { play }
 import ./owners { Office, empty_office }
 import ./people { invited }
-import ./promises { add_promise, details, reschedule }
-import ./statements { say }
+import ./promises { add_promise, change_promise, details, reschedule }
+import ./statements { say, statement_call }
+import ./withdrawals
 
 with scenarios
 
@@ -46,6 +54,57 @@ fn listed(office: Office, first_day: Str) -> List<Text> {
   anns_list(office, first_day).map(move => "{move.title}: {days.list_text(move.spans)}")
 }
 
+// The call that confirms the list as it is now.
+pub fn handover_call(
+  admin: TestClient,
+  old_owner_id: Str,
+  new_owner_id: Str,
+  first_day: Str,
+) -> ExportCall<()> {
+  seen = Seen.of(admin.send(Server.handovers.list(old_owner_id, date(first_day))))
+  Server.handovers.hand_over(old_owner_id, new_owner_id, date(first_day), seen)
+}
+
+fn ann_to_bo(office: Office, first_day: Str) {
+  office.admin.send(handover_call(office.admin, office.ann_id, office.bo_id, first_day))
+}
+
+fn events(office: Office) -> List<history.Event> {
+  office.admin.send(Server.history.of_promise(office.promise_id))
+}
+
+fn rows(client: TestClient) -> List<board.BoardRow> {
+  client.send(Server.board.get()).contracts.flat_map(contract => contract.rows)
+}
+
+fn titles(client: TestClient) -> List<Text> { rows(client).map(row => Text(row.title)).sorted() }
+
+// Every promise's owners, and how long its history is.
+fn everything(office: Office) -> List<(List<Text>, Int)> {
+  rows(office.admin).map(row => {
+    one = Office { ..office, promise_id: row.id }
+    (one.owners(), Int(events(one).size))
+  })
+}
+
+// Gives the reason, once it has checked that nothing changed.
+fn refusal_of(office: Office, call: ExportCall<()>) -> Text {
+  was = everything(office)
+  office.admin.send(call) catch refusal {
+    expect everything(office) == was
+    return refusal.message
+  }
+
+  panic("it wasn't refused")
+}
+
+// How many of the owner's days are due by 5 March.
+fn days_due(owner: TestClient) -> Int {
+  due = owner.send(Server.duties.worklist()).entries.flat_map(entry => entry.duty.due)
+  expect due.all(it => it.deadline == days.day("2027-03-05"))
+  due.sum(it => it.span.day_count())
+}
+
 // ## The list
 
 test "the list has each promise that's held from the first day on, with those days" {
@@ -83,5 +142,207 @@ test "only an administrator sees the list, even of their own promises" {
     listing = Server.handovers.list(office.ann_id, date("2027-03-15"))
     expect each(office.ann, office.bo).send(listing) fails owner and owner.kind is :forbidden
     expect anonymous().send(listing) fails visitor and visitor.kind is :signed_out
+  })
+}
+
+// ## Handing over
+
+test "the days from the first day on go to the new owner, and each promise's history says so" {
+  play(() => {
+    Firm { office, insurance, alarms, permit, .. } = open_firm()
+    (since, permit_events) = (checkpoint(), events(permit))
+    company_history = office.admin.send(Server.company.history(1))
+    ann_to_bo(office, "2027-03-15")
+    expect insurance.owners() == ["Ann: 1 Jan – 14 Mar 2027", "Bo: 15 Mar 2027 onward"]
+    expect alarms.owners()
+      == ["Ann: 1 Jan – 14 Mar 2027", "Bo: 15 Mar – 30 Jun 2027", "Cy: 1 Jul 2027 onward"]
+    expect permit.owners() == ["Ann: 1 Jan 2027 onward"] and events(permit) == permit_events
+
+    expect events(insurance)[0].by == "Dee"
+      and events(insurance)[0].changes == [
+        "Changed Ann's dates from 1 Jan 2027 onward to 1 Jan – 14 Mar 2027.",
+        "Assigned Bo for 15 Mar 2027 onward.",
+      ]
+    expect events(alarms)[0].by == "Dee"
+      and events(alarms)[0].changes == [
+        "Changed Ann's dates from 1 Jan – 30 Jun 2027 to 1 Jan – 14 Mar 2027.",
+        "Assigned Bo for 15 Mar – 30 Jun 2027.",
+      ]
+
+    expect titles(office.bo) == ["Alarms", "Insurance"]
+    expect days_due(office.ann) == 56
+    wait(1h)
+    expect since.outgoing_calls("").is_empty()
+    expect office.admin.send(Server.company.history(1)) == company_history
+  })
+}
+
+// The overdue days under each owner, and how many promises need an owner.
+fn arrears(office: Office) -> (List<Text>, Int) {
+  found = office.admin.send(Server.findings.list())
+  overdue = found.filter(it => it.overdue_days > 0).map(it => "{it.owner}: {it.overdue_days}")
+  (overdue, found.count(it => it.concern is :ahead))
+}
+
+test "someone who has left hands over from a day that has passed" {
+  play(() => {
+    Firm { office, insurance, .. } = open_firm()
+    office.admin.send(Server.people.set_disabled(office.ann_id, true))
+    expect arrears(office) == (["Ann (left): 28", "Ann (left): 28"], 2)
+
+    ann_to_bo(office, "2027-02-11")
+    expect arrears(office) == (["Ann (left): 10", "Ann (left): 10"], 0)
+    expect days_due(office.bo) == 36
+    say(insurance, office.bo, :kept, span("2027-02-11", "2027-02-28"))
+    expect say(insurance, office.bo, :kept, span("2027-02-10", "2027-02-10")) fails e
+      and e.message
+        == "You didn't hold this promise on 10 Feb 2027, so you can't speak for that day."
+  })
+}
+
+test "an assignment that starts on or after the first day moves whole" {
+  play(() => {
+    office = open_firm().office
+    audit = add_audit(office)
+    ann_to_bo(office, each("2027-03-15", "2027-04-01"))
+    expect audit.owners() == ["Bo: 1–30 Apr 2027", "Bo: 1–30 Jun 2027"]
+    expect audit.view().segments[1].text() == "1–31 May 2027 · No owner yet"
+    expect titles(office.ann) == ["Alarms", "Insurance", "Permit"]
+    expect events(audit)[0].by == "Dee"
+      and events(audit)[0].changes == [
+        "Removed Ann, who had 1–30 Apr 2027.",
+        "Removed Ann, who had 1–30 Jun 2027.",
+        "Assigned Bo for 1–30 Apr 2027.",
+        "Assigned Bo for 1–30 Jun 2027.",
+      ]
+  })
+}
+
+test "an assignment that ends on the first day gives up that day" {
+  play(() => {
+    office = open_firm().office
+    audit = add_audit(office)
+    ann_to_bo(office, "2027-04-30")
+    expect audit.owners() == ["Ann: 1–29 Apr 2027", "Bo: 30 Apr 2027", "Bo: 1–30 Jun 2027"]
+  })
+}
+
+test "an assignment that ends before the first day is left alone" {
+  play(() => {
+    Firm { office, insurance, alarms, permit, .. } = open_firm()
+    others = [alarms, permit, add_audit(office)]
+    was = others.map(it => (it.owners(), events(it)))
+    ann_to_bo(office, "2027-07-01")
+    expect insurance.owners() == ["Ann: 1 Jan – 30 Jun 2027", "Bo: 1 Jul 2027 onward"]
+    expect others.map(it => (it.owners(), events(it))) == was
+  })
+}
+
+test "an assignment keeps a last day that's past the term" {
+  play(() => {
+    office = empty_office()
+    lease = monthly(office, "Lease", span("2027-01-01", "2027-03-31"), span("2027-01-01"))
+    ann_to_bo(office, "2027-03-15")
+    expect lease.owners() == ["Ann: 1 Jan – 14 Mar 2027", "Bo: 15 Mar 2027 onward"]
+  })
+}
+
+test "someone who shared the old owner's days shares them with the new one" {
+  play(() => {
+    Firm { office, insurance, cy_id, .. } = open_firm()
+    insurance.assign(cy_id, span("2027-01-01"))
+    ann_to_bo(office, "2027-03-15")
+    expect insurance.owners()
+      == ["Ann: 1 Jan – 14 Mar 2027", "Cy: 1 Jan 2027 onward", "Bo: 15 Mar 2027 onward"]
+  })
+}
+
+// ## Refusals
+
+test "a handover needs someone else who is here, and something to move" {
+  play(() => {
+    Firm { office, cy_id, .. } = open_firm()
+    Office { admin, ann_id, bo_id, .. } = office
+    admin.send(Server.people.set_disabled(bo_id, true))
+    expect refusal_of(office, handover_call(admin, ann_id, ann_id, "2027-03-15"))
+      == "Choose someone else to take over."
+    expect refusal_of(office, handover_call(admin, ann_id, bo_id, "2027-03-15"))
+      == "Bo has left, so choose someone else."
+    expect refusal_of(office, handover_call(admin, ann_id, "nobody", "2027-03-15"))
+      == "Choose an owner from the list."
+    expect refusal_of(office, handover_call(admin, bo_id, cy_id, "2027-03-15"))
+      == "Bo holds no promise from 15 Mar 2027 on, so there's nothing to move."
+    expect admin.send(handover_call(admin, "nobody", cy_id, "2027-03-15")) fails e
+      and e.kind is :not_found
+  })
+}
+
+test "an owner can't hand over even their own promises" {
+  play(() => {
+    office = open_firm().office
+    was = everything(office)
+    handing = handover_call(office.admin, office.ann_id, office.bo_id, "2027-03-15")
+    expect each(office.ann, office.bo).send(handing) fails e and e.kind is :forbidden
+    expect everything(office) == was
+  })
+}
+
+// In each of these, Insurance comes first and could have moved.
+test "a promise that can't move is named, and stops the others" {
+  play(() => {
+    Firm { office, alarms, .. } = open_firm()
+    handing = handover_call(office.admin, office.ann_id, office.bo_id, "2027-02-11")
+    spoken = office.ann.send(statement_call(alarms, :unknown, span("2027-02-01", "2027-02-11")))
+    expect refusal_of(office, handing)
+      == "“Alarms” in “Depot lease” can't be handed over. Ann has spoken for 1–11 Feb 2027, so has to keep those days unless that statement is withdrawn."
+
+    office.admin.send(Server.withdrawals.withdraw(alarms.promise_id, spoken, "A slip"))
+    alarms.assign(office.bo_id, span("2027-06-30"))
+    expect refusal_of(office, handing)
+      == "“Alarms” in “Depot lease” can't be handed over. Bo already owns this for 30 Jun 2027."
+
+    alarms.change_dates(1, span("2027-07-01"))
+    audit = monthly(office, "Audit", span("2027-04-01"), span("2027-01-01"))
+    expect refusal_of(
+      office,
+      handover_call(office.admin, office.ann_id, office.bo_id, "2027-02-11"),
+    )
+      == "“Audit” in “Depot lease” can't be handed over. Ann's assignment for 1 Jan – 10 Feb 2027 would have no day on which the promise is in force. Change or remove it first."
+
+    audit.change_dates(0, span("2027-04-01"))
+    ann_to_bo(office, "2027-02-11")
+    expect titles(office.bo) == ["Alarms", "Audit", "Insurance"]
+  })
+}
+
+type Meddling = add_one | shorten | remove_one | retitle | end_the_term
+
+test "a list that's out of date is refused" {
+  play(() => {
+    Firm { office, alarms, .. } = open_firm()
+    audit = add_audit(office)
+    stale = handover_call(office.admin, office.ann_id, office.bo_id, "2027-03-15")
+    match each(Meddling.all) {
+      :add_one => _ = monthly(office, "Guard", span("2027-04-01"), span("2027-04-01"))
+      :shorten => alarms.change_dates(0, span("2027-01-01", "2027-06-29"))
+      :remove_one =>
+        office.admin.send(Server.owners.remove(audit.promise_id, Seen.of(audit.assignment(1))))
+      :retitle => change_promise(alarms, "Sprinklers", span("2027-01-01"))
+      :end_the_term => change_promise(audit, "Audit", span("2027-04-01", "2027-06-29"))
+    }
+
+    expect refusal_of(office, stale)
+      == "The list has changed, so nothing was moved. Check it again."
+  })
+}
+
+test "a change that isn't in the list stops nothing, and isn't undone" {
+  play(() => {
+    Firm { office, alarms, .. } = open_firm()
+    handing = handover_call(office.admin, office.ann_id, office.bo_id, "2027-03-15")
+    alarms.change_dates(1, span("2027-08-01"))
+    office.admin.send(handing)
+    expect alarms.owners()
+      == ["Ann: 1 Jan – 14 Mar 2027", "Bo: 15 Mar – 30 Jun 2027", "Cy: 1 Aug 2027 onward"]
   })
 }

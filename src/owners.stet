@@ -113,7 +113,7 @@ export mutation remove(
   promises.save(edit db, edit tx, staff, promise_id, promise)
 }
 
-fn check_can_own(db: State, person_id: Str) {
+pub fn check_can_own(db: State, person_id: Str) {
   person = db.people.get(person_id) else fail calls.invalid("Choose an owner from the list.")
   if person.has_left {
     fail calls.invalid("{person.name} has left, so choose someone else.")
