@@ -84,6 +84,13 @@ nav .badge { background: #f2a71b; color: #241700; font-weight: 600 }
 .withdrawn .swatch { opacity: 0.35 }
 .remark { font-size: 0.92em; color: light-dark(#8a4b00, #f5c26b) }
 
+/* Handing over all of someone's promises */
+.handover > p, .moves { margin: 0 }
+.moves { max-height: 45dvh; overflow-y: auto }
+.moves small { white-space: normal }
+.moves > li > * { flex: 1; overflow-wrap: anywhere }
+.moves > li > span { text-align: end }
+
 /* Checking in */
 .verdicts {
   display: grid;

@@ -1,20 +1,22 @@
 import calls { ExportCall }
+import test_tabs { BrowserTab, becomes_true, css }
 import server/scenarios { TestClient, anonymous, checkpoint, wait }
 import ../share/days { date, span }
 import ./board
-import ./company
+import ./account { signed_in }
+import ./company { move_to }
 import ./duties
 import ./findings
 import ./history
 import ./reminders
 import ./main { play }
-import ./owners { Office, empty_office }
+import ./owners { Office, empty_office, pick_owner }
 import ./people { invited }
 import ./promises { add_promise, change_promise, details, reschedule }
 import ./statements { say, statement_call }
 import ./withdrawals
 
-with scenarios
+with scenarios, test_tabs
 
 // Dee is the administrator, Bo holds nothing, and Ann has said that January was kept on each of the
 // three promises.
@@ -344,5 +346,128 @@ test "a change that isn't in the list stops nothing, and isn't undone" {
     office.admin.send(handing)
     expect alarms.owners()
       == ["Ann: 1 Jan – 14 Mar 2027", "Bo: 15 Mar – 30 Jun 2027", "Cy: 1 Aug 2027 onward"]
+  })
+}
+
+// ## The dialog
+
+pub fn open_dialog(admin: TestClient, name: Str) -> BrowserTab {
+  tab = admin.open_tab("/people")
+  tab.click("Change {name.lower_ascii()}@example.com")
+  tab.click("Hand over promises…")
+  tab
+}
+
+pub fn show_list(tab: BrowserTab, new_owner: Str, first_day: Str) {
+  pick_owner(tab, "New owner", new_owner)
+  tab.type("Their first day", first_day)
+  tab.click("Show what will move")
+}
+
+fn shown(tab: BrowserTab) -> List<Text> { tab.texts(css(".moves strong, .moves span")) }
+
+test "an administrator sees the list, changes the day, and confirms" {
+  play(() => {
+    Firm { office, alarms, .. } = open_firm()
+    if each(false, true) {
+      office.admin.send(Server.people.set_disabled(office.ann_id, true))
+    }
+
+    tab = open_dialog(office.admin, "Ann")
+    show_list(tab, "Bo", "2027-07-01")
+    expect shown(tab) == ["Insurance", "1 Jul 2027 onward"]
+
+    tab.click("Back")
+    expect tab.value("Their first day") == "2027-07-01" and tab.is_focused("New owner")
+    tab.type("Their first day", "2027-03-15")
+    tab.click("Show what will move")
+    expect tab.is_visible("From 15 Mar 2027, Bo takes over these days of 2 promises.")
+    expect shown(tab) == ["Insurance", "15 Mar 2027 onward", "Alarms", "15 Mar – 30 Jun 2027"]
+    expect tab.texts(css(".moves small")) == ["Depot lease", "Depot lease"]
+    expect tab.is_focused(css(".moves")) and titles(office.bo).is_empty()
+
+    tab.click("Hand over")
+    expect tab.is_visible("2 promises went to Bo.") and tab.count(css("dialog[open]")) == 0
+    expect alarms.owners()
+      == ["Ann: 1 Jan – 14 Mar 2027", "Bo: 15 Mar – 30 Jun 2027", "Cy: 1 Jul 2027 onward"]
+  })
+}
+
+test "the form suggests the company's today, even for the administrator's own promises" {
+  play(() => {
+    admin = signed_in("admin")
+    expect open_dialog(admin, "admin").value("Their first day") == "2027-03-01"
+    move_to(admin, "Pacific/Honolulu")
+    expect open_dialog(admin, "admin").value("Their first day") == "2027-02-28"
+  })
+}
+
+test "the form starts afresh after a handover, or one that was canceled" {
+  play(() => {
+    tab = open_dialog(open_firm().office.admin, "Ann")
+    show_list(tab, "Bo", "2027-03-15")
+    tab.click(each("Hand over", "Cancel"))
+    if each(false, true) { tab.reload() }
+    tab.click(each("Change ann@example.com", "Change cy@example.com"))
+    tab.click("Hand over promises…")
+    expect (tab.value("New owner"), tab.value("Their first day")) == ("", "2027-03-01")
+  })
+}
+
+test "the dialog says when there's nothing to move, or why a promise can't" {
+  play(() => {
+    office = open_firm().office
+    bos = open_dialog(office.admin, "Bo")
+    show_list(bos, "Cy", "2027-03-15")
+    expect bos.is_visible("Bo holds no promise from 15 Mar 2027 on, so there's nothing to move.")
+    expect bos.is_disabled("Hand over")
+
+    anns = open_dialog(office.admin, "Ann")
+    show_list(anns, "Bo", "2027-01-31")
+    anns.click("Hand over")
+    expect anns.has_text(css(".form-error"), "“Insurance” in “Depot lease” can't be handed over.")
+    expect shown(anns).size == 6 and titles(office.bo).is_empty()
+  })
+}
+
+// The page refuses it if the new list has already come, and otherwise the server does.
+test "a list that went out of date is replaced, and confirming again moves it all" {
+  play(() => {
+    (office, other_admin) = (open_firm().office, signed_in("admin"))
+    tab = open_dialog(office.admin, "Ann")
+    show_list(tab, "Bo", "2027-03-15")
+    has_come = each(false, true)
+    if not has_come { tab.set_network(:offline) }
+    _ = monthly(
+      Office { ..office, admin: other_admin },
+      "Guard",
+      span("2027-04-01"),
+      span("2027-04-01"),
+    )
+    wait(5s)
+    expect shown(tab).size == if has_come { 6 } else { 4 }
+
+    tab.click("Hand over")
+    tab.set_network(:ok)
+    wait(10s)
+    why = if has_come { "this has changed since you opened it" } else { "The list has changed" }
+    expect tab.has_text(css(".form-error"), why) and titles(office.bo).is_empty()
+    expect shown(tab)[4..] == ["Guard", "1 Apr 2027 onward"]
+    tab.click("Hand over")
+    expect tab.is_visible("3 promises went to Bo.")
+    expect titles(office.bo) == ["Alarms", "Guard", "Insurance"]
+  })
+}
+
+test "a handover is made once, whatever the network does" {
+  play(() => {
+    Firm { office, insurance, .. } = open_firm()
+    (tab, event_count) = (open_dialog(office.admin, "Ann"), events(insurance).size)
+    show_list(tab, "Bo", "2027-03-15")
+    tab.set_network(each(:lost_reply(1), :late_request(5s)))
+    tab.click("Hand over")
+    expect becomes_true(30s, () => tab.is_visible("2 promises went to Bo."))
+    wait(10s)
+    expect events(insurance).size == event_count + 1
   })
 }

@@ -4,6 +4,7 @@ import server/scenarios { TestClient }
 import ../share/days { Span, span }
 import ../share/schedules { Schedule }
 import ./account { signed_in }
+import ./handovers { open_dialog, show_list }
 import ./main { play }
 import ./owners { Office, open_office }
 import ./people { invited }
@@ -104,6 +105,11 @@ test "every screen fits a phone and a tablet" {
       tab.visit(address)
       expect not tab.overflows_horizontally(css("html"))
     }
+
+    handing_over = open_dialog(office.admin, "Annika")
+    handing_over.resize(width, 800)
+    show_list(handing_over, "Boris", "2026-01-01")
+    expect not handing_over.overflows_horizontally(css(".moves"))
   })
 }
 

@@ -88,7 +88,7 @@ pub view HandOverDialog(promise_id: Text, shown: ShownAssignment, today: Day, on
 }
 
 // The address is shown since an earlier release let two people have the same name.
-view OwnerPicker(label: Str) {
+pub view OwnerPicker(label: Str) {
   live everyone = Server.people.list()
   var typed = ""
   live options = @everyone.map(accounts => {

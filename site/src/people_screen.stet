@@ -4,15 +4,19 @@ import icons { Icon }
 import extra/data_table { DataTable }
 import widgets/menus
 import widgets/toasts
+import ../../src/company
 import ../../src/people { Account }
 import ../../src/roles { Role }
+import ./handover_dialog { HandOverAllDialog }
 import ./layout { Shell }
 import ./people_forms { InviteDialog, RenameDialog, role_label }
 
 view PeopleScreen() at "/people" in Shell {
   live everyone = await Server.people.list()
+  live settings = await Server.company.settings()
   var is_inviting = false
   var renaming_id: Text? = none
+  var handing_over_id: Text? = none
   live columns = [
     data_table.column("name", "Name"),
     data_table.column("email", "Email"),
@@ -39,13 +43,16 @@ view PeopleScreen() at "/people" in Shell {
         "email" => "{account.email}"
         "role" => "{role_label(account.role)}"
         "status" => <AccountStatus account={account}/>
-        else => <AccountMenu account={account} on.rename={@renaming_id = account.id}/>
+        else => <AccountMenu account={account} on.rename={@renaming_id = account.id} on.hand_over={@handing_over_id = account.id}/>
       }
     }
   </DataTable>
   if @is_inviting { <InviteDialog on.close={@is_inviting = false}/> }
   if @everyone.first_where(account => account.id == @renaming_id) is some(account) {
     <RenameDialog account={account} on.close={@renaming_id = none}/>
+  }
+  if @everyone.first_where(account => account.id == @handing_over_id) is some(account) {
+    <HandOverAllDialog old_owner={account} everyone={@everyone} today={@settings.today} on.close={@handing_over_id = none}/>
   }
 }
 
@@ -59,7 +66,7 @@ view AccountStatus(account: Account) {
   }
 }
 
-view AccountMenu(account: Account, on.rename) {
+view AccountMenu(account: Account, on.rename, on.hand_over) {
   action invite_again() {
     skip if running
 
@@ -70,6 +77,7 @@ view AccountMenu(account: Account, on.rename) {
   <menus.Menu class="ghost icon" aria-label="Change {account.email}">
     view label() { <Icon name={icons.ellipsis}/> }
     <menus.MenuItem on.click={on.rename()}>"Rename…"</menus.MenuItem>
+    <menus.MenuItem on.click={on.hand_over()}>"Hand over promises…"</menus.MenuItem>
     if account.may_change {
       for role in Role.all.filter(it => it != account.role) key role {
         <menus.MenuItem on.click={await Server.people.set_role(account.id, role)}>
