@@ -6,6 +6,7 @@ import server/two_worlds
 import ../share/days { span }
 import ./account { joined, signed_in }
 import ./company { move_to }
+import ./handovers { handover_call }
 import ./history
 import ./main { play }
 import ./people { invited }
@@ -143,6 +144,7 @@ fn pry(outsider: TestClient, promise_id: Str, guess: Details, person_id: Str) {
     Server.owners.hand_over(promise_id, Seen.of(assignment), person_id, dates.first)
   )
   _ = outsider.post_call(Server.owners.remove(promise_id, Seen.of(assignment)))
+  _ = outsider.post_call(Server.handovers.hand_over(person_id, "b", dates.first, Seen.of([])))
   _ = outsider.post_call(Server.reminders.send(person_id))
   _ = outsider.post_call(Server.company.set_time_zone(Edit.of(some("UTC"), some("Asia/Tokyo"))))
 }
@@ -221,5 +223,8 @@ fn set_up_for_search(name: Str) -> Customer {
   admin.send(Server.owners.assign(promise_id, admin_id, span("2027-01-01").dates()))
   added = copy admin.send(Server.promise_view.get(promise_id)).assignments[0].assignment
   admin.send(Server.owners.remove(promise_id, Seen.of(added)))
+
+  admin.send(Server.owners.assign(promise_id, admin_id, span("2027-04-01").dates()))
+  admin.send(handover_call(admin, admin_id, people.id_of(admin, name), "2027-05-01"))
   customer
 }

@@ -1,4 +1,5 @@
 import calls { ExportCall }
+import tasks
 import test_tabs { BrowserTab, becomes_true, css }
 import server/scenarios { TestClient, anonymous, checkpoint, wait }
 import ../share/days { date, span }
@@ -346,6 +347,70 @@ test "a change that isn't in the list stops nothing, and isn't undone" {
     office.admin.send(handing)
     expect alarms.owners()
       == ["Ann: 1 Jan – 14 Mar 2027", "Bo: 15 Mar – 30 Jun 2027", "Cy: 1 Aug 2027 onward"]
+  })
+}
+
+// ## Crashes and races
+
+test "whatever fails, every promise moves or none does" {
+  set_time_limit(5m)
+  play(() => {
+    Firm { office, insurance, alarms, .. } = open_firm()
+    audit = add_audit(office)
+    was = everything(office)
+    handing = handover_call(office.admin, office.ann_id, office.bo_id, "2027-03-15")
+    var is_confirmed = false
+    simulate(() => {
+      is_confirmed = office.admin.post_call(handing).end is :status(200)
+    })
+
+    if not is_confirmed and everything(office) == was { return }
+    expect insurance.owners() == ["Ann: 1 Jan – 14 Mar 2027", "Bo: 15 Mar 2027 onward"]
+    expect alarms.owners()
+      == ["Ann: 1 Jan – 14 Mar 2027", "Bo: 15 Mar – 30 Jun 2027", "Cy: 1 Jul 2027 onward"]
+    expect audit.owners() == ["Bo: 1–30 Apr 2027", "Bo: 1–30 Jun 2027"]
+    expect everything(office).map(it => it.1)
+      == [was[0].1 + 1, was[1].1 + 1, was[2].1, was[3].1 + 1]
+  })
+}
+
+test "when two administrators hand over at once, one new owner gets everything" {
+  play(() => {
+    Firm { office, cy_id, insurance, alarms, .. } = open_firm()
+    admins = [copy office.admin, signed_in("admin")]
+    handings = [
+      handover_call(admins[0], office.ann_id, office.bo_id, "2027-03-15"),
+      handover_call(admins[1], office.ann_id, cy_id, "2027-03-15"),
+    ]
+
+    simulate(only: [], () => {
+      statuses = tasks.map_index(2, i => admins[i].post_call(handings[i]).status())
+      expect statuses.count(status => status == 200) == 1
+      winner = if statuses[0] == 200 { "Bo" } else { "Cy" }
+      expect insurance.owners()[1..] == ["{winner}: 15 Mar 2027 onward"]
+      expect alarms.owners()[1..] == ["{winner}: 15 Mar – 30 Jun 2027", "Cy: 1 Jul 2027 onward"]
+    })
+  })
+}
+
+test "a check-in and a handover of its days can't both go through" {
+  play(() => {
+    Firm { office, alarms, .. } = open_firm()
+    saying = statement_call(alarms, :kept, span("2027-02-01", "2027-02-28"))
+    handing = handover_call(office.admin, office.ann_id, office.bo_id, "2027-02-11")
+    simulate(only: [], () => {
+      statuses = tasks.map_index(2, i => {
+        (if i == 0 {
+          office.ann.post_call(saying)
+        } else {
+          office.admin.post_call(handing)
+        }).status()
+      })
+
+      is_said = statuses[0] == 200
+      expect statuses == if is_said { [200, 400] } else { [403, 200] }
+      expect titles(office.bo).size == if is_said { 0 } else { 2 }
+    })
   })
 }
 

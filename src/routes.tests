@@ -9,6 +9,7 @@ import ../share/schedules { Grace, Rhythm, Schedule }
 import ../share/segments { Segment }
 import ./account { signed_in }
 import ./backlogs { Backlog }
+import ./handovers { handover_call }
 import ./main { play }
 import ./owners { Office, empty_office }
 import ./promises { Details, add_promise }
@@ -326,6 +327,7 @@ type Change =
   | assign(Who, Days)
   | change_dates(u8, Days)
   | hand_over(u8, Who, NearDay)
+  | hand_over_all(Who, Who, NearDay)
   | remove(u8)
   | change_term(Days)
   | reword(Words)
@@ -444,6 +446,47 @@ fn changed(office: Office, model: Model, was: Pledge, change: Change) -> Pledge 
   }
 }
 
+fn Pledge.handed_over(self, giver: Who, heir: Who, first: NearDay) -> Pledge {
+  var next = Pledge { ..self, posts: [] }
+  for post in @posts {
+    has_days_to_move =
+      every_day().any(day => day >= first and post.days.has(day) and @term.has(day))
+    if post.owner != giver or not has_days_to_move {
+      next.posts.push(post)
+      continue
+    }
+
+    if post.days.first < first {
+      next.posts.push(Post { ..post, days: Days { ..post.days, last: first - 1 } })
+    }
+
+    next.posts.push(Post {
+      owner: heir,
+      days: Days { ..post.days, first: max(first, post.days.first) },
+    })
+  }
+
+  next
+}
+
+// Unlike the other changes, this is to both promises.
+fn hand_over_all(office: Office, edit model: Model, giver: Who, heir: Who, first: NearDay) {
+  first_day = Days { first, last: first }.span().dates().first
+  moving = model.lines((pledge, day) => day >= first and pledge.holds(giver, day))
+  listed = office.admin.send(Server.handovers.list(office.id(giver), first_day))
+    .flat_map(move => move.spans.flat_map(span => lines_of(move.title, span, "", "")))
+  expect listed.map(line => Text(line.cut(':').0)) == moving.map(line => Text(line.cut(':').0))
+
+  next = model.pledges.map(pledge => pledge.handed_over(giver, heir, first))
+  is_allowed = heir != giver
+    and not model.gone.has(heir)
+    and not moving.is_empty()
+    and next.all(pledge => model.allows(model.pledge(pledge.title), pledge))
+  handing = handover_call(office.admin, office.id(giver), office.id(heir), "{first_day}")
+  expect office.admin.post_call(handing).status() == if is_allowed { 200 } else { 400 }
+  if is_allowed { model.pledges = next }
+}
+
 // Each is a change to the first promise or the second.
 type Steps = List<(Bool, Change)> where it.size <= 24
 
@@ -478,6 +521,7 @@ test "the server agrees with a model that goes a day at a time" (steps: Steps) {
         }
         :leave_or_return(:admin) => {}  // Nobody can mark themselves as left.
         :leave_or_return(who) => leave_or_return(edit office, edit model, who)
+        :hand_over_all(giver, heir, first) => hand_over_all(office, edit model, giver, heir, first)
         else => model.pledges[which] = changed(office, model, model.pledges[which], change)
       }
 
