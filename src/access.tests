@@ -144,7 +144,7 @@ fn pry(outsider: TestClient, promise_id: Str, guess: Details, person_id: Str) {
     Server.owners.hand_over(promise_id, Seen.of(assignment), person_id, dates.first)
   )
   _ = outsider.post_call(Server.owners.remove(promise_id, Seen.of(assignment)))
-  _ = outsider.post_call(Server.handovers.hand_over(person_id, "b", dates.first, Seen.of([])))
+  _ = outsider.post_call(Server.handovers.hand_over(person_id, "b", dates.first, Seen.of("")))
   _ = outsider.post_call(Server.reminders.send(person_id))
   _ = outsider.post_call(Server.company.set_time_zone(Edit.of(some("UTC"), some("Asia/Tokyo"))))
 }

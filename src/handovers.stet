@@ -1,5 +1,8 @@
 // Handing over all of a person's promises at once, as when they change jobs or leave.
 import calls { Seen }
+import codec
+import json { Json }
+import sha256
 import time { Date }
 import server/backend { Staff, Tx }
 import ../share/days { Day, Span }
@@ -13,14 +16,23 @@ import ./state { State }
 // A promise, and its days that will go to the new owner.
 pub data Move { key promise_id: Text, title: Text, contract: Text, spans: List<Span> }
 
+pub Move is Json
+
+// The page confirms the list by its `digest`, since a long one wouldn't fit in a request.
+pub data Plan { moves: List<Move>, digest: Text }
+
+export query plan(_: Staff, db: State, old_owner_id: Text, first_day: Date) -> Plan {
+  moves = moves_from(db, old_owner_id, first_day.day_number())
+  Plan { digest: codec.hex(sha256.sha256(json.encode(moves))), moves }
+}
+
 // In the order that the promises were added.
-export query list(_: Staff, db: State, old_owner_id: Text, first_day: Date) -> List<Move> {
+fn moves_from(db: State, old_owner_id: Str, first: Day) -> List<Move> {
   all = db.promises.all().to_list()
   names = records.first_spellings(all.map(it => Text(it.1.description.contract)))
   all.filter_map(((promise_id, promise)) => {
-    spans = promise.assignments.filter_map(
-      it => days_to_move(promise.term, it, old_owner_id, first_day.day_number())
-    )
+    spans =
+      promise.assignments.filter_map(it => days_to_move(promise.term, it, old_owner_id, first))
     if spans.is_empty() { return none }
 
     contract = names.get(records.contract_key(promise.description.contract))
@@ -29,7 +41,7 @@ export query list(_: Staff, db: State, old_owner_id: Text, first_day: Date) -> L
   })
 }
 
-// `seen` is the list that the administrator confirmed. This is one change to the store, so a
+// `seen` is the digest of the list that was confirmed. This is one change to the store, so a
 // refusal or a crash partway through saves none of it.
 export mutation hand_over(
   staff: Staff,
@@ -38,14 +50,15 @@ export mutation hand_over(
   old_owner_id: Text,
   new_owner_id: Text,
   first_day: Date,
-  seen: Seen<List<Move>>,
+  seen: Seen<Text>,
 ) {
   if not db.people.has(old_owner_id) { fail calls.not_found() }
   if new_owner_id == old_owner_id { fail calls.invalid("Choose someone else to take over.") }
   owners.check_can_own(db, new_owner_id)
 
-  (moves, first) = (list(staff, db, old_owner_id, first_day), first_day.day_number())
-  seen.check_unchanged(moves, "The list has changed, so nothing was moved. Check it again.")
+  first = first_day.day_number()
+  Plan { moves, digest } = plan(staff, db, old_owner_id, first_day)
+  seen.check_unchanged(digest, "The list has changed, so nothing was moved. Check it again.")
   if moves.is_empty() {
     fail calls.invalid(
       "{db.name_of(old_owner_id)} holds no promise from {days.day_text(first)} on, so there's nothing to move."

@@ -1,7 +1,7 @@
 import calls { ExportCall }
 import tasks
 import test_tabs { BrowserTab, becomes_true, css }
-import server/scenarios { TestClient, anonymous, checkpoint, wait }
+import server/scenarios { TestClient, anonymous, checkpoint, kill, start, wait }
 import ../share/days { date, span }
 import ./board
 import ./account { signed_in }
@@ -50,7 +50,7 @@ fn add_audit(office: Office) -> Office {
 }
 
 fn anns_list(office: Office, first_day: Str) -> List<Move> {
-  office.admin.send(Server.handovers.list(office.ann_id, date(first_day)))
+  office.admin.send(Server.handovers.plan(office.ann_id, date(first_day))).moves
 }
 
 fn listed(office: Office, first_day: Str) -> List<Text> {
@@ -64,7 +64,7 @@ pub fn handover_call(
   new_owner_id: Str,
   first_day: Str,
 ) -> ExportCall<()> {
-  seen = Seen.of(admin.send(Server.handovers.list(old_owner_id, date(first_day))))
+  seen = Seen.of(admin.send(Server.handovers.plan(old_owner_id, date(first_day))).digest)
   Server.handovers.hand_over(old_owner_id, new_owner_id, date(first_day), seen)
 }
 
@@ -142,7 +142,7 @@ test "the list gives a contract under its first spelling" {
 test "only an administrator sees the list, even of their own promises" {
   play(() => {
     office = open_firm().office
-    listing = Server.handovers.list(office.ann_id, date("2027-03-15"))
+    listing = Server.handovers.plan(office.ann_id, date("2027-03-15"))
     expect each(office.ann, office.bo).send(listing) fails owner and owner.kind is :forbidden
     expect anonymous().send(listing) fails visitor and visitor.kind is :signed_out
   })
@@ -350,7 +350,7 @@ test "a change that isn't in the list stops nothing, and isn't undone" {
   })
 }
 
-// ## Crashes and races
+// ## Crashes, races and size
 
 test "whatever fails, every promise moves or none does" {
   set_time_limit(5m)
@@ -411,6 +411,28 @@ test "a check-in and a handover of its days can't both go through" {
       expect statuses == if is_said { [200, 400] } else { [403, 200] }
       expect titles(office.bo).size == if is_said { 0 } else { 2 }
     })
+  })
+}
+
+test "502 promises move at once, and stay moved after a restart" {
+  set_time_limit(5m)
+  play(() => {
+    office = open_firm().office
+    for number in 0..500 {
+      added = monthly(office, "Insurance {number}", span("2027-01-01"), span("2027-01-01"))
+      say(added, office.ann, :kept, span("2027-01-01", "2027-01-31"))
+    }
+
+    tab = open_dialog(office.admin, "Ann")
+    show_list(tab, "Bo", "2027-03-01")
+    tab.click("Hand over")
+    expect tab.is_visible("502 promises went to Bo.")
+
+    kill()
+    start([])
+    bos = office.admin.send(Server.handovers.plan(office.bo_id, date("2027-01-01"))).moves
+    expect bos.size == 502 and bos.all(move => move.spans[0].first == days.day("2027-03-01"))
+    expect titles(office.bo).size == 502 and listed(office, "2027-03-01").is_empty()
   })
 }
 

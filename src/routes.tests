@@ -473,7 +473,7 @@ fn Pledge.handed_over(self, giver: Who, heir: Who, first: NearDay) -> Pledge {
 fn hand_over_all(office: Office, edit model: Model, giver: Who, heir: Who, first: NearDay) {
   first_day = Days { first, last: first }.span().dates().first
   moving = model.lines((pledge, day) => day >= first and pledge.holds(giver, day))
-  listed = office.admin.send(Server.handovers.list(office.id(giver), first_day))
+  listed = office.admin.send(Server.handovers.plan(office.id(giver), first_day)).moves
     .flat_map(move => move.spans.flat_map(span => lines_of(move.title, span, "", "")))
   expect listed.map(line => Text(line.cut(':').0)) == moving.map(line => Text(line.cut(':').0))
 

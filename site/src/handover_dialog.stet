@@ -5,7 +5,7 @@ import time { Date }
 import widgets/dialog
 import widgets/toasts
 import ../../share/days { Day }
-import ../../src/handovers { Move }
+import ../../src/handovers { Plan }
 import ../../src/people { Account }
 import ./layout { Field, FormButtons }
 import ./owner_forms { OwnerPicker }
@@ -48,44 +48,45 @@ pub view HandOverAllDialog(old_owner: Account, everyone: [Account], today: Day, 
 }
 
 view Preview(old_owner: Account, choice: Choice, on.back, on.close) {
-  live moves = Server.handovers.list(old_owner.id, choice.first_day)
+  live plan = Server.handovers.plan(old_owner.id, choice.first_day)
 
-  if @moves is some(listed) {
+  if @plan is some(shown) {
     <Confirmation
       old_owner={old_owner}
       choice={choice}
-      moves={listed}
+      plan={shown}
       on.back={on.back()}
       on.close={on.close()}
     />
   } else {
-    <p role="status">{@moves.failure?.message else "Finding their promises…"}</p>
+    <p role="status">{@plan.failure?.message else "Finding their promises…"}</p>
     <footer><button type="button" on.click={on.back()}>"Back"</button></footer>
   }
 }
 
 // This isn't drawn until the list has come, so that its coming isn't taken for a change to it.
-view Confirmation(old_owner: Account, choice: Choice, moves: List<Move>, on.back, on.close) {
-  live decision = calls.deciding_on(moves)
+view Confirmation(old_owner: Account, choice: Choice, plan: Plan, on.back, on.close) {
+  live decision = calls.deciding_on(plan.digest)
+  live count = plan.moves.size.with_noun("promise", "promises")
   live since = days.day_text(choice.first_day.day_number())
 
   <form
     class="handover"
     on.submit={
-      count = count_text(moves)
+      done = "{@count} went to {choice.new_owner.name}."
       await Server.handovers.hand_over(old_owner.id, choice.new_owner.id, choice.first_day, @decision.seen)
-      toasts.show("{count} went to {choice.new_owner.name}.", kind: :success)
+      toasts.show(done, kind: :success)
       await on.close()
     }
   >
-    if moves.is_empty() {
+    if plan.moves.is_empty() {
       <p class="empty">
         "{old_owner.name} holds no promise from {@since} on, so there's nothing to move."
       </p>
     } else {
-      <p>"From {@since}, {choice.new_owner.name} takes over these days of {count_text(moves)}."</p>
+      <p>"From {@since}, {choice.new_owner.name} takes over these days of {@count}."</p>
       <ul class="list moves" tabindex="0" autofocus aria-label="What will move">
-        for move in moves {
+        for move in plan.moves {
           <li>
             <div><strong>{move.title}</strong><small>{move.contract}</small></div>
             <span>{days.list_text(move.spans)}</span>
@@ -96,9 +97,7 @@ view Confirmation(old_owner: Account, choice: Choice, moves: List<Move>, on.back
     <footer>
       <button type="button" on.click={on.close()}>"Cancel"</button>
       <button type="button" on.click={on.back()}>"Back"</button>
-      <button class="primary" disabled={moves.is_empty()}>"Hand over"</button>
+      <button class="primary" disabled={plan.moves.is_empty()}>"Hand over"</button>
     </footer>
   </form>
 }
-
-fn count_text(moves: [Move]) -> Text { moves.size.with_noun("promise", "promises") }
