@@ -9,7 +9,6 @@ import ./company { move_to }
 import ./duties
 import ./findings
 import ./history
-import ./reminders
 import ./main { play }
 import ./owners { Office, empty_office, pick_owner }
 import ./people { invited }

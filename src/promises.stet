@@ -79,16 +79,18 @@ pub fn save(edit db: State, edit tx: Tx, staff: Staff, id: Str, promise: Promise
   db.versions.insert((id, tx.new_id()), Version { by_id: tx.user_id, at: tx.now, promise })
 }
 
-fn check_statements_are_backed(db: State, staff: Staff, id: Str, edited: Promise) {
-  claim if succeeds {
-    every key, row in db.statements.contents() {
-      if key.0 == id {
-        row.read(private_rows.read_as(id)) is some(statement)
-          and (not statement.stands()
-            or holding.was_held(edited, statement.author_id, statement.span))
-      }
+pub spec fn backs_statements(db: State, id: Str, edited: Promise) -> Bool {
+  every key, row in db.statements.contents() {
+    if key.0 == id {
+      row.read(private_rows.read_as(id)) is some(statement)
+        and (not statement.stands()
+          or holding.was_held(edited, statement.author_id, statement.span))
     }
   }
+}
+
+fn check_statements_are_backed(db: State, staff: Staff, id: Str, edited: Promise) {
+  claim if succeeds { backs_statements(db, id, edited) }
 
   on_record = access.gists(db, User.of_staff(staff), id)
   stranded =

@@ -38,7 +38,9 @@ pub view HandOverAllDialog(old_owner: Account, everyone: [Account], today: Day, 
         value={Date.from_day_number(today)}
         required
       />
-      <small class="muted">"It may be in the past. {old_owner.name} keeps every day before it."</small>
+      <small class="muted">
+        "It may be in the past. {old_owner.name} keeps every day before it."
+      </small>
       <FormButtons accept="Show what will move" on.cancel={on.close()}/>
     </form>
     if @choice is some(chosen) {
@@ -74,7 +76,9 @@ view Confirmation(old_owner: Account, choice: Choice, plan: Plan, on.back, on.cl
     class="handover"
     on.submit={
       done = "{@count} went to {choice.new_owner.name}."
-      await Server.handovers.hand_over(old_owner.id, choice.new_owner.id, choice.first_day, @decision.seen)
+      await Server.handovers.hand_over(
+        old_owner.id, choice.new_owner.id, choice.first_day, @decision.seen,
+      )
       toasts.show(done, kind: :success)
       await on.close()
     }

@@ -43,7 +43,11 @@ view PeopleScreen() at "/people" in Shell {
         "email" => "{account.email}"
         "role" => "{role_label(account.role)}"
         "status" => <AccountStatus account={account}/>
-        else => <AccountMenu account={account} on.rename={@renaming_id = account.id} on.hand_over={@handing_over_id = account.id}/>
+        else => <AccountMenu
+          account={account}
+          on.rename={@renaming_id = account.id}
+          on.hand_over={@handing_over_id = account.id}
+        />
       }
     }
   </DataTable>
@@ -52,7 +56,12 @@ view PeopleScreen() at "/people" in Shell {
     <RenameDialog account={account} on.close={@renaming_id = none}/>
   }
   if @everyone.first_where(account => account.id == @handing_over_id) is some(account) {
-    <HandOverAllDialog old_owner={account} everyone={@everyone} today={@settings.today} on.close={@handing_over_id = none}/>
+    <HandOverAllDialog
+      old_owner={account}
+      everyone={@everyone}
+      today={@settings.today}
+      on.close={@handing_over_id = none}
+    />
   }
 }
 
