@@ -126,6 +126,9 @@ test "an owner is told which days are overdue, due or not due yet, and the badge
       "You have 59 days to answer for. Each is a gap until you do.",
       "You can also check in early for 4 days.",
     ]
+
+    tab.visit("/")
+    expect tab.has_text(css(".banner"), "You have 59 days to answer for.")
   })
 }
 

@@ -1,6 +1,7 @@
 import calls { ExportCall }
 import tasks
 import test_tabs { BrowserTab, becomes_true, css }
+import server/saved_state
 import server/scenarios { TestClient, anonymous, checkpoint, kill, start, wait }
 import ../share/days { date, span }
 import ./board
@@ -247,6 +248,16 @@ test "an assignment keeps a last day that's past the term" {
     ann_to_bo(office, "2027-03-15")
     expect lease.owners() == ["Ann: 1 Jan – 14 Mar 2027", "Bo: 15 Mar 2027 onward"]
   })
+}
+
+test "an earlier release's assignment with no day in force stays where it is" {
+  june = Assignment { id: "a", owner_id: "ann", span: span("2027-06-01", "2027-06-30") }
+  idle = Assignment { id: "b", owner_id: "ann", span: span("2027-08-01") }
+  description = details("Audit", june.span).description
+  was = Promise { description, term: june.span, assignments: [june, idle] }
+  var tx = saved_state.fake_tx("dee", date("2027-03-01").start_of_day(), 0)
+  edited = handed_over(edit tx, was, "ann", "bo", days.day("2027-03-15"))
+  expect edited.assignments[0].owner_id == "bo" and edited.assignments[1..] == [idle]
 }
 
 test "someone who shared the old owner's days shares them with the new one" {
