@@ -1,6 +1,6 @@
 # Vouched For Without Gaps
 
-A board of a company's continuing contract promises, such as keeping a site insured. An administrator gives each promise its owners, for spans of dates. Owners check in by saying that it was kept, broken or unknown over days that they held. The app joins those statements into one timeline for each promise, and lists every gap with who owned it then, including the days when nobody did. A promise can have a weekly, monthly or quarterly rhythm, which gives its gaps deadlines, and the app mails the owners who are behind. Days that were vouched for before a promise was reworded are marked, and a company history shows administrators every deletion, invitation and change of role, name or time zone.
+A board of a company's continuing contract promises, such as keeping a site insured. An administrator gives each promise its owners, for spans of dates, and can hand all of one person's promises to another at once. Owners check in by saying that it was kept, broken or unknown over days that they held. The app joins those statements into one timeline for each promise, and lists every gap with who owned it then, including the days when nobody did. A promise can have a weekly, monthly or quarterly rhythm, which gives its gaps deadlines, and the app mails the owners who are behind. Days that were vouched for before a promise was reworded are marked, and a company history shows administrators every deletion, invitation and change of role, name or time zone.
 
     ADMIN_EMAIL=you@example.com ADMIN_PASSWORD=a-long-password stet run --watch
 
@@ -33,6 +33,7 @@ It shows these about what the server sends, starting from the saved rows:
 - The spreadsheet's rows have every past day of every promise, with the right dates, status, owners, count of days under earlier words and count of overdue days.
 - Each promise on an owner's check-in screen lists as overdue just the overdue days that they held.
 - Every entry of the company history has its place on one of the pages that are offered, newest first. How it's worded is only tested.
+- The list for handing over all of a person's promises has just those on which they hold a day from the first day on, once each, with their titles and exactly those days.
 - An owner's board and worklist have no promise that isn't theirs. If they ask for one by its id, to view it, read its history, check in or withdraw, they get just the answer that they would if it didn't exist.
 - Only an administrator is sent a deleted promise's history. Anyone else gets just the answer that they would if it had never existed.
 - Apart from the rules above, only four functions can look inside a saved statement. Three answer only an administrator, or someone who is assigned to its promise. The fourth counts one owner's gaps, and only the code that queues or mails a reminder can call it.
@@ -40,6 +41,8 @@ It shows these about what the server sends, starting from the saved rows:
 And these about what it accepts and works out:
 - A check-in is accepted whenever its days are all past and all held by its author, the description is the one that they read, they're under the limit of 400 in 24 hours, and it doesn't vouch for a day of a breach that they withdrew. It's saved with the dates, verdict and note that were sent. A withdrawal that the rules above allow is accepted too, from anyone who can see the promise.
 - An assignment that's accepted gives its owner just those of its days that are in force, and changes nobody else's. A handover gives each side its days, and leaves no day without an owner that had one. That it takes the later days from the old owner is only tested.
+- If handing over all of a person's promises is accepted, every day that they held from the first day on is the new owner's and no longer theirs, and they keep every earlier one. No day that had an owner is left without one, and no third person's days change. Each promise that changes gains a version in its history, under the administrator's account, and any other stays as it was.
+- That's only accepted if the new owner is someone else who hasn't left, there's something to move, and the digest that's sent is that of the list as it is now. That a different list has a different digest is only tested, and so is that a valid handover is accepted.
 - An automatic reminder is only queued, and only mailed, for someone who holds a day that's due or overdue. That everyone who should get one does, and when, is only tested.
 - A reminder is only handed to the mail relay after a check that none has gone to that person today, which also records this one. Undoing that record when the relay didn't take the mail is only tested.
 - "Vouched for" is 100% just when every past day of the timelines that it's given is kept.
@@ -61,17 +64,21 @@ And these about what it accepts and works out:
 - That earlier releases' data opens. test/before_rhythms.py and test/earlier_data.py each start on a folder that one saved.
 - Which days the check-in screen gives as due, by when, or as not due yet, its order, the badge, and the numbers beside an owner and in their mail. src/deadlines.tests compares the days and numbers with a model that goes a day at a time over four quarters, and checks that no rhythm splits a stretch.
 - The daily round of reminders, through restarts, outages and changes of time zone.
+- That handing over all of a person's promises keeps a last day that's past the term, mails nobody, and names the promise that stops it. It's all or nothing because it's one change to Stet's store, which src/handovers.tests tries with crashes and failing disks. src/routes.tests compares it with the model.
 - Accounts, and that someone who is shut out is marked as having left.
 - That no request breaks a rule's check or panics. The search for one can't set a password by a mailed link or join without an invitation, so those two have only their scenes.
 - Screens that are out of date, two people acting at once, lost replies, crashes and failing disks.
-- Size. test/large_board.py gives the built server 100 promises with 10,400 statements, and the board's query took about 20 ms when that was measured. test/long_notes.py gives it 290 MB of notes and a flood of check-ins, test/long_rota.py four years of daily assignments, test/long_history.py 5,000 renames, and test/large_round.py 300 owners of 1,500 promises, who were all reminded in under a second. An open screen repeats most of its queries every two seconds.
+- Size. test/large_board.py gives the built server 100 promises with 10,400 statements, and the board's query took about 20 ms when that was measured. test/long_notes.py gives it 290 MB of notes and a flood of check-ins, test/long_rota.py four years of daily assignments, test/long_history.py 5,000 renames, test/large_handover.py a handover of 1,500 promises with the longest words allowed, which took a quarter of a second, and test/large_round.py 300 owners of 1,500 promises, who were all reminded in under a second. An open screen repeats most of its queries every two seconds.
 
 Two things grow with no limit. A promise's screen is sent all of that promise's notes, and stops opening at between 100 and 170 MB of them. And each version of a promise repeats all its assignments, so one that's assigned a day at a time takes about 200 MB of the server's memory after four years, and 1 GB after ten.
 
-## Reading the code
-Start with src/records.stet for what's saved, src/state.stet for the rules, src/access.stet for who may see what, src/timeline.stet for how statements are joined, src/deadlines.stet for when a gap is late, and src/rounds.stet for who is reminded. src/truth.stet says what each day has to show, and src/privacy.stet proves what a refusal keeps hidden. The other files in src/ export what the screens in site/src/ call, and share/ has what both sides use.
+One change to the store can be up to 64 MiB, so a handover of more than about 1,800 promises with the longest words allowed is refused whole. One of 10,000 with short words took under a second.
 
-The page uses Stet's look, data table, pagination, dialogs, menus, tabs, toasts, tooltips, comboboxes, avatars and icons. It leaves three parts that might seem to fit:
+## Reading the code
+Start with src/records.stet for what's saved, src/state.stet for the rules, src/access.stet for who may see what, src/timeline.stet for how statements are joined, src/deadlines.stet for when a gap is late, src/handovers.stet for moving all of a person's promises, and src/rounds.stet for who is reminded. src/truth.stet says what each day has to show, and src/privacy.stet proves what a refusal keeps hidden. The other files in src/ export what the screens in site/src/ call, and share/ has what both sides use.
+
+The page uses Stet's look, data table, pagination, dialogs, menus, tabs, toasts, tooltips, comboboxes, avatars and icons. It leaves these parts where they might seem to fit:
+- extra/data_table isn't used for the list that a handover confirms, since its search and pages would hide rows that still move.
 - extra/zoomable enlarges a whole picture, where a timeline has to stretch only its dates and keep its rows and labels.
 - widgets/range_slider isn't exact enough for dates that someone answers for, so those are typed.
 - extra/diff_view shows formatted documents and files. The history has one short sentence for each change, and quotes the old words.
