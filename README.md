@@ -78,7 +78,7 @@ One change to the store can be up to 64 MiB, so a handover of more than about 1,
 Start with src/records.stet for what's saved, src/state.stet for the rules, src/access.stet for who may see what, src/timeline.stet for how statements are joined, src/deadlines.stet for when a gap is late, src/handovers.stet for moving all of a person's promises, and src/rounds.stet for who is reminded. src/truth.stet says what each day has to show, and src/privacy.stet proves what a refusal keeps hidden. The other files in src/ export what the screens in site/src/ call, and share/ has what both sides use.
 
 The page uses Stet's look, data table, pagination, dialogs, menus, tabs, toasts, tooltips, comboboxes, avatars and icons. It leaves these parts where they might seem to fit:
-- extra/data_table isn't used for the list that a handover confirms, since its search and pages would hide rows that still move.
+- extra/data_table is for rows to sort, search or choose from. What a handover confirms is a plain list, all of which moves.
 - extra/zoomable enlarges a whole picture, where a timeline has to stretch only its dates and keep its rows and labels.
 - widgets/range_slider isn't exact enough for dates that someone answers for, so those are typed.
 - extra/diff_view shows formatted documents and files. The history has one short sentence for each change, and quotes the old words.
