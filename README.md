@@ -11,47 +11,48 @@ Any administrator can demote or sign out any other. Names that only look alike c
 ## What's proved
 `stet prove` shows these for every change that the server can make. Each is also checked on every save.
 - A statement is saved under the account that made it, only for days before today, and only for days on which they held the promise. The name that's shown for an account, and the time zone that decides today, are whatever an administrator last set.
-- A statement is never edited or deleted. It can be withdrawn once, by its author unless it reports a breach, or by an administrator who isn't its author.
+- A statement is never edited or deleted, and it *stands* until it's withdrawn. It can be withdrawn once, by its author unless it reports a breach, or by an administrator who isn't its author.
 - Nobody comes to have a standing "kept" on a day of a breach report that they withdrew from the same account.
 - No edit takes from an owner a day that their standing statement covers, and a promise that has any statement is never deleted.
 - Someone who is marked as having left is given no day that they didn't already hold. Nobody has two assignments to one day, and no change leaves an assignment with no day in force, unless it already had none.
-- Only an administrator changes a promise, its rhythm, its owners, the time zone or the list of people, apart from someone adding their own row as they join, and the server noting a reminder.
-- Nobody has a reminder queued on a day when they've already had one queued or mailed.
-- Nobody's row is removed, and no unknown time zone is saved.
-- Each edit of a promise is added to its history, which is never rewritten.
-- Nobody is given the name "Nobody", or one that anyone else has, apart from someone who has left and has no account, which is what a canceled invitation leaves. Which spellings count as one name, or as one contract, is only tested.
-- Every deletion, invitation, rename and change of time zone adds an entry to the company history, with who did it and when. No entry is edited or removed, or added for something that didn't just happen. The function that changes a role adds an entry with the old and the new, but that every way to change one calls it is only tested. So are the details in a deletion's entry, and the address and role in an invitation's.
+- Only an administrator changes a promise, its rhythm, its owners or the time zone, renames someone, or marks them as having left. That only an administrator changes a role is only tested.
+- Everyone stays on record, even once they've left, and no unknown time zone is saved.
+- Each edit of a promise is saved in its history, which is never rewritten. That its screen lists them all is only tested.
+- Nobody is given the name "Nobody", or a name that someone else has. Only a canceled invitation's name can be used again. Which spellings count as one name, or as one contract, is only tested.
+- Every deletion, invitation, rename and change of time zone adds an entry to the company history, with who did it and when. No entry is edited or removed, or added for something that didn't just happen. The details of a deletion or an invitation are only tested.
 
 It shows these about what the server sends, starting from the saved rows:
 - A timeline has each day of a promise's term exactly once. A past day is broken if any standing statement says so, or else kept, or else unknown, or else a gap. Each stretch names exactly the people who held the promise on its days.
 - Those statuses and owners don't depend on the rhythm or the grace. Each stretch counts a day as overdue exactly when it's a gap whose deadline has passed or that nobody can answer for, and has the right due days and earliest deadline.
-- Whatever the grace, yesterday isn't overdue while someone can answer for it. With any rhythm, a gap that's over 121 days old is.
+- Yesterday is never overdue while someone can answer for it. On a weekly, monthly or quarterly promise, a gap that's over 121 days old is always overdue.
 - The board has that timeline for every promise that the user may see, once each, and for no other.
-- A promise's screen has it too, with every statement about that promise and no others, even those that are outranked or withdrawn. It marks just those that are under earlier words, and offers just the withdrawals that would be accepted.
+- A promise's screen has it too, with every statement about that promise and no others, even those that are outranked or withdrawn. It marks just those that were made under earlier words, meaning that the promise read differently then. It offers just the withdrawals that would be accepted. Showing when each was made, and who withdrew it and why, is only tested.
 - Each stretch has the exact count of its days that are kept under earlier words. Where a kept stretch's count is 0, someone has vouched for each of its days under the present words. Adding up those counts, or the overdue ones, on the page is only tested.
 - Every past day that has no standing statement is in an administrator's list of gaps, with the name of everyone who owned it then, or "Nobody". Broken days, unknown days and days to come that need an owner are each on their own list, and every stretch that's listed is true, with its overdue days and earliest deadline.
 - The spreadsheet's rows have every past day of every promise, with the right dates, status, owners, count of days under earlier words and count of overdue days.
-- Each promise on an owner's check-in screen lists as overdue just the overdue days that they held.
+- Each promise on an owner's check-in screen lists as overdue just the overdue days that they held. That none of their promises is missing from that screen is only tested.
 - Every entry of the company history has its place on one of the pages that are offered, newest first. How it's worded is only tested.
 - The list for handing over all of a person's promises has just those on which they hold a day from the first day on, once each, with their titles and exactly those days.
-- An owner's board and worklist have no promise that isn't theirs. If they ask for one by its id, to view it, read its history, check in or withdraw, they get just the answer that they would if it didn't exist.
+- An owner's board and check-in screen have no promise that isn't theirs. If they ask for one by its id, to view it, read its history, check in or withdraw, they get just the answer that they would if it didn't exist.
 - Only an administrator is sent a deleted promise's history. Anyone else gets just the answer that they would if it had never existed.
-- Apart from the rules above, only four functions can look inside a saved statement. Three answer only an administrator, or someone who is assigned to its promise. The fourth counts one owner's gaps, and only the code that queues or mails a reminder can call it.
+- A saved statement is only read for an administrator, for someone who is assigned to its promise, to check the rules above, or to count an owner's gaps for a reminder.
 
 And these about what it accepts and works out:
 - A check-in is accepted whenever its days are all past and all held by its author, the description is the one that they read, they're under the limit of 400 in 24 hours, and it doesn't vouch for a day of a breach that they withdrew. It's saved with the dates, verdict and note that were sent. A withdrawal that the rules above allow is accepted too, from anyone who can see the promise.
-- An assignment that's accepted gives its owner just those of its days that are in force, and changes nobody else's. A handover gives each side its days, and leaves no day without an owner that had one. That it takes the later days from the old owner is only tested.
-- If handing over all of a person's promises is accepted, every day that they held from the first day on is the new owner's and no longer theirs, and they keep every earlier one. No day that had an owner is left without one, and no third person's days change. Each promise that changes gains a version in its history, under the administrator's account, and any other stays as it was.
-- That's only accepted if the new owner is someone else who hasn't left, there's something to move, and the digest that's sent is that of the list as it is now. That a different list has a different digest is only tested, and so is that a valid handover is accepted.
+- An assignment that's accepted gives its owner just those of its days that are in force, and changes nobody else's. Handing over one assignment gives each side its days, and leaves no day without an owner that had one. That it takes the later days from the old owner, and changes no third person's, is only tested.
+- If handing over all of a person's promises is accepted, every day that they held from the first day on is the new owner's and no longer theirs, and they keep every earlier one. No day that had an owner is left without one, and no third person's days change. Each promise that changes has that saved in its history, under the administrator's account, and any other stays as it was.
+- Such a handover is only accepted if the new owner is someone else who hasn't left, there's something to move, and the list that was confirmed has the same checksum as the list has now. That any change to the list changes its checksum is only tested, and so is that a valid handover is accepted.
+- A change of role goes in the company history, with the old role and the new. That's proved of the code that changes a role, and it's only tested that every way to change one uses it.
 - An automatic reminder is only queued, and only mailed, for someone who holds a day that's due or overdue. That everyone who should get one does, and when, is only tested.
-- A reminder is only handed to the mail relay after a check that none has gone to that person today, which also records this one. Undoing that record when the relay didn't take the mail is only tested.
-- "Vouched for" is 100% just when every past day of the timelines that it's given is kept.
+- No reminder is queued for someone who is on record as reminded today. That queuing one puts it on record is only tested.
+- A reminder is only mailed if no mail to that person is on record for today, and it's recorded first. That the record is only undone when the mail can safely be tried again is only tested. So a recorded reminder may never have arrived.
+- "Vouched for" is 100% just when every past day that it counts is kept.
 
 ### Where the proofs stop
 - They end at what a query returns, and at the spreadsheet's cells. Sending those, writing the file and drawing the page are only tested.
 - They take today's date in the company's time zone as given. Working it out is only tested, as is giving it to the spreadsheet.
-- They trust Stet's libraries to store rows, to give out ids in order (which is how a statement is matched with the words of its time), to say who is calling, and to let only administrators call what takes `Staff`.
-- They say nothing of a request that runs out of memory or time, or that panics, as one would if a saved assignment named someone who has no row.
+- They trust Stet's libraries to store rows, to give out ids in order (which is how a statement is matched with the words of its time), to say who is calling, and to keep everyone else from the calls that are marked as for administrators (`Staff`). That a handover's list is marked so is only tested.
+- They say nothing of a request that runs out of memory or time, or that panics, as one would if a saved assignment named someone who isn't on record.
 - They know accounts, and not people, so they don't stop an administrator who has two, though the company history shows who invited the second.
 - The first list is about changes. Rows that an earlier release saved aren't checked again, so days that it gave to someone who had left stay theirs until an administrator takes them back. The same goes for names that it let people share, and a "kept" over a breach that its author withdrew.
 
