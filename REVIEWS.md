@@ -26,3 +26,31 @@ Each of these follows the notes or a ticket, but could hurt someone. All were se
 7. **An administrator with a second account can turn a breach into "kept".** They withdraw the report, invite another address, assign it those days and vouch from it. The withdrawn report stays on the promise's screen.
 8. **Names that look alike are accepted:** "Ann" with a Cyrillic A or a zero-width space, "Ann (left)", and "Nobody" with a zero-width space.
 9. **The sizes that README.md warns of are real.** A promise's screen stopped opening at 128 MB of notes, which can't be removed. A handover of 2,000 promises with the longest words was refused whole, by a message about `max_change_bytes` that doesn't say what to do. Also, an owner's check-in screen took 4 s to draw with 10,400 gaps, and 18 s with 41,600.
+
+## 9 January 2027, second review, at 5ff3b90
+No code has changed since the review above, so its bug and its questions are still open.
+
+### What was tried
+All of it was on the built server, and the page was driven by keys and clicks in Chromium.
+- A round of 30 reminders through an SMTP relay that deferred, refused, hung or dropped the connection, and a restart during a round. Nobody was mailed twice, no bad address held up the rest, and deferred mail went out five minutes later.
+- Random data saved by three earlier releases (8ca7e38, 8548457 and a02cf1d), each killed and then replaced by this one. Timelines, statements, histories and people were kept.
+- A store that was cut short, damaged, missing a file, reached through a link or opened by two servers. It lost nothing without saying so.
+- Two administrators removing each other at once, odd addresses, and the links of people who had left or were invited again.
+- Dates that don't exist or are half typed, an owner or time zone that's typed but not chosen, double clicks, Back, a check-in whose card moves while it's open, a session that ends or changes hands, and filters on names with punctuation.
+- Size, with up to 1,500 promises and 390,000 statements.
+- Not tried: backups, since `stet deploy docker` needs a tool that wasn't installed.
+
+### Bugs
+**1. Years of ordinary check-ins stop the board from opening, and then every screen of an owner.**
+- Input: 400 weekly promises with short titles and no wording, in force from Monday 10 January 2022. Ann, Bo and Cy all hold each one throughout. On each, one of them has said "kept" for Monday to Friday of each of 260 weeks, with no note. An administrator or an owner opens the board.
+- Right answer: the board, and every other screen. The ticket's case 7 has more promises than this, and the check-ins are the shape of test/large_board.py's. README.md names two things that grow until they fail, and this is neither. Unlike the bug above, it needs no long text.
+- What it did: board/get and /timelines.csv gave 507, "this needs more than a request's memory limit". They worked with 300 promises. With 500, Ann's list for the check-in screen (duties/worklist) failed too. With 600, each screen that Ann opened, even "Your account", had only "Something went wrong." and a link to the board, with no header and no way to check in or sign out.
+- With one owner for each promise, the administrator's board and the spreadsheet worked with 700 promises and failed with 750, and the gaps failed by 1,000.
+- A restart, a search and "90 days" didn't help. A promise that has statements can't be deleted, and "Add a promise" is only on the board.
+
+### For the owner to decide
+All were seen, and none breaks a rule in the notes.
+1. **An administrator's invitations outlast their removal.** Dee invites another address as an administrator, and is then marked as having left. The link still works, and that account is an administrator. The invitation is in the company history, but nothing points to it when she's removed.
+2. **Shortening a term erases gaps, and only that promise's history shows it.** An administrator who had 70 days of gaps on their own promise moved its first day past them. The spreadsheet then had one row for it, "Kept", and the company history had no entry, as it would for a deletion.
+3. **A reminder about a promise with no rhythm says "You have 0 days overdue and 0 due."** That went to an owner with 100 days to answer for, and it gives no other number. Every promise from before there were rhythms is like this.
+4. **A change of time zone redates old statements.** One that was made on 9 January in UTC, for days up to the 8th, read "on 8 Jan 2027" after a move to Los Angeles. It then looks as if its author vouched for a day that wasn't over.
