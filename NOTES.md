@@ -1,11 +1,7 @@
 # Notes
 
 ## Open questions
-Neither the brief nor a ticket settles these. Each has the answer that the app gives today.
-
-1. **When all of someone's promises are handed over, what if the new owner already holds one of those days?** The whole handover is refused, as a single one is, since nobody has two assignments to one day. The two aren't merged.
-2. **And if the old owner would keep only days from before a promise is in force?** That's refused too, as a single one is. Say a promise starts on 1 April, and its assignment on 1 January: a handover from 15 March waits until those dates are changed.
-3. **Should someone whose invitation was canceled be on the People screen?** They aren't, so they have no menu, and their promises are still handed over one at a time.
+There are none.
 
 ## Rules that always hold
 
@@ -98,6 +94,9 @@ Neither the brief nor a ticket settles these. Each has the answer that the app g
 - An assignment that has no day in force from then on is left alone, and so is a promise that has only those.
 - Before it's confirmed, the dialog lists each promise with its contract and the days that will move, which are those in force. If any of that has changed by then, it's refused, and the new list is shown.
 - It's refused if the new owner is the same person or has left, or if there's nothing to move.
+- If the new owner already holds one of the days, the whole handover is refused, as a single one is. The two assignments aren't merged.
+- It's refused too, as a single one is, if the old owner would keep only days from before a promise is in force. Say a promise starts on 1 April, and its assignment on 1 January: a handover from 15 March waits until those dates are changed.
+- Someone whose invitation was canceled isn't on the People screen, so they have no menu, and their promises are handed over one at a time.
 - Each promise that changes gets one entry in its own history. Nobody is mailed for it, and the company history gets no entry. The new owner is reminded of due days like any other owner.
 
 ### Rhythms and deadlines
