@@ -111,6 +111,18 @@ pub fn mails_to(name: Str, since: Checkpoint) -> List<Text> {
   })
 }
 
+test "a reminder about a promise with no rhythm gives the days to answer for" {
+  play(() => {
+    office = open_office()
+    office.assign(office.ann_id, span("2027-01-01"))
+    since = checkpoint()
+    office.admin.send(Server.reminders.send(office.ann_id))
+    wait(1m)
+    expect mails_to("ann", since) == ["03-01T09:00 You have 59 days to answer for."]
+    expect since.outgoing_calls("MAIL").all(mail => not mail.body.contains("due"))
+  })
+}
+
 test "a mail gives the numbers as they are when it's sent, and is dropped if nothing is left" {
   play(() => {
     office = monthly_office()

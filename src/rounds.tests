@@ -3,7 +3,7 @@ import ../share/days { span }
 import ./company { move_to }
 import ./deadlines { monthly_office }
 import ./main { play }
-import ./owners { Office }
+import ./owners { Office, open_office }
 import ./people
 import ./promises { add_promise, reschedule }
 import ./reminders { mails_to }
@@ -127,6 +127,27 @@ test "one mail covers every promise, at 08:00 company time or when the server ne
 
     run_until("03-05T12:00")
     expect mails_to("ann", since) == ["{mailed_at} You have 62 days overdue and 56 due."]
+  })
+}
+
+test "a reminder's days to answer for include those of a promise with no rhythm" {
+  play(() => {
+    office = open_office()
+    office.assign(office.ann_id, span("2027-01-01"))
+    another_promise(office, office.ann_id)
+    since = checkpoint()
+
+    // In Honolulu, the round of 1 March is still to come.
+    (is_by_hand, sent_at) = each((true, "03-01T09:00"), (false, "03-01T18:00"))
+    if is_by_hand {
+      office.admin.send(Server.reminders.send(office.ann_id))
+    } else {
+      move_to(office.admin, "Pacific/Honolulu")
+    }
+
+    run_until("03-01T20:00")
+    expect mails_to("ann", since)
+      == ["{sent_at} You have 118 days to answer for, with 31 days overdue and 28 due."]
   })
 }
 
