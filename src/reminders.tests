@@ -2,12 +2,14 @@ import tasks
 import test_tabs { css }
 import zone
 import server/scenarios { Checkpoint, checkpoint, last_as_reply, move_clock, set_peer, wait }
-import ../share/days { span }
+import ../share/days { Span, span }
+import ../share/schedules { Rhythm }
 import ./board { office_with_gaps }
 import ./company { move_to }
 import ./deadlines { monthly_office }
+import ./duties
 import ./main { play }
-import ./owners { Office, open_office }
+import ./owners { Office, empty_office, open_office }
 import ./people
 import ./promises { add_promise, reschedule }
 import ./statements { say }
@@ -120,6 +122,33 @@ test "a reminder about a promise with no rhythm gives the days to answer for" {
     wait(1m)
     expect mails_to("ann", since) == ["03-01T09:00 You have 59 days to answer for."]
     expect since.outgoing_calls("MAIL").all(mail => not mail.body.contains("due"))
+  })
+}
+
+// Each is a promise's rhythm, and how many days Ann has held it.
+type Held = List<(Rhythm, DaysHeld)> where it.size <= 3
+type DaysHeld = Int where 1 <= it <= 120
+
+test "a reminder's numbers are those on its owner's check-in screen" (held: Held) {
+  play(() => {
+    start = empty_office()
+    for (rhythm, day_count) in held {
+      term = Span { first: days.day("2027-03-01") - day_count, last: days.forever }
+      office = Office { ..start, promise_id: add_promise(start.admin, "Heat it", term) }
+      office.assign(office.ann_id, term)
+      reschedule(office, rhythm)
+    }
+
+    (worklist, since) = (start.ann.send(Server.duties.worklist()), checkpoint())
+    overdue = worklist.entries.sum(entry => days.total(entry.duty.overdue))
+    due = worklist.entries.sum(entry => entry.duty.due.sum(it => it.span.day_count()))
+    _ = start.admin.post_call(Server.reminders.send(start.ann_id))
+    wait(1m)
+
+    var expected: List<Int> = [worklist.days_waiting, overdue, due]
+    if overdue + due == 0 { expected.truncate(min(worklist.days_waiting, 1)) }
+    words = mails_to("ann", since).flat_map(mail => mail.words().map(word => Text(word)))
+    expect words.filter_map(word => word.to_int()) == expected
   })
 }
 
