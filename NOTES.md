@@ -117,7 +117,7 @@ There are none.
 - A server that missed 08:00, and starts before 08:00 on a later day, waits until 08:00.
 - A reminder is lost rather than repeated. If the server is killed while it sends a mail, or the relay never confirms it, it isn't sent again that day, and it counts as a reminder.
 - A day falls due on the day after it closes, even if it only became a gap later, as by a withdrawal.
-- One mail covers all of an owner's promises, and gives the numbers of overdue and due days as they are when it's sent.
+- One mail covers all of an owner's promises, and gives their days to answer for as they are when it's sent. It adds the overdue and due days, unless both are 0.
 - A mail that's held up counts as a reminder on the day that it goes out too. It's dropped if its owner has left by then, or no longer has days that call for it.
 - If a change of time zone moves today back, someone who was reminded on a later date counts as reminded until that date has passed.
 - Nobody is reminded automatically while mail isn't set up.

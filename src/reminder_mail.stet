@@ -7,6 +7,7 @@ import server/backend { Tx }
 import server/jobs
 import server/mail
 import server/rules
+import ../share/days
 import ../share/segments
 import ./account_mail
 import ./backlogs { Backlog }
@@ -88,7 +89,11 @@ fn mail_to(mailer: Mailer, site_url: Href, owner_id: Str, cause: Cause) {
 
 fn text_of(backlog: Backlog, site_url: Href) -> Text {
   link: Href = "{site_url}/check-in"
-  numbers = segments.lateness_text(backlog.overdue, backlog.due)
+  var numbers: Text = "{days.count_text(backlog.waiting)} to answer for"
+  if backlog.overdue + backlog.due > 0 {
+    numbers.add(", with {segments.lateness_text(backlog.overdue, backlog.due)}")
+  }
+
   "Some days on which you owned a contract promise have no statement yet. Each is a gap until you say whether it was kept.\n\nYou have {numbers}.\n\n{link}\n"
 }
 

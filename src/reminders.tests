@@ -163,7 +163,7 @@ test "a mail gives the numbers as they are when it's sent, and is dropped if not
     set_peer("smtp", :ok)
     wait(20m)
     expected: List<Text> = if last_kept == "2027-01-30" {
-      ["03-01T09:00 You have 1 day overdue and 28 due."]
+      ["03-01T09:00 You have 29 days to answer for, with 1 day overdue and 28 due."]
     } else {
       []
     }

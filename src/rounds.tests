@@ -41,13 +41,13 @@ test "an owner is mailed each week, and when more days fall due" {
 
     run_until("04-09T12:00")
     expect mails_to("ann", since) == [
-      "03-02T08:00 You have 31 days overdue and 28 due.",
-      "03-09T08:00 You have 59 days overdue and 0 due.",
-      "03-16T08:00 You have 59 days overdue and 0 due.",
-      "03-23T08:00 You have 59 days overdue and 0 due.",
-      "03-30T08:00 You have 59 days overdue and 0 due.",
-      "04-01T08:00 You have 59 days overdue and 31 due.",
-      "04-08T08:00 You have 90 days overdue and 0 due.",
+      "03-02T08:00 You have 59 days to answer for, with 31 days overdue and 28 due.",
+      "03-09T08:00 You have 59 days to answer for, with 59 days overdue and 0 due.",
+      "03-16T08:00 You have 59 days to answer for, with 59 days overdue and 0 due.",
+      "03-23T08:00 You have 59 days to answer for, with 59 days overdue and 0 due.",
+      "03-30T08:00 You have 59 days to answer for, with 59 days overdue and 0 due.",
+      "04-01T08:00 You have 90 days to answer for, with 59 days overdue and 31 due.",
+      "04-08T08:00 You have 90 days to answer for, with 90 days overdue and 0 due.",
     ]
     expect since.outgoing_calls("MAIL").size == 7
     expect since.outgoing_calls("MAIL")
@@ -126,7 +126,8 @@ test "one mail covers every promise, at 08:00 company time or when the server ne
     }
 
     run_until("03-05T12:00")
-    expect mails_to("ann", since) == ["{mailed_at} You have 62 days overdue and 56 due."]
+    expect mails_to("ann", since)
+      == ["{mailed_at} You have 118 days to answer for, with 62 days overdue and 56 due."]
   })
 }
 
