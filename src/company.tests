@@ -8,6 +8,7 @@ import ./account { signed_in }
 import ./main { play }
 import ./owners { Office, march_office, open_office }
 import ./people { give_name, id_of, invited }
+import ./promises { change_promise }
 import ./statements { say }
 import ./board
 import ./findings
@@ -230,6 +231,61 @@ test "an invitation, a promotion and a deletion are recorded, and the last leads
     }
 
     expect dee.send(Server.history.of_deleted("never")) fails e and e.message == refusal
+  })
+}
+
+test "moving a promise's first day past its gaps is recorded, and a refused move isn't" {
+  play(() => {
+    office = Office { ..open_office(), admin: invited("Dee", :administrator).0 }
+    dee = office.admin
+    office.assign(id_of(dee, "Dee"), span("2027-01-01"))
+    say(office, dee, :kept, span("2027-02-01", "2027-02-28"))
+    earlier = history_of(dee)
+    expect change_promise(office, "Keep the site insured", span("2027-02-02")) fails e
+      and e.kind is :invalid
+    expect history_of(dee) == earlier
+
+    change_promise(office, "Keep the site insured", span("2027-02-01"))
+    expect history_of(dee)[1..] == earlier
+    expect history_lines(dee.open_tab("/history"))[..2] == [
+      "Changed the term of “Keep the site insured”, in “Depot lease”, from 1 Jan 2027 onward to 1 Feb 2027 onward. That took 31 past days out of force.",
+      "Dee, on 1 Mar 2027 at 09:00 UTC",
+    ]
+    expect office.ann.send(Server.company.history(1)) fails hidden and hidden.kind is :forbidden
+  })
+}
+
+test "only a change of term that takes past days is recorded, and its entry outlasts the promise" {
+  play(() => {
+    office = open_office()
+    earlier = history_of(office.admin)
+    change_promise(office, "Licence", span("2027-01-01", "2027-02-28"))
+    expect history_of(office.admin) == earlier
+
+    change_promise(office, "Permit", span("2027-01-11", "2027-02-20"))
+    change_promise(office, "Consent", span("2027-01-01"))
+    added: List<Text> = [
+      "Administrator: Changed the term of “Permit”, in “Depot lease”, from 1 Jan – 28 Feb 2027 to 11 Jan – 20 Feb 2027. That took 18 past days out of force.",
+    ]
+    expect history_of(office.admin) == added + earlier
+
+    tab = office.open_promise(office.admin)
+    tab.click("Delete")
+    tab.click("Delete it")
+    kill()
+    start([])
+    expect history_of(office.admin)[1..] == added + earlier
+  })
+}
+
+test "the past days that a change of term takes are the company's" {
+  play(() => {
+    office = open_office()
+    move_to(office.admin, "Pacific/Honolulu")
+    change_promise(office, "Permit", span("2027-01-01", "2027-02-27"))
+    expect history_of(office.admin)[0].contains("Changed the time zone")
+    change_promise(office, "Permit", span("2027-06-01"))
+    expect history_of(office.admin)[0].ends_with("That took 58 past days out of force.")
   })
 }
 
