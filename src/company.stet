@@ -93,6 +93,9 @@ fn lines(db: State, change: CompanyChange) -> List<Text> {
     :role_change(person, was, now) => [
       "Changed the role of {name_text(db, person)} from {was.name} to {now.name}.",
     ]
+    :shortening(it) => [
+      "Changed the term of “{it.title}”, in “{it.contract}”, from {it.was.text()} to {it.now.text()}. That took {it.past_days_lost.with_noun("past day", "past days")} out of force.",
+    ]
     :deletion(it) => {
       var all: List<Text> = [
         "Deleted “{it.title}” from “{it.contract}”. Its term was {it.term.text()}.",

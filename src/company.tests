@@ -136,7 +136,7 @@ test "a deletion, a change of time zone and a rename each leave a trace for admi
   })
 }
 
-fn history_of(admin: TestClient) -> List<Text> {
+pub fn history_of(admin: TestClient) -> List<Text> {
   admin.send(Server.company.history(1)).entries.map(it => "{it.by}: {it.lines.join(" ")}")
 }
 

@@ -167,11 +167,42 @@ pub data Deleted {
   owners: List<Tenure>,
 }
 
+// A change of term that took past days out of force. The title and contract are as it saved them.
+pub data Shortened {
+  promise_id: Text,
+  title: Title,
+  contract: Title,
+  was: Span,
+  now: Span,
+  past_days_lost: Int,
+}
+
 pub type CompanyChange =
   | deletion(Deleted)
   | time_zone(was: Text, now: Text)
   | rename(person_id: Text, was: Name, now: Name)
   | invitation(person: Mention, email: Text, role: Role)
   | role_change(person: Mention, was: Role, now: Role)
+  | shortening(Shortened)
 
 pub data CompanyEvent { by: Mention, at: Moment, change: CompanyChange }
+
+// The entry that an edit calls for, if it takes any past day from the term that the promise had.
+pub fn shortening_of(promise_id: Str, was: Span, edited: Promise, today: Day) -> CompanyChange? {
+  claim (result is none)
+    == every day in was.first..=was.last { day >= today or edited.term.has(day) }
+
+  past = try days.span_of(was.first, min(was.last, today - 1))
+  past_days_lost = past.day_count() - (past.overlap(edited.term)?.day_count() else 0)
+  if past_days_lost == 0 { return none }
+
+  Description { title, contract, .. } = edited.description
+  CompanyChange.shortening(Shortened {
+    promise_id,
+    title,
+    contract,
+    was,
+    now: edited.term,
+    past_days_lost,
+  })
+}

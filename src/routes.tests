@@ -9,6 +9,7 @@ import ../share/schedules { Grace, Rhythm, Schedule }
 import ../share/segments { Segment }
 import ./account { signed_in }
 import ./backlogs { Backlog }
+import ./company { history_of }
 import ./handovers { handover_call }
 import ./main { play }
 import ./owners { Office, empty_office }
@@ -274,6 +275,17 @@ fn compare_for_administrator(admin: TestClient, model: Model) {
   }
 }
 
+// Of the changes below, only one that takes past days from a promise adds an entry.
+fn compare_history(entries: [Text], earlier: [Text], was: Pledge, model: Model) {
+  term = model.pledge(was.title).term
+  lost = every_day().count(day => day < model.today and was.term.has(day) and not term.has(day))
+  expect entries[min(lost, 1)..] == earlier
+  if lost > 0 {
+    expect entries[0].contains("from {was.term.span().text()} to {term.span().text()}.")
+    expect entries[0].contains("“{was.title}”") and entries[0].contains(" {lost} past day")
+  }
+}
+
 fn compare_for_owner(office: Office, who: Who, model: Model) {
   open =
     model.lines((it, day) => it.holds(who, day) and model.status(it, day) == "Gap: no statement")
@@ -514,6 +526,7 @@ test "the server agrees with a model that goes a day at a time" (steps: Steps) {
     for (is_first, change) in opening + steps {
       which = if is_first { 0 } else { 1 }
       office.promise_id = ids[which]
+      (was, earlier_entries) = (copy model.pledges[which], history_of(office.admin))
       match change {
         :next_day => {
           wait(24h)
@@ -525,6 +538,7 @@ test "the server agrees with a model that goes a day at a time" (steps: Steps) {
         else => model.pledges[which] = changed(office, model, model.pledges[which], change)
       }
 
+      compare_history(history_of(office.admin), earlier_entries, was, model)
       compare_for_administrator(office.admin, model)
       for who in Who.all { compare_for_owner(office, who, model) }
     }

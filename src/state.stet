@@ -182,13 +182,27 @@ pub State is saved_state.Stored {
     )
     proved require kept_traced
 
+    are_lost_days_traced = promises.all_changes(before.promises, (id, was, row) => {
+      (some(earlier), some(edited)) = (was, row) else return true
+      if edited.term == earlier.term { return true }
+      entry =
+        records.shortening_of(id, earlier.term, edited, before.day_of(tx.now)) else return true
+      after.has_added(before, entry)
+    })
+
+    kept_days = tx.keeps_rule(
+      "no past day leaves a promise's term without an entry in the company's history",
+      are_lost_days_traced,
+    )
+    proved require kept_days
+
     are_true = company_history.all_changes(before.company_history, (number, was, row) => {
       was is none
         and 0 <= number < company_history.size()
         and row is some(event)
         and event.by == before.mention(tx.user_id)
         and event.at == tx.now
-        and has_happened(before, after, tx.members, event.change)
+        and has_happened(before, after, tx.members, event)
     })
 
     kept_true =
@@ -296,9 +310,9 @@ fn has_happened(
   before: State,
   after: State,
   accounts: members.Members,
-  change: CompanyChange,
+  event: CompanyEvent,
 ) -> Bool {
-  match change {
+  match event.change {
     :deletion(it) => before.promises.has(it.promise_id) and not after.promises.has(it.promise_id)
     :time_zone(was, now) => was != now and before.time_zone == was and after.time_zone == now
     :rename(id, was, now) => was != now and before.name_of(id) == was and after.name_of(id) == now
@@ -306,6 +320,10 @@ fn has_happened(
       not before.people.has(person.id) and after.people.get(person.id)?.name == person.name
     :role_change(person, was, now) =>
       was != now and accounts.new_roles().has(members.NewRole { id: person.id, role: now.rank() })
+    :shortening(it) => before.promises.get(it.promise_id) is some(was)
+      and after.promises.get(it.promise_id) is some(edited)
+      and records.shortening_of(it.promise_id, was.term, edited, before.day_of(event.at))
+        == event.change
   }
 }
 

@@ -170,6 +170,31 @@ test "each deletion, invitation, rename and change of time zone is in the compan
   })
 }
 
+test "no past day leaves a promise's term without an entry in the company's history" {
+  (term, lost) = each(
+    (span("2027-01-02"), 1),
+    (span("2027-01-01", "2027-02-27"), 1),
+    (span("2027-01-01", "2027-02-28"), 0),
+    (span("2026-01-01"), 0),
+  )
+
+  recorded: Int? = each(none, 0, 1, 2)
+  expect (recorded == if lost > 0 { some(lost) } else { none }) == is_allowed("admin", current => {
+    if recorded is some(past_days_lost) {
+      current.put_event("admin", :shortening(records.Shortened {
+        promise_id: "p",
+        title: "Insure it",
+        contract: "Lease",
+        was: span("2027-01-01"),
+        now: term,
+        past_days_lost,
+      }))
+    }
+
+    current.put_promise("admin", "p", Promise { ..insurance(), term })
+  })
+}
+
 test "the company's history only grows, by what has just happened" {
   expect not is_allowed("admin", current => current.move_to("ann", "Asia/Tokyo"))
   expect not is_allowed("admin", current => current.move_to("admin", "UTC"))
