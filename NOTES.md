@@ -28,6 +28,7 @@ There are none.
 
 ### The company history
 - Every deletion of a promise, invitation, change of role, rename and change of time zone stays in the company history for good, and only administrators see it.
+- No past day leaves a promise's timeline by an edit of its term without an entry. Such an edit adds one, and any other edit adds none.
 - Only administrators see a deleted promise's own history. Anyone else is answered as for a promise that never existed.
 - A refused request, or one that changes nothing, adds no entry.
 
@@ -78,7 +79,8 @@ There are none.
 - A day that shows as kept is under earlier words if every standing "kept" on it is, so vouching again clears the mark. That changes no percentage or stretch.
 - A promise's row on the board, its own screen and the board's total say how many such days there are, if any. The spreadsheet has a column with the count for each row, or 0.
 - Everyone who can see a promise can see its history.
-- The company history is newest first, 50 entries to a page, with who did each and when, to the minute in UTC. A deletion gives the promise's title, contract and term, and each owner's name and dates, and leads to the promise's own history. An invitation gives the name, address and role. The others give the old and the new.
+- The company history is newest first, 50 entries to a page, with who did each and when, to the minute in UTC. A deletion gives the promise's title, contract and term, and each owner's name and dates, and leads to the promise's own history. A change of term gives the title and contract as that edit saved them, the old and new term, and how many past days went. An invitation gives the name, address and role. The others give the old and the new.
+- Changes of term that an earlier release accepted aren't filled in.
 - It names people as they were called then, and adds their present name if that differs, as in "Ann (now Ann Lee)".
 - Inviting an invitee's address again is no new invitation. Under another name it's a rename, and with another role it's a change of role.
 - Only an administrator changes a name, and earlier statements then show the new one.

@@ -1,6 +1,6 @@
 # Vouched For Without Gaps
 
-A board of a company's continuing contract promises, such as keeping a site insured. An administrator gives each promise its owners, for spans of dates, and can hand all of one person's promises to another at once. Owners check in by saying that it was kept, broken or unknown over days that they held. The app joins those statements into one timeline for each promise, and lists every gap with who owned it then, including the days when nobody did. A promise can have a weekly, monthly or quarterly rhythm, which gives its gaps deadlines, and the app mails the owners who are behind. Days that were vouched for before a promise was reworded are marked, and a company history shows administrators every deletion, invitation and change of role, name or time zone.
+A board of a company's continuing contract promises, such as keeping a site insured. An administrator gives each promise its owners, for spans of dates, and can hand all of one person's promises to another at once. Owners check in by saying that it was kept, broken or unknown over days that they held. The app joins those statements into one timeline for each promise, and lists every gap with who owned it then, including the days when nobody did. A promise can have a weekly, monthly or quarterly rhythm, which gives its gaps deadlines, and the app mails the owners who are behind. Days that were vouched for before a promise was reworded are marked, and a company history shows administrators every deletion, every change of term that took away past days, and every invitation and change of role, name or time zone.
 
     ADMIN_EMAIL=you@example.com ADMIN_PASSWORD=a-long-password stet run --watch
 
@@ -20,6 +20,7 @@ Any administrator can demote or sign out any other. Names that only look alike c
 - Each edit of a promise is saved in its history, which is never rewritten. That its screen lists them all is only tested.
 - Nobody is given the name "Nobody", or a name that someone else has. Only a canceled invitation's name can be used again. Which spellings count as one name, or as one contract, is only tested.
 - Every deletion, invitation, rename and change of time zone adds an entry to the company history, with who did it and when. No entry is edited or removed, or added for something that didn't just happen. The details of a deletion or an invitation are only tested.
+- An edit that takes any past day from a promise's term adds such an entry too, and no other edit does. That it adds just one, and its count of those days and other details, are only tested.
 
 It shows these about what the server sends, starting from the saved rows:
 - A timeline has each day of a promise's term exactly once. A past day is broken if any standing statement says so, or else kept, or else unknown, or else a gap. Each stretch names exactly the people who held the promise on its days.

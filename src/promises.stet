@@ -75,6 +75,11 @@ pub fn save(edit db: State, edit tx: Tx, staff: Staff, id: Str, promise: Promise
   check_statements_are_backed(db, staff, id, promise)
   check_assignments_fit(db, was, promise)
   check_leavers_gain_nothing(db, was, promise)
+  if promise.term != was.term
+      and records.shortening_of(id, was.term, promise, db.day_of(tx.now)) is some(entry) {
+    db.add_to_history(tx, entry)
+  }
+
   db.promises.put(id, promise)
   db.versions.insert((id, tx.new_id()), Version { by_id: tx.user_id, at: tx.now, promise })
 }

@@ -1,4 +1,5 @@
-// Every deletion, invitation and change of role, name or time zone, for administrators.
+// Every deletion, loss of past days, invitation and change of role, name or time zone, for
+// administrators.
 import extra/data_table/pagination { Pagination }
 import ../../src/company { PageNumber }
 import ../../src/history
@@ -14,7 +15,7 @@ view CompanyHistoryScreen(edit page: PageNumber = 1) at "/history" in Shell {
     <hgroup>
       <h1>"Company history"</h1>
       <p>
-        "Every deleted promise, invitation, and change of role, name or time zone, newest first."
+        "Every deleted promise, term that lost past days, invitation, and change of role, name or time zone, newest first."
       </p>
     </hgroup>
   </header>
