@@ -10,6 +10,7 @@ There are none.
 - An **owner** sees the promises that they're assigned to, for any dates, with everyone's statements about those. They can't tell that any other promise exists.
 - An **administrator** sees every promise and every gap. Only administrators change promises, owners, people and the company's settings.
 - An administrator can be an owner too, and has no more right to make a statement than any other owner.
+- Nobody joins as an administrator on the word of someone who has since been removed as one. When an administrator is marked as having left or made an owner, every invitee who hasn't accepted, and whom they last made an administrator, becomes an owner at once.
 
 ### Names
 - Nobody is given a name that someone else has, ignoring case and spacing, or the name "Nobody". People who have left or are only invited count, but a canceled invitation frees its name.
@@ -71,7 +72,8 @@ There are none.
 - A handover ends one assignment on the day before the next begins.
 - Someone who has left can't sign in, be assigned or be reminded. Their assignments and statements stay, marked "(left)", and their days from today on are listed as needing an owner. Canceling an invitation counts as leaving.
 - A longer term is refused if it would give days to someone who has left, until an administrator shortens their assignment.
-- Sending an invitation again changes nobody's name or role.
+- Sending an invitation again changes nobody's name or role. Like any request that changes no role, it doesn't make its sender the one who last made them an administrator.
+- An invitee who becomes an owner by an administrator's removal keeps their link and assignments. The company history has that as a change of role, by whoever made the removal. Any administrator can give the role back, and letting the removed one back in doesn't.
 - A deletion is refused if the promise or its owners changed after the administrator saw them.
 - A check-in is refused if the promise's description changed after the owner read it.
 - Escape in the check-in dialog asks before it discards a note that isn't blank. Cancel doesn't ask, and nor does Escape in any other dialog.

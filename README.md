@@ -6,7 +6,9 @@ A board of a company's continuing contract promises, such as keeping a site insu
 
 Open http://127.0.0.1:8081 and sign in. Set the time zone in Settings, add a promise, and invite its owners from People. Until mail is set up, the server prints each invitation and reminder instead of sending it. That command and `stet test` need Node 22.15 or later, and `stet test --scripts` needs Python 3 too.
 
-Any administrator can demote or sign out any other. Names that only look alike count as different, so "Ann" with a Cyrillic A or an invisible character is free beside "Ann", and so is "Ann (left)". NOTES.md has the rules, and the questions that the brief leaves open.
+Any administrator can demote or sign out any other. Invitees whom that one last made administrators then become owners. That doesn't reach people who have already accepted, or invitations from before the company history recorded who sent them, so check those on People.
+
+Names that only look alike count as different, so "Ann" with a Cyrillic A or an invisible character is free beside "Ann", and so is "Ann (left)". NOTES.md has the rules, and the questions that the brief leaves open.
 
 ## What's proved
 `stet prove` shows these for every change that the server can make. Each is also checked on every save.
@@ -67,6 +69,7 @@ And these about what it accepts and works out:
 - Which days the check-in screen gives as due, by when, or as not due yet, its order, the badge, and the numbers beside an owner and in their mail. src/deadlines.tests compares the days and numbers with a model that goes a day at a time over four quarters, and checks that no rhythm splits a stretch.
 - The daily round of reminders, through restarts, outages and changes of time zone.
 - That handing over all of a person's promises keeps a last day that's past the term, mails nobody, and names the promise that stops it. It's all or nothing because it's one change to Stet's store, which src/handovers.tests tries with crashes and failing disks. src/routes.tests compares it with the model.
+- That a removed administrator's invitees become owners. src/roles.tests compares that with a model, and races a removal with an invitation.
 - Accounts, and that someone who is shut out is marked as having left.
 - That no request breaks a rule's check or panics. The search for one can't set a password by a mailed link or join without an invitation, so those two have only their scenes.
 - Screens that are out of date, two people acting at once, lost replies, crashes and failing disks.

@@ -159,6 +159,19 @@ export mutation withdraw(staff: Staff, edit db: State, edit tx: Tx, id: Text) {
 
 export mutation set_role(staff: Staff, edit db: State, edit tx: Tx, id: Text, role: Role) {
   change_role(staff, edit db, edit tx, id, role)
+  demote_unbacked(staff, edit db, edit tx)
+}
+
+// The invitees who would join as administrators on the word of someone who has been removed as one.
+fn unbacked_ids(db: State, accounts: members.Members) -> List<Text> {
+  accounts.list().items
+    .filter(it => it.invited and roles.is_administrator(it.role) and db.is_sponsor_removed(it.id))
+    .map(it => it.id)
+}
+
+// Call this in each change that may remove an administrator, once that's been done.
+fn demote_unbacked(staff: Staff, edit db: State, edit tx: Tx) {
+  for id in unbacked_ids(db, tx.members) { change_role(staff, edit db, edit tx, id, :owner) }
 }
 
 fn change_role(staff: Staff, edit db: State, edit tx: Tx, id: Str, role: Role) {
@@ -191,6 +204,7 @@ export mutation set_disabled(
   }
 
   mark_as_left(edit db, id, is_disabled)
+  demote_unbacked(staff, edit db, edit tx)
 }
 
 fn mark_as_left(edit db: State, id: Str, has_left: Bool) {
