@@ -74,6 +74,7 @@ There are none.
 - A longer term is refused if it would give days to someone who has left, until an administrator shortens their assignment.
 - Sending an invitation again changes nobody's name or role. Like any request that changes no role, it doesn't make its sender the one who last made them an administrator.
 - An invitee who becomes an owner by an administrator's removal keeps their link and assignments. The company history has that as a change of role, by whoever made the removal. Any administrator can give the role back, and letting the removed one back in doesn't.
+- If an earlier release made the removal, those invitees become owners when the server starts, and the company history has that as by "The server".
 - A deletion is refused if the promise or its owners changed after the administrator saw them.
 - A check-in is refused if the promise's description changed after the owner read it.
 - Escape in the check-in dialog asks before it discards a note that isn't blank. Cancel doesn't ask, and nor does Escape in any other dialog.

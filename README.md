@@ -6,7 +6,7 @@ A board of a company's continuing contract promises, such as keeping a site insu
 
 Open http://127.0.0.1:8081 and sign in. Set the time zone in Settings, add a promise, and invite its owners from People. Until mail is set up, the server prints each invitation and reminder instead of sending it. That command and `stet test` need Node 22.15 or later, and `stet test --scripts` needs Python 3 too.
 
-Any administrator can demote or sign out any other. Invitees whom that one last made administrators then become owners. That doesn't reach people who have already accepted, or invitations from before the company history recorded who sent them, so check those on People.
+Any administrator can demote or sign out any other. Invitees whom that one last made administrators then become owners. That doesn't reach people who have already accepted, or invitations from before the company history recorded who sent them, so check those on People. For a removal that an earlier release made, it happens at start-up, unless the administrator had only been marked as having left and has been let back in, which left no record.
 
 Names that only look alike count as different, so "Ann" with a Cyrillic A or an invisible character is free beside "Ann", and so is "Ann (left)". NOTES.md has the rules, and the questions that the brief leaves open.
 
@@ -65,7 +65,7 @@ And these about what it accepts and works out:
 - Counting statements toward the limit of 400, the other totals, the grouping and naming of contracts, the filters, who is on either side of days with no owner, how the history is worded, and joining days that are alike into as few stretches as possible.
 - That only administrators see the company history. Outside src/state.stet the compiler lets only code that has a `Staff` read it, and src/access.tests compares what others are sent with and without an entry.
 - That valid invitations and renames are accepted, which free name an administrator gets at start-up, what each refusal says, and that Escape asks before discarding a note.
-- That earlier releases' data opens. test/before_rhythms.py and test/earlier_data.py each start on a folder that one saved.
+- That earlier releases' data opens. test/before_demotions.py, test/before_rhythms.py and test/earlier_data.py each start on a folder that one saved.
 - Which days the check-in screen gives as due, by when, or as not due yet, its order, the badge, and the numbers beside an owner and in their mail. src/deadlines.tests compares the days and numbers with a model that goes a day at a time over four quarters, and checks that no rhythm splits a stretch.
 - The daily round of reminders, through restarts, outages and changes of time zone.
 - That handing over all of a person's promises keeps a last day that's past the term, mails nobody, and names the promise that stops it. It's all or nothing because it's one change to Stet's store, which src/handovers.tests tries with crashes and failing disks. src/routes.tests compares it with the model.
@@ -94,6 +94,6 @@ Stet's pages are experimental.
 For a hosting service, run `stet release --verify --target x86_64-linux-gnu` and then `stet deploy docker`, which adds a Dockerfile and out/backup. Ship everything in out/, and give it these settings. `stet doc DEPLOY BACKUPS` has the rest.
 - HOST=0.0.0.0 serves other machines, and PORT is 8080 by default. HOSTS lists the names that people call it by, separated by commas, such as vouched.example.com or a router's nas.lan or nas.fritz.box. The server refuses any other, apart from an address or a local name such as localhost.
 - STET_BEHIND_PROXY=https says that a proxy in front of it handles TLS. With no proxy, as on a local network, set it to `none`. Passwords and cookies then travel unencrypted.
-- DATA is the folder that it saves in, which has to be on a disk that lasts. After the first start, set DATA_THERE=1, so that it won't start empty if that disk is missing. Back it up with `out/backup --from FOLDER --to NEW_FOLDER`, and never with cp. Once this release has run with mail set up, or saved a rhythm or an invitation, an earlier one won't start on that folder.
+- DATA is the folder that it saves in, which has to be on a disk that lasts. After the first start, set DATA_THERE=1, so that it won't start empty if that disk is missing. Back it up with `out/backup --from FOLDER --to NEW_FOLDER`, and never with cp. Once this release has run with mail set up, or saved a rhythm, an invitation or a term that lost past days, an earlier one won't start on that folder.
 - ADMIN_EMAIL and ADMIN_PASSWORD add an administrator. Use an address that's yours, since its mail can reset the password. If no administrator can sign in, a new address adds another.
 - SMTP is the mail relay's HOST:PORT, and SMTP_LOGIN is user:password@HOST if it needs a login. MAIL_FROM is the sender's address, and SITE_URL is where a mail's links lead. Mail to a non-ASCII address may never arrive. Reminders go out by themselves at 08:00 company time. One is lost, rather than repeated, if the server is killed while it's being sent.

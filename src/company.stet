@@ -76,7 +76,7 @@ fn entry(staff: Staff, db: State, number: Int) -> HistoryEntry {
   event = db.history_event(staff, number) else panic("the history's numbers have no gaps")
   HistoryEntry {
     number,
-    by: name_text(db, event.by),
+    by: if event.by.id == "" { "The server" } else { name_text(db, event.by) },
     when: minute_text(event.at),
     lines: lines(db, event.change),
     deleted_id: if event.change is :deletion(it) { it.promise_id } else { none },

@@ -8,6 +8,7 @@ import fields
 import server/backend { After, Staff, Tx }
 import server/members
 import server/password_reset
+import server/rules
 import ../share/segments { Named }
 import ./account_mail
 import ./records { CompanyChange, Mention, Name, Person }
@@ -102,7 +103,7 @@ Invitation is backend.Change {
   fn save(self, staff: Staff, edit db: State, edit tx: Tx) {
     member = password_reset.invite(edit tx, @email, members.as_staff(staff), database)
     if db.people.has(member.id) {
-      change_role(staff, edit db, edit tx, member.id, @role)
+      change_role(members.as_staff(staff), edit db, edit tx, member.id, @role)
     } else {
       members.set_role(edit tx, member.id, @role.rank(), members.as_staff(staff), database)
       db.add_to_history(tx, :invitation(Mention { id: member.id, name: @name }, member.name, @role))
@@ -158,8 +159,8 @@ export mutation withdraw(staff: Staff, edit db: State, edit tx: Tx, id: Text) {
 }
 
 export mutation set_role(staff: Staff, edit db: State, edit tx: Tx, id: Text, role: Role) {
-  change_role(staff, edit db, edit tx, id, role)
-  demote_unbacked(staff, edit db, edit tx)
+  change_role(members.as_staff(staff), edit db, edit tx, id, role)
+  demote_unbacked(members.as_staff(staff), edit db, edit tx)
 }
 
 // The invitees who would join as administrators on the word of someone who has been removed as one.
@@ -170,20 +171,32 @@ fn unbacked_ids(db: State, accounts: members.Members) -> List<Text> {
 }
 
 // Call this in each change that may remove an administrator, once that's been done.
-fn demote_unbacked(staff: Staff, edit db: State, edit tx: Tx) {
-  for id in unbacked_ids(db, tx.members) { change_role(staff, edit db, edit tx, id, :owner) }
+fn demote_unbacked(permission: members.Permission, edit db: State, edit tx: Tx) {
+  for id in unbacked_ids(db, tx.members) { change_role(permission, edit db, edit tx, id, :owner) }
 }
 
-fn change_role(staff: Staff, edit db: State, edit tx: Tx, id: Str, role: Role) {
+// An earlier release removed administrators and left their invitees as they were. Nobody is signed
+// in at start-up, so the app gives itself the permission.
+pub fn demote_unbacked_at_start() {
+  if unbacked_ids(database.state(), database.members()).is_empty() { return }
+  database.change(
+    rules.no_caller(),
+    (db, tx) => demote_unbacked(members.allowed_by_app(), edit db, edit tx),
+  )
+}
+
+fn change_role(permission: members.Permission, edit db: State, edit tx: Tx, id: Str, role: Role) {
   claim if succeeds
       and (old tx).members.get(id) is some(member)
       and roles.with_rank(member.role) != role {
-    db.history_event(staff, (old db).history_size(staff))?.change
-      == CompanyChange.role_change((old db).mention(id), roles.with_rank(member.role), role)
+    every staff: Staff {
+      db.history_event(staff, (old db).history_size(staff))?.change
+        == CompanyChange.role_change((old db).mention(id), roles.with_rank(member.role), role)
+    }
   }
 
   earlier_role = tx.members.get(id).map(member => roles.with_rank(member.role))
-  members.set_role(edit tx, id, role.rank(), members.as_staff(staff), database)
+  members.set_role(edit tx, id, role.rank(), permission, database)
   if earlier_role is some(was) and was != role {
     db.add_to_history(tx, :role_change(db.mention(id), was, role))
   }
@@ -204,7 +217,7 @@ export mutation set_disabled(
   }
 
   mark_as_left(edit db, id, is_disabled)
-  demote_unbacked(staff, edit db, edit tx)
+  demote_unbacked(members.as_staff(staff), edit db, edit tx)
 }
 
 fn mark_as_left(edit db: State, id: Str, has_left: Bool) {
