@@ -82,3 +82,32 @@ test "a promise's screen takes no room for all of its versions" {
 
   expect clause == "199" and event_count == 200
 }
+
+// Ann, Bo and Cy hold each of these weekly promises from Monday 10 January 2022, and Ann has said
+// that each Monday to Friday was kept. So every weekend is an overdue gap.
+pub fn with_check_ins(promise_count: Int, weeks: Int, wording: records.Prose = "") -> State {
+  var db = empty_state(), promise = insurance()
+  monday = days.day("2022-01-10")
+  promise.description.wording = wording
+  promise.term = days.Span { first: monday, last: monday + weeks * 7 - 1 }
+  promise.schedule.rhythm = :weekly
+  promise.assignments.clear()
+  for name in ["Ann", "Bo", "Cy"] {
+    db.people.insert(name.lower_ascii(), Person { name })
+    promise.assignments.push(Assignment { id: name, owner_id: name.lower_ascii(), span: promise.term })
+  }
+
+  for number in 0..promise_count {
+    id = number.zero_pad(4)
+    promise.description.title = "Promise {number}"
+    db.promises.insert(id, promise)
+    db.versions.insert((id, "0"), Version { by_id: "ann", at: now, promise })
+    for week in 0..weeks {
+      kept = days.Span { first: monday + week * 7, last: monday + week * 7 + 4 }
+      statement = Statement { author_id: "ann", span: kept, verdict: :kept, note: "", made_at: now }
+      db.statements.insert((id, "1-{week}"), Private(id, statement))
+    }
+  }
+
+  db
+}

@@ -17,7 +17,10 @@ pub fn add_download(edit router: backend.Router) {
     now = Clock.now()
     database.read(request, db => {
       today = db.day_of(now)
-      all = lines(staff, db, today) catch _ { panic("an administrator may see every promise") }
+      all = lines(User.of_staff(staff), db, today) catch _ {
+        panic("an administrator may see every promise")
+      }
+
       sheets.download("timelines-{Date.from_day_number(today)}.csv", sheet_of(all))
     })
   })
@@ -43,14 +46,14 @@ spec fn has_each_past_day(all: [Line], id: Str, promise: Promise, today: Day) ->
   }
 }
 
-fn lines(staff: Staff, db: State, today: Day) -> List<Line> {
+fn lines(user: User, db: State, today: Day) -> List<Line> {
   claim succeeds and every line in result { line.is_true(db, today) }
   claim succeeds
-    and if roles.is_administrator(staff.role) {
+    and if roles.is_administrator(user.role) {
       every id, promise in db.promises.contents() { has_each_past_day(result, id, promise, today) }
     }
 
-  all = dossiers.all(db, User.of_staff(staff), today)
+  all = dossiers.all(db, user, today)
   var found = List<Line>()
   for done, dossier in all {
     invariant every line in found { line.is_true(db, today) }

@@ -1,5 +1,8 @@
+import tasks
+import server/backend { fake_user }
 import server/scenarios { anonymous }
 import ./board { office_with_gaps }
+import ./dossiers { tight, with_check_ins }
 import ./main { play }
 
 with scenarios
@@ -22,4 +25,19 @@ test "the spreadsheet has every past stretch, and is only for administrators" {
     expect office.ann.get("/timelines.csv").status() == 403
     expect anonymous().get("/timelines.csv").status() == 401
   })
+}
+
+// The file is about 50 KB, and with emoji the promises' wording alone is over the limit.
+test "the spreadsheet takes no room for wording, however the stretches are spread" {
+  (promise_count, weeks) = each((1, 260), (20, 13), (130, 2))
+  wordings: List<records.Prose> = ["", "a".repeat(4_000), "😀".repeat(4_000)]
+  sheets = wordings.map(wording => {
+    db = with_check_ins(promise_count, weeks, wording)
+    tasks.isolated(limits: tight, () => {
+      var sheet = sheet_of(lines(fake_user("ann"), db, days.day("2027-03-01")))
+      sheet.take_text()
+    })
+  })
+
+  expect sheets.all(sheet => sheet == sheets[0]) and sheets[0].lines().size == 1 + 520
 }
