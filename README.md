@@ -73,7 +73,7 @@ And these about what it accepts and works out:
 - Accounts, and that someone who is shut out is marked as having left.
 - That no request breaks a rule's check or panics. The search for one can't set a password by a mailed link or join without an invitation, so those two have only their scenes.
 - Screens that are out of date, two people acting at once, lost replies, crashes and failing disks.
-- Size. test/large_board.py gives the built server 100 promises with 10,400 statements, and the board's query took about 20 ms when that was measured. test/long_notes.py gives it 290 MB of notes and a flood of check-ins, test/long_rota.py four years of daily assignments, test/long_history.py 5,000 renames, test/large_handover.py a handover of 1,500 promises with the longest words allowed, which took a quarter of a second, and test/large_round.py 300 owners of 1,500 promises, who were all reminded in under a second. An open screen repeats most of its queries every two seconds.
+- Size. test/large_board.py gives the built server 100 promises with 10,400 statements, and the board's query took about 20 ms when that was measured. test/long_notes.py gives it 290 MB of notes and a flood of check-ins, test/long_wording.py 300 promises with the longest wording, test/long_rota.py four years of daily assignments, test/long_history.py 5,000 renames, test/large_handover.py a handover of 1,500 promises with the longest words allowed, which took a quarter of a second, and test/large_round.py 300 owners of 1,500 promises, who were all reminded in under a second. An open screen repeats most of its queries every two seconds.
 
 Two things grow with no limit. A promise's screen is sent all of that promise's notes, and stops opening at between 100 and 170 MB of them. And each version of a promise repeats all its assignments, so one that's assigned a day at a time takes about 200 MB of the server's memory after four years, and 1 GB after ten.
 

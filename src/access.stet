@@ -24,11 +24,11 @@ fn may_see(user: User, saved: Promise) -> Bool {
   roles.is_administrator(user.role) or saved.is_assigned_to(user.id)
 }
 
-// Every promise that the user may see, with its id, in the order that they were added.
-pub fn promises(db: State, user: User) -> List<(Text, Promise)> {
-  claim result == db.promises.entries().filter(entry => is_entitled(db, user, entry.0))
+// The id of every promise that the user may see, in the order that they were added.
+pub fn promise_ids(db: State, user: User) -> List<Text> {
+  claim result == entitled_ids(db, user)
 
-  db.promises.all().to_list().filter(((_, saved)) => may_see(user, saved))
+  db.promises.all().keys().filter(id => db.promises.read(id, it => may_see(user, it)) == true)
 }
 
 // A promise that's hidden from the user gets the same answer as one that doesn't exist.

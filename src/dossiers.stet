@@ -31,7 +31,54 @@ pub fn one(db: State, user: User, id: Str, today: Day) -> Dossier {
   gather(db, user, id, promise.description.contract, promise, today)
 }
 
+// All that's kept of a promise while a request goes through the others.
+pub data Listing { id: Text, title: Text, contract: Text }
+
+pub spec fn Listing.is_true(self, db: State, user: User) -> Bool {
+  access.is_entitled(db, user, @id)
+    and db.promises.row(@id) is some(promise)
+    and @title == promise.description.title
+    and records.is_same_contract(@contract, promise.description.contract)
+}
+
 // Every promise that the user may see, by contract and then in the order that they were added.
+// Their dossiers together may be more than a request has room for, so `open` one at a time.
+pub fn listings(db: State, user: User) -> List<Listing> {
+  claim every it in result { it.is_true(db, user) }
+  claim is_permutation(result.map(it => it.id), access.entitled_ids(db, user))
+  claim every id, _ in db.promises.contents() {
+    if access.is_entitled(db, user, id) {
+      any it in result { it.id == id }
+    }
+  }
+
+  as_typed = access.promise_ids(db, user).map(id => {
+    db.promises.read(id, it => Listing {
+      id,
+      title: it.description.title,
+      contract: it.description.contract,
+    }) else panic("a walk's keys have rows")
+  })
+
+  names = records.first_spellings(as_typed.map(it => it.contract))
+  var found = as_typed.map(it => Listing {
+    ..it,
+    contract: names.get(records.contract_key(it.contract))
+      else panic("each contract has a first spelling"),
+  })
+
+  prove found.map(it => it.id) == access.entitled_ids(db, user)
+  found.sort_by(it => records.contract_key(it.contract))
+  found
+}
+
+pub fn open(db: State, user: User, listing: Listing, today: Day) -> Dossier {
+  proved require listing.is_true(db, user)
+  claim succeeds and result.id == listing.id and result.is_true(db, today)
+
+  gather(db, user, listing.id, listing.contract, access.promise(db, user, listing.id), today)
+}
+
 pub fn all(db: State, user: User, today: Day) -> List<Dossier> {
   claim succeeds and every dossier in result {
     access.is_entitled(db, user, dossier.id) and dossier.is_true(db, today)
@@ -44,7 +91,7 @@ pub fn all(db: State, user: User, today: Day) -> List<Dossier> {
     }
   }
 
-  gather_each(db, user, access.promises(db, user), today)
+  listings(db, user).map(it => open(db, user, it, today))
 }
 
 // Those of them that a person is assigned to, for any dates.
@@ -53,8 +100,9 @@ pub fn assigned_to(db: State, user: User, person_id: Str, today: Day) -> List<Do
     access.is_entitled(db, user, dossier.id) and dossier.is_true(db, today)
   }
 
-  theirs = access.promises(db, user).filter(((_, promise)) => promise.is_assigned_to(person_id))
-  gather_each(db, user, theirs, today)
+  listings(db, user)
+    .filter(listing => db.promises.read(listing.id, it => it.is_assigned_to(person_id)) == true)
+    .map(it => open(db, user, it, today))
 }
 
 // The gaps that a person held, for their reminder.
@@ -81,25 +129,6 @@ pub fn gaps_held(
   past
     .filter(stretch => stretch.status is :gap and stretch.owner_ids.has(person_id))
     .map(stretch => segment(db, promise, stretch, [], today, is_past: true))
-}
-
-fn gather_each(db: State, user: User, promises: [(Text, Promise)], today: Day) -> List<Dossier> {
-  proved require every (id, promise) in promises {
-    db.promises.row(id) == promise and access.is_entitled(db, user, id)
-  }
-
-  claim succeeds and every dossier in result { dossier.is_true(db, today) }
-  claim succeeds and is_permutation(result.map(it => it.id), promises.map(it => it.0))
-
-  names = records.first_spellings(promises.map(it => Text(it.1.description.contract)))
-  var found = promises.map(((id, promise)) => {
-    contract = names.get(records.contract_key(promise.description.contract))
-      else panic("each contract has a first spelling")
-    gather(db, user, id, contract, promise, today)
-  })
-
-  found.sort_by(dossier => records.contract_key(dossier.promise.description.contract))
-  found
 }
 
 fn gather(db: State, user: User, id: Str, contract: Str, promise: Promise, today: Day) -> Dossier {

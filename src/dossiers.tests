@@ -94,7 +94,11 @@ pub fn with_check_ins(promise_count: Int, weeks: Int, wording: records.Prose = "
   promise.assignments.clear()
   for name in ["Ann", "Bo", "Cy"] {
     db.people.insert(name.lower_ascii(), Person { name })
-    promise.assignments.push(Assignment { id: name, owner_id: name.lower_ascii(), span: promise.term })
+    promise.assignments.push(Assignment {
+      id: name,
+      owner_id: name.lower_ascii(),
+      span: promise.term,
+    })
   }
 
   for number in 0..promise_count {

@@ -65,7 +65,7 @@ export mutation delete(staff: Staff, edit db: State, edit tx: Tx, id: Text, seen
 
 // The contracts that promises are already in, to suggest for the next one.
 export query contracts(_: Staff, db: State) -> List<Text> {
-  names = db.promises.all().values().map(promise => Text(promise.description.contract))
+  names = db.promises.all().map(row => Text(row.value().description.contract))
   records.first_spellings(names).values().sorted()
 }
 

@@ -6,9 +6,9 @@ import server/sheets
 import server/verbs { Verbs }
 import ../share/days { Day }
 import ../share/segments { Segment }
-import ./dossiers { Dossier }
+import ./access
+import ./dossiers { Dossier, Listing }
 import ./records { Description, Promise }
-import ./roles
 import ./state { database, State }
 import ./truth
 
@@ -17,22 +17,23 @@ pub fn add_download(edit router: backend.Router) {
     now = Clock.now()
     database.read(request, db => {
       today = db.day_of(now)
-      all = lines(User.of_staff(staff), db, today) catch _ {
+      sheet = sheet_of(User.of_staff(staff), db, today) catch _ {
         panic("an administrator may see every promise")
       }
 
-      sheets.download("timelines-{Date.from_day_number(today)}.csv", sheet_of(all))
+      sheets.download("timelines-{Date.from_day_number(today)}.csv", sheet)
     })
   })
 }
 
 // One row of the sheet.
-data Line { promise_id: Text, contract: Text, description: Description, segment: Segment }
+data Line { promise_id: Text, contract: Text, clause: Text, title: Text, segment: Segment }
 
 spec fn Line.is_true(self, db: State, today: Day) -> Bool {
   db.promises.row(@promise_id) is some(promise)
     and records.is_same_contract(@contract, promise.description.contract)
-    and @description == promise.description
+    and @clause == promise.description.clause
+    and @title == promise.description.title
     and promise.term.contains(@segment.span)
     and @segment.span.last < today
     and truth.is_true(db, @promise_id, promise, today, @segment)
@@ -46,40 +47,39 @@ spec fn has_each_past_day(all: [Line], id: Str, promise: Promise, today: Day) ->
   }
 }
 
-fn lines(user: User, db: State, today: Day) -> List<Line> {
+fn past_of(user: User, db: State, listing: Listing, today: Day) -> List<Line> {
+  proved require listing.is_true(db, user)
   claim succeeds and every line in result { line.is_true(db, today) }
   claim succeeds
-    and if roles.is_administrator(user.role) {
-      every id, promise in db.promises.contents() { has_each_past_day(result, id, promise, today) }
-    }
+    and db.promises.row(listing.id) is some(promise)
+    and has_each_past_day(result, listing.id, promise, today)
 
-  all = dossiers.all(db, user, today)
-  var found = List<Line>()
-  for done, dossier in all {
-    invariant every line in found { line.is_true(db, today) }
-    invariant every it in all[..done] { has_each_past_day(found, it.id, it.promise, today) }
-
-    more = lines_of(dossier)
-    proof are_faithful(more, dossier, db, today)
-    found.append(more)
-  }
-
-  found
+  dossier = dossiers.open(db, user, listing, today)
+  lines = lines_of(dossier)
+  proof are_faithful(lines, dossier, db, today)
+  lines
 }
 
 fn lines_of(dossier: Dossier) -> List<Line> {
   claim are_from(result, dossier)
 
-  description = dossier.promise.description
+  Description { clause, title, .. } = dossier.promise.description
   dossier.segments.filter(segment => segment.kind.is_past()).map(segment => Line {
     promise_id: dossier.id,
     contract: dossier.contract,
-    description,
+    clause,
+    title,
     segment,
   })
 }
 
-fn sheet_of(all: [Line]) -> csv.Writer {
+fn sheet_of(user: User, db: State, today: Day) -> csv.Writer {
+  claim succeeds and every id, promise in db.promises.contents() {
+    if access.is_entitled(db, user, id) {
+      any write(_, lines) returned _ { has_each_past_day(lines, id, promise, today) }
+    }
+  }
+
   var sheet = csv.Writer.for_people(',', [:words, :words, :words])
   sheet.write_row([
     "Contract",
@@ -93,13 +93,25 @@ fn sheet_of(all: [Line]) -> csv.Writer {
     "Days kept under earlier words",
     "Days overdue",
   ])
-  for line in all { sheet.write_row(line.cells()) }
+  listings = dossiers.listings(db, user)
+  for done, listing in listings {
+    invariant every it in listings[..done] {
+      db.promises.row(it.id) is some(promise)
+        and any write(_, lines) returned _ { has_each_past_day(lines, it.id, promise, today) }
+    }
+
+    write(edit sheet, past_of(user, db, listing, today))
+  }
 
   sheet
 }
 
+fn write(edit sheet: csv.Writer, lines: [Line]) {
+  for line in lines { sheet.write_row(line.cells()) }
+}
+
 fn Line.cells(self) -> List<Text> {
-  claim result.size == 10 and result[0] == @contract and result[2] == @description.title
+  claim result.size == 10 and result[0] == @contract and result[2] == @title
   claim Date.parse(result[3])?.day_number() == @segment.span.first
   claim Date.parse(result[4])?.day_number() == @segment.span.last
   claim result[5].to_int() == @segment.span.last - @segment.span.first + 1
@@ -108,11 +120,11 @@ fn Line.cells(self) -> List<Text> {
   claim result[9].to_int() == @segment.timing.overdue_days
 
   // The sign keeps a spreadsheet from reading clause 7.10 as the number 7.1.
-  clause: Text = if @description.clause.is_blank() { "" } else { "§{@description.clause}" }
+  clause: Text = if @clause.is_blank() { "" } else { "§{@clause}" }
   [
     @contract,
     clause,
-    @description.title,
+    @title,
     "{Date.from_day_number(@segment.span.first)}",
     "{Date.from_day_number(@segment.span.last)}",
     "{@segment.span.day_count()}",
@@ -129,7 +141,8 @@ spec fn are_from(all: [Line], dossier: Dossier) -> Bool {
   (every line in all {
     line.promise_id == dossier.id
       and line.contract == dossier.contract
-      and line.description == dossier.promise.description
+      and line.clause == dossier.promise.description.clause
+      and line.title == dossier.promise.description.title
       and line.segment.kind.is_past()
       and dossier.segments.has(line.segment)
   })

@@ -34,7 +34,7 @@ test "the spreadsheet takes no room for wording, however the stretches are sprea
   sheets = wordings.map(wording => {
     db = with_check_ins(promise_count, weeks, wording)
     tasks.isolated(limits: tight, () => {
-      var sheet = sheet_of(lines(fake_user("ann"), db, days.day("2027-03-01")))
+      var sheet = sheet_of(fake_user("ann"), db, days.day("2027-03-01"))
       sheet.take_text()
     })
   })
