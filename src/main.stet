@@ -42,11 +42,13 @@ claim never uses backlogs.of_owner except [
 // Every other change to an account takes an administrator's permission.
 claim never uses members.allowed_by_app except [people.demote_unbacked_at_start]
 
-fn main() {
+fn main() { serve(routes.config()) }
+
+fn serve(http_config: http.Config) {
   system.private_file_modes()  // so that this machine's other users can't read what it saves
   host = settings.host("HOST") else "127.0.0.1"
   port = settings.port("PORT") else 8080
-  routes.config().validate(host)  // so that a bad setting stops it before it upgrades the data
+  http_config.validate(host)  // so that a bad setting stops it before it upgrades the data
   var page = built_page.load()
   with saved_state.Store = database.open(state.store_options) {
     // After a deploy, a returning visitor then downloads only what has changed in the scripts.
@@ -60,7 +62,7 @@ fn main() {
       http.serve(
         host,
         port,
-        routes.config(),
+        http_config,
         routes.identify,
         backend.error_response,
         store: database.upkeep(),

@@ -4,16 +4,26 @@ import server/scenarios
 import ./account { joined }  // so that stet eval has it
 
 // Starts the server and runs a scene. Put any settings that the server needs here, as in "LIMIT=5".
-pub fn play(scene: fn()) {
-  settings: [Str] = [
+pub fn play(scene: fn()) { scenarios.run(main, settings: usual_settings(), scene) }
+
+// The same, with so little memory for each request that a few hundred stretches are too many.
+pub fn play_cramped(scene: fn()) {
+  scenarios.run(cramped_main, settings: usual_settings(), scene)
+}
+
+fn cramped_main() -> u8 {
+  serve(http.Config { ..routes.config(), memory: 1 << 20 }) catch _ { return 1 }
+  0
+}
+
+fn usual_settings() -> List<Text> {
+  [
     "ADMIN_EMAIL=admin@example.com",
     "ADMIN_PASSWORD=a-password",
     "SMTP={scenarios.mail_relay_address("smtp")}",
     "MAIL_FROM=app@example.com",
     "SITE_URL=https://app.example",
   ]
-
-  scenarios.run(main, settings: settings, scene)
 }
 
 test "a server with no settings starts, and says how to add its administrator"
