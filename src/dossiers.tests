@@ -115,3 +115,19 @@ pub fn with_check_ins(promise_count: Int, weeks: Int, wording: records.Prose = "
 
   db
 }
+
+// A request has room here for a page of timelines, and for a few numbers about every other promise.
+pub const room_for_a_page = tasks.Limits { memory: 6 << 20 }
+
+// Each has 6,000 gaps. They're given by the number of promises, and the weeks of each.
+pub const large_companies: [(Int, Int)] = [(200, 30), (1_000, 6)]
+
+test "no screen takes room for every promise's timeline, or miscounts a day" {
+  (promise_count, weeks) = each(large_companies)
+  (db, ann) = (with_check_ins(promise_count, weeks, each("", "😀".repeat(4_000))), fake_user("ann"))
+  tasks.isolated(limits: room_for_a_page, () => {
+    expect not board.get(ann, db, now).contracts.is_empty()
+    expect duties.worklist(ann, db, now).days_waiting == 12_000
+    expect duties.days_waiting(ann, db, now) == 12_000
+  })
+}
