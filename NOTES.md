@@ -11,6 +11,7 @@ There are none.
 - An **administrator** sees every promise and every gap. Only administrators change promises, owners, people and the company's settings.
 - An administrator can be an owner too, and has no more right to make a statement than any other owner.
 - Nobody joins as an administrator on the word of someone who has since been removed as one. When an administrator is marked as having left or made an owner, every invitee who hasn't accepted, and whom they last made an administrator, becomes an owner at once.
+- Anyone who is signed in can open their account and sign out, even if their timelines are too large to work out. The header then has no badge, and a screen that fails offers both.
 
 ### Names
 - Nobody is given a name that someone else has, ignoring case and spacing, or the name "Nobody". People who have left or are only invited count, but a canceled invitation frees its name.

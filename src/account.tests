@@ -6,7 +6,6 @@ import server/scenarios {
   Checkpoint, Reply, TestClient, anonymous, as_user, becomes_true, checkpoint, last_as_reply,
 }
 import ../share/days { Span, span }
-import ./board
 import ./duties
 import ./main { play, play_cramped }
 import ./owners { open_office }

@@ -2,6 +2,7 @@
 // import that file here.
 import calls { CallError }
 import site
+import ../../src/account
 import ./layout { Lobby }
 import ./account_screen
 import ./board_screen
@@ -25,6 +26,19 @@ view ErrorPage(error: CallError) at else in Lobby {
     <Welcome/>
   } else {
     <h1>{error.message}</h1>
-    <a href="/">"Go to the board"</a>
+    <WaysOut/>
   }
+}
+
+// The board may be what has failed, so it can't be the only way on.
+view WaysOut() {
+  live me = Server.account.me()
+
+  <div class="row">
+    <a href="/">"Go to the board"</a>
+    if @me is not none {
+      <a href="/account">"Your account"</a>
+      <button class="link" on.click={Server.sign_out("/")}>"Sign out"</button>
+    }
+  </div>
 }

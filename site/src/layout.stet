@@ -31,7 +31,10 @@ pub view Lobby(children: view()) in Layout { <main class="flow narrow">children(
 // Goes around the screens that need an account.
 pub view Shell(children: view()) in Layout {
   live me = await Server.account.me()
-  live waiting = await Server.duties.days_waiting()
+
+  // This isn't awaited, so that someone with more timelines than a request can go through still
+  // gets their account and the menu to sign out.
+  live waiting = Server.duties.days_waiting()
 
   task live { await Server.follow_changes() }
 
@@ -43,9 +46,9 @@ pub view Shell(children: view()) in Layout {
         <a href="/check-in" aria-current={current("check-in")}>
           <Icon name={icons.pen_line}/>
           "Check in"
-          if @waiting > 0 {
+          if @waiting is some(waiting) and waiting > 0 {
             <span class="badge warning" data-tip="Days to answer for">
-              "{@waiting.with_commas()}"
+              "{waiting.with_commas()}"
             </span>
           }
         </a>
