@@ -70,33 +70,8 @@ pub fn Segment.not_due_yet(self) -> Span? {
   days.span_of(@span.first + @timing.overdue_days + @timing.due_days, @span.last)
 }
 
-pub fn days_of(timeline: [Segment], counts: fn(Kind) -> Bool) -> Int {
-  timeline.filter(segment => counts(segment.kind)).sum(segment => segment.span.day_count())
-}
-
-pub fn overdue_days(timeline: [Segment]) -> Int {
-  timeline.sum(segment => Int(segment.timing.overdue_days))
-}
-
 pub fn lateness_text(overdue: Int, due: Int) -> Text {
   "{days.count_text(overdue)} overdue and {due.with_commas()} due"
-}
-
-// Says how many days are kept under earlier words, if there are any.
-pub fn rewording_text(timeline: [Segment]) -> Text? {
-  day_count = timeline.sum(segment => segment.reworded_days)
-  if day_count == 0 { none } else { "{days.count_text(day_count)} kept under earlier words" }
-}
-
-// This rounds down, so that 100% means every single day. It's none if no day has passed.
-pub fn percent_kept(timeline: [Segment]) -> Int? {
-  claim (result is none) == every segment in timeline { not segment.kind.is_past() }
-  claim if result is some(percent) {
-    (percent == 100) == every segment in timeline { segment.kind is :kept | :upcoming | :vacant }
-  }
-
-  past_days = days_of(timeline, kind => kind.is_past())
-  if past_days == 0 { none } else { days_of(timeline, kind => kind is :kept) * 100 / past_days }
 }
 
 // Widens days that have no owner to all such days on either side, which may run on past today.

@@ -4,6 +4,7 @@ import server/private_rows { Private }
 import server/scenarios { move_clock }
 import ../share/days { day, span }
 import ../share/schedules { Grace, Schedule }
+import ../share/totals { Totals }
 import ./backlogs
 import ./board
 import ./duties
@@ -114,7 +115,7 @@ test "a gap that nobody can answer for is overdue at once, whatever the rhythm" 
     expect gaps(office) == [unowned, "3 Jan – 28 Feb 2027: 57, 0, none"]
     reschedule(office, :no_rhythm)
     office.admin.send(Server.people.set_disabled(office.ann_id, false))
-    expect segments.overdue_days(office.view().segments) == 2
+    expect Totals(office.view().segments).overdue_days == 2
   })
 }
 

@@ -3,6 +3,7 @@ import test_tabs { css }
 import server/scenarios { TestClient, anonymous, kill, start }
 import ../share/days { Span, span }
 import ../share/schedules { Grace, Rhythm }
+import ../share/totals { Totals }
 import ./account { signed_in }
 import ./board
 import ./history
@@ -12,7 +13,6 @@ import ./people { invited }
 import ./records { Title }
 import ./statements { say, statement_call }
 import ./findings
-import ../share/segments
 
 with scenarios, test_tabs
 
@@ -284,7 +284,7 @@ test "each change of rhythm is in the history, and none is a rewording" {
     scenarios.wait(each(0s, 5s))
     tab.click("Put on the record")
     expect office.view().statements.map(it => it.is_reworded_since) == [false, false]
-    expect segments.rewording_text(office.view().segments) is none
+    expect Totals(office.view().segments).rewording_text() is none
   })
 }
 

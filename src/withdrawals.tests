@@ -2,7 +2,7 @@ import tasks
 import test_tabs { css }
 import server/scenarios
 import ../share/days { span }
-import ../share/segments { percent_kept }
+import ../share/totals { Totals }
 import ./board { marks, office_with_gaps }
 import ./main { play }
 import ./owners { Office, march, march_office, open_office }
@@ -84,13 +84,13 @@ test "an administrator who has vouched for a breach's days leaves its withdrawal
     expect dee.send(withdrawal_call(office, 0)) fails e
       and e.message
         == "You've said that 10 Mar 2026 was kept, so it takes another administrator to withdraw this breach."
-    expect percent_kept(office.view().segments) == 90
+    expect Totals(office.view().segments).percent_kept() == 90
 
     button = "Withdraw broken, 10–12 Mar 2026"
     expect not office.open_promise(dee).is_visible(button)
     expect office.open_promise(eve).is_visible(button)
     eve.send(withdrawal_call(office, 0))
-    expect percent_kept(office.view().segments) == 100
+    expect Totals(office.view().segments).percent_kept() == 100
   })
 }
 
@@ -117,13 +117,13 @@ test "whoever withdrew a breach can't vouch for its days, though another owner c
 
     say(office, dee, :kept, march(1, 9))
     say(office, dee, :kept, march(13, 31))
-    expect percent_kept(office.view().segments) == 90
+    expect Totals(office.view().segments).percent_kept() == 90
     expect office.view().segments.filter(it => it.kind.is_gap()).map(it => it.text())
       == ["10–12 Mar 2026 · Gap: no statement · Ann and Dee"]
 
     say(office, dee, :unknown, march(10, 12))
     say(office, office.ann, :kept, march(10, 12))
-    expect percent_kept(office.view().segments) == 100
+    expect Totals(office.view().segments).percent_kept() == 100
     say(office, dee, :broken, march(10, 12))
   })
 }
@@ -140,7 +140,7 @@ test "when someone's “kept” races their withdrawal of a breach, exactly one 
 
       is_said = replies[0].status() == 200
       expect replies.map(reply => reply.status()) == if is_said { [200, 403] } else { [403, 200] }
-      expect percent_kept(office.view().segments) == if is_said { 90 } else { 0 }
+      expect Totals(office.view().segments).percent_kept() == if is_said { 90 } else { 0 }
     })
   })
 }

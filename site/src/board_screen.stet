@@ -2,7 +2,8 @@
 import icons { Icon }
 import text_search
 import ../../share/days { Day }
-import ../../share/segments { days_of }
+import ../../share/segments
+import ../../share/totals { Totals }
 import ../../src/account
 import ../../src/board { Board, BoardRow, Contract }
 import ../../src/duties
@@ -65,7 +66,7 @@ view Timelines(board: Board, edit zoom: Zoom, edit search: Text) {
   live scale = Scale(@zoom, @rows.map(row => row.term.first).min() else board.today, board.today)
   live found = board.contracts.filter_map(contract => matching(contract, @search))
 
-  <Figures timeline={@rows.flat_map(row => row.segments)}/>
+  <Figures totals={Totals(@rows.flat_map(row => row.segments))}/>
   <div class="row toolbar">
     <input
       type="search"
@@ -97,10 +98,11 @@ fn matching(contract: Contract, search: Str) -> Contract? {
 }
 
 view PromiseLane(row: BoardRow, scale: Scale) {
-  live gap_days = days_of(row.segments, kind => kind.is_gap())
-  live overdue_days = segments.overdue_days(row.segments)
-  live broken_days = days_of(row.segments, kind => kind is :broken)
-  live unknown_days = days_of(row.segments, kind => kind is :unknown)
+  live totals = Totals(row.segments)
+  live gap_days = @totals.gap_days()
+  live overdue_days = @totals.overdue_days
+  live broken_days = @totals.broken.day_count
+  live unknown_days = @totals.unknown.day_count
 
   <div class="lane">
     <div class="lane-name">
@@ -123,7 +125,7 @@ view PromiseLane(row: BoardRow, scale: Scale) {
       if @unknown_days > 0 {
         <span class="badge">"{days.count_text(@unknown_days)} unknown"</span>
       }
-      if segments.rewording_text(row.segments) is some(warning) {
+      if @totals.rewording_text() is some(warning) {
         <span class="badge warning reworded">{warning}</span>
       }
     </div>

@@ -1,6 +1,7 @@
 // One promise: its timeline, the statements that it's joined from, and its owners.
 import time { Date }
 import ../../share/days { Span }
+import ../../share/totals { Totals }
 import ../../src/history
 import ../../src/promise_view
 import ../../src/records { Description }
@@ -42,7 +43,7 @@ view PromiseScreen(
   if not @description.wording.is_blank() {
     <blockquote class="prose">{@description.wording}</blockquote>
   }
-  <Figures timeline={@promise.segments}/>
+  <Figures totals={Totals(@promise.segments)}/>
   <PromiseChart promise={@promise} zoom={edit @zoom} day={@day?.day_number()}/>
   <div class="columns">
     <StatementList promise={@promise} day={edit @day}/>
