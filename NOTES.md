@@ -67,6 +67,7 @@ There are none.
 - Today is the company's, in a time zone that an administrator sets. It's UTC until they do.
 - An unknown day isn't a gap, and isn't vouched for. Administrators get a list of such days.
 - "Vouched for" is the share of past days that show as kept, rounded down, so 100% means every day. The totals count the whole term, whichever days are drawn or searched for.
+- The board has 25 promises to a page. Its totals and its scale are those of every promise, and its search looks through them all and starts again at the first page.
 - An owner can still speak for their old days after a handover, and can speak for a day again, as when they find a breach later.
 - Two people can own a promise on the same day. Either may speak for it, and a gap on it names both.
 - An owner can be assigned to days that have passed. The promise's history shows who did that, and when.

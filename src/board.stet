@@ -1,16 +1,31 @@
-// The board, which has the timeline of every promise that a user may see.
+// The board, which has the timeline of every promise that a user may see, a page at a time.
+import text_search
 import server/backend { Now, User }
 import ../share/days { Day, Span }
+import ../share/paging
 import ../share/segments { Segment }
+import ../share/totals { Totals }
 import ./access
-import ./dossiers { Dossier }
+import ./dossiers { Dossier, Listing }
 import ./records
 import ./state { State }
 import ./truth
 
 pub data BoardRow { key id: Text, title: Text, term: Span, segments: List<Segment> }
 pub data Contract { key name: Text, rows: List<BoardRow> }
-pub data Board { today: Day, contracts: List<Contract> }
+
+// `totals` and `first_day` are of every promise, whatever is searched for. The latter is none if
+// there aren't any.
+pub data Board {
+  today: Day,
+  totals: Totals,
+  first_day: Day?,
+  contracts: List<Contract>,
+  page: Size,
+  page_count: Size,
+}
+
+const page_size = 25
 
 spec fn BoardRow.is_true(self, db: State, user: User, today: Day) -> Bool {
   access.is_entitled(db, user, @id)
@@ -26,20 +41,58 @@ spec fn has_row(contracts: [Contract], id: Str) -> Bool {
   }
 }
 
-export query get(user: User, db: State, now: Now) -> Board {
+export query get(user: User, db: State, now: Now, search: Text = "", page: Int = 1) -> Board {
   claim succeeds and result.today == db.day_of(now)
-  claim succeeds and every id, _ in db.promises.contents() {
-    if access.is_entitled(db, user, id) { has_row(result.contracts, id) }
-  }
-
   claim succeeds and every contract in result.contracts {
     every row in contract.rows { row.is_true(db, user, result.today) }
   }
 
-  claim succeeds and result.contracts.sum(it => it.rows.size) == access.entitled_ids(db, user).size
+  // With no search, each promise is on its page, which is among those offered and has no others.
+  spec listings = dossiers.listings(db, user)
+  claim succeeds and every at, listing in listings {
+    if search == "" and at / page_size + 1 == page {
+      page <= result.page_count
+        and has_row(result.contracts, listing.id)
+        and result.contracts.sum(it => it.rows.size)
+          == min(page_size, listings.size - (page - 1) * page_size)
+    }
+  }
 
   today = db.day_of(now)
-  Board { today, contracts: by_contract(dossiers.all(db, user, today)) }
+  all = dossiers.listings(db, user).map(it => Summary(db, user, it, today, search))
+  var sum = Totals {}
+  for it in all { sum = sum.plus(it.totals) }
+
+  shown = paging.page_of(all.filter(it => it.is_match), page_size, page)
+  Board {
+    today,
+    totals: sum,
+    first_day: all.map(it => it.first_day).min(),
+    contracts: by_contract(shown.items.map(it => dossiers.open(db, user, it.listing, today))),
+    page: shown.number,
+    page_count: shown.count,
+  }
+}
+
+// What's needed of a promise, whichever page it's on.
+data Summary { listing: Listing, totals: Totals, first_day: Day, is_match: Bool }
+
+fn Summary.new(db: State, user: User, listing: Listing, today: Day, search: Str) -> Summary {
+  proved require listing.is_true(db, user)
+  claim succeeds and result.listing == listing and (result.is_match or search != "")
+
+  dossier = dossiers.open(db, user, listing, today)
+  Summary {
+    listing,
+    totals: Totals(dossier.segments),
+    first_day: dossier.promise.term.first,
+    is_match: search == "" or text_search.contains(searched_text(dossier), search),
+  }
+}
+
+fn searched_text(dossier: Dossier) -> Text {
+  owners = dossier.segments.flat_map(segment => segment.owners.map(owner => owner.name))
+  "{dossier.contract} {dossier.promise.description.title} {owners.join(" ")}"
 }
 
 fn by_contract(all: [Dossier]) -> List<Contract> {

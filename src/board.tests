@@ -5,7 +5,7 @@ import ../share/days { span }
 import ./account { signed_in }
 import ./findings
 import ./main { play }
-import ./owners { Office, open_office }
+import ./owners { Office, empty_office, open_office }
 import ./people { invited }
 import ./promises { add_promise, details }
 import ./statements { say }
@@ -161,6 +161,47 @@ test "the totals count every promise's whole term, whatever is drawn or searched
     tab.type("Search", each("", "heat", "insured"))
     expect tab.texts(css(".stats dd"))[..6]
       == ["47%", "43 of 90 days so far", "10 days", "in 2 stretches", "32 days", "in 2 stretches"]
+  })
+}
+
+// Ann holds all 27 from 1 February. Bo shares the last, which began two months sooner with no
+// owner.
+pub fn office_with_pages() -> Office {
+  var office = empty_office()
+  for number in 1..=27 {
+    first = if number == 27 { "2026-12-01" } else { "2027-02-01" }
+    office.promise_id = add_promise(office.admin, "Site {number}", span(first))
+    office.assign(office.ann_id, span("2027-02-01"))
+  }
+
+  office.assign(office.bo_id, span("2027-02-01"))
+  office
+}
+
+pub fn turn_to(tab: BrowserTab, page: Int) { tab.click(css("#pages button", text: "{page}")) }
+
+test "a long board comes in pages, and its totals, its scale and its search cover them all" {
+  play(() => {
+    office = office_with_pages()
+    tab = each(office.admin, office.ann).open_tab("/?zoom=all_time")
+    figures = tab.texts(css(".stats dd"))
+    expect figures[..6]
+      == ["0%", "0 of 818 days so far", "756 days", "in 27 stretches", "62 days", "in 1 stretch"]
+    expect tab.texts(css(".lane-name a")) == List.filled_by(25, i => Text("Site {i + 1}"))
+    expect tab.texts(css(".tick"))[0] == "Dec"
+
+    turn_to(tab, 2)
+    expect tab.texts(css(".chart h2, .lane-name a")) == ["Depot lease", "Site 26", "Site 27"]
+    expect tab.texts(css(".stats dd")) == figures
+
+    tab.type("Search", "site")
+    expect tab.count(css(".lane-name a")) == 25
+    tab.type("Search", "BO")
+    expect tab.texts(css(".lane-name a")) == ["Site 27"] and tab.count(css("#pages")) == 0
+    expect tab.texts(css(".stats dd")) == figures
+
+    tab.visit(each("/?page=9", "/?page=9007199254740991"))
+    expect tab.texts(css(".lane-name a")) == ["Site 26", "Site 27"]
   })
 }
 

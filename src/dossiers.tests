@@ -4,6 +4,7 @@ import tasks
 import server/backend { fake_user }
 import server/private_rows { Private }
 import ../share/days { span }
+import ../share/totals
 import ./board
 import ./duties
 import ./history
@@ -126,7 +127,10 @@ test "no screen takes room for every promise's timeline, or miscounts a day" {
   (promise_count, weeks) = each(large_companies)
   (db, ann) = (with_check_ins(promise_count, weeks, each("", "😀".repeat(4_000))), fake_user("ann"))
   tasks.isolated(limits: room_for_a_page, () => {
-    expect not board.get(ann, db, now).contracts.is_empty()
+    shown = board.get(ann, db, now, each("", "bo"), 2)
+    expect shown.page_count == promise_count / 25 and shown.contracts[0].rows[0].title == "Promise 25"
+    expect shown.totals.unanswered == totals.Tally { day_count: 12_000, stretch_count: 6_000 }
+    expect shown.totals.overdue_days == 12_000 and shown.totals.percent_kept() == 71
     expect duties.worklist(ann, db, now).days_waiting == 12_000
     expect duties.days_waiting(ann, db, now) == 12_000
   })

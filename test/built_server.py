@@ -31,6 +31,12 @@ def timed(export, **arguments):
     return result
 
 
+def board_rows():
+    """Gives those of every page."""
+    pages = [call("board/get", page=page + 1) for page in range(timed("board/get")["page_count"])]
+    return [row for page in pages for contract in page["contracts"] for row in contract["rows"]]
+
+
 def day(offset):
     return str(START + timedelta(days=offset))
 

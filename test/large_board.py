@@ -6,7 +6,7 @@ short, so the answer is known. It prints how long each screen's query takes.
 """
 from concurrent.futures import ThreadPoolExecutor
 
-from built_server import call, day, running, timed
+from built_server import board_rows, call, day, running, timed
 
 PROMISES, WEEKS = 100, 104
 
@@ -30,5 +30,5 @@ with running() as owner_id:
     gap_count = PROMISES * len(range(0, WEEKS, 10))
     assert [finding["day_count"] for finding in timed("findings/list")] == [1] * gap_count
     assert timed("duties/days_waiting") == gap_count
-    assert sum(len(contract["rows"]) for contract in timed("board/get")["contracts"]) == PROMISES
+    assert sorted(row["id"] for row in board_rows()) == sorted(ids)
     assert len(timed("promise_view/get", id=ids[0])["statements"]) == WEEKS

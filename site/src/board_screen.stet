@@ -1,21 +1,25 @@
 // The board, which has the timeline of every promise that the user may see.
 import icons { Icon }
-import text_search
 import ../../share/days { Day }
 import ../../share/segments
 import ../../share/totals { Totals }
 import ../../src/account
-import ../../src/board { Board, BoardRow, Contract }
+import ../../src/board { Board, BoardRow }
 import ../../src/duties
 import ./drawing { Axis, Legend, Strip, ZoomPicker }
 import ./figures { Figures }
 import ./layout { Shell }
+import ./paged { Paged }
 import ./promise_forms { NewPromiseDialog }
 import ./scale { Scale, Zoom }
 
-view BoardScreen(edit zoom: Zoom = :year, edit search: Text = "") at "/" in Shell {
+view BoardScreen(
+  edit zoom: Zoom = :year,
+  edit search: Text = "",
+  edit page: Int = 1,
+) at "/" in Shell {
   live me = await Server.account.me()
-  live board = await Server.board.get()
+  live board = await Server.board.get(@search, @page)
   live waiting = await Server.duties.days_waiting()
   var is_adding = false
 
@@ -40,8 +44,14 @@ view BoardScreen(edit zoom: Zoom = :year, edit search: Text = "") at "/" in Shel
       <a class="button primary end" href="/check-in">"Check in now"</a>
     </div>
   }
-  if not @board.contracts.is_empty() {
-    <Timelines board={@board} zoom={edit @zoom} search={edit @search}/>
+  if @board.first_day is some(first_day) {
+    <Timelines
+      board={@board}
+      first_day={first_day}
+      zoom={edit @zoom}
+      search={edit @search}
+      page={edit @page}
+    />
   } else if @me.is_administrator {
     <FirstSteps/>
   } else {
@@ -61,40 +71,31 @@ view FirstSteps() {
   </div>
 }
 
-view Timelines(board: Board, edit zoom: Zoom, edit search: Text) {
-  live rows = board.contracts.flat_map(contract => contract.rows)
-  live scale = Scale(@zoom, @rows.map(row => row.term.first).min() else board.today, board.today)
-  live found = board.contracts.filter_map(contract => matching(contract, @search))
+view Timelines(board: Board, first_day: Day, edit zoom: Zoom, edit search: Text, edit page: Int) {
+  live scale = Scale(@zoom, first_day, board.today)
 
-  <Figures totals={Totals(@rows.flat_map(row => row.segments))}/>
+  <Figures totals={board.totals}/>
   <div class="row toolbar">
     <input
       type="search"
       aria-label="Search"
       placeholder="Find a promise, contract or owner"
       value={edit @search}
+      on.input={@page = 1}
     />
     <div class="end"><ZoomPicker zoom={edit @zoom}/></div>
   </div>
-  <div class="card chart">
-    <Legend/>
-    <div class="lane axis-lane"><Axis scale={@scale}/></div>
-    for contract in @found {
-      <h2>{contract.name}</h2>
-      for row in contract.rows { <PromiseLane row={row} scale={@scale}/> }
-    }
-    if @found.is_empty() { <p class="empty">"No promise matches that search."</p> }
-  </div>
-}
-
-// The contract with only the promises that match, or none if there aren't any.
-fn matching(contract: Contract, search: Str) -> Contract? {
-  rows = contract.rows.filter(row => {
-    owners = row.segments.flat_map(segment => segment.owners).map(owner => owner.name)
-    text_search.contains("{contract.name} {row.title} {owners.join(" ")}", search)
-  })
-
-  if rows.is_empty() { none } else { Contract { name: contract.name, rows } }
+  <Paged number={board.page} count={board.page_count} on.change={@page = value}>
+    <div class="card chart">
+      <Legend/>
+      <div class="lane axis-lane"><Axis scale={@scale}/></div>
+      for contract in board.contracts {
+        <h2>{contract.name}</h2>
+        for row in contract.rows { <PromiseLane row={row} scale={@scale}/> }
+      }
+      if board.contracts.is_empty() { <p class="empty">"No promise matches that search."</p> }
+    </div>
+  </Paged>
 }
 
 view PromiseLane(row: BoardRow, scale: Scale) {

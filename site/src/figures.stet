@@ -8,7 +8,9 @@ pub view Figures(totals: Totals) {
     <div>
       <dt><span class="swatch kind-kept"></span>"Vouched for"</dt>
       <dd>{totals.percent_kept().map(percent => "{percent}%") else "–"}</dd>
-      <dd>"{totals.kept.day_count.with_commas()} of {days.count_text(totals.past_days())} so far"</dd>
+      <dd>
+        "{totals.kept.day_count.with_commas()} of {days.count_text(totals.past_days())} so far"
+      </dd>
       if totals.rewording_text() is some(warning) { <dd class="warning">{warning}</dd> }
     </div>
     <Figure kind={:unanswered} tally={totals.unanswered}/>
