@@ -115,7 +115,7 @@ There are none.
 - A gap with no owner, or only owners who have left, is overdue at once and has no deadline, whatever the rhythm. Any other gap of a promise with no rhythm is none of the three.
 - Deadlines split no stretch. Each row in the list of gaps gives its overdue days and earliest deadline, and the list can be filtered to rows with overdue days.
 - The board's total, its rows, the promise's screen and the spreadsheet's last column count overdue days. The promise's screen gives the rhythm and grace.
-- The check-in screen says which days are overdue, due (and by when) or not due yet. Promises with overdue days come first, then those with due ones, then any others with gaps.
+- The check-in screen says which days are overdue, due (and by when) or not due yet. Promises with overdue days come first, then those with due ones, then any others with gaps. There are 10 to a page, and its heading counts the days of them all.
 - An owner's "days to answer for" are their gaps, apart from those that aren't due yet. The badge in the header, the board's banner and the check-in screen's heading count them. The heading gives the days not due yet beside that.
 
 ### Sending reminders

@@ -94,17 +94,6 @@ pub fn all(db: State, user: User, today: Day) -> List<Dossier> {
   listings(db, user).map(it => open(db, user, it, today))
 }
 
-// Those of them that a person is assigned to, for any dates.
-pub fn assigned_to(db: State, user: User, person_id: Str, today: Day) -> List<Dossier> {
-  claim succeeds and every dossier in result {
-    access.is_entitled(db, user, dossier.id) and dossier.is_true(db, today)
-  }
-
-  listings(db, user)
-    .filter(listing => db.promises.read(listing.id, it => it.is_assigned_to(person_id)) == true)
-    .map(it => open(db, user, it, today))
-}
-
 // The gaps that a person held, for their reminder.
 pub fn gaps_held(
   db: State,

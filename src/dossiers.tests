@@ -47,12 +47,13 @@ pub fn with_long_notes(promise_count: Int, verdict: Verdict, is_withdrawn: Bool)
 test "working out timelines takes no room for notes" {
   (promise_count, is_withdrawn) = (each(1, 40), each(false, true))
   db = with_long_notes(promise_count, each(:kept, :broken, :unknown), is_withdrawn)
-  (rows, waiting) = tasks.isolated(limits: tight, () => {
+  (day_count, waiting) = tasks.isolated(limits: tight, () => {
     ann = fake_user("ann")
-    (board.get(ann, db, now).contracts[0].rows.size, duties.days_waiting(ann, db, now))
+    (board.get(ann, db, now).totals.past_days(), duties.days_waiting(ann, db, now))
   })
 
-  expect rows == promise_count and waiting == promise_count * if is_withdrawn { 424 } else { 1 }
+  expect day_count == promise_count * 424
+  expect waiting == promise_count * if is_withdrawn { 424 } else { 1 }
 }
 
 // Each of a promise's 200 versions is large, by its wording or by its assignments.
@@ -128,7 +129,8 @@ test "no screen takes room for every promise's timeline, or miscounts a day" {
   (db, ann) = (with_check_ins(promise_count, weeks, each("", "😀".repeat(4_000))), fake_user("ann"))
   tasks.isolated(limits: room_for_a_page, () => {
     shown = board.get(ann, db, now, each("", "bo"), 2)
-    expect shown.page_count == promise_count / 25 and shown.contracts[0].rows[0].title == "Promise 25"
+    expect shown.page_count == promise_count / 25
+      and shown.contracts[0].rows[0].title == "Promise 25"
     expect shown.totals.unanswered == totals.Tally { day_count: 12_000, stretch_count: 6_000 }
     expect shown.totals.overdue_days == 12_000 and shown.totals.percent_kept() == 71
     expect duties.worklist(ann, db, now).days_waiting == 12_000

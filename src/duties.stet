@@ -1,11 +1,12 @@
 // What each owner can speak for, and what's still waiting for them.
 import server/backend { Now, User }
 import ../share/days { Day, Span }
+import ../share/paging
 import ../share/segments { Kind, Segment }
 import ./access
 import ./coverage
 import ./deadlines
-import ./dossiers { Dossier }
+import ./dossiers { Dossier, Listing }
 import ./holding
 import ./records { Description, Promise }
 import ./state { State }
@@ -92,30 +93,74 @@ fn Duty.rank(self) -> Int {
 // `timeline` has only the days that are the user's.
 pub data Entry { duty: Duty, timeline: List<Segment> }
 
-pub data Worklist { today: Day, entries: List<Entry>, days_waiting: Int }
+// The counts of days are of every page.
+pub data Worklist {
+  today: Day,
+  entries: List<Entry>,
+  days_waiting: Int,
+  days_not_due_yet: Int,
+  page: Size,
+  page_count: Size,
+}
+
+const page_size = 10
 
 // The promises that the user has held for at least a day. The most pressing come first.
-export query worklist(user: User, db: State, now: Now) -> Worklist {
+export query worklist(user: User, db: State, now: Now, page: Int = 1) -> Worklist {
   claim succeeds
     and every entry in result.entries { access.is_entitled(db, user, entry.duty.promise_id) }
   claim succeeds
     and every entry in result.entries { entry.duty.shows_overdue(db, user.id, db.day_of(now)) }
 
   today = db.day_of(now)
-  entries = dossiers.assigned_to(db, user, user.id, today)
-    .map(dossier => {
-      duty = Duty(dossier, user.id)
-      proof overdue_days_are_exact(db, dossier, user.id, today, duty)
-      Entry { duty, timeline: segments_held(dossier, user.id) }
-    })
-    .filter(entry => not entry.duty.held.is_empty())
-    .sorted_by(entry => entry.duty.rank())
-
-  Worklist { today, days_waiting: entries.sum(entry => entry.duty.days_waiting()), entries }
+  all = summaries(db, user, today)
+  shown = paging.page_of(all.sorted_by(it => it.rank), page_size, page)
+  Worklist {
+    today,
+    entries: shown.items.map(it => Entry(db, user, it.listing, today)),
+    days_waiting: all.sum(it => it.days_waiting),
+    days_not_due_yet: all.sum(it => it.days_not_due_yet),
+    page: shown.number,
+    page_count: shown.count,
+  }
 }
 
 export query days_waiting(user: User, db: State, now: Now) -> Int {
-  worklist(user, db, now).days_waiting
+  summaries(db, user, db.day_of(now)).sum(it => it.days_waiting)
+}
+
+fn Entry.new(db: State, user: User, listing: Listing, today: Day) -> Entry {
+  proved require listing.is_true(db, user)
+  claim succeeds
+    and result.duty.promise_id == listing.id
+    and result.duty.shows_overdue(db, user.id, today)
+
+  dossier = dossiers.open(db, user, listing, today)
+  duty = Duty(dossier, user.id)
+  proof overdue_days_are_exact(db, dossier, user.id, today, duty)
+  Entry { duty, timeline: segments_held(dossier, user.id) }
+}
+
+// What's needed of a duty, whichever page it's on.
+data Summary { listing: Listing, rank: Int, days_waiting: Int, days_not_due_yet: Int }
+
+fn summaries(db: State, user: User, today: Day) -> List<Summary> {
+  claim succeeds and every it in result { it.listing.is_true(db, user) }
+
+  var found = List<Summary>()
+  for listing in dossiers.listings(db, user) {
+    if db.promises.read(listing.id, it => it.is_assigned_to(user.id)) != true { continue }
+    duty = Duty(dossiers.open(db, user, listing, today), user.id)
+    if duty.held.is_empty() { continue }
+    found.push(Summary {
+      listing,
+      rank: duty.rank(),
+      days_waiting: duty.days_waiting(),
+      days_not_due_yet: days.total(duty.not_due_yet),
+    })
+  }
+
+  found
 }
 
 // ## For the proofs

@@ -2,7 +2,7 @@ import test_tabs { BrowserTab, css }
 import server/scenarios { move_clock, wait }
 import ../share/days { span }
 import ../share/schedules { Rhythm }
-import ./board { marks, office_with_gaps }
+import ./board { marks, office_with_gaps, office_with_pages, turn_to }
 import ./deadlines { monthly_office }
 import ./main { play }
 import ./owners { Office, empty_office, open_office }
@@ -177,8 +177,48 @@ test "promises with overdue days come first, and then those with due ones" {
       if title == "Answered" { say(office, office.ann, :kept, span(first, "2027-02-28")) }
     }
 
-    expect start.ann.open_tab("/check-in").texts(css(".duty .lane-name a"))
+    expect cards(start.ann.open_tab("/check-in"))
       == ["Overdue", "Due", "Not due yet", "No rhythm", "Answered"]
+  })
+}
+
+fn cards(tab: BrowserTab) -> List<Text> { tab.texts(css(".duty .lane-name a")) }
+
+test "many duties come in pages, with the most pressing first and the days of all of them counted" {
+  play(() => {
+    office = office_with_pages()
+    reschedule(office, :weekly)
+    last_but_one = office.admin.send(Server.board.get("Site 26")).contracts[0].rows[0].id
+    reschedule(Office { ..office, promise_id: last_but_one }, :quarterly)
+    tab = office.ann.open_tab("/check-in")
+    var seen = List<Text>()
+    for page in 1..=3 {
+      turn_to(tab, page)
+      seen.append(cards(tab))
+      expect tab.texts(css("nav .badge, hgroup p")) == [
+        "728",
+        "You have 728 days to answer for. Each is a gap until you do.",
+        "You can also check in early for 28 days.",
+      ]
+    }
+
+    expect seen == List.filled_by(27, i => Text("Site {if i == 0 { 27 } else { i }}"))
+  })
+}
+
+test "a check-in stays open if someone else's moves its card to another page" {
+  play(() => {
+    office = office_with_pages()
+    reschedule(office, :weekly)
+    tab = office.ann.open_tab("/check-in")
+    tab.click("Speak for other days of Site 27")
+    tab.click("Broken")
+    tab.type("Note", "It lapsed")
+    say(office, office.bo, :kept, span("2027-02-01", "2027-02-28"))
+    wait(5s)
+    expect not cards(tab).has("Site 27") and tab.value("Note") == "It lapsed"
+    tab.click("Put on the record")
+    expect office.view().statements.map(it => it.note) == ["", "It lapsed"]
   })
 }
 

@@ -6,13 +6,17 @@ import ../../src/duties { Duty }
 import ./check_in_form { CheckInDialog }
 import ./drawing { Axis, KindLabel, Strip }
 import ./layout { Shell }
+import ./paged { Paged }
 import ./promise_screen { source }
 import ./scale { Scale }
 
-view CheckInScreen() at "/check-in" in Shell {
-  live worklist = await Server.duties.worklist()
+view CheckInScreen(edit page: Int = 1) at "/check-in" in Shell {
+  live worklist = await Server.duties.worklist(@page)
   live waiting = @worklist.days_waiting
-  live not_due_yet = @worklist.entries.sum(entry => days.total(entry.duty.not_due_yet))
+  live not_due_yet = @worklist.days_not_due_yet
+
+  // The dialog isn't in its card, which someone else's check-in can move to another page.
+  var speaking_for: (Duty, Span)? = none
 
   <title>"Check in"</title>
   <header>
@@ -35,14 +39,19 @@ view CheckInScreen() at "/check-in" in Shell {
   if @worklist.entries.is_empty() {
     <p class="empty">"Once you've held a promise for a whole day, you can check in on it here."</p>
   }
-  for entry in @worklist.entries key entry.duty.promise_id {
-    <DutyCard duty={entry.duty} timeline={entry.timeline} today={@worklist.today}/>
+  <Paged number={@worklist.page} count={@worklist.page_count} on.change={@page = value}>
+    for entry in @worklist.entries key entry.duty.promise_id {
+      <DutyCard duty={entry.duty} timeline={entry.timeline} today={@worklist.today} on.pick={@speaking_for = (entry.duty, value)}/>
+    }
+  </Paged>
+  if @speaking_for is some((picked, span)) {
+    latest = @worklist.entries.first_where(it => it.duty.promise_id == picked.promise_id)?.duty
+    <CheckInDialog duty={latest else picked} suggested={span} on.close={@speaking_for = none}/>
   }
 }
 
-view DutyCard(duty: Duty, timeline: [Segment], today: Day) {
+view DutyCard(duty: Duty, timeline: [Segment], today: Day, on.pick: Span) {
   live scale = Scale(:all_time, duty.held.first()?.first else today, today)
-  var speaking_for: Span? = none
 
   <article class="card duty">
     <header class="row">
@@ -53,7 +62,7 @@ view DutyCard(duty: Duty, timeline: [Segment], today: Day) {
       <button
         class="link"
         aria-label="Speak for other days of {duty.description.title}"
-        on.click={@speaking_for = check_in_form.suggested_days(duty)}
+        on.click={if check_in_form.suggested_days(duty) is some(span) { on.pick(span) }}
       >
         "Speak for other days"
       </button>
@@ -64,10 +73,10 @@ view DutyCard(duty: Duty, timeline: [Segment], today: Day) {
     </div>
     <ul class="list">
       for span in duty.unanswered key span.first {
-        <OpenDays duty={duty} kind={:unanswered} span={span} on.pick={@speaking_for = span}/>
+        <OpenDays duty={duty} kind={:unanswered} span={span} on.pick={on.pick(span)}/>
       }
       for span in duty.unknown key span.first {
-        <OpenDays duty={duty} kind={:unknown} span={span} on.pick={@speaking_for = span}/>
+        <OpenDays duty={duty} kind={:unknown} span={span} on.pick={on.pick(span)}/>
       }
       if duty.unanswered.is_empty() {
         <li class="success">
@@ -75,9 +84,6 @@ view DutyCard(duty: Duty, timeline: [Segment], today: Day) {
         </li>
       }
     </ul>
-    if @speaking_for is some(span) {
-      <CheckInDialog duty={duty} suggested={span} on.close={@speaking_for = none}/>
-    }
   </article>
 }
 
