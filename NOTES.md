@@ -11,7 +11,7 @@ There are none.
 - An **administrator** sees every promise and every gap. Only administrators change promises, owners, people and the company's settings.
 - An administrator can be an owner too, and has no more right to make a statement than any other owner.
 - Nobody joins as an administrator on the word of someone who has since been removed as one. When an administrator is marked as having left or made an owner, every invitee who hasn't accepted, and whom they last made an administrator, becomes an owner at once.
-- Anyone who is signed in can open their account and sign out, even if their timelines are too large to work out. The header then has no badge, and a screen that fails offers both.
+- Anyone who is signed in can open their account and sign out, even if their timelines are too large to work out. A screen that fails offers both, and their account's header then has no badge.
 
 ### Names
 - Nobody is given a name that someone else has, ignoring case and spacing, or the name "Nobody". People who have left or are only invited count, but a canceled invitation frees its name.
@@ -91,6 +91,7 @@ There are none.
 - Only an administrator changes a name, and earlier statements then show the new one.
 - An administrator who is added at start-up gets the first free name of "Administrator", "Administrator 2" and so on. They aren't in the company history, since nobody invited them.
 - Names that an earlier release let people share, and statements that it accepted, stay as they are and block no other change. Changing only the case or spacing of a shared name is refused, as any rename to it is.
+- The lists of gaps come a page at a time. Their counts, search, filters and order cover every page, and are kept in the address until another list is chosen. Each choice of a filter gives its number of rows, as in "Ann (3)".
 - Filtering the gaps by an owner includes the days that they shared with someone else.
 - Contracts whose names differ only in case or spacing are shown as one, under the first spelling. A promise's own screen and its check-in keep what was typed for it.
 - A change of time zone applies at once. If it moves today back, a day that was just spoken for stays off the timeline until it has ended again.

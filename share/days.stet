@@ -18,6 +18,11 @@ pub fn Span.contains(self, other: Span) -> Bool { @first <= other.first and othe
 
 pub fn Span.day_count(self) -> Int { @last - @first + 1 }
 
+// The same, or none if it has no end.
+pub fn Span.length(self) -> Int? {
+  if @last == forever { none } else { @day_count() }
+}
+
 // Returns the days that are in both spans, or none if there aren't any.
 pub fn Span.overlap(self, other: Span) -> Span? {
   claim every day: Int {

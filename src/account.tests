@@ -7,7 +7,7 @@ import server/scenarios {
 }
 import ../share/days { Span, span }
 import ./duties
-import ./main { play, play_cramped }
+import ./main { cramped_main, play, usual_settings }
 import ./owners { open_office }
 import ./people { invited }
 import ./statements { say }
@@ -89,7 +89,7 @@ test "nobody joins without the code that was mailed to their address" with scena
 
 test "someone whose timelines are too large to work out can still open their account and sign out"
     with scenarios, test_tabs {
-  play_cramped(() => {
+  scenarios.run(cramped_main, settings: usual_settings(), () => {
     office = open_office()
     for number in 0..40 {
       name: Text = "{number}{"😀".repeat(90)}"

@@ -59,16 +59,19 @@ export query get(user: User, db: State, now: Now, search: Text = "", page: Int =
   }
 
   today = db.day_of(now)
-  all = dossiers.listings(db, user).map(it => Summary(db, user, it, today, search))
+  all = summaries(db, user, today, search)
   var sum = Totals {}
   for it in all { sum = sum.plus(it.totals) }
 
-  shown = paging.page_of(all.filter(it => it.is_match), page_size, page)
+  matching = all.filter(it => it.is_match).map(it => it.listing)
+  prove every it in matching { it.is_true(db, user) }
+  prove if search == "" { matching == listings }
+  shown = paging.page_of(matching, page_size, page)
   Board {
     today,
     totals: sum,
     first_day: all.map(it => it.first_day).min(),
-    contracts: by_contract(shown.items.map(it => dossiers.open(db, user, it.listing, today))),
+    contracts: contracts_of(db, user, today, shown.items),
     page: shown.number,
     page_count: shown.count,
   }
@@ -76,6 +79,15 @@ export query get(user: User, db: State, now: Now, search: Text = "", page: Int =
 
 // What's needed of a promise, whichever page it's on.
 data Summary { listing: Listing, totals: Totals, first_day: Day, is_match: Bool }
+
+fn summaries(db: State, user: User, today: Day, search: Str) -> List<Summary> {
+  claim succeeds and result.map(it => it.listing) == dossiers.listings(db, user)
+  claim succeeds and every it in result {
+    it.listing.is_true(db, user) and (it.is_match or search != "")
+  }
+
+  dossiers.listings(db, user).map(it => Summary(db, user, it, today, search))
+}
 
 fn Summary.new(db: State, user: User, listing: Listing, today: Day, search: Str) -> Summary {
   proved require listing.is_true(db, user)
@@ -93,6 +105,17 @@ fn Summary.new(db: State, user: User, listing: Listing, today: Day, search: Str)
 fn searched_text(dossier: Dossier) -> Text {
   owners = dossier.segments.flat_map(segment => segment.owners.map(owner => owner.name))
   "{dossier.contract} {dossier.promise.description.title} {owners.join(" ")}"
+}
+
+fn contracts_of(db: State, user: User, today: Day, listings: [Listing]) -> List<Contract> {
+  proved require every it in listings { it.is_true(db, user) }
+  claim succeeds and every it in listings { has_row(result, it.id) }
+  claim succeeds and result.sum(it => it.rows.size) == listings.size
+  claim succeeds and every contract in result {
+    every row in contract.rows { row.is_true(db, user, today) }
+  }
+
+  by_contract(listings.map(it => dossiers.open(db, user, it, today)))
 }
 
 fn by_contract(all: [Dossier]) -> List<Contract> {

@@ -143,7 +143,7 @@ test "every list of promises gives a contract the name that it was first given" 
     contracts = admin.send(Server.board.get()).contracts
     expect contracts.flat_map(it => List.filled(it.rows.size, it.name)) == expected
     expect admin.send(Server.promises.contracts()).sorted() == contracts.map(it => it.name).sorted()
-    expect admin.send(Server.findings.list()).map(it => it.contract) == expected
+    expect admin.send(Server.findings.list()).rows.map(it => it.contract) == expected
     sheet = csv.rows(admin.get("/timelines.csv").body.replace("\u{feff}", ""), ',')
     expect sheet[1..].map(row => row[0]) == expected
   })

@@ -46,12 +46,12 @@ test "only an administrator sets the time zone, and only to a real one" {
 
 // The last past day on the board, the promise's screen, the gaps, the spreadsheet and Ann's
 // worklist.
-fn last_days(office: Office) -> List<Text> {
+fn last_days(office: Office, last_list: findings.Concern) -> List<Text> {
   row = copy office.admin.send(Server.board.get()).contracts[0].rows[0]
   spans = [
     row.segments.last_where(it => it.kind.is_past())?.span,
     office.view().segments.last_where(it => it.kind.is_past())?.span,
-    office.admin.send(Server.findings.list()).last()?.span,
+    office.admin.send(Server.findings.list(last_list)).rows.last()?.span,
     office.ann.send(Server.duties.worklist()).entries[0].duty.held.last(),
   ]
 
@@ -66,10 +66,10 @@ test "if the time zone moves today back, a day that was spoken for waits until i
     office.assign(office.ann_id, span("2027-01-01"))
     say(office, office.ann, :broken, span("2027-02-28", "2027-02-28"))
     move_to(office.admin, "Pacific/Honolulu")
-    expect last_days(office) == List.filled(5, Text("2027-02-27"))
+    expect last_days(office, :gaps) == List.filled(5, Text("2027-02-27"))
     expect office.view().statements.size == 1
     wait(1h)
-    expect last_days(office) == List.filled(5, Text("2027-02-28"))
+    expect last_days(office, :broken) == List.filled(5, Text("2027-02-28"))
   })
 }
 

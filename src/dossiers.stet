@@ -79,21 +79,6 @@ pub fn open(db: State, user: User, listing: Listing, today: Day) -> Dossier {
   gather(db, user, listing.id, listing.contract, access.promise(db, user, listing.id), today)
 }
 
-pub fn all(db: State, user: User, today: Day) -> List<Dossier> {
-  claim succeeds and every dossier in result {
-    access.is_entitled(db, user, dossier.id) and dossier.is_true(db, today)
-  }
-
-  claim succeeds and is_permutation(result.map(it => it.id), access.entitled_ids(db, user))
-  claim succeeds and every id, _ in db.promises.contents() {
-    if access.is_entitled(db, user, id) {
-      any dossier in result { dossier.id == id }
-    }
-  }
-
-  listings(db, user).map(it => open(db, user, it, today))
-}
-
 // The gaps that a person held, for their reminder.
 pub fn gaps_held(
   db: State,

@@ -1,12 +1,16 @@
 // Every stretch that an administrator should look into, across all the promises.
 import fields
+import extra/data_table { FilterOption, Query }
 import server/backend { Now, Staff, User }
 import ../share/days { Day, Span }
+import ../share/paging
 import ../share/segments { Kind, Named, Segment }
-import ./dossiers { Dossier }
+import ./access
+import ./dossiers { Dossier, Listing }
 import ./holding
 import ./records { Promise, Verdict }
 import ./roles
+import ./sifting { Order, Sieve }
 import ./state { State }
 import ./truth
 
@@ -25,14 +29,25 @@ pub data Finding {
   overdue_days: Int,
   deadline: Day?,  // the earliest of its days'
   owner: Text,
-  each_owner: List<Text>,  // the same names apart, to filter by
-  vacancy: Vacancy?,       // if it has no owner
+  vacancy: Vacancy?,  // if it has no owner
 }
 
 pub Finding is fields.Fields
 
 // All the days in a row that have no owner, and who is on either side of them.
 pub data Vacancy { span: Span, neighbors: Text }
+
+// One page of one list, and the concern and query that it answers. All the rest is about every
+// page.
+pub data Findings {
+  concern: Concern,
+  query: Query,
+  rows: List<Finding>,
+  match_count: Size,
+  list_sizes: Map<Concern, Int>,
+  contracts: List<FilterOption>,
+  owners: List<FilterOption>,
+}
 
 // ## What the list has to say
 
@@ -69,19 +84,71 @@ spec fn Finding.is_true(self, db: State, today: Day) -> Bool {
     }
 }
 
-// Whether each day that's a gap, broken, unknown or in need of an owner is in one of the findings.
-spec fn are_complete(found: [Finding], db: State, id: Str, today: Day) -> Bool {
+// The list that a day has to be on, if any.
+spec fn concern_on(db: State, id: Str, promise: Promise, today: Day, day: Int) -> Concern? {
+  if not truth.needs_attention(db, id, promise, today, day) { return none }
+  concern_for(truth.kind_on(db, id, promise, today, day), [])
+}
+
+// Whether each of the promise's days that belongs on that list is in one of the places.
+spec fn are_complete(
+  places: [Place],
+  concern: Concern,
+  db: State,
+  listings: [Listing],
+  at: Int,
+  today: Day,
+) -> Bool {
+  id = listings[at].id
   db.promises.row(id) is some(promise) and every day in promise.term.first..=promise.term.last {
-    if truth.needs_attention(db, id, promise, today, day) {
-      any finding in found { finding.promise_id == id and finding.span.has(day) }
+    if concern_on(db, id, promise, today, day) == concern {
+      any place in places { place.promise == at and place.span.has(day) }
     }
   }
+}
+
+spec fn Finding.is_at(self, listings: [Listing], place: Place) -> Bool {
+  listings.get(place.promise)?.id == @promise_id and @span == place.span
 }
 
 spec fn Finding.names_owners_on(self, db: State, promise: Promise, day: Int) -> Bool {
   (truth.is_owned(promise, day) or @owner == "Nobody") and every person_id: Text {
     if holding.held_on(promise, person_id, day) {
       db.people.row(person_id) is some(person) and @owner.contains(person.name)
+    }
+  }
+}
+
+// Each day that's a gap, broken, unknown or in need of an owner is on one of its list's pages,
+// which have 25 rows unless the query says otherwise.
+pub proof fn no_day_is_left_out(
+  staff: Staff,
+  db: State,
+  now: Now,
+  id: Str,
+  promise: Promise,
+  day: Int,
+  concern: Concern,
+) {
+  require roles.is_administrator(staff.role) and db.promises.row(id) == promise
+  require promise.term.has(day) and concern_on(db, id, promise, db.day_of(now), day) == concern
+  claim if list(staff, db, now, concern, Query {}) returns first {
+    any page in 1..=first.match_count.ceil_div(25) {
+      if list(staff, db, now, concern, Query { page }) returns found {
+        any it in found.rows { it.promise_id == id and it.span.has(day) }
+      }
+    }
+  }
+
+  (user, today) = (User.of_staff(staff), db.day_of(now))
+  listings = dossiers.listings(db, user)
+  prove any listing in listings { listing.id == id }
+  if survey(db, user, listings, today, concern, Query {}) returns all {
+    prove any place in all.places { listings[place.promise].id == id and place.span.has(day) }
+    prove every at, place in all.places {
+      if list(staff, db, now, concern, Query { page: at / 25 + 1 }) returns found {
+        any it in found.rows { it.is_at(listings, place) }
+      }
     }
   }
 }
@@ -99,56 +166,196 @@ pub proof fn no_gap_goes_unseen(
   require roles.is_administrator(staff.role) and db.promises.row(id) == promise
   require promise.term.has(day) and day < db.day_of(now)
   require every verdict: Verdict { not truth.is_said(db, id, verdict, day) }
-  claim if list(staff, db, now) returns found {
-    any it in found {
-      it.promise_id == id
-        and it.span.has(day)
-        and it.concern is :gaps
-        and it.names_owners_on(db, promise, day)
+  claim if list(staff, db, now, :gaps, Query {}) returns first {
+    any page in 1..=first.match_count.ceil_div(25) {
+      if list(staff, db, now, :gaps, Query { page }) returns found {
+        any it in found.rows {
+          it.promise_id == id
+            and it.span.has(day)
+            and it.concern is :gaps
+            and it.names_owners_on(db, promise, day)
+        }
+      }
     }
   }
 
-  if list(staff, db, now) returns found {
-    prove are_complete(found, db, id, db.day_of(now))
-    prove every it in found {
-      if it.promise_id == id and it.span.has(day) {
-        it.concern is :gaps and it.names_owners_on(db, promise, day)
-      }
-    } by {
-      uncovered_day_is_a_gap(it, db, db.day_of(now), promise, day)
+  no_day_is_left_out(staff, db, now, id, promise, day, :gaps)
+  prove every it: Finding {
+    if it.is_true(db, db.day_of(now)) and it.promise_id == id and it.span.has(day) {
+      it.concern is :gaps and it.names_owners_on(db, promise, day)
     }
+  } by {
+    uncovered_day_is_a_gap(it, db, db.day_of(now), promise, day)
   }
 }
 
 // ## Working it out
 
-export query list(staff: Staff, db: State, now: Now) -> List<Finding> {
-  claim succeeds and every finding in result { finding.is_true(db, db.day_of(now)) }
-  claim succeeds
-    and if roles.is_administrator(staff.role) {
-      every id, _ in db.promises.contents() { are_complete(result, db, id, db.day_of(now)) }
-    }
+export query list(
+  staff: Staff,
+  db: State,
+  now: Now,
+  concern: Concern = :gaps,
+  query: Query = Query {},
+) -> Findings {
+  claim succeeds and every row in result.rows { row.is_true(db, db.day_of(now)) }
 
-  today = db.day_of(now)
-  all = dossiers.all(db, User.of_staff(staff), today)
-  var found = List<Finding>()
-  for done, dossier in all {
-    invariant every finding in found { finding.is_true(db, today) }
-    invariant every earlier in all[..done] { are_complete(found, db, earlier.id, today) }
-
-    more = found_in(dossier)
-    proof are_faithful(more, dossier, db, today)
-    found.append(more)
-  }
-
-  found
+  page_for(User.of_staff(staff), db, db.day_of(now), concern, query)
 }
 
-fn found_in(dossier: Dossier) -> List<Finding> {
-  proved require records.is_same_contract(dossier.contract, dossier.promise.description.contract)
-  claim are_from(result, dossier)
+fn page_for(user: User, db: State, today: Day, concern: Concern, query: Query) -> Findings {
+  claim succeeds and every row in result.rows { row.is_true(db, today) }
+  claim succeeds
+    and survey(db, user, dossiers.listings(db, user), today, concern, Query {
+      ..query,
+      page: 1,
+    }) returns all
+    and result.match_count == all.places.size
+    and every at, place in all.places {
+      if at / query.limit() + 1 == query.page {
+        any row in result.rows { row.is_at(dossiers.listings(db, user), place) }
+      }
+    }
 
-  dossier.segments.filter_map(segment => finding(dossier, segment))
+  listings = dossiers.listings(db, user)
+  Survey { places, list_sizes, sieve } =
+    take survey(db, user, listings, today, concern, Query { ..query, page: 1 })
+  Findings {
+    concern,
+    query,
+    rows: findings_at(
+      db,
+      user,
+      listings,
+      today,
+      paging.page_of(places, query.limit(), query.page).items,
+    ),
+    match_count: places.size,
+    list_sizes,
+    contracts: sieve.contract_options(),
+    owners: sieve.owner_options(),
+  }
+}
+
+// Where a row comes from, and what it's sorted by. `promise` is a position among the listings. A
+// request has room for one of these for each gap, but not for a `Finding`.
+data Place { promise: Size, span: Span, key: List<Int> }
+
+data Survey { places: List<Place>, list_sizes: Map<Concern, Int>, sieve: Sieve }
+
+// Finds every row that the query asks for, in its order.
+fn survey(
+  db: State,
+  user: User,
+  listings: [Listing],
+  today: Day,
+  concern: Concern,
+  query: Query,
+) -> Survey {
+  proved require every it in listings { it.is_true(db, user) }
+  spec asks_for_all = query.search == "" and query.filter == ""
+  claim succeeds and every place in result.places { place.promise < listings.size }
+  claim succeeds and every at in 0..listings.size {
+    if asks_for_all {
+      are_complete(result.places, concern, db, listings, at, today)
+    }
+  }
+
+  order = Order(db, listings, query)
+  var places = List<Place>(), list_sizes = Map<Concern, Int>(), sieve = Sieve(query)
+  for promise, listing in listings {
+    invariant if asks_for_all { sieve.is_open() }
+    invariant every place in places { place.promise < listings.size }
+    invariant every at in 0..promise {
+      if asks_for_all { are_complete(places, concern, db, listings, at, today) }
+    }
+
+    dossier = dossiers.open(db, user, listing, today)
+    for its_concern in dossier.segments.filter_map(concern_of) {
+      list_sizes.get_or_insert(its_concern, 0) += 1
+    }
+
+    more = places_in(dossier, promise, listing, concern, edit sieve, order)
+    proof are_faithful(more, concern, db, listings, promise, dossier, today)
+    places.append(more)
+  }
+
+  places.sort_by(place => place.key[..])
+  Survey { places, list_sizes, sieve }
+}
+
+fn places_in(
+  dossier: Dossier,
+  promise: Size,
+  listing: Listing,
+  concern: Concern,
+  edit sieve: Sieve,
+  order: Order,
+) -> List<Place> {
+  claim sieve.is_open() == (old sieve).is_open()
+  claim every place in result { place.promise == promise }
+  claim if sieve.is_open() { are_from(result, concern, dossier.segments) }
+
+  var places = List<Place>()
+  for done, segment in dossier.segments {
+    invariant sieve.is_open() == (old sieve).is_open()
+    invariant every place in places { place.promise == promise }
+    invariant if sieve.is_open() { are_from(places, concern, dossier.segments[..done]) }
+
+    if concern_of(segment) == concern and sieve.admit(listing, segment) {
+      places.push(Place { promise, span: segment.span, key: order.key(listing, segment) })
+    }
+  }
+
+  places
+}
+
+// This opens each of their promises just once.
+fn findings_at(
+  db: State,
+  user: User,
+  listings: [Listing],
+  today: Day,
+  places: [Place],
+) -> List<Finding> {
+  proved require every it in listings { it.is_true(db, user) }
+  claim succeeds and every row in result { row.is_true(db, today) }
+  claim succeeds and every place in places {
+    any row in result { row.is_at(listings, place) }
+  }
+
+  var found = Map<(Size, Span), Finding>()
+  for promise in Set.of(places.map(place => place.promise)) {
+    invariant every key, row in found {
+      row.is_true(db, today) and listings.get(key.0)?.id == row.promise_id and row.span == key.1
+    }
+
+    spans = places.filter(place => place.promise == promise).map(place => place.span)
+    for row in found_in(db, user, listings[promise], today, spans) {
+      invariant every key, earlier in found {
+        earlier.is_true(db, today)
+          and listings.get(key.0)?.id == earlier.promise_id
+          and earlier.span == key.1
+      }
+
+      found[(promise, row.span)] = row
+    }
+  }
+
+  places.map(
+    it => found.get((it.promise, it.span)) else panic("a place is one of its promise's findings")
+  )
+}
+
+fn found_in(db: State, user: User, listing: Listing, today: Day, spans: [Span]) -> List<Finding> {
+  proved require listing.is_true(db, user)
+  claim succeeds and every row in result { row.is_true(db, today) and row.promise_id == listing.id }
+
+  dossier = dossiers.open(db, user, listing, today)
+  proof truth.no_day_is_missed(
+    dossier.segments, dossier.promise.term.first, dossier.promise.term.last,
+  )
+  dossier.segments.filter(it => spans.has(it.span)).filter_map(segment => finding(dossier, segment))
 }
 
 fn finding(dossier: Dossier, segment: Segment) -> Finding? {
@@ -161,17 +368,16 @@ fn finding(dossier: Dossier, segment: Segment) -> Finding? {
   Segment { span, kind, owners, timing, .. } = segment
   Finding {
     id: "{dossier.id} {span.first}",
-    concern: try concern_of(kind, have_all_left: owners.all(owner => owner.has_left)),
+    concern: try concern_of(segment),
     promise_id: dossier.id,
     title: dossier.promise.description.title,
     contract: dossier.contract,
     kind,
     span,
-    day_count: if span.last == days.forever { none } else { span.day_count() },
+    day_count: span.length(),
     overdue_days: timing.overdue_days,
     deadline: timing.deadline,
     owner: segments.names_text(owners),
-    each_owner: if owners.is_empty() { ["Nobody"] } else { owners.map(owner => owner.text()) },
     vacancy: if owners.is_empty() { Vacancy(dossier.segments, span) } else { none },
   }
 }
@@ -183,7 +389,13 @@ fn Vacancy.new(timeline: [Segment], ownerless: Span) -> Vacancy {
   }
 }
 
-table concern_of(kind: Kind, have_all_left: Bool) -> Concern? {
+fn concern_of(segment: Segment) -> Concern? {
+  claim result == concern_for(segment.kind, segment.owners)
+
+  concern_rules(segment.kind, have_all_left: segment.owners.all(owner => owner.has_left))
+}
+
+table concern_rules(kind: Kind, have_all_left: Bool) -> Concern? {
   :unanswered or :unowned | _     => :gaps
   :broken                 | _     => :broken
   :unknown                | _     => :unknown
@@ -195,21 +407,27 @@ table concern_of(kind: Kind, have_all_left: Bool) -> Concern? {
 
 // ## For the proofs
 
-spec fn are_from(found: [Finding], dossier: Dossier) -> Bool {
-  (every it in found {
-    it.promise_id == dossier.id
-      and any segment in dossier.segments { it.shows(dossier.promise, segment) }
-  })
-    and every segment in dossier.segments {
-      concern_for(segment.kind, segment.owners) is none
-        or any it in found { it.span == segment.span }
-    }
+spec fn are_from(places: [Place], concern: Concern, timeline: [Segment]) -> Bool {
+  every segment in timeline {
+    concern_for(segment.kind, segment.owners) != concern
+      or any place in places { place.span == segment.span }
+  }
 }
 
-proof fn are_faithful(found: [Finding], dossier: Dossier, db: State, today: Day) {
-  require dossier.is_true(db, today) and are_from(found, dossier)
-  claim every finding in found { finding.is_true(db, today) }
-  claim are_complete(found, db, dossier.id, today)
+proof fn are_faithful(
+  places: [Place],
+  concern: Concern,
+  db: State,
+  listings: [Listing],
+  at: Size,
+  dossier: Dossier,
+  today: Day,
+) {
+  require dossier.is_true(db, today) and listings.get(at)?.id == dossier.id
+  require every place in places { place.promise == at }
+  claim if are_from(places, concern, dossier.segments) {
+    are_complete(places, concern, db, listings, at, today)
+  }
 
   truth.no_day_is_missed(dossier.segments, dossier.promise.term.first, dossier.promise.term.last)
 }

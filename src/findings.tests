@@ -1,13 +1,17 @@
+import tasks
 import test_tabs { BrowserTab, css }
+import server/backend { fake_user }
 import server/scenarios
 import ../share/days { span }
 import ./account { signed_in }
-import ./board { office_with_gaps }
+import ./board { office_with_gaps, office_with_pages }
 import ./deadlines { monthly_office }
+import ./dossiers { large_companies, room_for_a_page, with_check_ins }
 import ./main { play }
 import ./owners { open_office, pick_owner }
 import ./people
 import ./promises { add_promise, details, reschedule }
+import ./screens
 import ./statements { say }
 
 with scenarios, test_tabs
@@ -116,7 +120,7 @@ test "filtering by a contract keeps its gaps, however its name was typed" {
     _ = admin.send(Server.promises.add(details("Heat it", span("2027-02-01"), "depot  LEASE")))
     tab = admin.open_tab("/gaps")
     tab.click("Filter by Contract")
-    tab.click("Depot lease")
+    tab.click("Depot lease (2)")
     expect tab.texts(css("tbody a")) == ["Keep the site insured", "Heat it"]
   })
 }
@@ -128,7 +132,7 @@ test "filtering by an owner keeps the gaps that they shared" {
     office.assign(office.bo_id, span("2027-01-20"))
     tab = office.admin.open_tab("/gaps")
     tab.click("Filter by Owner then")
-    tab.click("Ann")
+    tab.click("Ann (2)")
     expect rows(tab) == [
       "1–19 Jan 2027 | 19 | Gap: no statement | Ann",
       "20–31 Jan 2027 | 12 | Gap: no statement | Ann and Bo",
@@ -154,13 +158,14 @@ test "whoever is filtered or searched for, the rows are all of those that name t
     tab = office.admin.open_tab("/gaps")
     all = rows(tab)
     for name in ["Ann", "Bo", "Nobody"] {
-      tab.reload()
+      theirs = all.filter(row => names_in(row).has(name))
+      tab.visit("/gaps")
       tab.click("Filter by Owner then")
-      tab.click(name)
-      expect rows(tab) == all.filter(row => names_in(row).has(name))
+      tab.click("{name} ({theirs.size})")
+      expect rows(tab) == theirs
     }
 
-    tab.reload()
+    tab.visit("/gaps")
     tab.type("Search", "Ann")
     expect rows(tab) == all.filter(row => names_in(row).has("Ann"))
   })
@@ -229,4 +234,78 @@ test "the filter for overdue days hides nothing on the other lists" {
     tab.click("Broken (1)")
     expect rows(tab) == ["5–6 Jan 2027 | 2 | Broken | Ann"] and not tab.is_visible("Days overdue")
   })
+}
+
+test "a long list comes in pages, and its counts, search, filters and order cover them all" {
+  play(() => {
+    tab = office_with_pages().admin.open_tab("/gaps")
+    expect tab.is_visible("Gaps (28)") and rows(tab).size == 25
+    expect rows(tab)[0]
+      == "1 Dec 2026 – 31 Jan 2027 | 62 | Gap: no owner | Nobody Before Ann and Bo"
+    tab.click(css("nav button", text: "2"))
+    expect tab.texts(css("tbody a")) == ["Site 25", "Site 26", "Site 27"]
+
+    tab.click("Promise")
+    tab.click("Promise")
+    expect tab.texts(css("tbody a"))[..3] == ["Site 27", "Site 27", "Site 26"]
+    tab.type("Search", "SITE 7")
+    expect tab.texts(css("tbody a")) == ["Site 27", "Site 27", "Site 17", "Site 7"]
+    tab.click("Filter by Owner then")
+    expect tab.texts(css("[popover] label"))[..3] == ["Ann (3)", "Bo (1)", "Nobody (1)"]
+    tab.click("Bo (1)")
+    expect rows(tab) == ["1–28 Feb 2027 | 28 | Gap: no statement | Ann and Bo"]
+    expect tab.is_visible("Gaps (28)")
+  })
+}
+
+type SortedBy = title | contract | span | day_count | kind | each_owner | overdue_days | deadline
+
+// The names and titles in `busy_office` sort as their bytes do.
+fn sort_key(row: Finding, by: SortedBy) -> (Text, Int)? {
+  match by {
+    :title => (row.title, 0)
+    :contract => (row.contract, 0)
+    :span => ("", row.span.first)
+    :day_count => ("", try row.day_count)
+    :kind => ("", Int(row.kind))
+    :each_owner => (row.owner, 0)
+    :overdue_days => ("", row.overdue_days)
+    :deadline => ("", try row.deadline)
+  }
+}
+
+test "in any order and with any size of page, each row is on one page, and blanks go last" {
+  play(() => {
+    admin = screens.busy_office().admin
+    for concern in [Concern.gaps, Concern.ahead] {
+      all = admin.send(Server.findings.list(concern, Query { sort: "contract" })).rows
+      for by in SortedBy.all {
+        for (sign, page_size) in [("", 2), ("-", 3)] {
+          query = Query { sort: "{sign}{by.name}", page_size }
+          paged = List
+            .filled_by(all.size.ceil_div(page_size), i => query.with_page(i + 1))
+            .flat_map(it => admin.send(Server.findings.list(concern, it)).rows)
+          var expected = copy all
+          expected.sort_with((one, other) => match (sort_key(one, by), sort_key(other, by)) {
+            (some(a), some(b)) => if sign == "" { a < b } else { b < a }
+            (a, _) => a is not none
+          })
+
+          expect paged == expected and all.size > 1
+        }
+      }
+    }
+  })
+}
+
+test "the list takes no room for every gap's words, and its last page ends with the last gap" {
+  (promise_count, weeks) = each(large_companies)
+  db = with_check_ins(promise_count, weeks, "😀".repeat(4_000))
+  found = tasks.isolated(limits: room_for_a_page, () => {
+    page_for(fake_user("ann"), db, days.day("2027-03-01"), :gaps, Query { search: "cy", page: 240 })
+  })
+
+  expect found.match_count == 6_000 and found.rows.size == 25
+  expect found.rows[24].title == "Promise {promise_count - 1}"
+    and found.rows[24].span.last == days.day("2022-01-10") + weeks * 7 - 1
 }

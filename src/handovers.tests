@@ -77,7 +77,10 @@ fn events(office: Office) -> List<history.Event> {
 }
 
 fn rows(client: TestClient) -> List<board.BoardRow> {
-  client.send(Server.board.get()).contracts.flat_map(contract => contract.rows)
+  List
+    .filled_by(client.send(Server.board.get()).page_count, i => i + 1)
+    .flat_map(page => client.send(Server.board.get("", page)).contracts)
+    .flat_map(contract => contract.rows)
 }
 
 fn titles(client: TestClient) -> List<Text> { rows(client).map(row => Text(row.title)).sorted() }
@@ -182,9 +185,9 @@ test "the days from the first day on go to the new owner, and each promise's his
 
 // The overdue days under each owner, and how many promises need an owner.
 fn arrears(office: Office) -> (List<Text>, Int) {
-  found = office.admin.send(Server.findings.list())
+  found = office.admin.send(Server.findings.list()).rows
   overdue = found.filter(it => it.overdue_days > 0).map(it => "{it.owner}: {it.overdue_days}")
-  (overdue, found.count(it => it.concern is :ahead))
+  (overdue, office.admin.send(Server.findings.list(:ahead)).rows.size)
 }
 
 test "someone who has left hands over from a day that has passed" {

@@ -6,17 +6,13 @@ import ./account { joined }  // so that stet eval has it
 // Starts the server and runs a scene. Put any settings that the server needs here, as in "LIMIT=5".
 pub fn play(scene: fn()) { scenarios.run(main, settings: usual_settings(), scene) }
 
-// The same, with so little memory for each request that a few hundred stretches are too many.
-pub fn play_cramped(scene: fn()) {
-  scenarios.run(cramped_main, settings: usual_settings(), scene)
-}
-
-fn cramped_main() -> u8 {
+// This gives each request so little memory that a few dozen stretches can be too many.
+pub fn cramped_main() -> u8 {
   serve(http.Config { ..routes.config(), memory: 1 << 20 }) catch _ { return 1 }
   0
 }
 
-fn usual_settings() -> List<Text> {
+pub fn usual_settings() -> List<Text> {
   [
     "ADMIN_EMAIL=admin@example.com",
     "ADMIN_PASSWORD=a-password",

@@ -177,7 +177,8 @@ test "when a check-in races the promise's deletion, exactly one of them happens"
 
       is_said = replies[0].status() == 200
       expect replies.map(reply => reply.status()) == if is_said { [200, 400] } else { [404, 200] }
-      expect office.admin.send(Server.findings.list()).any(it => it.concern is :broken) == is_said
+      expect office.admin.send(Server.findings.list(:broken)).rows.any(it => it.concern is :broken)
+        == is_said
     })
   })
 }

@@ -1,6 +1,7 @@
 // The owners whose days are waiting, whom an administrator can remind by hand.
 import calls
 import server/backend { After, Now, Staff, Tx, User }
+import ../share/days { Day }
 import ./account_mail
 import ./backlogs { Backlog }
 import ./dossiers
@@ -11,9 +12,13 @@ pub data Awaited { key id: Text, name: Text, backlog: Backlog, is_reminded_today
 
 // The owners who still have days to answer for and can sign in, with the most overdue first.
 export query list(staff: Staff, db: State, now: Now) -> List<Awaited> {
-  today = db.day_of(now)
+  awaited(User.of_staff(staff), db, db.day_of(now))
+}
+
+fn awaited(user: User, db: State, today: Day) -> List<Awaited> {
   var behind = Map<Text, Backlog>()
-  for dossier in dossiers.all(db, User.of_staff(staff), today) {
+  for listing in dossiers.listings(db, user) {
+    dossier = dossiers.open(db, user, listing, today)
     for gap in dossier.segments.filter(segment => segment.kind is :unanswered) {
       for owner in gap.owners.filter(it => not it.has_left) {
         behind.get_or_insert(owner.id, Backlog {}).add(dossier.promise, gap)

@@ -1,12 +1,14 @@
 import tasks
 import test_tabs { css }
 import zone
+import server/backend { fake_user }
 import server/scenarios { Checkpoint, checkpoint, last_as_reply, move_clock, set_peer, wait }
 import ../share/days { Span, span }
 import ../share/schedules { Rhythm }
 import ./board { office_with_gaps }
 import ./company { move_to }
 import ./deadlines { monthly_office }
+import ./dossiers { large_companies, room_for_a_page, with_check_ins }
 import ./duties
 import ./main { play }
 import ./owners { Office, empty_office, open_office }
@@ -92,6 +94,16 @@ test "owners are offered with their overdue and due days, most overdue first" {
       "Bo", "3 days to answer for", "3 days overdue and 0 due",
       "Ann", "30 days to answer for", "2 days overdue and 28 due",
     ]
+  })
+}
+
+test "counting the owners' days takes no room for every promise's timeline" {
+  (promise_count, weeks) = each(large_companies)
+  (db, today) = (with_check_ins(promise_count, weeks), days.day("2027-03-01"))
+  tasks.isolated(limits: room_for_a_page, () => {
+    expect awaited(fake_user("ann"), db, today).map(it => it.backlog.overdue)
+      == [12_000, 12_000, 12_000]
+    expect backlogs.of_owner(db, "bo", today).waiting == 12_000
   })
 }
 

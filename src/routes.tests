@@ -3,6 +3,7 @@
 // of the server's code.
 import calls { Edit, Seen }
 import csv
+import extra/data_table { Query }
 import server/scenarios { TestClient, wait }
 import ../share/days { Span }
 import ../share/schedules { Grace, Rhythm, Schedule }
@@ -244,16 +245,15 @@ fn Model.timing(self, title: Str, span: Span) -> segments.Timing {
 fn compare_for_administrator(admin: TestClient, model: Model) {
   expect board_of(admin) == model.lines((_, _) => true)
 
-  found = admin.send(Server.findings.list())
   for concern in findings.Concern.all {
-    listed = found.filter(it => it.concern == concern)
-    expect listed.flat_map(it => lines_of(it.title, it.span, it.kind.label, it.owner))
+    found = admin.send(Server.findings.list(concern, Query { sort: "contract" }))
+    expect found.rows.flat_map(it => lines_of(it.title, it.span, it.kind.label, it.owner))
       == model.lines((pledge, day) => model.concern(pledge, day) == concern.name)
-  }
-
-  for finding in found {
-    timing = model.timing(finding.title, finding.span)
-    expect finding.overdue_days == timing.overdue_days and finding.deadline == timing.deadline
+    expect (found.list_sizes.get(concern) else 0) == found.rows.size
+    for finding in found.rows {
+      timing = model.timing(finding.title, finding.span)
+      expect finding.overdue_days == timing.overdue_days and finding.deadline == timing.deadline
+    }
   }
 
   rows = csv.rows(admin.get("/timelines.csv").body.replace("\u{feff}", ""), ',') catch _ {

@@ -37,6 +37,13 @@ def board_rows():
     return [row for page in pages for contract in page["contracts"] for row in contract["rows"]]
 
 
+def gaps():
+    """Gives those of every page."""
+    query = {"search": "", "filter": "", "sort": "", "page_size": 1000}
+    page_count = -(-timed("findings/list")["match_count"] // 1000)
+    return [row for page in range(page_count) for row in call("findings/list", query={**query, "page": page + 1})["rows"]]
+
+
 def day(offset):
     return str(START + timedelta(days=offset))
 

@@ -6,7 +6,7 @@ short, so the answer is known. It prints how long each screen's query takes.
 """
 from concurrent.futures import ThreadPoolExecutor
 
-from built_server import board_rows, call, day, running, timed
+from built_server import board_rows, call, day, gaps, running, timed
 
 PROMISES, WEEKS = 100, 104
 
@@ -28,7 +28,7 @@ with running() as owner_id:
         ids = list(pool.map(lambda number: add_promise(number, owner_id), range(PROMISES)))
 
     gap_count = PROMISES * len(range(0, WEEKS, 10))
-    assert [finding["day_count"] for finding in timed("findings/list")] == [1] * gap_count
+    assert [finding["day_count"] for finding in gaps()] == [1] * gap_count
     assert timed("duties/days_waiting") == gap_count
     assert sorted(row["id"] for row in board_rows()) == sorted(ids)
     assert len(timed("promise_view/get", id=ids[0])["statements"]) == WEEKS

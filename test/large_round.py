@@ -4,7 +4,7 @@ import os
 import time
 from concurrent.futures import ThreadPoolExecutor
 
-from built_server import call, make_it, reminded, running, timed
+from built_server import call, gaps, make_it, reminded, running, timed
 
 OWNERS, PROMISES = 300, 1_500
 ADDRESSES = sorted(f"owner{number}@example.com" for number in range(OWNERS))
@@ -29,7 +29,7 @@ with running() as admin_id:
     with ThreadPoolExecutor(16) as pool:
         list(pool.map(add_promise, range(PROMISES)))
 
-    assert all(0 < gap["day_count"] - gap["overdue_days"] <= 36 for gap in timed("findings/list"))
+    assert all(0 < gap["day_count"] - gap["overdue_days"] <= 36 for gap in gaps())
     assert [owner["is_reminded_today"] for owner in timed("reminders/list")] == [False] * OWNERS
 
     began = time.monotonic()

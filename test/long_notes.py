@@ -7,7 +7,7 @@ Then one owner floods a promise with such statements, as fast as they can.
 import urllib.error
 from concurrent.futures import ThreadPoolExecutor
 
-from built_server import URL, board_rows, browser, call, day, running, timed
+from built_server import URL, board_rows, browser, call, day, gaps, running, timed
 
 PROMISES, DAYS, FLOOD = 50, 365, 10_000
 DESCRIPTION = {"title": "Insure it", "contract": "Lease", "clause": "", "wording": ""}
@@ -43,7 +43,7 @@ with running() as owner_id:
         ids = list(pool.map(add_promise, [owner_id] * PROMISES))
 
     assert len(board_rows()) == PROMISES
-    assert [finding["day_count"] for finding in timed("findings/list")] == [1] * PROMISES
+    assert [finding["day_count"] for finding in gaps()] == [1] * PROMISES
     assert timed("duties/days_waiting") == PROMISES
     assert timed("reminders/list")[0]["backlog"]["waiting"] == PROMISES
     assert browser.open(f"{URL}/timelines.csv", timeout=60).read().count(b"Gap") == PROMISES

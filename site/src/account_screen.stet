@@ -1,8 +1,8 @@
 // A user's own account.
 import ../../src/account
-import ./layout { Field, Shell }
+import ./layout { AccountShell, Field }
 
-view AccountScreen() at "/account" in Shell {
+view AccountScreen() at "/account" in AccountShell {
   var is_changed = false
 
   <title>"Your account"</title>

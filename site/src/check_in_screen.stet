@@ -41,7 +41,12 @@ view CheckInScreen(edit page: Int = 1) at "/check-in" in Shell {
   }
   <Paged number={@worklist.page} count={@worklist.page_count} on.change={@page = value}>
     for entry in @worklist.entries key entry.duty.promise_id {
-      <DutyCard duty={entry.duty} timeline={entry.timeline} today={@worklist.today} on.pick={@speaking_for = (entry.duty, value)}/>
+      <DutyCard
+        duty={entry.duty}
+        timeline={entry.timeline}
+        today={@worklist.today}
+        on.pick={@speaking_for = (entry.duty, value)}
+      />
     }
   </Paged>
   if @speaking_for is some((picked, span)) {

@@ -3,7 +3,7 @@ import icons { Icon }
 import extra/data_table { DataTable, Query }
 import widgets/tabs
 import ../../share/days
-import ../../src/findings { Concern, Finding }
+import ../../src/findings { Concern, Finding, Findings }
 import ../../src/reminders
 import ./awaited_list { AwaitedList }
 import ./drawing { KindLabel }
@@ -24,9 +24,33 @@ table all_clear(concern: Concern) -> Str {
   :ahead   => "Every promise has an owner from today to its end."
 }
 
-view GapsScreen(edit show: Concern = :gaps) at "/gaps" in Shell {
-  live found = await Server.findings.list()
+view GapsScreen(
+  edit show: Concern = :gaps,
+  edit search: Text = "",
+  edit filter: Text = "",
+  edit sort: Text = "",
+  edit page: Int = 1,
+  edit page_size: Int = 25,
+) at "/gaps" in Shell {
+  live query = Query {
+    search: @search,
+    filter: @filter,
+    sort: @sort,
+    page: @page,
+    page_size: @page_size,
+  }
+
+  live found = await Server.findings.list(@show, Query {
+    search: @search,
+    filter: @filter,
+    sort: @sort,
+    page: @page,
+    page_size: @page_size,
+  })
+
   live awaited = await Server.reminders.list()
+
+  fn ask(next: Query) { (@search, @filter, @sort, @page, @page_size) = next.parts() }
 
   <title>"Gaps"</title>
   <header>
@@ -44,59 +68,63 @@ view GapsScreen(edit show: Concern = :gaps) at "/gaps" in Shell {
     aria-label="Stretches to list"
     items={Concern.all}
     selected={@show}
-    on.select={@show = value}
+    on.select={
+      @show = value
+      ask(Query {})
+    }
   >
     view label(concern) {
-      "{tab_label(concern)} ({@found.count(it => it.concern == concern)})"
+      "{tab_label(concern)} ({(@found.list_sizes.get(concern) else 0).with_commas()})"
     }
   </tabs.Tabs>
   <tabs.Panel id="concerns">
-    <FindingTable key={@show} concern={@show} rows={@found.filter(it => it.concern == @show)}/>
+    <FindingTable key={@found.concern} found={@found} query={@query} on.query={ask(value)}/>
   </tabs.Panel>
 }
 
-view FindingTable(concern: Concern, rows: List<Finding>) {
+view FindingTable(found: Findings, query: Query, on.query: Query) {
   var assigning: Finding? = none
-  var query = Query {}
-  live is_only_overdue = @query.filter_value("overdue") != ""
-  live listed = rows.filter(row => row.overdue_days > 0 or not @is_only_overdue)
+  live concern = found.concern
   live deadline_columns = [
-    data_table.column("overdue_days", "Days overdue", searchable: false),
-    data_table.column("deadline", "Earliest deadline", searchable: false),
-  ].filter(_ => concern is :gaps)
+    data_table.column("overdue_days", "Days overdue"),
+    data_table.column("deadline", "Earliest deadline"),
+  ].filter(_ => @concern is :gaps)
   live columns = [
-    data_table.column("title", "Promise", cell_class: "wrap", also_shows: ["contract"]),
-    data_table.column("contract", "Contract", filter: true, hidden: true),
-    data_table.column("span.first", "Dates", searchable: false),
+    data_table.column("title", "Promise", cell_class: "wrap"),
+    data_table.column("contract", "Contract", options: found.contracts, hidden: true),
+    data_table.column("span.first", "Dates"),
     data_table.column("day_count", "Days"),
-    data_table.column("kind", "Status", searchable: false),
+    data_table.column("kind", "Status"),
     data_table.column(
       "each_owner",
-      if concern is :ahead { "Owner" } else { "Owner then" },
-      filter: true,
+      if @concern is :ahead { "Owner" } else { "Owner then" },
+      options: found.owners,
     ),
   ]
     + @deadline_columns
     + [data_table.actions_column("Action", width: 96)]
   live table = data_table.table(
-    @listed,
+    found.rows,
     row => row.id,
     @columns,
-    @query,
+    query,
     default_sort: "span.first",
+    server_total: found.match_count,
+    is_loading: found.query != query,
+    server_sorts: @columns.size,
     own_filters: ["overdue"],
-    on.query: @query = value,
+    on.query: on.query(value),
   )
 
-  <DataTable table={@table} label={tab_label(concern)} empty={all_clear(concern)}>
+  <DataTable table={@table} label={tab_label(@concern)} empty={all_clear(@concern)}>
     view filters() {
-      if concern is :gaps {
+      if @concern is :gaps {
         <label>
           <input
             type="checkbox"
-            checked={@is_only_overdue}
+            checked={query.filter_value("overdue") != ""}
             on.change={@table.show(
-              @query.with_filter_value("overdue", if checked { "only" } else { "" })
+              query.with_filter_value("overdue", if checked { "only" } else { "" })
             )}
           />
           "Only with overdue days"

@@ -6,7 +6,7 @@ import widgets/dialog
 import widgets/menus
 import widgets/toasts
 import widgets/tooltips
-import ../../src/account
+import ../../src/account { Me }
 import ../../src/duties
 import ./sign_in { SignInAgain }
 
@@ -28,14 +28,24 @@ pub view Layout(children: view()) {
 // Goes around the screens that a visitor may open.
 pub view Lobby(children: view()) in Layout { <main class="flow narrow">children()</main> }
 
-// Goes around the screens that need an account.
+// Goes around the screens that need an account. It waits for its badge, since one that comes after
+// a reload can move the page under the pointer.
 pub view Shell(children: view()) in Layout {
   live me = await Server.account.me()
+  live waiting = await Server.duties.days_waiting()
 
-  // This isn't awaited, so that someone with more timelines than a request can go through still
-  // gets their account and the menu to sign out.
+  <Frame me={@me} waiting={@waiting}>children()</Frame>
+}
+
+// This one doesn't, so it opens even for someone whose timelines are too large to work out.
+pub view AccountShell(children: view()) in Layout {
+  live me = await Server.account.me()
   live waiting = Server.duties.days_waiting()
 
+  <Frame me={@me} waiting={@waiting else 0}>children()</Frame>
+}
+
+view Frame(me: Me, waiting: Int, children: view()) {
   task live { await Server.follow_changes() }
 
   <div class="shell">
@@ -46,13 +56,13 @@ pub view Shell(children: view()) in Layout {
         <a href="/check-in" aria-current={current("check-in")}>
           <Icon name={icons.pen_line}/>
           "Check in"
-          if @waiting is some(waiting) and waiting > 0 {
+          if waiting > 0 {
             <span class="badge warning" data-tip="Days to answer for">
               "{waiting.with_commas()}"
             </span>
           }
         </a>
-        if @me.is_administrator {
+        if me.is_administrator {
           <a href="/gaps" aria-current={current("gaps")}><Icon name={icons.unlink}/>"Gaps"</a>
           <a href="/people" aria-current={current("people")}><Icon name={icons.users}/>"People"</a>
           <a href="/history" aria-current={current("history")}>
@@ -65,8 +75,8 @@ pub view Shell(children: view()) in Layout {
       </nav>
       <menus.Menu class="ghost" aria-label="Your menu">
         view label() {
-          <Avatar name={@me.name}/>
-          <span class="wide-only">{@me.name}</span>
+          <Avatar name={me.name}/>
+          <span class="wide-only">{me.name}</span>
         }
         <menus.MenuLink href="/account">"Your account"</menus.MenuLink>
         <menus.MenuItem on.click={Server.sign_out("/")}>"Sign out"</menus.MenuItem>

@@ -3,7 +3,13 @@ import extra/data_table/pagination { Pagination }
 
 pub view Paged(number: Size, count: Size, on.change: Int, children: view()) {
   if count > 1 {
-    <Pagination id="pages" page={number} page_count={count} label="Pages" on.change={on.change(value)}/>
+    <Pagination
+      id="pages"
+      page={number}
+      page_count={count}
+      label="Pages"
+      on.change={on.change(value)}
+    />
   }
   children()
   if count > 1 {
