@@ -54,13 +54,13 @@ def check_in(cookie, promise_id, description, weeks):
         assert reply.status == 200, text
 
 
-def add_promises(owners, count, weeks, wording="", first_number=0):
+def add_promises(owners, count, weeks, wording=""):
     """`owners` has ids by name. They all hold each promise, and take turns to speak for one. Gives the promises' ids."""
     term = {"first": day(0), "last": day(weeks * 7 - 1)}
     cookies = [sign_in(name) for name in owners]
     sign_in("admin")
     jobs = []
-    for number in range(first_number, first_number + count):
+    for number in range(count):
         description = {"title": f"Promise {number}", "contract": f"Contract {number % 20}", "clause": "", "wording": wording}
         details = {"description": description, "term": term, "schedule": {"rhythm": "weekly", "grace": 5}}
         promise_id = call("promises/add", details=details)
