@@ -4,7 +4,12 @@ import ./segments { Kind, Segment }
 
 pub data Tally { day_count: Size = 0, stretch_count: Size = 0 }
 
+pub spec fn days_of(timeline: [Segment], kind: Kind) -> Int {
+  timeline.filter(it => it.kind == kind).sum(it => it.span.last - it.span.first + 1)
+}
+
 fn Tally.new(timeline: [Segment], kind: Kind) -> Tally {
+  claim result.day_count == days_of(timeline, kind)
   claim (result.day_count == 0) == every segment in timeline { segment.kind != kind }
 
   Tally {
@@ -31,7 +36,22 @@ pub data Totals {
   reworded_days: Int = 0,
 }
 
+pub spec fn Totals.days(self, kind: Kind) -> Int {
+  match kind {
+    :kept => @kept.day_count
+    :broken => @broken.day_count
+    :unknown => @unknown.day_count
+    :unanswered => @unanswered.day_count
+    :unowned => @unowned.day_count
+    :upcoming | :vacant => 0
+  }
+}
+
 pub fn Totals.new(timeline: [Segment]) -> Totals {
+  claim every kind: Kind {
+    not kind.is_past() or result.days(kind) == days_of(timeline, kind)
+  }
+
   claim (result.past_days() == 0) == every segment in timeline { not segment.kind.is_past() }
   claim (result.kept.day_count == result.past_days())
     == every segment in timeline { segment.kind is :kept | :upcoming | :vacant }
@@ -48,8 +68,7 @@ pub fn Totals.new(timeline: [Segment]) -> Totals {
 }
 
 pub fn Totals.plus(self, other: Totals) -> Totals {
-  claim result.kept.day_count == @kept.day_count + other.kept.day_count
-  claim result.past_days() == @past_days() + other.past_days()
+  claim every kind: Kind { result.days(kind) == @days(kind) + other.days(kind) }
 
   Totals {
     kept: @kept.plus(other.kept),

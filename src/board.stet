@@ -3,7 +3,7 @@ import text_search
 import server/backend { Now, User }
 import ../share/days { Day, Span }
 import ../share/paging
-import ../share/segments { Segment }
+import ../share/segments { Kind, Segment }
 import ../share/totals { Totals }
 import ./access
 import ./dossiers { Dossier, Listing }
@@ -41,6 +41,15 @@ spec fn has_row(contracts: [Contract], id: Str) -> Bool {
   }
 }
 
+// How many days of that kind the promise's timeline has.
+spec fn days_of(db: State, user: User, listing: Listing, today: Day, kind: Kind) -> Int {
+  if listing.is_true(db, user) and dossiers.open(db, user, listing, today) returns it {
+    totals.days_of(it.segments, kind)
+  } else {
+    0
+  }
+}
+
 export query get(user: User, db: State, now: Now, search: Text = "", page: Int = 1) -> Board {
   claim succeeds and result.today == db.day_of(now)
   claim succeeds and every contract in result.contracts {
@@ -58,18 +67,22 @@ export query get(user: User, db: State, now: Now, search: Text = "", page: Int =
     }
   }
 
+  // Whatever the page or the search, the totals count each past day of every promise once.
+  claim succeeds and every kind: Kind {
+    if kind.is_past() {
+      result.totals.days(kind) == listings.sum(it => days_of(db, user, it, result.today, kind))
+    }
+  }
+
   today = db.day_of(now)
   all = summaries(db, user, today, search)
-  var sum = Totals {}
-  for it in all { sum = sum.plus(it.totals) }
-
   matching = all.filter(it => it.is_match).map(it => it.listing)
   prove every it in matching { it.is_true(db, user) }
   prove if search == "" { matching == listings }
   shown = paging.page_of(matching, page_size, page)
   Board {
     today,
-    totals: sum,
+    totals: total_of(all),
     first_day: all.map(it => it.first_day).min(),
     contracts: contracts_of(db, user, today, shown.items),
     page: shown.number,
@@ -86,12 +99,40 @@ fn summaries(db: State, user: User, today: Day, search: Str) -> List<Summary> {
     it.listing.is_true(db, user) and (it.is_match or search != "")
   }
 
+  claim succeeds and every it in result {
+    every kind: Kind {
+      if kind.is_past() {
+        it.totals.days(kind) == days_of(db, user, it.listing, today, kind)
+      }
+    }
+  }
+
   dossiers.listings(db, user).map(it => Summary(db, user, it, today, search))
+}
+
+fn total_of(all: [Summary]) -> Totals {
+  claim every kind: Kind { result.days(kind) == all.sum(it => it.totals.days(kind)) }
+
+  var sum = Totals {}
+  for done, summary in all {
+    invariant every kind: Kind {
+      sum.days(kind) == all[..done].sum(it => it.totals.days(kind))
+    }
+
+    sum = sum.plus(summary.totals)
+  }
+
+  sum
 }
 
 fn Summary.new(db: State, user: User, listing: Listing, today: Day, search: Str) -> Summary {
   proved require listing.is_true(db, user)
   claim succeeds and result.listing == listing and (result.is_match or search != "")
+  claim succeeds and every kind: Kind {
+    if kind.is_past() {
+      result.totals.days(kind) == days_of(db, user, listing, today, kind)
+    }
+  }
 
   dossier = dossiers.open(db, user, listing, today)
   Summary {
