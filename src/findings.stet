@@ -205,31 +205,27 @@ export query list(
 
 fn page_for(user: User, db: State, today: Day, concern: Concern, query: Query) -> Findings {
   claim succeeds and every row in result.rows { row.is_true(db, today) }
+
+  // The rows are this page's part of one list, which is the same whichever page is asked for.
+  spec unpaged = Query { ..query, page: 1 }
+  spec listed = dossiers.listings(db, user)
   claim succeeds
-    and survey(db, user, dossiers.listings(db, user), today, concern, Query {
-      ..query,
-      page: 1,
-    }) returns all
+    and survey(db, user, listed, today, concern, unpaged) returns all
     and result.match_count == all.places.size
     and every at, place in all.places {
       if at / query.limit() + 1 == query.page {
-        any row in result.rows { row.is_at(dossiers.listings(db, user), place) }
+        any row in result.rows { row.is_at(listed, place) }
       }
     }
 
   listings = dossiers.listings(db, user)
   Survey { places, list_sizes, sieve } =
     take survey(db, user, listings, today, concern, Query { ..query, page: 1 })
+  shown = paging.page_of(places, query.limit(), query.page).items
   Findings {
     concern,
     query,
-    rows: findings_at(
-      db,
-      user,
-      listings,
-      today,
-      paging.page_of(places, query.limit(), query.page).items,
-    ),
+    rows: findings_at(db, user, listings, today, shown),
     match_count: places.size,
     list_sizes,
     contracts: sieve.contract_options(),

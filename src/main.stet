@@ -44,6 +44,7 @@ claim never uses members.allowed_by_app except [people.demote_unbacked_at_start]
 
 fn main() { serve(routes.config()) }
 
+// A test passes a smaller limit on memory.
 fn serve(http_config: http.Config) {
   system.private_file_modes()  // so that this machine's other users can't read what it saves
   host = settings.host("HOST") else "127.0.0.1"
