@@ -1,7 +1,10 @@
 # Notes
 
 ## Open questions
-There are none.
+Neither the brief nor a ticket settles these. Each has the answer that the app gives today.
+
+1. **What of the invitees of an administrator who was removed under an earlier release?** They become owners when the server starts, or they could still join as administrators. Who marked someone as having left was never recorded, so the company history has these changes as by "The server".
+2. **If one edit both renames a promise and takes past days from it, which title does its entry give?** The new one, and the new contract. The promise's own history has the old.
 
 ## Rules that always hold
 
@@ -50,6 +53,7 @@ There are none.
 - A day that anyone says was broken shows as broken, whoever says it was kept. Both statements stay visible.
 - Kept outranks unknown, so an owner who finds the evidence later can settle the matter.
 - A day with no statement is a gap, even if it's a single day.
+- No gap is dropped, merged away or miscounted to make a screen or the spreadsheet fit. One that comes in pages has every stretch on one of them.
 - A gap names everyone who owned the promise on those days, or says that nobody did. It's split wherever the owners change.
 - The board and the spreadsheet never count a day as kept under words that nobody vouched for without saying so.
 
@@ -76,7 +80,6 @@ There are none.
 - A longer term is refused if it would give days to someone who has left, until an administrator shortens their assignment.
 - Sending an invitation again changes nobody's name or role. Like any request that changes no role, it doesn't make its sender the one who last made them an administrator.
 - An invitee who becomes an owner by an administrator's removal keeps their link and assignments. The company history has that as a change of role, by whoever made the removal. Any administrator can give the role back, and letting the removed one back in doesn't.
-- If an earlier release made the removal, those invitees become owners when the server starts, and the company history has that as by "The server".
 - A deletion is refused if the promise or its owners changed after the administrator saw them.
 - A check-in is refused if the promise's description changed after the owner read it.
 - Escape in the check-in dialog asks before it discards a note that isn't blank. Cancel doesn't ask, and nor does Escape in any other dialog.

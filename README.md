@@ -28,12 +28,12 @@ It shows these about what the server sends, starting from the saved rows:
 - A timeline has each day of a promise's term exactly once. A past day is broken if any standing statement says so, or else kept, or else unknown, or else a gap. Each stretch names exactly the people who held the promise on its days.
 - Those statuses and owners don't depend on the rhythm or the grace. Each stretch counts a day as overdue exactly when it's a gap whose deadline has passed or that nobody can answer for, and has the right due days and earliest deadline.
 - Yesterday is never overdue while someone can answer for it. On a weekly, monthly or quarterly promise, a gap that's over 121 days old is always overdue.
-- The board has that timeline for every promise that the user may see, once each, and for no other.
+- The board's pages have that timeline for every promise that the user may see, once each, and for no other. Whatever the page or the search, its totals have the kept, broken, unknown and gap days of them all. What a search finds is only tested.
 - A promise's screen has it too, with every statement about that promise and no others, even those that are outranked or withdrawn. It marks just those that were made under earlier words, meaning that the promise read differently then. It offers just the withdrawals that would be accepted. Showing when each was made, and who withdrew it and why, is only tested.
-- Each stretch has the exact count of its days that are kept under earlier words. Where a kept stretch's count is 0, someone has vouched for each of its days under the present words. Adding up those counts, or the overdue ones, on the page is only tested.
-- Every past day that has no standing statement is in an administrator's list of gaps, with the name of everyone who owned it then, or "Nobody". Broken days, unknown days and days to come that need an owner are each on their own list, and every stretch that's listed is true, with its overdue days and earliest deadline.
+- Each stretch has the exact count of its days that are kept under earlier words. Where a kept stretch's count is 0, someone has vouched for each of its days under the present words. Adding up those counts, or the overdue ones, is only tested.
+- Every past day that has no standing statement is on one of the pages of an administrator's list of gaps, with the name of everyone who owned it then, or "Nobody". Broken days, unknown days and days to come that need an owner are each on their own list, and every stretch that's listed is true, with its overdue days and earliest deadline. What a search, a filter or another order gives is only tested.
 - The spreadsheet's rows have every past day of every promise, with the right dates, status, owners, count of days under earlier words and count of overdue days.
-- Each promise on an owner's check-in screen lists as overdue just the overdue days that they held. That none of their promises is missing from that screen is only tested.
+- Each promise on an owner's check-in screen lists as overdue just the overdue days that they held. That none of their promises is missing from that screen's pages is only tested.
 - Every entry of the company history has its place on one of the pages that are offered, newest first. How it's worded is only tested.
 - The list for handing over all of a person's promises has just those on which they hold a day from the first day on, once each, with their titles and exactly those days.
 - An owner's board and check-in screen have no promise that isn't theirs. If they ask for one by its id, to view it, read its history, check in or withdraw, they get just the answer that they would if it didn't exist.
@@ -62,25 +62,38 @@ And these about what it accepts and works out:
 ## What's only tested
 - That no other reply tells an owner about a promise that isn't theirs, by a count, an order or a refusal. src/access.tests plays a scene with and without such a promise, and compares all that they're sent. It doesn't compare how long a reply takes, and an owner's board took 0.05 ms longer beside 1,000 hidden promises.
 - That valid changes to promises and owners are accepted, what changing dates or removing an owner saves, the days waiting for each owner, and that the gaps and the spreadsheet list no day twice. src/routes.tests compares these with a model that goes a day at a time.
-- Counting statements toward the limit of 400, the other totals, the grouping and naming of contracts, the filters, who is on either side of days with no owner, how the history is worded, and joining days that are alike into as few stretches as possible.
+- Counting statements toward the limit of 400, the other totals, the counts on the lists of gaps, the grouping and naming of contracts, the filters, who is on either side of days with no owner, how the history is worded, and joining days that are alike into as few stretches as possible.
 - That only administrators see the company history. Outside src/state.stet the compiler lets only code that has a `Staff` read it, and src/access.tests compares what others are sent with and without an entry.
 - That valid invitations and renames are accepted, which free name an administrator gets at start-up, what each refusal says, and that Escape asks before discarding a note.
 - That earlier releases' data opens. test/before_demotions.py, test/before_rhythms.py and test/earlier_data.py each start on a folder that one saved.
-- Which days the check-in screen gives as due, by when, or as not due yet, its order, the badge, and the numbers beside an owner and in their mail. src/deadlines.tests compares the days and numbers with a model that goes a day at a time over four quarters, and checks that no rhythm splits a stretch.
+- Which days the check-in screen gives as due, by when, or as not due yet, its order, the badge, and the numbers beside an owner and in their mail. src/reminders.tests compares a mail with that screen, and src/deadlines.tests compares the days and numbers with a model that goes a day at a time over four quarters, and checks that no rhythm splits a stretch.
 - The daily round of reminders, through restarts, outages and changes of time zone.
 - That handing over all of a person's promises keeps a last day that's past the term, mails nobody, and names the promise that stops it. It's all or nothing because it's one change to Stet's store, which src/handovers.tests tries with crashes and failing disks. src/routes.tests compares it with the model.
 - That a removed administrator's invitees become owners. src/roles.tests compares that with a model, and races a removal with an invitation.
 - Accounts, and that someone who is shut out is marked as having left.
 - That no request breaks a rule's check or panics. The search for one can't set a password by a mailed link or join without an invitation, so those two have only their scenes.
 - Screens that are out of date, two people acting at once, lost replies, crashes and failing disks.
-- Size. test/large_board.py gives the built server 100 promises with 10,400 statements, and the board's query took about 20 ms when that was measured. test/long_notes.py gives it 290 MB of notes and a flood of check-ins, test/long_wording.py 300 promises with the longest wording, test/long_rota.py four years of daily assignments, test/long_history.py 5,000 renames, test/large_handover.py a handover of 1,500 promises with the longest words allowed, which took a quarter of a second, and test/large_round.py 300 owners of 1,500 promises, who were all reminded in under a second. An open screen repeats most of its queries every two seconds.
+- Size. test/large_board.py gives the built server 100 promises with 10,400 statements, and the board's query took about 20 ms when that was measured. test/long_notes.py gives it 290 MB of notes and a flood of check-ins, test/long_wording.py 300 promises with the longest wording, test/long_rota.py four years of daily assignments, test/long_history.py 5,000 renames, test/large_handover.py a handover of 1,500 promises with the longest words allowed, which took a quarter of a second, and test/large_round.py 300 owners of 1,500 promises, who were all reminded in under a second. slow/years_of_check_ins.py, which the gate doesn't run, has the 600 promises below, and opens each screen in Chromium.
+- That people can open their account and sign out when their timelines can't be worked out.
+
+## How large it can get
+These were measured on eight cores, with weekly promises that each have three owners and five years of Monday-to-Friday check-ins. That's 260 statements and 260 gaps to a promise. Wording and notes make no difference to them.
+
+| Promises | What happens |
+|-|-|
+| 600 | Each screen opens in under two seconds, and the spreadsheet's 26 MB take half a second. |
+| Between 3,000 and 4,000 | The spreadsheet stops downloading, once the file would pass about 130 MB. Each row repeats its contract, title and owners, so long ones get there sooner. |
+| Between 8,000 and 10,000 | The list of gaps stops opening, at over two million gaps. The board then takes five seconds. |
+| 20,000 | The board and the check-in screen take over ten seconds. So does the daily round, which holds up other saves for that long and is then given up, so reminders stop. |
+
+A screen or a file that's too large fails whole, and never leaves days out. People can still open their account and sign out. An open screen repeats most of its queries every two seconds, and with 600 promises each takes a third of a second of one core, so many open tabs slow each other down.
 
 Two things grow with no limit. A promise's screen is sent all of that promise's notes, and stops opening at between 100 and 170 MB of them. And each version of a promise repeats all its assignments, so one that's assigned a day at a time takes about 200 MB of the server's memory after four years, and 1 GB after ten.
 
 One change to the store can be up to 64 MiB, so a handover of more than about 1,800 promises with the longest words allowed is refused whole. One of 10,000 with short words took under a second.
 
 ## Reading the code
-Start with src/records.stet for what's saved, src/state.stet for the rules, src/access.stet for who may see what, src/timeline.stet for how statements are joined, src/deadlines.stet for when a gap is late, src/handovers.stet for moving all of a person's promises, and src/rounds.stet for who is reminded. src/truth.stet says what each day has to show, and src/privacy.stet proves what a refusal keeps hidden. The other files in src/ export what the screens in site/src/ call, and share/ has what both sides use.
+Start with src/records.stet for what's saved, src/state.stet for the rules, src/access.stet for who may see what, src/timeline.stet for how statements are joined, src/deadlines.stet for when a gap is late, src/dossiers.stet for how a request goes through the promises, src/handovers.stet for moving all of a person's promises, and src/rounds.stet for who is reminded. src/truth.stet says what each day has to show, and src/privacy.stet proves what a refusal keeps hidden. The other files in src/ export what the screens in site/src/ call, and share/ has what both sides use.
 
 The page uses Stet's look, data table, pagination, dialogs, menus, tabs, toasts, tooltips, comboboxes, avatars and icons. It leaves these parts where they might seem to fit:
 - extra/data_table is for rows to sort, search or choose from. What a handover confirms is a plain list, all of which moves.
