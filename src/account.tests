@@ -1,6 +1,6 @@
 // Scenes get their users from `joined`, `signed_in` and `join_by_form`, and from people.tests.
 import sim
-import test_tabs { BrowserTab, open_tab }
+import test_tabs { BrowserTab, css, open_tab }
 import time
 import server/scenarios {
   Checkpoint, Reply, TestClient, anonymous, as_user, becomes_true, checkpoint, last_as_reply,
@@ -84,6 +84,21 @@ test "nobody joins without the code that was mailed to their address" with scena
     refusal = if anyone_may_join { "That code is wrong" } else { "You need an invitation" }
     expect post_join("bo", code).contains(refusal)
     expect anonymous().send(Server.account.sign_in("bo@example.com", "a-password")) fails _
+  })
+}
+
+test "a request to join is refused, mails nothing and adds nobody" with scenarios, test_tabs {
+  play(() => {
+    (since, code) = (checkpoint(), each(none, some(Text("k7qm-2x9d-ht4b"))))
+    joining = Server.account.join("Zed", "zed@example.com", "a-password", code)
+    expect anonymous().send(joining) fails e
+      and e.kind is :forbidden
+      and e.message == "You need an invitation to join."
+    scenarios.wait(1m)
+    expect since.outgoing_calls("MAIL").is_empty()
+    expect anonymous().send(Server.account.sign_in("zed@example.com", "a-password")) fails _
+    people_tab = signed_in("admin").open_tab("/people")
+    expect people_tab.texts(css("tbody strong")) == ["Administrator"]
   })
 }
 

@@ -1,5 +1,6 @@
 import csv
 import test_tabs { BrowserTab, becomes_true, css }
+import extra/data_table { Query }
 import server/scenarios { wait }
 import ../share/days { span }
 import ./account { signed_in }
@@ -202,6 +203,35 @@ test "a long board comes in pages, and its totals, its scale and its search cove
 
     tab.visit(each("/?page=9", "/?page=9007199254740991"))
     expect tab.texts(css(".lane-name a")) == ["Site 26", "Site 27"]
+  })
+}
+
+fn sites(first: Int, last: Int) -> List<Text> {
+  List.filled_by((last - first) / 2 + 1, i => Text("Site {first + 2 * i}"))
+}
+
+test "a contract that runs over a page is named on both, and a page past the gaps' end is their last" {
+  play(() => {
+    admin = signed_in("admin")
+    for number in 1..=30 {
+      contract: records.Title = if number % 2 == 1 { "Yard" } else { "Depot" }
+      _ = admin.send(
+        Server.promises.add(details("Site {number}", span("2026-01-01", "2026-01-31"), contract))
+      )
+    }
+
+    tab = admin.open_tab("/")
+    (lanes, overdue) = (css(".chart h2, .lane-name a"), css(".stats .overdue dd"))
+    expect tab.texts(lanes) == [Text("Depot")] + sites(2, 30) + [Text("Yard")] + sites(1, 19)
+    expect tab.texts(overdue)[0] == "930 days"
+    turn_to(tab, 2)
+    expect tab.texts(lanes) == [Text("Yard")] + sites(21, 29)
+    expect tab.texts(overdue)[0] == "930 days"
+
+    tab.visit("/gaps?page=9")
+    expect tab.texts(css("tbody a")) == sites(21, 29) and tab.screen().contains("26–30 of 30")
+    past_the_end = admin.send(Server.findings.list(:gaps, Query { page: 9 }))
+    expect past_the_end.rows.map(it => it.title) == sites(21, 29) and past_the_end.match_count == 30
   })
 }
 

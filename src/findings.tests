@@ -1,16 +1,18 @@
 import tasks
 import test_tabs { BrowserTab, css }
 import server/backend { fake_user }
-import server/scenarios
+import server/scenarios { checkpoint, wait }
 import ../share/days { span }
+import ../share/schedules { Rhythm }
 import ./account { signed_in }
 import ./board { office_with_gaps, office_with_pages }
 import ./deadlines { monthly_office }
 import ./dossiers { large_companies, room_for_a_page, with_check_ins }
 import ./main { play }
-import ./owners { open_office, pick_owner }
+import ./owners { Office, empty_office, open_office, pick_owner }
 import ./people
 import ./promises { add_promise, details, reschedule }
+import ./reminders { mails_to }
 import ./screens
 import ./statements { say }
 
@@ -137,6 +139,96 @@ test "filtering by an owner keeps the gaps that they shared" {
       "1–19 Jan 2027 | 19 | Gap: no statement | Ann",
       "20–31 Jan 2027 | 12 | Gap: no statement | Ann and Bo",
     ]
+  })
+}
+
+fn january_2026(first: Int = 1, last: Int = 31) -> Span {
+  span("2026-01-{first.zero_pad(2)}", "2026-01-{last.zero_pad(2)}")
+}
+
+// Insurance's gaps are Ann's 10 days, 10 that she shared with Bo, and his 11. Permit's are 5 days
+// with no owner, and Bo's 26.
+fn gaps_of_two_contracts() -> BrowserTab {
+  office = empty_office()
+  insurance = Office {
+    ..office,
+    promise_id: office.admin.send(
+      Server.promises.add(details("Insurance", january_2026(), "Depot"))
+    ),
+  }
+
+  insurance.assign(office.ann_id, january_2026(1, 20))
+  insurance.assign(office.bo_id, january_2026(11, 31))
+  permit = Office {
+    ..office,
+    promise_id: office.admin.send(Server.promises.add(details("Permit", january_2026(), "Yard"))),
+  }
+
+  permit.assign(office.bo_id, january_2026(6, 31))
+  office.admin.open_tab("/gaps")
+}
+
+// The contract filter's choices, and then the owner filter's.
+fn choices(tab: BrowserTab) -> List<Text> {
+  tab.texts(css("[popover] label")).filter(label => label.ends_with(")"))
+}
+
+test "each filter's counts go by the other filter, and the tab's count by neither" {
+  play(() => {
+    tab = gaps_of_two_contracts()
+    tab.click("Filter by Contract")
+    tab.click("Yard (2)")
+    tab.click("Filter by Owner then")
+    tab.click("Bo (1)")
+    expect tab.texts(css("tbody a")) == ["Permit"]
+    expect rows(tab) == ["6–31 Jan 2026 | 26 | Gap: no statement | Bo"]
+    expect choices(tab) == ["Ann (0)", "Bo (1)", "Nobody (1)"]
+    tab.click("Filter by Contract (1)")
+    expect choices(tab) == ["Depot (2)", "Yard (1)"]
+    expect tab.is_visible("Gaps (5)")
+  })
+}
+
+test "a search finds a gap by its number of days, and needs every word" {
+  play(() => {
+    tab = gaps_of_two_contracts()
+    tab.type("Search", "26")
+    expect tab.texts(css("tbody a")) == ["Permit"]
+    expect rows(tab) == ["6–31 Jan 2026 | 26 | Gap: no statement | Bo"]
+    tab.type("Search", "10 ann")
+    expect tab.texts(css("tbody a")) == ["Insurance", "Insurance"]
+    expect rows(tab) == [
+      "1–10 Jan 2026 | 10 | Gap: no statement | Ann",
+      "11–20 Jan 2026 | 10 | Gap: no statement | Ann and Bo",
+    ]
+  })
+}
+
+test "an owner is reminded of all their gaps, which are filtered and found as “left” once they have" {
+  play(() => {
+    office = empty_office()
+    for (owner_id, rhythm) in [
+      (office.ann_id, Rhythm.no_rhythm),
+      (office.bo_id, Rhythm.no_rhythm),
+      (office.bo_id, Rhythm.monthly),
+    ] {
+      added = Office { ..office, promise_id: add_promise(office.admin, "Heat it", january_2026()) }
+      added.assign(owner_id, january_2026())
+      reschedule(added, rhythm)
+    }
+
+    since = checkpoint()
+    office.admin.send(Server.reminders.send(office.bo_id))
+    wait(1m)
+    expect mails_to("bo", since)
+      == ["03-01T09:00 You have 62 days to answer for, with 31 days overdue and 0 due."]
+
+    office.admin.send(Server.people.set_disabled(office.bo_id, true))
+    tab = office.admin.open_tab("/gaps")
+    tab.click("Filter by Owner then")
+    expect choices(tab) == ["Ann (1)", "Bo (left) (2)"]
+    tab.type("Search", "left")
+    expect rows(tab) == List.filled(2, Text("1–31 Jan 2026 | 31 | Gap: no statement | Bo (left)"))
   })
 }
 

@@ -1,9 +1,12 @@
 import tasks
 import server/backend { fake_user }
 import server/scenarios { anonymous }
+import ../share/days { span }
+import ./account { signed_in }
 import ./board { office_with_gaps }
 import ./dossiers { tight, with_check_ins }
 import ./main { play }
+import ./promises { details }
 
 with scenarios
 
@@ -24,6 +27,18 @@ test "the spreadsheet has every past stretch, and is only for administrators" {
     ]
     expect office.ann.get("/timelines.csv").status() == 403
     expect anonymous().get("/timelines.csv").status() == 401
+  })
+}
+
+test "commas, quotes, a formula and a clause that looks like a number all stay as words" {
+  play(() => {
+    admin = signed_in("admin")
+    var awkward = details(`=SUM(1,2) "net"`, span("2026-01-01", "2026-01-31"), "Smith, Jones")
+    awkward.description.clause = "7.10"
+    _ = admin.send(Server.promises.add(awkward))
+    expect admin.get("/timelines.csv").body.lines()[1..] == [
+      `"Smith, Jones","§7.10","'=SUM(1,2) ""net""","2026-01-01","2026-01-31","31","Gap: no owner","Nobody","0","31"`,
+    ]
   })
 }
 
