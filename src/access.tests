@@ -4,17 +4,20 @@ import server/request_search
 import server/scenarios { TestClient, anonymous }
 import server/two_worlds
 import ../share/days { span }
-import ./account { joined, signed_in }
-import ./company { move_to }
-import ./handovers { handover_call }
+import ./account { joined }
+import ./company
+import ./handovers
+import ./helpers/accounts { id_of, invited, signed_in }
+import ./helpers/offices { Office, change_promise, empty_office, open_office, say, statement_call }
+import ./helpers/requests { add_promise, details, handover_call, move_to }
 import ./history
 import ./main { play }
-import ./people { invited }
+import ./people
 import ./withdrawals
-import ./promises { Contents, Details, add_promise, change_promise, details }
+import ./promises { Contents, Details }
 import ./records { Assignment }
-import ./statements { CheckIn, say, statement_call }
-import ./owners { Office, empty_office, open_office }
+import ./statements { CheckIn }
+import ./owners
 import ./reminders
 import ./promise_view
 
@@ -201,7 +204,7 @@ fn use_every_feature(office: Office, name: Str) {
   _ = admin.send(Server.history.of_deleted(mistake_id))
   admin.send(Server.people.set_role(bo_id, :administrator))
   admin.send(Server.people.invite("new-{name}", "new-{name}@example.com", :owner))
-  admin.send(Server.people.invite_again(people.id_of(admin, "new-{name}")))
+  admin.send(Server.people.invite_again(id_of(admin, "new-{name}")))
   office.change_dates(0, span("2027-01-02"))
 
   // The access test can only try a request that works just once if it's the set-up's last. It finds
@@ -214,7 +217,7 @@ fn use_every_feature(office: Office, name: Str) {
 fn set_up_for_search(name: Str) -> Customer {
   customer = set_up_users(name)
   admin = copy customer.staff[0]
-  admin_id = people.id_of(admin, "admin")
+  admin_id = id_of(admin, "admin")
   _ = admin.send(Server.people.rename(admin_id, Edit.of("Administrator", "Pat")))
   _ = admin.send(Server.people.rename(admin_id, Edit.of("Pat", "Administrator")))
   move_to(admin, "Asia/Tokyo")
@@ -225,6 +228,6 @@ fn set_up_for_search(name: Str) -> Customer {
   admin.send(Server.owners.remove(promise_id, Seen.of(added)))
 
   admin.send(Server.owners.assign(promise_id, admin_id, span("2027-04-01").dates()))
-  admin.send(handover_call(admin, admin_id, people.id_of(admin, name), "2027-05-01"))
+  admin.send(handover_call(admin, admin_id, id_of(admin, name), "2027-05-01"))
   customer
 }

@@ -1,4 +1,3 @@
-// Scenes get their users from `joined`, `signed_in` and `join_by_form`, and from people.tests.
 import sim
 import test_tabs { BrowserTab, css, open_tab }
 import time
@@ -7,13 +6,13 @@ import server/scenarios {
 }
 import ../share/days { Span, span }
 import ./duties
+import ./helpers/accounts { id_of, invited, mailed_code, signed_in }
+import ./helpers/offices { open_office }
+import ./helpers/tabs { sign_in_by_form }
 import ./main { cramped_main, play, usual_settings }
-import ./owners { open_office }
-import ./people { invited }
-import ./statements { say }
+import ./people
+import ./statements
 
-// `Server.FILE.NAME(…)` makes the call that the page would. A client's `send` sends it and returns
-// the result, or fails as it would on the page. `post_call` returns the whole reply.
 pub fn joined(name: Str) -> TestClient {
   if not anyone_may_join { return invited(name).0 }
   since = checkpoint()
@@ -23,21 +22,6 @@ pub fn joined(name: Str) -> TestClient {
 
 fn post_join(name: Str, code: Text?) -> Reply {
   anonymous().post_call(Server.account.join(name, "{name}@example.com", "a-password", code))
-}
-
-// Returns the code in the newest mail to them, which starts with that or with a link that ends in
-// it.
-pub fn mailed_code(name: Str, since: Checkpoint) -> Text {
-  to_them: Text = "MAIL {name.lower_ascii()}@example.com"
-  expect becomes_true(20s, () => not since.outgoing_calls(to_them).is_empty())
-  line = copy last_as_reply(since.outgoing_calls(to_them)).body.lines()[0]
-  Text(line.cut('#').1 else line)
-}
-
-// The settings in `play` add an admin, who is `signed_in("admin")`.
-pub fn signed_in(name: Str) -> TestClient {
-  signing_in = Server.account.sign_in("{name}@example.com", "a-password")
-  as_user(name).with_login(anonymous().post_call(signing_in))
 }
 
 pub fn join_by_form(tab: BrowserTab, name: Str) {
@@ -54,12 +38,6 @@ pub fn join_by_form(tab: BrowserTab, name: Str) {
   tab.click("Join")
   tab.type("Code", mailed_code(name, since))
   tab.click("Join")
-}
-
-pub fn sign_in_by_form(tab: BrowserTab, name: Str, password: Str) {
-  tab.type("Email", "{name}@example.com")
-  tab.type("Password", password)
-  tab.click("Sign in")
 }
 
 test "signing in takes the right password, which its owner can change" with scenarios, test_tabs {
@@ -109,7 +87,7 @@ test "someone whose timelines are too large to work out can still open their acc
     for number in 0..40 {
       name: Text = "{number}{"😀".repeat(90)}"
       office.admin.send(Server.people.invite(name, "{number}@example.com", :owner))
-      office.assign(people.id_of(office.admin, "{number}"), span("2027-01-01"))
+      office.assign(id_of(office.admin, "{number}"), span("2027-01-01"))
     }
 
     office.assign(office.ann_id, span("2027-01-01"))

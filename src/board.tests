@@ -3,35 +3,15 @@ import test_tabs { BrowserTab, becomes_true, css }
 import extra/data_table { Query }
 import server/scenarios { wait }
 import ../share/days { span }
-import ./account { signed_in }
 import ./findings
+import ./helpers/accounts { invited, signed_in }
+import ./helpers/offices { Office, office_with_gaps, office_with_pages, open_office, say }
+import ./helpers/requests { add_promise, details }
+import ./helpers/tabs { marks, turn_to }
 import ./main { play }
-import ./owners { Office, empty_office, open_office }
-import ./people { invited }
-import ./promises { add_promise, details }
-import ./statements { say }
+import ./promises
 
 with scenarios, test_tabs
-
-// The 59 days of January and February, with a single day between Ann and Bo. Of those, 43 are kept,
-// 3 broken, 2 unknown, 10 have no statement from their owner, and 1 had no owner.
-pub fn office_with_gaps() -> Office {
-  office = open_office()
-  office.assign(office.ann_id, span("2027-01-01", "2027-01-30"))
-  office.assign(office.bo_id, span("2027-02-01", "2027-03-05"))
-  say(office, office.ann, :kept, span("2027-01-01", "2027-01-29"), "Certificate on file")
-  say(office, office.ann, :broken, span("2027-01-10", "2027-01-12"), "The premium bounced")
-  say(office, office.bo, :unknown, span("2027-02-01", "2027-02-04"))
-  say(office, office.bo, :kept, span("2027-02-03", "2027-02-19"))
-  office
-}
-
-// The label of each mark in `track`, from left to right.
-pub fn marks(tab: BrowserTab, track: Str) -> List<Text> {
-  List.filled_by(tab.count(css("{track} .mark")), i => {
-    tab.attribute(css("{track} .mark:nth-child({i + 1})"), "aria-label") else ""
-  })
-}
 
 test "the board draws each stretch where it belongs, and adds up the days" {
   play(() => {
@@ -164,22 +144,6 @@ test "the totals count every promise's whole term, whatever is drawn or searched
       == ["47%", "43 of 90 days so far", "10 days", "in 2 stretches", "32 days", "in 2 stretches"]
   })
 }
-
-// Ann holds all 27 from 1 February. Bo shares the last, which began two months sooner with no
-// owner.
-pub fn office_with_pages() -> Office {
-  var office = empty_office()
-  for number in 1..=27 {
-    first = if number == 27 { "2026-12-01" } else { "2027-02-01" }
-    office.promise_id = add_promise(office.admin, "Site {number}", span(first))
-    office.assign(office.ann_id, span("2027-02-01"))
-  }
-
-  office.assign(office.bo_id, span("2027-02-01"))
-  office
-}
-
-pub fn turn_to(tab: BrowserTab, page: Int) { tab.click(css("#pages button", text: "{page}")) }
 
 test "a long board comes in pages, and its totals, its scale and its search cover them all" {
   play(() => {

@@ -4,12 +4,12 @@ import test_tabs { BrowserTab, css }
 import time { Date }
 import server/scenarios { TestClient, kill, start, wait }
 import ../share/days { span }
-import ./account { signed_in }
+import ./helpers/accounts { id_of, invited, signed_in }
+import ./helpers/offices { Office, change_promise, empty_office, march_office, open_office, say }
+import ./helpers/requests { give_name, history_of, move_to }
 import ./main { play }
-import ./owners { Office, march_office, open_office }
-import ./people { give_name, id_of, invited }
-import ./promises { change_promise }
-import ./statements { say }
+import ./owners
+import ./people
 import ./board
 import ./findings
 import ./history
@@ -17,11 +17,6 @@ import ./duties
 import ./reminders
 
 with scenarios, test_tabs
-
-pub fn move_to(admin: TestClient, time_zone: Str) {
-  was = admin.send(Server.company.settings()).time_zone
-  _ = admin.send(Server.company.set_time_zone(Edit.of(some(was), some(Text(time_zone)))))
-}
 
 // A scene starts just after 09:00 UTC, which is 23:00 on the day before in Honolulu.
 test "today is the date in the company's time zone" {
@@ -134,10 +129,6 @@ test "a deletion, a change of time zone and a rename each leave a trace for admi
     expect office.ann.open_tab("/history").is_visible("Go to the board")
     expect office.ann.send(Server.company.history(1)) fails e and e.kind is :forbidden
   })
-}
-
-pub fn history_of(admin: TestClient) -> List<Text> {
-  admin.send(Server.company.history(1)).entries.map(it => "{it.by}: {it.lines.join(" ")}")
 }
 
 test "a request that's refused, or changes nothing, adds nothing to the history" {
@@ -321,7 +312,7 @@ test "borrowing a colleague's name puts nothing down to them" {
 
 test "when two people are given one name at once, just one of them gets it" {
   play(() => {
-    office = owners.empty_office()
+    office = empty_office()
     renames = [
       Server.people.rename(office.ann_id, Edit.of("Ann", "Pat")),
       Server.people.rename(office.bo_id, Edit.of("Bo", "PAT")),

@@ -8,24 +8,16 @@ import ../share/totals { Totals }
 import ./backlogs
 import ./board
 import ./duties
+import ./helpers/offices {
+  Office, change_promise, monthly_office, open_office, reschedule, say, statement_call,
+}
 import ./main { play }
-import ./owners { Office, open_office }
 import ./people
-import ./promises { change_promise, reschedule }
 import ./records { Assignment, Description, Person, Statement }
 import ./state { State, empty_state }
-import ./statements { say, statement_call }
 import ./withdrawals
 
 with scenarios, test_tabs
-
-// Ann holds all of a monthly promise with 5 days of grace, and has said nothing.
-pub fn monthly_office() -> Office {
-  office = open_office()
-  office.assign(office.ann_id, span("2027-01-01"))
-  reschedule(office, :monthly)
-  office
-}
 
 // Each gap, with its overdue days, its due days and its earliest deadline.
 fn gaps(office: Office) -> List<Text> {

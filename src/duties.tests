@@ -2,12 +2,14 @@ import test_tabs { BrowserTab, css }
 import server/scenarios { move_clock, wait }
 import ../share/days { span }
 import ../share/schedules { Rhythm }
-import ./board { marks, office_with_gaps, office_with_pages, turn_to }
-import ./deadlines { monthly_office }
+import ./board
+import ./helpers/offices {
+  Office, empty_office, march_office, monthly_office, office_with_gaps, office_with_pages,
+  open_office, reschedule, say,
+}
+import ./helpers/requests { add_promise }
+import ./helpers/tabs { marks, turn_to }
 import ./main { play }
-import ./owners { Office, empty_office, open_office }
-import ./promises { add_promise, reschedule }
-import ./statements { say }
 
 with scenarios, test_tabs
 
@@ -228,7 +230,7 @@ fn typed(tab: BrowserTab) -> (Text, Text, Bool, Text) {
 
 test "Escape asks before it discards a note" {
   play(() => {
-    office = owners.march_office()
+    office = march_office()
     tab = office.ann.open_tab("/check-in")
     tab.click("Check in 1–31 Mar 2026")
     tab.type("First day", "2026-03-10")
@@ -257,7 +259,7 @@ type Gestures = List<Gesture> where it.size <= 12
 
 // Makes the gestures in a check-in, which is opened again whenever it has closed.
 fn expect_no_note_lost(is_on_promise: Bool, gestures: [Gesture]) -> BrowserTab {
-  office = owners.march_office()
+  office = march_office()
   tab = if is_on_promise {
     office.open_promise(office.ann)
   } else {

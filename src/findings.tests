@@ -4,17 +4,18 @@ import server/backend { fake_user }
 import server/scenarios { checkpoint, wait }
 import ../share/days { span }
 import ../share/schedules { Rhythm }
-import ./account { signed_in }
-import ./board { office_with_gaps, office_with_pages }
-import ./deadlines { monthly_office }
-import ./dossiers { large_companies, room_for_a_page, with_check_ins }
+import ./helpers/accounts { mails_to, signed_in }
+import ./helpers/offices {
+  Office, busy_office, empty_office, monthly_office, office_with_gaps, office_with_pages,
+  open_office, reschedule, say,
+}
+import ./helpers/requests { add_promise, details }
+import ./helpers/states { large_companies, room_for_a_page, with_check_ins }
+import ./helpers/tabs { pick_owner }
 import ./main { play }
-import ./owners { Office, empty_office, open_office, pick_owner }
 import ./people
-import ./promises { add_promise, details, reschedule }
-import ./reminders { mails_to }
-import ./screens
-import ./statements { say }
+import ./promises
+import ./reminders
 
 with scenarios, test_tabs
 
@@ -368,7 +369,7 @@ fn sort_key(row: Finding, by: SortedBy) -> (Text, Int)? {
 
 test "in any order and with any size of page, each row is on one page, and blanks go last" {
   play(() => {
-    admin = screens.busy_office().admin
+    admin = busy_office().admin
     for concern in [Concern.gaps, Concern.ahead] {
       all = admin.send(Server.findings.list(concern, Query { sort: "contract" })).rows
       for by in SortedBy.all {

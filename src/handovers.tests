@@ -5,16 +5,18 @@ import server/saved_state
 import server/scenarios { TestClient, anonymous, checkpoint, kill, start, wait }
 import ../share/days { date, span }
 import ./board
-import ./account { signed_in }
-import ./company { move_to }
+import ./company
 import ./duties
 import ./findings
+import ./helpers/accounts { invited, signed_in }
+import ./helpers/offices { Office, change_promise, empty_office, reschedule, say, statement_call }
+import ./helpers/requests { add_promise, details, handover_call, move_to }
+import ./helpers/tabs { open_dialog, show_list }
 import ./history
 import ./main { play }
-import ./owners { Office, empty_office, pick_owner }
-import ./people { invited }
-import ./promises { add_promise, change_promise, details, reschedule }
-import ./statements { say, statement_call }
+import ./owners
+import ./people
+import ./promises
 import ./withdrawals
 
 with scenarios, test_tabs
@@ -55,17 +57,6 @@ fn anns_list(office: Office, first_day: Str) -> List<Move> {
 
 fn listed(office: Office, first_day: Str) -> List<Text> {
   anns_list(office, first_day).map(move => "{move.title}: {days.list_text(move.spans)}")
-}
-
-// The call that confirms the list as it is now.
-pub fn handover_call(
-  admin: TestClient,
-  old_owner_id: Str,
-  new_owner_id: Str,
-  first_day: Str,
-) -> ExportCall<()> {
-  seen = Seen.of(admin.send(Server.handovers.plan(old_owner_id, date(first_day))).digest)
-  Server.handovers.hand_over(old_owner_id, new_owner_id, date(first_day), seen)
 }
 
 fn ann_to_bo(office: Office, first_day: Str) {
@@ -450,19 +441,6 @@ test "502 promises move at once, and stay moved after a restart" {
 }
 
 // ## The dialog
-
-pub fn open_dialog(admin: TestClient, name: Str) -> BrowserTab {
-  tab = admin.open_tab("/people")
-  tab.click("Change {name.lower_ascii()}@example.com")
-  tab.click("Hand over promises…")
-  tab
-}
-
-pub fn show_list(tab: BrowserTab, new_owner: Str, first_day: Str) {
-  pick_owner(tab, "New owner", new_owner)
-  tab.type("Their first day", first_day)
-  tab.click("Show what will move")
-}
 
 fn shown(tab: BrowserTab) -> List<Text> { tab.texts(css(".moves strong, .moves span")) }
 

@@ -3,10 +3,10 @@ import csv
 import test_tabs { css }
 import server/scenarios { wait }
 import ../share/days { span }
+import ./helpers/offices { Office, change_promise, march, march_office, open_office, say }
 import ./main { play }
-import ./owners { Office, march, march_office, open_office }
-import ./promises { Details, change_promise }
-import ./statements { say }
+import ./owners
+import ./promises { Details }
 
 with scenarios, test_tabs
 

@@ -1,92 +1,14 @@
 import test_tabs { BrowserTab, css }
 import server/scenarios { TestClient }
 import ../share/days { date, span }
-import ./account { signed_in }
 import ./board
+import ./helpers/offices { Office, change_promise, open_office }
+import ./helpers/tabs { pick_owner }
 import ./main { play }
-import ./people { invited }
+import ./people
 import ./promise_view
-import ./promises { Details, add_promise, change_promise }
 
 with scenarios, test_tabs
-
-// An administrator, two owners, and a promise that has been in force since 1 Jan 2027. A scene
-// starts on 1 Mar 2027.
-pub data Office {
-  admin: TestClient,
-  ann: TestClient,
-  ann_id: Text,
-  bo: TestClient,
-  bo_id: Text,
-  promise_id: Text,
-}
-
-pub fn open_office() -> Office {
-  office = empty_office()
-  Office {
-    ..office,
-    promise_id: add_promise(office.admin, "Keep the site insured", span("2027-01-01")),
-  }
-}
-
-// The same people, before there's any promise.
-pub fn empty_office() -> Office {
-  (admin, (ann, ann_id), (bo, bo_id)) = (signed_in("admin"), invited("Ann"), invited("Bo"))
-  Office { admin, ann, ann_id, bo, bo_id, promise_id: "" }
-}
-
-// A promise that was in force for March 2026, all of which Ann held. The administrator is Dee.
-pub fn march_office() -> Office {
-  var office = empty_office()
-  office.admin = invited("Dee", :administrator).0
-  office.promise_id = add_promise(office.admin, "Keep the site insured", march(1, 31))
-  office.assign(office.ann_id, march(1, 31))
-  office
-}
-
-pub fn march(first: Int, last: Int) -> Span {
-  span("2026-03-{first.zero_pad(2)}", "2026-03-{last.zero_pad(2)}")
-}
-
-pub fn Office.assign(self, owner_id: Str, held: Span) {
-  @admin.send(Server.owners.assign(@promise_id, owner_id, held.dates()))
-}
-
-pub fn Office.view(self) -> promise_view.PromiseView {
-  @admin.send(Server.promise_view.get(@promise_id))
-}
-
-pub fn Office.details(self) -> Details {
-  shown = @view()
-  Details { description: shown.description, term: shown.term.dates(), schedule: shown.schedule }
-}
-
-pub fn Office.assignment(self, position: Int) -> Assignment {
-  copy @view().assignments[position].assignment
-}
-
-pub fn Office.change_dates(self, position: Int, held: Span) {
-  saved = @assignment(position)
-  change = Edit.of(saved.span.dates(), held.dates())
-  _ = @admin.send(Server.owners.change_dates(@promise_id, saved.id, change))
-}
-
-pub fn Office.hand_over(self, seen: Assignment, owner_id: Str, first_day: Str) {
-  @admin.send(Server.owners.hand_over(@promise_id, Seen.of(seen), owner_id, date(first_day)))
-}
-
-pub fn Office.owners(self) -> List<Text> {
-  @view().assignments.map(it => "{it.owner.name}: {it.assignment.span.text()}")
-}
-
-pub fn Office.open_promise(self, client: TestClient) -> BrowserTab {
-  client.open_tab("/promises/{@promise_id}")
-}
-
-pub fn pick_owner(tab: BrowserTab, field: Str, name: Str) {
-  tab.type(field, name)
-  tab.click("{name} ({name.lower_ascii()}@example.com)")
-}
 
 test "an owner sees a promise only while they have an assignment to it" {
   play(() => {

@@ -1,34 +1,14 @@
 import test_tabs { css, open_tab }
 import server/scenarios { TestClient, anonymous, checkpoint, start, wait }
 import ../share/days { span }
-import ./account { mailed_code, signed_in }
+import ./account
+import ./helpers/accounts { id_of, invited, mailed_code, signed_in }
+import ./helpers/offices { march_office, open_office }
+import ./helpers/requests { give_name }
 import ./main { play }
-import ./owners { march_office, open_office }
 import ./people
 import ./reset
 import ./roles { Role }
-
-// Returns someone whom the admin has invited, and their account's id.
-pub fn invited(name: Str, role: Role = :owner) -> (TestClient, Text) {
-  (admin, since) = (signed_in("admin"), checkpoint())
-  admin.send(Server.people.invite(name, "{name.lower_ascii()}@example.com", role))
-  anonymous().send(Server.reset.set_password(mailed_code(name, since), "a-password"))
-  (signed_in(name), id_of(admin, name))
-}
-
-pub fn id_of(staff: TestClient, name: Str) -> Text {
-  everyone = staff.send(Server.people.list())
-  copy (everyone.first_where(it => it.email == "{name.lower_ascii()}@example.com")
-    else panic("not listed")).id
-}
-
-// `name` is the one in their address.
-pub fn give_name(staff: TestClient, name: Str, new_name: Name) {
-  id = id_of(staff, name)
-  was = staff.send(Server.people.list()).first_where(it => it.id == id)?.name
-    else panic("not listed")
-  _ = staff.send(Server.people.rename(id, Edit.of(was, new_name)))
-}
 
 test "an administrator invites another, demotes them, and disables them" with scenarios, test_tabs {
   play(() => {

@@ -1,11 +1,10 @@
 import test_tabs { css }
 import server/scenarios
 import ../share/days { span }
-import ./board { marks, office_with_gaps }
+import ./helpers/accounts { invited }
+import ./helpers/offices { office_with_gaps, open_office, say }
+import ./helpers/tabs { marks }
 import ./main { play }
-import ./owners { open_office }
-import ./people { invited }
-import ./statements { say }
 
 with scenarios, test_tabs
 

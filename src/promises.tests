@@ -4,28 +4,16 @@ import server/scenarios { TestClient, anonymous, kill, start }
 import ../share/days { Span, span }
 import ../share/schedules { Grace, Rhythm }
 import ../share/totals { Totals }
-import ./account { signed_in }
 import ./board
+import ./helpers/accounts { invited, signed_in }
+import ./helpers/offices { Office, change_promise, open_office, reschedule, say, statement_call }
+import ./helpers/requests { add_promise, details }
 import ./history
 import ./main { play }
-import ./owners { Office, open_office }
-import ./people { invited }
-import ./records { Title }
-import ./statements { say, statement_call }
+import ./owners
 import ./findings
 
 with scenarios, test_tabs
-
-pub fn details(title: Title, term: Span, contract: Title = "Depot lease") -> Details {
-  Details {
-    description: Description { title, contract, clause: "7.2", wording: "" },
-    term: term.dates(),
-  }
-}
-
-pub fn add_promise(admin: TestClient, title: Title, term: Span) -> Text {
-  admin.send(Server.promises.add(details(title, term)))
-}
 
 test "an administrator adds a promise, after being told that its dates are backward" {
   play(() => {
@@ -68,12 +56,6 @@ test "a promise is added once, even if it's sent again after the server is kille
 
 fn Office.contents(self) -> Contents {
   Contents { details: @details(), assignments: @view().assignments.map(it => it.assignment) }
-}
-
-pub fn change_promise(office: Office, title: Title, term: Span) {
-  was = office.details()
-  edited = Edit.of(was, Details { ..details(title, term), schedule: was.schedule })
-  _ = office.admin.send(Server.promises.change(office.promise_id, edited))
 }
 
 test "a contract that's already in use is suggested" {
@@ -216,12 +198,6 @@ test "an owner doesn't vouch for words that changed after they read them" {
 }
 
 // ## Rhythm and grace
-
-pub fn reschedule(office: Office, rhythm: Rhythm, grace: Grace = 5) {
-  was = office.details()
-  edited = Edit.of(was, Details { ..was, schedule: Schedule { rhythm, grace } })
-  _ = office.admin.send(Server.promises.change(office.promise_id, edited))
-}
 
 fn changes(office: Office) -> List<Text> {
   office.admin.send(Server.history.of_promise(office.promise_id)).flat_map(event => event.changes)

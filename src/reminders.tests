@@ -1,20 +1,18 @@
 import tasks
 import test_tabs { css }
-import zone
 import server/backend { fake_user }
 import server/scenarios { Checkpoint, checkpoint, last_as_reply, move_clock, set_peer, wait }
 import ../share/days { Span, span }
 import ../share/schedules { Rhythm }
-import ./board { office_with_gaps }
-import ./company { move_to }
-import ./deadlines { monthly_office }
-import ./dossiers { large_companies, room_for_a_page, with_check_ins }
 import ./duties
+import ./helpers/accounts { id_of, mails_to }
+import ./helpers/offices {
+  Office, empty_office, monthly_office, office_with_gaps, open_office, reschedule, say,
+}
+import ./helpers/requests { add_promise, move_to }
+import ./helpers/states { large_companies, room_for_a_page, with_check_ins }
 import ./main { play }
-import ./owners { Office, empty_office, open_office }
 import ./people
-import ./promises { add_promise, reschedule }
-import ./statements { say }
 
 with scenarios, test_tabs
 
@@ -58,7 +56,7 @@ test "inviting someone again doesn't allow a second reminder on the same day" {
     office = open_office()
     inviting = Server.people.invite("Cy", "cy@example.com", :owner)
     office.admin.send(inviting)
-    cy_id = people.id_of(office.admin, "Cy")
+    cy_id = id_of(office.admin, "Cy")
     office.assign(cy_id, span("2027-01-01"))
     office.admin.send(Server.reminders.send(cy_id))
     office.admin.send(inviting)
@@ -113,15 +111,6 @@ test "someone whose days aren't due yet isn't offered for reminding" {
     reschedule(office, :quarterly)
     expect office.admin.send(Server.reminders.list()).is_empty()
     expect office.admin.send(Server.reminders.send(office.ann_id)) fails e and e.kind is :invalid
-  })
-}
-
-// When each reminder reached them, in UTC, and the numbers that it gave.
-pub fn mails_to(name: Str, since: Checkpoint) -> List<Text> {
-  since.outgoing_calls("MAIL {name}@example.com").map(call => {
-    numbers = call.body.lines().first_where(line => line.starts_with("You have")) else ""
-    sent_at = zone.parse_email_date(call.header("date"))?.moment() else panic("that isn't a time")
-    "{"{sent_at}"[5..16]} {numbers}"
   })
 }
 

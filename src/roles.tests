@@ -1,11 +1,12 @@
 import tasks
 import server/scenarios { Checkpoint, TestClient, anonymous, checkpoint, kill, start }
 import ../share/days { span }
-import ./account { mailed_code, signed_in }
-import ./company { history_of }
+import ./account
+import ./helpers/accounts { id_of, invited, mailed_code, signed_in }
+import ./helpers/offices { open_office }
+import ./helpers/requests { history_of }
 import ./main { play }
-import ./owners { Office, open_office }
-import ./people { id_of, invited }
+import ./people
 import ./reset
 
 with scenarios

@@ -1,13 +1,11 @@
 import server/scenarios { checkpoint, kill, move_clock, power_loss, set_peer, start, wait }
 import ../share/days { span }
-import ./company { move_to }
-import ./deadlines { monthly_office }
+import ./helpers/accounts { mails_to }
+import ./helpers/offices { Office, monthly_office, open_office, reschedule, say }
+import ./helpers/requests { add_promise, move_to }
 import ./main { play }
-import ./owners { Office, open_office }
 import ./people
-import ./promises { add_promise, reschedule }
-import ./reminders { mails_to }
-import ./statements { say }
+import ./reminders
 
 with scenarios
 

@@ -8,16 +8,16 @@ import server/scenarios { TestClient, wait }
 import ../share/days { Span }
 import ../share/schedules { Grace, Rhythm, Schedule }
 import ../share/segments { Segment }
-import ./account { signed_in }
 import ./backlogs { Backlog }
-import ./company { history_of }
-import ./handovers { handover_call }
+import ./handovers
+import ./helpers/accounts { id_of, signed_in }
+import ./helpers/offices { Office, empty_office, reschedule, say, statement_call }
+import ./helpers/requests { add_promise, details, handover_call, history_of }
 import ./main { play }
-import ./owners { Office, empty_office }
-import ./promises { Details, add_promise }
+import ./owners
+import ./promises { Details }
 import ./records { Assignment, Clause, Description, Prose, Title, Verdict }
 import ./reminders
-import ./statements { statement_call }
 
 with scenarios
 
@@ -194,7 +194,7 @@ fn Office.client(self, who: Who) -> TestClient {
 
 fn Office.id(self, who: Who) -> Text {
   match who {
-    :admin => people.id_of(@admin, "admin")
+    :admin => id_of(@admin, "admin")
     :ann => @ann_id
     :bo => @bo_id
   }

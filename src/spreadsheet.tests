@@ -2,11 +2,12 @@ import tasks
 import server/backend { fake_user }
 import server/scenarios { anonymous }
 import ../share/days { span }
-import ./account { signed_in }
-import ./board { office_with_gaps }
-import ./dossiers { tight, with_check_ins }
+import ./helpers/accounts { signed_in }
+import ./helpers/offices { office_with_gaps }
+import ./helpers/requests { details }
+import ./helpers/states { tight, with_check_ins }
 import ./main { play }
-import ./promises { details }
+import ./promises
 
 with scenarios
 

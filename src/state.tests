@@ -2,7 +2,7 @@
 // would notice if a rule were weakened or removed.
 import tasks
 import ../share/days { Span, span }
-import ./dossiers { tight, with_long_notes }
+import ./helpers/states { tight, with_long_notes }
 import ./records { Assignment, Description, Verdict, Withdrawal }
 
 const now = days.date("2027-03-01").start_of_day()

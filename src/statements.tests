@@ -2,29 +2,13 @@ import calls { ExportCall }
 import tasks
 import server/scenarios { TestClient, kill, start, wait }
 import ../share/days { span }
-import ./company { move_to }
+import ./helpers/offices { Office, open_office, say, statement_call }
+import ./helpers/requests { add_promise, move_to }
 import ./main { play }
-import ./owners { Office, open_office }
-import ./promises { add_promise }
+import ./owners
 import ./withdrawals
 
 with scenarios
-
-// Returns the call that says `verdict` of these days, about the promise as it's worded now.
-pub fn statement_call(
-  office: Office,
-  verdict: Verdict,
-  period: Span,
-  note: Prose = "",
-) -> ExportCall<Text> {
-  (first, last) = (Date.from_day_number(period.first), Date.from_day_number(period.last))
-  check_in = CheckIn { first, last, verdict, note }
-  Server.statements.make(office.promise_id, Seen.of(office.view().description), check_in)
-}
-
-pub fn say(office: Office, owner: TestClient, verdict: Verdict, period: Span, note: Prose = "") {
-  _ = owner.send(statement_call(office, verdict, period, note))
-}
 
 fn on_record(office: Office) -> List<Text> {
   office.view().statements.map(it => "{it.author.name}: {it.kind.name} {it.span.text()}")

@@ -3,11 +3,12 @@ import test_tabs { css }
 import server/scenarios
 import ../share/days { span }
 import ../share/totals { Totals }
-import ./board { marks, office_with_gaps }
+import ./helpers/accounts { id_of, invited }
+import ./helpers/offices {
+  Office, march, march_office, office_with_gaps, open_office, say, statement_call,
+}
+import ./helpers/tabs { marks }
 import ./main { play }
-import ./owners { Office, march, march_office, open_office }
-import ./people { id_of, invited }
-import ./statements { say, statement_call }
 import ./promise_view
 
 with scenarios, test_tabs
