@@ -8,8 +8,9 @@ import ./account { joined }
 import ./company
 import ./handovers
 import ./helpers/accounts { id_of, invited, signed_in }
-import ./helpers/offices { Office, change_promise, empty_office, open_office, say, statement_call }
-import ./helpers/requests { add_promise, details, handover_call, move_to }
+import ./helpers/offices { Office, empty_office, open_office }
+import ./helpers/requests { handover_call, move_to }
+import ./helpers/test_promises { TestPromise, add_promise, details }
 import ./history
 import ./main { play }
 import ./people
@@ -19,7 +20,6 @@ import ./records { Assignment }
 import ./statements { CheckIn }
 import ./owners
 import ./reminders
-import ./promise_view
 
 // This fails if an owner can see or change what's another's, or use what's only for administrators.
 // It finds each export by itself.
@@ -37,7 +37,7 @@ test "each route keeps users apart" with scenarios {
 test "only an administrator can tell what someone's email address is" with scenarios {
   set_time_limit(5m)
   two_worlds.run(play, worlds => {
-    Office { admin, bo, bo_id, promise_id, .. } = open_office()
+    (Office { admin, bo, bo_id, .. }, promise) = open_office()
     outsiders = [copy bo, anonymous()]
     _ = worlds.secretly_either(
       owner: admin,
@@ -47,18 +47,18 @@ test "only an administrator can tell what someone's email address is" with scena
     )
 
     guess = details("Keep the site insured", span("2027-01-01"))
-    for outsider in outsiders { pry(outsider, promise_id, guess, bo_id) }
+    for outsider in outsiders { pry(outsider, promise.id, guess, bo_id) }
   })
 }
 
 test "an owner can't tell that a promise which isn't theirs was broken" with scenarios {
   set_time_limit(5m)
   two_worlds.run(play, worlds => {
-    office = open_office()
-    office.assign(office.ann_id, span("2027-01-01"))
+    (office, promise) = open_office()
+    promise.assign(office.ann_id, span("2027-01-01"))
     bos_promise = add_promise(office.admin, "Test the alarms", span("2027-01-01"))
-    office.admin.send(Server.owners.assign(bos_promise, office.bo_id, span("2027-01-01").dates()))
-    admitting = statement_call(office, :broken, span("2027-01-05", "2027-01-09"), "It lapsed")
+    bos_promise.assign(office.bo_id, span("2027-01-01"))
+    admitting = promise.statement_call(:broken, span("2027-01-05", "2027-01-09"), "It lapsed")
     _ = worlds.secretly(
       owner: office.ann,
       outsiders: [office.bo, anonymous()],
@@ -78,22 +78,19 @@ test "an owner can't tell that a promise which isn't theirs exists" with scenari
     outsiders = [copy office.bo, anonymous()]
     added = worlds.secretly(owner: office.admin, outsiders: outsiders, () => {
       reply = office.admin.post_call(Server.promises.add(secret))
-      hidden = Office { ..office, promise_id: reply.text_at("") }
+      hidden = TestPromise { id: reply.text_at(""), admin: office.admin }
       hidden.assign(office.bo_id, span("2026-01-01"))
-      office.admin.send(Server.owners.remove(hidden.promise_id, Seen.of(hidden.assignment(0))))
+      office.admin.send(Server.owners.remove(hidden.id, Seen.of(hidden.assignment(0))))
       hidden.assign(office.ann_id, span("2026-01-01"))
-      say(hidden, office.ann, :broken, span("2027-01-05", "2027-01-09"), "It lapsed")
+      hidden.say(office.ann, :broken, span("2027-01-05", "2027-01-09"), "It lapsed")
       reply
     })
 
-    bos = Office {
-      ..office,
-      promise_id: add_promise(office.admin, "Test the alarms", span("2027-01-01")),
-    }
+    bos = add_promise(office.admin, "Test the alarms", span("2027-01-01"))
 
     bos.assign(office.bo_id, span("2027-01-01"))
     bos.assign(office.ann_id, span("2027-02-01"))
-    say(bos, office.bo, :kept, span("2027-01-01", "2027-01-31"))
+    bos.say(office.bo, :kept, span("2027-01-01", "2027-01-31"))
     for outsider in outsiders { pry(outsider, added.text_at(""), secret, office.ann_id) }
   })
 }
@@ -106,11 +103,11 @@ test "an owner can't tell that a promise was deleted, even one that was theirs" 
     outsiders = [copy office.bo, anonymous()]
     added = worlds.secretly(owner: office.admin, outsiders: outsiders, () => {
       reply = office.admin.post_call(Server.promises.add(secret))
-      hidden = Office { ..office, promise_id: reply.text_at("") }
+      hidden = TestPromise { id: reply.text_at(""), admin: office.admin }
       hidden.assign(office.bo_id, span("2026-01-01"))
       contents = Contents { details: secret, assignments: [hidden.assignment(0)] }
-      office.admin.send(Server.promises.delete(hidden.promise_id, Seen.of(contents)))
-      _ = office.admin.send(Server.history.of_deleted(hidden.promise_id))
+      office.admin.send(Server.promises.delete(hidden.id, Seen.of(contents)))
+      _ = office.admin.send(Server.history.of_deleted(hidden.id))
       reply
     })
 
@@ -121,13 +118,13 @@ test "an owner can't tell that a promise was deleted, even one that was theirs" 
 test "only an administrator can tell what's in the company's history" with scenarios {
   set_time_limit(5m)
   two_worlds.run(play, worlds => {
-    Office { admin, ann_id, bo, bo_id, promise_id, .. } = open_office()
+    (Office { admin, ann_id, bo, bo_id, .. }, promise) = open_office()
     outsiders = [copy bo, anonymous()]
     renaming = Server.people.rename(ann_id, Edit.of("Ann", "Ann Lee"))
     _ = worlds.secretly(owner: admin, outsiders: outsiders, () => admin.post_call(renaming))
 
     guess = details("Keep the site insured", span("2027-01-01"))
-    for outsider in outsiders { pry(outsider, promise_id, guess, bo_id) }
+    for outsider in outsiders { pry(outsider, promise.id, guess, bo_id) }
   })
 }
 
@@ -170,11 +167,11 @@ fn set_up_users(name: Str) -> Customer {
   expect signed_out.post("/_calls/sign_out", "").status() == 204
   ((leaver, leaver_id), (heir, heir_id)) =
     (invited("left-{name}", :administrator), invited("next-{name}"))
-  promise_id = add_promise(admin, "Insure {name}", span("2027-01-01"))
-  office = Office { admin, ann: user, ann_id: user_id, bo: heir, bo_id: heir_id, promise_id }
-  office.assign(user_id, span("2027-01-01"))
-  office.assign(leaver_id, span("2027-01-01"))
-  use_every_feature(office, name)
+  promise = add_promise(admin, "Insure {name}", span("2027-01-01"))
+  office = Office { admin, ann: user, ann_id: user_id, bo: heir, bo_id: heir_id }
+  promise.assign(user_id, span("2027-01-01"))
+  promise.assign(leaver_id, span("2027-01-01"))
+  use_every_feature(office, promise, name)
   Customer {
     people: [user],
     staff: [copy admin],  // They may see every user's data.
@@ -189,14 +186,14 @@ fn set_up_users(name: Str) -> Customer {
 }
 
 // The searches copy these requests, since they're unlikely to come upon ones that work.
-fn use_every_feature(office: Office, name: Str) {
-  Office { admin, ann, bo_id, promise_id, .. } = office
-  mistaken = ann.send(statement_call(office, :unknown, span("2027-01-08", "2027-01-12")))
-  ann.send(Server.withdrawals.withdraw(promise_id, mistaken, "{name} slipped"))
-  say(office, ann, :kept, span("2027-01-05", "2027-01-09"), "{name} checked")
+fn use_every_feature(office: Office, promise: TestPromise, name: Str) {
+  Office { admin, ann, bo_id, .. } = office
+  mistaken = ann.send(promise.statement_call(:unknown, span("2027-01-08", "2027-01-12")))
+  ann.send(Server.withdrawals.withdraw(promise.id, mistaken, "{name} slipped"))
+  promise.say(ann, :kept, span("2027-01-05", "2027-01-09"), "{name} checked")
 
   move_to(admin, "Europe/Berlin")
-  change_promise(office, "Insure {name}", span("2027-01-01", "2029-12-31"))
+  promise.change("Insure {name}", span("2027-01-01", "2029-12-31"))
   mistake = details("Guard {name}", span("2027-01-01"))
   mistake_id = admin.send(Server.promises.add(mistake))
   contents = Contents { details: mistake, assignments: [] }
@@ -205,11 +202,11 @@ fn use_every_feature(office: Office, name: Str) {
   admin.send(Server.people.set_role(bo_id, :administrator))
   admin.send(Server.people.invite("new-{name}", "new-{name}@example.com", :owner))
   admin.send(Server.people.invite_again(id_of(admin, "new-{name}")))
-  office.change_dates(0, span("2027-01-02"))
+  promise.change_dates(0, span("2027-01-02"))
 
   // The access test can only try a request that works just once if it's the set-up's last. It finds
   // its own for the other such routes.
-  office.hand_over(office.assignment(1), bo_id, "2027-06-01")
+  promise.hand_over(promise.assignment(1), bo_id, "2027-06-01")
 }
 
 // Adds the requests that the request search doesn't find by itself. Each is about the first row of
@@ -222,12 +219,11 @@ fn set_up_for_search(name: Str) -> Customer {
   _ = admin.send(Server.people.rename(admin_id, Edit.of("Pat", "Administrator")))
   move_to(admin, "Asia/Tokyo")
 
-  promise_id = add_promise(admin, "Heat {name}", span("2027-01-01"))
-  admin.send(Server.owners.assign(promise_id, admin_id, span("2027-01-01").dates()))
-  added = copy admin.send(Server.promise_view.get(promise_id)).assignments[0].assignment
-  admin.send(Server.owners.remove(promise_id, Seen.of(added)))
+  promise = add_promise(admin, "Heat {name}", span("2027-01-01"))
+  promise.assign(admin_id, span("2027-01-01"))
+  admin.send(Server.owners.remove(promise.id, Seen.of(promise.assignment(0))))
 
-  admin.send(Server.owners.assign(promise_id, admin_id, span("2027-04-01").dates()))
+  promise.assign(admin_id, span("2027-04-01"))
   admin.send(handover_call(admin, admin_id, id_of(admin, name), "2027-05-01"))
   customer
 }

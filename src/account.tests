@@ -83,21 +83,19 @@ test "a request to join is refused, mails nothing and adds nobody" with scenario
 test "someone whose timelines are too large to work out can still open their account and sign out"
     with scenarios, test_tabs {
   scenarios.run(cramped_main, settings: usual_settings(), () => {
-    office = open_office()
+    (office, promise) = open_office()
     for number in 0..40 {
       name: Text = "{number}{"😀".repeat(90)}"
       office.admin.send(Server.people.invite(name, "{number}@example.com", :owner))
-      office.assign(id_of(office.admin, "{number}"), span("2027-01-01"))
+      promise.assign(id_of(office.admin, "{number}"), span("2027-01-01"))
     }
 
-    office.assign(office.ann_id, span("2027-01-01"))
-    description = office.view().description
+    promise.assign(office.ann_id, span("2027-01-01"))
+    description = promise.view().description
     for day in days.day("2027-01-01")..days.day("2027-03-01") by 2 {
       date = time.Date.from_day_number(day)
       check_in = statements.CheckIn { first: date, last: date, verdict: :kept, note: "" }
-      _ = office.ann.send(
-        Server.statements.make(office.promise_id, calls.Seen.of(description), check_in)
-      )
+      _ = office.ann.send(Server.statements.make(promise.id, calls.Seen.of(description), check_in))
     }
 
     sim.allow_panics(1_000)  // A request that runs out of memory counts as one.

@@ -5,9 +5,9 @@ import server/scenarios { wait }
 import ../share/days { span }
 import ./findings
 import ./helpers/accounts { invited, signed_in }
-import ./helpers/offices { Office, office_with_gaps, office_with_pages, open_office, say }
-import ./helpers/requests { add_promise, details }
+import ./helpers/offices { office_with_gaps, office_with_pages, open_office }
 import ./helpers/tabs { marks, turn_to }
+import ./helpers/test_promises { add_promise }
 import ./main { play }
 import ./promises
 
@@ -15,7 +15,7 @@ with scenarios, test_tabs
 
 test "the board draws each stretch where it belongs, and adds up the days" {
   play(() => {
-    tab = office_with_gaps().admin.open_tab("/")
+    tab = office_with_gaps().0.admin.open_tab("/")
     tab.click("90 days")
     expect marks(tab, ".track") == [
       "1–9 Jan 2027 · Kept · Ann",
@@ -47,15 +47,11 @@ test "the board draws each stretch where it belongs, and adds up the days" {
 
 test "a gap of one day can be seen among twenty years, even on a phone" {
   play(() => {
-    start = open_office()
-    office = Office {
-      ..start,
-      promise_id: add_promise(start.admin, "Pay the rent", span("2007-03-01")),
-    }
-
-    office.assign(office.ann_id, span("2007-03-01"))
-    say(office, office.ann, :kept, span("2007-03-01", "2015-06-09"))
-    say(office, office.ann, :kept, span("2015-06-11", "2027-02-28"))
+    (office, _) = open_office()
+    promise = add_promise(office.admin, "Pay the rent", span("2007-03-01"))
+    promise.assign(office.ann_id, span("2007-03-01"))
+    promise.say(office.ann, :kept, span("2007-03-01", "2015-06-09"))
+    promise.say(office.ann, :kept, span("2015-06-11", "2027-02-28"))
     tab = office.ann.open_tab("/?zoom=all_time")
     tab.resize(390, 800)
     expect tab.bounding_box(css(".mark.kind-unanswered")).width >= 4.0
@@ -66,10 +62,10 @@ test "a gap of one day can be seen among twenty years, even on a phone" {
 
 test "an open board follows a check-in, and gains a gap when the next day ends" {
   play(() => {
-    office = open_office()
-    office.assign(office.ann_id, span("2027-01-01"))
+    (office, promise) = open_office()
+    promise.assign(office.ann_id, span("2027-01-01"))
     tab = office.admin.open_tab("/")
-    say(office, office.ann, :kept, span("2027-01-01", "2027-02-28"))
+    promise.say(office.ann, :kept, span("2027-01-01", "2027-02-28"))
     expect becomes_true(5s, () => tab.texts(css(".lane .badge")) == ["No gaps"])
     tab.hide()
     wait(15h)
@@ -80,13 +76,9 @@ test "an open board follows a check-in, and gains a gap when the next day ends" 
 
 test "promises are grouped by contract, however it's typed, and can be searched for" {
   play(() => {
-    admin = office_with_gaps().admin
-    _ = admin.send(
-      Server.promises.add(details("Guard the gate", span("2027-04-01"), "Yard licence"))
-    )
-    _ = admin.send(
-      Server.promises.add(details("Heat it", span("2026-01-01", "2026-12-31"), "depot LEASE "))
-    )
+    admin = office_with_gaps().0.admin
+    _ = add_promise(admin, "Guard the gate", span("2027-04-01"), "Yard licence")
+    _ = add_promise(admin, "Heat it", span("2026-01-01", "2026-12-31"), "depot LEASE ")
     tab = admin.open_tab("/")
     expect tab.texts(css(".chart h2")) == ["Depot lease", "Yard licence"]
     expect tab.texts(css(".lane-name small")) == ["Bo", "Ended 31 Dec 2026", "Starts 1 Apr 2027"]
@@ -113,9 +105,7 @@ test "every list of promises gives a contract the name that it was first given" 
   play(() => {
     admin = signed_in("admin")
     for spelling in used {
-      _ = admin.send(
-        Server.promises.add(details("Heat it", span("2027-01-01", "2027-01-31"), spelling.typed))
-      )
+      _ = add_promise(admin, "Heat it", span("2027-01-01", "2027-01-31"), spelling.typed)
     }
 
     expected = used
@@ -132,10 +122,8 @@ test "every list of promises gives a contract the name that it was first given" 
 
 test "the totals count every promise's whole term, whatever is drawn or searched for" {
   play(() => {
-    admin = office_with_gaps().admin
-    _ = admin.send(
-      Server.promises.add(details("Heat it", span("2025-01-01", "2025-01-31"), "Depot  lease"))
-    )
+    admin = office_with_gaps().0.admin
+    _ = add_promise(admin, "Heat it", span("2025-01-01", "2025-01-31"), "Depot  lease")
     tab = admin.open_tab("/")
     expect tab.texts(css(".chart h2")) == ["Depot lease"]
     tab.click("90 days")
@@ -147,7 +135,7 @@ test "the totals count every promise's whole term, whatever is drawn or searched
 
 test "a long board comes in pages, and its totals, its scale and its search cover them all" {
   play(() => {
-    office = office_with_pages()
+    (office, _) = office_with_pages()
     tab = each(office.admin, office.ann).open_tab("/?zoom=all_time")
     figures = tab.texts(css(".stats dd"))
     expect figures[..6]
@@ -179,9 +167,7 @@ test "a contract that runs over a page is named on both, and a page past the gap
     admin = signed_in("admin")
     for number in 1..=30 {
       contract: records.Title = if number % 2 == 1 { "Yard" } else { "Depot" }
-      _ = admin.send(
-        Server.promises.add(details("Site {number}", span("2026-01-01", "2026-01-31"), contract))
-      )
+      _ = add_promise(admin, "Site {number}", span("2026-01-01", "2026-01-31"), contract)
     }
 
     tab = admin.open_tab("/")

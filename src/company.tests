@@ -5,8 +5,9 @@ import time { Date }
 import server/scenarios { TestClient, kill, start, wait }
 import ../share/days { span }
 import ./helpers/accounts { id_of, invited, signed_in }
-import ./helpers/offices { Office, change_promise, empty_office, march_office, open_office, say }
+import ./helpers/offices { Office, empty_office, march_office, open_office }
 import ./helpers/requests { give_name, history_of, move_to }
+import ./helpers/test_promises { TestPromise }
 import ./main { play }
 import ./owners
 import ./people
@@ -41,11 +42,11 @@ test "only an administrator sets the time zone, and only to a real one" {
 
 // The last past day on the board, the promise's screen, the gaps, the spreadsheet and Ann's
 // worklist.
-fn last_days(office: Office, last_list: findings.Concern) -> List<Text> {
+fn last_days(office: Office, promise: TestPromise, last_list: findings.Concern) -> List<Text> {
   row = copy office.admin.send(Server.board.get()).contracts[0].rows[0]
   spans = [
     row.segments.last_where(it => it.kind.is_past())?.span,
-    office.view().segments.last_where(it => it.kind.is_past())?.span,
+    promise.view().segments.last_where(it => it.kind.is_past())?.span,
     office.admin.send(Server.findings.list(last_list)).rows.last()?.span,
     office.ann.send(Server.duties.worklist()).entries[0].duty.held.last(),
   ]
@@ -57,21 +58,21 @@ fn last_days(office: Office, last_list: findings.Concern) -> List<Text> {
 
 test "if the time zone moves today back, a day that was spoken for waits until it ends again" {
   play(() => {
-    office = open_office()
-    office.assign(office.ann_id, span("2027-01-01"))
-    say(office, office.ann, :broken, span("2027-02-28", "2027-02-28"))
+    (office, promise) = open_office()
+    promise.assign(office.ann_id, span("2027-01-01"))
+    promise.say(office.ann, :broken, span("2027-02-28", "2027-02-28"))
     move_to(office.admin, "Pacific/Honolulu")
-    expect last_days(office, :gaps) == List.filled(5, Text("2027-02-27"))
-    expect office.view().statements.size == 1
+    expect last_days(office, promise, :gaps) == List.filled(5, Text("2027-02-27"))
+    expect promise.view().statements.size == 1
     wait(1h)
-    expect last_days(office, :broken) == List.filled(5, Text("2027-02-28"))
+    expect last_days(office, promise, :broken) == List.filled(5, Text("2027-02-28"))
   })
 }
 
 test "days waiting for a reminder are counted in the company's time zone" {
   play(() => {
-    office = open_office()
-    office.assign(office.ann_id, span("2027-02-28"))
+    (office, promise) = open_office()
+    promise.assign(office.ann_id, span("2027-02-28"))
     move_to(office.admin, "Pacific/Honolulu")
     expect office.admin.send(Server.reminders.list()).is_empty()
     expect office.admin.send(Server.reminders.send(office.ann_id)) fails e
@@ -87,9 +88,9 @@ fn history_lines(tab: BrowserTab) -> List<Text> { tab.texts(css(".history p, .hi
 
 test "a deletion, a change of time zone and a rename each leave a trace for administrators" {
   play(() => {
-    office = march_office()
+    (office, promise) = march_office()
     (dee, (eve, _)) = (office.admin, invited("Eve", :administrator))
-    deleting = office.open_promise(dee)
+    deleting = promise.open_as(dee)
     deleting.click("Delete")
     deleting.click("Delete it")
     deleting.close()
@@ -186,15 +187,15 @@ test "every way to change a role is recorded, and so is an invitation after a ca
 
 test "an invitation, a promotion and a deletion are recorded, and the last leads to the promise's history" {
   play(() => {
-    office = Office { ..open_office(), admin: invited("Dee", :administrator).0 }
-    dee = office.admin
-    office.assign(office.ann_id, span("2027-01-01"))
+    ((office, insurance), (dee, _)) = (open_office(), invited("Dee", :administrator))
+    promise = insurance.by(dee)
+    promise.assign(office.ann_id, span("2027-01-01"))
     earlier = history_of(dee)
     dee.send(Server.people.invite("Fay", "fay@example.com", :owner))
     dee.send(Server.people.invite_again(id_of(dee, "Fay")))
     dee.send(Server.people.set_role(id_of(dee, "Fay"), :administrator))
-    dee.send(Server.owners.remove(office.promise_id, Seen.of(office.assignment(0))))
-    tab = office.open_promise(dee)
+    dee.send(Server.owners.remove(promise.id, Seen.of(promise.assignment(0))))
+    tab = promise.open_as(dee)
     tab.click("Delete")
     tab.click("Delete it")
     added: List<Text> = [
@@ -227,16 +228,16 @@ test "an invitation, a promotion and a deletion are recorded, and the last leads
 
 test "moving a promise's first day past its gaps is recorded, and a refused move isn't" {
   play(() => {
-    office = Office { ..open_office(), admin: invited("Dee", :administrator).0 }
-    dee = office.admin
-    office.assign(id_of(dee, "Dee"), span("2027-01-01"))
-    say(office, dee, :kept, span("2027-02-01", "2027-02-28"))
+    ((office, insurance), (dee, _)) = (open_office(), invited("Dee", :administrator))
+    promise = insurance.by(dee)
+    promise.assign(id_of(dee, "Dee"), span("2027-01-01"))
+    promise.say(dee, :kept, span("2027-02-01", "2027-02-28"))
     earlier = history_of(dee)
-    expect change_promise(office, "Keep the site insured", span("2027-02-02")) fails e
+    expect promise.change("Keep the site insured", span("2027-02-02")) fails e
       and e.kind is :invalid
     expect history_of(dee) == earlier
 
-    change_promise(office, "Keep the site insured", span("2027-02-01"))
+    promise.change("Keep the site insured", span("2027-02-01"))
     expect history_of(dee)[1..] == earlier
     expect history_lines(dee.open_tab("/history"))[..2] == [
       "Changed the term of “Keep the site insured”, in “Depot lease”, from 1 Jan 2027 onward to 1 Feb 2027 onward. That took 31 past days out of force.",
@@ -248,19 +249,19 @@ test "moving a promise's first day past its gaps is recorded, and a refused move
 
 test "only a change of term that takes past days is recorded, and its entry outlasts the promise" {
   play(() => {
-    office = open_office()
+    (office, promise) = open_office()
     earlier = history_of(office.admin)
-    change_promise(office, "Licence", span("2027-01-01", "2027-02-28"))
+    promise.change("Licence", span("2027-01-01", "2027-02-28"))
     expect history_of(office.admin) == earlier
 
-    change_promise(office, "Permit", span("2027-01-11", "2027-02-20"))
-    change_promise(office, "Consent", span("2027-01-01"))
+    promise.change("Permit", span("2027-01-11", "2027-02-20"))
+    promise.change("Consent", span("2027-01-01"))
     added: List<Text> = [
       "Administrator: Changed the term of “Permit”, in “Depot lease”, from 1 Jan – 28 Feb 2027 to 11 Jan – 20 Feb 2027. That took 18 past days out of force.",
     ]
     expect history_of(office.admin) == added + earlier
 
-    tab = office.open_promise(office.admin)
+    tab = promise.open_as(office.admin)
     tab.click("Delete")
     tab.click("Delete it")
     kill()
@@ -271,30 +272,29 @@ test "only a change of term that takes past days is recorded, and its entry outl
 
 test "the past days that a change of term takes are the company's" {
   play(() => {
-    office = open_office()
+    (office, promise) = open_office()
     move_to(office.admin, "Pacific/Honolulu")
-    change_promise(office, "Permit", span("2027-01-01", "2027-02-27"))
+    promise.change("Permit", span("2027-01-01", "2027-02-27"))
     expect history_of(office.admin)[0].contains("Changed the time zone")
-    change_promise(office, "Permit", span("2027-06-01"))
+    promise.change("Permit", span("2027-06-01"))
     expect history_of(office.admin)[0].ends_with("That took 58 past days out of force.")
   })
 }
 
 test "a promise that's still there isn't shown as deleted" {
   play(() => {
-    office = open_office()
-    expect office.admin.send(Server.history.of_deleted(office.promise_id)) fails e
-      and e.kind is :not_found
+    (office, promise) = open_office()
+    expect office.admin.send(Server.history.of_deleted(promise.id)) fails e and e.kind is :not_found
   })
 }
 
 test "borrowing a colleague's name puts nothing down to them" {
   play(() => {
-    office = open_office()
+    (_, promise) = open_office()
     (dee, _) = invited("Dee", :administrator)
     give_name(dee, "admin", "Pat")
     give_name(dee, "Dee", "Administrator")
-    tab = office.open_promise(dee)
+    tab = promise.open_as(dee)
     tab.click("Delete")
     tab.click("Delete it")
     give_name(dee, "Dee", "Dee")

@@ -8,9 +8,8 @@ import ../share/totals { Totals }
 import ./backlogs
 import ./board
 import ./duties
-import ./helpers/offices {
-  Office, change_promise, monthly_office, open_office, reschedule, say, statement_call,
-}
+import ./helpers/offices { monthly_office, open_office }
+import ./helpers/test_promises { TestPromise }
 import ./main { play }
 import ./people
 import ./records { Assignment, Description, Person, Statement }
@@ -20,8 +19,8 @@ import ./withdrawals
 with scenarios, test_tabs
 
 // Each gap, with its overdue days, its due days and its earliest deadline.
-fn gaps(office: Office) -> List<Text> {
-  office.view().segments.filter(it => it.kind.is_gap()).map(gap => {
+fn gaps(promise: TestPromise) -> List<Text> {
+  promise.view().segments.filter(it => it.kind.is_gap()).map(gap => {
     Timing { overdue_days, due_days, deadline } = gap.timing
     "{gap.span.text()}: {overdue_days}, {due_days}, {deadline.map(days.day_text) else "none"}"
   })
@@ -29,7 +28,7 @@ fn gaps(office: Office) -> List<Text> {
 
 test "a month falls due when it ends, and is overdue once its grace has run out" {
   play(() => {
-    office = monthly_office()
+    (office, promise) = monthly_office()
     (days_later, gap, overdue, gap_days) = each(
       (0, "1 Jan – 28 Feb 2027: 31, 28, 5 Feb 2027", 31, 59),
       (4, "1 Jan – 4 Mar 2027: 31, 28, 5 Feb 2027", 31, 63),
@@ -37,10 +36,10 @@ test "a month falls due when it ends, and is overdue once its grace has run out"
     )
 
     move_clock(24h * days_later)
-    expect gaps(office) == [gap]
+    expect gaps(promise) == [gap]
     board = office.admin.open_tab("/")
     expect board.texts(css(".lane .badge")) == ["{gap_days} days in gaps", "{overdue} days overdue"]
-    for tab in [board, office.open_promise(office.ann)] {
+    for tab in [board, promise.open_as(office.ann)] {
       expect tab.texts(css(".stats .overdue dd")) == ["{overdue} days", "of {gap_days} in gaps"]
       expect tab.texts(css(".stats dd"))[0] == "0%"
     }
@@ -53,13 +52,13 @@ test "a month falls due when it ends, and is overdue once its grace has run out"
 
 test "a new rhythm applies at once to every day of the same gap" {
   play(() => {
-    office = monthly_office()
-    reschedule(office, :weekly)
-    expect gaps(office) == ["1 Jan – 28 Feb 2027: 52, 7, 8 Jan 2027"]
-    reschedule(office, :quarterly)
-    expect gaps(office) == ["1 Jan – 28 Feb 2027: 0, 0, 5 Apr 2027"]
-    reschedule(office, :no_rhythm)
-    expect gaps(office) == ["1 Jan – 28 Feb 2027: 0, 0, none"]
+    (_, promise) = monthly_office()
+    promise.reschedule(:weekly)
+    expect gaps(promise) == ["1 Jan – 28 Feb 2027: 52, 7, 8 Jan 2027"]
+    promise.reschedule(:quarterly)
+    expect gaps(promise) == ["1 Jan – 28 Feb 2027: 0, 0, 5 Apr 2027"]
+    promise.reschedule(:no_rhythm)
+    expect gaps(promise) == ["1 Jan – 28 Feb 2027: 0, 0, none"]
   })
 }
 
@@ -67,19 +66,19 @@ type Ending = handover | end_of_term | second_assignment | shared | shared_with_
 
 test "days close early when their owners' unbroken holds all end" {
   play(() => {
-    office = monthly_office()
-    say(office, office.ann, :kept, span("2027-01-01", "2027-01-31"))
+    (office, promise) = monthly_office()
+    promise.say(office.ann, :kept, span("2027-01-01", "2027-01-31"))
     ending = each(Ending.all)
     match ending {
-      :end_of_term => change_promise(office, "Insure it", span("2027-01-01", "2027-02-10"))
+      :end_of_term => promise.change("Insure it", span("2027-01-01", "2027-02-10"))
       :shared | :shared_with_leaver => {
-        office.change_dates(0, span("2027-01-01", "2027-02-10"))
-        office.assign(office.bo_id, span("2027-01-01"))
+        promise.change_dates(0, span("2027-01-01", "2027-02-10"))
+        promise.assign(office.bo_id, span("2027-01-01"))
       }
-      else => office.hand_over(office.assignment(0), office.bo_id, "2027-02-11")
+      else => promise.hand_over(promise.assignment(0), office.bo_id, "2027-02-11")
     }
 
-    if ending is :second_assignment { office.assign(office.ann_id, span("2027-02-11")) }
+    if ending is :second_assignment { promise.assign(office.ann_id, span("2027-02-11")) }
     if ending is :shared_with_leaver {
       office.admin.send(Server.people.set_disabled(office.bo_id, true))
     }
@@ -92,35 +91,35 @@ test "days close early when their owners' unbroken holds all end" {
       :shared_with_leaver => [early, "11–28 Feb 2027: 18, 0, none"]
     }
 
-    expect gaps(office) == expected
+    expect gaps(promise) == expected
   })
 }
 
 test "a gap that nobody can answer for is overdue at once, whatever the rhythm" {
   play(() => {
-    office = open_office()
-    office.assign(office.ann_id, span("2027-01-03"))
+    (office, promise) = open_office()
+    promise.assign(office.ann_id, span("2027-01-03"))
     unowned: Text = "1–2 Jan 2027: 2, 0, none"
-    expect gaps(office) == [unowned, "3 Jan – 28 Feb 2027: 0, 0, none"]
+    expect gaps(promise) == [unowned, "3 Jan – 28 Feb 2027: 0, 0, none"]
     office.admin.send(Server.people.set_disabled(office.ann_id, true))
-    reschedule(office, each(Rhythm.all))
-    expect gaps(office) == [unowned, "3 Jan – 28 Feb 2027: 57, 0, none"]
-    reschedule(office, :no_rhythm)
+    promise.reschedule(each(Rhythm.all))
+    expect gaps(promise) == [unowned, "3 Jan – 28 Feb 2027: 57, 0, none"]
+    promise.reschedule(:no_rhythm)
     office.admin.send(Server.people.set_disabled(office.ann_id, false))
-    expect Totals(office.view().segments).overdue_days == 2
+    expect Totals(promise.view().segments).overdue_days == 2
   })
 }
 
 test "only gaps are overdue, and a withdrawal brings back the old deadline" {
   play(() => {
-    office = monthly_office()
-    first = office.ann.send(statement_call(office, :unknown, span("2027-01-01", "2027-01-31")))
-    say(office, office.ann, :kept, span("2027-02-01", "2027-02-28"))
-    expect office.view().segments.all(it => it.timing == Timing {})
-    office.ann.send(Server.withdrawals.withdraw(office.promise_id, first, "A slip"))
-    expect gaps(office) == ["1–31 Jan 2027: 31, 0, 5 Feb 2027"]
-    say(office, office.ann, :kept, span("2027-01-01", "2027-01-30"))
-    expect gaps(office) == ["31 Jan 2027: 1, 0, 5 Feb 2027"]
+    (office, promise) = monthly_office()
+    first = office.ann.send(promise.statement_call(:unknown, span("2027-01-01", "2027-01-31")))
+    promise.say(office.ann, :kept, span("2027-02-01", "2027-02-28"))
+    expect promise.view().segments.all(it => it.timing == Timing {})
+    office.ann.send(Server.withdrawals.withdraw(promise.id, first, "A slip"))
+    expect gaps(promise) == ["1–31 Jan 2027: 31, 0, 5 Feb 2027"]
+    promise.say(office.ann, :kept, span("2027-01-01", "2027-01-30"))
+    expect gaps(promise) == ["31 Jan 2027: 1, 0, 5 Feb 2027"]
   })
 }
 

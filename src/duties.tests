@@ -2,13 +2,11 @@ import test_tabs { BrowserTab, css }
 import server/scenarios { move_clock, wait }
 import ../share/days { span }
 import ../share/schedules { Rhythm }
-import ./board
 import ./helpers/offices {
-  Office, empty_office, march_office, monthly_office, office_with_gaps, office_with_pages,
-  open_office, reschedule, say,
+  empty_office, march_office, monthly_office, office_with_gaps, office_with_pages, open_office,
 }
-import ./helpers/requests { add_promise }
 import ./helpers/tabs { marks, turn_to }
+import ./helpers/test_promises { add_promise }
 import ./main { play }
 
 with scenarios, test_tabs
@@ -17,7 +15,7 @@ fn listed(tab: BrowserTab) -> List<Text> { tab.texts(css(".duty li strong")) }
 
 test "an owner is asked for just their own open days, and can answer for part of them" {
   play(() => {
-    office = office_with_gaps()
+    (office, promise) = office_with_gaps()
     tab = office.bo.open_tab("/")
     expect tab.texts(css("nav .badge")) == ["9"]
     tab.click("Check in now")
@@ -41,14 +39,14 @@ test "an owner is asked for just their own open days, and can answer for part of
     tab.click("Put on the record")
     expect tab.is_visible("Nothing is waiting for you.") and listed(tab).is_empty()
     expect tab.count(css("nav .badge")) == 0
-    expect office.view().segments.any(it => it.text() == "28 Feb 2027 · Broken · Bo")
+    expect promise.view().segments.any(it => it.text() == "28 Feb 2027 · Broken · Bo")
   })
 }
 
 test "a mistake is explained, and what was typed stays" {
   play(() => {
-    office = office_with_gaps()
-    tab = office.open_promise(office.ann)
+    (office, promise) = office_with_gaps()
+    tab = promise.open_as(office.ann)
     tab.click(css("button", text: "Check in"))
     tab.type("Note", "All in order")
     tab.click("Put on the record")
@@ -60,31 +58,31 @@ test "a mistake is explained, and what was typed stays" {
     expect tab.is_visible(
       "You didn't hold this promise on 31 Jan 2027, so you can't speak for that day."
     )
-    expect tab.value("Note") == "All in order" and office.view().statements.size == 4
+    expect tab.value("Note") == "All in order" and promise.view().statements.size == 4
   })
 }
 
 test "a statement is made once, whatever the network does" {
   play(() => {
-    office = office_with_gaps()
+    (office, promise) = office_with_gaps()
     tab = office.ann.open_tab("/check-in")
     tab.click("Check in 30 Jan 2027")
     tab.click("Kept")
     tab.set_network(each(:lost_request(1), :lost_reply(1), :repeat(5s)))
     tab.click("Put on the record")
     wait(45s)
-    expect office.view().statements.size == 5 and tab.is_visible("Nothing is waiting for you.")
+    expect promise.view().statements.size == 5 and tab.is_visible("Nothing is waiting for you.")
   })
 }
 
 test "a form that was opened before a handover can't speak for the days that were handed over" {
   play(() => {
-    office = open_office()
-    office.assign(office.ann_id, span("2027-01-01"))
+    (office, promise) = open_office()
+    promise.assign(office.ann_id, span("2027-01-01"))
     tab = office.ann.open_tab("/check-in")
     tab.click("Check in 1 Jan – 28 Feb 2027")
     tab.click("Kept")
-    office.hand_over(office.assignment(0), office.bo_id, "2027-02-01")
+    promise.hand_over(promise.assignment(0), office.bo_id, "2027-02-01")
     wait(5s)
     tab.click("Put on the record")
     expect tab.has_text(css("dialog"), "You didn't hold this promise on 1 Feb 2027")
@@ -93,20 +91,20 @@ test "a form that was opened before a handover can't speak for the days that wer
 
 test "days that two people share wait for both, until either speaks" {
   play(() => {
-    office = open_office()
-    office.assign(office.ann_id, span("2027-01-01", "2027-01-31"))
-    office.assign(office.bo_id, span("2027-01-25"))
+    (office, promise) = open_office()
+    promise.assign(office.ann_id, span("2027-01-01", "2027-01-31"))
+    promise.assign(office.bo_id, span("2027-01-25"))
     expect listed(office.ann.open_tab("/check-in")) == ["1–31 Jan 2027"]
-    say(office, office.bo, :kept, span("2027-01-25", "2027-01-29"))
+    promise.say(office.bo, :kept, span("2027-01-25", "2027-01-29"))
     expect listed(office.ann.open_tab("/check-in")) == ["1–24 Jan 2027", "30–31 Jan 2027"]
   })
 }
 
 test "someone with no past days isn't offered a check-in" {
   play(() => {
-    office = open_office()
-    office.assign(office.ann_id, span("2027-03-01"))
-    expect not office.open_promise(each(office.ann, office.admin))
+    (office, promise) = open_office()
+    promise.assign(office.ann_id, span("2027-03-01"))
+    expect not promise.open_as(each(office.ann, office.admin))
       .is_visible(css("button", text: "Check in"))
     expect office.ann.open_tab("/check-in").has_text(css(".empty"), "for a whole day")
   })
@@ -116,7 +114,7 @@ fn urgencies(tab: BrowserTab) -> List<Text> { tab.texts(css(".urgency")) }
 
 test "an owner is told which days are overdue, due or not due yet, and the badge leaves out the last" {
   play(() => {
-    office = monthly_office()
+    (office, _) = monthly_office()
     (january, february) = ("1–31 Jan 2027 Overdue", "1–28 Feb 2027 Due by 5 Mar 2027")
     expect urgencies(office.ann.open_tab("/check-in")) == [january, february]
 
@@ -136,13 +134,13 @@ test "an owner is told which days are overdue, due or not due yet, and the badge
 
 test "days that aren't due yet give no badge, and days with no rhythm count as before" {
   play(() => {
-    office = monthly_office()
-    reschedule(office, :quarterly)
+    (office, promise) = monthly_office()
+    promise.reschedule(:quarterly)
     tab = office.ann.open_tab("/check-in")
     expect urgencies(tab) == ["1 Jan – 28 Feb 2027 Not due yet"]
       and tab.count(css("nav .badge")) == 0
     expect tab.is_visible("Nothing is due yet.") and tab.is_visible("Check in 1 Jan – 28 Feb 2027")
-    reschedule(office, :no_rhythm)
+    promise.reschedule(:no_rhythm)
     tab.reload()
     expect urgencies(tab).is_empty() and tab.texts(css("nav .badge")) == ["59"]
   })
@@ -150,9 +148,9 @@ test "days that aren't due yet give no badge, and days with no rhythm count as b
 
 test "due days are listed under each of their deadlines, and not by who shared them" {
   play(() => {
-    office = monthly_office()
-    office.assign(office.bo_id, span("2027-02-24", "2027-02-25"))
-    reschedule(office, :weekly, grace: 15)
+    (office, promise) = monthly_office()
+    promise.assign(office.bo_id, span("2027-02-24", "2027-02-25"))
+    promise.reschedule(:weekly, grace: 15)
     expect urgencies(office.ann.open_tab("/check-in")) == [
       "1 Jan – 7 Feb 2027 Overdue",
       "8–14 Feb 2027 Due by 1 Mar 2027",
@@ -164,7 +162,7 @@ test "due days are listed under each of their deadlines, and not by who shared t
 
 test "promises with overdue days come first, and then those with due ones" {
   play(() => {
-    start = empty_office()
+    office = empty_office()
     added: List<(records.Title, Rhythm, Text)> = [
       ("Answered", :monthly, "2027-01-01"),
       ("Not due yet", :quarterly, "2027-01-01"),
@@ -173,13 +171,13 @@ test "promises with overdue days come first, and then those with due ones" {
       ("Overdue", :monthly, "2027-01-01"),
     ]
     for (title, rhythm, first) in added {
-      office = Office { ..start, promise_id: add_promise(start.admin, title, span(first)) }
-      office.assign(office.ann_id, span(first))
-      reschedule(office, rhythm)
-      if title == "Answered" { say(office, office.ann, :kept, span(first, "2027-02-28")) }
+      promise = add_promise(office.admin, title, span(first))
+      promise.assign(office.ann_id, span(first))
+      promise.reschedule(rhythm)
+      if title == "Answered" { promise.say(office.ann, :kept, span(first, "2027-02-28")) }
     }
 
-    expect cards(start.ann.open_tab("/check-in"))
+    expect cards(office.ann.open_tab("/check-in"))
       == ["Overdue", "Due", "Not due yet", "No rhythm", "Answered"]
   })
 }
@@ -188,10 +186,9 @@ fn cards(tab: BrowserTab) -> List<Text> { tab.texts(css(".duty .lane-name a")) }
 
 test "many duties come in pages, with the most pressing first and the days of all of them counted" {
   play(() => {
-    office = office_with_pages()
-    reschedule(office, :weekly)
-    last_but_one = office.admin.send(Server.board.get("Site 26")).contracts[0].rows[0].id
-    reschedule(Office { ..office, promise_id: last_but_one }, :quarterly)
+    (office, sites) = office_with_pages()
+    sites[26].reschedule(:weekly)
+    sites[25].reschedule(:quarterly)
     tab = office.ann.open_tab("/check-in")
     var seen = List<Text>()
     for page in 1..=3 {
@@ -210,17 +207,18 @@ test "many duties come in pages, with the most pressing first and the days of al
 
 test "a check-in stays open if someone else's moves its card to another page" {
   play(() => {
-    office = office_with_pages()
-    reschedule(office, :weekly)
+    (office, sites) = office_with_pages()
+    promise = sites[26]
+    promise.reschedule(:weekly)
     tab = office.ann.open_tab("/check-in")
     tab.click("Speak for other days of Site 27")
     tab.click("Broken")
     tab.type("Note", "It lapsed")
-    say(office, office.bo, :kept, span("2027-02-01", "2027-02-28"))
+    promise.say(office.bo, :kept, span("2027-02-01", "2027-02-28"))
     wait(5s)
     expect not cards(tab).has("Site 27") and tab.value("Note") == "It lapsed"
     tab.click("Put on the record")
-    expect office.view().statements.map(it => it.note) == ["", "It lapsed"]
+    expect promise.view().statements.map(it => it.note) == ["", "It lapsed"]
   })
 }
 
@@ -230,7 +228,7 @@ fn typed(tab: BrowserTab) -> (Text, Text, Bool, Text) {
 
 test "Escape asks before it discards a note" {
   play(() => {
-    office = march_office()
+    (office, promise) = march_office()
     tab = office.ann.open_tab("/check-in")
     tab.click("Check in 1–31 Mar 2026")
     tab.type("First day", "2026-03-10")
@@ -244,7 +242,7 @@ test "Escape asks before it discards a note" {
 
     tab.press("escape")
     tab.click("Discard it")
-    expect tab.count(css("dialog")) == 0 and office.view().statements.is_empty()
+    expect tab.count(css("dialog")) == 0 and promise.view().statements.is_empty()
     expect not tab.screen().contains("bounced")
 
     tab.click("Check in 1–31 Mar 2026")
@@ -259,12 +257,8 @@ type Gestures = List<Gesture> where it.size <= 12
 
 // Makes the gestures in a check-in, which is opened again whenever it has closed.
 fn expect_no_note_lost(is_on_promise: Bool, gestures: [Gesture]) -> BrowserTab {
-  office = march_office()
-  tab = if is_on_promise {
-    office.open_promise(office.ann)
-  } else {
-    office.ann.open_tab("/check-in")
-  }
+  (office, promise) = march_office()
+  tab = if is_on_promise { promise.open_as(office.ann) } else { office.ann.open_tab("/check-in") }
 
   var is_open = false, is_asking = false, has_note = false
   for gesture in gestures {

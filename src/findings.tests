@@ -6,15 +6,13 @@ import ../share/days { span }
 import ../share/schedules { Rhythm }
 import ./helpers/accounts { mails_to, signed_in }
 import ./helpers/offices {
-  Office, busy_office, empty_office, monthly_office, office_with_gaps, office_with_pages,
-  open_office, reschedule, say,
+  busy_office, empty_office, monthly_office, office_with_gaps, office_with_pages, open_office,
 }
-import ./helpers/requests { add_promise, details }
 import ./helpers/states { large_companies, room_for_a_page, with_check_ins }
 import ./helpers/tabs { pick_owner }
+import ./helpers/test_promises { add_promise }
 import ./main { play }
 import ./people
-import ./promises
 import ./reminders
 
 with scenarios, test_tabs
@@ -28,7 +26,7 @@ fn rows(tab: BrowserTab) -> List<Text> {
 
 test "every gap is listed with who owned it then, including the day when nobody did" {
   play(() => {
-    tab = office_with_gaps().admin.open_tab("/gaps")
+    tab = office_with_gaps().0.admin.open_tab("/gaps")
     expect tab.texts(css("[role=tab]"))
       == ["Gaps (3)", "Broken (1)", "Unknown (1)", "Needs an owner (1)"]
     expect rows(tab) == [
@@ -47,8 +45,8 @@ test "every gap is listed with who owned it then, including the day when nobody 
 
 test "gaps of different promises that begin on the same day are each listed" {
   play(() => {
-    office = open_office()
-    office.assign(office.ann_id, span("2027-01-01"))
+    (office, promise) = open_office()
+    promise.assign(office.ann_id, span("2027-01-01"))
     _ = add_promise(office.admin, "Test the alarms", span("2027-01-01", "2027-01-01"))
     tab = office.admin.open_tab("/gaps")
     expect tab.texts(css("tbody a")) == ["Keep the site insured", "Test the alarms"]
@@ -61,8 +59,8 @@ test "gaps of different promises that begin on the same day are each listed" {
 
 test "a promise's own screen lists its gaps too" {
   play(() => {
-    office = office_with_gaps()
-    tab = office.open_promise(office.admin)
+    (office, promise) = office_with_gaps()
+    tab = promise.open_as(office.admin)
     expect tab.texts(css(".gaps strong, .gaps small")) == [
       "30 Jan 2027",
       "1 day · No statement from Ann",
@@ -72,13 +70,13 @@ test "a promise's own screen lists its gaps too" {
       "9 days · No statement from Bo",
     ]
     expect tab.is_visible("Assign 31 Jan 2027")
-    expect not office.open_promise(office.ann).is_visible("Assign 31 Jan 2027")
+    expect not promise.open_as(office.ann).is_visible("Assign 31 Jan 2027")
   })
 }
 
 test "assigning days that nobody owned leaves them a gap, now in that owner's name" {
   play(() => {
-    tab = open_office().admin.open_tab("/gaps")
+    tab = open_office().0.admin.open_tab("/gaps")
     expect rows(tab) == ["1 Jan – 28 Feb 2027 | 59 | Gap: no owner | Nobody Never assigned"]
     tab.click("Assign Keep the site insured, 1 Jan – 28 Feb 2027")
     pick_owner(tab, "Owner", "Bo")
@@ -90,9 +88,9 @@ test "assigning days that nobody owned leaves them a gap, now in that owner's na
 
 test "a gap is split where its owners change, and someone who has left needs replacing" {
   play(() => {
-    office = open_office()
-    office.assign(office.ann_id, span("2027-01-02", "2027-01-31"))
-    office.assign(office.bo_id, span("2027-01-30"))
+    (office, promise) = open_office()
+    promise.assign(office.ann_id, span("2027-01-02", "2027-01-31"))
+    promise.assign(office.bo_id, span("2027-01-30"))
     office.admin.send(Server.people.set_disabled(office.bo_id, true))
     tab = office.admin.open_tab("/gaps")
     expect rows(tab) == [
@@ -111,7 +109,7 @@ test "the list is only for administrators, and says when it's empty" {
     expect signed_in("admin")
       .open_tab("/gaps")
       .is_visible("There are no gaps. Every past day has a statement.")
-    ann = office_with_gaps().ann
+    ann = office_with_gaps().0.ann
     expect not ann.open_tab("/").is_visible(css("nav a", text: "Gaps"))
     expect ann.send(Server.findings.list()) fails e and e.kind is :forbidden
   })
@@ -119,8 +117,8 @@ test "the list is only for administrators, and says when it's empty" {
 
 test "filtering by a contract keeps its gaps, however its name was typed" {
   play(() => {
-    admin = open_office().admin
-    _ = admin.send(Server.promises.add(details("Heat it", span("2027-02-01"), "depot  LEASE")))
+    admin = open_office().0.admin
+    _ = add_promise(admin, "Heat it", span("2027-02-01"), "depot  LEASE")
     tab = admin.open_tab("/gaps")
     tab.click("Filter by Contract")
     tab.click("Depot lease (2)")
@@ -130,9 +128,9 @@ test "filtering by a contract keeps its gaps, however its name was typed" {
 
 test "filtering by an owner keeps the gaps that they shared" {
   play(() => {
-    office = open_office()
-    office.assign(office.ann_id, span("2027-01-01", "2027-01-31"))
-    office.assign(office.bo_id, span("2027-01-20"))
+    (office, promise) = open_office()
+    promise.assign(office.ann_id, span("2027-01-01", "2027-01-31"))
+    promise.assign(office.bo_id, span("2027-01-20"))
     tab = office.admin.open_tab("/gaps")
     tab.click("Filter by Owner then")
     tab.click("Ann (2)")
@@ -151,19 +149,11 @@ fn january_2026(first: Int = 1, last: Int = 31) -> Span {
 // with no owner, and Bo's 26.
 fn gaps_of_two_contracts() -> BrowserTab {
   office = empty_office()
-  insurance = Office {
-    ..office,
-    promise_id: office.admin.send(
-      Server.promises.add(details("Insurance", january_2026(), "Depot"))
-    ),
-  }
+  insurance = add_promise(office.admin, "Insurance", january_2026(), "Depot")
 
   insurance.assign(office.ann_id, january_2026(1, 20))
   insurance.assign(office.bo_id, january_2026(11, 31))
-  permit = Office {
-    ..office,
-    promise_id: office.admin.send(Server.promises.add(details("Permit", january_2026(), "Yard"))),
-  }
+  permit = add_promise(office.admin, "Permit", january_2026(), "Yard")
 
   permit.assign(office.bo_id, january_2026(6, 31))
   office.admin.open_tab("/gaps")
@@ -213,9 +203,9 @@ test "an owner is reminded of all their gaps, which are filtered and found as �
       (office.bo_id, Rhythm.no_rhythm),
       (office.bo_id, Rhythm.monthly),
     ] {
-      added = Office { ..office, promise_id: add_promise(office.admin, "Heat it", january_2026()) }
+      added = add_promise(office.admin, "Heat it", january_2026())
       added.assign(owner_id, january_2026())
-      reschedule(added, rhythm)
+      added.reschedule(rhythm)
     }
 
     since = checkpoint()
@@ -242,10 +232,10 @@ test "whoever is filtered or searched for, the rows are all of those that name t
   bos: Ends,
 ) {
   play(() => {
-    office = open_office()
+    (office, promise) = open_office()
     for (owner_id, (one, other)) in [(office.ann_id, anns), (office.bo_id, bos)] {
       (first, last) = (min(one, other).zero_pad(2), max(one, other).zero_pad(2))
-      office.assign(owner_id, span("2027-01-{first}", "2027-01-{last}"))
+      promise.assign(owner_id, span("2027-01-{first}", "2027-01-{last}"))
     }
 
     tab = office.admin.open_tab("/gaps")
@@ -272,9 +262,9 @@ fn names_in(row: Str) -> List<Str> {
 
 test "the gaps can be sorted by their first owner, and ties stay in order of date" {
   play(() => {
-    office = open_office()
-    office.assign(office.bo_id, span("2027-01-02", "2027-01-31"))
-    office.assign(office.ann_id, span("2027-01-20"))
+    (office, promise) = open_office()
+    promise.assign(office.bo_id, span("2027-01-02", "2027-01-31"))
+    promise.assign(office.ann_id, span("2027-01-20"))
     tab = office.admin.open_tab("/gaps")
     tab.click("Owner then")
     expect rows(tab).map(row => names_in(row).join("+")) == ["Ann+Bo", "Ann", "Bo", "Nobody"]
@@ -290,9 +280,9 @@ fn deadline_rows(tab: BrowserTab) -> List<Text> {
 
 test "each gap gives its overdue days and earliest deadline, and the rest can be filtered out" {
   play(() => {
-    office = monthly_office()
-    office.change_dates(0, span("2027-01-03"))
-    office.hand_over(office.assignment(0), office.bo_id, "2027-02-27")
+    (office, promise) = monthly_office()
+    promise.change_dates(0, span("2027-01-03"))
+    promise.hand_over(promise.assignment(0), office.bo_id, "2027-02-27")
     tab = office.admin.open_tab("/gaps")
     all: List<Text> = [
       "1–2 Jan 2027 | 2 | None",
@@ -309,8 +299,8 @@ test "each gap gives its overdue days and earliest deadline, and the rest can be
 
 test "a filter that leaves no gaps doesn't say that there are none" {
   play(() => {
-    office = monthly_office()
-    reschedule(office, :quarterly)
+    (office, promise) = monthly_office()
+    promise.reschedule(:quarterly)
     tab = office.admin.open_tab("/gaps")
     expect deadline_rows(tab) == ["1 Jan – 28 Feb 2027 | 0 | 5 Apr 2027"]
     tab.click("Only with overdue days")
@@ -320,8 +310,8 @@ test "a filter that leaves no gaps doesn't say that there are none" {
 
 test "the filter for overdue days hides nothing on the other lists" {
   play(() => {
-    office = monthly_office()
-    say(office, office.ann, :broken, span("2027-01-05", "2027-01-06"))
+    (office, promise) = monthly_office()
+    promise.say(office.ann, :broken, span("2027-01-05", "2027-01-06"))
     tab = office.admin.open_tab("/gaps")
     tab.click("Only with overdue days")
     tab.click("Broken (1)")
@@ -331,7 +321,7 @@ test "the filter for overdue days hides nothing on the other lists" {
 
 test "a long list comes in pages, and its counts, search, filters and order cover them all" {
   play(() => {
-    tab = office_with_pages().admin.open_tab("/gaps")
+    tab = office_with_pages().0.admin.open_tab("/gaps")
     expect tab.is_visible("Gaps (28)") and rows(tab).size == 25
     expect rows(tab)[0]
       == "1 Dec 2026 – 31 Jan 2027 | 62 | Gap: no owner | Nobody Before Ann and Bo"
@@ -369,7 +359,7 @@ fn sort_key(row: Finding, by: SortedBy) -> (Text, Int)? {
 
 test "in any order and with any size of page, each row is on one page, and blanks go last" {
   play(() => {
-    admin = busy_office().admin
+    admin = busy_office().0.admin
     for concern in [Concern.gaps, Concern.ahead] {
       all = admin.send(Server.findings.list(concern, Query { sort: "contract" })).rows
       for by in SortedBy.all {

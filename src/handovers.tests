@@ -9,43 +9,52 @@ import ./company
 import ./duties
 import ./findings
 import ./helpers/accounts { invited, signed_in }
-import ./helpers/offices { Office, change_promise, empty_office, reschedule, say, statement_call }
-import ./helpers/requests { add_promise, details, handover_call, move_to }
+import ./helpers/offices { Office, empty_office }
+import ./helpers/requests { handover_call, move_to }
 import ./helpers/tabs { open_dialog, show_list }
+import ./helpers/test_promises { TestPromise, add_promise, details }
 import ./history
 import ./main { play }
 import ./owners
 import ./people
-import ./promises
 import ./withdrawals
 
 with scenarios, test_tabs
 
 // Dee is the administrator, Bo holds nothing, and Ann has said that January was kept on each of the
 // three promises.
-pub data Firm { office: Office, cy_id: Text, insurance: Office, alarms: Office, permit: Office }
+data Firm {
+  office: Office,
+  cy_id: Text,
+  insurance: TestPromise,
+  alarms: TestPromise,
+  permit: TestPromise,
+}
 
-pub fn open_firm() -> Firm {
+fn open_firm() -> Firm {
   office = Office { ..empty_office(), admin: invited("Dee", :administrator).0 }
   cy_id = invited("Cy").1
   insurance = monthly(office, "Insurance", span("2027-01-01"), span("2027-01-01"))
   alarms = monthly(office, "Alarms", span("2027-01-01"), span("2027-01-01", "2027-06-30"))
   alarms.assign(cy_id, span("2027-07-01"))
   permit = monthly(office, "Permit", span("2027-01-01", "2027-01-31"), span("2027-01-01"))
-  for it in [insurance, alarms, permit] { say(it, it.ann, :kept, span("2027-01-01", "2027-01-31")) }
+  for it in [insurance, alarms, permit] {
+    it.say(office.ann, :kept, span("2027-01-01", "2027-01-31"))
+  }
+
   Firm { office, cy_id, insurance, alarms, permit }
 }
 
 // Adds a monthly promise, and assigns it to Ann.
-fn monthly(office: Office, title: records.Title, term: Span, anns: Span) -> Office {
-  added = Office { ..office, promise_id: add_promise(office.admin, title, term) }
-  reschedule(added, :monthly)
+fn monthly(office: Office, title: records.Title, term: Span, anns: Span) -> TestPromise {
+  added = add_promise(office.admin, title, term)
+  added.reschedule(:monthly)
   added.assign(office.ann_id, anns)
   added
 }
 
 // In force from April, and Ann's for April and June.
-fn add_audit(office: Office) -> Office {
+fn add_audit(office: Office) -> TestPromise {
   audit = monthly(office, "Audit", span("2027-04-01"), span("2027-04-01", "2027-04-30"))
   audit.assign(office.ann_id, span("2027-06-01", "2027-06-30"))
   audit
@@ -63,8 +72,8 @@ fn ann_to_bo(office: Office, first_day: Str) {
   office.admin.send(handover_call(office.admin, office.ann_id, office.bo_id, first_day))
 }
 
-fn events(office: Office) -> List<history.Event> {
-  office.admin.send(Server.history.of_promise(office.promise_id))
+fn events(promise: TestPromise) -> List<history.Event> {
+  promise.admin.send(Server.history.of_promise(promise.id))
 }
 
 fn rows(client: TestClient) -> List<board.BoardRow> {
@@ -79,7 +88,7 @@ fn titles(client: TestClient) -> List<Text> { rows(client).map(row => Text(row.t
 // Every promise's owners, and how long its history is.
 fn everything(office: Office) -> List<(List<Text>, Int)> {
   rows(office.admin).map(row => {
-    one = Office { ..office, promise_id: row.id }
+    one = TestPromise { id: row.id, admin: office.admin }
     (one.owners(), Int(events(one).size))
   })
 }
@@ -126,8 +135,7 @@ test "the list gives a contract under its first spelling" {
   play(() => {
     office = empty_office()
     _ = add_promise(office.admin, "Insurance", span("2027-01-01"))
-    respelled = details("Alarms", span("2027-01-01"), "depot  LEASE")
-    alarms = Office { ..office, promise_id: office.admin.send(Server.promises.add(respelled)) }
+    alarms = add_promise(office.admin, "Alarms", span("2027-01-01"), "depot  LEASE")
     alarms.assign(office.ann_id, span("2027-01-01"))
     expect anns_list(office, "2027-03-15").map(move => move.contract) == ["Depot lease"]
   })
@@ -190,8 +198,8 @@ test "someone who has left hands over from a day that has passed" {
     ann_to_bo(office, "2027-02-11")
     expect arrears(office) == (["Ann (left): 10", "Ann (left): 10"], 0)
     expect days_due(office.bo) == 36
-    say(insurance, office.bo, :kept, span("2027-02-11", "2027-02-28"))
-    expect say(insurance, office.bo, :kept, span("2027-02-10", "2027-02-10")) fails e
+    insurance.say(office.bo, :kept, span("2027-02-11", "2027-02-28"))
+    expect insurance.say(office.bo, :kept, span("2027-02-10", "2027-02-10")) fails e
       and e.message
         == "You didn't hold this promise on 10 Feb 2027, so you can't speak for that day."
   })
@@ -299,11 +307,11 @@ test "a promise that can't move is named, and stops the others" {
   play(() => {
     Firm { office, alarms, .. } = open_firm()
     handing = handover_call(office.admin, office.ann_id, office.bo_id, "2027-02-11")
-    spoken = office.ann.send(statement_call(alarms, :unknown, span("2027-02-01", "2027-02-11")))
+    spoken = office.ann.send(alarms.statement_call(:unknown, span("2027-02-01", "2027-02-11")))
     expect refusal_of(office, handing)
       == "“Alarms” in “Depot lease” can't be handed over. Ann has spoken for 1–11 Feb 2027, so has to keep those days unless that statement is withdrawn."
 
-    office.admin.send(Server.withdrawals.withdraw(alarms.promise_id, spoken, "A slip"))
+    office.admin.send(Server.withdrawals.withdraw(alarms.id, spoken, "A slip"))
     alarms.assign(office.bo_id, span("2027-06-30"))
     expect refusal_of(office, handing)
       == "“Alarms” in “Depot lease” can't be handed over. Bo already owns this for 30 Jun 2027."
@@ -332,10 +340,9 @@ test "a list that's out of date is refused" {
     match each(Meddling.all) {
       :add_one => _ = monthly(office, "Guard", span("2027-04-01"), span("2027-04-01"))
       :shorten => alarms.change_dates(0, span("2027-01-01", "2027-06-29"))
-      :remove_one =>
-        office.admin.send(Server.owners.remove(audit.promise_id, Seen.of(audit.assignment(1))))
-      :retitle => change_promise(alarms, "Sprinklers", span("2027-01-01"))
-      :end_the_term => change_promise(audit, "Audit", span("2027-04-01", "2027-06-29"))
+      :remove_one => office.admin.send(Server.owners.remove(audit.id, Seen.of(audit.assignment(1))))
+      :retitle => alarms.change("Sprinklers", span("2027-01-01"))
+      :end_the_term => audit.change("Audit", span("2027-04-01", "2027-06-29"))
     }
 
     expect refusal_of(office, stale)
@@ -400,7 +407,7 @@ test "when two administrators hand over at once, one new owner gets everything" 
 test "a check-in and a handover of its days can't both go through" {
   play(() => {
     Firm { office, alarms, .. } = open_firm()
-    saying = statement_call(alarms, :kept, span("2027-02-01", "2027-02-28"))
+    saying = alarms.statement_call(:kept, span("2027-02-01", "2027-02-28"))
     handing = handover_call(office.admin, office.ann_id, office.bo_id, "2027-02-11")
     simulate(only: [], () => {
       statuses = tasks.map_index(2, i => {
@@ -424,7 +431,7 @@ test "502 promises move at once, and stay moved after a restart" {
     office = open_firm().office
     for number in 0..500 {
       added = monthly(office, "Insurance {number}", span("2027-01-01"), span("2027-01-01"))
-      say(added, office.ann, :kept, span("2027-01-01", "2027-01-31"))
+      added.say(office.ann, :kept, span("2027-01-01", "2027-01-31"))
     }
 
     tab = open_dialog(office.admin, "Ann")

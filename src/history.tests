@@ -3,7 +3,8 @@ import csv
 import test_tabs { css }
 import server/scenarios { wait }
 import ../share/days { span }
-import ./helpers/offices { Office, change_promise, march, march_office, open_office, say }
+import ./helpers/offices { Office, march, march_office, open_office }
+import ./helpers/test_promises { TestPromise }
 import ./main { play }
 import ./owners
 import ./promises { Details }
@@ -12,14 +13,14 @@ with scenarios, test_tabs
 
 test "each change to a promise or its owners is in its history, newest first" {
   play(() => {
-    office = open_office()
-    office.assign(office.ann_id, span("2027-01-01"))
-    office.hand_over(office.assignment(0), office.bo_id, "2027-02-01")
+    (office, promise) = open_office()
+    promise.assign(office.ann_id, span("2027-01-01"))
+    promise.hand_over(promise.assignment(0), office.bo_id, "2027-02-01")
     wait(24h)
-    office.admin.send(Server.owners.remove(office.promise_id, Seen.of(office.assignment(1))))
-    change_promise(office, "Insure the depot", span("2027-01-05"))
+    office.admin.send(Server.owners.remove(promise.id, Seen.of(promise.assignment(1))))
+    promise.change("Insure the depot", span("2027-01-05"))
 
-    tab = office.open_promise(office.ann)
+    tab = promise.open_as(office.ann)
     tab.click(css("summary"))
     expect tab.texts(css(".history li p")) == [
       "Changed the title, which was “Keep the site insured”.",
@@ -32,19 +33,18 @@ test "each change to a promise or its owners is in its history, newest first" {
     ]
     expect tab.texts(css(".history small"))[1..3]
       == ["Administrator, on 2 Mar 2027", "Administrator, on 1 Mar 2027"]
-    expect office.bo.send(Server.history.of_promise(office.promise_id)) fails e
-      and e.kind is :not_found
+    expect office.bo.send(Server.history.of_promise(promise.id)) fails e and e.kind is :not_found
   })
 }
 
 test "a statement that was made about other words is marked" {
   play(() => {
-    office = open_office()
-    office.assign(office.ann_id, span("2027-01-01"))
-    say(office, office.ann, :kept, span("2027-01-01", "2027-01-31"))
-    change_promise(office, "Keep the site insured and guarded", span("2027-01-01"))
-    say(office, office.ann, :kept, span("2027-02-01", "2027-02-28"))
-    tab = office.open_promise(office.admin)
+    (office, promise) = open_office()
+    promise.assign(office.ann_id, span("2027-01-01"))
+    promise.say(office.ann, :kept, span("2027-01-01", "2027-01-31"))
+    promise.change("Keep the site insured and guarded", span("2027-01-01"))
+    promise.say(office.ann, :kept, span("2027-02-01", "2027-02-28"))
+    tab = promise.open_as(office.admin)
     expect tab.texts(css(".statement:has(.remark) strong")) == ["1–31 Jan 2027"]
     expect tab.texts(css(".remark"))
       == ["Made before the promise was reworded. Its history has the old words."]
@@ -53,11 +53,11 @@ test "a statement that was made about other words is marked" {
 
 test "each part of a description keeps its old words, and only a new meaning marks a statement" {
   play(() => {
-    office = open_office()
-    office.assign(office.ann_id, span("2027-01-01"))
-    first = Description { ..office.view().description, wording: "For £1m" }
-    redescribe(office, first)
-    say(office, office.ann, :kept, span("2027-01-01", "2027-01-31"))
+    (office, promise) = open_office()
+    promise.assign(office.ann_id, span("2027-01-01"))
+    first = Description { ..promise.view().description, wording: "For £1m" }
+    redescribe(promise, first)
+    promise.say(office.ann, :kept, span("2027-01-01", "2027-01-31"))
     (second, change, is_marked) = each(
       (
         Description { ..first, wording: "For £5m" },
@@ -77,17 +77,17 @@ test "each part of a description keeps its old words, and only a new meaning mar
       (Description { ..first, clause: "7.3" }, "Changed the clause, which was “7.2”.", true),
     )
 
-    redescribe(office, second)
-    events = office.ann.send(Server.history.of_promise(office.promise_id))
+    redescribe(promise, second)
+    events = office.ann.send(Server.history.of_promise(promise.id))
     expect events[0].changes == [change] and events[1].changes == ["Added the wording."]
-    expect office.view().statements[0].is_reworded_since == is_marked
+    expect promise.view().statements[0].is_reworded_since == is_marked
   })
 }
 
-fn redescribe(office: Office, description: Description) {
-  was = Details { description: office.view().description, term: office.view().term.dates() }
+fn redescribe(promise: TestPromise, description: Description) {
+  was = Details { description: promise.view().description, term: promise.view().term.dates() }
   edited = Edit.of(was, Details { ..was, description })
-  _ = office.admin.send(Server.promises.change(office.promise_id, edited))
+  _ = promise.admin.send(Server.promises.change(promise.id, edited))
 }
 
 // Each row's status, and its days under earlier words.
@@ -97,16 +97,18 @@ fn sheet_marks(office: Office) -> List<Text> {
   rows[1..].map(row => "{row[6]} {row[8]}")
 }
 
-fn marked(office: Office) -> List<Bool> { office.view().statements.map(it => it.is_reworded_since) }
+fn marked(promise: TestPromise) -> List<Bool> {
+  promise.view().statements.map(it => it.is_reworded_since)
+}
 
 test "days that were kept under earlier words stay kept, and are marked until they're vouched for again" {
   play(() => {
-    office = march_office()
-    first = Description { ..office.view().description, wording: "Cover of 1m" }
-    redescribe(office, first)
-    say(office, office.ann, :kept, march(1, 31))
-    redescribe(office, Description { ..first, wording: "Cover of 5m" })
-    (board, screen) = (office.admin.open_tab("/"), office.open_promise(office.ann))
+    (office, promise) = march_office()
+    first = Description { ..promise.view().description, wording: "Cover of 1m" }
+    redescribe(promise, first)
+    promise.say(office.ann, :kept, march(1, 31))
+    redescribe(promise, Description { ..first, wording: "Cover of 5m" })
+    (board, screen) = (office.admin.open_tab("/"), promise.open_as(office.ann))
     expect board.texts(css(".lane .badge")) == ["No gaps", "31 days kept under earlier words"]
     vouched_for = css(".stats > :first-child dd")
     for tab in [board, screen] {
@@ -115,13 +117,13 @@ test "days that were kept under earlier words stay kept, and are marked until th
     }
 
     expect sheet_marks(office) == ["Kept 31"]
-    say(office, office.ann, :kept, march(1, 10))
+    promise.say(office.ann, :kept, march(1, 10))
     expect sheet_marks(office) == ["Kept 21"]
-    say(office, office.ann, :broken, march(30, 31))
+    promise.say(office.ann, :broken, march(30, 31))
     expect sheet_marks(office) == ["Kept 19", "Broken 0"]
 
-    redescribe(office, first)
-    expect sheet_marks(office) == ["Kept 0", "Broken 0"] and marked(office) == [false, true, true]
+    redescribe(promise, first)
+    expect sheet_marks(office) == ["Kept 0", "Broken 0"] and marked(promise) == [false, true, true]
     wait(5s)
     expect board.texts(css(".lane .badge")) == ["No gaps", "2 days broken"]
     expect screen.texts(vouched_for) == ["93%", "29 of 31 days so far"]
@@ -130,11 +132,11 @@ test "days that were kept under earlier words stay kept, and are marked until th
 
 test "a contract's case and spacing mark nothing, but a new clause does" {
   play(() => {
-    office = march_office()
-    say(office, office.ann, :kept, march(1, 31))
-    redescribe(office, Description { ..office.view().description, contract: "depot  LEASE" })
-    expect marked(office) == [false] and sheet_marks(office) == ["Kept 0"]
-    redescribe(office, Description { ..office.view().description, clause: "7.3" })
-    expect marked(office) == [true] and sheet_marks(office) == ["Kept 31"]
+    (office, promise) = march_office()
+    promise.say(office.ann, :kept, march(1, 31))
+    redescribe(promise, Description { ..promise.view().description, contract: "depot  LEASE" })
+    expect marked(promise) == [false] and sheet_marks(office) == ["Kept 0"]
+    redescribe(promise, Description { ..promise.view().description, clause: "7.3" })
+    expect marked(promise) == [true] and sheet_marks(office) == ["Kept 31"]
   })
 }

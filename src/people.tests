@@ -68,9 +68,9 @@ test "an administrator corrects a name, which its owner can't do" with scenarios
 test "an invitee can be given days, and is still named if the invitation is canceled"
     with scenarios, test_tabs {
   play(() => {
-    office = open_office()
+    (office, promise) = open_office()
     office.admin.send(Server.people.invite("Cy", "cy@example.com", :owner))
-    office.assign(id_of(office.admin, "Cy"), span("2027-01-01"))
+    promise.assign(id_of(office.admin, "Cy"), span("2027-01-01"))
     tab = office.admin.open_tab("/people")
     tab.click("Change cy@example.com")
     tab.click("Send the invitation again")
@@ -78,13 +78,14 @@ test "an invitee can be given days, and is still named if the invitation is canc
     tab.click("Change cy@example.com")
     tab.click("Cancel the invitation")
     expect tab.texts(css("tbody strong")) == ["Administrator", "Ann", "Bo"]
-    expect office.view().segments[0].text() == "1 Jan – 28 Feb 2027 · Gap: no statement · Cy (left)"
+    expect promise.view().segments[0].text()
+      == "1 Jan – 28 Feb 2027 · Gap: no statement · Cy (left)"
   })
 }
 
 test "an invitation doesn't bring back someone who has left" with scenarios {
   play(() => {
-    office = open_office()
+    (office, promise) = open_office()
     inviting = Server.people.invite("Cy", "cy@example.com", :owner)
     office.admin.send(inviting)
     cy_id = id_of(office.admin, "Cy")
@@ -97,7 +98,7 @@ test "an invitation doesn't bring back someone who has left" with scenarios {
       office.admin.send(inviting)
     }
 
-    expect office.assign(cy_id, span("2027-01-01")) fails e
+    expect promise.assign(cy_id, span("2027-01-01")) fails e
       and e.message == "Cy has left, so choose someone else."
   })
 }
@@ -145,7 +146,7 @@ test "sending an invitation again changes no account, whatever has happened sinc
 
 test "nobody is given the name of someone else, even one who has left" with scenarios {
   play(() => {
-    office = march_office()
+    (office, _) = march_office()
     dee = office.admin
     if each(false, true) { dee.send(Server.people.set_disabled(office.ann_id, true)) }
     expect give_name(dee, "Dee", " ann ") fails e

@@ -2,7 +2,7 @@ import test_tabs { css }
 import server/scenarios
 import ../share/days { span }
 import ./helpers/accounts { invited }
-import ./helpers/offices { office_with_gaps, open_office, say }
+import ./helpers/offices { office_with_gaps, open_office }
 import ./helpers/tabs { marks }
 import ./main { play }
 
@@ -10,7 +10,7 @@ with scenarios, test_tabs
 
 test "where statements overlap, both are drawn and listed, and the outranked one says so" {
   play(() => {
-    tab = office_with_gaps().bo.open_tab("/")
+    tab = office_with_gaps().0.bo.open_tab("/")
     tab.click("Keep the site insured")
     expect tab.texts(css("hgroup p"))
       == ["Depot lease, clause 7.2 · In force 1 Jan 2027 onward", "No check-in rhythm"]
@@ -31,12 +31,12 @@ test "where statements overlap, both are drawn and listed, and the outranked one
 
 test "statements that share just one day are drawn apart, and each says when it was made" {
   play(() => {
-    office = open_office()
-    office.assign(office.ann_id, span("2027-01-01"))
-    say(office, office.ann, :broken, span("2027-01-01", "2027-01-10"))
+    (office, promise) = open_office()
+    promise.assign(office.ann_id, span("2027-01-01"))
+    promise.say(office.ann, :broken, span("2027-01-01", "2027-01-10"))
     scenarios.wait(48h)
-    say(office, office.ann, :kept, span("2027-01-10", "2027-01-20"))
-    tab = office.open_promise(office.admin)
+    promise.say(office.ann, :kept, span("2027-01-10", "2027-01-20"))
+    tab = promise.open_as(office.admin)
     expect marks(tab, ".owner-lane .track:nth-child(3)") == ["10–20 Jan 2027 · Ann says kept"]
     expect tab.texts(css(".statement small")) == ["Ann, on 3 Mar 2027", "Ann, on 1 Mar 2027"]
   })
@@ -44,7 +44,7 @@ test "statements that share just one day are drawn apart, and each says when it 
 
 test "looking up a day gives its status, its owner and just its statements" {
   play(() => {
-    tab = office_with_gaps().admin.open_tab("/")
+    tab = office_with_gaps().0.admin.open_tab("/")
     answer = css(".day-answer > :not(button)")
     tab.click("10–12 Jan 2027 · Broken · Ann")
     expect tab.texts(answer) == ["10 Jan 2027", "Broken", "Held by Ann"]
@@ -62,7 +62,7 @@ test "looking up a day gives its status, its owner and just its statements" {
 
 test "someone who follows a link to a promise that isn't theirs is told so" {
   play(() => {
-    address = "/promises/{office_with_gaps().promise_id}"
+    address = "/promises/{office_with_gaps().1.id}"
     expect invited("Cy").0
       .open_tab(address)
       .is_visible("There's no such promise, or it isn't assigned to you.")

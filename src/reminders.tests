@@ -6,11 +6,10 @@ import ../share/days { Span, span }
 import ../share/schedules { Rhythm }
 import ./duties
 import ./helpers/accounts { id_of, mails_to }
-import ./helpers/offices {
-  Office, empty_office, monthly_office, office_with_gaps, open_office, reschedule, say,
-}
-import ./helpers/requests { add_promise, move_to }
+import ./helpers/offices { empty_office, monthly_office, office_with_gaps, open_office }
+import ./helpers/requests { move_to }
 import ./helpers/states { large_companies, room_for_a_page, with_check_ins }
+import ./helpers/test_promises { add_promise }
 import ./main { play }
 import ./people
 
@@ -18,7 +17,7 @@ with scenarios, test_tabs
 
 test "an owner is reminded by mail, at most once a day" {
   play(() => {
-    office = office_with_gaps()
+    (office, _) = office_with_gaps()
     (tab, since) = (office.admin.open_tab("/gaps"), checkpoint())
     expect tab.texts(css(".awaited .lane-name > *"))
       == ["Bo", "9 days to answer for", "Ann", "1 day to answer for"]
@@ -39,9 +38,9 @@ test "an owner is reminded by mail, at most once a day" {
 
 test "nobody is reminded once they have answered or left, or by another owner" {
   play(() => {
-    office = office_with_gaps()
+    (office, promise) = office_with_gaps()
     expect office.ann.send(Server.reminders.send(office.bo_id)) fails e and e.kind is :forbidden
-    say(office, office.ann, :kept, span("2027-01-30", "2027-01-30"))
+    promise.say(office.ann, :kept, span("2027-01-30", "2027-01-30"))
     office.admin.send(Server.people.set_disabled(office.bo_id, true))
     expect office.admin.send(Server.reminders.list()).is_empty()
     expect office.admin.send(Server.reminders.send(office.ann_id)) fails answered
@@ -53,11 +52,11 @@ test "nobody is reminded once they have answered or left, or by another owner" {
 
 test "inviting someone again doesn't allow a second reminder on the same day" {
   play(() => {
-    office = open_office()
+    (office, promise) = open_office()
     inviting = Server.people.invite("Cy", "cy@example.com", :owner)
     office.admin.send(inviting)
     cy_id = id_of(office.admin, "Cy")
-    office.assign(cy_id, span("2027-01-01"))
+    promise.assign(cy_id, span("2027-01-01"))
     office.admin.send(Server.reminders.send(cy_id))
     office.admin.send(inviting)
     expect office.admin.send(Server.reminders.send(cy_id)) fails e
@@ -67,7 +66,7 @@ test "inviting someone again doesn't allow a second reminder on the same day" {
 
 test "a reminder that's held up isn't sent once its owner has left" {
   play(() => {
-    office = office_with_gaps()
+    (office, _) = office_with_gaps()
     set_peer("smtp", :down)
     office.admin.send(Server.reminders.send(office.ann_id))
     office.admin.send(Server.reminders.send(office.bo_id))
@@ -83,11 +82,11 @@ test "a reminder that's held up isn't sent once its owner has left" {
 
 test "owners are offered with their overdue and due days, most overdue first" {
   play(() => {
-    office = monthly_office()
-    say(office, office.ann, :kept, span("2027-01-01", "2027-01-29"))
-    bos = Office { ..office, promise_id: add_promise(office.admin, "Heat it", span("2027-01-01")) }
+    (office, promise) = monthly_office()
+    promise.say(office.ann, :kept, span("2027-01-01", "2027-01-29"))
+    bos = add_promise(office.admin, "Heat it", span("2027-01-01"))
     bos.assign(office.bo_id, span("2027-01-01", "2027-01-03"))
-    reschedule(bos, :monthly)
+    bos.reschedule(:monthly)
     expect office.admin.open_tab("/gaps").texts(css(".awaited .lane-name > *")) == [
       "Bo", "3 days to answer for", "3 days overdue and 0 due",
       "Ann", "30 days to answer for", "2 days overdue and 28 due",
@@ -107,8 +106,8 @@ test "counting the owners' days takes no room for every promise's timeline" {
 
 test "someone whose days aren't due yet isn't offered for reminding" {
   play(() => {
-    office = monthly_office()
-    reschedule(office, :quarterly)
+    (office, promise) = monthly_office()
+    promise.reschedule(:quarterly)
     expect office.admin.send(Server.reminders.list()).is_empty()
     expect office.admin.send(Server.reminders.send(office.ann_id)) fails e and e.kind is :invalid
   })
@@ -116,8 +115,8 @@ test "someone whose days aren't due yet isn't offered for reminding" {
 
 test "a reminder about a promise with no rhythm gives the days to answer for" {
   play(() => {
-    office = open_office()
-    office.assign(office.ann_id, span("2027-01-01"))
+    (office, promise) = open_office()
+    promise.assign(office.ann_id, span("2027-01-01"))
     since = checkpoint()
     office.admin.send(Server.reminders.send(office.ann_id))
     wait(1m)
@@ -132,18 +131,18 @@ type DaysHeld = Int where 1 <= it <= 120
 
 test "a reminder's numbers are those on its owner's check-in screen" (held: Held) {
   play(() => {
-    start = empty_office()
+    office = empty_office()
     for (rhythm, day_count) in held {
       term = Span { first: days.day("2027-03-01") - day_count, last: days.forever }
-      office = Office { ..start, promise_id: add_promise(start.admin, "Heat it", term) }
-      office.assign(office.ann_id, term)
-      reschedule(office, rhythm)
+      promise = add_promise(office.admin, "Heat it", term)
+      promise.assign(office.ann_id, term)
+      promise.reschedule(rhythm)
     }
 
-    (worklist, since) = (start.ann.send(Server.duties.worklist()), checkpoint())
+    (worklist, since) = (office.ann.send(Server.duties.worklist()), checkpoint())
     overdue = worklist.entries.sum(entry => days.total(entry.duty.overdue))
     due = worklist.entries.sum(entry => entry.duty.due.sum(it => it.span.day_count()))
-    _ = start.admin.post_call(Server.reminders.send(start.ann_id))
+    _ = office.admin.post_call(Server.reminders.send(office.ann_id))
     wait(1m)
 
     var expected: List<Int> = [worklist.days_waiting, overdue, due]
@@ -155,12 +154,12 @@ test "a reminder's numbers are those on its owner's check-in screen" (held: Held
 
 test "a mail gives the numbers as they are when it's sent, and is dropped if nothing is left" {
   play(() => {
-    office = monthly_office()
+    (office, promise) = monthly_office()
     (since, last_kept) = (checkpoint(), each("2027-01-30", "2027-02-28"))
     set_peer("smtp", :down)
     office.admin.send(Server.reminders.send(office.ann_id))
     wait(5s)
-    say(office, office.ann, :kept, span("2027-01-01", last_kept))
+    promise.say(office.ann, :kept, span("2027-01-01", last_kept))
     set_peer("smtp", :ok)
     wait(20m)
     expected: List<Text> = if last_kept == "2027-01-30" {
@@ -175,7 +174,7 @@ test "a mail gives the numbers as they are when it's sent, and is dropped if not
 
 test "a mail that's held up overnight is the only one of the day that it goes out" {
   play(() => {
-    office = office_with_gaps()
+    (office, _) = office_with_gaps()
     (since, reminding) = (checkpoint(), Server.reminders.send(office.bo_id))
     set_peer("smtp", :down)
     office.admin.send(reminding)
@@ -192,7 +191,7 @@ test "a mail that's held up overnight is the only one of the day that it goes ou
 
 test "a change of time zone allows no second reminder" {
   play(() => {
-    office = office_with_gaps()
+    (office, _) = office_with_gaps()
     (time_zone, hours_later) = each(("Pacific/Honolulu", 0), ("Pacific/Kiritimati", 2))
     move_clock(1h * hours_later)
     office.admin.send(Server.reminders.send(office.bo_id))
@@ -206,7 +205,7 @@ test "a change of time zone allows no second reminder" {
 test "whatever fails, two administrators' reminders make at most one mail" {
   set_time_limit(5m)
   play(() => {
-    office = monthly_office()
+    (office, _) = monthly_office()
     (since, reminding) = (checkpoint(), Server.reminders.send(office.ann_id))
     simulate(() => {
       _ = tasks.map_index(2, _ => office.admin.post_call(reminding))
@@ -222,7 +221,7 @@ test "whatever fails, two administrators' reminders make at most one mail" {
 
 test "a mail that the relay surely didn't take is tried again, and one that it may have isn't" {
   play(() => {
-    office = monthly_office()
+    (office, _) = monthly_office()
     since = checkpoint()
     set_peer("smtp", each(:down, :status(451), :status(421), :drop, :stall))
     office.admin.send(Server.reminders.send(office.ann_id))

@@ -28,13 +28,13 @@ test "when an administrator leaves, the invitees whom they made administrators b
   play(() => {
     ((dee, dee_id), (flo, flo_id)) =
       (invited("Dee", :administrator), invited("Flo", :administrator))
-    (office, since) = (open_office(), checkpoint())
+    ((_, promise), since) = (open_office(), checkpoint())
     invite(dee, "Eve", :administrator)
     invite(dee, "Gus", :owner)
     invite(flo, "Hal", :administrator)
     invite(flo, "Ivy", :owner)
     dee.send(Server.people.set_role(id_of(dee, "Ivy"), :administrator))
-    office.assign(id_of(dee, "Eve"), span("2027-01-01"))
+    promise.assign(id_of(dee, "Eve"), span("2027-01-01"))
     earlier = history_of(flo)
 
     flo.send(Server.people.set_disabled(dee_id, true))
@@ -48,7 +48,7 @@ test "when an administrator leaves, the invitees whom they made administrators b
     eve = accept("Eve", since)
     expect eve.get("/timelines.csv").status() == 403
     expect eve.send(Server.people.set_disabled(flo_id, true)) fails e and e.kind is :forbidden
-    expect office.owners() == ["Eve: 1 Jan 2027 onward"]
+    expect promise.owners() == ["Eve: 1 Jan 2027 onward"]
 
     flo.send(Server.people.set_disabled(dee_id, false))
     expect administrators(flo) == ["Administrator", "Dee", "Flo", "Hal"]

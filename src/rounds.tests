@@ -1,8 +1,9 @@
 import server/scenarios { checkpoint, kill, move_clock, power_loss, set_peer, start, wait }
 import ../share/days { span }
 import ./helpers/accounts { mails_to }
-import ./helpers/offices { Office, monthly_office, open_office, reschedule, say }
-import ./helpers/requests { add_promise, move_to }
+import ./helpers/offices { Office, monthly_office, open_office }
+import ./helpers/requests { move_to }
+import ./helpers/test_promises { add_promise }
 import ./main { play }
 import ./people
 import ./reminders
@@ -27,7 +28,7 @@ fn times(mails: [Text]) -> List<Text> { mails.map(mail => Text(mail.cut(' ').0))
 test "an owner is mailed each week, and when more days fall due" {
   set_time_limit(2m)
   play(() => {
-    office = monthly_office()
+    (office, _) = monthly_office()
     since = checkpoint()
     run_until("03-02T07:59")
     expect mails_to("ann", since).is_empty()
@@ -55,7 +56,7 @@ test "an owner is mailed each week, and when more days fall due" {
 
 test "a reminder by hand puts off the next automatic one" {
   play(() => {
-    office = monthly_office()
+    (office, _) = monthly_office()
     since = checkpoint()
     office.admin.send(Server.reminders.send(office.ann_id))
     run_until("03-09T12:00")
@@ -66,10 +67,10 @@ test "a reminder by hand puts off the next automatic one" {
 test "an owner who has caught up isn't mailed until more days fall due" {
   set_time_limit(2m)
   play(() => {
-    office = monthly_office()
+    (office, promise) = monthly_office()
     since = checkpoint()
     run_until("03-03T12:00")
-    say(office, office.ann, :kept, span("2027-01-01", "2027-02-28"))
+    promise.say(office.ann, :kept, span("2027-01-01", "2027-02-28"))
     run_until("04-02T12:00")
     expect times(mails_to("ann", since)) == ["03-02T08:00", "04-01T08:00"]
   })
@@ -79,16 +80,16 @@ type Excuse = no_rhythm | not_due_yet | answered | left
 
 test "nobody is mailed who has left, or has no day that's due or overdue" {
   play(() => {
-    office = monthly_office()
+    (office, promise) = monthly_office()
     match each(Excuse.all) {
-      :no_rhythm => reschedule(office, :no_rhythm)
-      :not_due_yet => reschedule(office, :quarterly)
+      :no_rhythm => promise.reschedule(:no_rhythm)
+      :not_due_yet => promise.reschedule(:quarterly)
       :answered => {
-        say(office, office.ann, :unknown, span("2027-01-01", "2027-01-31"))
-        say(office, office.ann, :kept, span("2027-02-01", "2027-02-28"))
+        promise.say(office.ann, :unknown, span("2027-01-01", "2027-01-31"))
+        promise.say(office.ann, :kept, span("2027-02-01", "2027-02-28"))
       }
       :left => {
-        reschedule(office, each(:monthly, :no_rhythm))
+        promise.reschedule(each(:monthly, :no_rhythm))
         office.admin.send(Server.people.set_disabled(office.ann_id, true))
       }
     }
@@ -102,14 +103,14 @@ test "nobody is mailed who has left, or has no day that's due or overdue" {
 }
 
 fn another_promise(office: Office, owner_id: Str) {
-  other = Office { ..office, promise_id: add_promise(office.admin, "Heat it", span("2027-01-01")) }
+  other = add_promise(office.admin, "Heat it", span("2027-01-01"))
   other.assign(owner_id, span("2027-01-01"))
-  reschedule(other, :monthly)
+  other.reschedule(:monthly)
 }
 
 test "one mail covers every promise, at 08:00 company time or when the server next starts" {
   play(() => {
-    office = monthly_office()
+    (office, _) = monthly_office()
     another_promise(office, office.ann_id)
     since = checkpoint()
     move_to(office.admin, "Asia/Tokyo")
@@ -131,8 +132,8 @@ test "one mail covers every promise, at 08:00 company time or when the server ne
 
 test "a reminder's days to answer for include those of a promise with no rhythm" {
   play(() => {
-    office = open_office()
-    office.assign(office.ann_id, span("2027-01-01"))
+    (office, promise) = open_office()
+    promise.assign(office.ann_id, span("2027-01-01"))
     another_promise(office, office.ann_id)
     since = checkpoint()
 
@@ -152,11 +153,11 @@ test "a reminder's days to answer for include those of a promise with no rhythm"
 
 test "the round is at 08:00 on the day that the clocks change, and after a move west" {
   play(() => {
-    office = monthly_office()
+    (office, promise) = monthly_office()
     since = checkpoint()
     move_to(office.admin, "America/New_York")
     run_until("03-07T00:00")
-    reschedule(office, :weekly)
+    promise.reschedule(:weekly)
     run_until("03-16T00:00")
     expect times(mails_to("ann", since)) == ["03-02T13:00", "03-08T13:00", "03-15T12:00"]
   })
@@ -175,12 +176,12 @@ test "a restart doesn't make a second round in a day" {
 
 test "an automatic mail that's held up is dropped once nothing is due" {
   play(() => {
-    office = monthly_office()
+    (_, promise) = monthly_office()
     since = checkpoint()
     set_peer("smtp", :down)
     run_until("03-02T08:01")
     is_excused = each(false, true)
-    if is_excused { reschedule(office, :no_rhythm) }
+    if is_excused { promise.reschedule(:no_rhythm) }
     set_peer("smtp", :ok)
     wait(30m)
     expect mails_to("ann", since).size == Int(not is_excused)
@@ -190,7 +191,7 @@ test "an automatic mail that's held up is dropped once nothing is due" {
 test "whatever fails, the round and a reminder by hand make at most one mail" {
   set_time_limit(5m)
   play(() => {
-    office = monthly_office()
+    (office, _) = monthly_office()
     since = checkpoint()
     run_until("03-02T07:59")
     wait(55s)

@@ -11,8 +11,9 @@ import ../share/segments { Segment }
 import ./backlogs { Backlog }
 import ./handovers
 import ./helpers/accounts { id_of, signed_in }
-import ./helpers/offices { Office, empty_office, reschedule, say, statement_call }
-import ./helpers/requests { add_promise, details, handover_call, history_of }
+import ./helpers/offices { Office, empty_office }
+import ./helpers/requests { handover_call, history_of }
+import ./helpers/test_promises { TestPromise, add_promise, details }
 import ./main { play }
 import ./owners
 import ./promises { Details }
@@ -200,13 +201,14 @@ fn Office.id(self, who: Who) -> Text {
   }
 }
 
-fn Office.saved(self, post: Post) -> Assignment {
+fn TestPromise.saved(self, office: Office, post: Post) -> Assignment {
   assignments = @view().assignments.map(it => it.assignment)
-  copy assignments.first_where(it => it.owner_id == @id(post.owner) and it.span == post.days.span())
-    else panic("that assignment is missing")
+  copy assignments.first_where(
+    it => it.owner_id == office.id(post.owner) and it.span == post.days.span()
+  ) else panic("that assignment is missing")
 }
 
-fn Office.save(self, pledge: Pledge) {
+fn TestPromise.save(self, pledge: Pledge) {
   Pledge { title, words, term, rhythm, grace, .. } = pledge
   description = Description {
     title: Title(title),
@@ -217,7 +219,7 @@ fn Office.save(self, pledge: Pledge) {
 
   schedule = Schedule { rhythm, grace }
   edited = Edit.of(@details(), Details { description, term: term.span().dates(), schedule })
-  _ = @admin.send(Server.promises.change(@promise_id, edited))
+  _ = @admin.send(Server.promises.change(@id, edited))
 }
 
 fn Model.pledge(self, title: Str) -> Pledge {
@@ -369,7 +371,13 @@ fn settle(
   next
 }
 
-fn changed(office: Office, model: Model, was: Pledge, change: Change) -> Pledge {
+fn changed(
+  office: Office,
+  promise: TestPromise,
+  model: Model,
+  was: Pledge,
+  change: Change,
+) -> Pledge {
   var next = copy was
   match change {
     :assign(owner, period) => {
@@ -379,7 +387,7 @@ fn changed(office: Office, model: Model, was: Pledge, change: Change) -> Pledge 
         was,
         next,
         not model.gone.has(owner),
-        () => office.assign(office.id(owner), period.span()),
+        () => promise.assign(office.id(owner), period.span()),
       )
     }
     :change_dates(pick, period) if was.posts.size > 0 => {
@@ -389,7 +397,7 @@ fn changed(office: Office, model: Model, was: Pledge, change: Change) -> Pledge 
       dates = Edit.of(post.days.span().dates(), period.span().dates())
       settle(model, was, next, is_shorter or not model.gone.has(post.owner), () => {
         _ = office.admin.send(
-          Server.owners.change_dates(office.promise_id, office.saved(post).id, dates)
+          Server.owners.change_dates(promise.id, promise.saved(office, post).id, dates)
         )
       })
     }
@@ -408,40 +416,40 @@ fn changed(office: Office, model: Model, was: Pledge, change: Change) -> Pledge 
         was,
         next,
         is_valid,
-        () => office.hand_over(office.saved(post), office.id(heir), "{first_day}"),
+        () => promise.hand_over(promise.saved(office, post), office.id(heir), "{first_day}"),
       )
     }
     :remove(pick) if was.posts.size > 0 => {
-      seen = Seen.of(office.saved(next.posts.remove(Int(pick) % was.posts.size)))
+      seen = Seen.of(promise.saved(office, next.posts.remove(Int(pick) % was.posts.size)))
       settle(
         model,
         was,
         next,
         true,
-        () => office.admin.send(Server.owners.remove(office.promise_id, seen)),
+        () => office.admin.send(Server.owners.remove(promise.id, seen)),
       )
     }
     :change_term(term) => {
       next.term = term
-      settle(model, was, next, true, () => office.save(next))
+      settle(model, was, next, true, () => promise.save(next))
     }
     :reword(words) => {
       next.words = words
-      settle(model, was, next, true, () => office.save(next))
+      settle(model, was, next, true, () => promise.save(next))
     }
     :reschedule(rhythm, grace) => {
       (next.rhythm, next.grace) = (rhythm, grace)
-      settle(model, was, next, true, () => office.save(next))
+      settle(model, was, next, true, () => promise.save(next))
     }
     :say(author, verdict, period) => {
       next.said.push(Said { author, verdict, days: period, meaning: was.words.meaning })
       settle(model, was, next, period.last < model.today and not model.gone.has(author), () => {
-        _ = office.client(author).send(statement_call(office, verdict, period.span()))
+        _ = office.client(author).send(promise.statement_call(verdict, period.span()))
       })
     }
     :say_own_days(pick, verdict) if was.posts.size > 0 => {
       post = was.posts[Int(pick) % was.posts.size]
-      changed(office, model, was, :say(post.owner, verdict, post.days))
+      changed(office, promise, model, was, :say(post.owner, verdict, post.days))
     }
     :withdraw(pick, by) if was.said.size > 0 => {
       position = Int(pick) % was.said.size
@@ -450,8 +458,8 @@ fn changed(office: Office, model: Model, was: Pledge, change: Change) -> Pledge 
       may_withdraw = (by is :admin and by != said.author)
         or (by == said.author and said.verdict != :broken and not model.gone.has(said.author))
       settle(model, was, next, said.stands() and may_withdraw, () => {
-        id = copy office.view().statements[position].id
-        office.client(by).send(Server.withdrawals.withdraw(office.promise_id, id, "A slip"))
+        id = copy promise.view().statements[position].id
+        office.client(by).send(Server.withdrawals.withdraw(promise.id, id, "A slip"))
       })
     }
     else => next
@@ -511,7 +519,7 @@ test "the server agrees with a model that goes a day at a time" (steps: Steps) {
       pledges: [Pledge { title: "Insure it", term }, Pledge { title: "Guard it", term }],
     }
 
-    ids = model.pledges.map(pledge => add_promise(office.admin, pledge.title, term.span()))
+    added = model.pledges.map(pledge => add_promise(office.admin, pledge.title, term.span()))
     opening: List<(Bool, Change)> = [
       (true, :assign(:ann, Days { first: 0, last: 3 })),
       (true, :assign(:bo, Days { first: 3, last: 5 })),
@@ -525,7 +533,6 @@ test "the server agrees with a model that goes a day at a time" (steps: Steps) {
 
     for (is_first, change) in opening + steps {
       which = if is_first { 0 } else { 1 }
-      office.promise_id = ids[which]
       (was, earlier_entries) = (copy model.pledges[which], history_of(office.admin))
       match change {
         :next_day => {
@@ -535,7 +542,8 @@ test "the server agrees with a model that goes a day at a time" (steps: Steps) {
         :leave_or_return(:admin) => {}  // Nobody can mark themselves as left.
         :leave_or_return(who) => leave_or_return(edit office, edit model, who)
         :hand_over_all(giver, heir, first) => hand_over_all(office, edit model, giver, heir, first)
-        else => model.pledges[which] = changed(office, model, model.pledges[which], change)
+        else =>
+          model.pledges[which] = changed(office, added[which], model, model.pledges[which], change)
       }
 
       compare_history(history_of(office.admin), earlier_entries, was, model)

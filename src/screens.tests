@@ -2,7 +2,7 @@
 import test_tabs { css }
 import server/scenarios { TestClient }
 import ../share/days { Span, span }
-import ./helpers/offices { busy_office, open_office }
+import ./helpers/offices { add_clause, busy_office, open_office }
 import ./helpers/tabs { open_dialog, show_list }
 import ./main { play }
 
@@ -11,7 +11,7 @@ with scenarios, test_tabs
 test "every screen fits a phone and a tablet" {
   set_time_limit(2m)
   play(() => {
-    (office, width) = (busy_office(), each(390, 800))
+    ((office, promise), width) = (busy_office(), each(390, 800))
     owners_tab = office.ann.open_tab("/check-in")
     owners_tab.resize(width, 800)
     expect not owners_tab.overflows_horizontally(css("html"))
@@ -20,7 +20,7 @@ test "every screen fits a phone and a tablet" {
     tab.resize(width, 800)
     addresses: List<Text> = [
       "/",
-      "/promises/{office.promise_id}",
+      "/promises/{promise.id}",
       "/check-in",
       "/gaps",
       "/people",
@@ -43,18 +43,19 @@ test "every screen fits a phone and a tablet" {
 test "no run of clicks and typing makes the page panic" {
   set_time_limit(5m)
   play(() => {
-    office = busy_office()
-    tab = each(office.admin, office.ann).open_tab(each("/", "/promises/{office.promise_id}"))
+    (office, promise) = busy_office()
+    tab = each(office.admin, office.ann).open_tab(each("/", "/promises/{promise.id}"))
     tab.run_random_steps(60)
   })
 }
 
 test "a promise may run from the calendar's first day to its last" {
   play(() => {
-    office =
-      open_office().with_promise("Deed", "", "Mend the wall", span("0001-01-01", "9999-12-30"))
-    office.assign(office.ann_id, span("0001-01-02"))
-    tab = office.open_promise(office.ann)
+    (office, _) = open_office()
+    promise =
+      add_clause(office.admin, "Deed", "", "Mend the wall", span("0001-01-01", "9999-12-30"))
+    promise.assign(office.ann_id, span("0001-01-02"))
+    tab = promise.open_as(office.ann)
     expect tab.texts(css(".gaps strong")) == ["1 Jan 1", "2 Jan 1 – 28 Feb 2027"]
     expect 1 <= tab.count(css(".tick")) <= 8
   })

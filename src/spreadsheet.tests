@@ -4,8 +4,8 @@ import server/scenarios { anonymous }
 import ../share/days { span }
 import ./helpers/accounts { signed_in }
 import ./helpers/offices { office_with_gaps }
-import ./helpers/requests { details }
 import ./helpers/states { tight, with_check_ins }
+import ./helpers/test_promises { details }
 import ./main { play }
 import ./promises
 
@@ -13,7 +13,7 @@ with scenarios
 
 test "the spreadsheet has every past stretch, and is only for administrators" {
   play(() => {
-    office = office_with_gaps()
+    (office, _) = office_with_gaps()
     lines =
       office.admin.get("/timelines.csv").body.replace("\"", "").lines().map(line => Text(line))
     expect lines[1] == "Depot lease,§7.2,Keep the site insured,2027-01-01,2027-01-09,9,Kept,Ann,0,0"

@@ -4,10 +4,9 @@ import server/scenarios
 import ../share/days { span }
 import ../share/totals { Totals }
 import ./helpers/accounts { id_of, invited }
-import ./helpers/offices {
-  Office, march, march_office, office_with_gaps, open_office, say, statement_call,
-}
+import ./helpers/offices { Office, march, march_office, office_with_gaps, open_office }
 import ./helpers/tabs { marks }
+import ./helpers/test_promises { TestPromise }
 import ./main { play }
 import ./promise_view
 
@@ -15,8 +14,8 @@ with scenarios, test_tabs
 
 test "a withdrawn statement stays listed with its reason, and its days are a gap again" {
   play(() => {
-    office = office_with_gaps()
-    tab = office.open_promise(office.bo)
+    (office, promise) = office_with_gaps()
+    tab = promise.open_as(office.bo)
     tab.click("Withdraw kept, 3–19 Feb 2027")
     tab.type("Reason", "Wrong policy")
     tab.click(css("dialog button", text: "Withdraw"))
@@ -31,17 +30,16 @@ test "a withdrawn statement stays listed with its reason, and its days are a gap
 // The statements are Ann's kept and broken, and then Bo's unknown and kept.
 test "the page offers each person just the withdrawals that the server allows" {
   play(() => {
-    office = office_with_gaps()
+    (office, promise) = office_with_gaps()
     (client, allowed) = each(
       (office.ann, [true, false, false, false]),
       (office.bo, [false, false, true, true]),
       (office.admin, [true, true, true, true]),
     )
 
-    expect office.open_promise(client).count(css(".statements li button"))
-      == allowed.count(it => it)
-    for i, statement in client.send(Server.promise_view.get(office.promise_id)).statements {
-      withdrawing = Server.withdrawals.withdraw(office.promise_id, statement.id, "A slip")
+    expect promise.open_as(client).count(css(".statements li button")) == allowed.count(it => it)
+    for i, statement in client.send(Server.promise_view.get(promise.id)).statements {
+      withdrawing = Server.withdrawals.withdraw(promise.id, statement.id, "A slip")
       expect statement.may_withdraw == allowed[i]
       expect (client.send(withdrawing) fails _) != allowed[i]
       expect client.send(withdrawing) fails again and again.kind is :forbidden
@@ -51,89 +49,88 @@ test "the page offers each person just the withdrawals that the server allows" {
 
 test "not even an administrator withdraws their own report of a breach" {
   play(() => {
-    (office, (cy, cy_id)) = (open_office(), invited("Cy", :administrator))
-    office.assign(cy_id, span("2027-01-01"))
-    say(office, cy, :broken, span("2027-01-01", "2027-01-05"))
-    withdrawing =
-      Server.withdrawals.withdraw(office.promise_id, office.view().statements[0].id, "Oops")
+    ((office, promise), (cy, cy_id)) = (open_office(), invited("Cy", :administrator))
+    promise.assign(cy_id, span("2027-01-01"))
+    promise.say(cy, :broken, span("2027-01-01", "2027-01-05"))
+    withdrawing = Server.withdrawals.withdraw(promise.id, promise.view().statements[0].id, "Oops")
     expect cy.send(withdrawing) fails e and e.message.contains("another administrator")
     expect office.bo.send(withdrawing) fails hidden and hidden.kind is :not_found
 
     office.admin.send(withdrawing)
-    office.change_dates(0, span("2027-02-01"))
-    expect office.view().segments[0].text() == "1–31 Jan 2027 · Gap: no owner"
+    promise.change_dates(0, span("2027-02-01"))
+    expect promise.view().segments[0].text() == "1–31 Jan 2027 · Gap: no owner"
   })
 }
 
-fn withdrawal_call(office: Office, position: Int) -> calls.ExportCall<()> {
-  Server.withdrawals.withdraw(office.promise_id, office.view().statements[position].id, "A slip")
+fn withdrawal_call(promise: TestPromise, position: Int) -> calls.ExportCall<()> {
+  Server.withdrawals.withdraw(promise.id, promise.view().statements[position].id, "A slip")
 }
 
 // Ann has said that 10 to 12 March were broken, and Dee has assigned herself March.
-fn office_with_breach() -> Office {
-  office = march_office()
-  say(office, office.ann, :broken, march(10, 12))
-  office.assign(id_of(office.admin, "Dee"), march(1, 31))
-  office
+fn office_with_breach() -> (Office, TestPromise) {
+  (office, promise) = march_office()
+  promise.say(office.ann, :broken, march(10, 12))
+  promise.assign(id_of(office.admin, "Dee"), march(1, 31))
+  (office, promise)
 }
 
 test "an administrator who has vouched for a breach's days leaves its withdrawal to another" {
   play(() => {
-    office = office_with_breach()
+    (office, promise) = office_with_breach()
     (dee, (eve, _)) = (office.admin, invited("Eve", :administrator))
-    say(office, dee, :kept, march(1, 31))
-    expect dee.send(withdrawal_call(office, 0)) fails e
+    promise.say(dee, :kept, march(1, 31))
+    expect dee.send(withdrawal_call(promise, 0)) fails e
       and e.message
         == "You've said that 10 Mar 2026 was kept, so it takes another administrator to withdraw this breach."
-    expect Totals(office.view().segments).percent_kept() == 90
+    expect Totals(promise.view().segments).percent_kept() == 90
 
     button = "Withdraw broken, 10–12 Mar 2026"
-    expect not office.open_promise(dee).is_visible(button)
-    expect office.open_promise(eve).is_visible(button)
-    eve.send(withdrawal_call(office, 0))
-    expect Totals(office.view().segments).percent_kept() == 100
+    expect not promise.open_as(dee).is_visible(button)
+    expect promise.open_as(eve).is_visible(button)
+    eve.send(withdrawal_call(promise, 0))
+    expect Totals(promise.view().segments).percent_kept() == 100
   })
 }
 
 test "a “kept” that's for other days, or has been withdrawn, doesn't stop a breach's withdrawal" {
   play(() => {
-    office = office_with_breach()
+    (office, promise) = office_with_breach()
     (dee, is_withdrawn) = (office.admin, each(false, true))
-    say(office, dee, :kept, march(1, if is_withdrawn { 31 } else { 9 }))
-    if is_withdrawn { dee.send(withdrawal_call(office, 1)) }
-    expect dee.send(withdrawal_call(office, 0)) succeeds
+    promise.say(dee, :kept, march(1, if is_withdrawn { 31 } else { 9 }))
+    if is_withdrawn { dee.send(withdrawal_call(promise, 1)) }
+    expect dee.send(withdrawal_call(promise, 0)) succeeds
   })
 }
 
 test "whoever withdrew a breach can't vouch for its days, though another owner can" {
   play(() => {
-    office = office_with_breach()
+    (office, promise) = office_with_breach()
     dee = office.admin
-    dee.send(withdrawal_call(office, 0))
+    dee.send(withdrawal_call(promise, 0))
     for (period, day) in [(march(1, 31), 10), (march(12, 13), 12)] {
-      expect say(office, dee, :kept, period) fails e
+      expect promise.say(dee, :kept, period) fails e
         and e.message
           == "You withdrew a report that this was broken on {day} Mar 2026, so you can't say that it was kept that day."
     }
 
-    say(office, dee, :kept, march(1, 9))
-    say(office, dee, :kept, march(13, 31))
-    expect Totals(office.view().segments).percent_kept() == 90
-    expect office.view().segments.filter(it => it.kind.is_gap()).map(it => it.text())
+    promise.say(dee, :kept, march(1, 9))
+    promise.say(dee, :kept, march(13, 31))
+    expect Totals(promise.view().segments).percent_kept() == 90
+    expect promise.view().segments.filter(it => it.kind.is_gap()).map(it => it.text())
       == ["10–12 Mar 2026 · Gap: no statement · Ann and Dee"]
 
-    say(office, dee, :unknown, march(10, 12))
-    say(office, office.ann, :kept, march(10, 12))
-    expect Totals(office.view().segments).percent_kept() == 100
-    say(office, dee, :broken, march(10, 12))
+    promise.say(dee, :unknown, march(10, 12))
+    promise.say(office.ann, :kept, march(10, 12))
+    expect Totals(promise.view().segments).percent_kept() == 100
+    promise.say(dee, :broken, march(10, 12))
   })
 }
 
 test "when someone's “kept” races their withdrawal of a breach, exactly one of them happens" {
   play(() => {
-    office = office_with_breach()
+    (office, promise) = office_with_breach()
     (saying, withdrawing) =
-      (statement_call(office, :kept, march(1, 31)), withdrawal_call(office, 0))
+      (promise.statement_call(:kept, march(1, 31)), withdrawal_call(promise, 0))
     simulate(only: [], () => {
       replies = tasks.map_index(2, i => {
         if i == 0 { office.admin.post_call(saying) } else { office.admin.post_call(withdrawing) }
@@ -141,7 +138,7 @@ test "when someone's “kept” races their withdrawal of a breach, exactly one 
 
       is_said = replies[0].status() == 200
       expect replies.map(reply => reply.status()) == if is_said { [200, 403] } else { [403, 200] }
-      expect Totals(office.view().segments).percent_kept() == if is_said { 90 } else { 0 }
+      expect Totals(promise.view().segments).percent_kept() == if is_said { 90 } else { 0 }
     })
   })
 }

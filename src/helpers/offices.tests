@@ -1,86 +1,71 @@
 // The companies that scenes start from. A scene begins on Monday 1 March 2027.
 import calls { Edit, ExportCall, Seen }
-import test_tabs { BrowserTab }
-import time { Date }
 import server/scenarios { TestClient }
 import ../../share/days { Span, date, span }
 import ../../share/schedules { Grace, Rhythm, Schedule }
-import ../owners
 import ../people
-import ../promise_view
 import ../promises { Details }
 import ../records { Assignment, Clause, Description, Prose, Title, Verdict }
-import ../statements { CheckIn }
 import ./accounts { invited, signed_in }
-import ./requests { add_promise, details }
+import ./test_promises { TestPromise, add_promise }
 
-// An administrator, two owners, and a promise that has been in force since 1 Jan 2027. A scene
-// starts on 1 Mar 2027.
-pub data Office {
-  admin: TestClient,
-  ann: TestClient,
-  ann_id: Text,
-  bo: TestClient,
-  bo_id: Text,
-  promise_id: Text,
-}
+// An administrator and two owners.
+pub data Office { admin: TestClient, ann: TestClient, ann_id: Text, bo: TestClient, bo_id: Text }
 
-// The same people, before there's any promise.
 pub fn empty_office() -> Office {
   (admin, (ann, ann_id), (bo, bo_id)) = (signed_in("admin"), invited("Ann"), invited("Bo"))
-  Office { admin, ann, ann_id, bo, bo_id, promise_id: "" }
+  Office { admin, ann, ann_id, bo, bo_id }
 }
 
-pub fn open_office() -> Office {
+// It has one promise, which has been in force since 1 January and has no owner.
+pub fn open_office() -> (Office, TestPromise) {
   office = empty_office()
-  Office {
-    ..office,
-    promise_id: add_promise(office.admin, "Keep the site insured", span("2027-01-01")),
-  }
+  (office, add_promise(office.admin, "Keep the site insured", span("2027-01-01")))
 }
 
 // Ann holds all of a monthly promise with 5 days of grace, and has said nothing.
-pub fn monthly_office() -> Office {
-  office = open_office()
-  office.assign(office.ann_id, span("2027-01-01"))
-  reschedule(office, :monthly)
-  office
+pub fn monthly_office() -> (Office, TestPromise) {
+  (office, promise) = open_office()
+  promise.assign(office.ann_id, span("2027-01-01"))
+  promise.reschedule(:monthly)
+  (office, promise)
 }
 
 // The 59 days of January and February, with a single day between Ann and Bo. Of those, 43 are kept,
 // 3 broken, 2 unknown, 10 have no statement from their owner, and 1 had no owner.
-pub fn office_with_gaps() -> Office {
-  office = open_office()
-  office.assign(office.ann_id, span("2027-01-01", "2027-01-30"))
-  office.assign(office.bo_id, span("2027-02-01", "2027-03-05"))
-  say(office, office.ann, :kept, span("2027-01-01", "2027-01-29"), "Certificate on file")
-  say(office, office.ann, :broken, span("2027-01-10", "2027-01-12"), "The premium bounced")
-  say(office, office.bo, :unknown, span("2027-02-01", "2027-02-04"))
-  say(office, office.bo, :kept, span("2027-02-03", "2027-02-19"))
-  office
+pub fn office_with_gaps() -> (Office, TestPromise) {
+  (office, promise) = open_office()
+  promise.assign(office.ann_id, span("2027-01-01", "2027-01-30"))
+  promise.assign(office.bo_id, span("2027-02-01", "2027-03-05"))
+  promise.say(office.ann, :kept, span("2027-01-01", "2027-01-29"), "Certificate on file")
+  promise.say(office.ann, :broken, span("2027-01-10", "2027-01-12"), "The premium bounced")
+  promise.say(office.bo, :unknown, span("2027-02-01", "2027-02-04"))
+  promise.say(office.bo, :kept, span("2027-02-03", "2027-02-19"))
+  (office, promise)
 }
 
-// Ann holds all 27 from 1 February. Bo shares the last, which began two months sooner with no
-// owner.
-pub fn office_with_pages() -> Office {
-  var office = empty_office()
+// Ann holds all 27 promises from 1 February. Bo shares the last, which began two months sooner with
+// no owner.
+pub fn office_with_pages() -> (Office, List<TestPromise>) {
+  office = empty_office()
+  var sites = List<TestPromise>()
   for number in 1..=27 {
     first = if number == 27 { "2026-12-01" } else { "2027-02-01" }
-    office.promise_id = add_promise(office.admin, "Site {number}", span(first))
-    office.assign(office.ann_id, span("2027-02-01"))
+    site = add_promise(office.admin, "Site {number}", span(first))
+    site.assign(office.ann_id, span("2027-02-01"))
+    sites.push(site)
   }
 
-  office.assign(office.bo_id, span("2027-02-01"))
-  office
+  sites[26].assign(office.bo_id, span("2027-02-01"))
+  (office, sites)
 }
 
 // A promise that was in force for March 2026, all of which Ann held. The administrator is Dee.
-pub fn march_office() -> Office {
-  var office = empty_office()
-  office.admin = invited("Dee", :administrator).0
-  office.promise_id = add_promise(office.admin, "Keep the site insured", march(1, 31))
-  office.assign(office.ann_id, march(1, 31))
-  office
+pub fn march_office() -> (Office, TestPromise) {
+  office = Office { ..empty_office(), admin: invited("Dee", :administrator).0 }
+  promise = add_promise(office.admin, "Keep the site insured", march(1, 31))
+  promise.assign(office.ann_id, march(1, 31))
+  (office, promise)
 }
 
 pub fn march(first: Int, last: Int) -> Span {
@@ -89,12 +74,13 @@ pub fn march(first: Int, last: Int) -> Span {
 
 // A realistic year, for checking the layout and for taking pictures. Returns the office with its
 // most eventful promise.
-pub fn busy_office() -> Office {
+pub fn busy_office() -> (Office, TestPromise) {
   (admin, (ann, ann_id), (bo, bo_id)) = (signed_in("admin"), invited("Annika"), invited("Boris"))
   (cy, cy_id) = invited("Cyrus")
-  office = Office { admin, ann, ann_id, bo, bo_id, promise_id: "" }
+  office = Office { admin, ann, ann_id, bo, bo_id }
 
-  insured = office.with_promise(
+  insured = add_clause(
+    admin,
     "Harbour Road depot lease",
     "7.2",
     "Keep the site insured",
@@ -102,28 +88,29 @@ pub fn busy_office() -> Office {
   )
   insured.assign(ann_id, span("2026-01-01", "2026-08-31"))
   insured.assign(bo_id, span("2026-09-21"))
-  say(insured, ann, :kept, span("2026-01-01", "2026-06-30"), "Policy PL-20931 is on file.")
-  say(
-    insured,
+  insured.say(ann, :kept, span("2026-01-01", "2026-06-30"), "Policy PL-20931 is on file.")
+  insured.say(
     ann,
     :broken,
     span("2026-05-11", "2026-05-19"),
     "The premium bounced, and cover lapsed until it was paid.",
   )
-  say(insured, ann, :kept, span("2026-07-02", "2026-08-31"), "Renewed on 2 July.")
-  say(insured, bo, :unknown, span("2026-09-21", "2026-10-15"), "I wasn't given the policy.")
-  say(insured, bo, :kept, span("2026-10-16", "2027-01-31"))
+  insured.say(ann, :kept, span("2026-07-02", "2026-08-31"), "Renewed on 2 July.")
+  insured.say(bo, :unknown, span("2026-09-21", "2026-10-15"), "I wasn't given the policy.")
+  insured.say(bo, :kept, span("2026-10-16", "2027-01-31"))
 
-  alarms = office.with_promise(
+  alarms = add_clause(
+    admin,
     "Harbour Road depot lease",
     "9.1",
     "Keep the fire alarms under a maintenance contract",
     span("2026-01-01"),
   )
   alarms.assign(ann_id, span("2026-01-01"))
-  say(alarms, ann, :kept, span("2026-01-01", "2027-02-28"))
+  alarms.say(ann, :kept, span("2026-01-01", "2027-02-28"))
 
-  data_home = office.with_promise(
+  data_home = add_clause(
+    admin,
     "Northwind services agreement",
     "14.3",
     "Hold customer data only in the EU",
@@ -131,26 +118,28 @@ pub fn busy_office() -> Office {
   )
   data_home.assign(cy_id, span("2026-06-01", "2026-12-14"))
   data_home.assign(ann_id, span("2026-12-16", "2027-03-19"))
-  say(data_home, cy, :kept, span("2026-06-01", "2026-10-31"))
-  say(data_home, ann, :kept, span("2026-12-16", "2027-01-15"))
+  data_home.say(cy, :kept, span("2026-06-01", "2026-10-31"))
+  data_home.say(ann, :kept, span("2026-12-16", "2027-01-15"))
   office.admin.send(Server.people.set_disabled(cy_id, true))
 
-  _ = office.with_promise(
+  _ = add_clause(
+    admin,
     "Northwind services agreement",
     "12.4",
     "Staff the help desk on working days",
     span("2027-01-04"),
   )
-  insured
+  (office, insured)
 }
 
-pub fn Office.with_promise(
-  self,
+// Adds a monthly promise that has realistic wording.
+pub fn add_clause(
+  admin: TestClient,
   contract: Title,
   clause: Clause,
   title: Title,
   term: Span,
-) -> Office {
+) -> TestPromise {
   wording = "The Company shall do so at all times during the Term, at its own cost, and shall produce evidence of it within five working days of a request."
   details = Details {
     description: Description { title, contract, clause, wording },
@@ -158,70 +147,5 @@ pub fn Office.with_promise(
     schedule: Schedule { rhythm: :monthly, grace: 5 },
   }
 
-  Office { ..self, promise_id: @admin.send(Server.promises.add(details)) }
-}
-
-// ## What a scene does with the promise
-
-pub fn Office.view(self) -> promise_view.PromiseView {
-  @admin.send(Server.promise_view.get(@promise_id))
-}
-
-pub fn Office.details(self) -> Details {
-  shown = @view()
-  Details { description: shown.description, term: shown.term.dates(), schedule: shown.schedule }
-}
-
-pub fn Office.assignment(self, position: Int) -> Assignment {
-  copy @view().assignments[position].assignment
-}
-
-pub fn Office.owners(self) -> List<Text> {
-  @view().assignments.map(it => "{it.owner.name}: {it.assignment.span.text()}")
-}
-
-pub fn Office.open_promise(self, client: TestClient) -> BrowserTab {
-  client.open_tab("/promises/{@promise_id}")
-}
-
-pub fn change_promise(office: Office, title: Title, term: Span) {
-  was = office.details()
-  edited = Edit.of(was, Details { ..details(title, term), schedule: was.schedule })
-  _ = office.admin.send(Server.promises.change(office.promise_id, edited))
-}
-
-pub fn reschedule(office: Office, rhythm: Rhythm, grace: Grace = 5) {
-  was = office.details()
-  edited = Edit.of(was, Details { ..was, schedule: Schedule { rhythm, grace } })
-  _ = office.admin.send(Server.promises.change(office.promise_id, edited))
-}
-
-pub fn Office.assign(self, owner_id: Str, held: Span) {
-  @admin.send(Server.owners.assign(@promise_id, owner_id, held.dates()))
-}
-
-pub fn Office.change_dates(self, position: Int, held: Span) {
-  saved = @assignment(position)
-  change = Edit.of(saved.span.dates(), held.dates())
-  _ = @admin.send(Server.owners.change_dates(@promise_id, saved.id, change))
-}
-
-pub fn Office.hand_over(self, seen: Assignment, owner_id: Str, first_day: Str) {
-  @admin.send(Server.owners.hand_over(@promise_id, Seen.of(seen), owner_id, date(first_day)))
-}
-
-// Returns the call that says `verdict` of these days, about the promise as it's worded now.
-pub fn statement_call(
-  office: Office,
-  verdict: Verdict,
-  period: Span,
-  note: Prose = "",
-) -> ExportCall<Text> {
-  (first, last) = (Date.from_day_number(period.first), Date.from_day_number(period.last))
-  check_in = CheckIn { first, last, verdict, note }
-  Server.statements.make(office.promise_id, Seen.of(office.view().description), check_in)
-}
-
-pub fn say(office: Office, owner: TestClient, verdict: Verdict, period: Span, note: Prose = "") {
-  _ = owner.send(statement_call(office, verdict, period, note))
+  TestPromise { id: admin.send(Server.promises.add(details)), admin }
 }

@@ -7,20 +7,8 @@ import ../../share/days { Span, date }
 import ../company
 import ../handovers
 import ../people
-import ../promises { Details }
 import ../records { Assignment, Description, Name, Prose, Title, Verdict }
 import ./accounts { id_of }
-
-pub fn details(title: Title, term: Span, contract: Title = "Depot lease") -> Details {
-  Details {
-    description: Description { title, contract, clause: "7.2", wording: "" },
-    term: term.dates(),
-  }
-}
-
-pub fn add_promise(admin: TestClient, title: Title, term: Span) -> Text {
-  admin.send(Server.promises.add(details(title, term)))
-}
 
 // `name` is the one in their address.
 pub fn give_name(staff: TestClient, name: Str, new_name: Name) {
