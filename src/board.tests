@@ -6,6 +6,7 @@ import ../share/days { span }
 import ./findings
 import ./helpers/accounts { invited, signed_in }
 import ./helpers/offices { office_with_gaps, office_with_pages, open_office }
+import ./helpers/sheet_rows { sheet_rows }
 import ./helpers/tabs { marks, turn_to }
 import ./helpers/test_promises { add_promise }
 import ./main { play }
@@ -115,8 +116,7 @@ test "every list of promises gives a contract the name that it was first given" 
     expect contracts.flat_map(it => List.filled(it.rows.size, it.name)) == expected
     expect admin.send(Server.promises.contracts()).sorted() == contracts.map(it => it.name).sorted()
     expect admin.send(Server.findings.list()).rows.map(it => it.contract) == expected
-    sheet = csv.rows(admin.get("/timelines.csv").body.replace("\u{feff}", ""), ',')
-    expect sheet[1..].map(row => row[0]) == expected
+    expect sheet_rows(admin).map(row => row.contract) == expected
   })
 }
 

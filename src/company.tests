@@ -7,6 +7,7 @@ import ../share/days { span }
 import ./helpers/accounts { id_of, invited, signed_in }
 import ./helpers/offices { Office, empty_office, march_office, open_office }
 import ./helpers/requests { give_name, history_of, move_to }
+import ./helpers/sheet_rows { sheet_rows }
 import ./helpers/test_promises { TestPromise }
 import ./main { play }
 import ./owners
@@ -51,9 +52,8 @@ fn last_days(office: Office, promise: TestPromise, last_list: findings.Concern) 
     office.ann.send(Server.duties.worklist()).entries[0].duty.held.last(),
   ]
 
-  sheet = office.admin.get("/timelines.csv").body.replace("\"", "")
-  last_row = sheet.lines().last() else ""
-  spans.map(it => "{Date.from_day_number(it?.last else 0)}") + [Text(last_row.split(',').list()[4])]
+  last_in_sheet = sheet_rows(office.admin).last()?.last else ""
+  spans.map(it => "{Date.from_day_number(it?.last else 0)}") + [last_in_sheet]
 }
 
 test "if the time zone moves today back, a day that was spoken for waits until it ends again" {

@@ -9,6 +9,7 @@ import ./backlogs
 import ./board
 import ./duties
 import ./helpers/offices { monthly_office, open_office }
+import ./helpers/sheet_rows { sheet_rows }
 import ./helpers/test_promises { TestPromise }
 import ./main { play }
 import ./people
@@ -44,9 +45,7 @@ test "a month falls due when it ends, and is overdue once its grace has run out"
       expect tab.texts(css(".stats dd"))[0] == "0%"
     }
 
-    sheet = office.admin.get("/timelines.csv").body.replace("\"", "")
-    expect sheet.lines().map(line => Text(line.cut_last(',').1 else ""))
-      == ["Days overdue", "{overdue}"]
+    expect sheet_rows(office.admin).map(row => row.overdue_days) == ["{overdue}"]
   })
 }
 

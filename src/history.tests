@@ -4,6 +4,7 @@ import test_tabs { css }
 import server/scenarios { wait }
 import ../share/days { span }
 import ./helpers/offices { Office, march, march_office, open_office }
+import ./helpers/sheet_rows { sheet_rows }
 import ./helpers/test_promises { TestPromise }
 import ./main { play }
 import ./owners
@@ -92,9 +93,7 @@ fn redescribe(promise: TestPromise, description: Description) {
 
 // Each row's status, and its days under earlier words.
 fn sheet_marks(office: Office) -> List<Text> {
-  rows = csv.rows(office.admin.get("/timelines.csv").body.replace("\u{feff}", ""), ',')
-  expect rows[0][8] == "Days kept under earlier words"
-  rows[1..].map(row => "{row[6]} {row[8]}")
+  sheet_rows(office.admin).map(row => "{row.status} {row.reworded_days}")
 }
 
 fn marked(promise: TestPromise) -> List<Bool> {

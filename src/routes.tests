@@ -13,6 +13,7 @@ import ./handovers
 import ./helpers/accounts { id_of, signed_in }
 import ./helpers/offices { Office, empty_office }
 import ./helpers/requests { handover_call, history_of }
+import ./helpers/sheet_rows { sheet_rows }
 import ./helpers/test_promises { TestPromise, add_promise, details }
 import ./main { play }
 import ./owners
@@ -258,17 +259,14 @@ fn compare_for_administrator(admin: TestClient, model: Model) {
     }
   }
 
-  rows = csv.rows(admin.get("/timelines.csv").body.replace("\u{feff}", ""), ',') catch _ {
-    panic("that isn't CSV")
-  }
-
-  expect rows[1..].flat_map(row => lines_of(row[2], days.span(row[3], row[4]), row[6], row[7]))
+  rows = sheet_rows(admin)
+  expect rows.flat_map(it => lines_of(it.title, days.span(it.first, it.last), it.status, it.owner))
     == model.lines((_, day) => day < model.today)
 
-  for row in rows[1..] {
-    span = days.span(row[3], row[4])
-    expect row[8].to_int() == model.reworded_days(row[2], span)
-    expect row.last()?.to_int() == Int(model.timing(row[2], span).overdue_days)
+  for row in rows {
+    span = days.span(row.first, row.last)
+    expect row.reworded_days.to_int() == model.reworded_days(row.title, span)
+    expect row.overdue_days.to_int() == Int(model.timing(row.title, span).overdue_days)
   }
 
   for row in admin.send(Server.board.get()).contracts.flat_map(contract => contract.rows) {

@@ -4,6 +4,7 @@ import server/scenarios { anonymous }
 import ../share/days { span }
 import ./helpers/accounts { signed_in }
 import ./helpers/offices { office_with_gaps }
+import ./helpers/sheet_rows { SheetRow, sheet_rows }
 import ./helpers/states { tight, with_check_ins }
 import ./helpers/test_promises { details }
 import ./main { play }
@@ -11,13 +12,21 @@ import ./promises
 
 with scenarios
 
+fn stretch_text(row: SheetRow) -> Text {
+  SheetRow { first, last, day_count, status, owner, reworded_days, overdue_days, .. } = row
+  [first, last, day_count, status, owner, reworded_days, overdue_days].join(",")
+}
+
 test "the spreadsheet has every past stretch, and is only for administrators" {
   play(() => {
     (office, _) = office_with_gaps()
-    lines =
-      office.admin.get("/timelines.csv").body.replace("\"", "").lines().map(line => Text(line))
-    expect lines[1] == "Depot lease,§7.2,Keep the site insured,2027-01-01,2027-01-09,9,Kept,Ann,0,0"
-    expect lines[2..].map(line => Text(line.cut_text("insured,").1 else "")) == [
+    rows = sheet_rows(office.admin)
+    for row in rows {
+      expect "{row.contract},{row.clause},{row.title}" == "Depot lease,§7.2,Keep the site insured"
+    }
+
+    expect rows.map(stretch_text) == [
+      "2027-01-01,2027-01-09,9,Kept,Ann,0,0",
       "2027-01-10,2027-01-12,3,Broken,Ann,0,0",
       "2027-01-13,2027-01-29,17,Kept,Ann,0,0",
       "2027-01-30,2027-01-30,1,Gap: no statement,Ann,0,0",
