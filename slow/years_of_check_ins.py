@@ -14,9 +14,9 @@ PORT = os.environ.setdefault("PORT", "8093")
 os.environ.update(PROGRAM=str(PROJECT / "tmp/main"), URL=f"http://127.0.0.1:{PORT}", SMTP="log")
 sys.path.append(str(PROJECT / "test"))
 
-from built_server import ADMIN, URL, running, timed
+from built_server import ADMIN, URL, running, spreadsheet, timed
 from chromium import open_tab
-from weekdays import add_owner, add_promises, spreadsheet
+from weekdays import add_owner, add_weekday_promises
 
 
 def check_board():
@@ -74,7 +74,7 @@ def check_owners_screens(tab):
     sign_in(tab, "ann")
     tab.open("/account", "Current password", "312,000")
     tab.open("/check-in?page=60", "Promise 589", "You have 312,000 days to answer for")
-    tab.expect(lambda: tab.click("[aria-label='Check in 15–16 Jan 2022']"), "Put on the record")
+    tab.expect(lambda: tab.click("[aria-label='Check in 11–12 Jan 2020']"), "Put on the record")
     tab.click("[aria-label=Kept]")
     tab.expect(lambda: tab.click("button", "Put on the record"), "You have 311,998 days to answer for")
     sign_out(tab)
@@ -83,7 +83,7 @@ def check_owners_screens(tab):
 with tempfile.TemporaryDirectory(ignore_cleanup_errors=True) as folder:
     os.chdir(folder)
     with running(), open_tab(URL) as tab:
-        ids = add_promises({name: add_owner(name) for name in ["Ann", "Bo", "Cy"]}, count=600, weeks=260)
+        ids = add_weekday_promises({name: add_owner(name) for name in ["Ann", "Bo", "Cy"]}, count=600, weeks=260)
         check_replies()
         check_administrators_screens(tab, ids[0])
         check_owners_screens(tab)

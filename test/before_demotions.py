@@ -4,10 +4,7 @@
 Dee invited Eve and Gus, and was marked as having left. Kit invited Ivy, and was made an owner and
 then an administrator again. Flo invited Hal. All were invited as administrators, and only Gus accepted.
 """
-import tarfile
-from pathlib import Path
-
-from built_server import call, running
+from built_server import call, running, unpack_data
 
 
 def owners():
@@ -18,8 +15,7 @@ def latest(count):
     return [(entry["by"], *entry["lines"]) for entry in call("company/history", page=1)["entries"][:count]]
 
 
-with tarfile.open(Path(__file__).with_suffix(".tar.gz")) as archive:
-    archive.extractall()
+unpack_data(__file__)
 
 for _ in range(2):
     with running():

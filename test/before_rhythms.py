@@ -5,10 +5,9 @@ That has a promise with gaps in the names of Ann, the administrator and nobody, 
 which Ann had been removed, and Bo, who holds nothing.
 """
 import os
-import tarfile
-from pathlib import Path
 
-from built_server import URL, browser, call, day, make_it, reminded, running
+from built_server import call, make_it, reminded, running, spreadsheet, unpack_data
+from sample_promises import add_promise, days
 
 # What that release's spreadsheet said, and then the days overdue.
 ROWS = [
@@ -18,12 +17,11 @@ ROWS = [
     "Lease,,Insure it,2026-02-01,2026-03-31,59,Gap: no statement,Ann,0,0",
 ]
 
-with tarfile.open(Path(__file__).with_suffix(".tar.gz")) as archive:
-    archive.extractall()
+unpack_data(__file__)
 
 # Mail isn't set up yet, so there's no round.
 with running():
-    assert browser.open(f"{URL}/timelines.csv").read().decode().splitlines()[1:] == ROWS
+    assert spreadsheet().splitlines()[1:] == ROWS
     [row] = call("board/get")["contracts"][0]["rows"]
     assert call("promise_view/get", id=row["id"])["schedule"]["rhythm"] == "no_rhythm"
     [deletion] = call("company/history", page=1)["entries"]
@@ -31,11 +29,8 @@ with running():
     assert events[0]["changes"][0].startswith("Removed Ann")
 
     # Bo's mail will show that the round has been made.
-    description = {"title": "Heat it", "contract": "Lease", "clause": "", "wording": ""}
-    term = {"first": day(0), "last": day(30)}
-    details = {"description": description, "term": term, "schedule": {"rhythm": "weekly", "grace": 1}}
     [bo] = [person["id"] for person in call("people/list") if person["name"] == "Bo"]
-    call("owners/assign", promise_id=call("promises/add", details=details), owner_id=bo, dates=term)
+    add_promise(days(0, 30), [bo], rhythm="weekly", grace=1, title="Heat it")
     make_it(12)
 
 os.environ["SMTP"] = "log"

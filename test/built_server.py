@@ -4,14 +4,13 @@ import json
 import os
 import re
 import subprocess
+import tarfile
 import time
 import urllib.error
 import urllib.request
 import uuid
-from datetime import date, timedelta
 from pathlib import Path
 
-START = date(2020, 1, 6)
 URL = os.environ["URL"]
 ADMIN = {"email": "admin@example.com", "password": "a-long-password"}
 browser = urllib.request.build_opener(urllib.request.ProxyHandler({}), urllib.request.HTTPCookieProcessor())
@@ -44,8 +43,26 @@ def gaps():
     return [row for page in range(page_count) for row in call("findings/list", query={**query, "page": page + 1})["rows"]]
 
 
-def day(offset):
-    return str(START + timedelta(days=offset))
+def spreadsheet():
+    began = time.monotonic()
+    with browser.open(f"{URL}/timelines.csv", timeout=60) as reply:
+        text = reply.read().decode()
+    print(f"timelines.csv: {(time.monotonic() - began) * 1000:.0f} ms")
+    return text
+
+
+def sign_in(name):
+    """Signs `call` in as that person, and gives their cookie."""
+    [jar] = [handler.cookiejar for handler in browser.handlers if hasattr(handler, "cookiejar")]
+    jar.clear()  # or signing in would end the last person's session
+    call("account/sign_in", email=f"{name.lower()}@example.com", password=ADMIN["password"])
+    return "; ".join(f"{cookie.name}={cookie.value}" for cookie in jar)
+
+
+def unpack_data(script):
+    """Unpacks the archive of an earlier release's data that's beside that script."""
+    with tarfile.open(Path(script).with_suffix(".tar.gz")) as archive:
+        archive.extractall()
 
 
 def make_it(hour):

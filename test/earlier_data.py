@@ -5,17 +5,11 @@ That has two people named Ann, a canceled invitation to Cy, and a promise for Ma
 that 10 to 12 March were broken, and Dee both withdrew that and said that March was kept.
 """
 import os
-import tarfile
 import urllib.error
-from pathlib import Path
 
-from built_server import ADMIN, call, running
+from built_server import call, running, sign_in, unpack_data
 
 APRIL = {"first": "2026-04-01", "last": "2026-04-30"}
-
-
-def sign_in(name):
-    call("account/sign_in", email=f"{name}@example.com", password=ADMIN["password"])
 
 
 def status_of(export, **arguments):
@@ -30,8 +24,7 @@ def rename(person_id, name):
     return status_of("people/rename", id=person_id, change={"was": "Ann", "now": name})
 
 
-with tarfile.open(Path(__file__).with_suffix(".tar.gz")) as archive:
-    archive.extractall()
+unpack_data(__file__)
 
 os.environ["SMTP"] = "log"
 with running():

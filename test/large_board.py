@@ -6,26 +6,22 @@ short, so the answer is known. It prints how long each screen's query takes.
 """
 from concurrent.futures import ThreadPoolExecutor
 
-from built_server import board_rows, call, day, gaps, running, timed
+from built_server import board_rows, gaps, running, timed
+from sample_promises import add_promise, days
 
 PROMISES, WEEKS = 100, 104
 
 
-def add_promise(number, owner_id):
-    description = {"title": f"Promise {number}", "contract": f"Contract {number % 20}", "clause": "", "wording": ""}
-    term = {"first": day(0), "last": day(WEEKS * 7 - 1)}
-    promise_id = call("promises/add", details={"description": description, "term": term})
-    call("owners/assign", promise_id=promise_id, owner_id=owner_id, dates=term)
+def add_with_statements(number, owner_id):
+    promise = add_promise(days(0, WEEKS * 7 - 1), [owner_id], title=f"Promise {number}", contract=f"Contract {number % 20}")
     for week in range(WEEKS):
-        last = week * 7 + (5 if week % 10 == 0 else 6)
-        check_in = {"first": day(week * 7), "last": day(last), "verdict": "kept", "note": "Checked."}
-        call("statements/make", promise_id=promise_id, seen=description, check_in=check_in)
-    return promise_id
+        promise.say_kept(days(week * 7, week * 7 + (5 if week % 10 == 0 else 6)), "Checked.")
+    return promise.id
 
 
 with running() as owner_id:
     with ThreadPoolExecutor(16) as pool:
-        ids = list(pool.map(lambda number: add_promise(number, owner_id), range(PROMISES)))
+        ids = list(pool.map(lambda number: add_with_statements(number, owner_id), range(PROMISES)))
 
     gap_count = PROMISES * len(range(0, WEEKS, 10))
     assert [finding["day_count"] for finding in gaps()] == [1] * gap_count

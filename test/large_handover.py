@@ -3,7 +3,8 @@
 import os
 from concurrent.futures import ThreadPoolExecutor
 
-from built_server import call, day, running, timed
+from built_server import call, running, timed
+from sample_promises import add_promise, day, days
 
 PROMISES = 1_500
 LETTER = "\U0001f600"
@@ -11,11 +12,8 @@ DESCRIPTION = {"title": LETTER * 200, "contract": LETTER * 200, "clause": LETTER
 TERM = {"first": day(0), "last": None}
 
 
-def add_promise(owner_id):
-    promise_id = call("promises/add", details={"description": DESCRIPTION, "term": TERM})
-    call("owners/assign", promise_id=promise_id, owner_id=owner_id, dates=TERM)
-    check_in = {"first": day(0), "last": day(30), "verdict": "kept", "note": ""}
-    call("statements/make", promise_id=promise_id, seen=DESCRIPTION, check_in=check_in)
+def add_with_statement(owner_id):
+    add_promise(TERM, [owner_id], **DESCRIPTION).say_kept(days(0, 30))
 
 
 os.environ["SMTP"] = "log"
@@ -23,7 +21,7 @@ with running() as admin_id:
     call("people/invite", name="Bo", email="bo@example.com", role="owner")
     [bo_id] = [person["id"] for person in call("people/list") if person["id"] != admin_id]
     with ThreadPoolExecutor(16) as pool:
-        list(pool.map(add_promise, [admin_id] * PROMISES))
+        list(pool.map(add_with_statement, [admin_id] * PROMISES))
 
     plan = timed("handovers/plan", old_owner_id=admin_id, first_day=day(60))
     assert len(plan["moves"]) == PROMISES

@@ -5,17 +5,11 @@ import time
 from concurrent.futures import ThreadPoolExecutor
 
 from built_server import call, gaps, make_it, reminded, running, timed
+from sample_promises import add_promise
 
 OWNERS, PROMISES = 300, 1_500
 ADDRESSES = sorted(f"owner{number}@example.com" for number in range(OWNERS))
-
-
-def add_promise(number):
-    description = {"title": f"Promise {number}", "contract": "Lease", "clause": "", "wording": ""}
-    term = {"first": "0001-01-01", "last": None}
-    details = {"description": description, "term": term, "schedule": {"rhythm": "weekly", "grace": 30}}
-    call("owners/assign", promise_id=call("promises/add", details=details), owner_id=ids[number % OWNERS], dates=term)
-
+TERM = {"first": "0001-01-01", "last": None}
 
 # Mail is only set up once it's too early for a round.
 with running():
@@ -27,7 +21,10 @@ with running() as admin_id:
         call("people/invite", name=address, email=address, role="owner")
     ids = [person["id"] for person in call("people/list") if person["id"] != admin_id]
     with ThreadPoolExecutor(16) as pool:
-        list(pool.map(add_promise, range(PROMISES)))
+        list(pool.map(
+            lambda number: add_promise(TERM, [ids[number % OWNERS]], rhythm="weekly", grace=30, title=f"Promise {number}"),
+            range(PROMISES),
+        ))
 
     assert all(0 < gap["day_count"] - gap["overdue_days"] <= 36 for gap in gaps())
     assert [owner["is_reminded_today"] for owner in timed("reminders/list")] == [False] * OWNERS

@@ -1,14 +1,13 @@
 #!/usr/bin/env python3
 """Buries a deletion under a flood of renames with the longest names, and finds it in the company history."""
-from built_server import call, day, running, timed
+from built_server import call, running, timed
+from sample_promises import add_promise, days
 
 RENAMES = 5_000
 
 with running() as admin_id:
-    description = {"title": "Insure it", "contract": "Lease", "clause": "", "wording": ""}
-    details = {"description": description, "term": {"first": day(0), "last": day(30)}}
-    promise_id = call("promises/add", details=details)
-    call("promises/delete", id=promise_id, seen={"details": details, "assignments": []})
+    promise = add_promise(days(0, 30), title="Insure it")
+    call("promises/delete", id=promise.id, seen={"details": promise.details, "assignments": []})
 
     name = "Administrator"
     for number in range(RENAMES):

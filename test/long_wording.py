@@ -3,14 +3,14 @@
 import os
 import tempfile
 
-from built_server import running
-from weekdays import add_owner, add_promises, spreadsheet
+from built_server import running, spreadsheet
+from weekdays import add_owner, add_weekday_promises
 
 
 def spreadsheet_with(wording):
     os.environ.update(SMTP="log", DATA=tempfile.mkdtemp(dir="."))
     with running():
-        add_promises({"Ann": add_owner("Ann")}, count=300, weeks=104, wording=wording)
+        add_weekday_promises({"Ann": add_owner("Ann")}, count=300, weeks=104, wording=wording)
         return spreadsheet()
 
 

@@ -5,25 +5,11 @@ import re
 import time
 import uuid
 from concurrent.futures import ProcessPoolExecutor
-from datetime import date, timedelta
 from multiprocessing import get_context
 from pathlib import Path
 
-from built_server import ADMIN, URL, browser, call
-
-MONDAY = date(2022, 1, 10)
-
-
-def day(offset):
-    return str(MONDAY + timedelta(days=offset))
-
-
-def sign_in(name):
-    """Signs `call` in as that person, and gives their cookie."""
-    [jar] = [handler.cookiejar for handler in browser.handlers if hasattr(handler, "cookiejar")]
-    jar.clear()  # or signing in would end the last person's session
-    call("account/sign_in", email=f"{name.lower()}@example.com", password=ADMIN["password"])
-    return "; ".join(f"{cookie.name}={cookie.value}" for cookie in jar)
+from built_server import ADMIN, URL, call, sign_in
+from sample_promises import add_promise, days
 
 
 def add_owner(name):
@@ -41,12 +27,11 @@ def add_owner(name):
     return call("people/list")[-1]["id"]
 
 
-def check_in(cookie, promise_id, description, weeks):
+def check_in(cookie, promise, weeks):
     """Keeps one connection open, since there are many thousands of these."""
     connection = http.client.HTTPConnection(URL.removeprefix("http://"), timeout=60)
     for week in range(weeks):
-        said = {"first": day(week * 7), "last": day(week * 7 + 4), "verdict": "kept", "note": ""}
-        body = json.dumps({"promise_id": promise_id, "seen": description, "check_in": said}, ensure_ascii=False)
+        body = json.dumps(promise.vouching(days(week * 7, week * 7 + 4)), ensure_ascii=False)
         headers = {"Content-Type": "application/json", "Origin": URL, "Cookie": cookie, "Idempotency-Key": str(uuid.uuid4())}
         connection.request("POST", "/_calls/statements/make", body.encode(), headers)
         reply = connection.getresponse()
@@ -54,28 +39,16 @@ def check_in(cookie, promise_id, description, weeks):
         assert reply.status == 200, text
 
 
-def add_promises(owners, count, weeks, wording=""):
+def add_weekday_promises(owners, count, weeks, wording=""):
     """`owners` has ids by name. They all hold each promise, and take turns to speak for one. Gives the promises' ids."""
-    term = {"first": day(0), "last": day(weeks * 7 - 1)}
     cookies = [sign_in(name) for name in owners]
     sign_in("admin")
     jobs = []
     for number in range(count):
-        description = {"title": f"Promise {number}", "contract": f"Contract {number % 20}", "clause": "", "wording": wording}
-        details = {"description": description, "term": term, "schedule": {"rhythm": "weekly", "grace": 5}}
-        promise_id = call("promises/add", details=details)
-        for owner_id in owners.values():
-            call("owners/assign", promise_id=promise_id, owner_id=owner_id, dates=term)
-        jobs.append((cookies[number % len(cookies)], promise_id, description, weeks))
+        words = {"title": f"Promise {number}", "contract": f"Contract {number % 20}", "wording": wording}
+        promise = add_promise(days(0, weeks * 7 - 1), owners.values(), rhythm="weekly", **words)
+        jobs.append((cookies[number % len(cookies)], promise, weeks))
 
     with ProcessPoolExecutor(16, get_context("fork")) as pool:
         list(pool.map(check_in, *zip(*jobs)))
-    return [job[1] for job in jobs]
-
-
-def spreadsheet():
-    began = time.monotonic()
-    with browser.open(f"{URL}/timelines.csv", timeout=60) as reply:
-        text = reply.read().decode()
-    print(f"timelines.csv: {(time.monotonic() - began) * 1000:.0f} ms")
-    return text
+    return [job[1].id for job in jobs]
