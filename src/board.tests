@@ -1,4 +1,3 @@
-import csv
 import test_tabs { BrowserTab, becomes_true, css }
 import extra/data_table { Query }
 import server/scenarios { wait }

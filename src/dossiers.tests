@@ -5,7 +5,10 @@ import server/backend { fake_user }
 import ../share/totals
 import ./board
 import ./duties
-import ./helpers/states { first_of_march, large_companies, room_for_a_page, tight, with_check_ins, with_long_history, with_long_notes }
+import ./helpers/states {
+  first_of_march, large_companies, room_for_a_page, tight, with_check_ins, with_long_history,
+  with_long_notes,
+}
 import ./history
 import ./promise_view
 

@@ -2,7 +2,9 @@ import test_tabs { BrowserTab, css }
 import server/scenarios { move_clock, wait }
 import ../share/days { span }
 import ../share/schedules { Rhythm }
-import ./helpers/offices { empty_office, march_office, monthly_office, office_with_gaps, office_with_pages, open_office }
+import ./helpers/offices {
+  empty_office, march_office, monthly_office, office_with_gaps, office_with_pages, open_office,
+}
 import ./helpers/tabs { marks, turn_to }
 import ./helpers/test_promises { add_promise }
 import ./main { play }

@@ -5,7 +5,9 @@ import server/scenarios { checkpoint, wait }
 import ../share/days { span }
 import ../share/schedules { Rhythm }
 import ./helpers/accounts { mails_to, signed_in }
-import ./helpers/offices { busy_office, empty_office, monthly_office, office_with_gaps, office_with_pages, open_office }
+import ./helpers/offices {
+  busy_office, empty_office, monthly_office, office_with_gaps, office_with_pages, open_office,
+}
 import ./helpers/states { large_companies, room_for_a_page, with_check_ins }
 import ./helpers/tabs { pick_owner }
 import ./helpers/test_promises { add_promise }

@@ -1,5 +1,4 @@
 import calls { Edit, Seen }
-import csv
 import test_tabs { css }
 import server/scenarios { wait }
 import ../share/days { span }

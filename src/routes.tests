@@ -2,7 +2,6 @@
 // what's accepted and what every screen is sent. The model is written from NOTES.md, and calls none
 // of the server's code.
 import calls { Edit, Seen }
-import csv
 import extra/data_table { Query }
 import server/scenarios { TestClient, wait }
 import ../share/days { Span }

@@ -29,8 +29,19 @@ pub fn sheet_rows(admin: TestClient) -> List<SheetRow> {
 
   expect rows[0] == headings
   rows[1..].map(row => {
-    [contract, clause, title, first, last, day_count, status, owner, reworded_days, overdue_days] = row
-      else panic("a row has a cell under each heading")
-    SheetRow { contract, clause, title, first, last, day_count, status, owner, reworded_days, overdue_days }
+    [contract, clause, title, first, last, day_count, status, owner, reworded_days, overdue_days] =
+      row else panic("a row has a cell under each heading")
+    SheetRow {
+      contract,
+      clause,
+      title,
+      first,
+      last,
+      day_count,
+      status,
+      owner,
+      reworded_days,
+      overdue_days,
+    }
   })
 }
