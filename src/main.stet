@@ -40,7 +40,7 @@ claim never uses backlogs.of_owner except [
 ]
 
 // Every other change to an account takes an administrator's permission.
-claim never uses members.allowed_by_app except [people.demote_unbacked_at_start]
+claim never uses members.allowed_by_app except [people.demote_invitees_at_start]
 
 fn main() { serve(routes.config()) }
 
@@ -55,7 +55,7 @@ fn serve(http_config: http.Config) {
     // After a deploy, a returning visitor then downloads only what has changed in the scripts.
     earlier_pages.remember(edit page, database.upload_folder().path)
     people.add_first_admin()
-    people.demote_unbacked_at_start()
+    people.demote_invitees_at_start()
 
     // Up to four cores serve requests. They share what's provided above, and each has its own
     // copy of anything that's created inside this call (stet doc SERVICE.cores).

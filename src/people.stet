@@ -160,28 +160,21 @@ export mutation withdraw(staff: Staff, edit db: State, edit tx: Tx, id: Text) {
 
 export mutation set_role(staff: Staff, edit db: State, edit tx: Tx, id: Text, role: Role) {
   change_role(members.as_staff(staff), edit db, edit tx, id, role)
-  demote_unbacked(members.as_staff(staff), edit db, edit tx)
-}
-
-// The invitees who would join as administrators on the word of someone who has been removed as one.
-fn unbacked_ids(db: State, accounts: members.Members) -> List<Text> {
-  accounts.list().items
-    .filter(it => it.invited and roles.is_administrator(it.role) and db.is_sponsor_removed(it.id))
-    .map(it => it.id)
+  demote_invitees(members.as_staff(staff), edit db, edit tx)
 }
 
 // Call this in each change that may remove an administrator, once that's been done.
-fn demote_unbacked(permission: members.Permission, edit db: State, edit tx: Tx) {
-  for id in unbacked_ids(db, tx.members) { change_role(permission, edit db, edit tx, id, :owner) }
+fn demote_invitees(permission: members.Permission, edit db: State, edit tx: Tx) {
+  for id in db.invitees_to_demote(tx.members) { change_role(permission, edit db, edit tx, id, :owner) }
 }
 
 // An earlier release removed administrators and left their invitees as they were. Nobody is signed
 // in at start-up, so the app gives itself the permission.
-pub fn demote_unbacked_at_start() {
-  if unbacked_ids(database.state(), database.members()).is_empty() { return }
+pub fn demote_invitees_at_start() {
+  if database.state().invitees_to_demote(database.members()).is_empty() { return }
   database.change(
     rules.no_caller(),
-    (db, tx) => demote_unbacked(members.allowed_by_app(), edit db, edit tx),
+    (db, tx) => demote_invitees(members.allowed_by_app(), edit db, edit tx),
   )
 }
 
@@ -217,7 +210,7 @@ export mutation set_disabled(
   }
 
   mark_as_left(edit db, id, is_disabled)
-  demote_unbacked(members.as_staff(staff), edit db, edit tx)
+  demote_invitees(members.as_staff(staff), edit db, edit tx)
 }
 
 fn mark_as_left(edit db: State, id: Str, has_left: Bool) {

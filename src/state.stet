@@ -14,6 +14,7 @@ import ./records {
 }
 import ./roles { Role }
 
+part invitees
 part rules/people, rules/promises, rules/statements, rules/company_history, rules/time_zone
 
 pub type State {
@@ -237,21 +238,4 @@ pub fn State.history_size(self, _: Staff) -> Size { @company_history.size() }
 
 pub fn State.history_event(self, _: Staff, number: Int) -> CompanyEvent? {
   @company_history.get(number)
-}
-
-// Whether whoever last gave this person a role has since left, or been made an owner. It's false if
-// the history doesn't say who that was, as for an invitation from before it had those.
-pub fn State.is_sponsor_removed(self, person_id: Str) -> Bool {
-  var demoted_since = Set<Text>()
-  for row in @company_history.all().reversed() {
-    event = row.value()
-    match event.change {
-      :invitation(person, _, _) | :role_change(person, _, _) if person.id == person_id =>
-        return demoted_since.has(event.by.id) or not @is_here(event.by.id)
-      :role_change(person, _, :owner) => demoted_since.add(person.id)
-      else => {}
-    }
-  }
-
-  false
 }
