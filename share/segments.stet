@@ -56,6 +56,10 @@ pub fn Segment.text(self) -> Text {
   if @owners.is_empty() { heading } else { "{heading} · {names_text(@owners)}" }
 }
 
+pub fn Segment.is_held_by(self, person_id: Str) -> Bool {
+  @owners.any(owner => owner.id == person_id)
+}
+
 pub fn Segment.overdue(self) -> Span? {
   days.span_of(@span.first, @span.first + @timing.overdue_days - 1)
 }

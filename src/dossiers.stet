@@ -79,28 +79,22 @@ pub fn open(db: State, user: User, listing: Listing, today: Day) -> Dossier {
   gather(db, user, listing.id, listing.contract, access.promise(db, user, listing.id), today)
 }
 
-// The gaps that a person held, for their reminder.
+// The gaps that a person held, for their reminder. That can't open a dossier, which takes a user to
+// read the promise's statements and versions.
 pub fn gaps_held(
   db: State,
   id: Str,
   promise: Promise,
+  said: [Gist],
   person_id: Str,
   today: Day,
 ) -> List<Segment> {
+  proved require access.are_all_gists(db, id, said)
   claim every gap in result {
     truth.is_true(db, id, promise, today, gap) and any owner in gap.owners { owner.id == person_id }
   }
 
-  said = access.gists_for_no_user(db, id)
-  prove every verdict: Verdict {
-    every day: Int {
-      timeline.is_said(said, verdict, day) == truth.is_said(db, id, verdict, day)
-    }
-  }
-
-  past = timeline.past(promise, said, today)
-  prove every stretch in past { stretch.span.last < today }
-  past
+  past_of(db, id, promise, said, today)
     .filter(stretch => stretch.status is :gap and stretch.owner_ids.has(person_id))
     .map(stretch => segment(db, promise, stretch, [], today, is_past: true))
 }
@@ -112,12 +106,6 @@ fn gather(db: State, user: User, id: Str, contract: Str, promise: Promise, today
   claim if succeeds { result.id == id and result.is_true(db, today) }
 
   said = access.gists(db, user, id)
-  prove every verdict: Verdict {
-    every day: Int {
-      timeline.is_said(said, verdict, day) == truth.is_said(db, id, verdict, day)
-    }
-  }
-
   compared = history.compare_words(db, user, id, promise)
   as_worded = days_kept_as_worded(said, compared)
   Dossier { id, contract, promise, segments: segments_of(db, id, promise, said, as_worded, today) }
@@ -149,21 +137,15 @@ fn segments_of(
   today: Day,
 ) -> List<Segment> {
   proved require db.promises.row(id) == promise
-  proved require every verdict: Verdict {
-    every day: Int {
-      timeline.is_said(said, verdict, day) == truth.is_said(db, id, verdict, day)
-    }
-  }
-
+  proved require access.are_all_gists(db, id, said)
   proved require every day: Int {
     coverage.covers(as_worded, day) == truth.is_kept_as_worded(db, id, promise, day)
   }
 
   claim truth.is_timeline(db, id, today, result)
 
-  past = timeline.past(promise, said, today)
+  past = past_of(db, id, promise, said, today)
   ahead = timeline.ahead(promise, today)
-  prove every stretch in past { stretch.span.last < today }
   prove every stretch in ahead { stretch.span.first >= today }
   prove every stretch in past { lists_an_owner_if_owned(stretch, promise) } by {
     owned_days_list_an_owner(stretch, promise, said)
@@ -184,6 +166,20 @@ fn segments_of(
   prove every it in earlier { truth.is_true(db, id, promise, today, it) }
   prove every it in later { truth.is_true(db, id, promise, today, it) }
   earlier + later
+}
+
+// A dossier and a reminder both start from this, whose claims tie the gists to the saved rows.
+fn past_of(db: State, id: Str, promise: Promise, said: [Gist], today: Day) -> List<Stretch> {
+  proved require access.are_all_gists(db, id, said)
+  claim result == timeline.past(promise, said, today)
+  claim every stretch in result { stretch.span.last < today }
+  claim every verdict: Verdict {
+    every day: Int {
+      timeline.is_said(said, verdict, day) == truth.is_said(db, id, verdict, day)
+    }
+  }
+
+  timeline.past(promise, said, today)
 }
 
 fn segment(

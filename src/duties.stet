@@ -1,9 +1,10 @@
-// What each owner can speak for, and what's still waiting for them.
+// What each owner can speak for, and which of those days are open. src/backlogs.stet counts them.
 import server/backend { Now, User }
 import ../share/days { Day, Span }
 import ../share/paging
 import ../share/segments { Kind, Segment }
 import ./access
+import ./backlogs { Portion }
 import ./coverage
 import ./deadlines
 import ./dossiers { Dossier, Listing }
@@ -75,19 +76,11 @@ fn by_deadline(promise: Promise, timeline: [Segment]) -> List<Due> {
 }
 
 fn segments_held(dossier: Dossier, person_id: Str) -> List<Segment> {
-  dossier.segments.filter(segment => segment.owners.any(owner => owner.id == person_id))
+  dossier.segments.filter(segment => segment.is_held_by(person_id))
 }
 
 fn spans_of(timeline: [Segment], counts: fn(Kind) -> Bool) -> List<Span> {
   coverage.joined(timeline.filter(segment => counts(segment.kind)).map(segment => segment.span))
-}
-
-pub fn Duty.days_waiting(self) -> Int { days.total(@unanswered) - days.total(@not_due_yet) }
-
-fn Duty.rank(self) -> Int {
-  if not @overdue.is_empty() { return 0 }
-  if not @due.is_empty() { return 1 }
-  if not @unanswered.is_empty() { 2 } else { 3 }
 }
 
 // `timeline` has only the days that are the user's.
@@ -113,20 +106,27 @@ export query worklist(user: User, db: State, now: Now, page: Int = 1) -> Worklis
     and every entry in result.entries { entry.duty.shows_overdue(db, user.id, db.day_of(now)) }
 
   today = db.day_of(now)
-  all = summaries(db, user, today)
-  shown = paging.page_of(all.sorted_by(it => it.rank), page_size, page)
+  all = backlogs.by_promise(db, user, today)
+  shown = paging.page_of(all.sorted_by(rank), page_size, page)
   Worklist {
     today,
     entries: shown.items.map(it => Entry(db, user, it.listing, today)),
-    days_waiting: all.sum(it => it.days_waiting),
-    days_not_due_yet: all.sum(it => it.days_not_due_yet),
+    days_waiting: all.sum(it => it.backlog.waiting),
+    days_not_due_yet: all.sum(it => it.not_due_yet),
     page: shown.number,
     page_count: shown.count,
   }
 }
 
+// The lowest is the most pressing.
+fn rank(portion: Portion) -> Int {
+  if portion.backlog.overdue > 0 { return 0 }
+  if portion.backlog.due > 0 { return 1 }
+  if portion.backlog.waiting + portion.not_due_yet > 0 { 2 } else { 3 }
+}
+
 export query days_waiting(user: User, db: State, now: Now) -> Int {
-  summaries(db, user, db.day_of(now)).sum(it => it.days_waiting)
+  backlogs.by_promise(db, user, db.day_of(now)).sum(it => it.backlog.waiting)
 }
 
 fn Entry.new(db: State, user: User, listing: Listing, today: Day) -> Entry {
@@ -139,28 +139,6 @@ fn Entry.new(db: State, user: User, listing: Listing, today: Day) -> Entry {
   duty = Duty(dossier, user.id)
   proof overdue_days_are_exact(db, dossier, user.id, today, duty)
   Entry { duty, timeline: segments_held(dossier, user.id) }
-}
-
-// What's needed of a duty, whichever page it's on.
-data Summary { listing: Listing, rank: Int, days_waiting: Int, days_not_due_yet: Int }
-
-fn summaries(db: State, user: User, today: Day) -> List<Summary> {
-  claim succeeds and every it in result { it.listing.is_true(db, user) }
-
-  var found = List<Summary>()
-  for listing in dossiers.listings(db, user) {
-    if db.promises.read(listing.id, it => it.is_assigned_to(user.id)) != true { continue }
-    duty = Duty(dossiers.open(db, user, listing, today), user.id)
-    if duty.held.is_empty() { continue }
-    found.push(Summary {
-      listing,
-      rank: duty.rank(),
-      days_waiting: duty.days_waiting(),
-      days_not_due_yet: days.total(duty.not_due_yet),
-    })
-  }
-
-  found
 }
 
 // ## For the proofs

@@ -165,7 +165,9 @@ export mutation set_role(staff: Staff, edit db: State, edit tx: Tx, id: Text, ro
 
 // Call this in each change that may remove an administrator, once that's been done.
 fn demote_invitees(permission: members.Permission, edit db: State, edit tx: Tx) {
-  for id in db.invitees_to_demote(tx.members) { change_role(permission, edit db, edit tx, id, :owner) }
+  for id in db.invitees_to_demote(tx.members) {
+    change_role(permission, edit db, edit tx, id, :owner)
+  }
 }
 
 // An earlier release removed administrators and left their invitees as they were. Nobody is signed

@@ -4,7 +4,6 @@ import server/backend { After, Now, Staff, Tx, User }
 import ../share/days { Day }
 import ./account_mail
 import ./backlogs { Backlog }
-import ./dossiers
 import ./reminder_mail
 import ./state { State }
 
@@ -16,17 +15,7 @@ export query list(staff: Staff, db: State, now: Now) -> List<Awaited> {
 }
 
 fn awaited(user: User, db: State, today: Day) -> List<Awaited> {
-  var behind = Map<Text, Backlog>()
-  for listing in dossiers.listings(db, user) {
-    dossier = dossiers.open(db, user, listing, today)
-    for gap in dossier.segments.filter(segment => segment.kind is :unanswered) {
-      for owner in gap.owners.filter(it => not it.has_left) {
-        behind.get_or_insert(owner.id, Backlog {}).add(dossier.promise, gap)
-      }
-    }
-  }
-
-  behind
+  backlogs.by_owner(db, user, today)
     .map((id, backlog) => Awaited {
       id,
       name: db.name_of(id),
