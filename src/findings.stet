@@ -1,4 +1,8 @@
 // Every stretch that an administrator should look into, across all the promises.
+//
+// A request has no room for every row in full, so a page is made in two steps. `locate_all` goes
+// through the promises, and keeps just the `Place` of each row that's asked for. `describe_all`
+// then makes a `Finding` for each place on the one page.
 import fields
 import extra/data_table { FilterOption, Query }
 import server/backend { Now, Staff, User }
@@ -10,7 +14,7 @@ import ./dossiers { Dossier, Listing }
 import ./holding
 import ./records { Promise, Verdict }
 import ./roles
-import ./sifting { Order, Sieve }
+import ./sifting { Choices, Order, Sieve }
 import ./state { State }
 import ./truth
 
@@ -102,13 +106,13 @@ spec fn are_complete(
   id = listings[at].id
   db.promises.row(id) is some(promise) and every day in promise.term.first..=promise.term.last {
     if concern_on(db, id, promise, today, day) == concern {
-      any place in places { place.promise == at and place.span.has(day) }
+      any place in places { place.listing_index == at and place.span.has(day) }
     }
   }
 }
 
 spec fn Finding.is_at(self, listings: [Listing], place: Place) -> Bool {
-  listings.get(place.promise)?.id == @promise_id and @span == place.span
+  listings.get(place.listing_index)?.id == @promise_id and @span == place.span
 }
 
 spec fn Finding.names_owners_on(self, db: State, promise: Promise, day: Int) -> Bool {
@@ -143,8 +147,11 @@ pub proof fn no_day_is_left_out(
   (user, today) = (User.of_staff(staff), db.day_of(now))
   listings = dossiers.listings(db, user)
   prove any listing in listings { listing.id == id }
-  if survey(db, user, listings, today, concern, Query {}) returns all {
-    prove any place in all.places { listings[place.promise].id == id and place.span.has(day) }
+  if locate_all(db, user, listings, today, concern, Query {}) returns all {
+    prove any place in all.places {
+      listings[place.listing_index].id == id and place.span.has(day)
+    }
+
     prove every at, place in all.places {
       if list(staff, db, now, concern, Query { page: at / 25 + 1 }) returns found {
         any it in found.rows { it.is_at(listings, place) }
@@ -189,7 +196,7 @@ pub proof fn no_gap_goes_unseen(
   }
 }
 
-// ## Working it out
+// ## Making a page
 
 export query list(
   staff: Staff,
@@ -200,17 +207,23 @@ export query list(
 ) -> Findings {
   claim succeeds and every row in result.rows { row.is_true(db, db.day_of(now)) }
 
-  page_for(User.of_staff(staff), db, db.day_of(now), concern, query)
+  locate_and_describe(User.of_staff(staff), db, db.day_of(now), concern, query)
 }
 
-fn page_for(user: User, db: State, today: Day, concern: Concern, query: Query) -> Findings {
+fn locate_and_describe(
+  user: User,
+  db: State,
+  today: Day,
+  concern: Concern,
+  query: Query,
+) -> Findings {
   claim succeeds and every row in result.rows { row.is_true(db, today) }
 
   // The rows are this page's part of one list, which is the same whichever page is asked for.
   spec unpaged = Query { ..query, page: 1 }
   spec listed = dossiers.listings(db, user)
   claim succeeds
-    and survey(db, user, listed, today, concern, unpaged) returns all
+    and locate_all(db, user, listed, today, concern, unpaged) returns all
     and result.match_count == all.places.size
     and every at, place in all.places {
       if at / query.limit() + 1 == query.page {
@@ -219,50 +232,50 @@ fn page_for(user: User, db: State, today: Day, concern: Concern, query: Query) -
     }
 
   listings = dossiers.listings(db, user)
-  Survey { places, list_sizes, sieve } =
-    take survey(db, user, listings, today, concern, Query { ..query, page: 1 })
+  Located { places, list_sizes, choices } =
+    take locate_all(db, user, listings, today, concern, Query { ..query, page: 1 })
   shown = paging.page_of(places, query.limit(), query.page).items
   Findings {
     concern,
     query,
-    rows: findings_at(db, user, listings, today, shown),
+    rows: describe_all(db, user, listings, today, shown),
     match_count: places.size,
     list_sizes,
-    contracts: sieve.contract_options(),
-    owners: sieve.owner_options(),
+    contracts: choices.contract_options(),
+    owners: choices.owner_options(),
   }
 }
 
-// Where a row comes from, and what it's sorted by. `promise` is a position among the listings. A
-// request has room for one of these for each gap, but not for a `Finding`.
-data Place { promise: Size, span: Span, key: List<Int> }
+// ## Step 1: locating the rows
 
-data Survey { places: List<Place>, list_sizes: Map<Concern, Int>, sieve: Sieve }
+// Which promise and days a row is about, and what it's sorted by.
+data Place { listing_index: Size, span: Span, sort_key: List<Int> }
+
+data Located { places: List<Place>, list_sizes: Map<Concern, Int>, choices: Choices }
 
 // Finds every row that the query asks for, in its order.
-fn survey(
+fn locate_all(
   db: State,
   user: User,
   listings: [Listing],
   today: Day,
   concern: Concern,
   query: Query,
-) -> Survey {
+) -> Located {
   proved require every it in listings { it.is_true(db, user) }
   spec asks_for_all = query.search == "" and query.filter == ""
-  claim succeeds and every place in result.places { place.promise < listings.size }
+  claim succeeds and every place in result.places { place.listing_index < listings.size }
   claim succeeds and every at in 0..listings.size {
     if asks_for_all {
       are_complete(result.places, concern, db, listings, at, today)
     }
   }
 
-  order = Order(db, listings, query)
-  var places = List<Place>(), list_sizes = Map<Concern, Int>(), sieve = Sieve(query)
-  for promise, listing in listings {
-    invariant if asks_for_all { sieve.is_open() }
-    invariant every place in places { place.promise < listings.size }
-    invariant every at in 0..promise {
+  (sieve, order) = (Sieve(query), Order(db, listings, query))
+  var places = List<Place>(), list_sizes = Map<Concern, Int>(), choices = Choices()
+  for listing_index, listing in listings {
+    invariant every place in places { place.listing_index < listings.size }
+    invariant every at in 0..listing_index {
       if asks_for_all { are_complete(places, concern, db, listings, at, today) }
     }
 
@@ -271,43 +284,67 @@ fn survey(
       list_sizes.get_or_insert(its_concern, 0) += 1
     }
 
-    more = places_in(dossier, promise, listing, concern, edit sieve, order)
-    proof are_faithful(more, concern, db, listings, promise, dossier, today)
+    more = locate_in_promise(dossier, listing_index, listing, concern, sieve, order, edit choices)
+    proof are_faithful(more, concern, db, listings, listing_index, dossier, today)
     places.append(more)
   }
 
-  places.sort_by(place => place.key[..])
-  Survey { places, list_sizes, sieve }
+  places.sort_by(place => place.sort_key[..])
+  Located { places, list_sizes, choices }
 }
 
-fn places_in(
+fn locate_in_promise(
   dossier: Dossier,
-  promise: Size,
+  listing_index: Size,
   listing: Listing,
   concern: Concern,
-  edit sieve: Sieve,
+  sieve: Sieve,
   order: Order,
+  edit choices: Choices,
 ) -> List<Place> {
-  claim sieve.is_open() == (old sieve).is_open()
-  claim every place in result { place.promise == promise }
+  claim every place in result { place.listing_index == listing_index }
   claim if sieve.is_open() { are_from(result, concern, dossier.segments) }
 
   var places = List<Place>()
   for done, segment in dossier.segments {
-    invariant sieve.is_open() == (old sieve).is_open()
-    invariant every place in places { place.promise == promise }
+    invariant every place in places { place.listing_index == listing_index }
     invariant if sieve.is_open() { are_from(places, concern, dossier.segments[..done]) }
 
-    if concern_of(segment) == concern and sieve.admit(listing, segment) {
-      places.push(Place { promise, span: segment.span, key: order.key(listing, segment) })
+    if concern_of(segment) != concern { continue }
+    fit = sieve.fit(listing, segment) else continue
+    choices.count(listing, fit)
+    if fit.passes() {
+      places.push(Place {
+        listing_index,
+        span: segment.span,
+        sort_key: order.key(listing, segment),
+      })
     }
   }
 
   places
 }
 
+fn concern_of(segment: Segment) -> Concern? {
+  claim result == concern_for(segment.kind, segment.owners)
+
+  concern_rules(segment.kind, have_all_left: segment.owners.all(owner => owner.has_left))
+}
+
+table concern_rules(kind: Kind, have_all_left: Bool) -> Concern? {
+  :unanswered or :unowned | _     => :gaps
+  :broken                 | _     => :broken
+  :unknown                | _     => :unknown
+  :vacant                 | _     => :ahead
+  :upcoming               | true  => :ahead
+  :upcoming               | false => none
+  :kept                   | _     => none
+}
+
+// ## Step 2: describing the rows of one page
+
 // This opens each of their promises just once.
-fn findings_at(
+fn describe_all(
   db: State,
   user: User,
   listings: [Listing],
@@ -321,29 +358,36 @@ fn findings_at(
   }
 
   var found = Map<(Size, Span), Finding>()
-  for promise in Set.of(places.map(place => place.promise)) {
+  for listing_index in Set.of(places.map(place => place.listing_index)) {
     invariant every key, row in found {
       row.is_true(db, today) and listings.get(key.0)?.id == row.promise_id and row.span == key.1
     }
 
-    spans = places.filter(place => place.promise == promise).map(place => place.span)
-    for row in found_in(db, user, listings[promise], today, spans) {
+    spans = places.filter(place => place.listing_index == listing_index).map(place => place.span)
+    for row in describe_in_promise(db, user, listings[listing_index], today, spans) {
       invariant every key, earlier in found {
         earlier.is_true(db, today)
           and listings.get(key.0)?.id == earlier.promise_id
           and earlier.span == key.1
       }
 
-      found[(promise, row.span)] = row
+      found[(listing_index, row.span)] = row
     }
   }
 
   places.map(
-    it => found.get((it.promise, it.span)) else panic("a place is one of its promise's findings")
+    it => found.get((it.listing_index, it.span))
+      else panic("a place is one of its promise's findings")
   )
 }
 
-fn found_in(db: State, user: User, listing: Listing, today: Day, spans: [Span]) -> List<Finding> {
+fn describe_in_promise(
+  db: State,
+  user: User,
+  listing: Listing,
+  today: Day,
+  spans: [Span],
+) -> List<Finding> {
   proved require listing.is_true(db, user)
   claim succeeds and every row in result { row.is_true(db, today) and row.promise_id == listing.id }
 
@@ -351,10 +395,12 @@ fn found_in(db: State, user: User, listing: Listing, today: Day, spans: [Span]) 
   proof truth.no_day_is_missed(
     dossier.segments, dossier.promise.term.first, dossier.promise.term.last,
   )
-  dossier.segments.filter(it => spans.has(it.span)).filter_map(segment => finding(dossier, segment))
+  dossier.segments
+    .filter(it => spans.has(it.span))
+    .filter_map(segment => describe(dossier, segment))
 }
 
-fn finding(dossier: Dossier, segment: Segment) -> Finding? {
+fn describe(dossier: Dossier, segment: Segment) -> Finding? {
   proved require records.is_same_contract(dossier.contract, dossier.promise.description.contract)
   claim (result is none) == (concern_for(segment.kind, segment.owners) is none)
   claim if result is some(found) {
@@ -385,22 +431,6 @@ fn Vacancy.new(timeline: [Segment], ownerless: Span) -> Vacancy {
   }
 }
 
-fn concern_of(segment: Segment) -> Concern? {
-  claim result == concern_for(segment.kind, segment.owners)
-
-  concern_rules(segment.kind, have_all_left: segment.owners.all(owner => owner.has_left))
-}
-
-table concern_rules(kind: Kind, have_all_left: Bool) -> Concern? {
-  :unanswered or :unowned | _     => :gaps
-  :broken                 | _     => :broken
-  :unknown                | _     => :unknown
-  :vacant                 | _     => :ahead
-  :upcoming               | true  => :ahead
-  :upcoming               | false => none
-  :kept                   | _     => none
-}
-
 // ## For the proofs
 
 spec fn are_from(places: [Place], concern: Concern, timeline: [Segment]) -> Bool {
@@ -420,7 +450,7 @@ proof fn are_faithful(
   today: Day,
 ) {
   require dossier.is_true(db, today) and listings.get(at)?.id == dossier.id
-  require every place in places { place.promise == at }
+  require every place in places { place.listing_index == at }
   claim if are_from(places, concern, dossier.segments) {
     are_complete(places, concern, db, listings, at, today)
   }

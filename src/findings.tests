@@ -385,7 +385,10 @@ test "the list takes no room for every gap's words, and its last page ends with 
   (promise_count, weeks) = each(large_companies)
   db = with_check_ins(promise_count, weeks, "😀".repeat(4_000))
   found = tasks.isolated(limits: room_for_a_page, () => {
-    page_for(fake_user("ann"), db, days.day("2027-03-01"), :gaps, Query { search: "cy", page: 240 })
+    locate_and_describe(fake_user("ann"), db, days.day("2027-03-01"), :gaps, Query {
+      search: "cy",
+      page: 240,
+    })
   })
 
   expect found.match_count == 6_000 and found.rows.size == 25

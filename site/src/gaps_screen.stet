@@ -40,6 +40,8 @@ view GapsScreen(
     page_size: @page_size,
   }
 
+  // This can't pass `@query`. An awaited call is made before the view is drawn, so its arguments
+  // may use only the view's parameters.
   live found = await Server.findings.list(@show, Query {
     search: @search,
     filter: @filter,
