@@ -4,7 +4,6 @@ import server/request_search
 import server/scenarios { TestClient, anonymous }
 import server/two_worlds
 import ../share/days { span }
-import ./account { joined }
 import ./company
 import ./handovers
 import ./helpers/accounts { id_of, invited, signed_in }
@@ -163,7 +162,8 @@ test "no request breaks a rule or panics" (seed: request_search.Seed) with scena
 // This is called for each of two users, on one server. If the test can't make an export work, it
 // prints a line to add here, and a release waits for that.
 fn set_up_users(name: Str) -> Customer {
-  ((user, user_id), signed_out, admin) = (invited(name), joined("old-{name}"), signed_in("admin"))
+  ((user, user_id), signed_out, admin) =
+    (invited(name), invited("old-{name}").0, signed_in("admin"))
   expect signed_out.post("/_calls/sign_out", "").status() == 204
   ((leaver, leaver_id), (heir, heir_id)) =
     (invited("left-{name}", :administrator), invited("next-{name}"))

@@ -1,10 +1,7 @@
-// Joining, signing in, and a user's own account.
+// Signing in, and a user's own account.
 import calls
-import error
 import server/backend { Password, Session, User }
-import ../share/joining { anyone_may_join }
-import ./account_mail
-import ./records { Name, Person }
+import ./records { Name }
 import ./roles
 import ./state { database, State }
 
@@ -17,12 +14,10 @@ export query me(user: User, db: State) -> Me {
 // Until an administrator has been added, there's nobody to invite anyone.
 export query is_set_up(db: State) -> Bool by anyone { db.people.size() > 0 }
 
-// The page calls this twice: the first call mails a code, and the second brings it. Without that, a
-// stranger could take someone's address, and be given their records by staff who go by it. The
-// function that's passed last runs in the transaction that adds the user. It can refuse them or
-// save rows.
+// People only join by invitation, so the page never calls this. It's here to tell anyone who does,
+// and it takes all that a request to join has, or that would be refused as malformed.
 export mutation join(
-  edit session: Session,
+  edit _: Session,
   name: Name,
   email: Text,
   password: Password,
@@ -30,15 +25,8 @@ export mutation join(
 ) by anyone {
   safe to repeat
 
-  if not anyone_may_join { fail calls.forbidden("You need an invitation to join.") }
-  account_mail.check_can_send()
-  backend.sign_up_with_code(edit session, email, password, code, database, (draft, user) => {
-    if not draft.state.is_name_free(draft.tx.members, user.id, name) {
-      fail error.conflict(code: "name_taken")
-    }
-
-    draft.state.people.insert(user.id, Person { name })
-  })
+  _ = (name, email, password, code)
+  fail calls.forbidden("You need an invitation to join.")
 }
 
 export mutation sign_in(edit session: Session, email: Text, password: Password) by anyone {

@@ -48,7 +48,6 @@ pub fn add(edit router: backend.Router) {
   withdrawals.add_routes(edit router)
   spreadsheet.add_download(edit router)
   backend.add_sign_out(edit router, database)
-  router.background(() => account_mail.send_codes(database))
   router.background(() => account_mail.send_links(database))
   router.background(() => reminder_mail.send_queued(:by_hand))
   router.background(() => reminder_mail.send_queued(:automatic))

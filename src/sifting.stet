@@ -10,7 +10,12 @@ import ./state { State }
 // ## The search and the filters
 
 // What a query asks for. A filter with nothing checked lets everything through.
-pub type Sieve { words: List<Text>, is_only_overdue: Bool, contracts: List<Text>, owners: List<Text> }
+pub type Sieve {
+  words: List<Text>,
+  is_only_overdue: Bool,
+  contracts: List<Text>,
+  owners: List<Text>,
+}
 
 pub spec fn Sieve.is_open(self) -> Bool {
   @words.is_empty() and not @is_only_overdue and @contracts.is_empty() and @owners.is_empty()
@@ -86,7 +91,7 @@ fn options(counts: Map<Text, Int>) -> List<FilterOption> {
 // ## The order
 
 // What the rows can be sorted by, and what the page calls each.
-table Column | field: Str {
+table Column   | field: Str {
   first_day    | "span.first"
   title        | "title"
   contract     | "contract"
