@@ -50,8 +50,6 @@ pub fn span_of(first: Int, last: Int) -> Span? {
   Span { first: try Day.of(first), last: try Day.of(last) }
 }
 
-pub fn total(spans: [Span]) -> Int { spans.sum(span => span.day_count()) }
-
 // ## In a form
 
 // A span as people enter it. With no `last`, it has no end.

@@ -7,6 +7,8 @@ pub fn span(first: Str, last: Str = "9999-12-31") -> Span {
   Span { first: day(first), last: day(last) }
 }
 
+pub fn total(spans: [Span]) -> Int { spans.sum(span => span.day_count()) }
+
 test "a span counts both of its ends" {
   expect span("2027-03-03", "2027-03-03").day_count() == 1
   expect span("2028-02-28", "2028-03-01").day_count() == 3
