@@ -1,13 +1,13 @@
 // The board, which has the timeline of every promise that a user may see, a page at a time.
+import format { Flat }
 import text_search
 import server/backend { Now, User }
 import ../share/days { Day, Span }
-import ../share/paging
+import ../share/paging { Position }
 import ../share/segments { Kind, Segment }
 import ../share/totals { Totals }
 import ./access
 import ./dossiers { Dossier, Listing }
-import ./records
 import ./state { State }
 import ./truth
 
@@ -21,8 +21,7 @@ pub data Board {
   totals: Totals,
   first_day: Day?,
   contracts: List<Contract>,
-  page: Size,
-  page_count: Size,
+  position: Flat<Position>,
 }
 
 const page_size = 25
@@ -60,7 +59,7 @@ export query get(user: User, db: State, now: Now, search: Text = "", page: Int =
   spec listings = dossiers.listings(db, user)
   claim succeeds and every at, listing in listings {
     if search == "" and at / page_size + 1 == page {
-      page <= result.page_count
+      page <= result.position.value.page_count
         and has_row(result.contracts, listing.id)
         and result.contracts.sum(it => it.rows.size)
           == min(page_size, listings.size - (page - 1) * page_size)
@@ -85,8 +84,7 @@ export query get(user: User, db: State, now: Now, search: Text = "", page: Int =
     totals: total_of(all),
     first_day: all.map(it => it.first_day).min(),
     contracts: contracts_of(db, user, today, shown.items),
-    page: shown.number,
-    page_count: shown.count,
+    position: shown.position,
   }
 }
 
@@ -148,6 +146,7 @@ fn searched_text(dossier: Dossier) -> Text {
   "{dossier.contract} {dossier.promise.description.title} {owners.join(" ")}"
 }
 
+// The listings come in order of contract, each under its one name, so a new name starts a group.
 fn contracts_of(db: State, user: User, today: Day, listings: [Listing]) -> List<Contract> {
   proved require every it in listings { it.is_true(db, user) }
   claim succeeds and every it in listings { has_row(result, it.id) }
@@ -156,41 +155,23 @@ fn contracts_of(db: State, user: User, today: Day, listings: [Listing]) -> List<
     every row in contract.rows { row.is_true(db, user, today) }
   }
 
-  by_contract(listings.map(it => dossiers.open(db, user, it, today)))
-}
-
-fn by_contract(all: [Dossier]) -> List<Contract> {
-  claim every dossier in all { has_row(result, dossier.id) }
-  claim every contract in result {
-    every row in contract.rows {
-      any dossier in all { row == row_of(dossier) }
+  var contracts = List<Contract>()
+  for done, listing in listings {
+    invariant every it in listings[..done] { has_row(contracts, it.id) }
+    invariant contracts.sum(it => it.rows.size) == done
+    invariant every contract in contracts {
+      every row in contract.rows { row.is_true(db, user, today) }
     }
+
+    if contracts.last()?.name != listing.contract {
+      contracts.push(Contract { name: listing.contract, rows: [] })
+    }
+
+    contracts[contracts.size - 1].rows.push(row_of(dossiers.open(db, user, listing, today)))
   }
 
-  claim result.sum(it => it.rows.size) == all.size
-
-  var contracts = Map<Text, Contract>()
-  for done, dossier in all {
-    invariant every earlier in all[..done] {
-      contracts.get(key_of(earlier)) is some(group) and group.rows.has(row_of(earlier))
-    }
-
-    invariant every _, group in contracts {
-      every row in group.rows {
-        any earlier in all { row == row_of(earlier) }
-      }
-    }
-
-    invariant contracts.values().sum(it => it.rows.size) == done
-
-    name = dossier.contract
-    contracts.get_or_insert(key_of(dossier), Contract { name, rows: [] }).rows.push(row_of(dossier))
-  }
-
-  contracts.values()
+  contracts
 }
-
-fn key_of(dossier: Dossier) -> Text { records.contract_key(dossier.promise.description.contract) }
 
 fn row_of(dossier: Dossier) -> BoardRow {
   Dossier { id, promise, segments, .. } = dossier

@@ -10,6 +10,7 @@ import ./helpers/tabs { marks, turn_to }
 import ./helpers/test_promises { add_promise }
 import ./main { play }
 import ./promises
+import ./records
 
 with scenarios, test_tabs
 

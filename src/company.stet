@@ -6,6 +6,7 @@ import time
 import tzdata
 import server/backend { Now, Staff, Tx }
 import ../share/days { Day }
+import ../share/paging
 import ./records { CompanyChange, Mention }
 import ./rounds
 import ./state { State }
@@ -54,7 +55,9 @@ pub data HistoryEntry {
 
 pub data HistoryPage { entries: List<HistoryEntry>, page_count: Size }
 
-// Gives the newest first.
+// Gives the newest first. Unlike the lists that use `paging.page_of`, this one never shrinks, so
+// only a mistyped address leads past its end, and such a page is left empty. An empty history has
+// no pages.
 export query history(staff: Staff, db: State, page: PageNumber) -> HistoryPage {
   // Every entry is on its page, and that page is among those offered.
   spec newest = db.history_size(staff) - 1
@@ -65,9 +68,11 @@ export query history(staff: Staff, db: State, page: PageNumber) -> HistoryPage {
   }
 
   total = db.history_size(staff)
-  remaining = total - (page - 1) * page_size
-  entries = List.filled_by(remaining.clamp(0, page_size), i => entry(staff, db, remaining - 1 - i))
-  HistoryPage { entries, page_count: total.ceil_div(page_size) }
+  (start, end) = paging.bounds(total, page_size, page)
+  HistoryPage {
+    entries: List.filled_by(end - start, i => entry(staff, db, total - 1 - (start + i))),
+    page_count: paging.pages_filled(total, page_size),
+  }
 }
 
 fn entry(staff: Staff, db: State, number: Int) -> HistoryEntry {

@@ -334,5 +334,6 @@ test "older entries are on later pages" {
     expect history_lines(tab)[0] == "Renamed “Pat 50” to “Pat 51”."
     tab.click(css("button", text: "2"))
     expect tab.texts(css(".history p")) == ["Renamed “Administrator” to “Pat 1”."]
+    expect admin.send(Server.company.history(3)) == HistoryPage { entries: [], page_count: 2 }
   })
 }

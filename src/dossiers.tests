@@ -45,7 +45,7 @@ test "no screen takes room for every promise's timeline, or miscounts a day" {
   (db, ann) = (with_check_ins(promise_count, weeks, each("", "😀".repeat(4_000))), fake_user("ann"))
   tasks.isolated(limits: room_for_a_page, () => {
     shown = board.get(ann, db, first_of_march, each("", "bo"), 2)
-    expect shown.page_count == promise_count / 25
+    expect shown.position.value.page_count == promise_count / 25
       and shown.contracts[0].rows[0].title == "Promise 25"
     expect shown.totals.unanswered == totals.Tally { day_count: 12_000, stretch_count: 6_000 }
     expect shown.totals.overdue_days == 12_000 and shown.totals.percent_kept() == 71

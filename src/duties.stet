@@ -1,7 +1,8 @@
 // What each owner can speak for, and which of those days are open. src/backlogs.stet counts them.
+import format { Flat }
 import server/backend { Now, User }
 import ../share/days { Day, Span }
-import ../share/paging
+import ../share/paging { Position }
 import ../share/segments { Kind, Segment }
 import ./access
 import ./backlogs { Portion }
@@ -92,8 +93,7 @@ pub data Worklist {
   entries: List<Entry>,
   days_waiting: Int,
   days_not_due_yet: Int,
-  page: Size,
-  page_count: Size,
+  position: Flat<Position>,
 }
 
 const page_size = 10
@@ -113,8 +113,7 @@ export query worklist(user: User, db: State, now: Now, page: Int = 1) -> Worklis
     entries: shown.items.map(it => Entry(db, user, it.listing, today)),
     days_waiting: all.sum(it => it.backlog.waiting),
     days_not_due_yet: all.sum(it => it.not_due_yet),
-    page: shown.number,
-    page_count: shown.count,
+    position: shown.position,
   }
 }
 

@@ -78,7 +78,7 @@ fn events(promise: TestPromise) -> List<history.Event> {
 
 fn rows(client: TestClient) -> List<board.BoardRow> {
   List
-    .filled_by(client.send(Server.board.get()).page_count, i => i + 1)
+    .filled_by(client.send(Server.board.get()).position.value.page_count, i => i + 1)
     .flat_map(page => client.send(Server.board.get("", page)).contracts)
     .flat_map(contract => contract.rows)
 }

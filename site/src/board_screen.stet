@@ -85,7 +85,7 @@ view Timelines(board: Board, first_day: Day, edit zoom: Zoom, edit search: Text,
     />
     <div class="end"><ZoomPicker zoom={edit @zoom}/></div>
   </div>
-  <Paged number={board.page} count={board.page_count} on.change={@page = value}>
+  <Paged position={board.position.value} on.change={@page = value}>
     <div class="card chart">
       <Legend/>
       <div class="lane axis-lane"><Axis scale={@scale}/></div>

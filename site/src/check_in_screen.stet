@@ -39,7 +39,7 @@ view CheckInScreen(edit page: Int = 1) at "/check-in" in Shell {
   if @worklist.entries.is_empty() {
     <p class="empty">"Once you've held a promise for a whole day, you can check in on it here."</p>
   }
-  <Paged number={@worklist.page} count={@worklist.page_count} on.change={@page = value}>
+  <Paged position={@worklist.position.value} on.change={@page = value}>
     for entry in @worklist.entries key entry.duty.promise_id {
       <DutyCard
         duty={entry.duty}
