@@ -76,7 +76,7 @@ fn lines_of(dossier: Dossier) -> List<Line> {
 fn sheet_of(user: User, db: State, today: Day) -> csv.Writer {
   claim succeeds and every id, promise in db.promises.contents() {
     if access.is_entitled(db, user, id) {
-      any write(_, lines) returned _ { has_each_past_day(lines, id, promise, today) }
+      any write(_, lines, _, _) returned _ { has_each_past_day(lines, id, promise, today) }
     }
   }
 
@@ -97,16 +97,20 @@ fn sheet_of(user: User, db: State, today: Day) -> csv.Writer {
   for done, listing in listings {
     invariant every it in listings[..done] {
       db.promises.row(it.id) is some(promise)
-        and any write(_, lines) returned _ { has_each_past_day(lines, it.id, promise, today) }
+        and any write(_, lines, _, _) returned _ { has_each_past_day(lines, it.id, promise, today) }
     }
 
-    write(edit sheet, past_of(user, db, listing, today))
+    write(edit sheet, past_of(user, db, listing, today), db, today)
   }
 
   sheet
 }
 
-fn write(edit sheet: csv.Writer, lines: [Line]) {
+// Every row under the headings is written by this, so the whole sheet is true. `db` and `today` are
+// only for that claim.
+fn write(edit sheet: csv.Writer, lines: [Line], db: State, today: Day) {
+  proved require every line in lines { line.is_true(db, today) }
+
   for line in lines { sheet.write_row(line.cells()) }
 }
 
