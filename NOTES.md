@@ -84,7 +84,7 @@
 - A whole handover is "Hand over promises…", in everyone's menu on the People screen, including those who have left and the administrator's own. The first day can be any day, and the form suggests the company's today.
 - Every day that the old owner holds from then on goes to the new owner, and earlier days stay. An assignment across that day is split, one that starts on or after it moves whole, and last days stay as they were. One that has no day in force from then on is left alone.
 - Before it's confirmed, the dialog lists each promise with its contract and the days that will move, which are those in force. If any of that has changed by then, it's refused, and the new list is shown.
-- It's refused if the new owner is the same person, or if there's nothing to move.
+- It's refused if the new owner is the same person, or if there's nothing to move. The new owner's own assignments are never merged with those that move.
 - Each promise that changes gets one entry in its own history, and nobody is mailed.
 
 ### Entries in the company history
@@ -109,4 +109,3 @@
 - A server that missed 08:00, and starts before 08:00 on a later day, waits until 08:00. Nobody is reminded automatically while mail isn't set up.
 - One mail covers all of an owner's promises, and gives their days to answer for as they are when it's sent. It adds the overdue and due days, unless both are 0.
 - A mail that's held up counts as a reminder on the day that it goes out too. It's dropped if its owner has left by then, or no longer has days that call for it.
-- A reminder is lost rather than repeated. If the server is killed while it sends a mail, or the relay never confirms it, it isn't sent again that day, and it counts as a reminder.

@@ -9,7 +9,7 @@ import ./helpers/offices {
   busy_office, empty_office, monthly_office, office_with_gaps, office_with_pages, open_office,
 }
 import ./helpers/states { large_companies, room_for_a_page, with_check_ins }
-import ./helpers/tabs { pick_owner }
+import ./helpers/tabs { gap_rows, pick_owner }
 import ./helpers/test_promises { add_promise }
 import ./main { play }
 import ./people
@@ -17,29 +17,22 @@ import ./reminders
 
 with scenarios, test_tabs
 
-// Each row's dates, days, status and owner.
-fn rows(tab: BrowserTab) -> List<Text> {
-  tab.texts(css("tbody td:nth-child(n+2):nth-child(-n+5)"))
-    .chunks(4)
-    .map(cells => cells.join(" | "))
-}
-
 test "every gap is listed with who owned it then, including the day when nobody did" {
   play(() => {
     tab = office_with_gaps().0.admin.open_tab("/gaps")
     expect tab.texts(css("[role=tab]"))
       == ["Gaps (3)", "Broken (1)", "Unknown (1)", "Needs an owner (1)"]
-    expect rows(tab) == [
+    expect gap_rows(tab) == [
       "30 Jan 2027 | 1 | Gap: no statement | Ann",
       "31 Jan 2027 | 1 | Gap: no owner | Nobody After Ann, before Bo",
       "20–28 Feb 2027 | 9 | Gap: no statement | Bo",
     ]
     tab.click("Broken (1)")
-    expect rows(tab) == ["10–12 Jan 2027 | 3 | Broken | Ann"]
+    expect gap_rows(tab) == ["10–12 Jan 2027 | 3 | Broken | Ann"]
     tab.click("Unknown (1)")
-    expect rows(tab) == ["1–2 Feb 2027 | 2 | Unknown | Bo"]
+    expect gap_rows(tab) == ["1–2 Feb 2027 | 2 | Unknown | Bo"]
     tab.click("Needs an owner (1)")
-    expect rows(tab) == ["6 Mar 2027 onward | No end | No owner yet | Nobody After Bo"]
+    expect gap_rows(tab) == ["6 Mar 2027 onward | No end | No owner yet | Nobody After Bo"]
   })
 }
 
@@ -50,7 +43,7 @@ test "gaps of different promises that begin on the same day are each listed" {
     _ = add_promise(office.admin, "Test the alarms", span("2027-01-01", "2027-01-01"))
     tab = office.admin.open_tab("/gaps")
     expect tab.texts(css("tbody a")) == ["Keep the site insured", "Test the alarms"]
-    expect rows(tab) == [
+    expect gap_rows(tab) == [
       "1 Jan – 28 Feb 2027 | 59 | Gap: no statement | Ann",
       "1 Jan 2027 | 1 | Gap: no owner | Nobody Never assigned",
     ]
@@ -77,11 +70,11 @@ test "a promise's own screen lists its gaps too" {
 test "assigning days that nobody owned leaves them a gap, now in that owner's name" {
   play(() => {
     tab = open_office().0.admin.open_tab("/gaps")
-    expect rows(tab) == ["1 Jan – 28 Feb 2027 | 59 | Gap: no owner | Nobody Never assigned"]
+    expect gap_rows(tab) == ["1 Jan – 28 Feb 2027 | 59 | Gap: no owner | Nobody Never assigned"]
     tab.click("Assign Keep the site insured, 1 Jan – 28 Feb 2027")
     pick_owner(tab, "Owner", "Bo")
     tab.click(css("dialog button", text: "Assign"))
-    expect rows(tab) == ["1 Jan – 28 Feb 2027 | 59 | Gap: no statement | Bo"]
+    expect gap_rows(tab) == ["1 Jan – 28 Feb 2027 | 59 | Gap: no statement | Bo"]
     expect tab.is_visible("Needs an owner (0)")
   })
 }
@@ -93,14 +86,14 @@ test "a gap is split where its owners change, and someone who has left needs rep
     promise.assign(office.bo_id, span("2027-01-30"))
     office.admin.send(Server.people.set_disabled(office.bo_id, true))
     tab = office.admin.open_tab("/gaps")
-    expect rows(tab) == [
+    expect gap_rows(tab) == [
       "1 Jan 2027 | 1 | Gap: no owner | Nobody Before Ann",
       "2–29 Jan 2027 | 28 | Gap: no statement | Ann",
       "30–31 Jan 2027 | 2 | Gap: no statement | Ann and Bo (left)",
       "1–28 Feb 2027 | 28 | Gap: no statement | Bo (left)",
     ]
     tab.click("Needs an owner (1)")
-    expect rows(tab) == ["1 Mar 2027 onward | No end | Still to come | Bo (left)"]
+    expect gap_rows(tab) == ["1 Mar 2027 onward | No end | Still to come | Bo (left)"]
   })
 }
 
@@ -134,7 +127,7 @@ test "filtering by an owner keeps the gaps that they shared" {
     tab = office.admin.open_tab("/gaps")
     tab.click("Filter by Owner then")
     tab.click("Ann (2)")
-    expect rows(tab) == [
+    expect gap_rows(tab) == [
       "1–19 Jan 2027 | 19 | Gap: no statement | Ann",
       "20–31 Jan 2027 | 12 | Gap: no statement | Ann and Bo",
     ]
@@ -172,7 +165,7 @@ test "each filter's counts go by the other filter, and the tab's count by neithe
     tab.click("Filter by Owner then")
     tab.click("Bo (1)")
     expect tab.texts(css("tbody a")) == ["Permit"]
-    expect rows(tab) == ["6–31 Jan 2026 | 26 | Gap: no statement | Bo"]
+    expect gap_rows(tab) == ["6–31 Jan 2026 | 26 | Gap: no statement | Bo"]
     expect choices(tab) == ["Ann (0)", "Bo (1)", "Nobody (1)"]
     tab.click("Filter by Contract (1)")
     expect choices(tab) == ["Depot (2)", "Yard (1)"]
@@ -185,10 +178,10 @@ test "a search finds a gap by its number of days, and needs every word" {
     tab = gaps_of_two_contracts()
     tab.type("Search", "26")
     expect tab.texts(css("tbody a")) == ["Permit"]
-    expect rows(tab) == ["6–31 Jan 2026 | 26 | Gap: no statement | Bo"]
+    expect gap_rows(tab) == ["6–31 Jan 2026 | 26 | Gap: no statement | Bo"]
     tab.type("Search", "10 ann")
     expect tab.texts(css("tbody a")) == ["Insurance", "Insurance"]
-    expect rows(tab) == [
+    expect gap_rows(tab) == [
       "1–10 Jan 2026 | 10 | Gap: no statement | Ann",
       "11–20 Jan 2026 | 10 | Gap: no statement | Ann and Bo",
     ]
@@ -219,7 +212,8 @@ test "an owner is reminded of all their gaps, which are filtered and found as �
     tab.click("Filter by Owner then")
     expect choices(tab) == ["Ann (1)", "Bo (left) (2)"]
     tab.type("Search", "left")
-    expect rows(tab) == List.filled(2, Text("1–31 Jan 2026 | 31 | Gap: no statement | Bo (left)"))
+    expect gap_rows(tab)
+      == List.filled(2, Text("1–31 Jan 2026 | 31 | Gap: no statement | Bo (left)"))
   })
 }
 
@@ -239,18 +233,18 @@ test "whoever is filtered or searched for, the rows are all of those that name t
     }
 
     tab = office.admin.open_tab("/gaps")
-    all = rows(tab)
+    all = gap_rows(tab)
     for name in ["Ann", "Bo", "Nobody"] {
       theirs = all.filter(row => names_in(row).has(name))
       tab.visit("/gaps")
       tab.click("Filter by Owner then")
       tab.click("{name} ({theirs.size})")
-      expect rows(tab) == theirs
+      expect gap_rows(tab) == theirs
     }
 
     tab.visit("/gaps")
     tab.type("Search", "Ann")
-    expect rows(tab) == all.filter(row => names_in(row).has("Ann"))
+    expect gap_rows(tab) == all.filter(row => names_in(row).has("Ann"))
   })
 }
 
@@ -267,7 +261,7 @@ test "the gaps can be sorted by their first owner, and ties stay in order of dat
     promise.assign(office.ann_id, span("2027-01-20"))
     tab = office.admin.open_tab("/gaps")
     tab.click("Owner then")
-    expect rows(tab).map(row => names_in(row).join("+")) == ["Ann+Bo", "Ann", "Bo", "Nobody"]
+    expect gap_rows(tab).map(row => names_in(row).join("+")) == ["Ann+Bo", "Ann", "Bo", "Nobody"]
   })
 }
 
@@ -315,15 +309,16 @@ test "the filter for overdue days hides nothing on the other lists" {
     tab = office.admin.open_tab("/gaps")
     tab.click("Only with overdue days")
     tab.click("Broken (1)")
-    expect rows(tab) == ["5–6 Jan 2027 | 2 | Broken | Ann"] and not tab.is_visible("Days overdue")
+    expect gap_rows(tab) == ["5–6 Jan 2027 | 2 | Broken | Ann"]
+      and not tab.is_visible("Days overdue")
   })
 }
 
 test "a long list comes in pages, and its counts, search, filters and order cover them all" {
   play(() => {
     tab = office_with_pages().0.admin.open_tab("/gaps")
-    expect tab.is_visible("Gaps (28)") and rows(tab).size == 25
-    expect rows(tab)[0]
+    expect tab.is_visible("Gaps (28)") and gap_rows(tab).size == 25
+    expect gap_rows(tab)[0]
       == "1 Dec 2026 – 31 Jan 2027 | 62 | Gap: no owner | Nobody Before Ann and Bo"
     tab.click(css("nav button", text: "2"))
     expect tab.texts(css("tbody a")) == ["Site 25", "Site 26", "Site 27"]
@@ -336,7 +331,7 @@ test "a long list comes in pages, and its counts, search, filters and order cove
     tab.click("Filter by Owner then")
     expect tab.texts(css("[popover] label"))[..3] == ["Ann (3)", "Bo (1)", "Nobody (1)"]
     tab.click("Bo (1)")
-    expect rows(tab) == ["1–28 Feb 2027 | 28 | Gap: no statement | Ann and Bo"]
+    expect gap_rows(tab) == ["1–28 Feb 2027 | 28 | Gap: no statement | Ann and Bo"]
     expect tab.is_visible("Gaps (28)")
   })
 }

@@ -22,6 +22,13 @@ pub fn marks(tab: BrowserTab, track: Str) -> List<Text> {
   })
 }
 
+// The dates, days, status and owner of each row on the Gaps screen.
+pub fn gap_rows(tab: BrowserTab) -> List<Text> {
+  tab.texts(css("tbody td:nth-child(n+2):nth-child(-n+5)"))
+    .chunks(4)
+    .map(cells => cells.join(" | "))
+}
+
 pub fn open_dialog(admin: TestClient, name: Str) -> BrowserTab {
   tab = admin.open_tab("/people")
   tab.click("Change {name.lower_ascii()}@example.com")
